@@ -1,0 +1,56 @@
+// One NMEA 0183 sentence, such as "$SDDPT,4.2,0.5*54\r\n", and how to find one in a stream.
+
+// The standard allows 82 bytes, but real instruments send more.
+pub const max_sentence_size = 512
+
+// The bytes are as they arrived, from the `$` or `!` to the line's end. The body lies between the
+// first byte and the `*`, which is at `star`.
+pub type Sentence { pub readonly bytes: List<u8>, star: Size }
+  where 1 <= star < bytes.size <= max_sentence_size
+
+// Returns none unless `line` is exactly one sentence, with a good checksum and its line ending.
+pub fn parse(line: [u8]) -> Sentence? {
+  if line.size > max_sentence_size { return none }
+  star = line.size - (if line.ends_with("\r\n") { 5 } else { 4 })
+  if star < 1 or not is_start(line[0]) or line[star] != '*' or line[line.size - 1] != '\n' {
+    return none
+  }
+
+  body = line[1..star]
+  high = try line[star + 1].to_digit(16)
+  low = try line[star + 2].to_digit(16)
+  if Int(checksum(body)) != 16 * Int(high) + Int(low) or body.any(is_reserved) { return none }
+  Sentence { bytes: line, star }
+}
+
+fn checksum(body: [u8]) -> u8 {
+  var sum: u8 = 0
+  for byte in body { sum ^= byte }
+  sum
+}
+
+fn is_start(byte: u8) -> Bool { byte is '$' | '!' }
+
+fn is_reserved(byte: u8) -> Bool { byte < ' ' or byte is '$' | '!' | '*' }
+
+// What a stream begins with.
+pub type Piece =
+  | sentence(Sentence)
+  | damaged  // It began as a sentence does, but is cut short, too long or fails its checksum.
+  | noise    // These bytes lie between sentences.
+
+// Returns the first piece of `input` and its size, or none if it takes more input to tell. A `$` or
+// a `!` always begins a new piece, so a sentence that was cut short doesn't spoil the next one.
+pub fn first_piece(input: [u8]) -> (Piece, Size)? {
+  if not is_start(try input.first()) { return (:noise, input.find_where(is_start) else input.size) }
+
+  for at in 1..min(input.size, max_sentence_size) {
+    if is_start(input[at]) { return (:damaged, at) }
+    if input[at] == '\n' {
+      sentence = parse(input[..at + 1]) else return (:damaged, at + 1)
+      return (:sentence(sentence), at + 1)
+    }
+  }
+
+  if input.size >= max_sentence_size { (:damaged, max_sentence_size) } else { none }
+}
