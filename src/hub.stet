@@ -1,6 +1,6 @@
 // The state that all connections share: who is connected, and what waits to be sent to each.
 import tasks
-import ./sentence { Sentence }
+import ./report { Report }
 
 const max_waiting = 1000
 
@@ -9,7 +9,7 @@ pub shared port Hub = Devices { join, leave, publish, has_waiting, next }
 // Each connection is one device, which may both talk and listen.
 pub type DeviceId = distinct Int
 
-pub type Devices { waiting: Map<DeviceId, Deque<Sentence>> = Map(), next_id: Int = 0 }
+pub type Devices { waiting: Map<DeviceId, Deque<Frozen<Report>>> = Map(), next_id: Int = 0 }
 
 pub fn new() -> Devices { Devices {} }
 
@@ -30,12 +30,12 @@ fn Devices.join(edit self) -> Membership {
 
 fn Devices.leave(edit self, id: DeviceId) { @waiting.swap_remove(id) }
 
-// Offers a sentence to every device but the one that it came from.
-fn Devices.publish(edit self, source: DeviceId, sentence: Sentence) {
+// Offers a report to every device but the one that it came from.
+fn Devices.publish(edit self, source: DeviceId, report: Frozen<Report>) {
   for id, edit waiting in @waiting {
     if id == source { continue }
     if waiting.size == max_waiting { waiting.pop_front() }
-    waiting.push_back(sentence)
+    waiting.push_back(report)
     output_added_for(id).wake_all()
   }
 }
@@ -44,7 +44,7 @@ fn Devices.has_waiting(self, id: DeviceId) -> Bool {
   @waiting.get(id) is some(waiting) and not waiting.is_empty()
 }
 
-fn Devices.next(edit self, id: DeviceId) -> Sentence? {
+fn Devices.next(edit self, id: DeviceId) -> Frozen<Report>? {
   edit waiting = @waiting.get(id) else panic("a device stays until its Membership is dropped")
   waiting.pop_front()
 }

@@ -1,7 +1,7 @@
 // These tests run the real main on a simulated network and clock.
 import tasks
 import server/scenarios { checkpoint, close, send_sigterm, write_bytes, write_bytes_until }
-import ./samples { nmea }
+import ./samples { nmea, satellites }
 
 with scenarios
 
@@ -51,6 +51,38 @@ test "a device that stops in the middle of a sentence still listens" {
     expect receive("sounder", 10m) == heading
     say("sounder", depth[9..])
     expect receive("compass") == depth
+  })
+}
+
+test "a report is held until it's whole, and then goes out with nothing between its parts" {
+  with_devices(["gps", "other gps", "plotter"], () => {
+    ours = satellites(2, "ours")
+    theirs = satellites(2, "theirs")
+    say("gps", ours[0] + depth)
+    expect exchange("other gps", theirs[0], 10ms) == depth
+    expect receive("plotter") == depth
+    say("gps", ours[1])
+    expect exchange("other gps", theirs[1], 1s) == ours.join("")
+    expect receive("plotter") == (ours + theirs).join("")
+  })
+}
+
+test "damage can't splice the start of one report to the end of the next" {
+  with_devices(["gps", "plotter"], () => {
+    first = satellites(2, "first")
+    second = satellites(2, "second")
+    say("gps", first[0] + (first[1] + second[0]).replace("GPGSV", "GP?SV") + second[1])
+    expect receive("plotter") == ""
+  })
+}
+
+test "a report whose talker leaves partway through is dropped" {
+  with_devices(["gps", "plotter"], () => {
+    parts = satellites(2, "a")
+    say("gps", parts[0])
+    close("gps")
+    say("gps", parts[1])
+    expect receive("plotter") == ""
   })
 }
 

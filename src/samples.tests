@@ -1,8 +1,19 @@
-// Sentences for the tests. These helpers share no code with the parser.
+// Sentences for the tests.
+import ./sentence { Sentence }
 
-// Frames a body as a sentence with a good checksum.
+// Frames a body as a sentence with a good checksum. It shares no code with the parser.
 pub fn nmea(body: Str, start: Str = "$") -> Text {
   var sum = 0
   for byte in body.bytes { sum ^= Int(byte) }
   "{start}{body}*{sum.hex(2).upper_ascii()}\r\n"
 }
+
+// Returns the parts of a list of satellites. `mark` tells one list from another.
+pub fn satellites(total: Size, mark: Str) -> List<Text> {
+  List.filled_by(total, i => nmea("GPGSV,{total},{i + 1},08,{mark},40,083,46"))
+}
+
+pub fn parsed(line: Str) -> Sentence { sentence.parse(line) else panic("a bad sample") }
+
+// Returns the time that's `elapsed` after a test began.
+pub fn at(elapsed: Duration) -> MonotonicTime { MonotonicTime.distant_past() + 24h + elapsed }

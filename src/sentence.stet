@@ -33,6 +33,22 @@ fn is_start(byte: u8) -> Bool { byte is '$' | '!' }
 
 fn is_reserved(byte: u8) -> Bool { byte < ' ' or byte is '$' | '!' | '*' }
 
+fn Sentence.body(self) -> [u8] { @bytes[1..@star] }
+
+// Returns a field, counting the address as field 0. One that's missing is empty, as NMEA lets a
+// talker leave off its last fields.
+pub fn Sentence.field(self, index: Int) -> [u8] { @body().split(',').get(index) else [] }
+
+// Returns the first field, which is usually a talker and a type, as in "GPRMC".
+pub fn Sentence.address(self) -> [u8] { @field(0) }
+
+// Returns the sentence's type, such as "RMC". A maker's own sentence, such as "PGRME", has no
+// talker, so its type is its whole address.
+pub fn Sentence.kind(self) -> [u8] {
+  address = @address()
+  if address.size == 5 and address[0] != 'P' { address[2..] } else { address }
+}
+
 // What a stream begins with.
 pub type Piece =
   | sentence(Sentence)

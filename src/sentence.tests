@@ -27,6 +27,12 @@ test "a good sentence keeps its bytes, whatever its line ending or its checksum'
   expect parse(line)?.bytes == line.bytes
 }
 
+test "a type leaves out the talker, unless the sentence is a maker's own" {
+  expect parse(fix)?.kind() == "RMC".bytes
+  expect parse(nmea("PGRME,15.0,M"))?.kind() == "PGRME".bytes
+  expect parse(nmea("PUBX"))?.kind() == "PUBX".bytes
+}
+
 test "a sentence needs its start, its checksum and its line ending" {
   expect parse(each("", "\n", "*00\n", fix[1..], fix.trim(), fix.replace("*6A", ""))) is none
   expect parse(fix.replace("6A", each("6", "6A ", "6A\r", "+A", "6B"))) is none

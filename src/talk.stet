@@ -2,6 +2,7 @@
 // what the hub has for it.
 import server/listener
 import ./hub { DeviceId, Hub }
+import ./report { Assembler }
 import ./sentence
 
 pub const options: listener.Options = listener.Options {
@@ -15,6 +16,7 @@ pub const options: listener.Options = listener.Options {
 pub fn handle_connection(edit connection: listener.Connection) fails listener.EndReason {
   member = Hub.join()
   id = member.id
+  var assembler = Assembler.new()
   loop {
     connection.mark_idle()
     if listener.is_draining() { fail :draining }
@@ -23,18 +25,25 @@ pub fn handle_connection(edit connection: listener.Connection) fails listener.En
       forever,
       () => Hub.has_waiting(id),
     )
-    if event is :input { read_piece(edit connection, id) }
+    if event is :input { read_piece(edit connection, id, edit assembler) }
 
     // A busy talker's waits all end with :input, so look for output every time.
     if Hub.next(id) is some(next) {
-      connection.send(next.bytes)
+      connection.send(next.bytes())
       connection.flush()
     }
   }
 }
 
-fn read_piece(edit connection: listener.Connection, id: DeviceId) {
+fn read_piece(edit connection: listener.Connection, id: DeviceId, edit assembler: Assembler) {
   (piece, size) = sentence.first_piece(connection.buffered()) else return
   connection.skip(size)
-  if piece is :sentence(good) { Hub.publish(id, good) }
+  match take piece {
+    :sentence(good) => {
+      whole = assembler.add(good, Clock.monotonic()) else return
+      Hub.publish(id, Frozen.of(whole))
+    }
+    :damaged => assembler.abandon_all()
+    :noise => {}
+  }
 }

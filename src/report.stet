@@ -1,0 +1,53 @@
+// Reports, which are what the hub queues, sends and drops. Only this module can make one, and it
+// only makes whole ones, so no other code can handle a part by itself.
+import ./multipart { place_of }
+import ./sentence { Sentence }
+
+pub const max_parts = 99
+
+const max_unfinished = 32  // AIS interleaves at most ten reports on each of two channels.
+const part_timeout = 5s
+
+// One sentence that's complete by itself, or all the parts of a multipart report in order.
+pub type Report { pub readonly parts: List<Sentence> } where 1 <= parts.size <= max_parts
+
+// Returns what goes on the wire.
+pub fn Report.bytes(self) -> List<u8> { @parts.flat_map(part => copy part.bytes) }
+
+type Unfinished { series: List<u8>, total: Int, parts: List<Sentence>, deadline: MonotonicTime }
+
+// Collects one talker's sentences into reports. The list begins with the longest untouched.
+pub type Assembler { unfinished: List<Unfinished> = [] }
+
+pub fn Assembler.new() -> Assembler { Assembler {} }
+
+// Returns the report that this sentence completes, if any. A part that's late or out of turn is
+// dropped, along with the parts before it.
+pub fn Assembler.add(edit self, take sentence: Sentence, now: MonotonicTime) -> Report? {
+  place = place_of(sentence) else return Report { parts: [sentence] }
+  var parts = List<Sentence>()
+  if @unfinished.find_where(each => each.series == place.series) is some(index) {
+    earlier = @unfinished.remove(index)
+    if place.number > 1 and earlier.total == place.total and now <= earlier.deadline {
+      parts = take earlier.parts
+    }
+  }
+
+  if place.number != parts.size + 1 or place.total > max_parts { return none }
+  parts.push(sentence)
+  if place.number == place.total { return Report { parts } }
+
+  if @unfinished.size == max_unfinished { _ = @unfinished.remove(0) }
+  @unfinished.push(Unfinished {
+    series: place.series,
+    total: place.total,
+    parts,
+    deadline: now + part_timeout,
+  })
+
+  none
+}
+
+// Call this after a damaged sentence. It may have been a part of any report, and without an id, as
+// in GSV, the next report's parts could then be taken for the rest of this one.
+pub fn Assembler.abandon_all(edit self) { @unfinished.clear() }
