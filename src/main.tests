@@ -1,6 +1,8 @@
 // These tests run the real main on a simulated network and clock.
 import tasks
-import server/scenarios { checkpoint, close, send_sigterm, write_bytes, write_bytes_until }
+import server/scenarios {
+  checkpoint, close, connect_to, run_command, send_sigterm, write_bytes, write_bytes_until,
+}
 import ./samples { nmea, satellites }
 
 with scenarios
@@ -8,9 +10,18 @@ with scenarios
 const depth = nmea("SDDPT,4.2,0.5")
 const heading = nmea("HCHDT,271.0,T")
 
-// Starts the hub, connects the named devices, and runs `scenario`.
+const config = """
+  \{"ports": [
+    \{"name": "fast", "listen": "127.0.0.1:8090", "bytes_per_second": 100000},
+    \{"name": "radio", "listen": "127.0.0.1:10111"}
+  ]}
+  """
+
+// Starts the hub, connects the named devices, and runs `scenario`. A device is on the fast port
+// unless it has a port of its own.
 fn with_devices(names: [Str], scenario: fn()) {
-  scenarios.run(main, settings: ["--listen", "127.0.0.1:8090"], () => {
+  scenarios.run(main, settings: ["--config", "boat.json"], files: [("boat.json", config)], () => {
+    connect_to("radio", 10111)
     for name in names { say(name, "") }
     scenario()
   })
@@ -92,6 +103,35 @@ test "a device that leaves doesn't disturb the others" {
     say("sounder", depth)
     close("sounder")
     expect receive("plotter") == depth
+  })
+}
+
+// Returns distinct sentences of 48 bytes, which each take a tenth of a second at 4800 baud.
+fn waypoints(count: Size) -> List<Text> {
+  List.filled_by(count, i => nmea("GPWPL,4917.1600,N,12310.6400,W,POINT{i.zero_pad(6)}"))
+}
+
+test "a slow line is filled at its own rate, and doesn't hold up a fast one" {
+  with_devices(["plotter", "radio", "tablet"], () => {
+    route = waypoints(100)
+    say("plotter", route.join(""))
+    expect receive("tablet", 100ms) == route.join("")
+    expect receive("radio", 4840ms) == route[..50].join("")
+    expect receive("radio", 5s) == route[50..].join("")
+  })
+}
+
+test "a mistake in the config file is named, and stops the hub" {
+  (ports, message) = each(
+    ("", "at least one port"),
+    (`{"name": "a", "listen": "nowhere"}`, "HOST:PORT"),
+    (`{"name": "a", "listen": ":8090", "bytes_per_second": 0}`, "bytes_per_second"),
+    (`{"name": "a", "listen": ":8090", "baud": 4800}`, "the name at column 45"),
+  )
+  scenarios.run(main, autostart: false, files: [("boat.json", "\{\"ports\": [{ports}]}")], () => {
+    outcome = run_command("--config boat.json")
+    expect outcome.exit_code == 2
+    expect outcome.stderr.contains(message)
   })
 }
 

@@ -1,7 +1,9 @@
 // Handles one device's connection. It passes what the device says to the hub, and sends the device
 // what the hub has for it.
-import server/listener
+import server/listener { Connection }
 import ./hub { DeviceId, Hub }
+import ./pace { BytesPerSecond, Pace }
+import ./ports { Port }
 import ./report { Assembler }
 import ./sentence
 
@@ -13,37 +15,58 @@ pub const options: listener.Options = listener.Options {
   shutdown_timeout: 4s,
 }
 
-pub fn handle_connection(edit connection: listener.Connection) fails listener.EndReason {
+// What only this connection's task needs to know.
+type Session {
+  id: DeviceId,
+  rate: BytesPerSecond,
+  pace: Pace = Pace.new(),
+  assembler: Assembler = Assembler.new(),
+}
+
+pub fn handle_connection(edit connection: Connection, port: Port) fails listener.EndReason {
   member = Hub.join()
-  id = member.id
-  var assembler = Assembler.new()
+  var session = Session { id: member.id, rate: port.rate }
   loop {
     connection.mark_idle()
     if listener.is_draining() { fail :draining }
-    event = connection.wait_for_more_input_or(
-      hub.output_added_for(id),
-      forever,
-      () => Hub.has_waiting(id),
-    )
-    if event is :input { read_piece(edit connection, id, edit assembler) }
+    if session.wait(edit connection) is :input { session.read_piece(edit connection) }
 
     // A busy talker's waits all end with :input, so look for output every time.
-    if Hub.next(id) is some(next) {
-      connection.send(next.bytes())
-      connection.flush()
-    }
+    session.send_next(edit connection)
   }
 }
 
-fn read_piece(edit connection: listener.Connection, id: DeviceId, edit assembler: Assembler) {
+// Waits for input, or else for the line to be free, or if it's free for something to send.
+fn Session.wait(self, edit connection: Connection) -> listener.InputWaitResult {
+  time_left = @pace.free_at - Clock.monotonic()
+  is_free = time_left <= 0s
+  connection.wait_for_more_input_or(
+    hub.output_added_for(@id),
+    if is_free { forever } else { time_left },
+    () => is_free and Hub.has_waiting(@id),
+  )
+}
+
+fn Session.read_piece(edit self, edit connection: Connection) {
   (piece, size) = sentence.first_piece(connection.buffered()) else return
   connection.skip(size)
   match take piece {
     :sentence(good) => {
-      whole = assembler.add(good, Clock.monotonic()) else return
-      Hub.publish(id, Frozen.of(whole))
+      whole = @assembler.add(good, Clock.monotonic()) else return
+      Hub.publish(@id, Frozen.of(whole))
     }
-    :damaged => assembler.abandon_all()
+    :damaged => @assembler.abandon_all()
     :noise => {}
   }
+}
+
+// A report leaves the hub only when the line is free, and then in one write.
+fn Session.send_next(edit self, edit connection: Connection) {
+  now = Clock.monotonic()
+  if now < @pace.free_at { return }
+  next = Hub.next(@id) else return
+  bytes = next.bytes()
+  @pace.spend(u32(bytes.size), @rate, now)
+  connection.send(bytes)
+  connection.flush()
 }
