@@ -8,12 +8,14 @@ import ./samples { nmea, satellites }
 with scenarios
 
 const depth = nmea("SDDPT,4.2,0.5")
+const fix = nmea("GPRMC,123519,A,4807.038,N,01131.000,E,022.4,084.4,230394,003.1,W")
 const heading = nmea("HCHDT,271.0,T")
 
 const config = """
   \{"ports": [
-    \{"name": "fast", "listen": "127.0.0.1:8090", "bytes_per_second": 100000},
-    \{"name": "radio", "listen": "127.0.0.1:10111"}
+    \{"name": "fast", "listen": "127.0.0.1:8090", "bytes_per_second": 100000,
+     "wants": \{"other": 5}},
+    \{"name": "radio", "listen": "127.0.0.1:10111", "wants": \{"RMC": 1, "WPL": 2}}
   ]}
   """
 
@@ -27,7 +29,8 @@ fn with_devices(names: [Str], scenario: fn()) {
   })
 }
 
-// Sends text from a device, and returns what the device receives in the next `time`.
+// Sends text from a device, and returns what the device receives in the next `time`. If something
+// arrives just before the end, it reads for up to 100 ms more.
 fn exchange(device: Str, text: Str, time: Duration) -> Text {
   write_bytes_until(device, text, time, _ => false).bytes().utf8_lossy()
 }
@@ -121,11 +124,29 @@ test "a slow line is filled at its own rate, and doesn't hold up a fast one" {
   })
 }
 
+test "a listener gets only the types that it chose" {
+  with_devices(["gps", "radio"], () => {
+    say("gps", depth + fix + heading)
+    expect receive("radio") == fix
+  })
+}
+
+test "a reading waits only for the sentence on the line, however much else is waiting" {
+  with_devices(["plotter", "radio"], () => {
+    route = waypoints(100)
+    say("plotter", route.join("") + fix)
+    expect receive("radio", 100ms) == route[0] + fix
+    expect receive("radio", 11s) == route[1..].join("")
+  })
+}
+
 test "a mistake in the config file is named, and stops the hub" {
   (ports, message) = each(
     ("", "at least one port"),
     (`{"name": "a", "listen": "nowhere"}`, "HOST:PORT"),
     (`{"name": "a", "listen": ":8090", "bytes_per_second": 0}`, "bytes_per_second"),
+    (`{"name": "a", "listen": ":8090", "wants": {"RMC": 10}}`, "1 to 9"),
+    (`{"name": "a", "listen": ":8090", "wants": {"GPRMC": 1}}`, "types such as RMC"),
     (`{"name": "a", "listen": ":8090", "baud": 4800}`, "the name at column 45"),
   )
   scenarios.run(main, autostart: false, files: [("boat.json", "\{\"ports\": [{ports}]}")], () => {

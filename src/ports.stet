@@ -4,6 +4,7 @@ import json { Json }
 import net
 import settings
 import system
+import ./choice { Choice, Wants }
 import ./pace { BytesPerSecond }
 
 pub data Options is cli.Cli {
@@ -16,15 +17,17 @@ data Entry is Json {
   name: Text,
   listen: system.Setting,
   bytes_per_second: BytesPerSecond = 480,  // This is 4800 baud, NMEA 0183's standard speed.
+  wants: Wants = Map(),
 }
 
-pub data Port { name: Text, host: net.Host, number: net.Port, rate: BytesPerSecond }
+pub data Port { name: Text, host: net.Host, number: net.Port, choice: Choice }
 
 pub fn load() -> List<Port> {
   config = settings.load(() => settings.read_json<Config>(cli.given<Options>().config.path()))
   config.ports.map(entry => {
     (host, number) = settings.parse_address(entry.listen)
       else fail settings.invalid("listen", "must be HOST:PORT, for the port named {entry.name}")
-    Port { name: entry.name, host, number, rate: entry.bytes_per_second }
+    chosen = Choice { rate: entry.bytes_per_second, wants: entry.wants }
+    Port { name: entry.name, host, number, choice: chosen }
   })
 }

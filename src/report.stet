@@ -9,7 +9,16 @@ const max_unfinished = 32  // AIS interleaves at most ten reports on each of two
 const part_timeout = 5s
 
 // One sentence that's complete by itself, or all the parts of a multipart report in order.
-pub type Report { pub readonly parts: List<Sentence> } where 1 <= parts.size <= max_parts
+pub type Report { pub readonly parts: Parts, pub readonly size: u32 }
+
+type Parts = List<Sentence> where 1 <= it.size <= max_parts
+
+fn report_from(take parts: Parts) -> Report {
+  size = u32(parts.sum(part => part.bytes.size))
+  Report { parts, size }
+}
+
+pub fn Report.kind(self) -> [u8] { @parts[0].kind() }
 
 // Returns what goes on the wire.
 pub fn Report.bytes(self) -> List<u8> { @parts.flat_map(part => copy part.bytes) }
@@ -24,7 +33,7 @@ pub fn Assembler.new() -> Assembler { Assembler {} }
 // Returns the report that this sentence completes, if any. A part that's late or out of turn is
 // dropped, along with the parts before it.
 pub fn Assembler.add(edit self, take sentence: Sentence, now: MonotonicTime) -> Report? {
-  place = place_of(sentence) else return Report { parts: [sentence] }
+  place = place_of(sentence) else return report_from([sentence])
   var parts = List<Sentence>()
   if @unfinished.find_where(each => each.series == place.series) is some(index) {
     earlier = @unfinished.remove(index)
@@ -35,7 +44,7 @@ pub fn Assembler.add(edit self, take sentence: Sentence, now: MonotonicTime) -> 
 
   if place.number != parts.size + 1 or place.total > max_parts { return none }
   parts.push(sentence)
-  if place.number == place.total { return Report { parts } }
+  if place.number == place.total { return report_from(parts) }
 
   if @unfinished.size == max_unfinished { _ = @unfinished.remove(0) }
   @unfinished.push(Unfinished {

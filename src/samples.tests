@@ -1,4 +1,5 @@
 // Sentences for the tests.
+import ./report { Assembler, Report }
 import ./sentence { Sentence }
 
 // Frames a body as a sentence with a good checksum. It shares no code with the parser.
@@ -14,6 +15,17 @@ pub fn satellites(total: Size, mark: Str) -> List<Text> {
 }
 
 pub fn parsed(line: Str) -> Sentence { sentence.parse(line) else panic("a bad sample") }
+
+pub fn report_of(lines: [Text]) -> Frozen<Report> {
+  var assembler = Assembler.new()
+  for line in lines {
+    if assembler.add(parsed(line), at(0s)) is some(whole) { return Frozen.of(whole) }
+  }
+
+  panic("an unfinished sample")
+}
+
+pub fn text_of(whole: Report) -> Text { whole.bytes().utf8_lossy() }
 
 // Returns the time that's `elapsed` after a test began.
 pub fn at(elapsed: Duration) -> MonotonicTime { MonotonicTime.distant_past() + 24h + elapsed }

@@ -24,8 +24,8 @@ type Session {
 }
 
 pub fn handle_connection(edit connection: Connection, port: Port) fails listener.EndReason {
-  member = Hub.join()
-  var session = Session { id: member.id, rate: port.rate }
+  member = Hub.join(port.choice.wants)
+  var session = Session { id: member.id, rate: port.choice.rate }
   loop {
     connection.mark_idle()
     if listener.is_draining() { fail :draining }
@@ -65,8 +65,7 @@ fn Session.send_next(edit self, edit connection: Connection) {
   now = Clock.monotonic()
   if now < @pace.free_at { return }
   next = Hub.next(@id) else return
-  bytes = next.bytes()
-  @pace.spend(u32(bytes.size), @rate, now)
-  connection.send(bytes)
+  @pace.spend(next.size, @rate, now)
+  connection.send(next.bytes())
   connection.flush()
 }
