@@ -1,6 +1,7 @@
 // All that waits for one listener. Each priority has room of its own, and the highest goes first,
 // so a flood at one priority takes neither room nor turns from a higher one.
 import ./choice { Wants, lowest_priority }
+import ./device { DeviceId }
 import ./level { Level }
 import ./report { Report }
 
@@ -14,9 +15,9 @@ pub fn Backlog.new(take wants: Wants) -> Backlog {
 pub fn Backlog.is_empty(self) -> Bool { @levels.all(level => level.is_empty()) }
 
 // Adds the report if the listener wants it, and returns whether it does.
-pub fn Backlog.offer(edit self, report: Frozen<Report>) -> Bool {
+pub fn Backlog.offer(edit self, source: DeviceId, report: Frozen<Report>) -> Bool {
   priority = choice.priority_of(@wants, report.kind()) else return false
-  @levels[priority - 1].add(report)
+  @levels[priority - 1].add(source, report)
   true
 }
 

@@ -7,7 +7,7 @@ fn new_backlog() -> Backlog {
   Backlog.new(Map.of_pairs<Text, Priority>([("DSC", 1), ("WPL", 5), ("TXT", 9)]))
 }
 
-fn Backlog.hear(edit self, line: Str) { _ = @offer(report_of([line])) }
+fn Backlog.hear(edit self, line: Str) { _ = @offer(DeviceId(0), report_of([line])) }
 
 fn Backlog.drain(edit self) -> List<Text> {
   var sent = List<Text>()

@@ -2,12 +2,10 @@
 import tasks
 import ./backlog { Backlog }
 import ./choice { Wants }
+import ./device { DeviceId }
 import ./report { Report }
 
 pub shared port Hub = Devices { join, leave, publish, has_waiting, next }
-
-// Each connection is one device, which may both talk and listen.
-pub type DeviceId = distinct Int
 
 pub type Devices { backlogs: Map<DeviceId, Backlog> = Map(), next_id: Int = 0 }
 
@@ -33,7 +31,7 @@ fn Devices.leave(edit self, id: DeviceId) { @backlogs.swap_remove(id) }
 // Offers a report to every device but the one that it came from.
 fn Devices.publish(edit self, source: DeviceId, report: Frozen<Report>) {
   for id, edit backlog in @backlogs {
-    if id != source and backlog.offer(report) { output_added_for(id).wake_all() }
+    if id != source and backlog.offer(source, report) { output_added_for(id).wake_all() }
   }
 }
 

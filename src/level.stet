@@ -1,24 +1,56 @@
-// The reports that wait for one listener at one priority.
+// The reports that wait for one listener at one priority. Each talker has a lane, and the lanes
+// share the line and the room by bytes, so one that says more, or says it at greater length, gets
+// no more than another that also has something to say.
+import ./device { DeviceId }
 import ./report { Report }
 
 // The largest report fits in this, and a 4800 baud line takes over two minutes to carry it.
 pub const capacity = 64 << 10
 
-pub type Level { waiting: Deque<Frozen<Report>> = Deque(), size: Int = 0 }
+// `size` is the bytes that are waiting. `credit` is the bytes of the line that the lane has earned
+// and not yet spent. It pays before it sends, so an empty lane owes nothing and can be removed.
+type Lane {
+  source: DeviceId,
+  waiting: Deque<Frozen<Report>> = Deque(),
+  size: Int = 0,
+  credit: Int = 0,
+}
+
+// Returns the credit that the lane still needs for its first report.
+fn Lane.shortfall(self) -> Int { max(@waiting[0].size - @credit, 0) }
+
+// No lane is empty.
+pub type Level { lanes: List<Lane> = [] }
 
 pub fn Level.new() -> Level { Level {} }
 
-pub fn Level.is_empty(self) -> Bool { @waiting.is_empty() }
+pub fn Level.is_empty(self) -> Bool { @lanes.is_empty() }
 
-// Adds a report, and drops the oldest ones if that's what it takes to make room.
-pub fn Level.add(edit self, report: Frozen<Report>) {
-  @waiting.push_back(report)
-  @size += report.size
-  while @size > capacity { _ = @next() }
+// Adds a report. If there's no room, the talker with the most waiting loses its oldest.
+pub fn Level.add(edit self, source: DeviceId, report: Frozen<Report>) {
+  if not @lanes.any(lane => lane.source == source) { @lanes.push(Lane { source }) }
+  edit lane = @lanes.first_where(each => each.source == source) else panic("it was just added")
+  lane.waiting.push_back(report)
+  lane.size += report.size
+
+  while @lanes.sum(each => each.size) > capacity {
+    _ = @remove_first(@lanes.find_max_by(each => each.size) else panic("some lane has the bytes"))
+  }
 }
 
+// All lanes earn credit together, until one can pay for its first report, which is returned.
 pub fn Level.next(edit self) -> Frozen<Report>? {
-  report = try @waiting.pop_front()
-  @size -= report.size
+  winner = try @lanes.find_min_by(lane => lane.shortfall())
+  earned = @lanes[winner].shortfall()
+  for edit lane in @lanes { lane.credit += earned }
+  @lanes[winner].credit -= @lanes[winner].waiting[0].size
+  @remove_first(winner)
+}
+
+fn Level.remove_first(edit self, index: Int) -> Frozen<Report> {
+  edit lane = @lanes[index]
+  report = lane.waiting.remove(0)
+  lane.size -= report.size
+  if lane.waiting.is_empty() { _ = @lanes.remove(index) }
   report
 }

@@ -140,6 +140,15 @@ test "a reading waits only for the sentence on the line, however much else is wa
   })
 }
 
+test "instruments at one priority share a slow line" {
+  with_devices(["plotter", "radio"], () => {
+    route = waypoints(100)
+    say("plotter", route[..99].join(""))
+    say("tablet", route[99])
+    expect receive("radio", 11s) == (route[..2] + route[99..] + route[2..99]).join("")
+  })
+}
+
 test "a mistake in the config file is named, and stops the hub" {
   (ports, message) = each(
     ("", "at least one port"),

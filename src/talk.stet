@@ -1,7 +1,8 @@
 // Handles one device's connection. It passes what the device says to the hub, and sends the device
 // what the hub has for it.
 import server/listener { Connection }
-import ./hub { DeviceId, Hub }
+import ./device { DeviceId }
+import ./hub { Hub }
 import ./pace { BytesPerSecond, Pace }
 import ./ports { Port }
 import ./report { Assembler }
