@@ -19,6 +19,22 @@ type Lane {
 // Returns the credit that the lane still needs for its first report.
 fn Lane.shortfall(self) -> Int { max(@waiting[0].size - @credit, 0) }
 
+// A reading takes the place of its stale one. At the back, a subject that's updated often would
+// never reach the front.
+fn Lane.add(edit self, report: Frozen<Report>) {
+  @size += report.size
+  if report.subject is not none {
+    for index, stale in @waiting {
+      if stale.subject == report.subject {
+        @size -= stale.size
+        return @waiting.set(index, report)
+      }
+    }
+  }
+
+  @waiting.push_back(report)
+}
+
 // No lane is empty.
 pub type Level { lanes: List<Lane> = [] }
 
@@ -30,8 +46,7 @@ pub fn Level.is_empty(self) -> Bool { @lanes.is_empty() }
 pub fn Level.add(edit self, source: DeviceId, report: Frozen<Report>) {
   if not @lanes.any(lane => lane.source == source) { @lanes.push(Lane { source }) }
   edit lane = @lanes.first_where(each => each.source == source) else panic("it was just added")
-  lane.waiting.push_back(report)
-  lane.size += report.size
+  lane.add(report)
 
   while @lanes.sum(each => each.size) > capacity {
     _ = @remove_first(@lanes.find_max_by(each => each.size) else panic("some lane has the bytes"))

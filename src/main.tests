@@ -140,6 +140,14 @@ test "a reading waits only for the sentence on the line, however much else is wa
   })
 }
 
+test "a slow line skips to the newest reading" {
+  with_devices(["gps", "radio"], () => {
+    fixes = List.filled_by(50, i => nmea("GPRMC,1235{i.zero_pad(2)},A,4807.038,N,01131.000,E"))
+    say("gps", fixes.join(""))
+    expect receive("radio", 10s) == fixes[0] + fixes[49]
+  })
+}
+
 test "instruments at one priority share a slow line" {
   with_devices(["plotter", "radio"], () => {
     route = waypoints(100)

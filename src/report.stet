@@ -1,6 +1,7 @@
 // Reports, which are what the hub queues, sends and drops. Only this module can make one, and it
 // only makes whole ones, so no other code can handle a part by itself.
 import ./multipart { place_of }
+import ./readings { subject_of }
 import ./sentence { Sentence }
 
 pub const max_parts = 99
@@ -9,13 +10,18 @@ const max_unfinished = 32  // AIS interleaves at most ten reports on each of two
 const part_timeout = 5s
 
 // One sentence that's complete by itself, or all the parts of a multipart report in order.
-pub type Report { pub readonly parts: Parts, pub readonly size: u32 }
+pub type Report {
+  pub readonly parts: Parts,
+  pub readonly size: u32,
+  pub readonly subject: List<u8>?,  // This is none unless the report is a reading.
+}
 
 type Parts = List<Sentence> where 1 <= it.size <= max_parts
 
 fn report_from(take parts: Parts) -> Report {
   size = u32(parts.sum(part => part.bytes.size))
-  Report { parts, size }
+  subject = subject_of(parts[0])
+  Report { parts, size, subject }
 }
 
 pub fn Report.kind(self) -> [u8] { @parts[0].kind() }

@@ -35,6 +35,8 @@ fn is_reserved(byte: u8) -> Bool { byte < ' ' or byte is '$' | '!' | '*' }
 
 fn Sentence.body(self) -> [u8] { @bytes[1..@star] }
 
+pub fn Sentence.fields(self) -> List<[u8]> { @body().split(',').list() }
+
 // Returns a field, counting the address as field 0. One that's missing is empty, as NMEA lets a
 // talker leave off its last fields.
 pub fn Sentence.field(self, index: Int) -> [u8] { @body().split(',').get(index) else [] }
