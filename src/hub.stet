@@ -1,11 +1,11 @@
 // The state that all connections share: who is connected, and what waits to be sent to each.
 import tasks
 import ./backlog { Backlog }
-import ./choice { Wants }
+import ./choice { Choice }
 import ./device { DeviceId }
 import ./report { Report }
 
-pub shared port Hub = Devices { join, leave, publish, has_waiting, next }
+pub shared port Hub = Devices { join, leave, publish, has_waiting, free_at, next }
 
 pub type Devices { backlogs: Map<DeviceId, Backlog> = Map(), next_id: Int = 0 }
 
@@ -19,25 +19,29 @@ pub fn output_added_for(id: DeviceId) -> tasks.Notify { output_added.derive(Int(
 // However a connection ends, its Membership is dropped, and that removes the device.
 pub unique type Membership { pub readonly id: DeviceId } cleanup Hub.leave(id)
 
-fn Devices.join(edit self, take wants: Wants) -> Membership {
+fn Devices.join(edit self, take chosen: Choice) -> Membership {
   id = DeviceId(@next_id)
   @next_id += 1
-  @backlogs[id] = Backlog.new(wants)
+  @backlogs[id] = Backlog.new(chosen)
   Membership { id }
 }
 
 fn Devices.leave(edit self, id: DeviceId) { @backlogs.swap_remove(id) }
 
 // Offers a report to every device but the one that it came from.
-fn Devices.publish(edit self, source: DeviceId, report: Frozen<Report>) {
+fn Devices.publish(edit self, source: DeviceId, report: Frozen<Report>, now: MonotonicTime) {
   for id, edit backlog in @backlogs {
-    if id != source and backlog.offer(source, report) { output_added_for(id).wake_all() }
+    if id != source and backlog.offer(source, report, now) { output_added_for(id).wake_all() }
   }
 }
 
 fn Devices.has_waiting(self, id: DeviceId) -> Bool { not @backlog_of(id).is_empty() }
 
-fn Devices.next(edit self, id: DeviceId) -> Frozen<Report>? { @backlog_of(id).next() }
+fn Devices.free_at(self, id: DeviceId) -> MonotonicTime { @backlog_of(id).free_at() }
+
+fn Devices.next(edit self, id: DeviceId, now: MonotonicTime) -> Frozen<Report>? {
+  @backlog_of(id).next(now)
+}
 
 fn Devices.backlog_of(self, id: DeviceId) -> edit Backlog {
   @backlogs.get(id) else panic("a device stays until its Membership is dropped")

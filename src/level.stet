@@ -7,32 +7,29 @@ import ./report { Report }
 // The largest report fits in this, and a 4800 baud line takes over two minutes to carry it.
 pub const capacity = 64 << 10
 
+pub data Waiting { report: Frozen<Report>, since: MonotonicTime }
+
 // `size` is the bytes that are waiting. `credit` is the bytes of the line that the lane has earned
 // and not yet spent. It pays before it sends, so an empty lane owes nothing and can be removed.
-type Lane {
-  source: DeviceId,
-  waiting: Deque<Frozen<Report>> = Deque(),
-  size: Int = 0,
-  credit: Int = 0,
-}
+type Lane { source: DeviceId, queue: Deque<Waiting> = Deque(), size: Int = 0, credit: Int = 0 }
 
 // Returns the credit that the lane still needs for its first report.
-fn Lane.shortfall(self) -> Int { max(@waiting[0].size - @credit, 0) }
+fn Lane.shortfall(self) -> Int { max(@queue[0].report.size - @credit, 0) }
 
 // A reading takes the place of its stale one. At the back, a subject that's updated often would
 // never reach the front.
-fn Lane.add(edit self, report: Frozen<Report>) {
-  @size += report.size
-  if report.subject is not none {
-    for index, stale in @waiting {
-      if stale.subject == report.subject {
-        @size -= stale.size
-        return @waiting.set(index, report)
+fn Lane.add(edit self, waiting: Waiting) {
+  @size += waiting.report.size
+  if waiting.report.subject is not none {
+    for index, stale in @queue {
+      if stale.report.subject == waiting.report.subject {
+        @size -= stale.report.size
+        return @queue.set(index, waiting)
       }
     }
   }
 
-  @waiting.push_back(report)
+  @queue.push_back(waiting)
 }
 
 // No lane is empty.
@@ -43,10 +40,10 @@ pub fn Level.new() -> Level { Level {} }
 pub fn Level.is_empty(self) -> Bool { @lanes.is_empty() }
 
 // Adds a report. If there's no room, the talker with the most waiting loses its oldest.
-pub fn Level.add(edit self, source: DeviceId, report: Frozen<Report>) {
+pub fn Level.add(edit self, source: DeviceId, waiting: Waiting) {
   if not @lanes.any(lane => lane.source == source) { @lanes.push(Lane { source }) }
   edit lane = @lanes.first_where(each => each.source == source) else panic("it was just added")
-  lane.add(report)
+  lane.add(waiting)
 
   while @lanes.sum(each => each.size) > capacity {
     _ = @remove_first(@lanes.find_max_by(each => each.size) else panic("some lane has the bytes"))
@@ -54,18 +51,18 @@ pub fn Level.add(edit self, source: DeviceId, report: Frozen<Report>) {
 }
 
 // All lanes earn credit together, until one can pay for its first report, which is returned.
-pub fn Level.next(edit self) -> Frozen<Report>? {
+pub fn Level.next(edit self) -> Waiting? {
   winner = try @lanes.find_min_by(lane => lane.shortfall())
   earned = @lanes[winner].shortfall()
   for edit lane in @lanes { lane.credit += earned }
-  @lanes[winner].credit -= @lanes[winner].waiting[0].size
+  @lanes[winner].credit -= @lanes[winner].queue[0].report.size
   @remove_first(winner)
 }
 
-fn Level.remove_first(edit self, index: Int) -> Frozen<Report> {
+fn Level.remove_first(edit self, index: Int) -> Waiting {
   edit lane = @lanes[index]
-  report = lane.waiting.remove(0)
-  lane.size -= report.size
-  if lane.waiting.is_empty() { _ = @lanes.remove(index) }
-  report
+  waiting = lane.queue.remove(0)
+  lane.size -= waiting.report.size
+  if lane.queue.is_empty() { _ = @lanes.remove(index) }
+  waiting
 }

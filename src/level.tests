@@ -1,15 +1,16 @@
-import ./samples { nmea, report_of, text_of }
+import ./samples { at, nmea, report_of, text_of }
 
 // Adds a report of exactly `size` bytes, whose text begins with "$P" and its talker's number.
 fn Level.hear(edit self, talker: Int, size: Int) {
-  @add(DeviceId(talker), report_of([nmea("P{talker},".pad_end(size - 6, 'x'))]))
+  report = report_of([nmea("P{talker},".pad_end(size - 6, 'x'))])
+  @add(DeviceId(talker), Waiting { report, since: at(0s) })
 }
 
 // Sends up to `count` reports, and returns the bytes that each of three talkers got through.
 fn Level.send(edit self, count: Int) -> [Int; 3] {
   var sent = [0; 3]
   for _ in 0..count {
-    text = text_of(@next() else break)
+    text = text_of(@next()?.report else break)
     sent[Int(text[2] - '0')] += text.size
   }
 

@@ -3,7 +3,6 @@
 import server/listener { Connection }
 import ./device { DeviceId }
 import ./hub { Hub }
-import ./pace { BytesPerSecond, Pace }
 import ./ports { Port }
 import ./report { Assembler }
 import ./sentence
@@ -17,16 +16,11 @@ pub const options: listener.Options = listener.Options {
 }
 
 // What only this connection's task needs to know.
-type Session {
-  id: DeviceId,
-  rate: BytesPerSecond,
-  pace: Pace = Pace.new(),
-  assembler: Assembler = Assembler.new(),
-}
+type Session { id: DeviceId, assembler: Assembler = Assembler.new() }
 
 pub fn handle_connection(edit connection: Connection, port: Port) fails listener.EndReason {
-  member = Hub.join(port.choice.wants)
-  var session = Session { id: member.id, rate: port.choice.rate }
+  member = Hub.join(port.choice)
+  var session = Session { id: member.id }
   loop {
     connection.mark_idle()
     if listener.is_draining() { fail :draining }
@@ -39,7 +33,7 @@ pub fn handle_connection(edit connection: Connection, port: Port) fails listener
 
 // Waits for input, or else for the line to be free, or if it's free for something to send.
 fn Session.wait(self, edit connection: Connection) -> listener.InputWaitResult {
-  time_left = @pace.free_at - Clock.monotonic()
+  time_left = Hub.free_at(@id) - Clock.monotonic()
   is_free = time_left <= 0s
   connection.wait_for_more_input_or(
     hub.output_added_for(@id),
@@ -53,8 +47,9 @@ fn Session.read_piece(edit self, edit connection: Connection) {
   connection.skip(size)
   match take piece {
     :sentence(good) => {
-      whole = @assembler.add(good, Clock.monotonic()) else return
-      Hub.publish(@id, Frozen.of(whole))
+      now = Clock.monotonic()
+      whole = @assembler.add(good, now) else return
+      Hub.publish(@id, Frozen.of(whole), now)
     }
     :damaged => @assembler.abandon_all()
     :noise => {}
@@ -62,11 +57,8 @@ fn Session.read_piece(edit self, edit connection: Connection) {
 }
 
 // A report leaves the hub only when the line is free, and then in one write.
-fn Session.send_next(edit self, edit connection: Connection) {
-  now = Clock.monotonic()
-  if now < @pace.free_at { return }
-  next = Hub.next(@id) else return
-  @pace.spend(next.size, @rate, now)
+fn Session.send_next(self, edit connection: Connection) {
+  next = Hub.next(@id, Clock.monotonic()) else return
   connection.send(next.bytes())
   connection.flush()
 }
