@@ -157,6 +157,46 @@ test "instruments at one priority share a slow line" {
   })
 }
 
+test "a repeater's echoes go no further, but its own sentences do" {
+  with_devices(["sounder", "plotter", "tablet"], () => {
+    since = checkpoint()
+    say("sounder", depth)
+    expect receive("plotter") == depth
+    say("plotter", depth + fix + depth)
+    expect receive("tablet") == depth + fix
+    expect receive("sounder") == fix
+    expect since.log_lines().count(line => line.contains("repeats what it's sent")) == 1
+  })
+}
+
+test "two repeaters that rename the talker don't make a loop" {
+  with_devices(["sounder", "plotter", "tablet"], () => {
+    say("sounder", depth)
+    expect receive("plotter") == depth and receive("tablet") == depth
+    say("plotter", nmea("ECDPT,4.2,0.5"))
+    say("tablet", nmea("IIDPT,4.2,0.5"))
+    for device in ["sounder", "plotter", "tablet"] { expect receive(device) == "" }
+  })
+}
+
+test "a steady reading isn't taken for an echo" {
+  with_devices(["sounder", "plotter"], () => {
+    for _ in 0..3 {
+      say("sounder", depth)
+      expect receive("plotter") == depth
+      say("plotter", depth)
+    }
+  })
+}
+
+test "a device can't echo what it wasn't sent" {
+  with_devices(["sounder", "radio", "plotter"], () => {
+    say("sounder", depth)
+    say("radio", depth)
+    expect receive("plotter") == depth + depth
+  })
+}
+
 test "a mistake in the config file is named, and stops the hub" {
   (ports, message) = each(
     ("", "at least one port"),

@@ -46,9 +46,13 @@ pub fn Sentence.address(self) -> [u8] { @field(0) }
 
 // Returns the sentence's type, such as "RMC". A maker's own sentence, such as "PGRME", has no
 // talker, so its type is its whole address.
-pub fn Sentence.kind(self) -> [u8] {
-  address = @address()
-  if address.size == 5 and address[0] != 'P' { address[2..] } else { address }
+pub fn Sentence.kind(self) -> [u8] { @without_talker().cut(',').0 }
+
+// Returns the type and the fields after it.
+pub fn Sentence.without_talker(self) -> [u8] {
+  body = @body()
+  has_talker = body.find_or_end(',') == 5 and body[0] != 'P'
+  if has_talker { body[2..] } else { body }
 }
 
 // What a stream begins with.

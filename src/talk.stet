@@ -2,10 +2,11 @@
 // what the hub has for it.
 import server/listener { Connection }
 import ./device { DeviceId }
+import ./echoes { Echoes }
 import ./hub { Hub }
 import ./ports { Port }
 import ./report { Assembler }
-import ./sentence
+import ./sentence { Sentence }
 
 pub const options: listener.Options = listener.Options {
   max_connections: 32,
@@ -15,12 +16,20 @@ pub const options: listener.Options = listener.Options {
   shutdown_timeout: 4s,
 }
 
-// What only this connection's task needs to know.
-type Session { id: DeviceId, assembler: Assembler = Assembler.new() }
+// What only this connection's task needs to know. A device that does something wrong does it many
+// times a second, so the flags see that each fault is logged once.
+type Session {
+  id: DeviceId,
+  name: Text,
+  assembler: Assembler = Assembler.new(),
+  echoes: Echoes = Echoes.new(),
+  has_echoed: Bool = false,
+  has_sent_damage: Bool = false,
+}
 
 pub fn handle_connection(edit connection: Connection, port: Port) fails listener.EndReason {
   member = Hub.join(port.choice)
-  var session = Session { id: member.id }
+  var session = Session { id: member.id, name: port.name }
   loop {
     connection.mark_idle()
     if listener.is_draining() { fail :draining }
@@ -46,19 +55,31 @@ fn Session.read_piece(edit self, edit connection: Connection) {
   (piece, size) = sentence.first_piece(connection.buffered()) else return
   connection.skip(size)
   match take piece {
-    :sentence(good) => {
-      now = Clock.monotonic()
-      whole = @assembler.add(good, now) else return
-      Hub.publish(@id, Frozen.of(whole), now)
+    :sentence(good) => @hear(good, Clock.monotonic())
+    :damaged => {
+      @assembler.abandon_all()
+      if not replace(edit @has_sent_damage, true) {
+        Log.line("a device on {@name} sent a damaged sentence")
+      }
     }
-    :damaged => @assembler.abandon_all()
     :noise => {}
   }
 }
 
+fn Session.hear(edit self, take good: Sentence, now: MonotonicTime) {
+  whole = @assembler.add(good, now) else return
+  if not @echoes.is_echo(whole, now) {
+    Hub.publish(@id, Frozen.of(whole), now)
+  } else if not replace(edit @has_echoed, true) {
+    Log.line("a device on {@name} repeats what it's sent, so its echoes are being dropped")
+  }
+}
+
 // A report leaves the hub only when the line is free, and then in one write.
-fn Session.send_next(self, edit connection: Connection) {
-  next = Hub.next(@id, Clock.monotonic()) else return
+fn Session.send_next(edit self, edit connection: Connection) {
+  now = Clock.monotonic()
+  next = Hub.next(@id, now) else return
+  @echoes.remember(next, now, Hub.free_at(@id))
   connection.send(next.bytes())
   connection.flush()
 }
