@@ -9,15 +9,18 @@ import ./report { Report }
 // A display shows a reading as current, so an old depth is worse than none.
 const shelf_life = 30s
 
-// Priority p waits in `levels[p - 1]`.
-pub type Backlog { chosen: Choice, levels: List<Level>, pace: Pace = Pace.new() }
-  where levels.size == lowest_priority
+pub type Backlog {
+  chosen: Choice,
+  levels: List<Level> = empty_levels(),  // Priority p waits in `levels[p - 1]`.
+  reply: Frozen<Report>? = none,  // The reply to the listener's latest request goes before those.
+  pace: Pace = Pace.new(),
+} where levels.size == lowest_priority
 
-pub fn Backlog.new(take chosen: Choice) -> Backlog {
-  Backlog { chosen, levels: List.filled(lowest_priority, Level.new()) }
-}
+pub fn Backlog.new(take chosen: Choice) -> Backlog { Backlog { chosen } }
 
-pub fn Backlog.is_empty(self) -> Bool { @levels.all(level => level.is_empty()) }
+fn empty_levels() -> List<Level> { List.filled(lowest_priority, Level.new()) }
+
+pub fn Backlog.is_empty(self) -> Bool { @reply is none and @levels.all(level => level.is_empty()) }
 
 // Returns when the line will have carried all that `next` has returned.
 pub fn Backlog.free_at(self) -> MonotonicTime { @pace.free_at }
@@ -29,22 +32,39 @@ pub fn Backlog.offer(
   report: Frozen<Report>,
   now: MonotonicTime,
 ) -> Bool {
-  priority = choice.priority_of(@chosen.wants, report.kind()) else return false
-
   // The wait for what's already on the line doesn't count, or a long report of low priority could
   // make an urgent reading expire.
-  @levels[priority - 1].add(source, Waiting { report, since: max(now, @pace.free_at) })
+  @add(source, Waiting { report, since: max(now, @pace.free_at) })
+}
+
+fn Backlog.add(edit self, source: DeviceId, waiting: Waiting) -> Bool {
+  priority = choice.priority_of(@chosen.wants, waiting.report.kind()) else return false
+  @levels[priority - 1].add(source, waiting)
   true
 }
+
+// Changes the listener's choice. What's waiting stays if it's still wanted, at its new priority.
+pub fn Backlog.choose(edit self, take chosen: Choice) {
+  @chosen = chosen
+  for level in replace(edit @levels, empty_levels()) {
+    for (source, waiting) in level.contents() { _ = @add(source, waiting) }
+  }
+}
+
+pub fn Backlog.answer(edit self, reply: Frozen<Report>) { @reply = reply }
 
 // Removes and returns what should be sent now, if the line is free, and counts it as sent.
 pub fn Backlog.next(edit self, now: MonotonicTime) -> Frozen<Report>? {
   if now < @pace.free_at { return none }
+  report = try (@reply.take() else @most_urgent(now))
+  @pace.spend(report.size, @chosen.rate, now)
+  report
+}
+
+fn Backlog.most_urgent(edit self, now: MonotonicTime) -> Frozen<Report>? {
   for edit level in @levels {
     while level.next() is some(waiting) {
-      if has_expired(waiting, now) { continue }
-      @pace.spend(waiting.report.size, @chosen.rate, now)
-      return waiting.report
+      if not has_expired(waiting, now) { return waiting.report }
     }
   }
 

@@ -89,3 +89,14 @@ test "a long report of low priority can't make readings expire" {
   for talker in 1..3 { backlog.hear([nmea("SDDPT,{talker}")], talker) }
   expect backlog.drain() == [nmea("SDDPT,1"), nmea("SDDPT,2")]
 }
+
+test "a new choice keeps what's still wanted, at its new priority" {
+  var backlog = new_backlog()
+  for line in [distress, nmea("SDDPT,4.2"), nmea("GPWPL,1")] { backlog.hear([line]) }
+  backlog.choose(Choice {
+    rate: 480,
+    wants: Map.of_pairs<Text, Priority>([("WPL", 1), ("DSC", 2)]),
+  })
+
+  expect backlog.drain() == [nmea("GPWPL,1"), distress]
+}

@@ -5,7 +5,7 @@ import ./choice { Choice }
 import ./device { DeviceId }
 import ./report { Report }
 
-pub shared port Hub = Devices { join, leave, publish, has_waiting, free_at, next }
+pub shared port Hub = Devices { join, leave, publish, choose, answer, has_waiting, free_at, next }
 
 pub type Devices { backlogs: Map<DeviceId, Backlog> = Map(), next_id: Int = 0 }
 
@@ -34,6 +34,10 @@ fn Devices.publish(edit self, source: DeviceId, report: Frozen<Report>, now: Mon
     if id != source and backlog.offer(source, report, now) { output_added_for(id).wake_all() }
   }
 }
+
+fn Devices.choose(edit self, id: DeviceId, take chosen: Choice) { @backlog_of(id).choose(chosen) }
+
+fn Devices.answer(edit self, id: DeviceId, reply: Frozen<Report>) { @backlog_of(id).answer(reply) }
 
 fn Devices.has_waiting(self, id: DeviceId) -> Bool { not @backlog_of(id).is_empty() }
 

@@ -39,6 +39,11 @@ pub fn Level.new() -> Level { Level {} }
 
 pub fn Level.is_empty(self) -> Bool { @lanes.is_empty() }
 
+// Returns all that's waiting, with each talker's in order.
+pub fn Level.contents(self) -> List<(DeviceId, Waiting)> {
+  @lanes.flat_map(lane => lane.queue.map(waiting => (lane.source, waiting)))
+}
+
 // Adds a report. If there's no room, the talker with the most waiting loses its oldest.
 pub fn Level.add(edit self, source: DeviceId, waiting: Waiting) {
   if not @lanes.any(lane => lane.source == source) { @lanes.push(Lane { source }) }

@@ -197,6 +197,26 @@ test "a device can't echo what it wasn't sent" {
   })
 }
 
+test "a listener's own choice replaces its port's, for that connection alone" {
+  with_devices(["gps", "tablet", "plotter"], () => {
+    expect exchange("tablet", nmea("PMUXS,48,WPL:1"), 1s) == nmea("PMUXR,OK")
+    route = waypoints(3)
+    say("gps", depth + route.join(""))
+    expect receive("tablet", 1500ms) == route[..2].join("")
+    expect receive("plotter") == depth + route.join("")
+  })
+}
+
+test "a refused request changes nothing, and a reply isn't forwarded" {
+  with_devices(["gps", "radio"], () => {
+    expect exchange("radio", nmea("PMUXS,480,DPT:1,DPT:2"), 1s)
+      == nmea("PMUXR,ERROR,a type is named twice")
+    say("radio", nmea("PMUXR,OK"))
+    say("gps", depth + fix)
+    expect receive("radio") == fix
+  })
+}
+
 test "a mistake in the config file is named, and stops the hub" {
   (ports, message) = each(
     ("", "at least one port"),

@@ -24,6 +24,11 @@ fn report_from(take parts: Parts) -> Report {
   Report { parts, size, subject }
 }
 
+// Returns none if the sentence is only a part.
+pub fn alone(take sentence: Sentence) -> Report? {
+  if place_of(sentence) is none { report_from([sentence]) } else { none }
+}
+
 pub fn Report.kind(self) -> [u8] { @parts[0].kind() }
 
 // Returns what goes on the wire.

@@ -23,6 +23,11 @@ pub fn parse(line: [u8]) -> Sentence? {
   Sentence { bytes: line, star }
 }
 
+// Makes a sentence of the hub's own. Returns none if `body` can't be the body of one.
+pub fn compose(body: Str) -> Sentence? {
+  parse("${body}*{checksum(body).hex(2).upper_ascii()}\r\n")
+}
+
 fn checksum(body: [u8]) -> u8 {
   var sum: u8 = 0
   for byte in body { sum ^= byte }

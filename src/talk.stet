@@ -6,6 +6,7 @@ import ./echoes { Echoes }
 import ./hub { Hub }
 import ./ports { Port }
 import ./report { Assembler }
+import ./requests
 import ./sentence { Sentence }
 
 pub const options: listener.Options = listener.Options {
@@ -67,12 +68,24 @@ fn Session.read_piece(edit self, edit connection: Connection) {
 }
 
 fn Session.hear(edit self, take good: Sentence, now: MonotonicTime) {
+  if good.address() == requests.request_address { return @choose(good) }
+  if good.address() == requests.reply_address { return }  // This is an echo or a forgery.
+
   whole = @assembler.add(good, now) else return
   if not @echoes.is_echo(whole, now) {
     Hub.publish(@id, Frozen.of(whole), now)
   } else if not replace(edit @has_echoed, true) {
     Log.line("a device on {@name} repeats what it's sent, so its echoes are being dropped")
   }
+}
+
+fn Session.choose(self, request: Sentence) {
+  chosen = requests.choice_in(request) catch refusal {
+    return Hub.answer(@id, Frozen.of(requests.reply(refusal)))
+  }
+
+  Hub.choose(@id, chosen)
+  Hub.answer(@id, Frozen.of(requests.reply(none)))
 }
 
 // A report leaves the hub only when the line is free, and then in one write.
