@@ -9,6 +9,11 @@ import ./report { Report }
 // A display shows a reading as current, so an old depth is worse than none.
 const shelf_life = 30s
 
+// Once a report is in the network's buffers, nothing can replace it or overtake it. So they're
+// given a second's worth at most, and never so much that a write would have to wait.
+const max_unacknowledged = 8 << 10
+const stall_recheck = 50ms
+
 pub type Backlog {
   chosen: Choice,
   levels: List<Level> = empty_levels(),  // Priority p waits in `levels[p - 1]`.
@@ -54,8 +59,14 @@ pub fn Backlog.choose(edit self, take chosen: Choice) {
 pub fn Backlog.answer(edit self, reply: Frozen<Report>) { @reply = reply }
 
 // Removes and returns what should be sent now, if the line is free, and counts it as sent.
-pub fn Backlog.next(edit self, now: MonotonicTime) -> Frozen<Report>? {
-  if now < @pace.free_at { return none }
+// `unacknowledged` is how many bytes the listener has been sent and has yet to accept.
+pub fn Backlog.next(edit self, now: MonotonicTime, unacknowledged: Int = 0) -> Frozen<Report>? {
+  if now < @pace.free_at or @is_empty() { return none }
+  if unacknowledged > min(@chosen.rate, max_unacknowledged) {
+    @pace.pause_until(now + stall_recheck)
+    return none
+  }
+
   report = try (@reply.take() else @most_urgent(now))
   @pace.spend(report.size, @chosen.rate, now)
   report

@@ -100,3 +100,12 @@ test "a new choice keeps what's still wanted, at its new priority" {
 
   expect backlog.drain() == [nmea("GPWPL,1"), distress]
 }
+
+test "reports stay in the hub while a listener is over a second behind" {
+  var backlog = new_backlog()
+  backlog.hear([nmea("SDDPT,4.2")])
+  expect backlog.next(at(0s), unacknowledged: 481) is none
+  expect backlog.free_at() == at(50ms)
+  backlog.hear([nmea("SDDPT,3.9")])
+  expect backlog.next(at(50ms), unacknowledged: 480)?.bytes() == nmea("SDDPT,3.9").bytes
+}

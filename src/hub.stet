@@ -43,8 +43,13 @@ fn Devices.has_waiting(self, id: DeviceId) -> Bool { not @backlog_of(id).is_empt
 
 fn Devices.free_at(self, id: DeviceId) -> MonotonicTime { @backlog_of(id).free_at() }
 
-fn Devices.next(edit self, id: DeviceId, now: MonotonicTime) -> Frozen<Report>? {
-  @backlog_of(id).next(now)
+fn Devices.next(
+  edit self,
+  id: DeviceId,
+  now: MonotonicTime,
+  unacknowledged: Int,
+) -> Frozen<Report>? {
+  @backlog_of(id).next(now, unacknowledged)
 }
 
 fn Devices.backlog_of(self, id: DeviceId) -> edit Backlog {

@@ -16,6 +16,9 @@ pub fn Pace.spend(edit self, size: u32, rate: BytesPerSecond, now: MonotonicTime
   @free_at = max(@free_at, now - catch_up) + time_to_carry(size, rate)
 }
 
+// Treats the line as busy until `time`, without earning anything for the pause.
+pub fn Pace.pause_until(edit self, time: MonotonicTime) { @free_at = max(@free_at, time) }
+
 pub fn time_to_carry(size: u32, rate: BytesPerSecond) -> Duration {
   (Int(size) * 1_000_000).ceil_div(rate) * 1us
 }

@@ -1,5 +1,6 @@
 // Handles one device's connection. It passes what the device says to the hub, and sends the device
 // what the hub has for it.
+import net
 import server/listener { Connection }
 import ./device { DeviceId }
 import ./echoes { Echoes }
@@ -91,7 +92,7 @@ fn Session.choose(self, request: Sentence) {
 // A report leaves the hub only when the line is free, and then in one write.
 fn Session.send_next(edit self, edit connection: Connection) {
   now = Clock.monotonic()
-  next = Hub.next(@id, now) else return
+  next = Hub.next(@id, now, Net.unacked_bytes(connection.socket)) else return
   @echoes.remember(next, now, Hub.free_at(@id))
   connection.send(next.bytes())
   connection.flush()

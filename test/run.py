@@ -1,0 +1,117 @@
+#!/usr/bin/env python3
+"""Tries the built hub on real sockets: a flood, a listener that stalls, and the largest sizes."""
+import functools
+import json
+import operator
+import os
+import socket
+import subprocess
+import threading
+import time
+
+PORT = int(os.environ["PORT"])
+INSTRUMENTS, RADIO, TABLET = PORT, PORT + 1, PORT + 2
+CONFIG = {"ports": [
+    {"name": "instruments", "listen": f"127.0.0.1:{INSTRUMENTS}"},
+    {"name": "radio", "listen": f"127.0.0.1:{RADIO}", "wants": {"DPT": 1, "other": 2}},
+    {"name": "tablet", "listen": f"127.0.0.1:{TABLET}", "bytes_per_second": 100000,
+     "wants": {"DPT": 1, "other": 2}},
+]}
+
+
+def nmea(body):
+    return f"${body}*{functools.reduce(operator.xor, body.encode()):02X}\r\n".encode()
+
+
+def connect(port, receive_buffer=None):
+    """Connects, and waits until the hub has the device, which its reply to a request shows."""
+    device = socket.socket()
+    if receive_buffer:
+        device.setsockopt(socket.SOL_SOCKET, socket.SO_RCVBUF, receive_buffer)
+    device.settimeout(20)
+    device.connect(("127.0.0.1", port))
+    device.sendall(nmea("PMUXS"))
+    assert read_until(device, b"\n").startswith(b"$PMUXR,ERROR")
+    return device
+
+
+def read_until(device, ending):
+    received = b""
+    while ending not in received:
+        more = device.recv(1 << 16)
+        assert more, "the hub closed the connection"
+        received += more
+    return received
+
+
+def a_flood_leaves_readings_and_reports_intact():
+    report = [nmea(f"GPTXT,3,{part},1,{'x' * 20}") for part in (1, 2, 3)]
+    damaged = nmea("SDDPT,9.9,0").replace(b"9.9", b"0.1")
+    depths = [nmea(f"SDDPT,{metres}.0,0") for metres in range(8)]
+    with connect(INSTRUMENTS) as chatty, connect(INSTRUMENTS) as sounder, connect(RADIO) as radio:
+        done = threading.Event()
+
+        def flood():
+            while not done.is_set():
+                chatty.sendall((b"".join(report) + damaged) * 100)
+
+        flooder = threading.Thread(target=flood)
+        start = time.monotonic()
+        flooder.start()
+        try:
+            received = read_until(radio, report[2])
+            for depth in depths:
+                sounder.sendall(depth)
+                received += read_until(radio, depth)
+        finally:
+            done.set()
+            flooder.join()
+        assert len(received) <= 480 * (time.monotonic() - start + 0.02) + len(b"".join(report))
+        assert received.replace(b"".join(report), b"") == b"".join(depths), received
+
+        # Wait until the hub has read all of the flood, so that the next check starts afresh.
+        chatty.sendall(nmea("PMUXS"))
+        read_until(chatty, b"\n")
+
+
+def a_stalled_listener_is_not_buried_and_still_talks():
+    with connect(INSTRUMENTS) as chatty, connect(TABLET, receive_buffer=2048) as stalled:
+        for _ in range(20):
+            chatty.sendall(nmea(f"GPWPL,{'x' * 100}") * 100)
+            time.sleep(0.1)
+        with connect(TABLET) as other:
+            stalled.sendall(nmea("ECAPB,A"))
+            read_until(other, nmea("ECAPB,A"))
+        depth = nmea("SDDPT,1.5,0")
+        chatty.sendall(depth + nmea("PMUXS"))
+        read_until(chatty, b"\n")
+
+        # The line's rate would have let 200 KB into the network's buffers ahead of the depth.
+        assert read_until(stalled, depth).index(depth) < 16 << 10
+
+
+def the_largest_report_reaches_a_full_port():
+    report = b"".join(nmea(f"GPRTE,99,{part},c,0,".ljust(506, "x")) for part in range(1, 100))
+    assert len(report) == 99 * 512
+    tablets = [connect(TABLET) for _ in range(32)]
+    with connect(INSTRUMENTS) as plotter:
+        plotter.sendall(report)
+        for tablet in tablets:
+            assert read_until(tablet, report[-512:]) == report
+            tablet.close()
+
+
+with open("boat.json", "w") as file:
+    json.dump(CONFIG, file)
+hub = subprocess.Popen([os.environ["PROGRAM"], "--config", "boat.json"], stdout=subprocess.PIPE)
+try:
+    for _ in CONFIG["ports"]:
+        assert hub.stdout.readline().startswith(b"listening"), "the hub didn't start"
+    a_flood_leaves_readings_and_reports_intact()
+    the_largest_report_reaches_a_full_port()
+    a_stalled_listener_is_not_buried_and_still_talks()
+    with connect(RADIO):
+        hub.terminate()
+        assert hub.wait(10) == 0
+finally:
+    hub.kill()
