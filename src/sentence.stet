@@ -7,9 +7,32 @@ pub const max_sentence_size = 512
 // first byte and the `*`, which is at `star`.
 pub type Sentence { pub readonly bytes: List<u8>, star: Size }
   where 1 <= star < bytes.size <= max_sentence_size
+  // There's no such thing as a Sentence with a bad checksum.
+  claim is_good(@bytes)
+
+// A good sentence is a `$` or a `!`, a body, a `*`, two hexadecimal digits that equal the exclusive
+// or of the body's bytes, and LF or CR LF.
+pub spec fn is_good(line: [u8]) -> Bool {
+  star = line.size - (if line.size >= 2 and line[line.size - 2] == '\r' { 5 } else { 4 })
+  if star < 1 or line.size > 512 { return false }
+  body = line[1..star]
+  is_framed = line[0] is '$' | '!' and line[star] == '*' and line[line.size - 1] == '\n'
+  is_plain = every byte in body { byte >= ' ' and byte is not '$' | '!' | '*' }
+  high = digit_of(line[star + 1])
+  low = digit_of(line[star + 2])
+  is_framed and is_plain and high < 16 and low < 16 and 16 * high + low == exclusive_or(body)
+}
+
+spec fn exclusive_or(bytes: [u8]) -> u8 {
+  last = bytes.last() else return 0
+  exclusive_or(bytes[..bytes.size - 1]) ^ last
+}
 
 // Returns none unless `line` is exactly one sentence, with a good checksum and its line ending.
 pub fn parse(line: [u8]) -> Sentence? {
+  claim (result is not none) == is_good(line)
+  claim if result is some(sentence) { sentence.bytes == line }
+
   if line.size > max_sentence_size { return none }
   star = line.size - (if line.ends_with("\r\n") { 5 } else { 4 })
   if star < 1 or not is_start(line[0]) or line[star] != '*' or line[line.size - 1] != '\n' {
@@ -29,8 +52,15 @@ pub fn compose(body: Str) -> Sentence? {
 }
 
 fn checksum(body: [u8]) -> u8 {
+  claim result == exclusive_or(body)
+
   var sum: u8 = 0
-  for byte in body { sum ^= byte }
+  for at, byte in body {
+    invariant sum == exclusive_or(body[..at])
+
+    sum ^= byte
+  }
+
   sum
 }
 
@@ -69,6 +99,14 @@ pub type Piece =
 // Returns the first piece of `input` and its size, or none if it takes more input to tell. A `$` or
 // a `!` always begins a new piece, so a sentence that was cut short doesn't spoil the next one.
 pub fn first_piece(input: [u8]) -> (Piece, Size)? {
+  claim if result is some((_, size)) { 1 <= size <= input.size } else { input.size < 512 }
+  claim if result is some((:sentence(found), size)) { found.bytes == input[..size] }
+
+  // A good sentence is never missed.
+  claim every size in 0..=input.size {
+    if is_good(input[..size]) { result is some((:sentence(_), taken)) and taken == size }
+  }
+
   if not is_start(try input.first()) { return (:noise, input.find_where(is_start) else input.size) }
 
   for at in 1..min(input.size, max_sentence_size) {
