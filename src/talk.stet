@@ -6,7 +6,7 @@ import ./device { DeviceId }
 import ./echoes { Echoes }
 import ./hub { Hub }
 import ./ports { Port }
-import ./report { Assembler }
+import ./report { Assembler, Report }
 import ./requests
 import ./sentence { Sentence }
 
@@ -30,6 +30,8 @@ type Session {
 }
 
 pub fn handle_connection(edit connection: Connection, port: Port) fails listener.EndReason {
+  claim never uses Connection.send except [send_report]
+
   member = Hub.join(port.choice)
   var session = Session { id: member.id, name: port.name }
   loop {
@@ -94,6 +96,14 @@ fn Session.send_next(edit self, edit connection: Connection) {
   now = Clock.monotonic()
   next = Hub.next(@id, now, Net.unacked_bytes(connection.socket)) else return
   @echoes.remember(next, now, Hub.free_at(@id))
-  connection.send(next.bytes())
+  send_report(edit connection, next)
+}
+
+// All output goes through here, so what a Report's and a Sentence's claims say is true of the wire.
+fn send_report(edit connection: Connection, whole: Report) {
+  claim before Connection.send(_, bytes) { bytes == whole.parts.flat_map(part => part.bytes) }
+  claim Connection.send.calls.size == 1
+
+  connection.send(whole.bytes())
   connection.flush()
 }
