@@ -20,6 +20,16 @@ pub type Backlog {
   reply: Frozen<Report>? = none,  // The reply to the listener's latest request goes before those.
   pace: Pace = Pace.new(),
 } where levels.size == lowest_priority
+  // All that waits is of a type that the listener chose, and waits at the priority that it chose.
+  claim every index, level in @levels {
+    every item: Waiting {
+      if level.holds(item) { priority_in(@chosen, item.report) == index + 1 }
+    }
+  }
+
+spec fn priority_in(chosen: Choice, report: Report) -> Int? {
+  choice.priority_of(chosen.wants, report.kind())
+}
 
 pub fn Backlog.new(take chosen: Choice) -> Backlog { Backlog { chosen } }
 
@@ -37,6 +47,13 @@ pub fn Backlog.offer(
   report: Frozen<Report>,
   now: MonotonicTime,
 ) -> Bool {
+  claim result == (priority_in(@chosen, report) is not none)
+
+  // However much is offered at one priority, nothing that waits at another is touched.
+  claim every index, level in @levels {
+    priority_in(@chosen, report) == index + 1 or level == old @levels[index]
+  }
+
   // The wait for what's already on the line doesn't count, or a long report of low priority could
   // make an urgent reading expire.
   @add(source, Waiting { report, since: max(now, @pace.free_at) })
@@ -61,6 +78,17 @@ pub fn Backlog.answer(edit self, reply: Frozen<Report>) { @reply = reply }
 // Removes and returns what should be sent now, if the line is free, and counts it as sent.
 // `unacknowledged` is how many bytes the listener has been sent and has yet to accept.
 pub fn Backlog.next(edit self, now: MonotonicTime, unacknowledged: Int = 0) -> Frozen<Report>? {
+  claim if result is not none { now >= old @pace.free_at }
+
+  // A free line to a listener that's keeping up is never left idle.
+  claim if result is none and now >= old @pace.free_at and unacknowledged <= 0 {
+    has_only_expired(old @levels, lowest_priority, now)
+  }
+
+  // Apart from a reply, what goes out was chosen, and nothing of a higher priority is left behind
+  // or dropped, unless it had expired.
+  claim if result is some(report) and old @reply is none { is_most_urgent(report, old self, now) }
+
   if now < @pace.free_at or @is_empty() { return none }
   if unacknowledged > min(@chosen.rate, max_unacknowledged) {
     @pace.pause_until(now + stall_recheck)
@@ -72,9 +100,32 @@ pub fn Backlog.next(edit self, now: MonotonicTime, unacknowledged: Int = 0) -> F
   report
 }
 
+spec fn is_most_urgent(report: Report, backlog: Backlog, now: MonotonicTime) -> Bool {
+  priority = priority_in(backlog.chosen, report) else return false
+  has_only_expired(backlog.levels, priority - 1, now)
+}
+
+// Returns whether nothing worth sending waits in the first `count` levels.
+spec fn has_only_expired(levels: [Level], count: Int, now: MonotonicTime) -> Bool {
+  every index, level in levels {
+    every item: Waiting {
+      if index < count and level.holds(item) { has_expired(item, now) }
+    }
+  }
+}
+
 fn Backlog.most_urgent(edit self, now: MonotonicTime) -> Frozen<Report>? {
-  for edit level in @levels {
+  claim if result is some(report) { is_most_urgent(report, old self, now) }
+  claim if result is none { has_only_expired((old self).levels, lowest_priority, now) }
+
+  for index, edit level in @levels {
+    invariant has_only_expired(old @levels, index, now)
+
     while level.next() is some(waiting) {
+      invariant every item: Waiting {
+        if (old @levels)[index].holds(item) { level.holds(item) or has_expired(item, now) }
+      }
+
       if not has_expired(waiting, now) { return waiting.report }
     }
   }
