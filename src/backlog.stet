@@ -78,7 +78,12 @@ pub fn Backlog.answer(edit self, reply: Frozen<Report>) { @reply = reply }
 // Removes and returns what should be sent now, if the line is free, and counts it as sent.
 // `unacknowledged` is how many bytes the listener has been sent and has yet to accept.
 pub fn Backlog.next(edit self, now: MonotonicTime, unacknowledged: Int = 0) -> Frozen<Report>? {
-  claim if result is not none { now >= old @pace.free_at }
+  // Nothing goes out on a busy line, and what goes out keeps it busy for as long as it takes.
+  claim if result is some(report) {
+    now >= old @pace.free_at
+      and @pace.free_at
+        == max(old @pace.free_at, now - 20ms) + pace.time_to_carry(report.size, @chosen.rate)
+  }
 
   // A free line to a listener that's keeping up is never left idle.
   claim if result is none and now >= old @pace.free_at and unacknowledged <= 0 {

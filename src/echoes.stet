@@ -15,6 +15,15 @@ pub fn Echoes.new() -> Echoes { Echoes {} }
 // Notes a report that's being sent now, and that the line will have carried by `carried_at`. The
 // way back is allowed as long as the way there.
 pub fn Echoes.remember(edit self, sent: Report, now: MonotonicTime, carried_at: MonotonicTime) {
+  claim @is_echo(sent, now + 5s)
+
+  // Nothing is forgotten early, and nothing else becomes an echo.
+  claim every content, until in old @recent {
+    until < now or (@recent.get(content) is some(kept) and kept >= until)
+  }
+
+  claim every content, _ in @recent { (old @recent).has(content) or content == content_of(sent) }
+
   if now >= @next_sweep {
     @recent.retain((_, until) => now <= until)
     @next_sweep = now + reaction_time

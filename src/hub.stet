@@ -30,6 +30,8 @@ fn Devices.leave(edit self, id: DeviceId) { @backlogs.swap_remove(id) }
 
 // Offers a report to every device but the one that it came from.
 fn Devices.publish(edit self, source: DeviceId, report: Frozen<Report>, now: MonotonicTime) {
+  claim identical(@backlogs.get(source), (old @backlogs).get(source))
+
   for id, edit backlog in @backlogs {
     if id != source and backlog.offer(source, report, now) { output_added_for(id).wake_all() }
   }

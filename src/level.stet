@@ -11,42 +11,50 @@ pub data Waiting { report: Frozen<Report>, since: MonotonicTime }
 
 // `size` is the bytes that are waiting. `credit` is the bytes of the line that the lane has earned
 // and not yet spent. It pays before it sends, so an empty lane owes nothing and can be removed.
-type Lane { source: DeviceId, queue: Deque<Waiting> = Deque(), size: Int = 0, credit: Int = 0 }
+type Lane { source: DeviceId, queue: Deque<Waiting> = Deque(), size: Int = 0, credit: u32 = 0 }
+  claim @size == @queue.into_list().sum(item => Int(item.report.size))
 
 spec fn is_replaced_by(stale: Waiting, fresh: Waiting) -> Bool {
   stale.report.subject is not none and stale.report.subject == fresh.report.subject
 }
 
 // Returns the credit that the lane still needs for its first report.
-fn Lane.shortfall(self) -> Int { max(@queue[0].report.size - @credit, 0) }
+fn Lane.shortfall(self) -> Int {
+  first = @queue.first() else panic("an empty lane is removed")
+  max(Int(first.report.size) - @credit, 0)
+}
 
 // A reading takes the place of its stale one. At the back, a subject that's updated often would
 // never reach the front.
 fn Lane.add(edit self, waiting: Waiting) {
-  claim @source == old @source and @queue.has(waiting)
+  require @size <= capacity
+  claim @source == old @source and @queue.has(waiting) and @size <= old @size + waiting.report.size
   claim every item in @queue { item == waiting or (old @queue).has(item) }
 
   // Only a reading of the same subject gives way.
   claim every item in old @queue { @queue.has(item) or is_replaced_by(item, waiting) }
 
-  @size += waiting.report.size
   if waiting.report.subject is not none {
     for index, stale in @queue {
       if stale.report.subject == waiting.report.subject {
-        @size -= stale.report.size
+        @size += Int(waiting.report.size) - stale.report.size
         return @queue.set(index, waiting)
       }
     }
   }
 
+  @size += waiting.report.size
   @queue.push_back(waiting)
 }
 
 pub type Level { lanes: List<Lane> = [] }
-  claim every lane in @lanes { lane.queue.size > 0 }
+  claim every lane in @lanes { lane.queue.size > 0 and lane.size >= 0 }
+  claim @lanes.sum(lane => lane.size) <= capacity
 
-pub spec fn Level.holds(self, item: Waiting) -> Bool {
-  any lane in @lanes { lane.queue.has(item) }
+pub spec fn Level.holds(self, item: Waiting) -> Bool { is_in(@lanes, item) }
+
+spec fn is_in(lanes: [Lane], item: Waiting) -> Bool {
+  any lane in lanes { lane.queue.has(item) }
 }
 
 pub fn Level.new() -> Level {
@@ -68,12 +76,24 @@ pub fn Level.add(edit self, source: DeviceId, waiting: Waiting) {
     if @holds(item) { item == waiting or (old self).holds(item) }
   }
 
+  // While there's room, nothing is lost but a stale reading.
+  spec has_room = (old @lanes).sum(lane => lane.size) + waiting.report.size <= capacity
+  claim if has_room { @holds(waiting) }
+  claim every item: Waiting {
+    if has_room and (old self).holds(item) { @holds(item) or is_replaced_by(item, waiting) }
+  }
+
   if not @lanes.any(lane => lane.source == source) { @lanes.push(Lane { source }) }
   edit lane = @lanes.first_where(each => each.source == source) else panic("it was just added")
   lane.add(waiting)
 
+  spec with_report = @lanes
   while @lanes.sum(each => each.size) > capacity {
-    _ = @remove_first(@lanes.find_max_by(each => each.size) else panic("some lane has the bytes"))
+    invariant @lanes.sum(each => each.size) <= capacity + waiting.report.size
+    invariant if has_room { @lanes == with_report }
+
+    fullest = @lanes.find_max_by(each => each.size) else panic("some lane has the bytes")
+    _ = remove_first(edit @lanes, fullest)
   }
 }
 
@@ -90,24 +110,30 @@ pub fn Level.next(edit self) -> Waiting? {
 
   winner = try @lanes.find_min_by(lane => lane.shortfall())
   earned = @lanes[winner].shortfall()
-  for edit lane in @lanes { lane.credit += earned }
-  @lanes[winner].credit -= @lanes[winner].queue[0].report.size
-  @remove_first(winner)
+  for edit lane in @lanes {
+    lane.credit = u32.of(lane.credit + earned) else panic("no lane earns more than it lacks")
+  }
+
+  edit paying = @lanes[winner]
+  paying.credit =
+    u32.of(Int(paying.credit) - paying.queue[0].report.size) else panic("it has earned enough")
+  remove_first(edit @lanes, winner)
 }
 
-fn Level.remove_first(edit self, index: Int) -> Waiting {
-  claim (old self).holds(result)
+fn remove_first(edit lanes: List<Lane>, index: Int) -> Waiting {
+  require 0 <= index < lanes.size and lanes[index].queue.size > 0
+  claim is_in(old lanes, result)
   claim every item: Waiting {
-    if @holds(item) { (old self).holds(item) }
+    if is_in(lanes, item) { is_in(old lanes, item) }
   }
 
   claim every item: Waiting {
-    if (old self).holds(item) { @holds(item) or result == item }
+    if is_in(old lanes, item) { is_in(lanes, item) or result == item }
   }
 
-  edit lane = @lanes[index]
+  edit lane = lanes[index]
   waiting = lane.queue.remove(0)
   lane.size -= waiting.report.size
-  if lane.queue.is_empty() { _ = @lanes.remove(index) }
+  if lane.queue.is_empty() { _ = lanes.remove(index) }
   waiting
 }

@@ -1,4 +1,6 @@
 // An NMEA 0183 hub, which shares a boat's instrument sentences among its displays.
+must only panic explicitly
+
 import cli
 import tasks
 import server/listener

@@ -20,5 +20,8 @@ pub fn Pace.spend(edit self, size: u32, rate: BytesPerSecond, now: MonotonicTime
 pub fn Pace.pause_until(edit self, time: MonotonicTime) { @free_at = max(@free_at, time) }
 
 pub fn time_to_carry(size: u32, rate: BytesPerSecond) -> Duration {
+  // It's the exact time, rounded up to a microsecond.
+  claim (result.micros() - 1) * rate < size * 1_000_000 <= result.micros() * rate
+
   (Int(size) * 1_000_000).ceil_div(rate) * 1us
 }
