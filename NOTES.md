@@ -9,6 +9,8 @@
   baud, but 17 seconds for a route of 99 sentences.
 - **Is a low priority owed a share?** No. If higher priorities fill a line, lower ones get nothing.
   Capacity is shared out among the instruments at one priority.
+- **Does the hub ever make the call?** No, it only accepts connections. A serial bridge has to be
+  set up as a TCP client.
 
 ## Rules that must always hold
 1. A sentence with a bad checksum is never forwarded, and good ones go out byte for byte.
@@ -19,3 +21,29 @@
    mistaken for a stale reading.
 6. What a device repeats after it was just sent it goes no further, and nobody is sent their own
    sentence.
+
+## Other rules that a user would notice
+- A sentence needs a checksum, in either case, ends with CR LF or LF, and has at most 512 bytes.
+- `$` and `!` always begin a sentence, so neither can be inside one, and nor can `*` or a control
+  character. Bytes between sentences are skipped, including TAG blocks.
+- The multipart types are listed in src/multipart.stet. A report has at most 99 parts, which come
+  in order from one connection, at most 5 seconds apart. A connection may have 32 unfinished.
+- A damaged sentence drops all of its talker's unfinished reports, since it may have been a part.
+- A DSC call doesn't wait for the DSE that may follow it, so a lost DSE can't lose a distress call.
+- The readings are listed in src/readings.stet. One replaces another only if it has the same
+  connection, talker, type and subject, such as the same engine or AIS vessel. An AIS distress
+  beacon's position isn't treated as a reading.
+- A reading is dropped if it has waited 30 seconds, not counting what was on the line when it
+  arrived. Nothing else expires.
+- When a priority's 64 KiB is full, the talker with the most waiting there loses its oldest report,
+  whatever its type. So give distress calls a priority that nothing chatty has.
+- An echo has the type and fields of a report that the same connection was sent, whatever its
+  talker. It counts as one for twice the report's time on the line, and 5 seconds more. A repeat
+  that's later than that, has reworded fields or comes by another connection is forwarded.
+- A connection's first echo and its first damaged sentence are logged.
+- A listener that has over a second's worth or 8 KiB unacknowledged is sent no more until it
+  catches up. Its reports wait in the hub, where they can still be replaced and overtaken.
+- A new choice keeps what's waiting if it's still wanted. Only the latest request is sure to be
+  answered. PMUXS and PMUXR sentences are never forwarded.
+- A port takes 32 connections. A silent one stays open, and one that closes its sending side ends.
+- A listener gets nothing from before it connected, and what's waiting is lost at a shutdown.
