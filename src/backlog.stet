@@ -47,7 +47,7 @@ pub fn Backlog.offer(
   report: Frozen<Report>,
   now: MonotonicTime,
 ) -> Bool {
-  claim result == (priority_in(@chosen, report) is not none)
+  claim result == (priority_in(@chosen, report) is not none) and @pace == old @pace
 
   // However much is offered at one priority, nothing that waits at another is touched.
   claim every index, level in @levels {
@@ -67,6 +67,8 @@ fn Backlog.add(edit self, source: DeviceId, waiting: Waiting) -> Bool {
 
 // Changes the listener's choice. What's waiting stays if it's still wanted, at its new priority.
 pub fn Backlog.choose(edit self, take chosen: Choice) {
+  claim @pace == old @pace
+
   @chosen = chosen
   for level in replace(edit @levels, empty_levels()) {
     for (source, waiting) in level.contents() { _ = @add(source, waiting) }
@@ -84,6 +86,8 @@ pub fn Backlog.next(edit self, now: MonotonicTime, unacknowledged: Int = 0) -> F
       and @pace.free_at
         == max(old @pace.free_at, now - 20ms) + pace.time_to_carry(report.size, @chosen.rate)
   }
+
+  claim @pace.free_at >= old @pace.free_at
 
   // A free line to a listener that's keeping up is never left idle.
   claim if result is none and now >= old @pace.free_at and unacknowledged <= 0 {
@@ -139,5 +143,10 @@ fn Backlog.most_urgent(edit self, now: MonotonicTime) -> Frozen<Report>? {
 }
 
 fn has_expired(waiting: Waiting, now: MonotonicTime) -> Bool {
+  // Nothing expires but a reading, and that only after thirty seconds.
+  claim if result {
+    waiting.report.subject is not none and now - waiting.since > 30s
+  }
+
   waiting.report.subject is not none and now - waiting.since > shelf_life
 }

@@ -30,6 +30,8 @@ type Session {
 }
 
 pub fn handle_connection(edit connection: Connection, port: Port) fails listener.EndReason {
+  // A wait may flush what `send_report` gave the connection, and has no bytes of its own.
+  claim never uses Net.write except [send_report, Connection.wait_for_more_input_or]
   claim never uses Connection.send except [send_report]
 
   member = Hub.join(port.choice)
