@@ -43,7 +43,10 @@
 - A connection's first echo and its first damaged sentence are logged.
 - A listener that has over a second's worth or 8 KiB unacknowledged is sent no more until it
   catches up. Its reports wait in the hub, where they can still be replaced and overtaken.
-- A new choice keeps what's waiting if it's still wanted. Only the latest request is sure to be
-  answered. PMUXS and PMUXR sentences are never forwarded.
+- A report is sent to a listener once at most. One talker's reports at one priority keep their
+  order, except that a reading takes its stale one's place in the line.
+- A new choice keeps what's waiting if it's still wanted, as far as its new priority has room. Where
+  it merges priorities, a talker's reports from the higher one go first.
+- Only the latest request is sure to be answered. PMUXS and PMUXR sentences are never forwarded.
 - A port takes 32 connections. A silent one stays open, and one that closes its sending side ends.
 - A listener gets nothing from before it connected, and what's waiting is lost at a shutdown.

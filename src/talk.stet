@@ -8,7 +8,7 @@ import ./hub { Hub }
 import ./ports { Port }
 import ./report { Assembler, Report }
 import ./requests
-import ./sentence { Sentence }
+import ./sentence { Piece, Sentence }
 
 pub const options: listener.Options = listener.Options {
   max_connections: 32,
@@ -60,8 +60,12 @@ fn Session.wait(self, edit connection: Connection) -> listener.InputWaitResult {
 fn Session.read_piece(edit self, edit connection: Connection) {
   (piece, size) = sentence.first_piece(connection.buffered()) else return
   connection.skip(size)
+  @receive(piece, Clock.monotonic())
+}
+
+fn Session.receive(edit self, take piece: Piece, now: MonotonicTime) {
   match take piece {
-    :sentence(good) => @hear(good, Clock.monotonic())
+    :sentence(good) => @hear(good, now)
     :damaged => {
       @assembler.abandon_all()
       if not replace(edit @has_sent_damage, true) {
@@ -95,10 +99,15 @@ fn Session.choose(self, request: Sentence) {
 
 // A report leaves the hub only when the line is free, and then in one write.
 fn Session.send_next(edit self, edit connection: Connection) {
-  now = Clock.monotonic()
-  next = Hub.next(@id, now, Net.unacked_bytes(connection.socket)) else return
-  @echoes.remember(next, now, Hub.free_at(@id))
+  next = @take_output(Clock.monotonic(), Net.unacked_bytes(connection.socket)) else return
   send_report(edit connection, next)
+}
+
+// Returns what should be sent now, and remembers it in case the device repeats it.
+fn Session.take_output(edit self, now: MonotonicTime, unacknowledged: Int) -> Frozen<Report>? {
+  next = try Hub.next(@id, now, unacknowledged)
+  @echoes.remember(next, now, Hub.free_at(@id))
+  next
 }
 
 // All output goes through here, so what a Report's and a Sentence's claims say is true of the wire.

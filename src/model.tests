@@ -1,0 +1,188 @@
+// A slow, plain model of the rules in NOTES.md, which says what each listener may be sent next. It
+// shares no code with the hub and parses nothing: each Line comes with what it means.
+import ./samples { nmea }
+
+// A part's series is its address and its `id`.
+pub data Part { id: Text, number: Int, total: Int }
+
+// `subject` is what the line is a reading of, among those with its address.
+pub data Line { talker: Text, kind: Text, fields: Text, part: Part? = none, subject: Text? = none }
+
+pub fn Line.text(self) -> Text { nmea("{@talker}{@kind},{@fields}") }
+
+fn Line.series(self) -> Text? { "{@talker}{@kind} {(try @part).id}" }
+
+pub data Setting { rate: Int, wants: List<(Text, Int)> }
+
+fn Setting.priority(self, kind: Str) -> Int? {
+  (_, priority) = try (@wants.first_where(want => want.0 == kind)
+    else @wants.first_where(want => want.0 == "other"))
+  priority
+}
+
+data Entry {
+  source: Int,
+  lines: List<Line>,
+  text: Text,
+  subject: Text?,
+  since: MonotonicTime,
+  priority: Int = 0,
+}
+
+type Device {
+  connection: Int,
+  setting: Setting,
+  parts: List<(Line, MonotonicTime)> = [],  // All the parts that it has said since any damage.
+  waiting: List<Entry> = [],
+  is_owed_reply: Bool = false,
+  sent: List<(List<Line>, MonotonicTime)> = [],  // Each report, and until when it can be echoed.
+  free_at: MonotonicTime = MonotonicTime.distant_past(),
+}
+
+fn Entry.has_expired(self, now: MonotonicTime) -> Bool {
+  @subject is not none and now - @since > 30s
+}
+
+// The rules don't say who loses when two talkers have the most waiting, or how soon an expired
+// reading gives up its place and its room. Where that matters, or it can't tell whose report was
+// sent, the model `is_undecided`, and can say no more about the run.
+pub type Model { devices: List<Device>, connections: Int, pub readonly is_undecided: Bool = false }
+
+pub fn Model.new(settings: [Setting]) -> Model {
+  devices = List.filled_by(settings.size, i => Device { connection: i, setting: settings[i] })
+  Model { devices, connections: settings.size }
+}
+
+pub fn Model.reconnect(edit self, device: Int, setting: Setting) {
+  @devices[device] = Device { connection: @connections, setting }
+  @connections += 1
+}
+
+pub fn Model.free_at(self, device: Int) -> MonotonicTime { @devices[device].free_at }
+
+pub fn Model.last_sent(self, device: Int) -> List<Line> { @devices[device].sent.last()?.0 else [] }
+
+pub fn Model.hear_damage(edit self, device: Int) { @devices[device].parts.clear() }
+
+pub fn Model.hear(edit self, device: Int, line: Line, now: MonotonicTime) {
+  lines = @devices[device].assemble(line, now) else return
+  if @devices[device].sent.any(((sent, until)) => now <= until and is_repeat(lines, sent)) {
+    return
+  }
+
+  source = @devices[device].connection
+  text = lines.map(each => each.text()).join("")
+  subject = lines[0].subject.map(detail => "{line.talker}{line.kind} {detail}")
+  for edit listener in @devices {
+    if listener.connection == source { continue }
+    priority = listener.setting.priority(line.kind) else continue
+    entry = Entry { source, lines, text, subject, since: max(now, listener.free_at), priority }
+    stale = listener.waiting.find_where(each => each.source == source and each.subject == subject)
+    if subject is not none and stale is some(index) {
+      is_last = not listener.waiting[index + 1..].any(
+        each => each.source == source and each.priority == priority
+      )
+      if listener.waiting[index].has_expired(now) and not is_last { @is_undecided = true }
+      listener.waiting[index] = entry
+    } else {
+      listener.waiting.push(entry)
+    }
+
+    if not listener.make_room(priority, now, margin: 0) { @is_undecided = true }
+  }
+}
+
+fn is_repeat(heard: [Line], sent: [Line]) -> Bool {
+  heard.size == sent.size
+    and heard.map(line => (line.kind, line.fields)) == sent.map(line => (line.kind, line.fields))
+}
+
+// A report is whole if the latest parts of its series are 1 to n, at most five seconds apart.
+fn Device.assemble(edit self, line: Line, now: MonotonicTime) -> List<Line>? {
+  part = line.part else return [line]
+  @parts.push((line, now))
+  series = @parts.filter(((each, _)) => each.series() == line.series())
+  latest = series.last_items(part.total)
+  for i, (each, time) in latest {
+    if each.part?.number != i + 1 or (i > 0 and time - latest[i - 1].1 > 5s) { return none }
+  }
+
+  if latest.size == part.total { latest.map(((each, _)) => each) } else { none }
+}
+
+// Returns false if it's unclear who has to lose, as when two talkers are within `margin` bytes.
+fn Device.make_room(edit self, priority: Int, now: MonotonicTime, margin: Int) -> Bool {
+  loop {
+    var sizes = Map<Int, Int>()
+    for entry in @waiting {
+      if entry.priority == priority { sizes.get_or_insert(entry.source, 0) += entry.text.size }
+    }
+
+    if sizes.values().sum() <= 65_536 { return true }
+    if @waiting.any(entry => entry.priority == priority and entry.has_expired(now)) { return false }
+    most = sizes.values().max() else 0
+    [loser] = sizes.keys().filter(source => sizes[source] >= most - margin) else return false
+    oldest = @waiting.find_where(entry => entry.priority == priority and entry.source == loser)
+    _ = @waiting.remove(oldest else panic("the loser has something waiting"))
+  }
+}
+
+pub fn Model.choose(edit self, device: Int, setting: Setting, now: MonotonicTime) {
+  edit listener = @devices[device]
+  listener.setting = setting
+  listener.is_owed_reply = true
+  listener.waiting = listener.waiting.sorted_by(entry => entry.priority).filter_map(entry => {
+    Entry { ..entry, priority: try setting.priority(entry.lines[0].kind) }
+  })
+
+  // The hub moves reports one at a time, so which talker has the most can change as it goes.
+  for priority in 1..=9 {
+    if not listener.make_room(priority, now, margin: 16_384) { @is_undecided = true }
+  }
+}
+
+// Checks what the device was sent when its line was free. That's the start of `received`, whose
+// size is returned. Returns none if nothing was due.
+pub fn Model.check_sent(edit self, device: Int, received: Str, now: MonotonicTime) -> Size? {
+  edit listener = @devices[device]
+  var text = nmea("PMUXR,OK"), lines = List<Line>()
+  if not replace(edit listener.is_owed_reply, false) {
+    due = listener.due(now)
+    if due.is_empty() {
+      expect received == ""
+      listener.waiting.clear()
+      return none
+    }
+
+    // Any of these may go, since level.tests checks how talkers take turns.
+    matching = due.filter(i => received.starts_with(listener.waiting[i].text))
+    if matching.size > 1 { @is_undecided = true }  // Two talkers said the same thing.
+    index = matching.first() else due[0]
+    Entry { text: chosen, lines: its_lines, .. } = listener.waiting.remove(index)
+    text = chosen
+    lines = its_lines
+  }
+
+  expect received.first_bytes(text.size) == text
+  time_on_line = (text.size * 1_000_000).ceil_div(listener.setting.rate) * 1us
+  listener.free_at = max(listener.free_at, now - 20ms) + time_on_line
+  if not lines.is_empty() {
+    listener.sent.push((lines, now + max(listener.free_at - now, 0s) * 2 + 5s))
+  }
+
+  text.size
+}
+
+// Returns where each talker's first report is, at the highest priority that has any.
+fn Device.due(self, now: MonotonicTime) -> List<Int> {
+  highest =
+    @waiting.filter_map(entry => if entry.has_expired(now) { none } else { entry.priority }).min()
+  var sources = Set<Int>(), firsts = List<Int>()
+  for index, entry in @waiting {
+    if entry.priority == highest and not entry.has_expired(now) and sources.add(entry.source) {
+      firsts.push(index)
+    }
+  }
+
+  firsts
+}

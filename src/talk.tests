@@ -1,0 +1,75 @@
+// These tests drive Sessions and the real hub without sockets, so that they can pick exact times.
+import ./choice { Choice, Priority }
+import ./hub { Membership }
+import ./model { Model, Setting }
+import ./samples { at, text_of }
+import ./traffic { Traffic, device_count, port_setting }
+
+const rates = [24, 480, 60]
+
+type Plugged { member: Membership, session: Session }
+
+fn plug_in(setting: Setting) -> Plugged {
+  wants = Map.of(setting.wants, ((kind, priority)) => (kind, Priority(priority)))
+  member = Hub.join(Choice { rate: setting.rate, wants })
+  session = Session { id: member.id, name: "a port" }
+  Plugged { member, session }
+}
+
+fn Session.receive_all(edit self, input: [u8], now: MonotonicTime) {
+  var read_to = 0
+  while sentence.first_piece(input[read_to..]) is some((piece, size)) {
+    @receive(piece, now)
+    read_to += size
+  }
+}
+
+// Checks all that the device is sent between two times, and that none of it could go sooner.
+fn Session.check_output(
+  edit self,
+  device: Int,
+  edit model: Model,
+  from: MonotonicTime,
+  to: MonotonicTime,
+) {
+  while not model.is_undecided {
+    now = max(from, model.free_at(device))
+    if now > from { expect @take_output(min(now - 1us, to), 0) is none }
+    if now > to { return }
+    received = @take_output(now, 0).map(whole => text_of(whole)) else ""
+    size = model.check_sent(device, received, now) else return
+    expect size == received.size
+  }
+}
+
+// Returns whether the model could follow the run to its end.
+fn check_run(seed: u64) -> Bool {
+  settings = List.filled_by(device_count, device => port_setting(device, rates))
+  var model = Model.new(settings), traffic_so_far = Traffic.new(rates), now = at(0s)
+  var devices = settings.map(plug_in)
+  for step in traffic.draw(seed, 80, rates) {
+    if step.action is :reconnect { devices[step.device] = plug_in(settings[step.device]) }
+    devices[step.device].session.receive_all(traffic_so_far.play(step, edit model, now), now)
+    for i, edit device in devices {
+      device.session.check_output(i, edit model, now, now + step.pause)
+    }
+
+    now += step.pause
+  }
+
+  for i, edit device in devices { device.session.check_output(i, edit model, now, now + 24h) }
+  not model.is_undecided
+}
+
+test "mixed traffic reaches slow listeners just as the rules say" (seed: u64) with Hub = hub.new() {
+  _ = check_run(seed)
+}
+
+test "the model follows most runs of mixed traffic to their end" with Hub = hub.new() {
+  var followed = 0
+  for seed in 0..200 {
+    if check_run(u64(seed)) { followed += 1 }
+  }
+
+  expect followed >= 150
+}

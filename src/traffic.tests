@@ -1,0 +1,162 @@
+// Mixed traffic among three devices, for the tests that hold the hub to model.tests.
+import random
+import ./model { Line, Model, Part, Setting }
+import ./samples { nmea }
+
+pub const device_count = 3
+
+pub type Topic = depth | true_wind | apparent_wind | waypoint | distress | makers_own
+pub type Series = satellites | ship | other_ship | route
+pub type Taste = everything | ranked | reversed | narrow
+
+pub type Action =
+  | say(Topic)
+  | say_again(Topic)  // This has the same fields every time, whoever says it.
+  | say_part(Series)
+  | finish(Series)
+  | lose_part(Series)
+  | damage_part(Series)
+  | make_noise
+  | flood
+  | echo
+  | echo_renamed
+  | choose(Taste, rate: Int)
+  | reconnect
+
+pub data Step { device: Int, action: Action, pause: Duration }
+
+// Most pauses are short, so that reports pile up. The others straddle the limits of 5 and 30 s.
+const pauses = [0s, 0s, 0s, 0s, 0s, 0s, 0s, 0s, 0s, 30ms, 30ms, 400ms, 400ms, 2s, 5s, 6s, 31s]
+
+// Each seed has its own number of talkers and floods, so some runs are busy and some are quiet.
+pub fn draw(seed: u64, count: Size, rates: [Int]) -> List<Step> {
+  var rng = random.new(seed), floods_left = rng.below(4)
+  talkers = 2 + rng.below(2)
+  List.filled_by(count, _ => {
+    topic = pick(edit rng, Topic.all)
+    series = pick(edit rng, Series.all)
+    action: Action = match rng.below(32) {
+      0..=9 => :say(topic)
+      10..=11 => :say_again(topic)
+      12..=16 => :say_part(series)
+      17..=20 => :finish(series)
+      21 => :lose_part(series)
+      22 => :damage_part(series)
+      23 => :echo
+      24..=25 => :echo_renamed
+      26..=27 => :choose(pick(edit rng, Taste.all), pick(edit rng, rates))
+      28 => :reconnect
+      29..=30 if floods_left > 0 => :flood
+      else => :make_noise
+    }
+
+    if action is :flood { floods_left -= 1 }
+    Step { device: rng.below(talkers), action, pause: pick(edit rng, pauses) }
+  })
+}
+
+fn pick<T: Copy>(edit rng: random.Rng, items: [T]) -> T { items[rng.below(items.size)] }
+
+fn wants_of(taste: Taste) -> List<(Text, Int)> {
+  match taste {
+    :everything => [("other", 5)]
+    :ranked => [("DSC", 1), ("DPT", 2), ("MWV", 2), ("VDM", 3), ("other", 9)]
+    :reversed => [("WPL", 1), ("RTE", 1), ("GSV", 4), ("PGRME", 4), ("DPT", 8), ("DSC", 9)]
+    :narrow => [("DPT", 1), ("GSV", 1), ("DSC", 2)]
+  }
+}
+
+// Returns what a device's port chooses for it.
+pub fn port_setting(device: Int, rates: [Int]) -> Setting {
+  Setting { rate: rates[device], wants: wants_of(Taste.all[device]) }
+}
+
+fn line_about(topic: Topic, value: Int) -> Line {
+  match topic {
+    :depth => Line { talker: "SD", kind: "DPT", fields: "{value},0.5", subject: "" }
+    :true_wind => Line { talker: "WI", kind: "MWV", fields: "{value},T,8,N,A", subject: "T" }
+    :apparent_wind => Line { talker: "WI", kind: "MWV", fields: "{value},R,8,N,A", subject: "R" }
+    :waypoint => Line { talker: "GP", kind: "WPL", fields: "4917.16,N,12310.64,W,{value}" }
+    :distress => Line { talker: "CD", kind: "DSC", fields: "12,3380400790,12,06,00,{value}" }
+    :makers_own => Line { talker: "", kind: "PGRME", fields: "{value},M" }
+  }
+}
+
+// A maker's own sentence has no talker to change.
+fn renamed(line: Line, talker: Str) -> Line {
+  if line.talker.is_empty() { line } else { Line { ..line, talker } }
+}
+
+fn total_of(series: Series) -> Int {
+  if series is :satellites | :route { 3 } else { 2 }
+}
+
+fn part_of(series: Series, number: Int, value: Int) -> Line {
+  total = total_of(series)
+  part = Part { id: series.name, number, total }
+  start = "{total},{number}"
+  match series {
+    :satellites => Line {
+      talker: "GP",
+      kind: "GSV",
+      fields: "{start},08,{value},40,083,46",
+      part,
+      subject: "",
+    }
+    :ship => Line { talker: "AI", kind: "VDM", fields: "{start},1,A,55P5TL0{value},0", part }
+    :other_ship => Line { talker: "AI", kind: "VDM", fields: "{start},1,B,55P5TL0{value},0", part }
+    :route => Line { talker: "GP", kind: "RTE", fields: "{start},c,0,{value}", part }
+  }
+}
+
+// `serial` makes each sentence differ from the others. `parts_said` counts by device and series.
+pub type Traffic { rates: List<Int>, serial: Int = 0, parts_said: Map<(Int, Series), Int> = Map() }
+
+pub fn Traffic.new(rates: [Int]) -> Traffic { Traffic { rates } }
+
+// Tells the model of a step, and returns the bytes that its device writes.
+pub fn Traffic.play(edit self, step: Step, edit model: Model, now: MonotonicTime) -> Text {
+  device = step.device
+  var lines = List<Line>()
+  match step.action {
+    :say(topic) => lines.push(line_about(topic, @next_serial()))
+    :say_again(topic) => lines.push(renamed(line_about(topic, 0), "U{device}"))
+    :say_part(series) => lines.push(@next_part(device, series))
+    :finish(series) => while lines.last()?.part?.number != total_of(series) {
+      lines.push(@next_part(device, series))
+    }
+    :lose_part(series) => _ = @next_part(device, series)
+    :damage_part(series) => {
+      model.hear_damage(device)
+      return @next_part(device, series).text().replace_first(",", ".")
+    }
+    :make_noise => return "\\s:bridge,c:1700000000*4A\\"
+    // Two floods overfill a priority. Their sizes differ, to avoid ties.
+    :flood => for _ in 0..70 {
+      fields = @next_serial().zero_pad(500 - 3 * device)
+      lines.push(Line { talker: "GP", kind: "WPL", fields })
+    }
+    :echo => lines = model.last_sent(device)
+    :echo_renamed => lines = model.last_sent(device).map(line => renamed(line, "U{device}"))
+    :choose(taste, rate) => {
+      wants = wants_of(taste)
+      model.choose(device, Setting { rate, wants }, now)
+      return nmea("PMUXS,{rate},{wants.map(((kind, priority)) => "{kind}:{priority}").join(",")}")
+    }
+    :reconnect => model.reconnect(device, port_setting(device, @rates))
+  }
+
+  for line in lines { model.hear(device, line, now) }
+  lines.map(line => line.text()).join("")
+}
+
+fn Traffic.next_serial(edit self) -> Int {
+  @serial += 1
+  @serial
+}
+
+fn Traffic.next_part(edit self, device: Int, series: Series) -> Line {
+  said = @parts_said.get((device, series)) else 0
+  @parts_said[(device, series)] = said + 1
+  part_of(series, said % total_of(series) + 1, @next_serial())
+}
