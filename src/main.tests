@@ -1,9 +1,12 @@
 // These tests run the real main on a simulated network and clock.
+import net
 import tasks
 import server/scenarios {
   checkpoint, close, connect_to, run_command, send_sigterm, write_bytes, write_bytes_until,
 }
-import ./samples { nmea, satellites }
+import ./model { Model }
+import ./samples { at, nmea, satellites }
+import ./traffic { Traffic, device_count, port_setting }
 
 with scenarios
 
@@ -249,6 +252,62 @@ test "devices that talk at once each hear the others" {
       expect (text + said[i]).lines().sorted() == said.join("").lines()
     }
   })
+}
+
+// On lines this fast, all that a step causes is over within a round, which stands in for its pause.
+// Rounds begin on even seconds, so that none falls on the edge of a time limit.
+const fast_rates = [100_000, 90_000, 80_000]
+const round = 2s
+
+fn mixed_config() -> Text {
+  entries = List.filled_by(device_count, device => {
+    setting = port_setting(device, fast_rates)
+    wants = setting.wants.map(((kind, priority)) => "\"{kind}\": {priority}").join(", ")
+    """
+      \{"name": "{device}", "listen": "127.0.0.1:{8090 + 1000 * device}",
+       "bytes_per_second": {setting.rate}, "wants": \{{wants}}}
+      """
+  })
+
+  "\{\"ports\": [{entries.join(", ")}]}"
+}
+
+test "mixed traffic reaches each connection just as the rules say" (seed: u64) {
+  scenarios.run(
+    main,
+    settings: ["--config", "boat.json"],
+    files: [("boat.json", mixed_config())],
+    () => {
+      for device in 0..device_count {
+        connect_to("{device}", net.Port(8090 + 1000 * device))
+        say("{device}", "")
+      }
+
+      var model =
+        Model.new(List.filled_by(device_count, device => port_setting(device, fast_rates)))
+      var talkers = Traffic.new(fast_rates), elapsed = 0s
+      start = Clock.monotonic()
+      for step in traffic.draw(seed, 40, fast_rates) {
+        if step.action is :reconnect { close("{step.device}") }
+        said = talkers.play(step, edit model, at(elapsed))
+        received = tasks.map_index(device_count, device => {
+          exchange("{device}", if device == step.device { said } else { "" }, 1500ms)
+        })
+
+        if model.is_undecided { return }
+        for device, text in received {
+          var checked = 0
+          while model.check_sent(device, text[checked..], max(at(elapsed), model.free_at(device)))
+              is some(size) {
+            checked += size
+          }
+        }
+
+        elapsed += round
+        scenarios.wait(start + elapsed - Clock.monotonic())
+      }
+    },
+  )
 }
 
 test "a shutdown doesn't wait for a silent display" {

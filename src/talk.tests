@@ -45,11 +45,11 @@ fn Session.check_output(
 // Returns whether the model could follow the run to its end.
 fn check_run(seed: u64) -> Bool {
   settings = List.filled_by(device_count, device => port_setting(device, rates))
-  var model = Model.new(settings), traffic_so_far = Traffic.new(rates), now = at(0s)
+  var model = Model.new(settings), talkers = Traffic.new(rates), now = at(0s)
   var devices = settings.map(plug_in)
   for step in traffic.draw(seed, 80, rates) {
     if step.action is :reconnect { devices[step.device] = plug_in(settings[step.device]) }
-    devices[step.device].session.receive_all(traffic_so_far.play(step, edit model, now), now)
+    devices[step.device].session.receive_all(talkers.play(step, edit model, now), now)
     for i, edit device in devices {
       device.session.check_output(i, edit model, now, now + step.pause)
     }
