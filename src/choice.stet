@@ -22,6 +22,12 @@ pub data Choice { rate: BytesPerSecond, wants: Wants }
 
 // Returns none if the listener doesn't want this type.
 pub fn priority_of(wants: Wants, kind: [u8]) -> Priority? {
+  claim every name, priority in wants {
+    if name.bytes == kind { result == priority }
+  }
+
+  claim result == wants.get("other") or any name, _ in wants { name.bytes == kind }
+
   if kind.utf8() is some(name) and wants.get(name) is some(priority) { return priority }
   wants.get(other)
 }

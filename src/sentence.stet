@@ -9,6 +9,7 @@ pub type Sentence { pub readonly bytes: List<u8>, star: Size }
   where 1 <= star < bytes.size <= max_sentence_size
   // There's no such thing as a Sentence with a bad checksum.
   claim is_good(@bytes)
+  claim @bytes[@star] == '*'
 
 // A good sentence is a `$` or a `!`, a body, a `*`, two hexadecimal digits that equal the exclusive
 // or of the body's bytes, and LF or CR LF.
@@ -64,23 +65,50 @@ fn is_start(byte: u8) -> Bool { byte is '$' | '!' }
 
 fn is_reserved(byte: u8) -> Bool { byte < ' ' or byte is '$' | '!' | '*' }
 
-fn Sentence.body(self) -> [u8] { @bytes[1..@star] }
+fn Sentence.body(self) -> [u8] {
+  claim result == @bytes[1..@bytes.find_or_end('*')]
 
-pub fn Sentence.fields(self) -> List<[u8]> { @body().split(',').list() }
+  @bytes[1..@star]
+}
+
+pub fn Sentence.fields(self) -> List<[u8]> {
+  claim result == @body().parts(',')
+
+  @body().split(',').list()
+}
 
 // Returns a field, counting the address as field 0. One that's missing is empty, as NMEA lets a
 // talker leave off its last fields.
-pub fn Sentence.field(self, index: Int) -> [u8] { @body().split(',').get(index) else [] }
+pub fn Sentence.field(self, index: Int) -> [u8] {
+  claim result == (@body().parts(',').get(index) else [])
+  claim not result.has(',')
+
+  @body().split(',').get(index) else []
+}
 
 // Returns the first field, which is usually a talker and a type, as in "GPRMC".
-pub fn Sentence.address(self) -> [u8] { @field(0) }
+pub fn Sentence.address(self) -> [u8] {
+  claim result == @body()[..@body().find_or_end(',')]
+
+  @field(0)
+}
 
 // Returns the sentence's type, such as "RMC". A maker's own sentence, such as "PGRME", has no
 // talker, so its type is its whole address.
-pub fn Sentence.kind(self) -> [u8] { @without_talker().cut(',').0 }
+pub fn Sentence.kind(self) -> [u8] {
+  claim result == kind_in(@address())
+
+  @without_talker().cut(',').0
+}
+
+pub spec fn kind_in(address: [u8]) -> [u8] {
+  if address.size == 5 and address[0] != 'P' { address[2..] } else { address }
+}
 
 // Returns the type and the fields after it.
 pub fn Sentence.without_talker(self) -> [u8] {
+  claim result == @kind() + @body()[@address().size..]
+
   body = @body()
   has_talker = body.find_or_end(',') == 5 and body[0] != 'P'
   if has_talker { body[2..] } else { body }
