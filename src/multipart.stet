@@ -22,16 +22,58 @@ fn numbering_of(kind: [u8]) -> Numbering? {
 
 // Returns none if the sentence is complete by itself.
 pub fn place_of(sentence: Sentence) -> Place? {
+  spec radix = if sentence.kind() == "TTD" { 16 } else { 10 }
+  claim (result is not none)
+    == (is_multipart(sentence.kind()) and (sentence.field(1).parse_digits(radix) else 0) >= 2)
+
+  claim if result is some(place) {
+    place.total == sentence.field(1).parse_digits(radix)
+      and place.number == (sentence.field(2).parse_digits(radix) else 0)
+      and place.series.parts(',') == [sentence.address()] + id_of(sentence)
+  }
+
   numbering = try numbering_of(sentence.kind())
   total = try sentence.field(1).parse_digits(numbering.radix)
   if total < 2 { return none }
 
   var series = copy sentence.address()
-  for index in numbering.id_fields {
+  proof parts_one(series, ',')
+  for done, index in numbering.id_fields {
+    invariant series.parts(',')
+      == [sentence.address()] + numbering.id_fields[..done].map(i => sentence.field(i))
+
+    proof parts_join(series, ',', sentence.field(index))
     series.push(',')
     series.extend(sentence.field(index))
   }
 
   // No report has a part 0, so a part whose number can't be read completes none.
   Place { series, number: sentence.field(2).parse_digits(numbering.radix) else 0, total }
+}
+
+// The claims have their own list of the types and their ids, so that a slip in either list shows.
+spec fn is_multipart(kind: [u8]) -> Bool {
+  kind is "ABM" | "ALC" | "ALF" | "ALM" | "BBM" | "DSE" | "GSV" | "MLA"
+    or kind is "NRX" | "RTE" | "SFI" | "SMB" | "TTD" | "TXT" | "VDM" | "VDO"
+}
+
+spec fn id_of(sentence: Sentence) -> [[u8]] {
+  match sentence.kind() {
+    "ALM" | "GSV" | "MLA" | "SFI" => []
+    "DSE" | "RTE" => [sentence.field(4)]                     // the MMSI, or the route's name
+    "VDM" | "VDO" => [sentence.field(3), sentence.field(4)]  // the message and the radio channel
+    else => [sentence.field(3)]
+  }
+}
+
+// Parts are of one series just when they have the same talker, type and id.
+pub proof fn series_tells_reports_apart(a: Sentence, b: Sentence) {
+  claim if place_of(a) is some(one) and place_of(b) is some(other) {
+    (one.series == other.series) == (a.address() == b.address() and id_of(a) == id_of(b))
+  }
+
+  if place_of(a) is some(one) and place_of(b) is some(other) {
+    parts_rejoin(one.series, one.series.parts(','), ",")
+    parts_rejoin(other.series, other.series.parts(','), ",")
+  }
 }

@@ -5,6 +5,14 @@ import ./sentence { Sentence }
 
 // Returns none unless the sentence, or the report that it begins, is a reading.
 pub fn subject_of(sentence: Sentence) -> List<u8>? {
+  claim (result is not none) == is_reading(sentence)
+
+  // A distress call, an alarm, a safety message or a route is never a reading.
+  claim if sentence.kind() is "DSC" | "DSE" | "MOB" | "ALR" | "ALF" | "NRX" | "TXT" | "RTE"
+      | "WPL" {
+    result is none
+  }
+
   concat([sentence.address(), ",", try detail_of(sentence)])
 }
 
@@ -57,6 +65,9 @@ fn signal(sentence: Sentence) -> List<u8> {
 // Returns the MMSI in an AIS position report, which is a message of type 1, 2, 3 or 18. Returns
 // none for any other message, and for a distress beacon's, whose MMSI begins with 97.
 fn positioned_vessel(payload: [u8]) -> Int? {
+  claim (result is not none) == is_ordinary_position(payload)
+  claim if result is some(mmsi) { mmsi == mmsi_in(payload) }
+
   if payload.size < 7 or payload[0] is not '1' | '2' | '3' | 'B' { return none }
 
   // These 36 bits are a repeat count of 2, the MMSI's 30, and 4 more.
@@ -72,4 +83,75 @@ fn six_bits(character: u8) -> u8? {
     '`'..='w' => character - '`' + 40
     else => none
   }
+}
+
+// The claims have their own list of the types, so that a slip in either list shows.
+spec fn is_reading(sentence: Sentence) -> Bool {
+  match sentence.kind() {
+    "APB" | "BOD" | "BWC" | "BWR" | "DBK" | "DBS" | "DBT" | "DPT" | "GGA" | "GLL" => true
+    "GNS" | "GSA" | "GST" | "GSV" | "HDG" | "HDM" | "HDT" | "MDA" | "MMB" | "MTA" => true
+    "MTW" | "MWD" | "MWV" | "RMB" | "RMC" | "ROT" | "RPM" | "RSA" | "THS" | "TTM" => true
+    "VBW" | "VDR" | "VHW" | "VLW" | "VTG" | "VWR" | "VWT" | "XDR" | "XTE" | "ZDA" => true
+    "VDM" | "VDO" => is_ordinary_position(sentence.field(5))
+    else => false
+  }
+}
+
+spec fn is_ordinary_position(payload: [u8]) -> Bool {
+  payload.size >= 7
+    and (every i in 0..7 { payload[i] is '0'..='W' | '`'..='w' })
+    and value_of(payload[0]) is 1 | 2 | 3 | 18
+    and not (970_000_000 <= mmsi_in(payload) <= 979_999_999)
+}
+
+// An AIS message's MMSI is its bits 8 to 37, and each character has six bits.
+spec fn mmsi_in(payload: [u8]) -> Int {
+  if payload.size < 7 { return 0 }
+  value_of(payload[1]) % 16 * (1 << 26)
+    + value_of(payload[2]) * (1 << 20)
+    + value_of(payload[3]) * (1 << 14)
+    + value_of(payload[4]) * (1 << 8)
+    + value_of(payload[5]) * (1 << 2)
+    + value_of(payload[6]) / 16
+}
+
+spec fn value_of(character: u8) -> Int {
+  if character > 88 { character - 56 } else { character - 48 }
+}
+
+// Readings have one subject only if they have the same talker and type, and are of the same wind,
+// radar target, engine or vessel. For all but three types, that's also enough.
+pub proof fn subject_tells_readings_apart(a: Sentence, b: Sentence) {
+  claim if subject_of(a) is some(one) and subject_of(b) is some(other) and one == other {
+    are_alike(a, b)
+  }
+
+  claim if are_alike(a, b) and is_reading(a) and is_reading(b) {
+    subject_of(a) == subject_of(b) or a.kind() is "XDR" | "GSA" | "GSV"
+  }
+
+  if detail_of(a) is some(one) and detail_of(b) is some(other) {
+    first_comma_divides(a.address(), one, b.address(), other)
+    first_comma_divides(a.field(1), a.field(2), b.field(1), b.field(2))
+    prove if subject_of(a) == subject_of(b) { a.address() == b.address() and one == other }
+    prove if a.kind() is "VDM" | "VDO" { parsed_int(one) == mmsi_in(a.field(5)) }
+    prove if b.kind() is "VDM" | "VDO" { parsed_int(other) == mmsi_in(b.field(5)) }
+  }
+}
+
+spec fn are_alike(a: Sentence, b: Sentence) -> Bool {
+  a.address() == b.address() and match a.kind() {
+    "MWV" => a.field(2) == b.field(2)
+    "TTM" => a.field(1) == b.field(1)
+    "RPM" => a.field(1) == b.field(1) and a.field(2) == b.field(2)
+    "VDM" | "VDO" => mmsi_in(a.field(5)) == mmsi_in(b.field(5))
+    else => true
+  }
+}
+
+proof fn first_comma_divides(a: [u8], after_a: [u8], b: [u8], after_b: [u8]) {
+  require not a.has(','), not b.has(',')
+  claim if a + [','] + after_a == b + [','] + after_b { a == b and after_a == after_b }
+
+  prove (a + [','] + after_a)[a.size] == ',' and (b + [','] + after_b)[b.size] == ','
 }
