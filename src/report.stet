@@ -1,6 +1,6 @@
 // Reports, which are what the hub queues, sends and drops. Only this module can make one, and it
 // only makes whole ones, so no other code can handle a part by itself.
-import ./multipart { place_of }
+import ./multipart { Place, place_of }
 import ./readings { subject_of }
 import ./sentence { Sentence }
 
@@ -17,6 +17,7 @@ pub type Report {
 }
   claim is_whole(@parts)
   claim @size == @parts.sum(part => part.bytes.size)
+  claim @subject == subject_of(@parts[0])
 
 spec fn is_whole(parts: [Sentence]) -> Bool {
   first = parts.first() else return false
@@ -59,10 +60,27 @@ pub fn Report.bytes(self) -> List<u8> {
 }
 
 type Unfinished { series: List<u8>, total: Int, parts: List<Sentence>, deadline: MonotonicTime }
-  claim are_first_parts(@parts, @series, @total)
+  claim are_first_parts(@parts, @series, @total) and 1 <= @parts.size < @total
 
 // Collects one talker's sentences into reports. The list begins with the longest untouched.
 pub type Assembler { unfinished: List<Unfinished> = [] }
+  claim @unfinished.size <= 32
+  claim every i, one in @unfinished {
+    every j, other in @unfinished { i == j or one.series != other.series }
+  }
+
+pub spec fn Assembler.is_empty(self) -> Bool { @unfinished.is_empty() }
+
+spec fn Assembler.held(self, series: [u8]) -> Unfinished? {
+  @unfinished[try @unfinished.find_where(each => each.series == series)]
+}
+
+// Returns the parts that one in this place would follow, if it came now.
+spec fn Assembler.parts_before(self, place: Place, now: MonotonicTime) -> [Sentence] {
+  earlier = @held(place.series) else return []
+  is_continued = place.number > 1 and place.total == earlier.total and now <= earlier.deadline
+  if is_continued { earlier.parts } else { [] }
+}
 
 pub fn Assembler.new() -> Assembler { Assembler {} }
 
@@ -70,7 +88,30 @@ pub fn Assembler.new() -> Assembler { Assembler {} }
 // dropped, along with the parts before it.
 pub fn Assembler.add(edit self, take sentence: Sentence, now: MonotonicTime) -> Report? {
   claim if result is some(whole) { whole.parts.last() == old sentence }
-  claim if place_of(old sentence) is none { result is not none }
+  claim if place_of(old sentence) is none { result is not none and self == old self }
+
+  // A part in its turn completes its report, or else is held with the others for five seconds.
+  claim if place_of(old sentence) is some(place) {
+    so_far = (old self).parts_before(place, now) + [old sentence]
+    if place.number != so_far.size or place.total > 99 {
+      result is none and @held(place.series) is none
+    } else if place.number == place.total {
+      result is some(whole) and whole.parts == so_far and @held(place.series) is none
+    } else {
+      result is none
+        and @held(place.series) is some(kept)
+        and kept.parts == so_far
+        and kept.total == place.total
+        and kept.deadline == now + 5s
+    }
+  }
+
+  // Other reports are left alone, except for the longest untouched when there are too many.
+  claim every index, other in old @unfinished {
+    place_of(old sentence)?.series == other.series
+      or @unfinished.has(other)
+      or (index == 0 and old @unfinished.size == 32)
+  }
 
   place = place_of(sentence) else return report_from([sentence])
   var parts = List<Sentence>()
@@ -98,4 +139,30 @@ pub fn Assembler.add(edit self, take sentence: Sentence, now: MonotonicTime) -> 
 
 // Call this after a damaged sentence. It may have been a part of any report, and without an id, as
 // in GSV, the next report's parts could then be taken for the rest of this one.
-pub fn Assembler.abandon_all(edit self) { @unfinished.clear() }
+pub fn Assembler.abandon_all(edit self) {
+  claim @is_empty()
+
+  @unfinished.clear()
+}
+
+// Whatever came before, a report whose parts arrive in order and in time comes out, at its last
+// part and no sooner. Nothing calls this, since it's only here for its claim.
+pub fn delivers_whole(take assembler: Assembler, parts: Parts, times: [MonotonicTime]) -> Bool {
+  require times.size == parts.size
+  proved require is_whole(parts), every i in 1..times.size { times[i] <= times[i - 1] + 5s }
+  claim result
+
+  last = parts.size - 1
+  for i in 0..last {
+    invariant i == 0
+      or (place_of(parts[0]) is some(place)
+        and assembler.held(place.series) is some(kept)
+        and kept.parts == parts[..i]
+        and kept.total == parts.size
+        and kept.deadline == times[i - 1] + 5s)
+
+    if assembler.add(parts[i], times[i]) is not none { return false }
+  }
+
+  assembler.add(parts[last], times[last])?.parts == parts
+}
