@@ -56,12 +56,12 @@ pub fn Backlog.offer(
 
   // The wait for what's already on the line doesn't count, or a long report of low priority could
   // make an urgent reading expire.
-  @add(source, Waiting { report, since: max(now, @pace.free_at) })
+  @add(Waiting { source, report, since: max(now, @pace.free_at) })
 }
 
-fn Backlog.add(edit self, source: DeviceId, waiting: Waiting) -> Bool {
+fn Backlog.add(edit self, waiting: Waiting) -> Bool {
   priority = choice.priority_of(@chosen.wants, waiting.report.kind()) else return false
-  @levels[priority - 1].add(source, waiting)
+  @levels[priority - 1].add(waiting)
   true
 }
 
@@ -71,7 +71,7 @@ pub fn Backlog.choose(edit self, take chosen: Choice) {
 
   @chosen = chosen
   for level in replace(edit @levels, empty_levels()) {
-    for (source, waiting) in level.contents() { _ = @add(source, waiting) }
+    for waiting in level.contents() { _ = @add(waiting) }
   }
 }
 
