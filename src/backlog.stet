@@ -2,7 +2,7 @@
 // highest goes first, so a flood at one priority takes neither room nor turns from a higher one.
 import ./choice { Choice, lowest_priority }
 import ./device { DeviceId }
-import ./level { Level, Waiting }
+import ./level { Level, Waiting, is_added, is_rest_of, only_from }
 import ./pace { Pace }
 import ./report { Report }
 
@@ -49,6 +49,14 @@ pub fn Backlog.offer(
 ) -> Bool {
   claim result == (priority_in(@chosen, report) is not none) and @pace == old @pace
 
+  claim is_offered(old self, source, report, now, self)
+
+  // While its priority has room, a report that's wanted then waits.
+  claim if priority_in(@chosen, report) is some(priority) {
+    (old @levels)[priority - 1].bytes() + report.size > 65_536
+      or @levels[priority - 1].holds(Waiting { source, report, since: max(now, @pace.free_at) })
+  }
+
   // However much is offered at one priority, nothing that waits at another is touched.
   claim every index, level in @levels {
     priority_in(@chosen, report) == index + 1 or level == old @levels[index]
@@ -57,6 +65,27 @@ pub fn Backlog.offer(
   // The wait for what's already on the line doesn't count, or a long report of low priority could
   // make an urgent reading expire.
   @add(Waiting { source, report, since: max(now, @pace.free_at) })
+}
+
+// Says what offering a report does: it's added at the priority that the listener chose, if any.
+pub spec fn is_offered(
+  earlier: Backlog,
+  source: DeviceId,
+  report: Frozen<Report>,
+  now: MonotonicTime,
+  later: Backlog,
+) -> Bool {
+  waiting = Waiting { source, report, since: max(now, earlier.pace.free_at) }
+  identical(later.chosen, earlier.chosen)
+    and later.reply == earlier.reply
+    and later.pace == earlier.pace
+    and every index, level in earlier.levels {
+      if priority_in(earlier.chosen, report) == index + 1 {
+        is_added(level, waiting, later.levels[index])
+      } else {
+        later.levels[index] == level
+      }
+    }
 }
 
 fn Backlog.add(edit self, waiting: Waiting) -> Bool {
@@ -98,13 +127,30 @@ pub fn Backlog.next(edit self, now: MonotonicTime, unacknowledged: Int = 0) -> F
   // or dropped, unless it had expired.
   claim if result is some(report) and old @reply is none { is_most_urgent(report, old self, now) }
 
+  // What goes out has left the backlog, so it can't go twice. It was the first from its talker that
+  // hadn't expired. Nothing else is lost unless it had expired, and lower priorities are as they
+  // were.
+  claim if result is some(report) and old @reply is none {
+    any item: Waiting { item.report == report and is_sent(old self, item, self, now) }
+  }
+
+  claim if result is none { @levels == old @levels or is_sent(old self, none, self, now) }
+
+  // A reply goes first, and once.
+  claim if result is not none and old @reply is not none {
+    result == old @reply and @levels == old @levels
+  }
+
+  claim @reply == (if result is none { old @reply } else { none })
+    and identical(@chosen, old @chosen)
+
   if now < @pace.free_at or @is_empty() { return none }
   if unacknowledged > min(@chosen.rate, max_unacknowledged) {
     @pace.pause_until(now + stall_recheck)
     return none
   }
 
-  report = try (@reply.take() else @most_urgent(now))
+  report = try (@reply.take() else @most_urgent(now)?.report)
   @pace.spend(report.size, @chosen.rate, now)
   report
 }
@@ -123,30 +169,75 @@ spec fn has_only_expired(levels: [Level], count: Int, now: MonotonicTime) -> Boo
   }
 }
 
-fn Backlog.most_urgent(edit self, now: MonotonicTime) -> Frozen<Report>? {
-  claim if result is some(report) { is_most_urgent(report, old self, now) }
+// Returns whether all that has left the queues is `sent`, and readings that had expired. If there's
+// a `sent`, it was the first in its talker's queue that was worth sending.
+spec fn is_taken(earlier: Level, sent: Waiting?, later: Level, now: MonotonicTime) -> Bool {
+  every talker: DeviceId {
+    is_rest_of(later.queue_of(talker), earlier.queue_of(talker))
+      and unexpired(earlier.queue_of(talker), now)
+        == only_from(talker, sent) + unexpired(later.queue_of(talker), now)
+  }
+}
+
+spec fn unexpired(queue: [Waiting], now: MonotonicTime) -> [Waiting] {
+  queue.filter(item => not has_expired(item, now))
+}
+
+// Returns whether `sent` was taken from its own priority, and no lower one was touched.
+spec fn is_sent(earlier: Backlog, sent: Waiting?, later: Backlog, now: MonotonicTime) -> Bool {
+  priority = if sent is some(item) { priority_in(earlier.chosen, item.report) else 0 } else { 10 }
+  priority > 0 and every index, level in earlier.levels {
+    if index + 1 > priority {
+      later.levels[index] == level
+    } else {
+      is_taken(level, if index + 1 == priority { sent } else { none }, later.levels[index], now)
+    }
+  }
+}
+
+fn Backlog.most_urgent(edit self, now: MonotonicTime) -> Waiting? {
+  claim if result is some(item) { is_most_urgent(item.report, old self, now) }
   claim if result is none { has_only_expired((old self).levels, lowest_priority, now) }
+  claim is_sent(old self, result, self, now)
 
   for index, edit level in @levels {
     invariant has_only_expired(old @levels, index, now)
-
-    while level.next() is some(waiting) {
-      invariant every item: Waiting {
-        if (old @levels)[index].holds(item) { level.holds(item) or has_expired(item, now) }
-      }
-
-      if not has_expired(waiting, now) { return waiting.report }
+    invariant every i, each in old @levels {
+      if i < index { is_taken(each, none, @levels[i], now) } else { @levels[i] == each }
     }
+
+    if next_unexpired(edit level, now) is some(waiting) { return waiting }
+  }
+
+  none
+}
+
+fn next_unexpired(edit level: Level, now: MonotonicTime) -> Waiting? {
+  claim is_taken(old level, result, level, now)
+  claim if result is some(item) { (old level).holds(item) }
+  claim every item: Waiting {
+    if level.holds(item) { (old level).holds(item) }
+  }
+
+  claim every item: Waiting {
+    if result is none and (old level).holds(item) { has_expired(item, now) }
+  }
+
+  while level.next() is some(waiting) {
+    invariant is_taken(old level, none, level, now)
+    invariant every item: Waiting {
+      if (old level).holds(item) { level.holds(item) or has_expired(item, now) }
+    }
+
+    if not has_expired(waiting, now) { return waiting }
   }
 
   none
 }
 
 fn has_expired(waiting: Waiting, now: MonotonicTime) -> Bool {
-  // Nothing expires but a reading, and that only after thirty seconds.
-  claim if result {
-    waiting.report.subject is not none and now - waiting.since > 30s
-  }
+  // Nothing expires but a reading, and that just after thirty seconds.
+  claim result == (waiting.report.subject is not none and now - waiting.since > 30s)
 
   waiting.report.subject is not none and now - waiting.since > shelf_life
 }
