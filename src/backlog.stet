@@ -1,9 +1,15 @@
 // All that waits for one listener, and when it may go. Each priority has room of its own, and the
 // highest goes first, so a flood at one priority takes neither room nor turns from a higher one.
+part proofs/backlog
+
 import ./choice { Choice, lowest_priority }
 import ./device { DeviceId }
-import ./level { Level, Waiting, is_added, is_rest_of, only_from }
+import ./level {
+  Level, Waiting, bytes_in, has_nothing_stale, is_added, is_replaced_by, is_rest_of, only_from,
+  said_by,
+}
 import ./pace { Pace }
+import ./readings
 import ./report { Report }
 
 // A display shows a reading as current, so an old depth is worse than none.
@@ -79,13 +85,17 @@ pub spec fn is_offered(
   identical(later.chosen, earlier.chosen)
     and later.reply == earlier.reply
     and later.pace == earlier.pace
-    and every index, level in earlier.levels {
-      if priority_in(earlier.chosen, report) == index + 1 {
-        is_added(level, waiting, later.levels[index])
-      } else {
-        later.levels[index] == level
-      }
+    and is_added_to(earlier.levels, waiting, earlier.chosen, later.levels)
+}
+
+spec fn is_added_to(earlier: [Level], waiting: Waiting, chosen: Choice, later: [Level]) -> Bool {
+  later.size == earlier.size and every index, level in earlier {
+    if priority_in(chosen, waiting.report) == index + 1 {
+      is_added(level, waiting, later[index])
+    } else {
+      later[index] == level
     }
+  }
 }
 
 fn Backlog.add(edit self, waiting: Waiting) -> Bool {
@@ -96,11 +106,46 @@ fn Backlog.add(edit self, waiting: Waiting) -> Bool {
 
 // Changes the listener's choice. What's waiting stays if it's still wanted, at its new priority.
 pub fn Backlog.choose(edit self, take chosen: Choice) {
-  claim @pace == old @pace
+  claim @pace == old @pace and @reply == old @reply and identical(@chosen, old chosen)
+  claim are_sorted_into(@levels, all_in(old @levels), @chosen)
 
+  all = @levels.flat_map(level => level.contents())
+  prove all == all_in(@levels)
+  prove every talker: DeviceId { has_nothing_stale(said_by(talker, all)) } by {
+    nothing_is_stale(self, lowest_priority, talker)
+  }
+
+  @levels = empty_levels()
   @chosen = chosen
-  for level in replace(edit @levels, empty_levels()) {
-    for waiting in level.contents() { _ = @add(waiting) }
+  for done, waiting in all {
+    invariant @pace == old @pace and @reply == old @reply and identical(@chosen, old chosen)
+    invariant are_sorted_into(@levels, all[..done], @chosen)
+
+    spec earlier = @levels
+    _ = @add(waiting)
+    proof replaces_none_before(all, done)
+    proof one_more_is_sorted(earlier, all[..done], waiting, @chosen, @levels)
+  }
+}
+
+// Returns all that's waiting, from the highest priority to the lowest.
+spec fn all_in(levels: [Level]) -> [Waiting] { levels.flat_map(level => level.items()) }
+
+// Returns whether each level has the items that are wanted at its priority, once each and in their
+// talker's order. If they don't all fit, a talker's oldest may be missing.
+spec fn are_sorted_into(levels: [Level], items: [Waiting], chosen: Choice) -> Bool {
+  every index, level in levels { is_filled_from(level, wanted_at(index + 1, chosen, items)) }
+}
+
+spec fn wanted_at(priority: Int, chosen: Choice, items: [Waiting]) -> [Waiting] {
+  items.filter(item => priority_in(chosen, item.report) == priority)
+}
+
+spec fn is_filled_from(level: Level, items: [Waiting]) -> Bool {
+  level.bytes() <= bytes_in(items) and every talker: DeviceId {
+    owed = said_by(talker, items)
+    level.queue_of(talker) == owed
+      or (bytes_in(items) > 65_536 and is_rest_of(level.queue_of(talker), owed))
   }
 }
 

@@ -109,7 +109,7 @@ pub spec fn Level.bytes(self) -> Int { total_of(@lanes) }
 // else changes. If there isn't, a talker with the most waiting may also lose its oldest reports.
 pub spec fn is_added(earlier: Level, waiting: Waiting, later: Level) -> Bool {
   has_room = earlier.bytes() + waiting.report.size <= capacity
-  every talker: DeviceId {
+  later.bytes() <= earlier.bytes() + waiting.report.size and every talker: DeviceId {
     queue = earlier.queue_of(talker)
     owed = if talker == waiting.source { joined(queue, waiting) } else { queue }
     has_most = has_none_over(later.lanes, bytes_in(owed))
@@ -134,7 +134,41 @@ pub fn Level.is_empty(self) -> Bool {
 }
 
 // Returns all that's waiting, with each talker's in order.
-pub fn Level.contents(self) -> List<Waiting> { @lanes.flat_map(lane => lane.queue.into_list()) }
+pub fn Level.contents(self) -> List<Waiting> {
+  claim result == @items()
+
+  @lanes.flat_map(lane => lane.queue.into_list())
+}
+
+pub spec fn Level.items(self) -> [Waiting] {
+  claim every talker: DeviceId { said_by(talker, result) == @queue_of(talker) } by {
+    lanes_keep_order(@lanes, talker)
+  }
+
+  @lanes.flat_map(lane => lane.queue.items())
+}
+
+pub spec fn said_by(talker: DeviceId, items: [Waiting]) -> [Waiting] {
+  items.filter(item => item.source == talker)
+}
+
+proof fn lanes_keep_order(lanes: [Lane], talker: DeviceId) {
+  require are_tidy(lanes)
+  claim said_by(talker, lanes.flat_map(lane => lane.queue.items())) == queue_in(lanes, talker)
+
+  if lanes.last() is some(last) {
+    earlier = lanes[..lanes.size - 1]
+    lanes_keep_order(earlier, talker)
+    flat_map_join(earlier, [last], lane => lane.queue.items())
+    filter_join(
+      earlier.flat_map(lane => lane.queue.items()),
+      last.queue.items(),
+      item => item.source == talker,
+    )
+    prove said_by(talker, last.queue.items())
+      == if last.source == talker { last.queue.items() } else { [] }
+  }
+}
 
 // Adds a report. If there's no room, the talker with the most waiting loses its oldest.
 pub fn Level.add(edit self, waiting: Waiting) {
@@ -175,7 +209,7 @@ fn join_lane(edit lanes: List<Lane>, waiting: Waiting) {
 
 fn make_room(edit lanes: List<Lane>) {
   proved require are_tidy(lanes), total_of(lanes) <= capacity + (1 << 32)
-  claim are_tidy(lanes) and total_of(lanes) <= capacity
+  claim are_tidy(lanes) and total_of(lanes) <= min(total_of(old lanes), capacity)
   claim if total_of(old lanes) <= capacity { lanes == old lanes }
   claim every talker: DeviceId {
     is_rest_of(queue_in(lanes, talker), queue_in(old lanes, talker))
