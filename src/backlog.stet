@@ -37,11 +37,24 @@ spec fn priority_in(chosen: Choice, report: Report) -> Int? {
   choice.priority_of(chosen.wants, report.kind())
 }
 
-pub fn Backlog.new(take chosen: Choice) -> Backlog { Backlog { chosen } }
+pub spec fn Backlog.has_none_from(self, talker: DeviceId) -> Bool {
+  every level in @levels { level.queue_of(talker).is_empty() }
+}
+
+pub fn Backlog.new(take chosen: Choice) -> Backlog {
+  claim identical(result.chosen, old chosen)
+    and every talker: DeviceId { result.has_none_from(talker) }
+
+  Backlog { chosen }
+}
 
 fn empty_levels() -> List<Level> { List.filled(lowest_priority, Level.new()) }
 
-pub fn Backlog.is_empty(self) -> Bool { @reply is none and @levels.all(level => level.is_empty()) }
+pub fn Backlog.is_empty(self) -> Bool {
+  claim result == (@reply is none and every talker: DeviceId { @has_none_from(talker) })
+
+  @reply is none and @levels.all(level => level.is_empty())
+}
 
 // Returns when the line will have carried all that `next` has returned.
 pub fn Backlog.free_at(self) -> MonotonicTime { @pace.free_at }
@@ -56,6 +69,9 @@ pub fn Backlog.offer(
   claim result == (priority_in(@chosen, report) is not none) and @pace == old @pace
 
   claim is_offered(old self, source, report, now, self)
+  claim every talker: DeviceId {
+    talker == source or @has_none_from(talker) or not (old self).has_none_from(talker)
+  }
 
   // While its priority has room, a report that's wanted then waits.
   claim if priority_in(@chosen, report) is some(priority) {
@@ -81,6 +97,7 @@ pub spec fn is_offered(
   now: MonotonicTime,
   later: Backlog,
 ) -> Bool {
+  opaque
   waiting = Waiting { source, report, since: max(now, earlier.pace.free_at) }
   identical(later.chosen, earlier.chosen)
     and later.reply == earlier.reply
@@ -108,6 +125,11 @@ fn Backlog.add(edit self, waiting: Waiting) -> Bool {
 pub fn Backlog.choose(edit self, take chosen: Choice) {
   claim @pace == old @pace and @reply == old @reply and identical(@chosen, old chosen)
   claim are_sorted_into(@levels, all_in(old @levels), @chosen)
+  claim every talker: DeviceId {
+    @has_none_from(talker) or not (old self).has_none_from(talker)
+  } by {
+    sorting_adds_none(old self, self, talker)
+  }
 
   all = @levels.flat_map(level => level.contents())
   prove all == all_in(@levels)
@@ -180,6 +202,10 @@ pub fn Backlog.next(edit self, now: MonotonicTime, unacknowledged: Int = 0) -> F
   }
 
   claim if result is none { @levels == old @levels or is_sent(old self, none, self, now) }
+
+  claim every talker: DeviceId {
+    @has_none_from(talker) or not (old self).has_none_from(talker)
+  }
 
   // A reply goes first, and once.
   claim if result is not none and old @reply is not none {

@@ -1,6 +1,6 @@
 // The state that all connections share: who is connected, and what waits to be sent to each.
 import tasks
-import ./backlog { Backlog }
+import ./backlog { Backlog, is_offered }
 import ./choice { Choice }
 import ./device { DeviceId }
 import ./report { Report }
@@ -8,6 +8,15 @@ import ./report { Report }
 pub shared port Hub = Devices { join, leave, publish, choose, answer, has_waiting, free_at, next }
 
 pub type Devices { backlogs: Map<DeviceId, Backlog> = Map(), next_id: Int = 0 }
+  claim every id, _ in @backlogs { Int(id) < @next_id }
+  // Nobody is waiting to be sent their own sentence.
+  claim every id, backlog in @backlogs { backlog.has_none_from(id) }
+
+spec fn keeps_others(earlier: Devices, id: DeviceId, later: Devices) -> Bool {
+  every other: DeviceId {
+    other == id or identical(later.backlogs.get(other), earlier.backlogs.get(other))
+  }
+}
 
 pub fn new() -> Devices { Devices {} }
 
@@ -20,26 +29,55 @@ pub fn output_added_for(id: DeviceId) -> tasks.Notify { output_added.derive(Int(
 pub unique type Membership { pub readonly id: DeviceId } cleanup Hub.leave(id)
 
 fn Devices.join(edit self, take chosen: Choice) -> Membership {
+  claim not (old @backlogs).has(result.id) and keeps_others(old self, result.id, self)
+  claim identical(@backlogs.get(result.id), Backlog.new(old chosen))
+
   id = DeviceId(@next_id)
   @next_id += 1
   @backlogs[id] = Backlog.new(chosen)
   Membership { id }
 }
 
-fn Devices.leave(edit self, id: DeviceId) { @backlogs.swap_remove(id) }
+fn Devices.leave(edit self, id: DeviceId) {
+  claim not @backlogs.has(id) and keeps_others(old self, id, self)
+
+  @backlogs.swap_remove(id)
+}
 
 // Offers a report to every device but the one that it came from.
 fn Devices.publish(edit self, source: DeviceId, report: Frozen<Report>, now: MonotonicTime) {
   claim identical(@backlogs.get(source), (old @backlogs).get(source))
+  claim every id, earlier in old @backlogs {
+    id == source
+      or (@backlogs.get(id) is some(later) and is_offered(earlier, source, report, now, later))
+  }
 
   for id, edit backlog in @backlogs {
+    invariant every other, earlier in old @backlogs {
+      @backlogs.get(other) is some(later)
+        and if other == source or _rest.has(other) {
+          identical(later, earlier)
+        } else {
+          is_offered(earlier, source, report, now, later)
+        }
+    }
+
     if id != source and backlog.offer(source, report, now) { output_added_for(id).wake_all() }
   }
 }
 
-fn Devices.choose(edit self, id: DeviceId, take chosen: Choice) { @backlog_of(id).choose(chosen) }
+fn Devices.choose(edit self, id: DeviceId, take chosen: Choice) {
+  claim keeps_others(old self, id, self) and Backlog.choose.calls.size == 1
+  claim before Backlog.choose(_, given) { identical(given, old chosen) }
 
-fn Devices.answer(edit self, id: DeviceId, reply: Frozen<Report>) { @backlog_of(id).answer(reply) }
+  @backlog_of(id).choose(chosen)
+}
+
+fn Devices.answer(edit self, id: DeviceId, reply: Frozen<Report>) {
+  claim keeps_others(old self, id, self)
+
+  @backlog_of(id).answer(reply)
+}
 
 fn Devices.has_waiting(self, id: DeviceId) -> Bool { not @backlog_of(id).is_empty() }
 
@@ -51,6 +89,10 @@ fn Devices.next(
   now: MonotonicTime,
   unacknowledged: Int,
 ) -> Frozen<Report>? {
+  claim keeps_others(old self, id, self)
+  claim before Backlog.next(_, time, bytes) { time == now and bytes == unacknowledged }
+  claim Backlog.next.calls.size == 1
+
   @backlog_of(id).next(now, unacknowledged)
 }
 

@@ -97,3 +97,23 @@ proof fn subject_gives_kind(one: Report, other: Report) {
 
   readings.subject_tells_readings_apart(one.parts[0], other.parts[0])
 }
+
+proof fn sorting_adds_none(earlier: Backlog, later: Backlog, talker: DeviceId) {
+  require are_sorted_into(later.levels, all_in(earlier.levels), later.chosen)
+  claim later.has_none_from(talker) or not earlier.has_none_from(talker)
+
+  if earlier.has_none_from(talker) {
+    items = all_in(earlier.levels)
+    prove every level in earlier.levels { said_by(talker, level.items()).is_empty() }
+    prove every level in earlier.levels {
+      every item in level.items() { item.source != talker }
+    }
+
+    prove every item in items { item.source != talker }
+    prove every index, level in later.levels { level.queue_of(talker).is_empty() } by {
+      wanted = wanted_at(index + 1, later.chosen, items)
+      filter_none(wanted, item => item.source == talker)
+      prove is_filled_from(level, wanted)
+    }
+  }
+}
