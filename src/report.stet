@@ -69,8 +69,6 @@ pub type Assembler { unfinished: List<Unfinished> = [] }
     every j, other in @unfinished { i == j or one.series != other.series }
   }
 
-pub spec fn Assembler.is_empty(self) -> Bool { @unfinished.is_empty() }
-
 spec fn Assembler.held(self, series: [u8]) -> Unfinished? {
   @unfinished[try @unfinished.find_where(each => each.series == series)]
 }
@@ -140,7 +138,7 @@ pub fn Assembler.add(edit self, take sentence: Sentence, now: MonotonicTime) -> 
 // Call this after a damaged sentence. It may have been a part of any report, and without an id, as
 // in GSV, the next report's parts could then be taken for the rest of this one.
 pub fn Assembler.abandon_all(edit self) {
-  claim @is_empty()
+  claim @unfinished.is_empty()
 
   @unfinished.clear()
 }

@@ -108,6 +108,7 @@ pub spec fn kind_in(address: [u8]) -> [u8] {
 // Returns the type and the fields after it.
 pub fn Sentence.without_talker(self) -> [u8] {
   claim result == @kind() + @body()[@address().size..]
+  claim not result.has('\n')
 
   body = @body()
   has_talker = body.find_or_end(',') == 5 and body[0] != 'P'

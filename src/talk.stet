@@ -34,6 +34,12 @@ pub fn handle_connection(edit connection: Connection, port: Port) fails listener
   claim never uses Net.write except [send_report, Connection.wait_for_more_input_or]
   claim never uses Connection.send except [send_report]
 
+  // There's no way round the checks on what comes in, or the memory of what goes out.
+  claim never uses Hub.publish except [Session.hear]
+  claim never uses Hub.next except [Session.take_output]
+  claim never uses Session.take_output except [Session.send_next]
+  claim never uses send_report except [Session.send_next]
+
   member = Hub.join(port.choice)
   var session = Session { id: member.id, name: port.name }
   loop {
@@ -64,6 +70,12 @@ fn Session.read_piece(edit self, edit connection: Connection) {
 }
 
 fn Session.receive(edit self, take piece: Piece, now: MonotonicTime) {
+  claim Session.hear.calls.size == if old piece is :sentence(_) { 1 } else { 0 }
+  claim before Session.hear(_, heard, time) { old piece == :sentence(heard) and time == now }
+
+  // Damage drops the unfinished reports, and nothing else does.
+  claim Assembler.abandon_all.calls.size == if old piece is :damaged { 1 } else { 0 }
+
   match take piece {
     :sentence(good) => @hear(good, now)
     :damaged => {
@@ -77,6 +89,24 @@ fn Session.receive(edit self, take piece: Piece, now: MonotonicTime) {
 }
 
 fn Session.hear(edit self, take good: Sentence, now: MonotonicTime) {
+  // What's published is the device's own report, once, and never an echo.
+  claim before Hub.publish(source, whole, time) {
+    source == old @id
+      and time == now
+      and whole.parts.last() == old good
+      and not (old @echoes).is_echo(whole, now)
+  }
+
+  claim Hub.publish.calls.size <= 1 and identical(@echoes, old @echoes)
+
+  // The hub's own sentences go no further. Any other is assembled, and published unless it's an
+  // echo.
+  claim Assembler.add.calls.size == if (old good).address() is "PMUXS" | "PMUXR" { 0 } else { 1 }
+  claim before Hub.publish(_, _, _) { Assembler.add called }
+  claim after Assembler.add(_, _, _) returned some(whole) {
+    (old @echoes).is_echo(whole, now) or Hub.publish called
+  }
+
   if good.address() == requests.request_address { return @choose(good) }
   if good.address() == requests.reply_address { return }  // This is an echo or a forgery.
 
@@ -99,12 +129,23 @@ fn Session.choose(self, request: Sentence) {
 
 // A report leaves the hub only when the line is free, and then in one write.
 fn Session.send_next(edit self, edit connection: Connection) {
+  // What's written is just what left the hub.
+  claim send_report.calls.size <= 1
+  claim before send_report(_, whole) { last Hub.next returned some(taken) and taken == whole }
+  claim after Hub.next(_, _, _) returned some(_) { send_report called }
+
   next = @take_output(Clock.monotonic(), Net.unacked_bytes(connection.socket)) else return
   send_report(edit connection, next)
 }
 
 // Returns what should be sent now, and remembers it in case the device repeats it.
 fn Session.take_output(edit self, now: MonotonicTime, unacknowledged: Int) -> Frozen<Report>? {
+  claim before Hub.next(id, time, _) { id == old @id and time == now }
+  claim Echoes.remember.calls.size == if result is none { 0 } else { 1 }
+  claim before Echoes.remember(_, sent, time, _) {
+    time == now and last Hub.next returned some(taken) and taken == sent
+  }
+
   next = try Hub.next(@id, now, unacknowledged)
   @echoes.remember(next, now, Hub.free_at(@id))
   next
