@@ -7,6 +7,9 @@
   crowding out a reading pull against each other here. The report wins, so a reading can wait for
   the one report that's already on the line. That's half a second for a satellite list at 4800
   baud, but 17 seconds for a route of 99 sentences.
+- **Are five seconds between parts too many?** A satellite list has no id. If the end of one and the
+  start of the next vanish without a trace, as with a loose plug, the two halves pass for one
+  report. A shorter limit would make that rarer, but would drop the reports of a slow talker.
 - **Is a low priority owed a share?** No. If higher priorities fill a line, lower ones get nothing.
   Capacity is shared out among the instruments at one priority.
 - **Does the hub ever make the call?** No, it only accepts connections. A serial bridge has to be
@@ -29,6 +32,7 @@
 - The multipart types are listed in src/multipart.stet. A report has at most 99 parts, which come
   in order from one connection, at most 5 seconds apart. A connection may have 32 unfinished.
 - A damaged sentence drops all of its talker's unfinished reports, since it may have been a part.
+  So does a stray line that ends in a checksum, which is a sentence that has lost its start.
 - A DSC call doesn't wait for the DSE that may follow it, so a lost DSE can't lose a distress call.
 - The readings are listed in src/readings.stet. One replaces another only if it has the same
   connection, talker, type and subject, such as the same engine or AIS vessel. An AIS distress

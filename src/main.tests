@@ -93,6 +93,23 @@ test "damage can't splice the start of one report to the end of the next" {
   })
 }
 
+test "nor can damage that falls on the first byte of each sentence" {
+  with_devices(["gps", "plotter"], () => {
+    first = satellites(2, "first")
+    second = satellites(2, "second")
+    say("gps", first[0] + (first[1] + second[0]).replace("$", "%") + second[1])
+    expect receive("plotter") == ""
+  })
+}
+
+test "TAG blocks and blank lines between a report's parts don't spoil it" {
+  with_devices(["gps", "plotter"], () => {
+    parts = satellites(2, "a")
+    say("gps", parts.join(each(`\g:2-2-73*6F\`, `\g:2-2-73*6F\` + "\r\n", "\r\n", "*")))
+    expect receive("plotter") == parts.join("")
+  })
+}
+
 test "a report whose talker leaves partway through is dropped" {
   with_devices(["gps", "plotter"], () => {
     parts = satellites(2, "a")

@@ -118,7 +118,7 @@ pub fn Sentence.without_talker(self) -> [u8] {
 // What a stream begins with.
 pub type Piece =
   | sentence(Sentence)
-  | damaged  // It began as a sentence does, but is cut short, too long or fails its checksum.
+  | damaged  // A sentence has lost its start or its end, is too long or fails its checksum.
   | noise    // These bytes lie between sentences.
 
 // Returns the first piece of `input` and its size, or none if it takes more input to tell. A `$` or
@@ -132,7 +132,20 @@ pub fn first_piece(input: [u8]) -> (Piece, Size)? {
     if is_good(input[..size]) { result is some((:sentence(_), taken)) and taken == size }
   }
 
-  if not is_start(try input.first()) { return (:noise, input.find_where(is_start) else input.size) }
+  // No piece runs into the next sentence, and noise hides neither a sentence's start nor its end.
+  claim if result is some((_, size)) {
+    every byte in input[1..size] { byte is not '$' | '!' }
+  }
+
+  claim if result is some((:noise, size)) {
+    input[0] is not '$' | '!' and every at in 0..size { not begins_with_ending(input[at..]) }
+  }
+
+  first = try input.first()
+  if first == '*' { return stray_ending(input) }
+  if not is_start(first) {
+    return (:noise, input.find_where(byte => is_start(byte) or byte == '*') else input.size)
+  }
 
   for at in 1..min(input.size, max_sentence_size) {
     if is_start(input[at]) { return (:damaged, at) }
@@ -143,4 +156,21 @@ pub fn first_piece(input: [u8]) -> (Piece, Size)? {
   }
 
   if input.size >= max_sentence_size { (:damaged, max_sentence_size) } else { none }
+}
+
+// A checksum at the end of a line is what's left of a sentence that has lost its start. A TAG block
+// has a checksum too, but a backslash follows it.
+fn stray_ending(input: [u8]) -> (Piece, Size)? {
+  size = if input.get(3) == '\r' { 5 } else { 4 }
+  ending = try input.slice(0, size)
+  is_checksum = ending[1].to_digit(16) is not none and ending[2].to_digit(16) is not none
+  if is_checksum and ending[size - 1] == '\n' { (:damaged, size) } else { (:noise, 1) }
+}
+
+spec fn begins_with_ending(input: [u8]) -> Bool {
+  input.size >= 4
+    and input[0] == '*'
+    and digit_of(input[1]) < 16
+    and digit_of(input[2]) < 16
+    and (input[3] == '\n' or (input[3] == '\r' and input.get(4) == '\n'))
 }

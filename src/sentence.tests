@@ -67,3 +67,17 @@ test "sentences are found among noise, however it's split" (noise: List<u8>, ste
   found = sentences_in(concat([noise, fix, noise, ship]), Int(step) + 1)
   expect found.has(fix.bytes) and found.last() == ship.bytes
 }
+
+test "a sentence that has lost its start counts as damaged, however it's split" {
+  line = each(fix, fix.replace("\r", ""))
+  var buffer = List<u8>(), damaged = 0
+  for chunk in line.bytes[each(1, 30)..].chunks(each(1, 2, 3, 100)) {
+    buffer.extend(chunk)
+    while first_piece(buffer) is some((piece, size)) {
+      if piece is :damaged { damaged += 1 }
+      buffer.remove_range(0, size)
+    }
+  }
+
+  expect damaged == 1 and buffer.is_empty()
+}

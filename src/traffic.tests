@@ -16,6 +16,7 @@ pub type Action =
   | finish(Series)
   | lose_part(Series)
   | damage_part(Series)
+  | damage_start(Series)
   | make_noise
   | flood
   | echo
@@ -41,7 +42,7 @@ pub fn draw(seed: u64, count: Size, rates: [Int]) -> List<Step> {
       12..=16 => :say_part(series)
       17..=20 => :finish(series)
       21 => :lose_part(series)
-      22 => :damage_part(series)
+      22 => pick(edit rng, [Action.damage_part(series), :damage_start(series)])
       23 => :echo
       24..=25 => :echo_renamed
       26..=27 => :choose(pick(edit rng, Taste.all), pick(edit rng, rates))
@@ -129,6 +130,10 @@ pub fn Traffic.play(edit self, step: Step, edit model: Model, now: MonotonicTime
     :damage_part(series) => {
       model.hear_damage(device)
       return @next_part(device, series).text().replace_first(",", ".")
+    }
+    :damage_start(series) => {
+      model.hear_damage(device)
+      return @next_part(device, series).text().replace("$", "%")
     }
     :make_noise => return "\\s:bridge,c:1700000000*4A\\"
     // Two floods overfill a priority. Their sizes differ, to avoid ties.
