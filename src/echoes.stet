@@ -67,10 +67,6 @@ pub proof fn content_tells_reports_apart(a: Report, b: Report) {
   lines_split_back(a.parts)
   lines_split_back(b.parts)
   if a.parts.map(part => part.without_talker()) == b.parts.map(part => part.without_talker()) {
-    prove every i in 0..a.parts.size {
-      a.parts.map(part => part.without_talker())[i] == b.parts[i].without_talker()
-    }
-
     flat_map_same(
       a.parts,
       part => part.without_talker() + "\n",
@@ -87,10 +83,5 @@ proof fn lines_split_back(parts: [Sentence]) {
   if parts.first() is some(first) {
     lines_split_back(parts[1..])
     flat_map_join([first], parts[1..], part => part.without_talker() + "\n")
-    parts_join(
-      first.without_talker(),
-      '\n',
-      parts[1..].flat_map(part => part.without_talker() + "\n"),
-    )
   }
 }

@@ -159,12 +159,6 @@ proof fn lanes_keep_order(lanes: [Lane], talker: DeviceId) {
   if lanes.last() is some(last) {
     earlier = lanes[..lanes.size - 1]
     lanes_keep_order(earlier, talker)
-    flat_map_join(earlier, [last], lane => lane.queue.items())
-    filter_join(
-      earlier.flat_map(lane => lane.queue.items()),
-      last.queue.items(),
-      item => item.source == talker,
-    )
     prove said_by(talker, last.queue.items())
       == if last.source == talker { last.queue.items() } else { [] }
   }

@@ -72,6 +72,7 @@ pub proof fn series_tells_reports_apart(a: Sentence, b: Sentence) {
     (one.series == other.series) == (a.address() == b.address() and id_of(a) == id_of(b))
   }
 
+  // Each series is its address and its id, joined by commas.
   if place_of(a) is some(one) and place_of(b) is some(other) {
     parts_rejoin(one.series, one.series.parts(','), ",")
     parts_rejoin(other.series, other.series.parts(','), ",")

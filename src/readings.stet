@@ -152,6 +152,4 @@ spec fn are_alike(a: Sentence, b: Sentence) -> Bool {
 proof fn first_comma_divides(a: [u8], after_a: [u8], b: [u8], after_b: [u8]) {
   require not a.has(','), not b.has(',')
   claim if a + [','] + after_a == b + [','] + after_b { a == b and after_a == after_b }
-
-  prove (a + [','] + after_a)[a.size] == ',' and (b + [','] + after_b)[b.size] == ','
 }

@@ -15,7 +15,6 @@ proof fn one_more_is_sorted(
   prove every index, level in later {
     is_filled_from(level, wanted_at(index + 1, chosen, items + [fresh]))
   } by {
-    filter_join(items, [fresh], item => priority_in(chosen, item.report) == index + 1)
     if priority_in(chosen, fresh.report) == index + 1 {
       one_more_fills(earlier[index], wanted_at(index + 1, chosen, items), fresh, level)
       prove wanted_at(index + 1, chosen, items + [fresh])
@@ -36,9 +35,6 @@ proof fn one_more_fills(earlier: Level, items: [Waiting], fresh: Waiting, later:
 
   prove every item in earlier.queue_of(fresh.source) { said_by(fresh.source, items).has(item) }
   prove every item in earlier.queue_of(fresh.source) { not is_replaced_by(item, fresh) }
-  prove every talker: DeviceId {
-    said_by(talker, items + [fresh]) == said_by(talker, items) + only_from(talker, fresh)
-  }
 }
 
 spec fn replaces_none(items: [Waiting], fresh: Waiting) -> Bool {
@@ -50,17 +46,6 @@ spec fn replaces_none(items: [Waiting], fresh: Waiting) -> Bool {
 proof fn replaces_none_before(items: [Waiting], index: Int) {
   require 0 <= index < items.size, has_nothing_stale(said_by(items[index].source, items))
   claim replaces_none(items[..index], items[index])
-
-  fresh = items[index]
-  earlier = said_by(fresh.source, items[..index])
-  filter_join(items[..index], items[index..], item => item.source == fresh.source)
-  filter_join([fresh], items[index + 1..], item => item.source == fresh.source)
-  prove said_by(fresh.source, items)
-    == earlier + [fresh] + said_by(fresh.source, items[index + 1..])
-  prove said_by(fresh.source, items)[earlier.size] == fresh
-  prove every i, item in earlier {
-    said_by(fresh.source, items)[i] == item and not is_replaced_by(item, fresh)
-  }
 }
 
 // Readings of one subject have one type, so they can't be waiting at two priorities.
@@ -75,8 +60,6 @@ proof fn nothing_is_stale(backlog: Backlog, count: Int, talker: DeviceId) {
     nothing_is_stale(backlog, count - 1, talker)
     last = backlog.levels[count - 1]
     higher = said_by(talker, all_in(backlog.levels[..count - 1]))
-    flat_map_join(backlog.levels[..count - 1], [last], level => level.items())
-    filter_join(all_in(backlog.levels[..count - 1]), last.items(), item => item.source == talker)
     prove items == higher + last.queue_of(talker)
     prove every item in last.queue_of(talker) {
       last.holds(item) and priority_in(backlog.chosen, item.report) == count
@@ -104,16 +87,11 @@ proof fn sorting_adds_none(earlier: Backlog, later: Backlog, talker: DeviceId) {
 
   if earlier.has_none_from(talker) {
     items = all_in(earlier.levels)
-    prove every level in earlier.levels { said_by(talker, level.items()).is_empty() }
-    prove every level in earlier.levels {
-      every item in level.items() { item.source != talker }
-    }
 
     prove every item in items { item.source != talker }
     prove every index, level in later.levels { level.queue_of(talker).is_empty() } by {
       wanted = wanted_at(index + 1, later.chosen, items)
       filter_none(wanted, item => item.source == talker)
-      prove is_filled_from(level, wanted)
     }
   }
 }
