@@ -171,7 +171,12 @@ spec fn is_filled_from(level: Level, items: [Waiting]) -> Bool {
   }
 }
 
-pub fn Backlog.answer(edit self, reply: Frozen<Report>) { @reply = reply }
+pub fn Backlog.answer(edit self, reply: Frozen<Report>) {
+  claim @reply == reply and @levels == old @levels and @pace == old @pace
+  claim identical(@chosen, old @chosen)
+
+  @reply = reply
+}
 
 // Removes and returns what should be sent now, if the line is free, and counts it as sent.
 // `unacknowledged` is how many bytes the listener has been sent and has yet to accept.
