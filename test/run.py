@@ -1,10 +1,12 @@
 #!/usr/bin/env python3
-"""Tries the built hub on real sockets: a flood, a listener that stalls, and the largest sizes."""
+"""Tries the built hub on real sockets: a flood, a stall, a hang-up and the largest sizes."""
 import functools
 import json
 import operator
 import os
+import signal
 import socket
+import struct
 import subprocess
 import threading
 import time
@@ -21,6 +23,9 @@ CONFIG = {"ports": [
 
 def nmea(body):
     return f"${body}*{functools.reduce(operator.xor, body.encode()):02X}\r\n".encode()
+
+
+DISTRESS = nmea("CDDSC,12,3380400790,12,06,00,1423108312,2019,,,S,E")
 
 
 def connect(port, receive_buffer=None):
@@ -101,6 +106,24 @@ def the_largest_report_reaches_a_full_port():
             tablet.close()
 
 
+def hang_up_after_saying(words):
+    """Has the hub find a device's words only after its connection is reset, as a busy hub may."""
+    with connect(TABLET) as listener:
+        device = connect(TABLET)
+        device.setsockopt(socket.IPPROTO_TCP, socket.TCP_NODELAY, 1)
+        device.setsockopt(socket.SOL_SOCKET, socket.SO_LINGER, struct.pack("ii", 1, 0))
+        hub.send_signal(signal.SIGSTOP)
+        os.waitpid(hub.pid, os.WUNTRACED)
+        device.sendall(words)
+        device.close()
+        hub.send_signal(signal.SIGCONT)
+        return read_until(listener, DISTRESS)
+
+
+def a_call_outlives_its_radio():
+    assert hang_up_after_saying(nmea("PMUXS,480") + DISTRESS) == DISTRESS
+
+
 with open("boat.json", "w") as file:
     json.dump(CONFIG, file)
 hub = subprocess.Popen([os.environ["PROGRAM"], "--config", "boat.json"], stdout=subprocess.PIPE)
@@ -110,6 +133,7 @@ try:
     a_flood_leaves_readings_and_reports_intact()
     the_largest_report_reaches_a_full_port()
     a_stalled_listener_is_not_buried_and_still_talks()
+    a_call_outlives_its_radio()
     with connect(RADIO):
         hub.terminate()
         assert hub.wait(10) == 0
