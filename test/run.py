@@ -4,6 +4,7 @@ import functools
 import json
 import operator
 import os
+import random
 import signal
 import socket
 import struct
@@ -124,6 +125,17 @@ def a_call_outlives_its_radio():
     assert hang_up_after_saying(nmea("PMUXS,480") + DISTRESS) == DISTRESS
 
 
+def all_that_arrived_is_passed_on_wherever_a_write_fails():
+    """The reply to a request is the write that fails, whatever has been read by then."""
+    rng = random.Random(0)
+    for count in [1, 2, 3, 5, 20, 50, 100, 250] * 2:
+        lines = [nmea(f"GPRTE,2,{part},c,0,{'x' * rng.randrange(120)}") for part in (1, 2) * count]
+        lines.append(DISTRESS)
+        said = b"".join(lines)
+        lines.insert(rng.randrange(len(lines)), nmea("PMUXS,480"))
+        assert hang_up_after_saying(b"".join(lines)) == said, f"{count} routes were cut short"
+
+
 with open("boat.json", "w") as file:
     json.dump(CONFIG, file)
 hub = subprocess.Popen([os.environ["PROGRAM"], "--config", "boat.json"], stdout=subprocess.PIPE)
@@ -133,6 +145,7 @@ try:
     a_flood_leaves_readings_and_reports_intact()
     the_largest_report_reaches_a_full_port()
     a_stalled_listener_is_not_buried_and_still_talks()
+    all_that_arrived_is_passed_on_wherever_a_write_fails()
     a_call_outlives_its_radio()
     with connect(RADIO):
         hub.terminate()
