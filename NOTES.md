@@ -53,4 +53,5 @@
   it merges priorities, a talker's reports from the higher one go first.
 - Only the latest request is sure to be answered. PMUXS and PMUXR sentences are never forwarded.
 - A port takes 32 connections. A silent one stays open, and one that closes its sending side ends.
+  What a device said before it hung up is still passed on.
 - A listener gets nothing from before it connected, and what's waiting is lost at a shutdown.

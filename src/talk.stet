@@ -1,6 +1,7 @@
 // Handles one device's connection. It passes what the device says to the hub, and sends the device
 // what the hub has for it.
 import net
+import tasks
 import server/listener { Connection }
 import ./device { DeviceId }
 import ./echoes { Echoes }
@@ -30,9 +31,9 @@ type Session {
 }
 
 pub fn handle_connection(edit connection: Connection, port: Port) fails listener.EndReason {
-  // A wait may flush what `send_report` gave the connection, and has no bytes of its own.
+  // A wait only flushes what `Connection.send` was given, which is nothing.
   claim never uses Net.write except [send_report, Connection.wait_for_more_input_or]
-  claim never uses Connection.send except [send_report]
+  claim never uses Connection.send
 
   // There's no way round the checks on what comes in, or the memory of what goes out.
   claim never uses Hub.publish except [Session.hear]
@@ -48,7 +49,7 @@ pub fn handle_connection(edit connection: Connection, port: Port) fails listener
     if session.wait(edit connection) is :input { session.read_piece(edit connection) }
 
     // A busy talker's waits all end with :input, so look for output every time.
-    session.send_next(edit connection)
+    session.send_next(connection)
   }
 }
 
@@ -128,14 +129,14 @@ fn Session.choose(self, request: Sentence) {
 }
 
 // A report leaves the hub only when the line is free, and then in one write.
-fn Session.send_next(edit self, edit connection: Connection) {
+fn Session.send_next(edit self, connection: Connection) {
   // What's written is just what left the hub.
   claim send_report.calls.size <= 1
   claim before send_report(_, whole) { last Hub.next returned some(taken) and taken == whole }
   claim after Hub.next(_, _, _) returned some(_) { send_report called }
 
   next = @take_output(Clock.monotonic(), Net.unacked_bytes(connection.socket)) else return
-  send_report(edit connection, next)
+  send_report(connection, next)
 }
 
 // Returns what should be sent now, and remembers it in case the device repeats it.
@@ -152,10 +153,15 @@ fn Session.take_output(edit self, now: MonotonicTime, unacknowledged: Int) -> Fr
 }
 
 // All output goes through here, so what a Report's and a Sentence's claims say is true of the wire.
-fn send_report(edit connection: Connection, whole: Report) {
-  claim before Connection.send(_, bytes) { bytes == whole.parts.flat_map(part => part.bytes) }
-  claim Connection.send.calls.size == 1
+fn send_report(connection: Connection, whole: Report) fails listener.EndReason {
+  claim before Net.write(_, bytes) { bytes == whole.parts.flat_map(part => part.bytes) }
+  claim Net.write.calls.size == 1
 
-  connection.send(whole.bytes())
-  connection.flush()
+  // A device that has hung up may have spoken first, so its session goes on until a read finds the
+  // end. `Connection.send` would make the reads fail too.
+  outcome = tasks.idle_write_timeout(
+    options.write_timeout,
+    () => Net.write(connection.socket, whole.bytes()),
+  )
+  if outcome is not :sent | :closed { fail :aborted }
 }
