@@ -4,13 +4,24 @@ import ./samples { at, nmea, report_of, satellites, text_of }
 const distress = nmea("CDDSC,12,3380400790,12,06,00,1423108312,2019,,,S,E")
 
 fn new_backlog() -> Backlog {
-  priorities: List<(Text, Priority)> = [("DSC", 1), ("WPL", 5), ("DPT", 5), ("GSV", 5), ("TXT", 9)]
+  priorities: List<(Text, Priority)> = [
+    ("DSC", 1),
+    ("WPL", 5),
+    ("DPT", 5),
+    ("GSV", 5),
+    ("TTM", 5),
+    ("ALR", 5),
+    ("TXT", 9),
+  ]
   Backlog.new(Choice { rate: 480, wants: Map.of_pairs(priorities) })
 }
 
-fn Backlog.hear(edit self, lines: [Text], talker: Int = 0) {
-  _ = @offer(DeviceId(talker), report_of(lines), at(0s))
+fn Backlog.hear(edit self, lines: [Text], talker: Int = 0, time: Duration = 0s) {
+  _ = @offer(DeviceId(talker), report_of(lines), at(time))
 }
+
+// Returns a sentence of exactly `size` bytes.
+fn padded(body: Str, size: Int) -> Text { nmea("{body},".pad_end(size - 6, 'x')) }
 
 // Sends everything as fast as the line allows, beginning at `start`.
 fn Backlog.drain(edit self, start: Duration = 0s) -> List<Text> {
@@ -79,6 +90,27 @@ test "a reading expires after thirty seconds, and nothing else does" {
   var later = copy backlog
   expect backlog.drain(start: 30s) == [depth, nmea("GPWPL,1")]
   expect later.drain(start: 30001ms) == [nmea("GPWPL,1")]
+}
+
+test "a talker doesn't lose its turns to its expired readings" {
+  alarm = padded("RAALR", 40)
+  var backlog = new_backlog()
+  for target in 0..100 { backlog.hear([padded("RATTM,{target}", 50)]) }
+  backlog.hear([alarm])
+  for i in 0..100 { backlog.hear([padded("GPWPL,{i}", 50)], talker: 1) }
+  expect backlog.drain(start: 31s).find(alarm) == 0
+}
+
+test "expired readings don't take an alarm's room" {
+  alarm = padded("RAALR", 40)
+  var backlog = new_backlog()
+  backlog.hear([alarm])
+  for target in 0..120 { backlog.hear([padded("RATTM,{target}", 512)]) }
+  for i in 0..10 {
+    backlog.hear([padded("GPWPL,{i}", 512)], talker: 1, time: 31s)
+  }
+
+  expect backlog.drain(start: 31s).has(alarm)
 }
 
 test "a long report of low priority can't make readings expire" {
