@@ -1,3 +1,4 @@
+import random
 import ./choice { Priority }
 import ./samples { at, nmea, report_of, satellites, text_of }
 
@@ -111,6 +112,26 @@ test "expired readings don't take an alarm's room" {
   }
 
   expect backlog.drain(start: 31s).has(alarm)
+}
+
+// Hears up to 120 sentences of these types from three talkers. They fit in one priority.
+fn Backlog.hear_drawn(edit self, seed: u64, kinds: [Str], time: Duration) {
+  var rng = random.new(seed)
+  for i in 0..rng.below(121) {
+    line = padded("II{kinds[rng.below(kinds.size)]},{i}", 20 + rng.below(490))
+    @hear([line], talker: rng.below(3), time: time)
+  }
+}
+
+test "readings that have expired make no difference to what's sent" (early: u64, late: u64) {
+  var without = new_backlog()
+  for talker in 0..3 { without.hear([padded("IIALR", 40)], talker) }
+  var cluttered = copy without
+  cluttered.hear_drawn(early, ["TTM", "DPT"], 0s)
+
+  without.hear_drawn(late, ["TTM", "DPT", "WPL", "DSC"], 31s)
+  cluttered.hear_drawn(late, ["TTM", "DPT", "WPL", "DSC"], 31s)
+  expect cluttered.drain(start: 31s) == without.drain(start: 31s)
 }
 
 test "a long report of low priority can't make readings expire" {

@@ -39,13 +39,12 @@ type Device {
   free_at: MonotonicTime = MonotonicTime.distant_past(),
 }
 
-fn Entry.has_expired(self, now: MonotonicTime) -> Bool {
-  @subject is not none and now - @since > 30s
+fn Device.drop_expired(edit self, now: MonotonicTime) {
+  @waiting.retain(entry => entry.subject is none or now - entry.since <= 30s)
 }
 
-// The rules don't say who loses when two talkers have the most waiting, or how soon an expired
-// reading gives up its place and its room. Where that matters, or it can't tell whose report was
-// sent, the model `is_undecided`, and can say no more about the run.
+// The rules don't say who loses when two talkers have the most waiting. Where that matters, or it
+// can't tell whose report was sent, the model `is_undecided`, and can say no more about the run.
 pub type Model { devices: List<Device>, connections: Int, pub readonly is_undecided: Bool = false }
 
 pub fn Model.new(settings: [Setting]) -> Model {
@@ -77,18 +76,15 @@ pub fn Model.hear(edit self, device: Int, line: Line, now: MonotonicTime) {
     if listener.connection == source { continue }
     priority = listener.setting.priority(line.kind) else continue
     entry = Entry { source, lines, text, subject, since: max(now, listener.free_at), priority }
+    listener.drop_expired(now)
     stale = listener.waiting.find_where(each => each.source == source and each.subject == subject)
     if subject is not none and stale is some(index) {
-      is_last = not listener.waiting[index + 1..].any(
-        each => each.source == source and each.priority == priority
-      )
-      if listener.waiting[index].has_expired(now) and not is_last { @is_undecided = true }
       listener.waiting[index] = entry
     } else {
       listener.waiting.push(entry)
     }
 
-    if not listener.make_room(priority, now, margin: 0) { @is_undecided = true }
+    if not listener.make_room(priority, margin: 0) { @is_undecided = true }
   }
 }
 
@@ -111,7 +107,7 @@ fn Device.assemble(edit self, line: Line, now: MonotonicTime) -> List<Line>? {
 }
 
 // Returns false if it's unclear who has to lose, as when two talkers are within `margin` bytes.
-fn Device.make_room(edit self, priority: Int, now: MonotonicTime, margin: Int) -> Bool {
+fn Device.make_room(edit self, priority: Int, margin: Int) -> Bool {
   loop {
     var sizes = Map<Int, Int>()
     for entry in @waiting {
@@ -119,7 +115,6 @@ fn Device.make_room(edit self, priority: Int, now: MonotonicTime, margin: Int) -
     }
 
     if sizes.values().sum() <= 65_536 { return true }
-    if @waiting.any(entry => entry.priority == priority and entry.has_expired(now)) { return false }
     most = sizes.values().max() else 0
     [loser] = sizes.keys().filter(source => sizes[source] >= most - margin) else return false
     oldest = @waiting.find_where(entry => entry.priority == priority and entry.source == loser)
@@ -131,13 +126,14 @@ pub fn Model.choose(edit self, device: Int, setting: Setting, now: MonotonicTime
   edit listener = @devices[device]
   listener.setting = setting
   listener.is_owed_reply = true
+  listener.drop_expired(now)
   listener.waiting = listener.waiting.sorted_by(entry => entry.priority).filter_map(entry => {
     Entry { ..entry, priority: try setting.priority(entry.lines[0].kind) }
   })
 
   // The hub moves reports one at a time, so which talker has the most can change as it goes.
   for priority in 1..=9 {
-    if not listener.make_room(priority, now, margin: 16_384) { @is_undecided = true }
+    if not listener.make_room(priority, margin: 16_384) { @is_undecided = true }
   }
 }
 
@@ -147,10 +143,10 @@ pub fn Model.check_sent(edit self, device: Int, received: Str, now: MonotonicTim
   edit listener = @devices[device]
   var text = nmea("PMUXR,OK"), lines = List<Line>()
   if not replace(edit listener.is_owed_reply, false) {
-    due = listener.due(now)
+    listener.drop_expired(now)
+    due = listener.due()
     if due.is_empty() {
       expect received == ""
-      listener.waiting.clear()
       return none
     }
 
@@ -174,14 +170,11 @@ pub fn Model.check_sent(edit self, device: Int, received: Str, now: MonotonicTim
 }
 
 // Returns where each talker's first report is, at the highest priority that has any.
-fn Device.due(self, now: MonotonicTime) -> List<Int> {
-  highest =
-    @waiting.filter_map(entry => if entry.has_expired(now) { none } else { entry.priority }).min()
+fn Device.due(self) -> List<Int> {
+  highest = @waiting.map(entry => entry.priority).min()
   var sources = Set<Int>(), firsts = List<Int>()
   for index, entry in @waiting {
-    if entry.priority == highest and not entry.has_expired(now) and sources.add(entry.source) {
-      firsts.push(index)
-    }
+    if entry.priority == highest and sources.add(entry.source) { firsts.push(index) }
   }
 
   firsts
