@@ -38,7 +38,7 @@
   connection, talker, type and subject, such as the same engine or AIS vessel. An AIS distress
   beacon's position isn't treated as a reading.
 - A reading is dropped if it has waited 30 seconds, not counting what was on the line when it
-  arrived. Nothing else expires.
+  arrived. From then on it has no place, room or turns. Nothing else expires.
 - When a priority's 64 KiB is full, the talker with the most waiting there loses its oldest report,
   whatever its type. So give distress calls a priority that nothing chatty has.
 - An echo has the type and fields of a report that the same connection was sent, whatever its

@@ -5,15 +5,12 @@ part proofs/backlog
 import ./choice { Choice, lowest_priority }
 import ./device { DeviceId }
 import ./level {
-  Level, Waiting, bytes_in, has_nothing_stale, is_added, is_replaced_by, is_rest_of, only_from,
-  said_by,
+  Level, Waiting, bytes_in, has_nothing_stale, is_added, is_replaced_by, is_rest_of,
+  is_unexpired_part, only_from, said_by, unexpired,
 }
 import ./pace { Pace }
 import ./readings
 import ./report { Report }
-
-// A display shows a reading as current, so an old depth is worse than none.
-const shelf_life = 30s
 
 // Once a report is in the network's buffers, nothing can replace it or overtake it. So they're
 // given a second's worth at most, and never so much that a write would have to wait.
@@ -25,11 +22,17 @@ pub type Backlog {
   levels: List<Level> = empty_levels(),  // Priority p waits in `levels[p - 1]`.
   reply: Frozen<Report>? = none,  // The reply to the listener's latest request goes before those.
   pace: Pace = Pace.new(),
+  good_until: MonotonicTime = MonotonicTime.distant_future(),  // Nothing expires before this.
 } where levels.size == lowest_priority
   // All that waits is of a type that the listener chose, and waits at the priority that it chose.
   claim every index, level in @levels {
     every item: Waiting {
       if level.holds(item) { priority_in(@chosen, item.report) == index + 1 }
+    }
+  }
+  claim every level in @levels {
+    every item: Waiting {
+      if level.holds(item) { @good_until <= item.good_until() }
     }
   }
 
@@ -59,6 +62,52 @@ pub fn Backlog.is_empty(self) -> Bool {
 // Returns when the line will have carried all that `next` has returned.
 pub fn Backlog.free_at(self) -> MonotonicTime { @pace.free_at }
 
+// Each step begins with this, so that an expired reading takes neither room nor turns.
+fn Backlog.drop_expired(edit self, now: MonotonicTime) {
+  claim are_unexpired_parts(old @levels, now, @levels)
+  claim identical(@chosen, old @chosen) and @reply == old @reply and @pace == old @pace
+
+  if now <= @good_until {
+    prove every level in @levels {
+      every talker: DeviceId {
+        unexpired(level.queue_of(talker), now) == level.queue_of(talker)
+      }
+    } by {
+      prove every item in level.queue_of(talker) { level.holds(item) }
+    }
+
+    return
+  }
+
+  for edit level in @levels { level.drop_expired(now) }
+  @good_until = first_expiry(@levels)
+}
+
+fn first_expiry(levels: [Level]) -> MonotonicTime {
+  claim every level in levels {
+    every item: Waiting {
+      if level.holds(item) { result <= item.good_until() }
+    }
+  }
+
+  all = levels.flat_map(level => level.contents())
+  prove every level in levels {
+    every item: Waiting {
+      if level.holds(item) { all.has(item) }
+    }
+  } by {
+    prove if level.holds(item) { said_by(item.source, level.items()).has(item) }
+    prove if level.holds(item) { level.contents().has(item) }
+  }
+
+  all.min_by(waiting => waiting.good_until())?.good_until() else MonotonicTime.distant_future()
+}
+
+spec fn are_unexpired_parts(earlier: [Level], now: MonotonicTime, later: [Level]) -> Bool {
+  later.size == earlier.size
+    and every index, level in earlier { is_unexpired_part(level, now, later[index]) }
+}
+
 // Adds the report if the listener wants it, and returns whether it does.
 pub fn Backlog.offer(
   edit self,
@@ -79,17 +128,20 @@ pub fn Backlog.offer(
       or @levels[priority - 1].holds(Waiting { source, report, since: max(now, @pace.free_at) })
   }
 
-  // However much is offered at one priority, nothing that waits at another is touched.
-  claim every index, level in @levels {
-    priority_in(@chosen, report) == index + 1 or level == old @levels[index]
+  // However much is offered at one priority, nothing is lost at another unless it had expired.
+  claim every index, level in old @levels {
+    priority_in(@chosen, report) == index + 1 or is_unexpired_part(level, now, @levels[index])
   }
+
+  @drop_expired(now)
 
   // The wait for what's already on the line doesn't count, or a long report of low priority could
   // make an urgent reading expire.
   @add(Waiting { source, report, since: max(now, @pace.free_at) })
 }
 
-// Says what offering a report does: it's added at the priority that the listener chose, if any.
+// Says what offering a report does: it's added to what hasn't expired, at the priority that the
+// listener chose, if any.
 pub spec fn is_offered(
   earlier: Backlog,
   source: DeviceId,
@@ -102,7 +154,10 @@ pub spec fn is_offered(
   identical(later.chosen, earlier.chosen)
     and later.reply == earlier.reply
     and later.pace == earlier.pace
-    and is_added_to(earlier.levels, waiting, earlier.chosen, later.levels)
+    and any live: List<Level> {
+      are_unexpired_parts(earlier.levels, now, live)
+        and is_added_to(live, waiting, earlier.chosen, later.levels)
+    }
 }
 
 spec fn is_added_to(earlier: [Level], waiting: Waiting, chosen: Choice, later: [Level]) -> Bool {
@@ -116,21 +171,27 @@ spec fn is_added_to(earlier: [Level], waiting: Waiting, chosen: Choice, later: [
 }
 
 fn Backlog.add(edit self, waiting: Waiting) -> Bool {
+  claim is_added_to(old @levels, waiting, @chosen, @levels)
+
   priority = choice.priority_of(@chosen.wants, waiting.report.kind()) else return false
   @levels[priority - 1].add(waiting)
+  @good_until = min(@good_until, waiting.good_until())
   true
 }
 
 // Changes the listener's choice. What's waiting stays if it's still wanted, at its new priority.
-pub fn Backlog.choose(edit self, take chosen: Choice) {
+pub fn Backlog.choose(edit self, take chosen: Choice, now: MonotonicTime) {
   claim @pace == old @pace and @reply == old @reply and identical(@chosen, old chosen)
-  claim are_sorted_into(@levels, all_in(old @levels), @chosen)
-  claim every talker: DeviceId {
-    @has_none_from(talker) or not (old self).has_none_from(talker)
-  } by {
-    sorting_adds_none(old self, self, talker)
+  claim any live: List<Level> {
+    are_unexpired_parts(old @levels, now, live) and are_sorted_into(@levels, all_in(live), @chosen)
   }
 
+  claim every talker: DeviceId {
+    @has_none_from(talker) or not (old self).has_none_from(talker)
+  }
+
+  @drop_expired(now)
+  spec live = self
   all = @levels.flat_map(level => level.contents())
   prove all == all_in(@levels)
   prove every talker: DeviceId { has_nothing_stale(said_by(talker, all)) } by {
@@ -147,6 +208,10 @@ pub fn Backlog.choose(edit self, take chosen: Choice) {
     _ = @add(waiting)
     proof replaces_none_before(all, done)
     proof one_more_is_sorted(earlier, all[..done], waiting, @chosen, @levels)
+  }
+
+  prove every talker: DeviceId { @has_none_from(talker) or not live.has_none_from(talker) } by {
+    sorting_adds_none(live, self, talker)
   }
 }
 
@@ -200,13 +265,12 @@ pub fn Backlog.next(edit self, now: MonotonicTime, unacknowledged: Int = 0) -> F
   claim if result is some(report) and old @reply is none { is_most_urgent(report, old self, now) }
 
   // What goes out has left the backlog, so it can't go twice. It was the first from its talker that
-  // hadn't expired. Nothing else is lost unless it had expired, and lower priorities are as they
-  // were.
+  // hadn't expired. Nothing else is lost unless it had expired.
   claim if result is some(report) and old @reply is none {
     any item: Waiting { item.report == report and is_sent(old self, item, self, now) }
   }
 
-  claim if result is none { @levels == old @levels or is_sent(old self, none, self, now) }
+  claim if result is none { are_unexpired_parts(old @levels, now, @levels) }
 
   claim every talker: DeviceId {
     @has_none_from(talker) or not (old self).has_none_from(talker)
@@ -214,19 +278,20 @@ pub fn Backlog.next(edit self, now: MonotonicTime, unacknowledged: Int = 0) -> F
 
   // A reply goes first, and once.
   claim if result is not none and old @reply is not none {
-    result == old @reply and @levels == old @levels
+    result == old @reply and are_unexpired_parts(old @levels, now, @levels)
   }
 
   claim @reply == (if result is none { old @reply } else { none })
     and identical(@chosen, old @chosen)
 
+  @drop_expired(now)
   if now < @pace.free_at or @is_empty() { return none }
   if unacknowledged > min(@chosen.rate, max_unacknowledged) {
     @pace.pause_until(now + stall_recheck)
     return none
   }
 
-  report = try (@reply.take() else @most_urgent(now)?.report)
+  report = try (@reply.take() else @most_urgent()?.report)
   @pace.spend(report.size, @chosen.rate, now)
   report
 }
@@ -239,81 +304,35 @@ spec fn is_most_urgent(report: Report, backlog: Backlog, now: MonotonicTime) -> 
 // Returns whether nothing worth sending waits in the first `count` levels.
 spec fn has_only_expired(levels: [Level], count: Int, now: MonotonicTime) -> Bool {
   every index, level in levels {
-    every item: Waiting {
-      if index < count and level.holds(item) { has_expired(item, now) }
+    index >= count or every talker: DeviceId { unexpired(level.queue_of(talker), now).is_empty() }
+  }
+}
+
+// Returns whether all that has left the queues is `sent`, and readings that had expired. It was the
+// first in its talker's queue that was worth sending.
+spec fn is_sent(earlier: Backlog, sent: Waiting, later: Backlog, now: MonotonicTime) -> Bool {
+  priority = priority_in(earlier.chosen, sent.report) else return false
+  every index, level in earlier.levels {
+    every talker: DeviceId {
+      taken = if index + 1 == priority { only_from(talker, sent) } else { [] }
+      unexpired(level.queue_of(talker), now) == taken + later.levels[index].queue_of(talker)
     }
   }
 }
 
-// Returns whether all that has left the queues is `sent`, and readings that had expired. If there's
-// a `sent`, it was the first in its talker's queue that was worth sending.
-spec fn is_taken(earlier: Level, sent: Waiting?, later: Level, now: MonotonicTime) -> Bool {
-  every talker: DeviceId {
-    is_rest_of(later.queue_of(talker), earlier.queue_of(talker))
-      and unexpired(earlier.queue_of(talker), now)
-        == only_from(talker, sent) + unexpired(later.queue_of(talker), now)
-  }
-}
-
-spec fn unexpired(queue: [Waiting], now: MonotonicTime) -> [Waiting] {
-  queue.filter(item => not has_expired(item, now))
-}
-
-// Returns whether `sent` was taken from its own priority, and no lower one was touched.
-spec fn is_sent(earlier: Backlog, sent: Waiting?, later: Backlog, now: MonotonicTime) -> Bool {
-  priority = if sent is some(item) { priority_in(earlier.chosen, item.report) else 0 } else { 10 }
-  priority > 0 and every index, level in earlier.levels {
-    if index + 1 > priority {
-      later.levels[index] == level
-    } else {
-      is_taken(level, if index + 1 == priority { sent } else { none }, later.levels[index], now)
+fn Backlog.most_urgent(edit self) -> Waiting? {
+  claim if result is some(item) {
+    priority_in(@chosen, item.report) is some(priority) and every index, level in old @levels {
+      every talker: DeviceId {
+        taken = if index + 1 == priority { only_from(talker, item) } else { [] }
+        level.queue_of(talker) == taken + @levels[index].queue_of(talker)
+          and (index + 1 >= priority or level.queue_of(talker).is_empty())
+      }
     }
-  }
-}
-
-fn Backlog.most_urgent(edit self, now: MonotonicTime) -> Waiting? {
-  claim if result is some(item) { is_most_urgent(item.report, old self, now) }
-  claim if result is none { has_only_expired((old self).levels, lowest_priority, now) }
-  claim is_sent(old self, result, self, now)
-
-  for index, edit level in @levels {
-    invariant has_only_expired(old @levels, index, now)
-    invariant every i, each in old @levels {
-      if i < index { is_taken(each, none, @levels[i], now) } else { @levels[i] == each }
-    }
-
-    if next_unexpired(edit level, now) is some(waiting) { return waiting }
+  } else {
+    @levels == old @levels and every talker: DeviceId { @has_none_from(talker) }
   }
 
-  none
-}
-
-fn next_unexpired(edit level: Level, now: MonotonicTime) -> Waiting? {
-  claim is_taken(old level, result, level, now)
-  claim if result is some(item) { (old level).holds(item) }
-  claim every item: Waiting {
-    if level.holds(item) { (old level).holds(item) }
-  }
-
-  claim every item: Waiting {
-    if result is none and (old level).holds(item) { has_expired(item, now) }
-  }
-
-  while level.next() is some(waiting) {
-    invariant is_taken(old level, none, level, now)
-    invariant every item: Waiting {
-      if (old level).holds(item) { level.holds(item) or has_expired(item, now) }
-    }
-
-    if not has_expired(waiting, now) { return waiting }
-  }
-
-  none
-}
-
-fn has_expired(waiting: Waiting, now: MonotonicTime) -> Bool {
-  // Nothing expires but a reading, and that just after thirty seconds.
-  claim result == (waiting.report.subject is not none and now - waiting.since > 30s)
-
-  waiting.report.subject is not none and now - waiting.since > shelf_life
+  edit level = @levels.first_where(each => not each.is_empty()) else return none
+  level.next()
 }

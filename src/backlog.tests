@@ -146,11 +146,8 @@ test "a long report of low priority can't make readings expire" {
 test "a new choice keeps what's still wanted, at its new priority" {
   var backlog = new_backlog()
   for line in [distress, nmea("SDDPT,4.2"), nmea("GPWPL,1")] { backlog.hear([line]) }
-  backlog.choose(Choice {
-    rate: 480,
-    wants: Map.of_pairs<Text, Priority>([("WPL", 1), ("DSC", 2)]),
-  })
-
+  wants = Map.of_pairs<Text, Priority>([("WPL", 1), ("DSC", 2)])
+  backlog.choose(Choice { rate: 480, wants }, at(0s))
   expect backlog.drain() == [nmea("GPWPL,1"), distress]
 }
 

@@ -66,11 +66,11 @@ fn Devices.publish(edit self, source: DeviceId, report: Frozen<Report>, now: Mon
   }
 }
 
-fn Devices.choose(edit self, id: DeviceId, take chosen: Choice) {
+fn Devices.choose(edit self, id: DeviceId, take chosen: Choice, now: MonotonicTime) {
   claim keeps_others(old self, id, self) and Backlog.choose.calls.size == 1
-  claim before Backlog.choose(_, given) { identical(given, old chosen) }
+  claim before Backlog.choose(_, given, time) { identical(given, old chosen) and time == now }
 
-  @backlog_of(id).choose(chosen)
+  @backlog_of(id).choose(chosen, now)
 }
 
 fn Devices.answer(edit self, id: DeviceId, reply: Frozen<Report>) {

@@ -7,7 +7,20 @@ import ./report { Report }
 // The largest report fits in this, and a 4800 baud line takes over two minutes to carry it.
 pub const capacity = 64 << 10
 
+// A display shows a reading as current, so an old depth is worse than none.
+const shelf_life = 30s
+
 pub data Waiting { source: DeviceId, report: Frozen<Report>, since: MonotonicTime }
+
+// Returns the last time at which the report is worth sending.
+pub fn Waiting.good_until(self) -> MonotonicTime {
+  if @report.subject is none { MonotonicTime.distant_future() } else { @since + shelf_life }
+}
+
+// Nothing expires but a reading, and that just after thirty seconds.
+pub spec fn unexpired(items: [Waiting], now: MonotonicTime) -> [Waiting] {
+  items.filter(item => item.report.subject is none or now <= item.since + 30s)
+}
 
 // `size` is the bytes that are waiting. `credit` is the bytes of the line that the lane has earned
 // and not yet spent. It pays before it sends, so an empty lane owes nothing and can be removed.
@@ -69,6 +82,25 @@ fn Lane.add(edit self, waiting: Waiting) {
 
   @size += waiting.report.size
   @queue.push_back(waiting)
+}
+
+fn Lane.without_expired(self, now: MonotonicTime) -> Lane {
+  require @size <= capacity
+  claim result.source == @source and result.queue.items() == unexpired(@queue.items(), now)
+  claim 0 <= result.size <= @size
+
+  var queue = Deque<Waiting>(), size = 0
+  for done, item in @queue {
+    invariant queue.items() == unexpired(@queue.items()[..done], now)
+    invariant size == bytes_in(queue.items()) and 0 <= size <= bytes_in(@queue.items()[..done])
+
+    if now <= item.good_until() {
+      queue.push_back(item)
+      size += item.report.size
+    }
+  }
+
+  Lane { ..self, queue, size }
 }
 
 pub type Level { lanes: List<Lane> = [] }
@@ -253,6 +285,33 @@ spec fn had_to_lose(talker: DeviceId, earlier: [Lane], later: [Lane]) -> Bool {
   owed = queue_in(earlier, talker)
   last_lost = owed.get(owed.size - queue_in(later, talker).size - 1) else return false
   total_of(later) + last_lost.report.size > capacity
+}
+
+pub fn Level.drop_expired(edit self, now: MonotonicTime) {
+  claim is_unexpired_part(old self, now, self)
+
+  var kept = List<Lane>()
+  for done, lane in @lanes {
+    invariant are_tidy(kept) and total_of(kept) <= total_of(@lanes[..done])
+    invariant every one in kept {
+      any other in @lanes[..done] { other.source == one.source }
+    }
+
+    invariant every talker: DeviceId {
+      queue_in(kept, talker) == unexpired(queue_in(@lanes[..done], talker), now)
+    }
+
+    rest = lane.without_expired(now)
+    if not rest.queue.is_empty() { kept.push(rest) }
+  }
+
+  @lanes = kept
+}
+
+pub spec fn is_unexpired_part(earlier: Level, now: MonotonicTime, later: Level) -> Bool {
+  later.bytes() <= earlier.bytes() and every talker: DeviceId {
+    later.queue_of(talker) == unexpired(earlier.queue_of(talker), now)
+  }
 }
 
 // All lanes earn credit together, until one can pay for its first report, which is returned.

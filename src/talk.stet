@@ -108,7 +108,7 @@ fn Session.hear(edit self, take good: Sentence, now: MonotonicTime) {
     (old @echoes).is_echo(whole, now) or Hub.publish called
   }
 
-  if good.address() == requests.request_address { return @choose(good) }
+  if good.address() == requests.request_address { return @choose(good, now) }
   if good.address() == requests.reply_address { return }  // This is an echo or a forgery.
 
   whole = @assembler.add(good, now) else return
@@ -119,12 +119,12 @@ fn Session.hear(edit self, take good: Sentence, now: MonotonicTime) {
   }
 }
 
-fn Session.choose(self, request: Sentence) {
+fn Session.choose(self, request: Sentence, now: MonotonicTime) {
   chosen = requests.choice_in(request) catch refusal {
     return Hub.answer(@id, Frozen.of(requests.reply(refusal)))
   }
 
-  Hub.choose(@id, chosen)
+  Hub.choose(@id, chosen, now)
   Hub.answer(@id, Frozen.of(requests.reply(none)))
 }
 
