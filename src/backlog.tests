@@ -151,6 +151,19 @@ test "a new choice keeps what's still wanted, at its new priority" {
   expect backlog.drain() == [nmea("GPWPL,1"), distress]
 }
 
+test "a listener that keeps repeating its choice still gets a long report" {
+  long = satellites(20, "a")
+  var backlog = new_backlog(), sent = List<Text>()
+  backlog.hear(long)
+  for i in 0..100 { backlog.hear([padded("GPWPL,{i}", 50)], talker: 1) }
+  for _ in 0..20 {
+    backlog.choose(new_backlog().chosen, at(0s))
+    sent.push(text_of(backlog.next(max(at(0s), backlog.free_at())) else break))
+  }
+
+  expect sent.has(long.join(""))
+}
+
 test "reports stay in the hub while a listener is over a second behind" {
   var backlog = new_backlog()
   backlog.hear([nmea("SDDPT,4.2")])
