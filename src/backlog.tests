@@ -164,6 +164,25 @@ test "a listener that keeps repeating its choice still gets a long report" {
   expect sent.has(long.join(""))
 }
 
+test "choices about other types make no difference to whose turn it is" (
+  seed: u64,
+  choices: List<Priority?>,
+) {
+  var steady = new_backlog()
+  steady.hear_drawn(seed, ["WPL", "ALR", "DSC"], 0s)
+  var restless = copy steady
+  for heading_priority in choices {
+    if heading_priority is some(priority) {
+      var wants: Map<Text, Priority> = copy steady.chosen.wants
+      wants["HDT"] = priority
+      restless.choose(Choice { rate: 480, wants }, at(0s))
+    }
+
+    now = max(at(0s), steady.free_at())
+    expect restless.next(now) == steady.next(now)
+  }
+}
+
 test "reports stay in the hub while a listener is over a second behind" {
   var backlog = new_backlog()
   backlog.hear([nmea("SDDPT,4.2")])
