@@ -50,7 +50,8 @@
 - A report is sent to a listener once at most. One talker's reports at one priority keep their
   order, except that a reading takes its stale one's place in the line.
 - A new choice keeps what's waiting if it's still wanted, as far as its new priority has room. Where
-  it merges priorities, a talker's reports from the higher one go first.
+  it merges priorities, a talker's reports from the higher one go first. Talkers keep the turns that
+  they've earned at each priority.
 - Only the latest request is sure to be answered. PMUXS and PMUXR sentences are never forwarded.
 - A port takes 32 connections. A silent one stays open, and one that closes its sending side ends.
   What a device said before it hung up is still passed on.

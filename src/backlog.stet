@@ -198,7 +198,7 @@ pub fn Backlog.choose(edit self, take chosen: Choice, now: MonotonicTime) {
     nothing_is_stale(self, lowest_priority, talker)
   }
 
-  @levels = empty_levels()
+  previous = replace(edit @levels, empty_levels())
   @chosen = chosen
   for done, waiting in all {
     invariant @pace == old @pace and @reply == old @reply and identical(@chosen, old chosen)
@@ -208,6 +208,13 @@ pub fn Backlog.choose(edit self, take chosen: Choice, now: MonotonicTime) {
     _ = @add(waiting)
     proof replaces_none_before(all, done)
     proof one_more_is_sorted(earlier, all[..done], waiting, @chosen, @levels)
+  }
+
+  // A long report has to save up its turns, and would never go if each choice wiped them out.
+  for index, edit level in @levels {
+    invariant are_sorted_into(@levels, all, @chosen)
+
+    level.keep_credit_from(previous[index])
   }
 
   prove every talker: DeviceId { @has_none_from(talker) or not live.has_none_from(talker) } by {

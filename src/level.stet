@@ -314,6 +314,28 @@ pub spec fn is_unexpired_part(earlier: Level, now: MonotonicTime, later: Level) 
   }
 }
 
+// Gives each talker the credit that it had in `earlier`.
+pub fn Level.keep_credit_from(edit self, earlier: Level) {
+  claim @bytes() == (old self).bytes()
+  claim every talker: DeviceId { @queue_of(talker) == (old self).queue_of(talker) }
+
+  for edit lane in @lanes {
+    invariant differ_only_in_credit(old @lanes, @lanes)
+
+    if earlier.lanes.first_where(each => each.source == lane.source) is some(same) {
+      lane.credit = same.credit
+    }
+  }
+}
+
+spec fn differ_only_in_credit(earlier: [Lane], later: [Lane]) -> Bool {
+  later.size == earlier.size and total_of(later) == total_of(earlier) and every i, lane in later {
+    lane.source == earlier[i].source
+      and lane.size == earlier[i].size
+      and lane.queue.items() == earlier[i].queue.items()
+  }
+}
+
 // All lanes earn credit together, until one can pay for its first report, which is returned.
 pub fn Level.next(edit self) -> Waiting? {
   claim never panics
@@ -335,12 +357,7 @@ pub fn Level.next(edit self) -> Waiting? {
   winner = try @lanes.find_min_by(lane => lane.shortfall())
   earned = @lanes[winner].shortfall()
   for edit lane in @lanes {
-    invariant @lanes.size == old @lanes.size and total_of(@lanes) == total_of(old @lanes)
-    invariant every i, each in @lanes {
-      each.source == (old @lanes)[i].source
-        and each.size == (old @lanes)[i].size
-        and each.queue.items() == (old @lanes)[i].queue.items()
-    }
+    invariant differ_only_in_credit(old @lanes, @lanes)
 
     lane.credit = u32.of(lane.credit + earned) else panic("no lane earns more than it lacks")
   }
