@@ -199,6 +199,28 @@ test "two repeaters that rename the talker don't make a loop" {
   })
 }
 
+test "a repeater's echo isn't spliced to its own report" {
+  with_devices(["gps", "plotter"], () => {
+    theirs = satellites(2, "theirs")
+    ours = satellites(2, "ours")
+    say("gps", theirs.join(""))
+    expect receive("plotter") == theirs.join("")
+    say("plotter", ours[0] + theirs[0] + ours[1] + theirs[1])
+    expect receive("gps") == ours.join("")
+  })
+}
+
+test "a repeater that skips sentences can't make a new report out of two echoes" {
+  with_devices(["gps", "plotter"], () => {
+    first = satellites(2, "first")
+    second = satellites(2, "second")
+    say("gps", (first + second).join(""))
+    expect receive("plotter") == (first + second).join("")
+    say("plotter", first[0] + second[1])
+    expect receive("gps") == ""
+  })
+}
+
 test "a steady reading isn't taken for an echo" {
   with_devices(["sounder", "plotter"], () => {
     for _ in 0..3 {
