@@ -64,10 +64,9 @@ pub fn Model.last_sent(self, device: Int) -> List<Line> { @devices[device].sent.
 pub fn Model.hear_damage(edit self, device: Int) { @devices[device].parts.clear() }
 
 pub fn Model.hear(edit self, device: Int, line: Line, now: MonotonicTime) {
+  // No two drawn reports share a part, so any line that was just sent is an echo.
+  if @devices[device].was_just_sent(line, now) { return }
   lines = @devices[device].assemble(line, now) else return
-  if @devices[device].sent.any(((sent, until)) => now <= until and is_repeat(lines, sent)) {
-    return
-  }
 
   source = @devices[device].connection
   text = lines.map(each => each.text()).join("")
@@ -88,9 +87,10 @@ pub fn Model.hear(edit self, device: Int, line: Line, now: MonotonicTime) {
   }
 }
 
-fn is_repeat(heard: [Line], sent: [Line]) -> Bool {
-  heard.size == sent.size
-    and heard.map(line => (line.kind, line.fields)) == sent.map(line => (line.kind, line.fields))
+fn Device.was_just_sent(self, line: Line, now: MonotonicTime) -> Bool {
+  @sent.any(((lines, until)) => {
+    now <= until and lines.any(each => each.kind == line.kind and each.fields == line.fields)
+  })
 }
 
 // A report is whole if the latest parts of its series are 1 to n, at most five seconds apart.

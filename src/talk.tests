@@ -1,8 +1,9 @@
 // These tests drive Sessions and the real hub without sockets, so that they can pick exact times.
+import random
 import ./choice { Choice, Priority }
 import ./hub { Membership }
 import ./model { Model, Setting }
-import ./samples { at, text_of }
+import ./samples { at, satellites, text_of }
 import ./traffic { Traffic, device_count, port_setting }
 
 const rates = [24, 480, 60]
@@ -72,4 +73,38 @@ test "the model follows most runs of mixed traffic to their end" with Hub = hub.
   }
 
   expect followed >= 150
+}
+
+// Returns all that the device is sent, if nothing more is said.
+fn Session.drain(edit self, start: MonotonicTime) -> List<Text> {
+  var sent = List<Text>()
+  while @take_output(max(start, Hub.free_at(@id)), 0) is some(whole) { sent.push(text_of(whole)) }
+  sent
+}
+
+// A repeater either mixes an echo in with its own list, or skips any of the echo's sentences.
+test "only a repeater's own reports get out, whatever it does with its echoes" (seed: u64)
+    with Hub = hub.new() {
+  setting = Setting { rate: 100_000, wants: [("other", 5)] }
+  var gps = plug_in(setting), plotter = plug_in(setting), rng = random.new(seed)
+  total = 2 + rng.below(3)
+  for second in 0..20 {
+    now = at(1s * second)
+    var echo = satellites(total, "theirs {second}"), own = satellites(total, "ours {second}")
+    gps.session.receive_all(echo.join(""), now)
+    expect plotter.session.drain(now) == [echo.join("")]
+
+    expected = own.join("")
+    if rng.below(2) == 0 {
+      plotter.session.receive_all(echo.filter(_ => rng.below(2) == 0).join(""), now)
+      echo.clear()
+    }
+
+    while not own.is_empty() or not echo.is_empty() {
+      edit lines = if rng.below(own.size + echo.size) < own.size { own } else { echo }
+      plotter.session.receive_all(lines.remove(0), now)
+    }
+
+    expect gps.session.drain(now) == [expected]
+  }
 }
