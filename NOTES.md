@@ -30,7 +30,8 @@
 - `$` and `!` always begin a sentence, so neither can be inside one, and nor can `*` or a control
   character. Bytes between sentences are skipped, including TAG blocks.
 - The multipart types are listed in src/multipart.stet. A report has at most 99 parts, which come
-  in order from one connection, at most 5 seconds apart. A connection may have 32 unfinished.
+  in order from one connection, at most 5 seconds apart. A connection may have 32 unfinished, and
+  32 more that began as echoes.
 - A damaged sentence drops all of its talker's unfinished reports, since it may have been a part.
   So does a stray line that ends in a checksum, which is a sentence that has lost its start.
 - A DSC call doesn't wait for the DSE that may follow it, so a lost DSE can't lose a distress call.
@@ -41,9 +42,11 @@
   arrived. From then on it has no place, room or turns. Nothing else expires.
 - When a priority's 64 KiB is full, the talker with the most waiting there loses its oldest report,
   whatever its type. So give distress calls a priority that nothing chatty has.
-- An echo has the type and fields of a report that the same connection was sent, whatever its
-  talker. It counts as one for twice the report's time on the line, and 5 seconds more. A repeat
+- An echo has the type and fields of a sentence that the same connection was sent, whatever its
+  talker. It counts as one for twice its report's time on the line, and 5 seconds more. A repeat
   that's later than that, has reworded fields or comes by another connection is forwarded.
+- A multipart report is an echo if all its parts are, even of different reports. An echo may come
+  between the parts of the device's own report.
 - A connection's first echo and its first damaged sentence are logged.
 - A listener that has over a second's worth or 8 KiB unacknowledged is sent no more until it
   catches up. Its reports wait in the hub, where they can still be replaced and overtaken.

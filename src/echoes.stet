@@ -5,7 +5,9 @@ import ./sentence { Sentence }
 
 const reaction_time = 5s
 
-// `recent` has the content of each report, and the last time at which it counts as an echo.
+// `recent` has each sentence's type and fields, and the last time at which it counts as an echo.
+// That's what a repeater leaves alone. Many put their own talker on a sentence, and so a new
+// checksum, and some change its line ending.
 pub type Echoes {
   recent: Map<List<u8>, MonotonicTime> = Map(),
   next_sweep: MonotonicTime = MonotonicTime.distant_past(),
@@ -27,12 +29,12 @@ pub fn Echoes.remember(edit self, sent: Report, now: MonotonicTime, carried_at: 
     until < now or (@recent.get(content) is some(kept) and kept >= until)
   }
 
-  claim every content, _ in @recent { (old @recent).has(content) or content == content_of(sent) }
+  claim every content, _ in @recent { (old @recent).has(content) or is_in(content, sent.parts) }
 
   // A repeat is no longer an echo once it has had the time to go there and back, and five seconds.
   claim every content, until in @recent {
     until == (old @recent).get(content)
-      or (content == content_of(sent) and until == now + max(carried_at - now, 0s) * 2 + 5s)
+      or (is_in(content, sent.parts) and until == now + max(carried_at - now, 0s) * 2 + 5s)
   }
 
   if now >= @next_sweep {
@@ -41,47 +43,37 @@ pub fn Echoes.remember(edit self, sent: Report, now: MonotonicTime, carried_at: 
   }
 
   until = now + max(carried_at - now, 0s) * 2 + reaction_time
-  edit latest = @recent.get_or_insert(content_of(sent), until)
-  latest = max(latest, until)
+  spec swept = @recent
+  for done, part in sent.parts {
+    invariant every each in sent.parts[..done] {
+      @recent.get(each.without_talker()) is some(kept) and kept >= until
+    }
+
+    invariant every content, time in swept { @recent.get(content) is some(kept) and kept >= time }
+    invariant every content, time in @recent {
+      time == swept.get(content) or (time == until and is_in(content, sent.parts))
+    }
+
+    edit latest = @recent.get_or_insert(part.without_talker(), until)
+    latest = max(latest, until)
+  }
 }
 
+spec fn is_in(content: [u8], parts: [Sentence]) -> Bool {
+  any part in parts { part.without_talker() == content }
+}
+
+pub fn Echoes.was_just_sent(self, heard: Sentence, now: MonotonicTime) -> Bool {
+  claim result
+    == any content, until in @recent { content == heard.without_talker() and now <= until }
+
+  @recent.get(heard.without_talker()) is some(until) and now <= until
+}
+
+// A repeater that skips sentences may join parts of several reports. One repeated part isn't
+// enough, since two ships' AIS reports often end alike.
 pub fn Echoes.is_echo(self, heard: Report, now: MonotonicTime) -> Bool {
-  claim result == any content, until in @recent { content == content_of(heard) and now <= until }
+  claim result == every part in heard.parts { @was_just_sent(part, now) }
 
-  @recent.get(content_of(heard)) is some(until) and now <= until
-}
-
-// Returns what a repeater leaves alone. Many put their own talker on a sentence, and so a new
-// checksum, and some change its line ending.
-fn content_of(whole: Report) -> List<u8> {
-  claim result == whole.parts.flat_map(part => part.without_talker() + "\n")
-
-  whole.parts.flat_map(part => concat([part.without_talker(), "\n"]))
-}
-
-// Reports count as the same just when their parts have the same types and fields.
-pub proof fn content_tells_reports_apart(a: Report, b: Report) {
-  claim (content_of(a) == content_of(b))
-    == (a.parts.map(part => part.without_talker()) == b.parts.map(part => part.without_talker()))
-
-  lines_split_back(a.parts)
-  lines_split_back(b.parts)
-  if a.parts.map(part => part.without_talker()) == b.parts.map(part => part.without_talker()) {
-    flat_map_same(
-      a.parts,
-      part => part.without_talker() + "\n",
-      b.parts,
-      part => part.without_talker() + "\n",
-    )
-  }
-}
-
-proof fn lines_split_back(parts: [Sentence]) {
-  claim parts.flat_map(part => part.without_talker() + "\n").parts('\n')
-    == parts.map(part => part.without_talker()) + [[]]
-
-  if parts.first() is some(first) {
-    lines_split_back(parts[1..])
-    flat_map_join([first], parts[1..], part => part.without_talker() + "\n")
-  }
+  heard.parts.all(part => @was_just_sent(part, now))
 }

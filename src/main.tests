@@ -221,6 +221,19 @@ test "a repeater that skips sentences can't make a new report out of two echoes"
   })
 }
 
+test "a device's own report gets out, though it shares a part with one that it was sent" {
+  with_devices(["gps", "plotter"], () => {
+    theirs = satellites(3, "theirs")
+    var ours = satellites(3, "ours")
+    common = each(0..3)
+    ours[common] = theirs[common]
+    say("gps", theirs.join(""))
+    expect receive("plotter") == theirs.join("")
+    say("plotter", ours.join(""))
+    expect receive("gps") == ours.join("")
+  })
+}
+
 test "a steady reading isn't taken for an echo" {
   with_devices(["sounder", "plotter"], () => {
     for _ in 0..3 {

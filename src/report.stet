@@ -135,10 +135,18 @@ pub fn Assembler.add(edit self, take sentence: Sentence, now: MonotonicTime) -> 
   none
 }
 
+// Returns whether this is a later part, and the start of its series is being held.
+pub fn Assembler.has_begun(self, sentence: Sentence, now: MonotonicTime) -> Bool {
+  place = place_of(sentence) else return false
+  place.number > 1 and @unfinished.any(each => each.series == place.series and now <= each.deadline)
+}
+
+pub spec fn Assembler.is_empty(self) -> Bool { @unfinished.is_empty() }
+
 // Call this after a damaged sentence. It may have been a part of any report, and without an id, as
 // in GSV, the next report's parts could then be taken for the rest of this one.
 pub fn Assembler.abandon_all(edit self) {
-  claim @unfinished.is_empty()
+  claim @is_empty()
 
   @unfinished.clear()
 }

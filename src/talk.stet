@@ -24,7 +24,8 @@ pub const options: listener.Options = listener.Options {
 type Session {
   id: DeviceId,
   name: Text,
-  assembler: Assembler = Assembler.new(),
+  own: Assembler = Assembler.new(),
+  repeated: Assembler = Assembler.new(),  // This has the reports that began as echoes.
   echoes: Echoes = Echoes.new(),
   has_echoed: Bool = false,
   has_sent_damage: Bool = false,
@@ -75,17 +76,23 @@ fn Session.receive(edit self, take piece: Piece, now: MonotonicTime) {
   claim before Session.hear(_, heard, time) { old piece == :sentence(heard) and time == now }
 
   // Damage drops the unfinished reports, and nothing else does.
-  claim Assembler.abandon_all.calls.size == if old piece is :damaged { 1 } else { 0 }
+  claim Session.note_damage.calls.size == if old piece is :damaged { 1 } else { 0 }
+  claim Assembler.abandon_all.calls.size == if old piece is :damaged { 2 } else { 0 }
 
   match take piece {
     :sentence(good) => @hear(good, now)
-    :damaged => {
-      @assembler.abandon_all()
-      if not replace(edit @has_sent_damage, true) {
-        Log.line("a device on {@name} sent a damaged sentence")
-      }
-    }
+    :damaged => @note_damage()
     :noise => {}
+  }
+}
+
+fn Session.note_damage(edit self) {
+  claim @own.is_empty() and @repeated.is_empty()
+
+  @own.abandon_all()
+  @repeated.abandon_all()
+  if not replace(edit @has_sent_damage, true) {
+    Log.line("a device on {@name} sent a damaged sentence")
   }
 }
 
@@ -111,12 +118,25 @@ fn Session.hear(edit self, take good: Sentence, now: MonotonicTime) {
   if good.address() == requests.request_address { return @choose(good, now) }
   if good.address() == requests.reply_address { return }  // This is an echo or a forgery.
 
-  whole = @assembler.add(good, now) else return
+  whole = @assembler_for(good, now).add(good, now) else return
   if not @echoes.is_echo(whole, now) {
     Hub.publish(@id, Frozen.of(whole), now)
   } else if not replace(edit @has_echoed, true) {
     Log.line("a device on {@name} repeats what it's sent, so its echoes are being dropped")
   }
+}
+
+// A repeater may echo a report in between the parts of its own, with the same id, so the two are
+// assembled apart. A report of its own may also share a part with one that it was sent, so a part
+// crosses over if only the other side has begun its series.
+fn Session.assembler_for(self, part: Sentence, now: MonotonicTime) -> edit Assembler {
+  is_repeated = match (@own.has_begun(part, now), @repeated.has_begun(part, now)) {
+    (true, false) => false
+    (false, true) => true
+    else => @echoes.was_just_sent(part, now)
+  }
+
+  if is_repeated { @repeated } else { @own }
 }
 
 fn Session.choose(self, request: Sentence, now: MonotonicTime) {
