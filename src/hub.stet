@@ -92,6 +92,7 @@ fn Devices.next(
   claim keeps_others(old self, id, self)
   claim before Backlog.next(_, time, bytes) { time == now and bytes == unacknowledged }
   claim Backlog.next.calls.size == 1
+  claim every call in Backlog.next.calls { call.result is some(taken) and taken == result }
 
   @backlog_of(id).next(now, unacknowledged)
 }

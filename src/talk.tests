@@ -72,7 +72,7 @@ test "the model follows most runs of mixed traffic to their end" with Hub = hub.
     if check_run(u64(seed)) { followed += 1 }
   }
 
-  expect followed >= 150
+  expect followed >= 180
 }
 
 // Returns all that the device is sent, if nothing more is said.
