@@ -97,7 +97,6 @@ fn first_expiry(levels: [Level]) -> MonotonicTime {
     }
   } by {
     prove if level.holds(item) { said_by(item.source, level.items()).has(item) }
-    prove if level.holds(item) { level.contents().has(item) }
   }
 
   all.min_by(waiting => waiting.good_until())?.good_until() else MonotonicTime.distant_future()
@@ -201,7 +200,6 @@ pub fn Backlog.choose(edit self, take chosen: Choice, now: MonotonicTime) {
   previous = replace(edit @levels, empty_levels())
   @chosen = chosen
   for done, waiting in all {
-    invariant @pace == old @pace and @reply == old @reply and identical(@chosen, old chosen)
     invariant are_sorted_into(@levels, all[..done], @chosen)
 
     spec earlier = @levels
