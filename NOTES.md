@@ -6,10 +6,30 @@
 - **May an urgent reading interrupt a multipart report?** Keeping reports together and never
   crowding out a reading pull against each other here. The report wins, so a reading can wait for
   the one report that's already on the line. That's half a second for a satellite list at 4800
-  baud, but 17 seconds for a route of 99 sentences.
+  baud, but 17 seconds for a route of 99 sentences. While such routes keep coming, a depth at
+  priority 1 gets out only that often. The alternative is to let it go between a report's parts.
 - **Are five seconds between parts too many?** A satellite list has no id. If the end of one and the
   start of the next vanish without a trace, as with a loose plug, the two halves pass for one
   report. A shorter limit would make that rarer, but would drop the reports of a slow talker.
+  Halves are also joined if two GPS units with one talker interleave their lists on one connection,
+  or if a repeater skips the start of an echo in the middle of a list of its own.
+- **Are the multipart types right?** They haven't been checked against the standard. The parts of a
+  type that isn't listed, such as VER, go out one by one. A report is dropped without a word if its
+  later parts leave the id empty, as a route's may to save bytes, or if it has over 99 parts. Taking
+  an empty id for the latest report's would deliver those routes, but could join two of them.
+- **Should a distress call ever be dropped for room?** Today it can be, and an AIS distress beacon
+  can't be given a priority of its own, since it's a VDM like every other ship's. The alternative is
+  to drop a talker's readings first.
+- **Is a device that reconnects the same instrument?** No, so its old depth can still be waiting, and
+  reach a slow display after its new one. The alternative is to drop its readings when it leaves,
+  which would lose those of a device that connects once for each sentence.
+- **Are these all readings?** A newer one replaces an older one for an XDR switch, so a bilge switch
+  that closes and opens again may never be shown closed. It also does for two XDRs of one type with
+  no names, and for two constellations that both use GNGSV, or GNGSA with no first satellite.
+  Keeping them all would cost a slow line more.
+- **How is an echo told from agreement?** It isn't. If a device's own sensor reads just what the
+  device was sent, that reading is dropped. And two devices that each take over five seconds to
+  repeat a sentence pass it to and fro for ever. A longer memory would trade one for the other.
 - **Is a low priority owed a share?** No. If higher priorities fill a line, lower ones get nothing.
   Capacity is shared out among the instruments at one priority.
 - **Does the hub ever make the call?** No, it only accepts connections. A serial bridge has to be
@@ -50,6 +70,9 @@
 - A connection's first echo and its first damaged sentence are logged.
 - A listener that has over a second's worth or 8 KiB unacknowledged is sent no more until it
   catches up. Its reports wait in the hub, where they can still be replaced and overtaken.
+- If a listener stalls in the middle of a report that's too large for the network's buffers, which
+  takes tens of KiB, the hub doesn't hear it meanwhile. After 60 seconds its connection is reset,
+  with the report cut short and what it said unheard.
 - A report is sent to a listener once at most. One talker's reports at one priority keep their
   order, except that a reading takes its stale one's place in the line.
 - A new choice keeps what's waiting if it's still wanted, as far as its new priority has room. Where
