@@ -20,9 +20,9 @@
 - **Should a distress call ever be dropped for room?** Today it can be, and an AIS distress beacon
   can't be given a priority of its own, since it's a VDM like every other ship's. The alternative is
   to drop a talker's readings first.
-- **Is a device that reconnects the same instrument?** No, so its old depth can still be waiting, and
-  reach a slow display after its new one. The alternative is to drop its readings when it leaves,
-  which would lose those of a device that connects once for each sentence.
+- **Is a device that reconnects the same instrument?** No, so its old depth can still be waiting,
+  and reach a slow display after its new one. The alternative is to drop its readings when it
+  leaves, which would lose those of a device that connects once for each sentence.
 - **Are these all readings?** A newer one replaces an older one for an XDR switch, so a bilge switch
   that closes and opens again may never be shown closed. It also does for two XDRs of one type with
   no names, and for two constellations that both use GNGSV, or GNGSA with no first satellite.

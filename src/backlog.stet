@@ -13,7 +13,7 @@ import ./readings
 import ./report { Report }
 
 // Once a report is in the network's buffers, nothing can replace it or overtake it. So they're
-// given a second's worth at most, and never so much that a write would have to wait.
+// given a second's worth at most, and too little for the write of an ordinary report to wait.
 const max_unacknowledged = 8 << 10
 const stall_recheck = 50ms
 
