@@ -5,7 +5,7 @@ import server/scenarios {
   checkpoint, close, connect_to, run_command, send_sigterm, write_bytes, write_bytes_until,
 }
 import ./model { Model }
-import ./samples { at, nmea, satellites }
+import ./samples { ais_start, at, nmea, satellites }
 import ./traffic { Traffic, device_count, port_setting }
 
 with scenarios
@@ -174,6 +174,45 @@ test "instruments at one priority share a slow line" {
     say("plotter", route[..99].join(""))
     say("tablet", route[99])
     expect receive("radio", 11s) == (route[..2] + route[99..] + route[2..99]).join("")
+  })
+}
+
+// Has a device ask for a rate and types, as in "480,DPT:1".
+fn choose(device: Str, choice: Str) {
+  expect exchange(device, nmea("PMUXS,{choice}"), 1s) == nmea("PMUXR,OK")
+}
+
+const call = nmea("CDDSC,12,3380400790,12,06,00,1423108312,2019,,,S,E")
+
+// Returns a ship's name, which has two parts and 115 bytes.
+fn ship_name(ship: Int) -> Text {
+  nmea("AIVDM,2,1,{ship % 10},A,{ais_start(5, 235_000_000 + ship).pad_end(60, '0')},0", "!")
+    + nmea("AIVDM,2,2,{ship % 10},A,00000000000,2", "!")
+}
+
+test "a distress call and a beacon get through a flood from their own connection" {
+  with_devices(["receiver", "display"], () => {
+    choose("display", "480,other:5")
+    names = List.filled_by(700, ship_name)
+    beacon = nmea("AIVDM,1,1,,A,{ais_start(1, 972_000_001).pad_end(28, '0')},0", "!")
+    say("receiver", names[..100].join("") + call + beacon + names[100..].join(""))
+    first = receive("display", 800ms)
+    expect first.starts_with(names[0] + call + beacon)
+
+    fitting = (65_536 - call.size - beacon.size) / 115
+    expect first + receive("display", 3m)
+      == names[0] + call + beacon + names.last_items(fitting).join("")
+  })
+}
+
+test "distress reports go first at their type's priority, in the order that they came" {
+  with_devices(["receiver", "display"], () => {
+    choose("display", "480,DPT:1,other:5")
+    text = nmea("GPTXT,01,01,02,hello")
+    overboard = nmea("INMOB,000FF,A,123519,1,090127,123519,4807.038,N,01131.000,E,,,,0")
+    expansion = nmea("CDDSE,1,1,A,3380400790,00,45894494")
+    say("receiver", fix + text + overboard + depth + call + expansion)
+    expect receive("display", 2s) == fix + depth + overboard + call + expansion + text
   })
 }
 

@@ -14,6 +14,15 @@ pub fn satellites(total: Size, mark: Str) -> List<Text> {
   List.filled_by(total, i => nmea("GPGSV,{total},{i + 1},08,{mark},40,083,46"))
 }
 
+// Returns the first seven characters of an AIS message, which have its type and its MMSI.
+pub fn ais_start(message_type: Int, mmsi: Int) -> Text {
+  alphabet = "0123456789:;<=>?@ABCDEFGHIJKLMNOPQRSTUVW`abcdefghijklmnopqrstuvw"
+  bits = (message_type << 36) + (mmsi << 4)
+  var start = ""
+  for place in reverse 0..7 { start.push(alphabet[(bits >> (6 * place)) % 64]) }
+  start
+}
+
 pub fn parsed(line: Str) -> Sentence { sentence.parse(line) else panic("a bad sample") }
 
 pub fn report_of(lines: [Text]) -> Frozen<Report> {
