@@ -1,6 +1,6 @@
 import random
 import ./choice { Priority }
-import ./samples { at, nmea, report_of, satellites, text_of }
+import ./samples { ais_start, at, nmea, report_of, satellites, text_of }
 
 const distress = nmea("CDDSC,12,3380400790,12,06,00,1423108312,2019,,,S,E")
 
@@ -74,6 +74,59 @@ test "a distress call isn't replaced, even by the same call" {
   var backlog = new_backlog()
   for _ in 0..2 { backlog.hear([distress]) }
   expect backlog.drain() == [distress, distress]
+}
+
+fn choice_of(priorities: List<(Text, Priority)>) -> Choice {
+  Choice { rate: 480, wants: Map.of_pairs(priorities) }
+}
+
+type MessageType = Int where 1 <= it <= 27
+type MmsiEnding = Int where 0 <= it <= 9_999_999
+
+test "an AIS message overtakes just if its MMSI begins with 97" (
+  message_type: MessageType,
+  ending: MmsiEnding,
+) {
+  mmsi = each(9, 96, 97, 98) * 10_000_000 + ending
+  payload = ais_start(message_type, mmsi)
+  address = each("AIVDM", "AIVDO")
+  lines: List<Text> = match each(0, 3, 7) {
+    0 => [nmea("{address},1,1,,A,{payload},0")]
+    cut => [
+      nmea("{address},2,1,1,A,{payload[..cut]},0"),
+      nmea("{address},2,2,1,A,{payload[cut..]}0,0"),
+    ]
+  }
+
+  var backlog = Backlog.new(choice_of([("other", 5)]))
+  backlog.hear([nmea("GPWPL,1")])
+  backlog.hear(lines)
+  expect backlog.drain().find(lines.join(""))
+    == if mmsi.zero_pad(9).starts_with("97") { 0 } else { 1 }
+}
+
+// Each type waits at a drawn priority, and fits there. All together, they often don't.
+test "when a choice merges priorities, distress reports go first and are lost last" (seed: u64) {
+  kinds = ["DSC", "MOB", "WPL", "ALR"]
+  var rng = random.new(seed), priorities: List<Priority> = [1, 2, 3, 4]
+  rng.shuffle(edit priorities)
+  var backlog = Backlog.new(choice_of(List.filled_by(4, i => (Text(kinds[i]), priorities[i]))))
+  var calls = List<Text>()
+  for i in 0..rng.below(600) {
+    kind = kinds[rng.below(4)]
+    line = padded("II{kind},{i}", 20 + rng.below(490))
+    backlog.hear([line])
+    if kind is "DSC" | "MOB" { calls.push(line) }
+  }
+
+  backlog.choose(choice_of([("other", 5)]), at(0s))
+  sent = backlog.drain()
+  if calls.sum(line => line.size) <= 65_536 {
+    expect sent.first_items(calls.size) == calls
+  } else {
+    while calls.sum(line => line.size) > 65_536 { _ = calls.remove(0) }
+    expect sent == calls
+  }
 }
 
 test "nothing more goes out until the line is free" {

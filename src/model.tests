@@ -6,7 +6,14 @@ import ./samples { nmea }
 pub data Part { id: Text, number: Int, total: Int }
 
 // `subject` is what the line is a reading of, among those with its address.
-pub data Line { talker: Text, kind: Text, fields: Text, part: Part? = none, subject: Text? = none }
+pub data Line {
+  talker: Text,
+  kind: Text,
+  fields: Text,
+  part: Part? = none,
+  subject: Text? = none,
+  is_distress: Bool = false,
+}
 
 pub fn Line.text(self) -> Text { nmea("{@talker}{@kind},{@fields}") }
 
@@ -22,12 +29,15 @@ fn Setting.priority(self, kind: Str) -> Int? {
 
 data Entry {
   source: Int,
+  serial: Int,  // This counts the reports that the hub has heard.
   lines: List<Line>,
   text: Text,
   subject: Text?,
   since: MonotonicTime,
   priority: Int = 0,
 }
+
+fn Entry.is_distress(self) -> Bool { @lines[0].is_distress }
 
 type Device {
   connection: Int,
@@ -45,7 +55,12 @@ fn Device.drop_expired(edit self, now: MonotonicTime) {
 
 // The rules don't say who loses when two talkers have the most waiting. Where that matters, or it
 // can't tell whose report was sent, the model `is_undecided`, and can say no more about the run.
-pub type Model { devices: List<Device>, connections: Int, pub readonly is_undecided: Bool = false }
+pub type Model {
+  devices: List<Device>,
+  connections: Int,
+  heard: Int = 0,
+  pub readonly is_undecided: Bool = false,
+}
 
 pub fn Model.new(settings: [Setting]) -> Model {
   devices = List.filled_by(settings.size, i => Device { connection: i, setting: settings[i] })
@@ -71,10 +86,13 @@ pub fn Model.hear(edit self, device: Int, line: Line, now: MonotonicTime) {
   source = @devices[device].connection
   text = lines.map(each => each.text()).join("")
   subject = lines[0].subject.map(detail => "{line.talker}{line.kind} {detail}")
+  @heard += 1
+  serial = @heard
   for edit listener in @devices {
     if listener.connection == source { continue }
     priority = listener.setting.priority(line.kind) else continue
-    entry = Entry { source, lines, text, subject, since: max(now, listener.free_at), priority }
+    since = max(now, listener.free_at)
+    entry = Entry { source, serial, lines, text, subject, since, priority }
     listener.drop_expired(now)
     stale = listener.waiting.find_where(each => each.source == source and each.subject == subject)
     if subject is not none and stale is some(index) {
@@ -117,8 +135,8 @@ fn Device.make_room(edit self, priority: Int, margin: Int) -> Bool {
     if sizes.values().sum() <= 65_536 { return true }
     most = sizes.values().max() else 0
     [loser] = sizes.keys().filter(source => sizes[source] >= most - margin) else return false
-    oldest = @waiting.find_where(entry => entry.priority == priority and entry.source == loser)
-    _ = @waiting.remove(oldest else panic("the loser has something waiting"))
+    queue = @queue_of(loser, priority)
+    _ = @waiting.remove(queue.first_where(i => not @waiting[i].is_distress()) else queue[0])
   }
 }
 
@@ -169,13 +187,20 @@ pub fn Model.check_sent(edit self, device: Int, received: Str, now: MonotonicTim
   text.size
 }
 
-// Returns where each talker's first report is, at the highest priority that has any.
-fn Device.due(self) -> List<Int> {
-  highest = @waiting.map(entry => entry.priority).min()
-  var sources = Set<Int>(), firsts = List<Int>()
+// Returns where a talker's reports at one priority are, in the order in which they're due.
+fn Device.queue_of(self, source: Int, priority: Int) -> List<Int> {
+  var distress = List<Int>(), others = List<Int>()
   for index, entry in @waiting {
-    if entry.priority == highest and sources.add(entry.source) { firsts.push(index) }
+    if entry.source != source or entry.priority != priority { continue }
+    if entry.is_distress() { distress.push(index) } else { others.push(index) }
   }
 
-  firsts
+  distress.sorted_by(i => @waiting[i].serial) + others
+}
+
+// Returns where each talker's first report is, at the highest priority that has any.
+fn Device.due(self) -> List<Int> {
+  highest = @waiting.map(entry => entry.priority).min() else return []
+  sources = Set.of(@waiting.filter(entry => entry.priority == highest).map(entry => entry.source))
+  sources.keys().map(source => @queue_of(source, highest)[0])
 }

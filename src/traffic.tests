@@ -1,12 +1,21 @@
 // Mixed traffic among three devices, for the tests that hold the hub to model.tests.
 import random
 import ./model { Line, Model, Part, Setting }
-import ./samples { nmea }
+import ./samples { ais_start, nmea }
 
 pub const device_count = 3
 
-pub type Topic = depth | true_wind | apparent_wind | waypoint | distress | makers_own
-pub type Series = satellites | ship | other_ship | route
+pub type Topic =
+  | depth
+  | true_wind
+  | apparent_wind
+  | waypoint
+  | call
+  | overboard
+  | beacon
+  | makers_own
+
+pub type Series = satellites | ship | other_ship | beacon_text | route
 pub type Taste = everything | ranked | reversed | narrow
 
 pub type Action =
@@ -18,7 +27,7 @@ pub type Action =
   | damage_part(Series)
   | damage_start(Series)
   | make_noise
-  | flood
+  | flood(Topic)
   | echo
   | echo_renamed
   | choose(Taste, rate: Int)
@@ -47,11 +56,11 @@ pub fn draw(seed: u64, count: Size, rates: [Int]) -> List<Step> {
       24..=25 => :echo_renamed
       26..=27 => :choose(pick(edit rng, Taste.all), pick(edit rng, rates))
       28 => :reconnect
-      29..=30 if floods_left > 0 => :flood
+      29..=30 if floods_left > 0 => :flood(pick(edit rng, [Topic.waypoint, :call]))
       else => :make_noise
     }
 
-    if action is :flood { floods_left -= 1 }
+    if action is :flood(_) { floods_left -= 1 }
     Step { device: rng.below(talkers), action, pause: pick(edit rng, pauses) }
   })
 }
@@ -72,13 +81,19 @@ pub fn port_setting(device: Int, rates: [Int]) -> Setting {
   Setting { rate: rates[device], wants: wants_of(Taste.all[device]) }
 }
 
+fn distress(talker: Str, kind: Str, fields: Str, part: Part? = none) -> Line {
+  Line { talker, kind, fields, part, is_distress: true }
+}
+
 fn line_about(topic: Topic, value: Int) -> Line {
   match topic {
     :depth => Line { talker: "SD", kind: "DPT", fields: "{value},0.5", subject: "" }
     :true_wind => Line { talker: "WI", kind: "MWV", fields: "{value},T,8,N,A", subject: "T" }
     :apparent_wind => Line { talker: "WI", kind: "MWV", fields: "{value},R,8,N,A", subject: "R" }
     :waypoint => Line { talker: "GP", kind: "WPL", fields: "4917.16,N,12310.64,W,{value}" }
-    :distress => Line { talker: "CD", kind: "DSC", fields: "12,3380400790,12,06,00,{value}" }
+    :call => distress("CD", "DSC", "12,3380400790,12,06,00,{value}")
+    :overboard => distress("IN", "MOB", "000FF,A,{value}")
+    :beacon => distress("AI", "VDM", "1,1,,A,{ais_start(1, 972_000_001)}{value},0")
     :makers_own => Line { talker: "", kind: "PGRME", fields: "{value},M" }
   }
 }
@@ -106,6 +121,10 @@ fn part_of(series: Series, number: Int, value: Int) -> Line {
     }
     :ship => Line { talker: "AI", kind: "VDM", fields: "{start},1,A,55P5TL0{value},0", part }
     :other_ship => Line { talker: "AI", kind: "VDM", fields: "{start},1,B,55P5TL0{value},0", part }
+    :beacon_text => {
+      payload = if number == 1 { ais_start(14, 970_000_001) } else { "" }
+      distress("AI", "VDM", "{start},2,A,{payload}{value},0", part)
+    }
     :route => Line { talker: "GP", kind: "RTE", fields: "{start},c,0,{value}", part }
   }
 }
@@ -137,9 +156,9 @@ pub fn Traffic.play(edit self, step: Step, edit model: Model, now: MonotonicTime
     }
     :make_noise => return "\\s:bridge,c:1700000000*4A\\"
     // Two floods overfill a priority. Their sizes differ, to avoid ties.
-    :flood => for _ in 0..70 {
+    :flood(topic) => for _ in 0..70 {
       fields = @next_serial().zero_pad(500 - 3 * device)
-      lines.push(Line { talker: "GP", kind: "WPL", fields })
+      lines.push(Line { ..line_about(topic, 0), fields })
     }
     :echo => lines = model.last_sent(device)
     :echo_renamed => lines = model.last_sent(device).map(line => renamed(line, "U{device}"))
