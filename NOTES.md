@@ -17,9 +17,6 @@
   type that isn't listed, such as VER, go out one by one. A report is dropped without a word if its
   later parts leave the id empty, as a route's may to save bytes, or if it has over 99 parts. Taking
   an empty id for the latest report's would deliver those routes, but could join two of them.
-- **Should a distress call ever be dropped for room?** Today it can be, and an AIS distress beacon
-  can't be given a priority of its own, since it's a VDM like every other ship's. The alternative is
-  to drop a talker's readings first.
 - **Is a device that reconnects the same instrument?** No, so its old depth can still be waiting,
   and reach a slow display after its new one. The alternative is to drop its readings when it
   leaves, which would lose those of a device that connects once for each sentence.
@@ -44,6 +41,8 @@
    mistaken for a stale reading.
 6. What a device repeats after it was just sent it goes no further, and nobody is sent their own
    sentence.
+7. A distress report never waits behind, or is dropped in favor of, an ordinary report waiting from
+   the same connection at the same priority.
 
 ## Other rules that a user would notice
 - A sentence needs a checksum, in either case, ends with CR LF or LF, and has at most 512 bytes.
@@ -60,8 +59,11 @@
   beacon's position isn't treated as a reading.
 - A reading is dropped if it has waited 30 seconds, not counting what was on the line when it
   arrived. From then on it has no place, room or turns. Nothing else expires.
-- When a priority's 64 KiB is full, the talker with the most waiting there loses its oldest report,
-  whatever its type. So give distress calls a priority that nothing chatty has.
+- A distress report is a DSC, DSE or MOB, or any VDM or VDO message whose MMSI begins with 97. It
+  keeps its type's priority. There it goes ahead of all that its connection has waiting, except
+  earlier distress reports. Its connection gets no larger share for it.
+- When a priority's 64 KiB is full, the connection with the most waiting there loses its oldest
+  ordinary report, which is the first in line, or if it has none there its oldest distress report.
 - An echo has the type and fields of a sentence that the same connection was sent, whatever its
   talker. It counts as one for twice its report's time on the line, and 5 seconds more. A repeat
   that's later than that, has reworded fields or comes by another connection is forwarded.
@@ -74,10 +76,10 @@
   takes tens of KiB, the hub doesn't hear it meanwhile. After 60 seconds its connection is reset,
   with the report cut short and what it said unheard.
 - A report is sent to a listener once at most. One talker's reports at one priority keep their
-  order, except that a reading takes its stale one's place in the line.
+  order, except that a reading takes its stale one's place in the line, and distress goes first.
 - A new choice keeps what's waiting if it's still wanted, as far as its new priority has room. Where
-  it merges priorities, a talker's reports from the higher one go first. Talkers keep the turns that
-  they've earned at each priority.
+  it merges priorities, a talker's distress reports go first, in the order that they came, and then
+  its reports from the higher priority. Talkers keep the turns that they've earned at each priority.
 - Only the latest request is sure to be answered. PMUXS and PMUXR sentences are never forwarded.
 - A port takes 32 connections. A silent one stays open, and one that closes its sending side ends.
   What a device said before it hung up is still passed on.

@@ -5,8 +5,8 @@ part proofs/backlog
 import ./choice { Choice, lowest_priority }
 import ./device { DeviceId }
 import ./level {
-  Level, Waiting, bytes_in, has_nothing_stale, is_added, is_replaced_by, is_rest_of,
-  is_unexpired_part, only_from, said_by, unexpired,
+  Level, Waiting, bytes_in, distress_in, has_nothing_stale, in_losing_order, ordinary_in, is_added,
+  is_replaced_by, is_rest_of, is_unexpired_part, only_from, said_by, unexpired,
 }
 import ./pace { Pace }
 import ./readings
@@ -22,6 +22,7 @@ pub type Backlog {
   levels: List<Level> = empty_levels(),  // Priority p waits in `levels[p - 1]`.
   reply: Frozen<Report>? = none,  // The reply to the listener's latest request goes before those.
   pace: Pace = Pace.new(),
+  arrivals: Int = 0,
   good_until: MonotonicTime = MonotonicTime.distant_future(),  // Nothing expires before this.
 } where levels.size == lowest_priority
   // All that waits is of a type that the listener chose, and waits at the priority that it chose.
@@ -124,7 +125,7 @@ pub fn Backlog.offer(
   // While its priority has room, a report that's wanted then waits.
   claim if priority_in(@chosen, report) is some(priority) {
     (old @levels)[priority - 1].bytes() + report.size > 65_536
-      or @levels[priority - 1].holds(Waiting { source, report, since: max(now, @pace.free_at) })
+      or @levels[priority - 1].holds((old self).stamped(source, report, now))
   }
 
   // However much is offered at one priority, nothing is lost at another unless it had expired.
@@ -133,10 +134,15 @@ pub fn Backlog.offer(
   }
 
   @drop_expired(now)
+  waiting = @stamped(source, report, now)
+  @arrivals += 1
+  @add(waiting)
+}
 
-  // The wait for what's already on the line doesn't count, or a long report of low priority could
-  // make an urgent reading expire.
-  @add(Waiting { source, report, since: max(now, @pace.free_at) })
+// The wait for what's already on the line doesn't count, or a long report of low priority could
+// make an urgent reading expire.
+fn Backlog.stamped(self, source: DeviceId, report: Frozen<Report>, now: MonotonicTime) -> Waiting {
+  Waiting { source, report, since: max(now, @pace.free_at), arrival: @arrivals }
 }
 
 // Says what offering a report does: it's added to what hasn't expired, at the priority that the
@@ -149,10 +155,17 @@ pub spec fn is_offered(
   later: Backlog,
 ) -> Bool {
   opaque
-  waiting = Waiting { source, report, since: max(now, earlier.pace.free_at) }
+  waiting = Waiting {
+    source,
+    report,
+    since: max(now, earlier.pace.free_at),
+    arrival: earlier.arrivals,
+  }
+
   identical(later.chosen, earlier.chosen)
     and later.reply == earlier.reply
     and later.pace == earlier.pace
+    and later.arrivals > earlier.arrivals
     and any live: List<Level> {
       are_unexpired_parts(earlier.levels, now, live)
         and is_added_to(live, waiting, earlier.chosen, later.levels)
@@ -182,7 +195,9 @@ fn Backlog.add(edit self, waiting: Waiting) -> Bool {
 pub fn Backlog.choose(edit self, take chosen: Choice, now: MonotonicTime) {
   claim @pace == old @pace and @reply == old @reply and identical(@chosen, old chosen)
   claim any live: List<Level> {
-    are_unexpired_parts(old @levels, now, live) and are_sorted_into(@levels, all_in(live), @chosen)
+    are_unexpired_parts(old @levels, now, live) and any moved: List<Waiting> {
+      is_moving_order(moved, all_in(live)) and are_sorted_into(@levels, moved, @chosen)
+    }
   }
 
   claim every talker: DeviceId {
@@ -191,8 +206,8 @@ pub fn Backlog.choose(edit self, take chosen: Choice, now: MonotonicTime) {
 
   @drop_expired(now)
   spec live = self
-  all = @levels.flat_map(level => level.contents())
-  prove all == all_in(@levels)
+  all = in_moving_order(@levels.flat_map(level => level.contents()))
+  prove is_moving_order(all, all_in(@levels))
   prove every talker: DeviceId { has_nothing_stale(said_by(talker, all)) } by {
     nothing_is_stale(self, lowest_priority, talker)
   }
@@ -220,11 +235,28 @@ pub fn Backlog.choose(edit self, take chosen: Choice, now: MonotonicTime) {
   }
 }
 
+// Distress reports move last, so that no ordinary report takes the room of one that has been lost.
+// They move in the order that they came, whichever priorities they had.
+fn in_moving_order(items: [Waiting]) -> List<Waiting> {
+  claim is_moving_order(result, items)
+
+  distress = items.filter(item => item.report.is_distress).sorted_by(item => item.arrival)
+  items.filter(item => not item.report.is_distress) + distress
+}
+
+spec fn is_moving_order(moved: [Waiting], items: [Waiting]) -> Bool {
+  distress = distress_in(moved)
+  moved == ordinary_in(items) + distress
+    and is_permutation(distress, distress_in(items))
+    and every i in 1..distress.size { distress[i - 1].arrival <= distress[i].arrival }
+}
+
 // Returns all that's waiting, from the highest priority to the lowest.
 spec fn all_in(levels: [Level]) -> [Waiting] { levels.flat_map(level => level.items()) }
 
 // Returns whether each level has the items that are wanted at its priority, once each and in their
-// talker's order. If they don't all fit, a talker's oldest may be missing.
+// talker's order, though its distress reports are sent first. If they don't all fit, a talker's
+// first items may be missing.
 spec fn are_sorted_into(levels: [Level], items: [Waiting], chosen: Choice) -> Bool {
   every index, level in levels { is_filled_from(level, wanted_at(index + 1, chosen, items)) }
 }
@@ -236,8 +268,8 @@ spec fn wanted_at(priority: Int, chosen: Choice, items: [Waiting]) -> [Waiting] 
 spec fn is_filled_from(level: Level, items: [Waiting]) -> Bool {
   level.bytes() <= bytes_in(items) and every talker: DeviceId {
     owed = said_by(talker, items)
-    level.queue_of(talker) == owed
-      or (bytes_in(items) > 65_536 and is_rest_of(level.queue_of(talker), owed))
+    kept = in_losing_order(level.queue_of(talker))
+    kept == owed or (bytes_in(items) > 65_536 and is_rest_of(kept, owed))
   }
 }
 

@@ -10,7 +10,8 @@ pub const capacity = 64 << 10
 // A display shows a reading as current, so an old depth is worse than none.
 const shelf_life = 30s
 
-pub data Waiting { source: DeviceId, report: Frozen<Report>, since: MonotonicTime }
+// `arrival` counts the reports that the listener was offered before this one.
+pub data Waiting { source: DeviceId, report: Frozen<Report>, since: MonotonicTime, arrival: Int }
 
 // Returns the last time at which the report is worth sending.
 pub fn Waiting.good_until(self) -> MonotonicTime {
@@ -24,10 +25,38 @@ pub spec fn unexpired(items: [Waiting], now: MonotonicTime) -> [Waiting] {
 
 // `size` is the bytes that are waiting. `credit` is the bytes of the line that the lane has earned
 // and not yet spent. It pays before it sends, so an empty lane owes nothing and can be removed.
-type Lane { source: DeviceId, queue: Deque<Waiting> = Deque(), size: Int = 0, credit: u32 = 0 }
-  claim @size == bytes_in(@queue.items())
-  claim every item in @queue { item.source == @source }
-  claim has_nothing_stale(@queue.items())
+type Lane {
+  source: DeviceId,
+  distress: Deque<Waiting> = Deque(),  // These are sent first, and lost last.
+  ordinary: Deque<Waiting> = Deque(),
+  size: Int = 0,
+  credit: u32 = 0,
+}
+  claim @size == bytes_in(@distress.items()) + bytes_in(@ordinary.items())
+  claim every item in @distress { item.source == @source and item.report.is_distress }
+  claim every item in @ordinary { item.source == @source and not item.report.is_distress }
+  claim has_nothing_stale(@ordinary.items())
+
+// Returns what's waiting, in the order in which it would be sent.
+spec fn Lane.items(self) -> [Waiting] { @distress.items() + @ordinary.items() }
+
+pub spec fn distress_in(items: [Waiting]) -> [Waiting] {
+  items.filter(item => item.report.is_distress)
+}
+
+pub spec fn ordinary_in(items: [Waiting]) -> [Waiting] {
+  items.filter(item => not item.report.is_distress)
+}
+
+// Returns whether no distress report waits behind an ordinary one.
+pub spec fn has_distress_first(queue: [Waiting]) -> Bool {
+  queue == distress_in(queue) + ordinary_in(queue)
+}
+
+// Returns a talker's reports in the order in which it would lose them for room.
+pub spec fn in_losing_order(queue: [Waiting]) -> [Waiting] {
+  ordinary_in(queue) + distress_in(queue)
+}
 
 pub spec fn bytes_in(items: [Waiting]) -> Int { items.sum(item => Int(item.report.size)) }
 
@@ -39,7 +68,9 @@ pub spec fn has_nothing_stale(queue: [Waiting]) -> Bool {
 }
 
 // Returns a talker's queue once a report has taken its stale one's place, or else joined the back.
+// A distress report goes behind only the other distress reports.
 pub spec fn joined(queue: [Waiting], fresh: Waiting) -> [Waiting] {
+  if fresh.report.is_distress { return distress_in(queue) + [fresh] + ordinary_in(queue) }
   index = queue.find_where(item => is_replaced_by(item, fresh)) else return queue + [fresh]
   queue.with_item_at(index, fresh)
 }
@@ -49,58 +80,72 @@ pub spec fn is_rest_of(rest: [Waiting], queue: [Waiting]) -> Bool {
   rest.size <= queue.size and rest == queue[queue.size - rest.size..]
 }
 
+// Returns whether `rest` is `queue`, less its oldest ordinary reports. If it has none of those
+// left, its oldest distress reports may be missing too.
+pub spec fn is_cut_from(rest: [Waiting], queue: [Waiting]) -> Bool {
+  is_rest_of(in_losing_order(rest), in_losing_order(queue))
+}
+
 pub spec fn is_replaced_by(stale: Waiting, fresh: Waiting) -> Bool {
   stale.report.subject is not none and stale.report.subject == fresh.report.subject
 }
 
-// Returns the credit that the lane still needs for its first report.
-fn Lane.shortfall(self) -> Int {
-  first = @queue.first() else panic("an empty lane is removed")
-  max(Int(first.report.size) - @credit, 0)
+fn Lane.is_empty(self) -> Bool { @distress.is_empty() and @ordinary.is_empty() }
+
+fn Lane.first(self) -> read Waiting {
+  @distress.first() else @ordinary.first() else panic("an empty lane is removed")
 }
+
+// Returns the credit that the lane still needs for its first report.
+fn Lane.shortfall(self) -> Int { max(Int(@first().report.size) - @credit, 0) }
 
 // A reading takes the place of its stale one. At the back, a subject that's updated often would
 // never reach the front.
 fn Lane.add(edit self, waiting: Waiting) {
   require @size <= capacity
   proved require waiting.source == @source
-  claim @queue.items() == joined((old @queue).items(), waiting)
-  claim @source == old @source and @queue.has(waiting) and @size <= old @size + waiting.report.size
-  claim every item in @queue { item == waiting or (old @queue).has(item) }
+  claim @items() == joined((old self).items(), waiting)
+  claim @source == old @source
+    and @items().has(waiting)
+    and @size <= old @size + waiting.report.size
+  claim every item in @items() { item == waiting or (old self).items().has(item) }
 
   // Only a reading of the same subject gives way.
-  claim every item in old @queue { @queue.has(item) or is_replaced_by(item, waiting) }
+  claim every item in (old self).items() { @items().has(item) or is_replaced_by(item, waiting) }
 
   if waiting.report.subject is not none {
-    for index, stale in @queue {
+    for index, stale in @ordinary {
       if stale.report.subject == waiting.report.subject {
         @size += Int(waiting.report.size) - stale.report.size
-        return @queue.set(index, waiting)
+        return @ordinary.set(index, waiting)
       }
     }
   }
 
   @size += waiting.report.size
-  @queue.push_back(waiting)
+  if waiting.report.is_distress {
+    @distress.push_back(waiting)
+  } else {
+    @ordinary.push_back(waiting)
+  }
 }
 
+// A distress report is never a reading, so none expires.
 fn Lane.without_expired(self, now: MonotonicTime) -> Lane {
   require @size <= capacity
-  claim result.source == @source and result.queue.items() == unexpired(@queue.items(), now)
+  claim result.source == @source and result.items() == unexpired(@items(), now)
   claim 0 <= result.size <= @size
 
-  var queue = Deque<Waiting>(), size = 0
-  for done, item in @queue {
-    invariant queue.items() == unexpired(@queue.items()[..done], now)
-    invariant size == bytes_in(queue.items()) and 0 <= size <= bytes_in(@queue.items()[..done])
+  var ordinary = Deque<Waiting>(), size = @size
+  for done, item in @ordinary {
+    invariant ordinary.items() == unexpired(@ordinary.items()[..done], now)
+    invariant size == @size - bytes_in(@ordinary.items()[..done]) + bytes_in(ordinary.items())
+    invariant 0 <= bytes_in(ordinary.items()) <= bytes_in(@ordinary.items()[..done])
 
-    if now <= item.good_until() {
-      queue.push_back(item)
-      size += item.report.size
-    }
+    if now <= item.good_until() { ordinary.push_back(item) } else { size -= item.report.size }
   }
 
-  Lane { ..self, queue, size }
+  Lane { ..self, ordinary, size }
 }
 
 pub type Level { lanes: List<Lane> = [] }
@@ -109,7 +154,7 @@ pub type Level { lanes: List<Lane> = [] }
 // Returns whether each talker has one lane at most, and none is empty.
 spec fn are_tidy(lanes: [Lane]) -> Bool {
   every i, lane in lanes {
-    lane.queue.size > 0
+    lane.items().size > 0
       and lane.size >= 0
       and every j, other in lanes { i == j or lane.source != other.source }
   }
@@ -124,21 +169,23 @@ spec fn has_none_over(lanes: [Lane], limit: Int) -> Bool {
 // Returns what waits from one talker, in the order in which it would be sent.
 pub spec fn Level.queue_of(self, talker: DeviceId) -> [Waiting] {
   claim has_nothing_stale(result) and every item in result { item.source == talker }
+  claim has_distress_first(result)
 
   queue_in(@lanes, talker)
 }
 
 spec fn queue_in(lanes: [Lane], talker: DeviceId) -> [Waiting] {
   claim has_nothing_stale(result) and every item in result { item.source == talker }
+  claim has_distress_first(result)
 
   index = lanes.find_where(lane => lane.source == talker) else return []
-  lanes[index].queue.items()
+  lanes[index].items()
 }
 
 pub spec fn Level.bytes(self) -> Int { total_of(@lanes) }
 
 // Says what adding a report does. While there's room, it joins its talker's queue, and nothing
-// else changes. If there isn't, a talker with the most waiting may also lose its oldest reports.
+// else changes. If there isn't, a talker with the most waiting may also lose some.
 pub spec fn is_added(earlier: Level, waiting: Waiting, later: Level) -> Bool {
   has_room = earlier.bytes() + waiting.report.size <= capacity
   later.bytes() <= earlier.bytes() + waiting.report.size and every talker: DeviceId {
@@ -146,7 +193,7 @@ pub spec fn is_added(earlier: Level, waiting: Waiting, later: Level) -> Bool {
     owed = if talker == waiting.source { joined(queue, waiting) } else { queue }
     has_most = has_none_over(later.lanes, bytes_in(owed))
     later.queue_of(talker) == owed
-      or (not has_room and has_most and is_rest_of(later.queue_of(talker), owed))
+      or (not has_room and has_most and is_cut_from(later.queue_of(talker), owed))
   }
 }
 
@@ -169,7 +216,7 @@ pub fn Level.is_empty(self) -> Bool {
 pub fn Level.contents(self) -> List<Waiting> {
   claim result == @items()
 
-  @lanes.flat_map(lane => lane.queue.into_list())
+  @lanes.flat_map(lane => lane.distress.into_list() + lane.ordinary.into_list())
 }
 
 pub spec fn Level.items(self) -> [Waiting] {
@@ -177,7 +224,7 @@ pub spec fn Level.items(self) -> [Waiting] {
     lanes_keep_order(@lanes, talker)
   }
 
-  @lanes.flat_map(lane => lane.queue.items())
+  @lanes.flat_map(lane => lane.items())
 }
 
 pub spec fn said_by(talker: DeviceId, items: [Waiting]) -> [Waiting] {
@@ -186,17 +233,17 @@ pub spec fn said_by(talker: DeviceId, items: [Waiting]) -> [Waiting] {
 
 proof fn lanes_keep_order(lanes: [Lane], talker: DeviceId) {
   require are_tidy(lanes)
-  claim said_by(talker, lanes.flat_map(lane => lane.queue.items())) == queue_in(lanes, talker)
+  claim said_by(talker, lanes.flat_map(lane => lane.items())) == queue_in(lanes, talker)
 
   if lanes.last() is some(last) {
     earlier = lanes[..lanes.size - 1]
     lanes_keep_order(earlier, talker)
-    prove said_by(talker, last.queue.items())
-      == if last.source == talker { last.queue.items() } else { [] }
+    prove said_by(talker, last.items()) == if last.source == talker { last.items() } else { [] }
   }
 }
 
-// Adds a report. If there's no room, the talker with the most waiting loses its oldest.
+// Adds a report. If there's no room, the talker with the most waiting loses its oldest ordinary
+// report, or if it has none its oldest distress report.
 pub fn Level.add(edit self, waiting: Waiting) {
   claim is_added(old self, waiting, self)
   claim every item: Waiting {
@@ -238,7 +285,7 @@ fn make_room(edit lanes: List<Lane>) {
   claim are_tidy(lanes) and total_of(lanes) <= min(total_of(old lanes), capacity)
   claim if total_of(old lanes) <= capacity { lanes == old lanes }
   claim every talker: DeviceId {
-    is_rest_of(queue_in(lanes, talker), queue_in(old lanes, talker))
+    is_cut_from(queue_in(lanes, talker), queue_in(old lanes, talker))
   }
 
   claim every talker: DeviceId {
@@ -254,7 +301,7 @@ fn make_room(edit lanes: List<Lane>) {
     invariant are_tidy(lanes) and total_of(lanes) <= total_of(old lanes)
     invariant if total_of(old lanes) <= capacity { lanes == old lanes }
     invariant every talker: DeviceId {
-      is_rest_of(queue_in(lanes, talker), queue_in(old lanes, talker))
+      is_cut_from(queue_in(lanes, talker), queue_in(old lanes, talker))
     }
 
     invariant every talker: DeviceId {
@@ -265,14 +312,14 @@ fn make_room(edit lanes: List<Lane>) {
     fullest = lanes.find_max_by(lane => lane.size) else panic("some lane has the bytes")
     spec loser = lanes[fullest]
     spec earlier = lanes
-    prove queue_in(lanes, loser.source) == loser.queue.items()
+    prove queue_in(lanes, loser.source) == loser.items()
     prove has_none_over(lanes, loser.size)
     prove if queue_in(lanes, loser.source) == queue_in(old lanes, loser.source) {
       loser.size == bytes_in(queue_in(old lanes, loser.source))
     }
 
     prove has_none_over(lanes, bytes_in(queue_in(old lanes, loser.source)))
-    _ = remove_first(edit lanes, fullest)
+    _ = remove_oldest(edit lanes, fullest, is_distress: lanes[fullest].ordinary.is_empty())
     prove every talker: DeviceId {
       bytes_in(queue_in(lanes, talker)) <= bytes_in(queue_in(earlier, talker))
     }
@@ -282,7 +329,7 @@ fn make_room(edit lanes: List<Lane>) {
 }
 
 spec fn had_to_lose(talker: DeviceId, earlier: [Lane], later: [Lane]) -> Bool {
-  owed = queue_in(earlier, talker)
+  owed = in_losing_order(queue_in(earlier, talker))
   last_lost = owed.get(owed.size - queue_in(later, talker).size - 1) else return false
   total_of(later) + last_lost.report.size > capacity
 }
@@ -302,7 +349,7 @@ pub fn Level.drop_expired(edit self, now: MonotonicTime) {
     }
 
     rest = lane.without_expired(now)
-    if not rest.queue.is_empty() { kept.push(rest) }
+    if not rest.is_empty() { kept.push(rest) }
   }
 
   @lanes = kept
@@ -332,7 +379,7 @@ spec fn differ_only_in_credit(earlier: [Lane], later: [Lane]) -> Bool {
   later.size == earlier.size and total_of(later) == total_of(earlier) and every i, lane in later {
     lane.source == earlier[i].source
       and lane.size == earlier[i].size
-      and lane.queue.items() == earlier[i].queue.items()
+      and lane.items() == earlier[i].items()
   }
 }
 
@@ -364,27 +411,33 @@ pub fn Level.next(edit self) -> Waiting? {
 
   edit paying = @lanes[winner]
   paying.credit =
-    u32.of(Int(paying.credit) - paying.queue[0].report.size) else panic("it has earned enough")
+    u32.of(Int(paying.credit) - paying.first().report.size) else panic("it has earned enough")
   prove every talker: DeviceId { queue_in(@lanes, talker) == queue_in(old @lanes, talker) }
-  remove_first(edit @lanes, winner)
+  remove_oldest(edit @lanes, winner, is_distress: not @lanes[winner].distress.is_empty())
 }
 
 pub spec fn only_from(talker: DeviceId, item: Waiting?) -> [Waiting] {
   if item is some(waiting) and waiting.source == talker { [waiting] } else { [] }
 }
 
-fn remove_first(edit lanes: List<Lane>, index: Int) -> Waiting {
-  require 0 <= index < lanes.size and lanes[index].queue.size > 0
+// Removes a lane's oldest distress report, or else its oldest ordinary one.
+fn remove_oldest(edit lanes: List<Lane>, index: Int, is_distress: Bool) -> Waiting {
+  require 0 <= index < lanes.size
+  require if is_distress { lanes[index].distress.size > 0 } else { lanes[index].ordinary.size > 0 }
   proved require are_tidy(lanes)
   claim total_of(lanes) == total_of(old lanes) - result.report.size
   claim are_tidy(lanes) and result.source == (old lanes)[index].source
   claim every talker: DeviceId {
-    queue_in(old lanes, talker) == only_from(talker, result) + queue_in(lanes, talker)
+    (earlier, later) = (queue_in(old lanes, talker), queue_in(lanes, talker))
+    distress_in(earlier)
+        == (if is_distress { only_from(talker, result) } else { [] }) + distress_in(later)
+      and ordinary_in(earlier)
+        == (if is_distress { [] } else { only_from(talker, result) }) + ordinary_in(later)
   }
 
   edit lane = lanes[index]
-  waiting = lane.queue.remove(0)
+  waiting = if is_distress { lane.distress.remove(0) } else { lane.ordinary.remove(0) }
   lane.size -= waiting.report.size
-  if lane.queue.is_empty() { _ = lanes.remove(index) }
+  if lane.is_empty() { _ = lanes.remove(index) }
   waiting
 }

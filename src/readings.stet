@@ -1,6 +1,7 @@
 // Which sentences are readings, and what each is a reading of. A newer reading of the same subject
 // makes an older one stale. A type that isn't listed here may be a distress call, an alarm or a
 // waypoint, so it's never taken for a reading.
+import ./ais { mmsi_in, value_of }
 import ./sentence { Sentence }
 
 // Returns none unless the sentence, or the report that it begins, is a reading.
@@ -68,21 +69,9 @@ fn positioned_vessel(payload: [u8]) -> Int? {
   claim (result is not none) == is_ordinary_position(payload)
   claim if result is some(mmsi) { mmsi == mmsi_in(payload) }
 
-  if payload.size < 7 or payload[0] is not '1' | '2' | '3' | 'B' { return none }
-
-  // These 36 bits are a repeat count of 2, the MMSI's 30, and 4 more.
-  var bits: u64 = 0
-  for character in payload[1..7] { bits = (bits <<% 6) | u64(try six_bits(character)) }
-  mmsi = Int((bits >> 4) & 0x3fff_ffff)
-  if mmsi / 10_000_000 == 97 { none } else { mmsi }
-}
-
-fn six_bits(character: u8) -> u8? {
-  match character {
-    '0'..='W' => character - '0'
-    '`'..='w' => character - '`' + 40
-    else => none
-  }
+  if payload.first() is not some('1' | '2' | '3' | 'B') { return none }
+  mmsi = try ais.sender(payload)
+  if ais.is_beacon(mmsi) { none } else { mmsi }
 }
 
 // The claims have their own list of the types, so that a slip in either list shows.
@@ -102,21 +91,6 @@ spec fn is_ordinary_position(payload: [u8]) -> Bool {
     and (every i in 0..7 { payload[i] is '0'..='W' | '`'..='w' })
     and value_of(payload[0]) is 1 | 2 | 3 | 18
     and not (970_000_000 <= mmsi_in(payload) <= 979_999_999)
-}
-
-// An AIS message's MMSI is its bits 8 to 37, and each character has six bits.
-spec fn mmsi_in(payload: [u8]) -> Int {
-  if payload.size < 7 { return 0 }
-  value_of(payload[1]) % 16 * (1 << 26)
-    + value_of(payload[2]) * (1 << 20)
-    + value_of(payload[3]) * (1 << 14)
-    + value_of(payload[4]) * (1 << 8)
-    + value_of(payload[5]) * (1 << 2)
-    + value_of(payload[6]) / 16
-}
-
-spec fn value_of(character: u8) -> Int {
-  if character > 88 { character - 56 } else { character - 48 }
 }
 
 // Readings have one subject only if they have the same talker and type, and are of the same wind,

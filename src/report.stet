@@ -1,5 +1,6 @@
 // Reports, which are what the hub queues, sends and drops. Only this module can make one, and it
 // only makes whole ones, so no other code can handle a part by itself.
+import ./ais
 import ./multipart { Place, place_of }
 import ./readings { subject_of }
 import ./sentence { Sentence }
@@ -14,10 +15,13 @@ pub type Report {
   pub readonly parts: Parts,
   pub readonly size: u32,
   pub readonly subject: List<u8>?,  // This is none unless the report is a reading.
+  pub readonly is_distress: Bool,
 }
   claim is_whole(@parts)
   claim @size == @parts.sum(part => part.bytes.size)
   claim @subject == subject_of(@parts[0])
+  claim @is_distress == tells_of_distress(@parts)
+  claim not @is_distress or @subject is none
 
 spec fn is_whole(parts: [Sentence]) -> Bool {
   first = parts.first() else return false
@@ -42,7 +46,25 @@ fn report_from(take parts: Parts) -> Report {
 
   size = u32(parts.sum(part => part.bytes.size))
   subject = subject_of(parts[0])
-  Report { parts, size, subject }
+  is_distress = tells_of_distress(parts)
+  Report { parts, size, subject, is_distress }
+}
+
+fn tells_of_distress(parts: Parts) -> Bool {
+  spec message = parts.flat_map(part => part.field(5))
+  spec is_from_beacon = ais.has_mmsi(message) and 970_000_000 <= ais.mmsi_in(message) <= 979_999_999
+  claim result
+    == (parts[0].kind() is "DSC" | "DSE" | "MOB"
+      or (parts[0].kind() is "VDM" | "VDO" and is_from_beacon))
+
+  match parts[0].kind() {
+    "DSC" | "DSE" | "MOB" => true
+    "VDM" | "VDO" => {
+      payload = parts.flat_map(part => copy part.field(5))
+      ais.sender(payload) is some(mmsi) and ais.is_beacon(mmsi)
+    }
+    else => false
+  }
 }
 
 // Returns none if the sentence is only a part.
