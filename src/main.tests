@@ -216,6 +216,67 @@ test "distress reports go first at their type's priority, in the order that they
   })
 }
 
+// Returns a route whose parts have 80 bytes each, except that the last has `extra` more.
+fn route_of(total: Size, name: Str, extra: Size = 0) -> Text {
+  List
+    .filled_by(total, i => {
+      nmea(
+        "GPRTE,{total},{i + 1},c,{name},".pad_end(if i + 1 == total { 74 + extra } else { 74 }, 'x')
+      )
+    })
+    .join("")
+}
+
+test "long routes don't hold up the depth" {
+  with_devices(["plotter", "sounder", "display"], () => {
+    choose("plotter", "480")
+    choose("sounder", "480")
+    choose("display", "480,DPT:1,RTE:5")
+    for second in 0..50 {
+      sounding = nmea("SDDPT,{second}.0,0")
+      say("plotter", route_of(99, "{second}"))
+      say("sounder", sounding)
+      expect receive("display") == sounding
+    }
+  })
+}
+
+test "a report that would take over two seconds is dropped, and each listener's first is logged" {
+  with_devices(["plotter", "slow", "quick", "later"], () => {
+    choose("slow", "480,DPT:1,RTE:5")
+    choose("quick", "3840,DPT:1,RTE:5")
+    choose("later", "480")
+    routes = [route_of(12, "a"), route_of(12, "b", extra: 1), route_of(12, "c", extra: 1)]
+    expect routes.map(route => route.size) == [960, 961, 961]
+    since = checkpoint()
+    for i, route in routes {
+      say("plotter", route)
+      expect receive("slow", 3s) == if i == 0 { route } else { "" }
+      expect receive("quick") == route
+      expect long_drops_in(since.log_lines()) == min(i, 1)
+    }
+
+    choose("later", "480,DPT:1,RTE:5")
+    say("plotter", routes[1])
+    expect long_drops_in(since.log_lines()) == 2
+  })
+}
+
+fn long_drops_in(log: [Text]) -> Int {
+  log.count(line => line.contains("fast") and line.contains("RTE") and line.contains("too long"))
+}
+
+test "a long report goes out at the top priority, until a new choice ranks something above it" {
+  with_devices(["plotter", "display"], () => {
+    choose("display", "480,DPT:2,RTE:2,other:5")
+    since = checkpoint()
+    say("plotter", route_of(20, "a") + route_of(20, "b"))
+    expect receive("display") == route_of(20, "a")
+    expect exchange("display", nmea("PMUXS,480,DPT:1,RTE:2"), 10s) == nmea("PMUXR,OK")
+    expect long_drops_in(since.log_lines()) == 1
+  })
+}
+
 test "a repeater's echoes go no further, but its own sentences do" {
   with_devices(["sounder", "plotter", "tablet"], () => {
     since = checkpoint()
