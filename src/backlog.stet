@@ -301,6 +301,13 @@ pub fn Backlog.next(edit self, now: MonotonicTime, unacknowledged: Int = 0) -> F
   // or dropped, unless it had expired.
   claim if result is some(report) and old @reply is none { is_most_urgent(report, old self, now) }
 
+  // Nor does a multipart report hold the line for over two seconds, if the listener ranks another
+  // type above it.
+  claim if result is some(report) and old @reply is none and report.parts.size > 1 {
+    pace.time_to_carry(report.size, @chosen.rate) <= 2s
+      or every _, priority in @chosen.wants { (priority_in(@chosen, report) else 10) <= priority }
+  }
+
   // What goes out has left the backlog, so it can't go twice. It was the first from its talker that
   // hadn't expired. Nothing else is lost unless it had expired.
   claim if result is some(report) and old @reply is none {

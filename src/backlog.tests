@@ -129,6 +129,17 @@ test "when a choice merges priorities, distress reports go first and are lost la
   }
 }
 
+type PartCount = Int where 2 <= it <= 9
+
+test "a report that's too long makes no difference to what's sent" (seed: u64, total: PartCount) {
+  var without = new_backlog()
+  without.hear(satellites(2, "short"))
+  for talker in 0..2 { without.hear_drawn(seed +% u64(talker), ["WPL", "ALR"], 0s) }
+  var cluttered = copy without
+  cluttered.hear(satellites(total, "x".repeat(450)))
+  expect cluttered.drain() == without.drain()
+}
+
 test "nothing more goes out until the line is free" {
   var backlog = new_backlog()
   for _ in 0..2 { backlog.hear([distress]) }

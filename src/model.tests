@@ -27,6 +27,13 @@ fn Setting.priority(self, kind: Str) -> Int? {
   priority
 }
 
+// Returns the priority at which a report waits, or none if it's unwanted or too long.
+fn Setting.admit(self, lines: [Line]) -> Int? {
+  priority = try @priority(lines[0].kind)
+  is_long = lines.size > 1 and lines.sum(line => line.text().size) > 2 * @rate
+  if is_long and @wants.any(want => want.1 < priority) { none } else { priority }
+}
+
 data Entry {
   source: Int,
   serial: Int,  // This counts the reports that the hub has heard.
@@ -90,7 +97,7 @@ pub fn Model.hear(edit self, device: Int, line: Line, now: MonotonicTime) {
   serial = @heard
   for edit listener in @devices {
     if listener.connection == source { continue }
-    priority = listener.setting.priority(line.kind) else continue
+    priority = listener.setting.admit(lines) else continue
     since = max(now, listener.free_at)
     entry = Entry { source, serial, lines, text, subject, since, priority }
     listener.drop_expired(now)
@@ -145,9 +152,9 @@ pub fn Model.choose(edit self, device: Int, setting: Setting, now: MonotonicTime
   listener.setting = setting
   listener.is_owed_reply = true
   listener.drop_expired(now)
-  listener.waiting = listener.waiting.sorted_by(entry => entry.priority).filter_map(entry => {
-    Entry { ..entry, priority: try setting.priority(entry.lines[0].kind) }
-  })
+  listener.waiting = listener.waiting
+    .sorted_by(entry => entry.priority)
+    .filter_map(entry => { Entry { ..entry, priority: try setting.admit(entry.lines) } })
 
   // The hub moves reports one at a time, so which talker has the most can change as it goes.
   for priority in 1..=9 {

@@ -125,7 +125,11 @@ fn part_of(series: Series, number: Int, value: Int) -> Line {
       payload = if number == 1 { ais_start(14, 970_000_001) } else { "" }
       distress("AI", "VDM", "{start},2,A,{payload}{value},0", part)
     }
-    :route => Line { talker: "GP", kind: "RTE", fields: "{start},c,0,{value}", part }
+    // A route has about 120 bytes, which the tests' middling line carries in two seconds.
+    :route => {
+      fields = "{start},c,0,{value.zero_pad(16 + value % 7)}"
+      Line { talker: "GP", kind: "RTE", fields, part }
+    }
   }
 }
 
