@@ -3,11 +3,6 @@
 ## Open questions about the spec
 - **How does a listener choose?** A plotter or a radio can only be pointed at a TCP port. So the
   owner gives each port a choice in a file, and a listener that's able to can send its own.
-- **May an urgent reading interrupt a multipart report?** Keeping reports together and never
-  crowding out a reading pull against each other here. The report wins, so a reading can wait for
-  the one report that's already on the line. That's half a second for a satellite list at 4800
-  baud, but 17 seconds for a route of 99 sentences. While such routes keep coming, a depth at
-  priority 1 gets out only that often. The alternative is to let it go between a report's parts.
 - **Are five seconds between parts too many?** A satellite list has no id. If the end of one and the
   start of the next vanish without a trace, as with a loose plug, the two halves pass for one
   report. A shorter limit would make that rarer, but would drop the reports of a slow talker.
@@ -34,7 +29,7 @@
 
 ## Rules that must always hold
 1. A sentence with a bad checksum is never forwarded, and good ones go out byte for byte.
-2. A multipart report is delivered whole or dropped whole.
+2. A multipart report is delivered whole, with nothing between its parts, or dropped whole.
 3. A chatty instrument can't crowd out a listener's higher-priority readings.
 4. A listener gets only the types that it chose, and no faster than the rate that it chose.
 5. A waiting reading gives way only to a newer reading of the same thing. A distress call is never
@@ -43,6 +38,8 @@
    sentence.
 7. A distress report never waits behind, or is dropped in favor of, an ordinary report waiting from
    the same connection at the same priority.
+8. A multipart report never starts on a listener's line if it would take over two seconds and the
+   listener ranks another type above it.
 
 ## Other rules that a user would notice
 - A sentence needs a checksum, in either case, ends with CR LF or LF, and has at most 512 bytes.
@@ -53,6 +50,10 @@
   32 more that began as echoes.
 - A damaged sentence drops all of its talker's unfinished reports, since it may have been a part.
   So does a stray line that ends in a checksum, which is a sentence that has lost its start.
+- A multipart report is too long for a listener if it has more bytes than twice the listener's rate,
+  unless the choice ranks nothing above its type. It's dropped for that listener, even if it's a
+  distress report, and replaces and displaces nothing. A new choice judges what's waiting in the
+  same way. Each connection's first such drop is logged, with its port and the type.
 - A DSC call doesn't wait for the DSE that may follow it, so a lost DSE can't lose a distress call.
 - The readings are listed in src/readings.stet. One replaces another only if it has the same
   connection, talker, type and subject, such as the same engine or AIS vessel. An AIS distress

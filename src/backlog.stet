@@ -17,6 +17,8 @@ import ./report { Report }
 const max_unacknowledged = 8 << 10
 const stall_recheck = 50ms
 
+const max_report_seconds = 2
+
 pub type Backlog {
   chosen: Choice,
   levels: List<Level> = empty_levels(),  // Priority p waits in `levels[p - 1]`.
@@ -25,7 +27,8 @@ pub type Backlog {
   arrivals: Int = 0,
   good_until: MonotonicTime = MonotonicTime.distant_future(),  // Nothing expires before this.
 } where levels.size == lowest_priority
-  // All that waits is of a type that the listener chose, and waits at the priority that it chose.
+  // All that waits is of a type that the listener chose, isn't too long for it, and waits at the
+  // priority that it chose.
   claim every index, level in @levels {
     every item: Waiting {
       if level.holds(item) { priority_in(@chosen, item.report) == index + 1 }
@@ -37,8 +40,25 @@ pub type Backlog {
     }
   }
 
+// Returns none if the listener doesn't want the report's type, or the report is too long for it.
 spec fn priority_in(chosen: Choice, report: Report) -> Int? {
-  choice.priority_of(chosen.wants, report.kind())
+  if would_hold_up(chosen, report) { none } else { choice.priority_of(chosen.wants, report.kind()) }
+}
+
+spec fn would_hold_up(chosen: Choice, report: Report) -> Bool {
+  priority = choice.priority_of(chosen.wants, report.kind()) else return false
+  report.parts.size > 1
+    and report.size > 2 * chosen.rate
+    and any _, other in chosen.wants { other < priority }
+}
+
+// A report is never interrupted, so a long one would hold up all that the listener ranks above it.
+pub fn Backlog.is_too_long(self, report: Report) -> Bool {
+  claim result == would_hold_up(@chosen, report)
+
+  if report.parts.size == 1 or report.size <= @chosen.rate * max_report_seconds { return false }
+  priority = choice.priority_of(@chosen.wants, report.kind()) else return false
+  @chosen.wants.any((_, other) => other < priority)
 }
 
 pub spec fn Backlog.has_none_from(self, talker: DeviceId) -> Bool {
@@ -108,7 +128,7 @@ spec fn are_unexpired_parts(earlier: [Level], now: MonotonicTime, later: [Level]
     and every index, level in earlier { is_unexpired_part(level, now, later[index]) }
 }
 
-// Adds the report if the listener wants it, and returns whether it does.
+// Adds the report if the listener wants it and it isn't too long, and returns whether that's so.
 pub fn Backlog.offer(
   edit self,
   source: DeviceId,
@@ -139,7 +159,7 @@ pub fn Backlog.offer(
   @add(waiting)
 }
 
-// The wait for what's already on the line doesn't count, or a long report of low priority could
+// The wait for what's already on the line doesn't count, or a long sentence of low priority could
 // make an urgent reading expire.
 fn Backlog.stamped(self, source: DeviceId, report: Frozen<Report>, now: MonotonicTime) -> Waiting {
   Waiting { source, report, since: max(now, @pace.free_at), arrival: @arrivals }
@@ -185,6 +205,7 @@ spec fn is_added_to(earlier: [Level], waiting: Waiting, chosen: Choice, later: [
 fn Backlog.add(edit self, waiting: Waiting) -> Bool {
   claim is_added_to(old @levels, waiting, @chosen, @levels)
 
+  if @is_too_long(waiting.report) { return false }
   priority = choice.priority_of(@chosen.wants, waiting.report.kind()) else return false
   @levels[priority - 1].add(waiting)
   @good_until = min(@good_until, waiting.good_until())
@@ -192,7 +213,8 @@ fn Backlog.add(edit self, waiting: Waiting) -> Bool {
 }
 
 // Changes the listener's choice. What's waiting stays if it's still wanted, at its new priority.
-pub fn Backlog.choose(edit self, take chosen: Choice, now: MonotonicTime) {
+// Returns a report that was dropped because it's now too long, if there's one.
+pub fn Backlog.choose(edit self, take chosen: Choice, now: MonotonicTime) -> Frozen<Report>? {
   claim @pace == old @pace and @reply == old @reply and identical(@chosen, old chosen)
   claim any live: List<Level> {
     are_unexpired_parts(old @levels, now, live) and any moved: List<Waiting> {
@@ -233,6 +255,8 @@ pub fn Backlog.choose(edit self, take chosen: Choice, now: MonotonicTime) {
   prove every talker: DeviceId { @has_none_from(talker) or not live.has_none_from(talker) } by {
     sorting_adds_none(live, self, talker)
   }
+
+  all.first_where(waiting => @is_too_long(waiting.report))?.report
 }
 
 // Distress reports move last, so that no ordinary report takes the room of one that has been lost.
@@ -305,7 +329,8 @@ pub fn Backlog.next(edit self, now: MonotonicTime, unacknowledged: Int = 0) -> F
   // type above it.
   claim if result is some(report) and old @reply is none and report.parts.size > 1 {
     pace.time_to_carry(report.size, @chosen.rate) <= 2s
-      or every _, priority in @chosen.wants { (priority_in(@chosen, report) else 10) <= priority }
+      or (choice.priority_of(@chosen.wants, report.kind()) is some(own)
+        and every _, priority in @chosen.wants { own <= priority })
   }
 
   // What goes out has left the backlog, so it can't go twice. It was the first from its talker that

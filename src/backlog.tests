@@ -119,7 +119,7 @@ test "when a choice merges priorities, distress reports go first and are lost la
     if kind is "DSC" | "MOB" { calls.push(line) }
   }
 
-  backlog.choose(choice_of([("other", 5)]), at(0s))
+  _ = backlog.choose(choice_of([("other", 5)]), at(0s))
   sent = backlog.drain()
   if calls.sum(line => line.size) <= 65_536 {
     expect sent.first_items(calls.size) == calls
@@ -136,7 +136,7 @@ test "a report that's too long makes no difference to what's sent" (seed: u64, t
   without.hear(satellites(2, "short"))
   for talker in 0..2 { without.hear_drawn(seed +% u64(talker), ["WPL", "ALR"], 0s) }
   var cluttered = copy without
-  cluttered.hear(satellites(total, "x".repeat(450)))
+  cluttered.hear(satellites(total, "x".repeat(460)))
   expect cluttered.drain() == without.drain()
 }
 
@@ -198,10 +198,9 @@ test "readings that have expired make no difference to what's sent" (early: u64,
   expect cluttered.drain(start: 31s) == without.drain(start: 31s)
 }
 
-test "a long report of low priority can't make readings expire" {
-  essay = List.filled_by(99, i => nmea("GPTXT,99,{i + 1},01,{"x".repeat(400)}"))
-  var backlog = new_backlog()
-  backlog.hear(essay)
+test "a long sentence of low priority can't make readings expire" {
+  var backlog = Backlog.new(Choice { ..new_backlog().chosen, rate: 5 })
+  backlog.hear([padded("GPTXT,1,1,01", 512)])
   expect backlog.next(at(0s)) is not none and backlog.free_at() > at(80s)
   for talker in 1..3 { backlog.hear([nmea("SDDPT,{talker}")], talker) }
   expect backlog.drain() == [nmea("SDDPT,1"), nmea("SDDPT,2")]
@@ -211,7 +210,7 @@ test "a new choice keeps what's still wanted, at its new priority" {
   var backlog = new_backlog()
   for line in [distress, nmea("SDDPT,4.2"), nmea("GPWPL,1")] { backlog.hear([line]) }
   wants = Map.of_pairs<Text, Priority>([("WPL", 1), ("DSC", 2)])
-  backlog.choose(Choice { rate: 480, wants }, at(0s))
+  _ = backlog.choose(Choice { rate: 480, wants }, at(0s))
   expect backlog.drain() == [nmea("GPWPL,1"), distress]
 }
 
@@ -221,7 +220,7 @@ test "a listener that keeps repeating its choice still gets a long report" {
   backlog.hear(long)
   for i in 0..100 { backlog.hear([padded("GPWPL,{i}", 50)], talker: 1) }
   for _ in 0..20 {
-    backlog.choose(new_backlog().chosen, at(0s))
+    _ = backlog.choose(new_backlog().chosen, at(0s))
     sent.push(text_of(backlog.next(max(at(0s), backlog.free_at())) else break))
   }
 
@@ -239,7 +238,7 @@ test "choices about other types make no difference to whose turn it is" (
     if heading_priority is some(priority) {
       var wants: Map<Text, Priority> = copy steady.chosen.wants
       wants["HDT"] = priority
-      restless.choose(Choice { rate: 480, wants }, at(0s))
+      _ = restless.choose(Choice { rate: 480, wants }, at(0s))
     }
 
     now = max(at(0s), steady.free_at())

@@ -7,7 +7,11 @@ import ./report { Report }
 
 pub shared port Hub = Devices { join, leave, publish, choose, answer, has_waiting, free_at, next }
 
-pub type Devices { backlogs: Map<DeviceId, Backlog> = Map(), next_id: Int = 0 }
+pub type Devices {
+  backlogs: Map<DeviceId, Backlog> = Map(),
+  unwarned: Map<DeviceId, Text> = Map(),  // Each has its port's name, until it loses a long report.
+  next_id: Int = 0,
+}
   claim every id, _ in @backlogs { Int(id) < @next_id }
   // Nobody is waiting to be sent their own sentence.
   claim every id, backlog in @backlogs { backlog.has_none_from(id) }
@@ -28,13 +32,14 @@ pub fn output_added_for(id: DeviceId) -> tasks.Notify { output_added.derive(Int(
 // However a connection ends, its Membership is dropped, and that removes the device.
 pub unique type Membership { pub readonly id: DeviceId } cleanup Hub.leave(id)
 
-fn Devices.join(edit self, take chosen: Choice) -> Membership {
+fn Devices.join(edit self, port_name: Str, take chosen: Choice) -> Membership {
   claim not (old @backlogs).has(result.id) and keeps_others(old self, result.id, self)
   claim identical(@backlogs.get(result.id), Backlog.new(old chosen))
 
   id = DeviceId(@next_id)
   @next_id += 1
   @backlogs[id] = Backlog.new(chosen)
+  @unwarned[id] = port_name
   Membership { id }
 }
 
@@ -42,6 +47,7 @@ fn Devices.leave(edit self, id: DeviceId) {
   claim not @backlogs.has(id) and keeps_others(old self, id, self)
 
   @backlogs.swap_remove(id)
+  @unwarned.swap_remove(id)
 }
 
 // Offers a report to every device but the one that it came from.
@@ -62,15 +68,26 @@ fn Devices.publish(edit self, source: DeviceId, report: Frozen<Report>, now: Mon
         }
     }
 
-    if id != source and backlog.offer(source, report, now) { output_added_for(id).wake_all() }
+    if id == source { continue }
+    if backlog.offer(source, report, now) {
+      output_added_for(id).wake_all()
+    } else if backlog.is_too_long(report) {
+      warn_once(edit @unwarned, id, report)
+    }
   }
+}
+
+fn warn_once(edit unwarned: Map<DeviceId, Text>, id: DeviceId, dropped: Report) {
+  port_name = unwarned.swap_remove(id) else return
+  kind = dropped.kind().utf8_lossy()
+  Log.line("dropped a multipart {kind} report that's too long for a listener on {port_name}")
 }
 
 fn Devices.choose(edit self, id: DeviceId, take chosen: Choice, now: MonotonicTime) {
   claim keeps_others(old self, id, self) and Backlog.choose.calls.size == 1
   claim before Backlog.choose(_, given, time) { identical(given, old chosen) and time == now }
 
-  @backlog_of(id).choose(chosen, now)
+  if @backlog_of(id).choose(chosen, now) is some(dropped) { warn_once(edit @unwarned, id, dropped) }
 }
 
 fn Devices.answer(edit self, id: DeviceId, reply: Frozen<Report>) {

@@ -12,7 +12,7 @@ type Plugged { member: Membership, session: Session }
 
 fn plug_in(setting: Setting) -> Plugged {
   wants = Map.of(setting.wants, ((kind, priority)) => (kind, Priority(priority)))
-  member = Hub.join(Choice { rate: setting.rate, wants })
+  member = Hub.join("a port", Choice { rate: setting.rate, wants })
   session = Session { id: member.id, name: "a port" }
   Plugged { member, session }
 }
