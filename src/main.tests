@@ -277,6 +277,38 @@ test "a long report goes out at the top priority, until a new choice ranks somet
   })
 }
 
+// Returns 20 sentences of 80 bytes, which keep a 4800 baud line busy for over three seconds.
+fn makers_backlog() -> Text {
+  List.filled_by(20, i => nmea("PFEC,{i},".pad_end(74, 'x'))).join("")
+}
+
+test "a bridge's old depth doesn't follow the new one after it reconnects" {
+  with_devices(["bridge", "display"], () => {
+    choose("display", "480,other:5")
+    say("bridge", makers_backlog() + nmea("SDDPT,9.0,0"))
+    close("bridge")
+    scenarios.wait(500ms)
+    say("bridge", nmea("SDDPT,2.0,0"))
+    received = receive("display", 10s)
+    expect received.count(nmea("SDDPT,2.0,0")) == 1
+    expect received.replace(nmea("SDDPT,2.0,0"), "") == makers_backlog()
+  })
+}
+
+test "a connection that's still open, or is on another port, is a separate instrument" {
+  with_devices(["bridge", "display"], () => {
+    choose("display", "480,other:5")
+    say("bridge", makers_backlog() + nmea("SDDPT,9.0,0"))
+    second = each("another bridge", "radio")
+    if second == "radio" { close("bridge") }
+    scenarios.wait(500ms)
+    say(second, nmea("SDDPT,2.0,0"))
+    received = receive("display", 10s)
+    expect received.count(nmea("SDDPT,2.0,0")) == 1
+    expect received.replace(nmea("SDDPT,2.0,0"), "") == makers_backlog() + nmea("SDDPT,9.0,0")
+  })
+}
+
 test "a repeater's echoes go no further, but its own sentences do" {
   with_devices(["sounder", "plotter", "tablet"], () => {
     since = checkpoint()
