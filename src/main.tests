@@ -472,7 +472,11 @@ test "mixed traffic reaches each connection just as the rules say" (seed: u64) {
       var talkers = Traffic.new(fast_rates), elapsed = 0s
       start = Clock.monotonic()
       for step in traffic.draw(seed, 40, fast_rates) {
-        if step.action is :reconnect { close("{step.device}") }
+        if step.action is :reconnect(port) {
+          close("{step.device}")
+          connect_to("{step.device}", net.Port(8090 + 1000 * port))
+        }
+
         said = talkers.play(step, edit model, at(elapsed))
         received = tasks.map_index(device_count, device => {
           exchange("{device}", if device == step.device { said } else { "" }, 1500ms)

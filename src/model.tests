@@ -27,15 +27,20 @@ fn Setting.priority(self, kind: Str) -> Int? {
   priority
 }
 
+fn Setting.is_too_long(self, lines: [Line]) -> Bool {
+  priority = @priority(lines[0].kind) else return false
+  is_long = lines.size > 1 and lines.sum(line => line.text().size) > 2 * @rate
+  is_long and @wants.any(want => want.1 < priority)
+}
+
 // Returns the priority at which a report waits, or none if it's unwanted or too long.
 fn Setting.admit(self, lines: [Line]) -> Int? {
-  priority = try @priority(lines[0].kind)
-  is_long = lines.size > 1 and lines.sum(line => line.text().size) > 2 * @rate
-  if is_long and @wants.any(want => want.1 < priority) { none } else { priority }
+  if @is_too_long(lines) { none } else { @priority(lines[0].kind) }
 }
 
 data Entry {
   source: Int,
+  port: Int,
   serial: Int,  // This counts the reports that the hub has heard.
   lines: List<Line>,
   text: Text,
@@ -48,6 +53,7 @@ fn Entry.is_distress(self) -> Bool { @lines[0].is_distress }
 
 type Device {
   connection: Int,
+  port: Int,
   setting: Setting,
   parts: List<(Line, MonotonicTime)> = [],  // All the parts that it has said since any damage.
   waiting: List<Entry> = [],
@@ -70,12 +76,13 @@ pub type Model {
 }
 
 pub fn Model.new(settings: [Setting]) -> Model {
-  devices = List.filled_by(settings.size, i => Device { connection: i, setting: settings[i] })
+  devices =
+    List.filled_by(settings.size, i => Device { connection: i, port: i, setting: settings[i] })
   Model { devices, connections: settings.size }
 }
 
-pub fn Model.reconnect(edit self, device: Int, setting: Setting) {
-  @devices[device] = Device { connection: @connections, setting }
+pub fn Model.reconnect(edit self, device: Int, port: Int, setting: Setting) {
+  @devices[device] = Device { connection: @connections, port, setting }
   @connections += 1
 }
 
@@ -95,11 +102,19 @@ pub fn Model.hear(edit self, device: Int, line: Line, now: MonotonicTime) {
   subject = lines[0].subject.map(detail => "{line.talker}{line.kind} {detail}")
   @heard += 1
   serial = @heard
+  port = @devices[device].port
+  open = @devices.map(each => each.connection)
   for edit listener in @devices {
+    if subject is not none and not listener.setting.is_too_long(lines) {
+      listener.waiting.retain(each => {
+        each.subject != subject or each.port != port or open.has(each.source)
+      })
+    }
+
     if listener.connection == source { continue }
     priority = listener.setting.admit(lines) else continue
     since = max(now, listener.free_at)
-    entry = Entry { source, serial, lines, text, subject, since, priority }
+    entry = Entry { source, port, serial, lines, text, subject, since, priority }
     listener.drop_expired(now)
     stale = listener.waiting.find_where(each => each.source == source and each.subject == subject)
     if subject is not none and stale is some(index) {

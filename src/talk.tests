@@ -4,7 +4,7 @@ import ./choice { Choice, Priority }
 import ./hub { Membership }
 import ./model { Model, Setting }
 import ./samples { at, satellites, text_of }
-import ./traffic { Traffic, device_count, port_setting }
+import ./traffic { Step, Traffic, device_count, port_setting }
 
 const rates = [24, 480, 60]
 
@@ -44,12 +44,12 @@ fn Session.check_output(
 }
 
 // Returns whether the model could follow the run to its end.
-fn check_run(seed: u64) -> Bool {
+fn check_run(steps: [Step]) -> Bool {
   settings = List.filled_by(device_count, device => port_setting(device, rates))
   var model = Model.new(settings), talkers = Traffic.new(rates), now = at(0s)
   var devices = settings.map(plug_in)
-  for step in traffic.draw(seed, 80, rates) {
-    if step.action is :reconnect { devices[step.device] = plug_in(settings[step.device]) }
+  for step in steps {
+    if step.action is :reconnect(port) { devices[step.device] = plug_in(settings[port]) }
     devices[step.device].session.receive_all(talkers.play(step, edit model, now), now)
     for i, edit device in devices {
       device.session.check_output(i, edit model, now, now + step.pause)
@@ -63,13 +63,18 @@ fn check_run(seed: u64) -> Bool {
 }
 
 test "mixed traffic reaches slow listeners just as the rules say" (seed: u64) with Hub = hub.new() {
-  _ = check_run(seed)
+  _ = check_run(traffic.draw(seed, 80, rates))
+}
+
+test "readings are dropped just as the rules say while devices come and go" (seed: u64)
+    with Hub = hub.new() {
+  expect check_run(traffic.draw_reconnections(seed, 80))
 }
 
 test "the model follows most runs of mixed traffic to their end" with Hub = hub.new() {
   var followed = 0
   for seed in 0..200 {
-    if check_run(u64(seed)) { followed += 1 }
+    if check_run(traffic.draw(u64(seed), 80, rates)) { followed += 1 }
   }
 
   expect followed >= 180

@@ -31,7 +31,7 @@ pub type Action =
   | echo
   | echo_renamed
   | choose(Taste, rate: Int)
-  | reconnect
+  | reconnect(port: Int)
 
 pub data Step { device: Int, action: Action, pause: Duration }
 
@@ -43,9 +43,10 @@ pub fn draw(seed: u64, count: Size, rates: [Int]) -> List<Step> {
   var rng = random.new(seed), floods_left = rng.below(4)
   talkers = 2 + rng.below(2)
   List.filled_by(count, _ => {
+    device = rng.below(talkers)
     topic = pick(edit rng, Topic.all)
     series = pick(edit rng, Series.all)
-    action: Action = match rng.below(32) {
+    action: Action = match rng.below(33) {
       0..=9 => :say(topic)
       10..=11 => :say_again(topic)
       12..=16 => :say_part(series)
@@ -55,13 +56,28 @@ pub fn draw(seed: u64, count: Size, rates: [Int]) -> List<Step> {
       23 => :echo
       24..=25 => :echo_renamed
       26..=27 => :choose(pick(edit rng, Taste.all), pick(edit rng, rates))
-      28 => :reconnect
-      29..=30 if floods_left > 0 => :flood(pick(edit rng, [Topic.waypoint, :call]))
+      28 => :reconnect(device)  // This is the port that it began on.
+      29 => :reconnect(rng.below(talkers))
+      30..=31 if floods_left > 0 => :flood(pick(edit rng, [Topic.waypoint, :call]))
       else => :make_noise
     }
 
     if action is :flood(_) { floods_left -= 1 }
-    Step { device: rng.below(talkers), action, pause: pick(edit rng, pauses) }
+    Step { device, action, pause: pick(edit rng, pauses) }
+  })
+}
+
+// Two devices keep moving between two ports, while their reports wait for slow lines.
+pub fn draw_reconnections(seed: u64, count: Size) -> List<Step> {
+  var rng = random.new(seed)
+  List.filled_by(count, _ => {
+    action: Action = match rng.below(8) {
+      0..=1 => :reconnect(rng.below(2))
+      2 => :finish(:satellites)
+      else => :say(pick(edit rng, [Topic.depth, :true_wind, :apparent_wind, :waypoint, :call]))
+    }
+
+    Step { device: rng.below(2), action, pause: pick(edit rng, [0s, 0s, 400ms]) }
   })
 }
 
@@ -76,9 +92,9 @@ fn wants_of(taste: Taste) -> List<(Text, Int)> {
   }
 }
 
-// Returns what a device's port chooses for it.
-pub fn port_setting(device: Int, rates: [Int]) -> Setting {
-  Setting { rate: rates[device], wants: wants_of(Taste.all[device]) }
+// Returns what a port chooses for its devices. Each device begins on the port with its number.
+pub fn port_setting(port: Int, rates: [Int]) -> Setting {
+  Setting { rate: rates[port], wants: wants_of(Taste.all[port]) }
 }
 
 fn distress(talker: Str, kind: Str, fields: Str, part: Part? = none) -> Line {
@@ -171,7 +187,7 @@ pub fn Traffic.play(edit self, step: Step, edit model: Model, now: MonotonicTime
       model.choose(device, Setting { rate, wants }, now)
       return nmea("PMUXS,{rate},{wants.map(((kind, priority)) => "{kind}:{priority}").join(",")}")
     }
-    :reconnect => model.reconnect(device, port_setting(device, @rates))
+    :reconnect(port) => model.reconnect(device, port, port_setting(port, @rates))
   }
 
   for line in lines { model.hear(device, line, now) }
