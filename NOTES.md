@@ -12,9 +12,6 @@
   type that isn't listed, such as VER, go out one by one. A report is dropped without a word if its
   later parts leave the id empty, as a route's may to save bytes, or if it has over 99 parts. Taking
   an empty id for the latest report's would deliver those routes, but could join two of them.
-- **Is a device that reconnects the same instrument?** No, so its old depth can still be waiting,
-  and reach a slow display after its new one. The alternative is to drop its readings when it
-  leaves, which would lose those of a device that connects once for each sentence.
 - **Are these all readings?** A newer one replaces an older one for an XDR switch, so a bilge switch
   that closes and opens again may never be shown closed. It also does for two XDRs of one type with
   no names, and for two constellations that both use GNGSV, or GNGSA with no first satellite.
@@ -58,6 +55,10 @@
 - The readings are listed in src/readings.stet. One replaces another only if it has the same
   connection, talker, type and subject, such as the same engine or AIS vessel. An AIS distress
   beacon's position isn't treated as a reading.
+- A reading also drops any waiting one of its talker, type and subject that came by a connection to
+  the same port that has since ended, even one that waits for the new connection itself. It then
+  queues as usual, and all else from the ended connection is still delivered. Connections that are
+  open as far as the hub knows, or are on other ports, are separate instruments.
 - A reading is dropped if it has waited 30 seconds, not counting what was on the line when it
   arrived. From then on it has no place, room or turns. Nothing else expires.
 - A distress report is a DSC, DSE or MOB, or any VDM or VDO message whose MMSI begins with 97. It

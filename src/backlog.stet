@@ -5,8 +5,9 @@ part proofs/backlog
 import ./choice { Choice, lowest_priority }
 import ./device { DeviceId }
 import ./level {
-  Level, Waiting, bytes_in, distress_in, has_nothing_stale, in_losing_order, ordinary_in, is_added,
-  is_replaced_by, is_rest_of, is_unexpired_part, only_from, said_by, unexpired,
+  Level, Waiting, bytes_in, distress_in, has_nothing_stale, in_losing_order, ordinary_in,
+  up_to_date, is_added, is_replaced_by, is_rest_of, is_unexpired_part, only_from, said_by,
+  unexpired,
 }
 import ./pace { Pace }
 import ./readings
@@ -126,6 +127,44 @@ fn first_expiry(levels: [Level]) -> MonotonicTime {
 spec fn are_unexpired_parts(earlier: [Level], now: MonotonicTime, later: [Level]) -> Bool {
   later.size == earlier.size
     and every index, level in earlier { is_unexpired_part(level, now, later[index]) }
+}
+
+// A device that reconnects is given a new lane, where its new reading would overtake its old one.
+// So this drops the readings of `fresh`'s subject that ended connections to its port left behind.
+pub fn Backlog.drop_outdated(edit self, source: DeviceId, fresh: Report, connected: Set<DeviceId>) {
+  claim is_updated(old self, source, fresh, connected, self)
+  claim every talker: DeviceId {
+    @has_none_from(talker) or not (old self).has_none_from(talker)
+  }
+
+  if fresh.subject is none or @is_too_long(fresh) { return }
+  for edit level in @levels { level.drop_outdated(source, fresh, connected) }
+}
+
+// Says that just the outdated readings have gone, or nothing if `fresh` is too long.
+pub spec fn is_updated(
+  earlier: Backlog,
+  source: DeviceId,
+  fresh: Report,
+  connected: Set<DeviceId>,
+  later: Backlog,
+) -> Bool {
+  opaque
+  identical(later.chosen, earlier.chosen)
+    and later.reply == earlier.reply
+    and later.pace == earlier.pace
+    and later.arrivals == earlier.arrivals
+    and every index, level in earlier.levels {
+      every talker: DeviceId {
+        queue = level.queue_of(talker)
+        later.levels[index].queue_of(talker)
+          == if would_hold_up(earlier.chosen, fresh) {
+            queue
+          } else {
+            up_to_date(queue, source, fresh, connected)
+          }
+      }
+    }
 }
 
 // Adds the report if the listener wants it and it isn't too long, and returns whether that's so.

@@ -1,6 +1,6 @@
 import random
 import ./choice { Priority }
-import ./samples { ais_start, at, nmea, report_of, satellites, text_of }
+import ./samples { ais_start, at, device_id, nmea, report_of, satellites, text_of }
 
 const distress = nmea("CDDSC,12,3380400790,12,06,00,1423108312,2019,,,S,E")
 
@@ -18,7 +18,7 @@ fn new_backlog() -> Backlog {
 }
 
 fn Backlog.hear(edit self, lines: [Text], talker: Int = 0, time: Duration = 0s) {
-  _ = @offer(DeviceId(talker), report_of(lines), at(time))
+  _ = @offer(device_id(talker), report_of(lines), at(time))
 }
 
 // Returns a sentence of exactly `size` bytes.

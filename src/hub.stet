@@ -1,18 +1,20 @@
 // The state that all connections share: who is connected, and what waits to be sent to each.
 import tasks
-import ./backlog { Backlog, is_offered }
+import ./backlog { Backlog, is_offered, is_updated }
 import ./choice { Choice }
-import ./device { DeviceId }
+import ./device { DeviceId, PortId }
 import ./report { Report }
 
 pub shared port Hub = Devices { join, leave, publish, choose, answer, has_waiting, free_at, next }
 
 pub type Devices {
   backlogs: Map<DeviceId, Backlog> = Map(),
+  connected: Set<DeviceId> = Set(),
   unwarned: Map<DeviceId, Text> = Map(),  // Each has its port's name, until it loses a long report.
   next_id: Int = 0,
 }
-  claim every id, _ in @backlogs { Int(id) < @next_id }
+  claim every id, _ in @backlogs { id.number < @next_id }
+  claim every id: DeviceId { @connected.has(id) == @backlogs.has(id) }
   // Nobody is waiting to be sent their own sentence.
   claim every id, backlog in @backlogs { backlog.has_none_from(id) }
 
@@ -27,18 +29,19 @@ pub fn new() -> Devices { Devices {} }
 const output_added = tasks.Notify.new()
 
 // Returns what's woken when the device has something new to be sent.
-pub fn output_added_for(id: DeviceId) -> tasks.Notify { output_added.derive(Int(id)) }
+pub fn output_added_for(id: DeviceId) -> tasks.Notify { output_added.derive(id.number) }
 
 // However a connection ends, its Membership is dropped, and that removes the device.
 pub unique type Membership { pub readonly id: DeviceId } cleanup Hub.leave(id)
 
-fn Devices.join(edit self, port_name: Str, take chosen: Choice) -> Membership {
+fn Devices.join(edit self, port: PortId, port_name: Str, take chosen: Choice) -> Membership {
   claim not (old @backlogs).has(result.id) and keeps_others(old self, result.id, self)
-  claim identical(@backlogs.get(result.id), Backlog.new(old chosen))
+  claim identical(@backlogs.get(result.id), Backlog.new(old chosen)) and result.id.port == port
 
-  id = DeviceId(@next_id)
+  id = DeviceId { port, number: @next_id }
   @next_id += 1
   @backlogs[id] = Backlog.new(chosen)
+  @connected.add(id)
   @unwarned[id] = port_name
   Membership { id }
 }
@@ -47,33 +50,53 @@ fn Devices.leave(edit self, id: DeviceId) {
   claim not @backlogs.has(id) and keeps_others(old self, id, self)
 
   @backlogs.swap_remove(id)
+  @connected.swap_remove(id)
   @unwarned.swap_remove(id)
 }
 
-// Offers a report to every device but the one that it came from.
+// Offers a report to every device but the one that it came from. What it outdates is dropped for
+// that one too.
 fn Devices.publish(edit self, source: DeviceId, report: Frozen<Report>, now: MonotonicTime) {
-  claim identical(@backlogs.get(source), (old @backlogs).get(source))
   claim every id, earlier in old @backlogs {
-    id == source
-      or (@backlogs.get(id) is some(later) and is_offered(earlier, source, report, now, later))
+    @backlogs.get(id) is some(later)
+      and is_published(earlier, id, source, report, @connected, now, later)
   }
+
+  claim identical(@connected, old @connected)
 
   for id, edit backlog in @backlogs {
     invariant every other, earlier in old @backlogs {
       @backlogs.get(other) is some(later)
-        and if other == source or _rest.has(other) {
+        and if _rest.has(other) {
           identical(later, earlier)
         } else {
-          is_offered(earlier, source, report, now, later)
+          is_published(earlier, other, source, report, @connected, now, later)
         }
     }
 
+    backlog.drop_outdated(source, report, @connected)
     if id == source { continue }
     if backlog.offer(source, report, now) {
       output_added_for(id).wake_all()
     } else if backlog.is_too_long(report) {
       warn_once(edit @unwarned, id, report)
     }
+  }
+}
+
+spec fn is_published(
+  earlier: Backlog,
+  listener: DeviceId,
+  source: DeviceId,
+  report: Frozen<Report>,
+  connected: Set<DeviceId>,
+  now: MonotonicTime,
+  later: Backlog,
+) -> Bool {
+  if listener == source { return is_updated(earlier, source, report, connected, later) }
+  any updated: Backlog {
+    is_updated(earlier, source, report, connected, updated)
+      and is_offered(updated, source, report, now, later)
   }
 }
 

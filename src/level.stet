@@ -23,6 +23,21 @@ pub spec fn unexpired(items: [Waiting], now: MonotonicTime) -> [Waiting] {
   items.filter(item => item.report.subject is none or now <= item.since + 30s)
 }
 
+// A reading outdates those of its subject that came by a connection to its port that has ended.
+pub spec fn up_to_date(
+  items: [Waiting],
+  source: DeviceId,
+  fresh: Report,
+  connected: Set<DeviceId>,
+) -> [Waiting] {
+  items.filter(item => {
+    item.report.subject is none
+      or item.report.subject != fresh.subject
+      or item.source.port != source.port
+      or connected.has(item.source)
+  })
+}
+
 // `size` is the bytes that are waiting. `credit` is the bytes of the line that the lane has earned
 // and not yet spent. It pays before it sends, so an empty lane owes nothing and can be removed.
 type Lane {
@@ -130,22 +145,30 @@ fn Lane.add(edit self, waiting: Waiting) {
   }
 }
 
-// A distress report is never a reading, so none expires.
-fn Lane.without_expired(self, now: MonotonicTime) -> Lane {
+// A distress report is never a reading, so those all stay.
+fn Lane.without_readings(self, is_stale: fn(Waiting) -> Bool) -> Lane {
   require @size <= capacity
-  claim result.source == @source and result.items() == unexpired(@items(), now)
+  claim result.source == @source and result.items() == less_readings(@items(), is_stale)
   claim 0 <= result.size <= @size
 
   var ordinary = Deque<Waiting>(), size = @size
   for done, item in @ordinary {
-    invariant ordinary.items() == unexpired(@ordinary.items()[..done], now)
+    invariant ordinary.items() == less_readings(@ordinary.items()[..done], is_stale)
     invariant size == @size - bytes_in(@ordinary.items()[..done]) + bytes_in(ordinary.items())
     invariant 0 <= bytes_in(ordinary.items()) <= bytes_in(@ordinary.items()[..done])
 
-    if now <= item.good_until() { ordinary.push_back(item) } else { size -= item.report.size }
+    if item.report.subject is none or not is_stale(item) {
+      ordinary.push_back(item)
+    } else {
+      size -= item.report.size
+    }
   }
 
   Lane { ..self, ordinary, size }
+}
+
+spec fn less_readings(items: [Waiting], is_stale: fn(Waiting) -> Bool) -> [Waiting] {
+  items.filter(item => item.report.subject is none or not is_stale(item))
 }
 
 pub type Level { lanes: List<Lane> = [] }
@@ -337,6 +360,37 @@ spec fn had_to_lose(talker: DeviceId, earlier: [Lane], later: [Lane]) -> Bool {
 pub fn Level.drop_expired(edit self, now: MonotonicTime) {
   claim is_unexpired_part(old self, now, self)
 
+  @drop_readings(item => now > item.good_until())
+}
+
+pub fn Level.drop_outdated(edit self, source: DeviceId, fresh: Report, connected: Set<DeviceId>) {
+  claim every talker: DeviceId {
+    @queue_of(talker) == up_to_date((old self).queue_of(talker), source, fresh, connected)
+  }
+
+  // This runs for every reading, and there's seldom anything to drop, so look before copying.
+  has_any = @lanes.any(lane => {
+    is_predecessor(lane.source, source, connected)
+      and lane.ordinary.any(item => item.report.subject == fresh.subject)
+  })
+
+  if not has_any { return }
+
+  @drop_readings(item => {
+    item.report.subject == fresh.subject and is_predecessor(item.source, source, connected)
+  })
+}
+
+fn is_predecessor(talker: DeviceId, source: DeviceId, connected: Set<DeviceId>) -> Bool {
+  talker.port == source.port and not connected.has(talker)
+}
+
+fn Level.drop_readings(edit self, is_stale: fn(Waiting) -> Bool) {
+  claim @bytes() <= (old self).bytes()
+  claim every talker: DeviceId {
+    @queue_of(talker) == less_readings((old self).queue_of(talker), is_stale)
+  }
+
   var kept = List<Lane>()
   for done, lane in @lanes {
     invariant are_tidy(kept) and total_of(kept) <= total_of(@lanes[..done])
@@ -345,10 +399,10 @@ pub fn Level.drop_expired(edit self, now: MonotonicTime) {
     }
 
     invariant every talker: DeviceId {
-      queue_in(kept, talker) == unexpired(queue_in(@lanes[..done], talker), now)
+      queue_in(kept, talker) == less_readings(queue_in(@lanes[..done], talker), is_stale)
     }
 
-    rest = lane.without_expired(now)
+    rest = lane.without_readings(is_stale)
     if not rest.is_empty() { kept.push(rest) }
   }
 

@@ -1,9 +1,9 @@
-import ./samples { at, nmea, report_of, text_of }
+import ./samples { at, device_id, nmea, report_of, text_of }
 
 // Adds a report of exactly `size` bytes, whose text begins with "$P" and its talker's number.
 fn Level.hear(edit self, talker: Int, size: Int) {
   report = report_of([nmea("P{talker},".pad_end(size - 6, 'x'))])
-  @add(Waiting { source: DeviceId(talker), report, since: at(0s), arrival: 0 })
+  @add(Waiting { source: device_id(talker), report, since: at(0s), arrival: 0 })
 }
 
 // Sends up to `count` reports, and returns the bytes that each of three talkers got through.
@@ -38,7 +38,7 @@ test "a talker gains nothing by keeping just one report waiting" {
   var level = Level.new(), sent = [0; 3]
   for _ in 0..100 { level.hear(1, 40) }
   for _ in 0..55 {
-    if not level.lanes.any(lane => lane.source == DeviceId(0)) { level.hear(0, 400) }
+    if not level.lanes.any(lane => lane.source == device_id(0)) { level.hear(0, 400) }
     for talker, size in level.send(1) { sent[talker] += size }
   }
 

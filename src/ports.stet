@@ -5,6 +5,7 @@ import net
 import settings
 import system
 import ./choice { Choice, Wants }
+import ./device { PortId }
 import ./pace { BytesPerSecond }
 
 pub data Options is cli.Cli {
@@ -20,14 +21,15 @@ data Entry is Json {
   wants: Wants = Map(),
 }
 
-pub data Port { name: Text, host: net.Host, number: net.Port, choice: Choice }
+pub data Port { id: PortId, name: Text, host: net.Host, number: net.Port, choice: Choice }
 
 pub fn load() -> List<Port> {
   config = settings.load(() => settings.read_json<Config>(cli.given<Options>().config.path()))
-  config.ports.map(entry => {
+  List.filled_by(config.ports.size, index => {
+    entry = config.ports[index]
     (host, number) = settings.parse_address(entry.listen)
       else fail settings.invalid("listen", "must be HOST:PORT, for the port named {entry.name}")
     chosen = Choice { rate: entry.bytes_per_second, wants: entry.wants }
-    Port { name: entry.name, host, number, choice: chosen }
+    Port { id: PortId(index), name: entry.name, host, number, choice: chosen }
   })
 }

@@ -1,4 +1,5 @@
 // Sentences for the tests.
+import ./device { DeviceId, PortId }
 import ./report { Assembler, Report }
 import ./sentence { Sentence }
 
@@ -22,6 +23,8 @@ pub fn ais_start(message_type: Int, mmsi: Int) -> Text {
   for place in reverse 0..7 { start.push(alphabet[(bits >> (6 * place)) % 64]) }
   start
 }
+
+pub fn device_id(number: Int) -> DeviceId { DeviceId { port: PortId(0), number } }
 
 pub fn parsed(line: Str) -> Sentence { sentence.parse(line) else panic("a bad sample") }
 

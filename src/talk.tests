@@ -1,6 +1,7 @@
 // These tests drive Sessions and the real hub without sockets, so that they can pick exact times.
 import random
 import ./choice { Choice, Priority }
+import ./device { PortId }
 import ./hub { Membership }
 import ./model { Model, Setting }
 import ./samples { at, satellites, text_of }
@@ -10,9 +11,9 @@ const rates = [24, 480, 60]
 
 type Plugged { member: Membership, session: Session }
 
-fn plug_in(setting: Setting) -> Plugged {
+fn plug_in(port: Int, setting: Setting) -> Plugged {
   wants = Map.of(setting.wants, ((kind, priority)) => (kind, Priority(priority)))
-  member = Hub.join("a port", Choice { rate: setting.rate, wants })
+  member = Hub.join(PortId(port), "a port", Choice { rate: setting.rate, wants })
   session = Session { id: member.id, name: "a port" }
   Plugged { member, session }
 }
@@ -47,9 +48,9 @@ fn Session.check_output(
 fn check_run(steps: [Step]) -> Bool {
   settings = List.filled_by(device_count, device => port_setting(device, rates))
   var model = Model.new(settings), talkers = Traffic.new(rates), now = at(0s)
-  var devices = settings.map(plug_in)
+  var devices = List.filled_by(device_count, port => plug_in(port, settings[port]))
   for step in steps {
-    if step.action is :reconnect(port) { devices[step.device] = plug_in(settings[port]) }
+    if step.action is :reconnect(port) { devices[step.device] = plug_in(port, settings[port]) }
     devices[step.device].session.receive_all(talkers.play(step, edit model, now), now)
     for i, edit device in devices {
       device.session.check_output(i, edit model, now, now + step.pause)
@@ -91,7 +92,7 @@ fn Session.drain(edit self, start: MonotonicTime) -> List<Text> {
 test "only a repeater's own reports get out, whatever it does with its echoes" (seed: u64)
     with Hub = hub.new() {
   setting = Setting { rate: 100_000, wants: [("other", 5)] }
-  var gps = plug_in(setting), plotter = plug_in(setting), rng = random.new(seed)
+  var gps = plug_in(0, setting), plotter = plug_in(1, setting), rng = random.new(seed)
   total = 2 + rng.below(3)
   for second in 0..20 {
     now = at(1s * second)
