@@ -102,6 +102,22 @@ test "nor can damage that falls on the first byte of each sentence" {
   })
 }
 
+test "halves of satellite lists with different counts aren't joined" {
+  with_devices(["gps", "plotter"], () => {
+    part = nmea("GPGSV,2,1,06,07,40,083,46")
+    say("gps", part + nmea("GPGSV,2,2,05,09,41,083,44"))
+    expect receive("plotter") == ""
+
+    afresh = nmea("GPGSV,2,1,05,07,40,083,46") + nmea("GPGSV,2,2,05,09,41,083,44")
+    say("gps", part + afresh)
+    expect receive("plotter") == afresh
+
+    uncounted = part + nmea("GPGSV,2,2,,09,41,083,44")
+    say("gps", uncounted)
+    expect receive("plotter") == uncounted
+  })
+}
+
 test "TAG blocks and blank lines between a report's parts don't spoil it" {
   with_devices(["gps", "plotter"], () => {
     parts = satellites(2, "a")
