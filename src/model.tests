@@ -2,8 +2,8 @@
 // shares no code with the hub and parses nothing: each Line comes with what it means.
 import ./samples { nmea }
 
-// A part's series is its address and its `id`.
-pub data Part { id: Text, number: Int, total: Int }
+// A part's series is its address and its `id`. `count` is the satellites in view, if it gives them.
+pub data Part { id: Text, number: Int, total: Int, count: Text? = none }
 
 // `subject` is what the line is a reading of, among those with its address.
 pub data Line {
@@ -133,7 +133,8 @@ fn Device.was_just_sent(self, line: Line, now: MonotonicTime) -> Bool {
   })
 }
 
-// A report is whole if the latest parts of its series are 1 to n, at most five seconds apart.
+// A report is whole if the latest parts of its series are 1 to n, at most five seconds apart, and
+// give no more than one count.
 fn Device.assemble(edit self, line: Line, now: MonotonicTime) -> List<Line>? {
   part = line.part else return [line]
   @parts.push((line, now))
@@ -143,6 +144,7 @@ fn Device.assemble(edit self, line: Line, now: MonotonicTime) -> List<Line>? {
     if each.part?.number != i + 1 or (i > 0 and time - latest[i - 1].1 > 5s) { return none }
   }
 
+  if Set.of(latest.filter_map(((each, _)) => each.part?.count)).size > 1 { return none }
   if latest.size == part.total { latest.map(((each, _)) => each) } else { none }
 }
 

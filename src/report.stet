@@ -18,6 +18,15 @@ pub type Report {
   pub readonly is_distress: Bool,
 }
   claim is_whole(@parts)
+  // No two parts of a satellite list give different counts of the satellites in view.
+  claim every one in @parts {
+    every other in @parts {
+      one.kind() != "GSV"
+        or one.field(3).is_empty()
+        or other.field(3).is_empty()
+        or one.field(3) == other.field(3)
+    }
+  }
   claim @size == @parts.sum(part => part.bytes.size)
   claim @subject == subject_of(@parts[0])
   claim @is_distress == tells_of_distress(@parts)

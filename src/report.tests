@@ -77,10 +77,22 @@ test "the oldest of too many unfinished reports is dropped" {
   expect assemble(starts + [ais(2, 0), ais(2, 1)]) == [ais(1, 1) + ais(2, 1)]
 }
 
+test "a satellite list comes out just if the counts that it gives are all written alike" {
+  counts = List.filled_by(3, _ => each("", "05", "06", "6"))
+  parts = List.filled_by(3, i => nmea("GPGSV,3,{i + 1},{counts[i]},07,40,083,46"))
+  is_one_list = Set.of(counts.filter(count => count != "")).size <= 1
+  expect assemble(parts) == if is_one_list { [parts.join("")] } else { [] }
+}
+
+test "a part with another count takes the parts before it along" {
+  parts = satellites(2, "a")
+  expect assemble([parts[0], nmea("GPGSV,2,2,07"), parts[1]]).is_empty()
+}
+
 type Number = Int where 1 <= it <= 3
 
 test "a report comes out just where parts 1, 2 and 3 arrive in a row" (numbers: List<Number>) {
-  lines = List.filled_by(numbers.size, i => nmea("GPGSV,3,{numbers[i]},{i}"))
+  lines = List.filled_by(numbers.size, i => nmea("GPGSV,3,{numbers[i]},08,{i}"))
   var expected = List<Text>()
   for i in 2..numbers.size {
     if numbers[i - 2] == 1 and numbers[i - 1] == 2 and numbers[i] == 3 {

@@ -128,12 +128,15 @@ fn part_of(series: Series, number: Int, value: Int) -> Line {
   part = Part { id: series.name, number, total }
   start = "{total},{number}"
   match series {
-    :satellites => Line {
-      talker: "GP",
-      kind: "GSV",
-      fields: "{start},08,{value},40,083,46",
-      part,
-      subject: "",
+    :satellites => {
+      count: Text? = match value % 11 {
+        0 => "07"
+        1 | 5 => none
+        else => "08"
+      }
+
+      fields = "{start},{count else ""},{value},40,083,46"
+      Line { talker: "GP", kind: "GSV", fields, part: Part { ..part, count }, subject: "" }
     }
     :ship => Line { talker: "AI", kind: "VDM", fields: "{start},1,A,55P5TL0{value},0", part }
     :other_ship => Line { talker: "AI", kind: "VDM", fields: "{start},1,B,55P5TL0{value},0", part }
