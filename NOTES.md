@@ -47,6 +47,8 @@
   32 more that began as echoes.
 - A damaged sentence drops all of its talker's unfinished reports, since it may have been a part.
   So does a stray line that ends in a checksum, which is a sentence that has lost its start.
+- A GSV part whose count of satellites (field 3, as written) differs from an earlier part's is
+  dropped with the parts before it. An empty count agrees with any, and a part 1 begins afresh.
 - A multipart report is too long for a listener if it has more bytes than twice the listener's rate,
   unless the choice ranks nothing above its type. It's dropped for that listener, even if it's a
   distress report, and replaces and displaces nothing. A new choice judges what's waiting in the

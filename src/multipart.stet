@@ -51,6 +51,26 @@ pub fn place_of(sentence: Sentence) -> Place? {
   Place { series, number: sentence.field(2).parse_digits(numbering.radix) else 0, total }
 }
 
+// A satellite list has no id, but each part counts the satellites in view, or leaves that empty.
+pub fn count_agrees(part: Sentence, earlier: [Sentence]) -> Bool {
+  claim result == every other in earlier { not are_of_different_lists(part, other) }
+
+  count = count_in(part) else return true
+  earlier.all(other => (count_in(other) else count) == count)
+}
+
+fn count_in(part: Sentence) -> [u8]? {
+  if part.kind() == "GSV" and not part.field(3).is_empty() { part.field(3) } else { none }
+}
+
+pub spec fn are_of_different_lists(a: Sentence, b: Sentence) -> Bool {
+  a.kind() == "GSV"
+    and b.kind() == "GSV"
+    and a.field(3) != b.field(3)
+    and not a.field(3).is_empty()
+    and not b.field(3).is_empty()
+}
+
 // The claims have their own list of the types and their ids, so that a slip in either list shows.
 spec fn is_multipart(kind: [u8]) -> Bool {
   kind is "ABM" | "ALC" | "ALF" | "ALM" | "BBM" | "DSE" | "GSV" | "MLA"

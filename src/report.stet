@@ -1,7 +1,7 @@
 // Reports, which are what the hub queues, sends and drops. Only this module can make one, and it
 // only makes whole ones, so no other code can handle a part by itself.
 import ./ais
-import ./multipart { Place, place_of }
+import ./multipart { Place, are_of_different_lists, place_of }
 import ./readings { subject_of }
 import ./sentence { Sentence }
 
@@ -18,15 +18,6 @@ pub type Report {
   pub readonly is_distress: Bool,
 }
   claim is_whole(@parts)
-  // No two parts of a satellite list give different counts of the satellites in view.
-  claim every one in @parts {
-    every other in @parts {
-      one.kind() != "GSV"
-        or one.field(3).is_empty()
-        or other.field(3).is_empty()
-        or one.field(3) == other.field(3)
-    }
-  }
   claim @size == @parts.sum(part => part.bytes.size)
   claim @subject == subject_of(@parts[0])
   claim @is_distress == tells_of_distress(@parts)
@@ -45,6 +36,7 @@ spec fn are_first_parts(parts: [Sentence], series: [u8], total: Int) -> Bool {
       and place.series == series
       and place.total == total
       and place.number == index + 1
+      and every other in parts { not are_of_different_lists(part, other) }
   }
 }
 
@@ -104,10 +96,18 @@ spec fn Assembler.held(self, series: [u8]) -> Unfinished? {
   @unfinished[try @unfinished.find_where(each => each.series == series)]
 }
 
-// Returns the parts that one in this place would follow, if it came now.
-spec fn Assembler.parts_before(self, place: Place, now: MonotonicTime) -> [Sentence] {
+// Returns the parts that this one would follow, if it came now.
+spec fn Assembler.parts_before(
+  self,
+  part: Sentence,
+  place: Place,
+  now: MonotonicTime,
+) -> [Sentence] {
   earlier = @held(place.series) else return []
-  is_continued = place.number > 1 and place.total == earlier.total and now <= earlier.deadline
+  is_continued = place.number > 1
+    and place.total == earlier.total
+    and now <= earlier.deadline
+    and every other in earlier.parts { not are_of_different_lists(part, other) }
   if is_continued { earlier.parts } else { [] }
 }
 
@@ -121,7 +121,7 @@ pub fn Assembler.add(edit self, take sentence: Sentence, now: MonotonicTime) -> 
 
   // A part in its turn completes its report, or else is held with the others for five seconds.
   claim if place_of(old sentence) is some(place) {
-    so_far = (old self).parts_before(place, now) + [old sentence]
+    so_far = (old self).parts_before(old sentence, place, now) + [old sentence]
     if place.number != so_far.size or place.total > 99 {
       result is none and @held(place.series) is none
     } else if place.number == place.total {
@@ -146,7 +146,8 @@ pub fn Assembler.add(edit self, take sentence: Sentence, now: MonotonicTime) -> 
   var parts = List<Sentence>()
   if @unfinished.find_where(each => each.series == place.series) is some(index) {
     earlier = @unfinished.remove(index)
-    if place.number > 1 and earlier.total == place.total and now <= earlier.deadline {
+    is_continued = place.number > 1 and earlier.total == place.total and now <= earlier.deadline
+    if is_continued and multipart.count_agrees(sentence, earlier.parts) {
       parts = take earlier.parts
     }
   }
