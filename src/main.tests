@@ -118,6 +118,24 @@ test "halves of satellite lists with different counts aren't joined" {
   })
 }
 
+test "a VER report goes out whole or not at all" {
+  with_devices(["ais", "plotter"], () => {
+    first = nmea("AIVER,2,1,AI,ACM,,123,M1,1.0,A,3")
+    say("ais", first + nmea("AIVER,2,2,AI,ACM,,123,M1,1.1,A,4"))
+    expect receive("plotter") == ""
+
+    second = nmea("AIVER,2,2,AI,ACM,,123,M1,1.1,A,3")
+    say("ais", first)
+    expect receive("plotter") == ""
+    say("ais", second)
+    expect receive("plotter") == first + second
+
+    alone = nmea("AIVER,1,1,AI,ACM,,123,M1,1.0,A,")
+    say("ais", alone)
+    expect receive("plotter") == alone
+  })
+}
+
 test "TAG blocks and blank lines between a report's parts don't spoil it" {
   with_devices(["gps", "plotter"], () => {
     parts = satellites(2, "a")
