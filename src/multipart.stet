@@ -74,7 +74,7 @@ pub spec fn are_of_different_lists(a: Sentence, b: Sentence) -> Bool {
 // The claims have their own list of the types and their ids, so that a slip in either list shows.
 spec fn is_multipart(kind: [u8]) -> Bool {
   kind is "ABM" | "ALC" | "ALF" | "ALM" | "BBM" | "DSE" | "GSV" | "MLA"
-    or kind is "NRX" | "RTE" | "SFI" | "SMB" | "TTD" | "TXT" | "VDM" | "VDO"
+    or kind is "NRX" | "RTE" | "SFI" | "SMB" | "TTD" | "TXT" | "VDM" | "VDO" | "VER"
 }
 
 spec fn id_of(sentence: Sentence) -> [[u8]] {
@@ -82,6 +82,7 @@ spec fn id_of(sentence: Sentence) -> [[u8]] {
     "ALM" | "GSV" | "MLA" | "SFI" => []
     "DSE" | "RTE" => [sentence.field(4)]                     // the MMSI, or the route's name
     "VDM" | "VDO" => [sentence.field(3), sentence.field(4)]  // the message and the radio channel
+    "VER" => [sentence.field(10)]
     else => [sentence.field(3)]
   }
 }

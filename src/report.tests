@@ -38,10 +38,28 @@ test "each multipart type is held until its last part" {
     "DSE",
     "VDM",
     "VDO",
+    "VER",
     "TTD",
   )
   parts = List.filled_by(2, i => nmea("II{kind},02,0{i + 1},1,A"))
   expect assemble(parts) == [parts.join("")]
+}
+
+test "parts are kept apart by the fields that identify their report, and by no other" {
+  (kinds, telling) = each<(Str, List<Int>)>(
+    ("ALM MLA SFI", []),
+    ("GSV TXT ABM BBM ALF ALC NRX SMB TTD", [3]),
+    ("RTE DSE", [4]),
+    ("VDM VDO", [3, 4]),
+    ("VER", [10]),
+  )
+  for kind in kinds.words() {
+    for changed in 3..=12 {
+      fields = List.filled_by(10, i => if i + 3 == changed { "2" } else { "1" })
+      parts = [nmea("II{kind},2,1{",1".repeat(10)}"), nmea("II{kind},2,2,{fields.join(",")}")]
+      expect assemble(parts) == if telling.has(changed) { [] } else { [parts.join("")] }
+    }
+  }
 }
 
 test "radar targets are counted in hexadecimal" {
