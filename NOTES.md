@@ -9,7 +9,7 @@
   Halves are also joined if two GPS units with one talker interleave their lists on one connection,
   or if a repeater skips the start of an echo in the middle of a list of its own.
 - **Are the multipart types right?** They haven't been checked against the standard. The parts of a
-  type that isn't listed, such as VER, go out one by one. A report is dropped without a word if its
+  type that isn't listed go out one by one. A report is dropped without a word if its
   later parts leave the id empty, as a route's may to save bytes, or if it has over 99 parts. Taking
   an empty id for the latest report's would deliver those routes, but could join two of them.
 - **Are these all readings?** A newer one replaces an older one for an XDR switch, so a bilge switch

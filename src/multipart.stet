@@ -15,6 +15,7 @@ fn numbering_of(kind: [u8]) -> Numbering? {
     "TXT" | "ABM" | "BBM" | "ALF" | "ALC" | "NRX" | "SMB" => Numbering { id_fields: [3] }
     "RTE" | "DSE" => Numbering { id_fields: [4] }
     "VDM" | "VDO" => Numbering { id_fields: [3, 4] }
+    "VER" => Numbering { id_fields: [10] }
     "TTD" => Numbering { id_fields: [3], radix: 16 }
     else => none
   }
