@@ -6,8 +6,8 @@ import ./choice { Choice, lowest_priority }
 import ./device { DeviceId }
 import ./level {
   Level, Waiting, bytes_in, distress_in, has_nothing_stale, in_losing_order, ordinary_in,
-  up_to_date, is_added, is_replaced_by, is_rest_of, is_unexpired_part, only_from, said_by,
-  unexpired,
+  up_to_date, joined, are_told_apart, is_added, is_replaced_by, is_rest_of, is_unexpired_part,
+  only_from, said_by, unexpired,
 }
 import ./pace { Pace }
 import ./readings
@@ -271,6 +271,7 @@ pub fn Backlog.choose(edit self, take chosen: Choice, now: MonotonicTime) -> Fro
   prove is_moving_order(all, all_in(@levels))
   prove every talker: DeviceId { has_nothing_stale(said_by(talker, all)) } by {
     nothing_is_stale(self, lowest_priority, talker)
+    moving_makes_none_stale(all, all_in(@levels), talker)
   }
 
   previous = replace(edit @levels, empty_levels())
@@ -281,6 +282,7 @@ pub fn Backlog.choose(edit self, take chosen: Choice, now: MonotonicTime) -> Fro
     spec earlier = @levels
     _ = @add(waiting)
     proof replaces_none_before(all, done)
+    proof distress_moves_last(all, all_in(live.levels), done)
     proof one_more_is_sorted(earlier, all[..done], waiting, @chosen, @levels)
   }
 
@@ -292,7 +294,7 @@ pub fn Backlog.choose(edit self, take chosen: Choice, now: MonotonicTime) -> Fro
   }
 
   prove every talker: DeviceId { @has_none_from(talker) or not live.has_none_from(talker) } by {
-    sorting_adds_none(live, self, talker)
+    sorting_adds_none(live, all, self, talker)
   }
 
   all.first_where(waiting => @is_too_long(waiting.report))?.report

@@ -1,6 +1,8 @@
 // The reports that wait for one listener at one priority. Each talker has a lane, and the lanes
 // share the line and the room by bytes, so one that says more, or says it at greater length, gets
 // no more than another that also has something to say.
+part proofs/level
+
 import ./device { DeviceId }
 import ./report { Report }
 
@@ -53,7 +55,14 @@ type Lane {
   claim has_nothing_stale(@ordinary.items())
 
 // Returns what's waiting, in the order in which it would be sent.
-spec fn Lane.items(self) -> [Waiting] { @distress.items() + @ordinary.items() }
+spec fn Lane.items(self) -> [Waiting] {
+  claim distress_in(result) == @distress.items() and ordinary_in(result) == @ordinary.items()
+  claim has_nothing_stale(result) and bytes_in(result) == @size
+
+  proof are_told_apart(@ordinary.items(), @distress.items())
+
+  @distress.items() + @ordinary.items()
+}
 
 pub spec fn distress_in(items: [Waiting]) -> [Waiting] {
   items.filter(item => item.report.is_distress)
@@ -85,6 +94,9 @@ pub spec fn has_nothing_stale(queue: [Waiting]) -> Bool {
 // Returns a talker's queue once a report has taken its stale one's place, or else joined the back.
 // A distress report goes behind only the other distress reports.
 pub spec fn joined(queue: [Waiting], fresh: Waiting) -> [Waiting] {
+  claim result.has(fresh) and every item in result { item == fresh or queue.has(item) }
+  claim every item in queue { result.has(item) or is_replaced_by(item, fresh) }
+
   if fresh.report.is_distress { return distress_in(queue) + [fresh] + ordinary_in(queue) }
   index = queue.find_where(item => is_replaced_by(item, fresh)) else return queue + [fresh]
   queue.with_item_at(index, fresh)
@@ -128,6 +140,9 @@ fn Lane.add(edit self, waiting: Waiting) {
   // Only a reading of the same subject gives way.
   claim every item in (old self).items() { @items().has(item) or is_replaced_by(item, waiting) }
 
+  prove every item in @distress { not is_replaced_by(item, waiting) }
+  proof find_join(@distress.items(), @ordinary.items(), item => is_replaced_by(item, waiting))
+  prove @distress.items().find_where(item => is_replaced_by(item, waiting)) is none
   if waiting.report.subject is not none {
     for index, stale in @ordinary {
       if stale.report.subject == waiting.report.subject {
@@ -143,6 +158,28 @@ fn Lane.add(edit self, waiting: Waiting) {
   } else {
     @ordinary.push_back(waiting)
   }
+}
+
+type Removal = to_send | for_room
+
+spec fn Removal.order(self, queue: [Waiting]) -> [Waiting] {
+  if self is :to_send { queue } else { in_losing_order(queue) }
+}
+
+fn Lane.remove(edit self, removal: Removal) -> Waiting {
+  proved require @items().size > 0
+  claim removal.order((old self).items()) == [result] + removal.order(@items())
+  claim @source == old @source and result.source == @source
+  claim @size == old @size - result.report.size and @size >= 0
+
+  is_distress = match removal {
+    :to_send => not @distress.is_empty()
+    :for_room => @ordinary.is_empty()
+  }
+
+  waiting = if is_distress { @distress.remove(0) } else { @ordinary.remove(0) }
+  @size -= waiting.report.size
+  waiting
 }
 
 // A distress report is never a reading, so those all stay.
@@ -164,6 +201,12 @@ fn Lane.without_readings(self, is_stale: fn(Waiting) -> Bool) -> Lane {
     }
   }
 
+  proof filter_all(@distress.items(), item => item.report.subject is none or not is_stale(item))
+  proof filter_join(
+    @distress.items(),
+    @ordinary.items(),
+    item => item.report.subject is none or not is_stale(item),
+  )
   Lane { ..self, ordinary, size }
 }
 
@@ -285,8 +328,41 @@ pub fn Level.add(edit self, waiting: Waiting) {
     if has_room and (old self).holds(item) { @holds(item) or is_replaced_by(item, waiting) }
   }
 
+  // A distress report is never lost while its talker still has an ordinary one here.
+  claim every item: Waiting {
+    if item.report.is_distress and (item == waiting or (old self).holds(item)) {
+      @holds(item) or ordinary_in(@queue_of(item.source)).is_empty()
+    }
+  }
+
   join_lane(edit @lanes, waiting)
+  spec full = @lanes
+  prove every item: Waiting {
+    if queue_in(full, item.source).has(item) { item == waiting or (old self).holds(item) }
+  }
+
+  prove every item: Waiting {
+    if item == waiting or (old self).holds(item) {
+      queue_in(full, item.source).has(item) or is_replaced_by(item, waiting)
+    }
+  }
+
+  prove queue_in(full, waiting.source).has(waiting)
+  prove has_nothing_stale(queue_in(full, waiting.source))
+  prove every item in queue_in(full, waiting.source) {
+    item == waiting or not is_replaced_by(item, waiting)
+  }
+
   make_room(edit @lanes)
+  prove every talker: DeviceId { is_fair_cut(@queue_of(talker), queue_in(full, talker)) } by {
+    cut_spares_distress(@queue_of(talker), queue_in(full, talker))
+  }
+
+  prove every item: Waiting {
+    if @holds(item) { queue_in(full, item.source).has(item) }
+  } by {
+    cut_spares_distress(@queue_of(item.source), queue_in(full, item.source))
+  }
 }
 
 fn join_lane(edit lanes: List<Lane>, waiting: Waiting) {
@@ -319,7 +395,7 @@ fn make_room(edit lanes: List<Lane>) {
   // The last report to be dropped wouldn't have fitted.
   claim lanes == old lanes or any talker: DeviceId { had_to_lose(talker, old lanes, lanes) }
 
-  while lanes.sum(lane => lane.size) > capacity {
+  while is_overfull(lanes) {
     invariant lanes == old lanes or any talker: DeviceId { had_to_lose(talker, old lanes, lanes) }
     invariant are_tidy(lanes) and total_of(lanes) <= total_of(old lanes)
     invariant if total_of(old lanes) <= capacity { lanes == old lanes }
@@ -342,7 +418,7 @@ fn make_room(edit lanes: List<Lane>) {
     }
 
     prove has_none_over(lanes, bytes_in(queue_in(old lanes, loser.source)))
-    _ = remove_oldest(edit lanes, fullest, is_distress: lanes[fullest].ordinary.is_empty())
+    _ = remove_from(edit lanes, fullest, :for_room)
     prove every talker: DeviceId {
       bytes_in(queue_in(lanes, talker)) <= bytes_in(queue_in(earlier, talker))
     }
@@ -351,9 +427,25 @@ fn make_room(edit lanes: List<Lane>) {
   }
 }
 
+fn is_overfull(lanes: [Lane]) -> Bool {
+  proved require are_tidy(lanes), total_of(lanes) <= capacity + (1 << 32)
+  claim result == (total_of(lanes) > capacity)
+
+  var total = 0
+  for done, lane in lanes {
+    invariant total == total_of(lanes[..done])
+
+    prove 0 <= total + lane.size <= total_of(lanes)
+    total += lane.size
+  }
+
+  total > capacity
+}
+
 spec fn had_to_lose(talker: DeviceId, earlier: [Lane], later: [Lane]) -> Bool {
   owed = in_losing_order(queue_in(earlier, talker))
-  last_lost = owed.get(owed.size - queue_in(later, talker).size - 1) else return false
+  last_lost =
+    owed.get(owed.size - in_losing_order(queue_in(later, talker)).size - 1) else return false
   total_of(later) + last_lost.report.size > capacity
 }
 
@@ -433,7 +525,8 @@ spec fn differ_only_in_credit(earlier: [Lane], later: [Lane]) -> Bool {
   later.size == earlier.size and total_of(later) == total_of(earlier) and every i, lane in later {
     lane.source == earlier[i].source
       and lane.size == earlier[i].size
-      and lane.items() == earlier[i].items()
+      and lane.distress.items() == earlier[i].distress.items()
+      and lane.ordinary.items() == earlier[i].ordinary.items()
   }
 }
 
@@ -467,31 +560,28 @@ pub fn Level.next(edit self) -> Waiting? {
   paying.credit =
     u32.of(Int(paying.credit) - paying.first().report.size) else panic("it has earned enough")
   prove every talker: DeviceId { queue_in(@lanes, talker) == queue_in(old @lanes, talker) }
-  remove_oldest(edit @lanes, winner, is_distress: not @lanes[winner].distress.is_empty())
+  remove_from(edit @lanes, winner, :to_send)
 }
 
 pub spec fn only_from(talker: DeviceId, item: Waiting?) -> [Waiting] {
   if item is some(waiting) and waiting.source == talker { [waiting] } else { [] }
 }
 
-// Removes a lane's oldest distress report, or else its oldest ordinary one.
-fn remove_oldest(edit lanes: List<Lane>, index: Int, is_distress: Bool) -> Waiting {
+fn remove_from(edit lanes: List<Lane>, index: Int, removal: Removal) -> Waiting {
   require 0 <= index < lanes.size
-  require if is_distress { lanes[index].distress.size > 0 } else { lanes[index].ordinary.size > 0 }
   proved require are_tidy(lanes)
   claim total_of(lanes) == total_of(old lanes) - result.report.size
   claim are_tidy(lanes) and result.source == (old lanes)[index].source
   claim every talker: DeviceId {
-    (earlier, later) = (queue_in(old lanes, talker), queue_in(lanes, talker))
-    distress_in(earlier)
-        == (if is_distress { only_from(talker, result) } else { [] }) + distress_in(later)
-      and ordinary_in(earlier)
-        == (if is_distress { [] } else { only_from(talker, result) }) + ordinary_in(later)
+    talker == result.source or queue_in(lanes, talker) == queue_in(old lanes, talker)
   }
 
+  claim removal.order(queue_in(old lanes, result.source))
+    == [result] + removal.order(queue_in(lanes, result.source))
+  claim bytes_in(queue_in(lanes, result.source)) <= bytes_in(queue_in(old lanes, result.source))
+
   edit lane = lanes[index]
-  waiting = if is_distress { lane.distress.remove(0) } else { lane.ordinary.remove(0) }
-  lane.size -= waiting.report.size
+  waiting = lane.remove(removal)
   if lane.is_empty() { _ = lanes.remove(index) }
   waiting
 }

@@ -48,6 +48,7 @@ fn report_from(take parts: Parts) -> Report {
   size = u32(parts.sum(part => part.bytes.size))
   subject = subject_of(parts[0])
   is_distress = tells_of_distress(parts)
+  proof distress_is_no_reading(parts)
   Report { parts, size, subject, is_distress }
 }
 
@@ -66,6 +67,20 @@ fn tells_of_distress(parts: Parts) -> Bool {
     }
     else => false
   }
+}
+
+proof fn distress_is_no_reading(parts: Parts) {
+  claim not tells_of_distress(parts) or subject_of(parts[0]) is none
+
+  spec message = parts.flat_map(part => part.field(5))
+  spec start = parts[0].field(5)
+  prove parts == [parts[0]] + parts[1..]
+  prove message == start + parts[1..].flat_map(part => part.field(5))
+  prove if start.size >= 7 {
+    every i in 0..7 { message[i] == start[i] }
+  }
+
+  prove if start.size >= 7 { ais.mmsi_in(message) == ais.mmsi_in(start) }
 }
 
 // Returns none if the sentence is only a part.

@@ -9,7 +9,7 @@ proof fn one_more_is_sorted(
   later: [Level],
 ) {
   require are_sorted_into(earlier, items, chosen), is_added_to(earlier, fresh, chosen, later)
-  require replaces_none(items, fresh)
+  require replaces_none(items, fresh), is_lost_after(items, fresh)
   claim are_sorted_into(later, items + [fresh], chosen)
 
   prove every index, level in later {
@@ -30,11 +30,88 @@ proof fn one_more_is_sorted(
 proof fn one_more_fills(earlier: Level, items: [Waiting], fresh: Waiting, later: Level) {
   require is_filled_from(earlier, items),
     is_added(earlier, fresh, later),
-    replaces_none(items, fresh)
+    replaces_none(items, fresh),
+    is_lost_after(items, fresh)
   claim is_filled_from(later, items + [fresh])
 
-  prove every item in earlier.queue_of(fresh.source) { said_by(fresh.source, items).has(item) }
-  prove every item in earlier.queue_of(fresh.source) { not is_replaced_by(item, fresh) }
+  queue = earlier.queue_of(fresh.source)
+  prove every item in in_losing_order(queue) { said_by(fresh.source, items).has(item) }
+  prove every item in queue { in_losing_order(queue).has(item) }
+  prove every item in queue { items.has(item) and item.source == fresh.source }
+  joins_last_to_lose(queue, fresh)
+  prove every talker: DeviceId {
+    owed = said_by(talker, items + [fresh])
+    kept = in_losing_order(later.queue_of(talker))
+    kept == owed or (bytes_in(items + [fresh]) > 65_536 and is_rest_of(kept, owed))
+  } by {
+    prove said_by(talker, items + [fresh]) == said_by(talker, items) + only_from(talker, fresh)
+    prove is_rest_of(
+      in_losing_order(later.queue_of(talker)),
+      in_losing_order(earlier.queue_of(talker)) + only_from(talker, fresh),
+    )
+    cases talker == fresh.source
+  }
+}
+
+proof fn joins_last_to_lose(queue: [Waiting], fresh: Waiting) {
+  require every item in queue { not is_replaced_by(item, fresh) }
+  require is_lost_after(queue, fresh)
+  claim in_losing_order(joined(queue, fresh)) == in_losing_order(queue) + [fresh]
+
+  if fresh.report.is_distress {
+    are_told_apart(ordinary_in(queue), distress_in(queue))
+    prove distress_in(joined(queue, fresh)) == distress_in(queue) + [fresh]
+    prove ordinary_in(joined(queue, fresh)) == ordinary_in(queue)
+  } else {
+    filter_none(queue, item => item.report.is_distress)
+    prove joined(queue, fresh) == queue + [fresh]
+  }
+}
+
+spec fn is_lost_after(items: [Waiting], fresh: Waiting) -> Bool {
+  fresh.report.is_distress or every item in items { not item.report.is_distress }
+}
+
+proof fn distress_moves_last(moved: [Waiting], items: [Waiting], index: Int) {
+  require is_moving_order(moved, items), 0 <= index < moved.size
+  claim is_lost_after(moved[..index], moved[index])
+
+  count = ordinary_in(items).size
+  prove every i in 0..moved.size { moved[i].report.is_distress == (i >= count) }
+}
+
+proof fn ordinary_has_nothing_stale(items: [Waiting], talker: DeviceId) {
+  require has_nothing_stale(said_by(talker, items))
+  claim has_nothing_stale(said_by(talker, ordinary_in(items)))
+
+  if items.last() is some(last) {
+    earlier = items[..items.size - 1]
+    prove said_by(talker, items) == said_by(talker, earlier) + only_from(talker, last)
+    ordinary_has_nothing_stale(earlier, talker)
+    if last.source == talker and not last.report.is_distress {
+      prove every item in said_by(talker, ordinary_in(earlier)) {
+        said_by(talker, earlier).has(item)
+      }
+
+      prove every item in said_by(talker, earlier) {
+        not is_replaced_by(item, last) and not is_replaced_by(last, item)
+      }
+
+      prove said_by(talker, ordinary_in(items)) == said_by(talker, ordinary_in(earlier)) + [last]
+    } else {
+      prove said_by(talker, ordinary_in(items)) == said_by(talker, ordinary_in(earlier))
+    }
+  }
+}
+
+proof fn moving_makes_none_stale(moved: [Waiting], items: [Waiting], talker: DeviceId) {
+  require is_moving_order(moved, items), has_nothing_stale(said_by(talker, items))
+  claim has_nothing_stale(said_by(talker, moved))
+
+  ordinary_has_nothing_stale(items, talker)
+  prove every item in said_by(talker, distress_in(moved)) { item.report.subject is none }
+  prove said_by(talker, moved)
+    == said_by(talker, ordinary_in(items)) + said_by(talker, distress_in(moved))
 }
 
 spec fn replaces_none(items: [Waiting], fresh: Waiting) -> Bool {
@@ -81,16 +158,18 @@ proof fn subject_gives_kind(one: Report, other: Report) {
   readings.subject_tells_readings_apart(one.parts[0], other.parts[0])
 }
 
-proof fn sorting_adds_none(earlier: Backlog, later: Backlog, talker: DeviceId) {
-  require are_sorted_into(later.levels, all_in(earlier.levels), later.chosen)
+proof fn sorting_adds_none(earlier: Backlog, moved: [Waiting], later: Backlog, talker: DeviceId) {
+  require is_moving_order(moved, all_in(earlier.levels)),
+    are_sorted_into(later.levels, moved, later.chosen)
   claim later.has_none_from(talker) or not earlier.has_none_from(talker)
 
   if earlier.has_none_from(talker) {
     items = all_in(earlier.levels)
 
     prove every item in items { item.source != talker }
+    prove every item in moved { item.source != talker }
     prove every index, level in later.levels { level.queue_of(talker).is_empty() } by {
-      wanted = wanted_at(index + 1, later.chosen, items)
+      wanted = wanted_at(index + 1, later.chosen, moved)
       filter_none(wanted, item => item.source == talker)
     }
   }

@@ -1,0 +1,36 @@
+// The lemmas about a queue's distress reports and its ordinary ones.
+part of level
+
+pub proof fn are_told_apart(ordinary: [Waiting], distress: [Waiting]) {
+  require every item in ordinary { not item.report.is_distress }
+  require every item in distress { item.report.is_distress }
+  claim ordinary_in(ordinary) == ordinary and distress_in(ordinary).is_empty()
+  claim distress_in(distress) == distress and ordinary_in(distress).is_empty()
+
+  filter_all(distress, item => item.report.is_distress)
+  filter_none(ordinary, item => item.report.is_distress)
+  filter_none(distress, item => not item.report.is_distress)
+  filter_all(ordinary, item => not item.report.is_distress)
+}
+
+spec fn is_fair_cut(rest: [Waiting], queue: [Waiting]) -> Bool {
+  (every item in rest { queue.has(item) })
+    and (ordinary_in(rest).is_empty()
+      or every item in queue { not item.report.is_distress or rest.has(item) })
+}
+
+proof fn cut_spares_distress(rest: [Waiting], queue: [Waiting]) {
+  require is_cut_from(rest, queue)
+  claim is_fair_cut(rest, queue)
+
+  prove every item in rest { in_losing_order(rest).has(item) }
+  prove every item in rest { in_losing_order(queue).has(item) }
+
+  if not ordinary_in(rest).is_empty() {
+    lost = in_losing_order(queue).size - in_losing_order(rest).size
+    prove in_losing_order(queue)[lost] == ordinary_in(rest)[0]
+    prove lost < ordinary_in(queue).size
+    prove in_losing_order(rest) == ordinary_in(queue)[lost..] + distress_in(queue)
+    prove every item in distress_in(queue) { in_losing_order(rest).has(item) }
+  }
+}
