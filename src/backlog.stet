@@ -282,7 +282,6 @@ pub fn Backlog.choose(edit self, take chosen: Choice, now: MonotonicTime) -> Fro
     spec earlier = @levels
     _ = @add(waiting)
     proof replaces_none_before(all, done)
-    proof distress_moves_last(all, all_in(live.levels), done)
     proof one_more_is_sorted(earlier, all[..done], waiting, @chosen, @levels)
   }
 

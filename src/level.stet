@@ -140,7 +140,6 @@ fn Lane.add(edit self, waiting: Waiting) {
   // Only a reading of the same subject gives way.
   claim every item in (old self).items() { @items().has(item) or is_replaced_by(item, waiting) }
 
-  prove every item in @distress { not is_replaced_by(item, waiting) }
   proof find_join(@distress.items(), @ordinary.items(), item => is_replaced_by(item, waiting))
   prove @distress.items().find_where(item => is_replaced_by(item, waiting)) is none
   if waiting.report.subject is not none {
@@ -192,7 +191,6 @@ fn Lane.without_readings(self, is_stale: fn(Waiting) -> Bool) -> Lane {
   for done, item in @ordinary {
     invariant ordinary.items() == less_readings(@ordinary.items()[..done], is_stale)
     invariant size == @size - bytes_in(@ordinary.items()[..done]) + bytes_in(ordinary.items())
-    invariant 0 <= bytes_in(ordinary.items()) <= bytes_in(@ordinary.items()[..done])
 
     if item.report.subject is none or not is_stale(item) {
       ordinary.push_back(item)
@@ -202,11 +200,6 @@ fn Lane.without_readings(self, is_stale: fn(Waiting) -> Bool) -> Lane {
   }
 
   proof filter_all(@distress.items(), item => item.report.subject is none or not is_stale(item))
-  proof filter_join(
-    @distress.items(),
-    @ordinary.items(),
-    item => item.report.subject is none or not is_stale(item),
-  )
   Lane { ..self, ordinary, size }
 }
 
@@ -432,12 +425,7 @@ fn is_overfull(lanes: [Lane]) -> Bool {
   claim result == (total_of(lanes) > capacity)
 
   var total = 0
-  for done, lane in lanes {
-    invariant total == total_of(lanes[..done])
-
-    prove 0 <= total + lane.size <= total_of(lanes)
-    total += lane.size
-  }
+  for lane in lanes { total += lane.size }
 
   total > capacity
 }

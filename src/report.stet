@@ -75,10 +75,6 @@ proof fn distress_is_no_reading(parts: Parts) {
   spec message = parts.flat_map(part => part.field(5))
   spec start = parts[0].field(5)
   prove parts == [parts[0]] + parts[1..]
-  prove message == start + parts[1..].flat_map(part => part.field(5))
-  prove if start.size >= 7 {
-    every i in 0..7 { message[i] == start[i] }
-  }
 
   prove if start.size >= 7 { ais.mmsi_in(message) == ais.mmsi_in(start) }
 }

@@ -35,7 +35,6 @@ proof fn one_more_fills(earlier: Level, items: [Waiting], fresh: Waiting, later:
   claim is_filled_from(later, items + [fresh])
 
   queue = earlier.queue_of(fresh.source)
-  prove every item in in_losing_order(queue) { said_by(fresh.source, items).has(item) }
   prove every item in queue { in_losing_order(queue).has(item) }
   prove every item in queue { items.has(item) and item.source == fresh.source }
   joins_last_to_lose(queue, fresh)
@@ -49,7 +48,6 @@ proof fn one_more_fills(earlier: Level, items: [Waiting], fresh: Waiting, later:
       in_losing_order(later.queue_of(talker)),
       in_losing_order(earlier.queue_of(talker)) + only_from(talker, fresh),
     )
-    cases talker == fresh.source
   }
 }
 
@@ -60,7 +58,6 @@ proof fn joins_last_to_lose(queue: [Waiting], fresh: Waiting) {
 
   if fresh.report.is_distress {
     are_told_apart(ordinary_in(queue), distress_in(queue))
-    prove distress_in(joined(queue, fresh)) == distress_in(queue) + [fresh]
     prove ordinary_in(joined(queue, fresh)) == ordinary_in(queue)
   } else {
     filter_none(queue, item => item.report.is_distress)
@@ -72,21 +69,12 @@ spec fn is_lost_after(items: [Waiting], fresh: Waiting) -> Bool {
   fresh.report.is_distress or every item in items { not item.report.is_distress }
 }
 
-proof fn distress_moves_last(moved: [Waiting], items: [Waiting], index: Int) {
-  require is_moving_order(moved, items), 0 <= index < moved.size
-  claim is_lost_after(moved[..index], moved[index])
-
-  count = ordinary_in(items).size
-  prove every i in 0..moved.size { moved[i].report.is_distress == (i >= count) }
-}
-
 proof fn ordinary_has_nothing_stale(items: [Waiting], talker: DeviceId) {
   require has_nothing_stale(said_by(talker, items))
   claim has_nothing_stale(said_by(talker, ordinary_in(items)))
 
   if items.last() is some(last) {
     earlier = items[..items.size - 1]
-    prove said_by(talker, items) == said_by(talker, earlier) + only_from(talker, last)
     ordinary_has_nothing_stale(earlier, talker)
     if last.source == talker and not last.report.is_distress {
       prove every item in said_by(talker, ordinary_in(earlier)) {
@@ -98,8 +86,6 @@ proof fn ordinary_has_nothing_stale(items: [Waiting], talker: DeviceId) {
       }
 
       prove said_by(talker, ordinary_in(items)) == said_by(talker, ordinary_in(earlier)) + [last]
-    } else {
-      prove said_by(talker, ordinary_in(items)) == said_by(talker, ordinary_in(earlier))
     }
   }
 }
@@ -110,8 +96,6 @@ proof fn moving_makes_none_stale(moved: [Waiting], items: [Waiting], talker: Dev
 
   ordinary_has_nothing_stale(items, talker)
   prove every item in said_by(talker, distress_in(moved)) { item.report.subject is none }
-  prove said_by(talker, moved)
-    == said_by(talker, ordinary_in(items)) + said_by(talker, distress_in(moved))
 }
 
 spec fn replaces_none(items: [Waiting], fresh: Waiting) -> Bool {

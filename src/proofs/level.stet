@@ -8,9 +8,6 @@ pub proof fn are_told_apart(ordinary: [Waiting], distress: [Waiting]) {
   claim distress_in(distress) == distress and ordinary_in(distress).is_empty()
 
   filter_all(distress, item => item.report.is_distress)
-  filter_none(ordinary, item => item.report.is_distress)
-  filter_none(distress, item => not item.report.is_distress)
-  filter_all(ordinary, item => not item.report.is_distress)
 }
 
 spec fn is_fair_cut(rest: [Waiting], queue: [Waiting]) -> Bool {
