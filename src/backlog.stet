@@ -5,9 +5,9 @@ part proofs/backlog
 import ./choice { Choice, lowest_priority }
 import ./device { DeviceId }
 import ./level {
-  Level, Waiting, bytes_in, distress_in, has_nothing_stale, in_losing_order, ordinary_in,
-  up_to_date, joined, are_told_apart, is_added, is_replaced_by, is_rest_of, is_unexpired_part,
-  only_from, said_by, unexpired,
+  Level, Waiting, are_told_apart, bytes_in, distress_in, has_nothing_stale, in_losing_order,
+  is_added, is_replaced_by, is_rest_of, is_unexpired_part, joined, only_from, ordinary_in, said_by,
+  unexpired, up_to_date,
 }
 import ./pace { Pace }
 import ./readings
@@ -38,6 +38,12 @@ pub type Backlog {
   claim every level in @levels {
     every item: Waiting {
       if level.holds(item) { @good_until <= item.good_until() }
+    }
+  }
+  // A report that arrives is numbered after all that are waiting.
+  claim every level in @levels {
+    every item: Waiting {
+      if level.holds(item) { item.arrival < @arrivals }
     }
   }
 
@@ -242,7 +248,8 @@ spec fn is_added_to(earlier: [Level], waiting: Waiting, chosen: Choice, later: [
 }
 
 fn Backlog.add(edit self, waiting: Waiting) -> Bool {
-  claim is_added_to(old @levels, waiting, @chosen, @levels)
+  proved require waiting.arrival < @arrivals
+  claim is_added_to(old @levels, waiting, @chosen, @levels) and @arrivals == old @arrivals
 
   if @is_too_long(waiting.report) { return false }
   priority = choice.priority_of(@chosen.wants, waiting.report.kind()) else return false
@@ -274,10 +281,11 @@ pub fn Backlog.choose(edit self, take chosen: Choice, now: MonotonicTime) -> Fro
     moving_makes_none_stale(all, all_in(@levels), talker)
   }
 
+  proof arrived_earlier(self, all)
   previous = replace(edit @levels, empty_levels())
   @chosen = chosen
   for done, waiting in all {
-    invariant are_sorted_into(@levels, all[..done], @chosen)
+    invariant are_sorted_into(@levels, all[..done], @chosen) and @arrivals == live.arrivals
 
     spec earlier = @levels
     _ = @add(waiting)

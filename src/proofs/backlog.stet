@@ -158,3 +158,17 @@ proof fn sorting_adds_none(earlier: Backlog, moved: [Waiting], later: Backlog, t
     }
   }
 }
+
+proof fn arrived_earlier(backlog: Backlog, moved: [Waiting]) {
+  require is_moving_order(moved, all_in(backlog.levels))
+  claim every item in moved { item.arrival < backlog.arrivals }
+
+  prove every level in backlog.levels {
+    every item in level.items() { item.arrival < backlog.arrivals }
+  } by {
+    prove said_by(item.source, level.items()).has(item)
+    prove level.holds(item)
+  }
+
+  prove every item in all_in(backlog.levels) { item.arrival < backlog.arrivals }
+}
