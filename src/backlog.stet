@@ -297,7 +297,7 @@ pub fn Backlog.choose(edit self, take chosen: Choice, now: MonotonicTime) -> Fro
   for index, edit level in @levels {
     invariant are_sorted_into(@levels, all, @chosen)
 
-    level.keep_credit_from(previous[index])
+    level.keep_turns_from(previous[index])
   }
 
   prove every talker: DeviceId { @has_none_from(talker) or not live.has_none_from(talker) } by {

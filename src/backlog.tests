@@ -227,6 +227,18 @@ test "a listener that keeps repeating its choice still gets a long report" {
   expect sent.has(long.join(""))
 }
 
+test "a choice doesn't change which of two talkers' calls is next" {
+  var backlog = new_backlog()
+  for i, talker in [0, 1, 1, 1, 0, 0] { backlog.hear([padded("CDDSC,{i}", 50)], talker) }
+  for _ in 0..2 {
+    expect backlog.next(max(at(0s), backlog.free_at())) is not none
+  }
+
+  var steady = copy backlog
+  _ = backlog.choose(new_backlog().chosen, at(0s))
+  expect backlog.drain() == steady.drain()
+}
+
 test "choices about other types make no difference to whose turn it is" (
   seed: u64,
   choices: List<Priority?>,

@@ -495,8 +495,8 @@ pub spec fn is_unexpired_part(earlier: Level, now: MonotonicTime, later: Level) 
   }
 }
 
-// Gives each talker the credit that it had in `earlier`.
-pub fn Level.keep_credit_from(edit self, earlier: Level) {
+// Gives each talker the credit that it had in `earlier`, and its place there, which settles ties.
+pub fn Level.keep_turns_from(edit self, earlier: Level) {
   claim @bytes() == (old self).bytes()
   claim every talker: DeviceId { @queue_of(talker) == (old self).queue_of(talker) }
 
@@ -507,6 +507,13 @@ pub fn Level.keep_credit_from(edit self, earlier: Level) {
       lane.credit = same.credit
     }
   }
+
+  spec unsorted = @lanes
+  @lanes.sort_by_int(lane => {
+    earlier.lanes.find_where(each => each.source == lane.source) else earlier.lanes.size
+  })
+
+  proof order_of_lanes_is_free(unsorted, @lanes)
 }
 
 spec fn differ_only_in_credit(earlier: [Lane], later: [Lane]) -> Bool {

@@ -1,4 +1,4 @@
-// The lemmas about a queue's distress reports and its ordinary ones.
+// The lemmas about distress reports in a queue, and about the order of lanes.
 part of level
 
 pub proof fn are_told_apart(ordinary: [Waiting], distress: [Waiting]) {
@@ -30,4 +30,14 @@ proof fn cut_spares_distress(rest: [Waiting], queue: [Waiting]) {
     prove in_losing_order(rest) == ordinary_in(queue)[lost..] + distress_in(queue)
     prove every item in distress_in(queue) { in_losing_order(rest).has(item) }
   }
+}
+
+proof fn order_of_lanes_is_free(earlier: [Lane], later: [Lane]) {
+  require are_tidy(earlier), is_permutation(later, earlier)
+  claim are_tidy(later) and total_of(later) == total_of(earlier)
+  claim every talker: DeviceId { queue_in(later, talker) == queue_in(earlier, talker) }
+
+  prove every lane in later { earlier.has(lane) }
+  prove every lane in earlier { later.has(lane) }
+  prove are_tidy(later)
 }
