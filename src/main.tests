@@ -18,7 +18,8 @@ const config = """
   \{"ports": [
     \{"name": "fast", "listen": "127.0.0.1:8090", "bytes_per_second": 100000,
      "wants": \{"other": 5}},
-    \{"name": "radio", "listen": "127.0.0.1:10111", "wants": \{"RMC": 1, "WPL": 2}}
+    \{"name": "radio", "listen": "127.0.0.1:10111", "wants": \{"RMC": 1, "WPL": 2}},
+    \{"name": "fast", "listen": "127.0.0.1:10112"}
   ]}
   """
 
@@ -333,8 +334,9 @@ test "a connection that's still open, or is on another port, is a separate instr
   with_devices(["bridge", "display"], () => {
     choose("display", "480,other:5")
     say("bridge", makers_backlog() + nmea("SDDPT,9.0,0"))
-    second = each("another bridge", "radio")
-    if second == "radio" { close("bridge") }
+    connect_to("namesake", 10112)  // Its port has the same name as the bridge's.
+    second = each("another bridge", "radio", "namesake")
+    if second != "another bridge" { close("bridge") }
     scenarios.wait(500ms)
     say(second, nmea("SDDPT,2.0,0"))
     received = receive("display", 10s)

@@ -27,6 +27,7 @@ def nmea(body):
 
 
 DISTRESS = nmea("CDDSC,12,3380400790,12,06,00,1423108312,2019,,,S,E")
+LARGEST = b"".join(nmea(f"GPRTE,99,{part},c,0,".ljust(506, "x")) for part in range(1, 100))
 
 
 def connect(port, receive_buffer=None):
@@ -97,17 +98,49 @@ def a_stalled_listener_is_not_buried_and_still_talks():
 
 
 def the_largest_report_reaches_a_full_port():
-    report = b"".join(nmea(f"GPRTE,99,{part},c,0,".ljust(506, "x")) for part in range(1, 100))
-    assert len(report) == 99 * 512
+    assert len(LARGEST) == 99 * 512
     tablets = [connect(TABLET) for _ in range(32)]
     with connect(INSTRUMENTS) as plotter:
-        plotter.sendall(report)
+        plotter.sendall(LARGEST)
         for tablet in tablets:
-            assert read_until(tablet, report[-512:]) == report
+            assert read_until(tablet, LARGEST[-512:]) == LARGEST
             tablet.close()
 
 
-def hang_up_after_saying(words):
+def the_largest_report_does_not_hold_up_a_slow_line():
+    depth = nmea("SDDPT,3.0,0")
+    with connect(INSTRUMENTS) as plotter, connect(RADIO) as radio:
+        plotter.sendall(LARGEST * 3 + depth)
+        assert read_until(radio, depth) == depth
+
+
+def a_call_gets_through_its_own_connections_flood():
+    flood = b"".join(nmea(f"GPWPL,{i}".ljust(74, "x")) for i in range(5000))
+    with connect(INSTRUMENTS) as receiver, connect(RADIO) as radio:
+        receiver.sendall(flood[:40_000] + DISTRESS + flood[40_000:] + nmea("PMUXS"))
+        read_until(receiver, b"\n")
+
+        # The 500 waypoints before it would take the line over a minute.
+        assert read_until(radio, DISTRESS).index(DISTRESS) < 2000
+
+
+def a_bridge_that_reconnects_leaves_no_old_depth():
+    backlog = b"".join(nmea(f"PFEC,{i},".ljust(74, "x")) for i in range(20))
+    end, new = nmea("PFEC,end"), nmea("SDDPT,2.0,0")
+    with connect(RADIO) as display:
+        display.sendall(nmea("PMUXS,480,other:5"))
+        read_until(display, b"\n")
+        with connect(INSTRUMENTS) as bridge:
+            bridge.sendall(backlog + nmea("SDDPT,9.0,0") + end)
+            bridge.shutdown(socket.SHUT_WR)
+            assert bridge.recv(1) == b""  # The hub now knows that the connection has ended.
+        with connect(INSTRUMENTS) as bridge:
+            bridge.sendall(new)
+            received = read_until(display, end)
+        assert new in received and received.replace(new, b"") == backlog + end, received
+
+
+def hang_up_after_saying(words, last):
     """Has the hub find a device's words only after its connection is reset, as a busy hub may."""
     with connect(TABLET) as listener:
         device = connect(TABLET)
@@ -118,22 +151,23 @@ def hang_up_after_saying(words):
         device.sendall(words)
         device.close()
         hub.send_signal(signal.SIGCONT)
-        return read_until(listener, DISTRESS)
+        return read_until(listener, last)
 
 
 def a_call_outlives_its_radio():
-    assert hang_up_after_saying(nmea("PMUXS,480") + DISTRESS) == DISTRESS
+    assert hang_up_after_saying(nmea("PMUXS,480") + DISTRESS, DISTRESS) == DISTRESS
 
 
 def all_that_arrived_is_passed_on_wherever_a_write_fails():
     """The reply to a request is the write that fails, whatever has been read by then."""
-    rng = random.Random(0)
+    rng, last = random.Random(0), nmea("GPWPL,last")
     for count in [1, 2, 3, 5, 20, 50, 100, 250] * 2:
         lines = [nmea(f"GPRTE,2,{part},c,0,{'x' * rng.randrange(120)}") for part in (1, 2) * count]
-        lines.append(DISTRESS)
+        lines.append(last)
         said = b"".join(lines)
         lines.insert(rng.randrange(len(lines)), nmea("PMUXS,480"))
-        assert hang_up_after_saying(b"".join(lines)) == said, f"{count} routes were cut short"
+        heard = hang_up_after_saying(b"".join(lines), last)
+        assert heard == said, f"{count} routes were cut short"
 
 
 with open("boat.json", "w") as file:
@@ -144,6 +178,9 @@ try:
         assert hub.stdout.readline().startswith(b"listening"), "the hub didn't start"
     a_flood_leaves_readings_and_reports_intact()
     the_largest_report_reaches_a_full_port()
+    the_largest_report_does_not_hold_up_a_slow_line()
+    a_call_gets_through_its_own_connections_flood()
+    a_bridge_that_reconnects_leaves_no_old_depth()
     a_stalled_listener_is_not_buried_and_still_talks()
     all_that_arrived_is_passed_on_wherever_a_write_fails()
     a_call_outlives_its_radio()
