@@ -1,28 +1,10 @@
 # Notes
 
 ## Open questions about the spec
-- **How does a listener choose?** A plotter or a radio can only be pointed at a TCP port. So the
-  owner gives each port a choice in a file, and a listener that's able to can send its own.
-- **Are five seconds between parts too many?** A satellite list has no id. If the end of one and the
-  start of the next vanish without a trace, as with a loose plug, the two halves pass for one
-  report. A shorter limit would make that rarer, but would drop the reports of a slow talker.
-  Halves are also joined if two GPS units with one talker interleave their lists on one connection,
-  or if a repeater skips the start of an echo in the middle of a list of its own.
-- **Are the multipart types right?** They haven't been checked against the standard. The parts of a
-  type that isn't listed go out one by one. A report is dropped without a word if its
-  later parts leave the id empty, as a route's may to save bytes, or if it has over 99 parts. Taking
-  an empty id for the latest report's would deliver those routes, but could join two of them.
-- **Are these all readings?** A newer one replaces an older one for an XDR switch, so a bilge switch
-  that closes and opens again may never be shown closed. It also does for two XDRs of one type with
-  no names, and for two constellations that both use GNGSV, or GNGSA with no first satellite.
-  Keeping them all would cost a slow line more.
-- **How is an echo told from agreement?** It isn't. If a device's own sensor reads just what the
-  device was sent, that reading is dropped. And two devices that each take over five seconds to
-  repeat a sentence pass it to and fro for ever. A longer memory would trade one for the other.
-- **Is a low priority owed a share?** No. If higher priorities fill a line, lower ones get nothing.
-  Capacity is shared out among the instruments at one priority.
-- **Does the hub ever make the call?** No, it only accepts connections. A serial bridge has to be
-  set up as a TCP client.
+- **Should a distress report be let through when it's too long?** Today it isn't, since rule 8 has
+  no exception. It takes a slow line: a two-part beacon text of 115 bytes is dropped below 58 bytes
+  a second, if something is ranked above VDM. A DSC call or a MOB has one part, so it's never too
+  long.
 
 ## Rules that must always hold
 1. A sentence with a bad checksum is never forwarded, and good ones go out byte for byte.
@@ -39,12 +21,19 @@
    listener ranks another type above it.
 
 ## Other rules that a user would notice
+- The hub only accepts connections, and never makes one. Each starts with its port's choice, from
+  the owner's file, and a listener that's able to can send its own.
+- Priorities are strict. If higher ones fill a line, lower ones get nothing. Capacity is shared out
+  among the connections at one priority.
 - A sentence needs a checksum, in either case, ends with CR LF or LF, and has at most 512 bytes.
 - `$` and `!` always begin a sentence, so neither can be inside one, and nor can `*` or a control
   character. Bytes between sentences are skipped, including TAG blocks.
 - The multipart types are listed in src/multipart.stet. A report has at most 99 parts, which come
   in order from one connection, at most 5 seconds apart. A connection may have 32 unfinished, and
   32 more that began as echoes.
+- A report is dropped without a word if it has over 99 parts, or if a later part leaves its id
+  empty. The parts of a type that isn't listed go out one by one.
+- A VER has its total in field 1, its number in field 2 and its id in field 10.
 - A damaged sentence drops all of its talker's unfinished reports, since it may have been a part.
   So does a stray line that ends in a checksum, which is a sentence that has lost its start.
 - A GSV part whose count of satellites (field 3, as written) differs from an earlier part's is
@@ -56,7 +45,7 @@
 - A DSC call doesn't wait for the DSE that may follow it, so a lost DSE can't lose a distress call.
 - The readings are listed in src/readings.stet. One replaces another only if it has the same
   connection, talker, type and subject, such as the same engine or AIS vessel. An AIS distress
-  beacon's position isn't treated as a reading.
+  beacon's position isn't treated as a reading. Every XDR is one, even a switch's.
 - A reading also drops any waiting one of its talker, type and subject that came by a connection to
   the same port that has since ended, even one that waits for the new connection itself. It then
   queues as usual, and all else from the ended connection is still delivered. Connections that are
@@ -71,6 +60,8 @@
 - An echo has the type and fields of a sentence that the same connection was sent, whatever its
   talker. It counts as one for twice its report's time on the line, and 5 seconds more. A repeat
   that's later than that, has reworded fields or comes by another connection is forwarded.
+- An echo isn't told from agreement, so a device's own reading is dropped if it was just sent the
+  same.
 - A multipart report is an echo if all its parts are, even of different reports. An echo may come
   between the parts of the device's own report.
 - A connection's first echo and its first damaged sentence are logged.
