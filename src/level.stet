@@ -389,32 +389,15 @@ fn make_room(edit lanes: List<Lane>) {
   claim lanes == old lanes or any talker: DeviceId { had_to_lose(talker, old lanes, lanes) }
 
   while is_overfull(lanes) {
-    invariant lanes == old lanes or any talker: DeviceId { had_to_lose(talker, old lanes, lanes) }
-    invariant are_tidy(lanes) and total_of(lanes) <= total_of(old lanes)
-    invariant if total_of(old lanes) <= capacity { lanes == old lanes }
     invariant every talker: DeviceId {
       is_cut_from(queue_in(lanes, talker), queue_in(old lanes, talker))
     }
 
-    invariant every talker: DeviceId {
-      owed = queue_in(old lanes, talker)
-      queue_in(lanes, talker) == owed or has_none_over(lanes, bytes_in(owed))
-    }
-
     fullest = lanes.find_max_by(lane => lane.size) else panic("some lane has the bytes")
     spec loser = lanes[fullest]
-    spec earlier = lanes
-    prove queue_in(lanes, loser.source) == loser.items()
     prove has_none_over(lanes, loser.size)
-    prove if queue_in(lanes, loser.source) == queue_in(old lanes, loser.source) {
-      loser.size == bytes_in(queue_in(old lanes, loser.source))
-    }
 
-    prove has_none_over(lanes, bytes_in(queue_in(old lanes, loser.source)))
     _ = remove_from(edit lanes, fullest, :for_room)
-    prove every talker: DeviceId {
-      bytes_in(queue_in(lanes, talker)) <= bytes_in(queue_in(earlier, talker))
-    }
 
     prove had_to_lose(loser.source, old lanes, lanes)
   }

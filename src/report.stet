@@ -72,11 +72,7 @@ fn tells_of_distress(parts: Parts) -> Bool {
 proof fn distress_is_no_reading(parts: Parts) {
   claim not tells_of_distress(parts) or subject_of(parts[0]) is none
 
-  spec message = parts.flat_map(part => part.field(5))
-  spec start = parts[0].field(5)
   prove parts == [parts[0]] + parts[1..]
-
-  prove if start.size >= 7 { ais.mmsi_in(message) == ais.mmsi_in(start) }
 }
 
 // Returns none if the sentence is only a part.

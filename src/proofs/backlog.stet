@@ -35,7 +35,6 @@ proof fn one_more_fills(earlier: Level, items: [Waiting], fresh: Waiting, later:
   claim is_filled_from(later, items + [fresh])
 
   queue = earlier.queue_of(fresh.source)
-  prove every item in queue { in_losing_order(queue).has(item) }
   prove every item in queue { items.has(item) and item.source == fresh.source }
   joins_last_to_lose(queue, fresh)
   prove every talker: DeviceId {

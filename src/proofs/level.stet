@@ -39,5 +39,4 @@ proof fn order_of_lanes_is_free(earlier: [Lane], later: [Lane]) {
 
   prove every lane in later { earlier.has(lane) }
   prove every lane in earlier { later.has(lane) }
-  prove are_tidy(later)
 }
