@@ -1,24 +1,30 @@
 # Notes
 
 ## Open questions about the spec
-- **Should a distress report be let through when it's too long?** Today it isn't, since rule 8 has
-  no exception. It takes a slow line: a two-part beacon text of 115 bytes is dropped below 58 bytes
-  a second, if something is ranked above VDM. A DSC call or a MOB has one part, so it's never too
-  long.
+- **Should a switch's notice give way when its priority is full?** Today it doesn't, since it's an
+  ordinary TXT. Like any instrument's, it takes turns on the line, and if 64 KiB is already waiting
+  at its priority, the connection with the most there loses a report to it. So rule 11 is read as
+  being about the switch itself, and not about the line and the room that its notice takes.
 
 ## Rules that must always hold
 1. A sentence with a bad checksum is never forwarded, and good ones go out byte for byte.
 2. A multipart report is delivered whole, with nothing between its parts, or dropped whole.
 3. A chatty instrument can't crowd out a listener's higher-priority readings.
 4. A listener gets only the types that it chose, and no faster than the rate that it chose.
-5. A waiting reading gives way only to a newer reading of the same thing. A distress call is never
-   mistaken for a stale reading.
+5. A waiting reading gives way only to a newer reading of the same thing, or to a switch in its
+   group. A distress call is never mistaken for a stale reading.
 6. What a device repeats after it was just sent it goes no further, and nobody is sent their own
    sentence.
 7. A distress report never waits behind, or is dropped in favor of, an ordinary report waiting from
    the same connection at the same priority.
 8. A multipart report never starts on a listener's line if it would take over two seconds and the
-   listener ranks another type above it.
+   listener ranks another type above it. That goes for a distress report too.
+9. A report of a group's type never starts on a listener's line unless it came from that group's
+   active port.
+10. A healthy active port never gives way to one listed after it, and an unhealthy port never takes
+    over.
+11. No group or switch holds back or drops a report of a type outside that group, such as a distress
+    call.
 
 ## Other rules that a user would notice
 - The hub only accepts connections, and never makes one. Each starts with its port's choice, from
@@ -42,6 +48,22 @@
   unless the choice ranks nothing above its type. It's dropped for that listener, even if it's a
   distress report, and replaces and displaces nothing. A new choice judges what's waiting in the
   same way. Each connection's first such drop is logged, with its port and the type.
+- A group's port is healthy while its latest key report was good and came at most the timeout ago.
+  Other types, damaged sentences, echoes and hanging up change nothing. A GGA's field 6 is read as a
+  number, so `01` is good. At start-up the first port is active, as if it had just sent a good one.
+- The active port changes only when a listed port sends a key report, which is counted first. If
+  the active port then isn't healthy, the first healthy one takes over, if any. Otherwise the sender
+  does, if it's listed earlier and has been healthy for the recovery time. That starts again after a
+  bad key report or a gap of more than the timeout.
+- A report of a group's type is judged once it's whole and any switch has been made, even if its
+  first parts came earlier. Unless its port is then active, it's dropped for good, and replaces and
+  displaces nothing. The first that a connection sends for a group that doesn't list its port is
+  logged, once for all groups.
+- A switch drops all that waits of the group's types, even from a connection that has ended. A
+  report that's on a line finishes.
+- The notices of all groups come from one instrument, the hub, so they keep their order. They go to
+  the new port's devices too, and never expire. One may come before or after the report that caused
+  it.
 - A DSC call doesn't wait for the DSE that may follow it, so a lost DSE can't lose a distress call.
 - The readings are listed in src/readings.stet. One replaces another only if it has the same
   connection, talker, type and subject, such as the same engine or AIS vessel. An AIS distress
@@ -77,5 +99,5 @@
   its reports from the higher priority. Talkers keep the turns that they've earned at each priority.
 - Only the latest request is sure to be answered. PMUXS and PMUXR sentences are never forwarded.
 - A port takes 32 connections. A silent one stays open, and one that closes its sending side ends.
-  What a device said before it hung up is still passed on.
+  What a device said before it hung up is still passed on, under the usual rules.
 - A listener gets nothing from before it connected, and what's waiting is lost at a shutdown.
