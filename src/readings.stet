@@ -17,22 +17,33 @@ pub fn subject_of(sentence: Sentence) -> List<u8>? {
   concat([sentence.address(), ",", try detail_of(sentence)])
 }
 
+// Returns whether every sentence of this type is a reading. Only some VDMs and VDOs are.
+pub fn is_always_reading(kind: [u8]) -> Bool {
+  claim result == is_reading_type(kind)
+
+  match kind {
+    "RMC" | "GGA" | "GLL" | "GNS" | "GST" | "VTG" | "ZDA" | "GSA" | "GSV" => true  // the fix
+    "HDG" | "HDM" | "HDT" | "THS" | "ROT" | "RSA" => true                          // steering
+    "DBK" | "DBS" | "DBT" | "DPT" | "MTW" | "VBW" | "VDR" | "VHW" | "VLW" => true  // the water
+    "MDA" | "MMB" | "MTA" | "MWD" | "MWV" | "VWR" | "VWT" => true                  // the weather
+    "APB" | "BOD" | "BWC" | "BWR" | "RMB" | "XTE" => true                          // the active leg
+    "RPM" | "TTM" | "XDR" => true                                                  // other sensors
+    else => false
+  }
+}
+
 // Returns what tells apart the readings of one type from one talker.
 fn detail_of(sentence: Sentence) -> List<u8>? {
-  match sentence.kind() {
-    "RMC" | "GGA" | "GLL" | "GNS" | "GST" | "VTG" | "ZDA" => []                  // the fix
-    "HDG" | "HDM" | "HDT" | "THS" | "ROT" | "RSA" => []                          // steering
-    "DBK" | "DBS" | "DBT" | "DPT" | "MTW" | "VBW" | "VDR" | "VHW" | "VLW" => []  // the water
-    "MDA" | "MMB" | "MTA" | "MWD" | "VWR" | "VWT" => []                          // the weather
-    "APB" | "BOD" | "BWC" | "BWR" | "RMB" | "XTE" => []                          // the active leg
-    "MWV" => copy sentence.field(2)                                              // true or apparent
-    "TTM" => copy sentence.field(1)                                              // the radar target
-    "RPM" => concat([sentence.field(1), ",", sentence.field(2)])                 // the engine
+  kind = sentence.kind()
+  match kind {
+    "MWV" => copy sentence.field(2)                               // true or apparent
+    "TTM" => copy sentence.field(1)                               // the radar target
+    "RPM" => concat([sentence.field(1), ",", sentence.field(2)])  // the engine
     "XDR" => transducers(sentence)
     "GSA" => constellation(sentence)
     "GSV" => signal(sentence)
     "VDM" | "VDO" => "{try positioned_vessel(sentence.field(5))}".into_bytes()
-    else => none
+    else => if is_always_reading(kind) { [] } else { none }
   }
 }
 
@@ -74,14 +85,18 @@ fn positioned_vessel(payload: [u8]) -> Int? {
   if ais.is_beacon(mmsi) { none } else { mmsi }
 }
 
-// The claims have their own list of the types, so that a slip in either list shows.
 spec fn is_reading(sentence: Sentence) -> Bool {
-  match sentence.kind() {
+  if sentence.kind() is "VDM" | "VDO" { return is_ordinary_position(sentence.field(5)) }
+  is_reading_type(sentence.kind())
+}
+
+// The claims have their own list of the types, so that a slip in either list shows.
+spec fn is_reading_type(kind: [u8]) -> Bool {
+  match kind {
     "APB" | "BOD" | "BWC" | "BWR" | "DBK" | "DBS" | "DBT" | "DPT" | "GGA" | "GLL" => true
     "GNS" | "GSA" | "GST" | "GSV" | "HDG" | "HDM" | "HDT" | "MDA" | "MMB" | "MTA" => true
     "MTW" | "MWD" | "MWV" | "RMB" | "RMC" | "ROT" | "RPM" | "RSA" | "THS" | "TTM" => true
     "VBW" | "VDR" | "VHW" | "VLW" | "VTG" | "VWR" | "VWT" | "XDR" | "XTE" | "ZDA" => true
-    "VDM" | "VDO" => is_ordinary_position(sentence.field(5))
     else => false
   }
 }

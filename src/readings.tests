@@ -10,6 +10,9 @@ fn gsa(first_satellite: Str, system: Str = "") -> Text {
 expect positioned_vessel("177KQJ5000G?tO`K>RA1wUbN0TKH") == 477_553_000
 expect positioned_vessel("B52K>;h00Fc>jpUlNV@ikwpUoP06") == 338_087_471
 
+expect is_always_reading(each("RMC", "GSV", "MWV", "XDR"))
+expect not is_always_reading(each("DSC", "TXT", "VDM", "VDO", "GPRMC", "rmc", "other", ""))
+
 test "a new value is a reading of the same thing" {
   (older, newer) = each(
     ("SDDPT,4.2,0.5", "SDDPT,3.9,0.5"),
