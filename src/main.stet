@@ -11,7 +11,7 @@ import ./talk
 // The exit code is 2 for a bad option or config file, and 1 for any other failure.
 fn main() {
   _ = cli.read<ports.Options>("boatmux")
-  all_ports = ports.load()
+  (all_ports, _) = ports.load()
   with Hub = hub.new() { _ = tasks.map(all_ports, serve) }
 }
 

@@ -456,6 +456,80 @@ test "a mistake in the config file is named, and stops the hub" {
   })
 }
 
+const position = `"types": ["RMC", "GGA", "GSV"], "prefer": ["gps", "plotter"]`
+
+// Returns a config file with these groups, and with `more_ports` after the usual five.
+fn config_with(groups: [Text], plotter_wants: Str = "", more_ports: [Text] = []) -> Text {
+  more = List.filled_by(more_ports.size, i => {
+    ", \{\"name\": \"{more_ports[i]}\", \"listen\": \"127.0.0.1:{10120 + i}\"}"
+  })
+
+  """
+    \{"ports": [
+      \{"name": "gps", "listen": "127.0.0.1:8090"},
+      \{"name": "plotter", "listen": "127.0.0.1:10111", "wants": \{{plotter_wants}}},
+      \{"name": "instruments", "listen": "127.0.0.1:10112"},
+      \{"name": "tablet", "listen": "127.0.0.1:10113", "bytes_per_second": 11520,
+       "wants": \{"other": 5}},
+      \{"name": "radio", "listen": "127.0.0.1:10114", "wants": \{"GSV": 1, "RMC": 2, "DPT": 3}}
+      {more.join("")}],
+     "sources": [{groups.map(group => "\{{group}}").join(", ")}]}
+    """
+}
+
+fn with_types(types: Str) -> Text { "\"types\": [{types}], \"prefer\": [\"gps\"]" }
+
+fn with_prefer(names: Str) -> Text { "\"types\": [\"RMC\"], \"prefer\": [{names}]" }
+
+test "a mistake in a group is named, and stops the hub before it listens" {
+  mistakes: List<(List<Text>, Text)> = [
+    ([with_types(`"RMC", "DSC"`)], `"DSC" isn't always a reading`),
+    ([with_types(`"RMC", "VDM"`)], `"VDM" isn't always a reading`),
+    ([with_types(`"RMC", "VDO"`)], `"VDO" isn't always a reading`),
+    ([with_types(`"RMC", "other"`)], `"other" isn't always a reading`),
+    ([with_types(`"GSV", "RMC"`)], `"GSV" can't be the key`),
+    ([with_types("")], "at least one type"),
+    ([with_types(`"RMC", "GGA", "RMC"`)], `"RMC" is named twice`),
+    ([position, with_types(`"GGA"`)], `"GGA" is named twice`),
+    ([with_prefer("")], "at least one port"),
+    ([with_prefer(`"gps", "gps"`)], `"gps" is named twice`),
+    ([with_prefer(`"gsp"`)], `"gsp" isn't the name of exactly one port`),
+    ([with_prefer(`"twin"`)], `"twin" isn't the name of exactly one port`),
+    ([with_prefer(`"gps,aft"`)], `"gps,aft" isn't 1 to 20`),
+    ([with_prefer(`""`)], "isn't 1 to 20"),
+    ([with_prefer(`"ré"`)], "isn't 1 to 20"),
+    ([with_prefer(`"twenty-one characters"`)], "isn't 1 to 20"),
+    ([position + `, "timeout_seconds": 0`], "1 to 60"),
+    ([position + `, "timeout_seconds": 61`], "1 to 60"),
+    ([position + `, "timeout_seconds": 1.5`], "timeout_seconds"),
+    ([position + `, "recover_seconds": -1`], "0 to 300"),
+    ([position + `, "recover_seconds": 301`], "0 to 300"),
+  ]
+  (groups, message) = each(mistakes)
+  file =
+    config_with(groups, more_ports: ["twin", "twin", "gps,aft", "", "ré", "twenty-one characters"])
+  scenarios.run(main, autostart: false, files: [("boat.json", file)], () => {
+    outcome = run_command("--config boat.json")
+    expect outcome.exit_code == 2 and outcome.stdout == ""
+    expect outcome.stderr.contains(message)
+  })
+}
+
+test "a group at the limits starts, and other ports may have any name" {
+  group = each(
+    with_prefer(`"gps"`) + `, "timeout_seconds": 1, "recover_seconds": 0`,
+    with_prefer(`"gps", "Aft GPS-2 of 20 char"`)
+      + `, "timeout_seconds": 60, "recover_seconds": 300`,
+  )
+  file = config_with([group], more_ports: ["Aft GPS-2 of 20 char", "twin", "twin", "gps,aft"])
+  scenarios.run(main, settings: ["--config", "boat.json"], files: [("boat.json", file)], () => {
+    connect_to("tablet", 10113)
+    say("tablet", "")
+    say("gps", fix)
+    expect receive("tablet") == fix
+  })
+}
+
 test "a web page can't post a sentence" {
   with_devices(["plotter"], () => {
     path = "x".repeat(each(0, 5000))

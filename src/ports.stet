@@ -1,4 +1,5 @@
-// The owner's file, which lists the hub's ports and what each one's devices are sent.
+// The owner's file, which lists the hub's ports, what each one's devices are sent, and which ports
+// are the preferred sources of some readings.
 import cli
 import json { Json }
 import net
@@ -6,13 +7,15 @@ import settings
 import system
 import ./choice { Choice, Wants }
 import ./device { PortId }
+import ./group { GroupType, Rule, Source }
 import ./pace { BytesPerSecond }
 
 pub data Options is cli.Cli {
   config: cli.File,  // the JSON file that lists the ports
 }
 
-data Config is Json { ports: List<Entry> } where not ports.is_empty(), "needs at least one port"
+data Config is Json { ports: List<Entry>, sources: List<GroupEntry> = [] }
+  where not ports.is_empty(), "needs at least one port"
 
 data Entry is Json {
   name: Text,
@@ -21,15 +24,75 @@ data Entry is Json {
   wants: Wants = Map(),
 }
 
+type TimeoutSeconds = Int where 1 <= it <= 60
+type RecoverSeconds = Int where 0 <= it <= 300
+
+data GroupEntry is Json {
+  types: List<Text>,
+  prefer: List<Text>,
+  timeout_seconds: TimeoutSeconds = 3,
+  recover_seconds: RecoverSeconds = 10,
+}
+
 pub data Port { id: PortId, name: Text, host: net.Host, number: net.Port, choice: Choice }
 
-pub fn load() -> List<Port> {
+// Returns the ports, and a rule for each group. No type is in two groups.
+pub fn load() -> (List<Port>, List<Rule>) {
   config = settings.load(() => settings.read_json<Config>(cli.given<Options>().config.path()))
-  List.filled_by(config.ports.size, index => {
+  ports = List.filled_by(config.ports.size, index => {
     entry = config.ports[index]
     (host, number) = settings.parse_address(entry.listen)
       else fail settings.invalid("listen", "must be HOST:PORT, for the port named {entry.name}")
     chosen = Choice { rate: entry.bytes_per_second, wants: entry.wants }
     Port { id: PortId(index), name: entry.name, host, number, choice: chosen }
   })
+
+  rules = config.sources.map(entry => rule_from(entry, ports))
+  if first_repeat(config.sources.flat_map(entry => entry.types)) is some(kind) {
+    fail settings.invalid("types", "{kind} is named twice")
+  }
+
+  (ports, rules)
+}
+
+fn rule_from(entry: GroupEntry, ports: [Port]) -> Rule {
+  types = entry.types.map(kind => {
+    GroupType.of(kind) else fail settings.invalid("types", "{kind} isn't always a reading")
+  })
+
+  key = types.first() else fail settings.invalid("types", "needs at least one type")
+  if not group.is_key(key) {
+    fail settings.invalid(
+      "types",
+      "{key} can't be the key, which is RMC, GGA, MWV, DPT, DBT, HDG, HDM or HDT",
+    )
+  }
+
+  prefer = entry.prefer.map(name => source_named(name, ports))
+  if prefer.is_empty() { fail settings.invalid("prefer", "needs at least one port") }
+  if first_repeat(entry.prefer) is some(name) {
+    fail settings.invalid("prefer", "{name} is named twice")
+  }
+
+  Rule { types, prefer, timeout: 1s * entry.timeout_seconds, recovery: 1s * entry.recover_seconds }
+}
+
+// The name goes into a sentence, so it has to be short and plain.
+fn source_named(name: Str, ports: [Port]) -> Source {
+  is_plain = name.bytes.all(byte => byte is 'A'..='Z' | 'a'..='z' | '0'..='9' | ' ' | '-')
+  if not is_plain or not (1 <= name.size <= 20) {
+    fail settings.invalid("prefer", "{name} isn't 1 to 20 ASCII letters, digits, spaces or hyphens")
+  }
+
+  [port] = ports.filter(each => each.name == name)
+    else fail settings.invalid("prefer", "{name} isn't the name of exactly one port")
+  Source { port: port.id, name }
+}
+
+fn first_repeat(names: [Text]) -> read Text? {
+  for index, name in names {
+    if names[..index].has(name) { return name }
+  }
+
+  none
 }
