@@ -1,13 +1,16 @@
-// The state that all connections share: who is connected, and what waits to be sent to each.
+// The state that all connections share: who is connected, what waits to be sent to each, and which
+// port each group's reports are taken from.
 import tasks
 import ./backlog { Backlog, is_offered, is_updated }
 import ./choice { Choice }
 import ./device { DeviceId, PortId }
+import ./group { Group }
 import ./report { Report }
 
 pub shared port Hub = Devices { join, leave, publish, choose, answer, has_waiting, free_at, next }
 
 pub type Devices {
+  groups: List<Group>,
   backlogs: Map<DeviceId, Backlog> = Map(),
   connected: Set<DeviceId> = Set(),
   unwarned: Map<DeviceId, Text> = Map(),  // Each has its port's name, until it loses a long report.
@@ -24,7 +27,7 @@ spec fn keeps_others(earlier: Devices, id: DeviceId, later: Devices) -> Bool {
   }
 }
 
-pub fn new() -> Devices { Devices {} }
+pub fn new(take groups: List<Group> = []) -> Devices { Devices { groups } }
 
 const output_added = tasks.Notify.new()
 
@@ -54,9 +57,32 @@ fn Devices.leave(edit self, id: DeviceId) {
   @unwarned.swap_remove(id)
 }
 
+// What became of a report. Its group may list its port as a standby, or not at all.
+pub type Outcome = passed_on | standby | unlisted
+
+// Passes a report on, unless it's of a group's type and its port isn't then the active one.
+fn Devices.publish(
+  edit self,
+  source: DeviceId,
+  report: Frozen<Report>,
+  now: MonotonicTime,
+) -> Outcome {
+  if edit @groups.first_where(each => each.rule.has(report.kind())) is some(group) {
+    if group.rule.rank_of(source.port) is none { return :unlisted }
+    if group.hear(source.port, report, now) is some(previous) {
+      Log.line("switched {group.rule.key()} from {previous.name} to {group.source().name}")
+    }
+
+    if group.source().port != source.port { return :standby }
+  }
+
+  @pass_on(source, report, now)
+  :passed_on
+}
+
 // Offers a report to every device but the one that it came from. What it outdates is dropped for
 // that one too.
-fn Devices.publish(edit self, source: DeviceId, report: Frozen<Report>, now: MonotonicTime) {
+fn Devices.pass_on(edit self, source: DeviceId, report: Frozen<Report>, now: MonotonicTime) {
   claim every id, earlier in old @backlogs {
     @backlogs.get(id) is some(later)
       and is_published(earlier, id, source, report, @connected, now, later)

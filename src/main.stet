@@ -4,6 +4,7 @@ must only panic explicitly
 import cli
 import tasks
 import server/listener
+import ./group { Group }
 import ./hub { Hub }
 import ./ports { Port }
 import ./talk
@@ -11,8 +12,9 @@ import ./talk
 // The exit code is 2 for a bad option or config file, and 1 for any other failure.
 fn main() {
   _ = cli.read<ports.Options>("boatmux")
-  (all_ports, _) = ports.load()
-  with Hub = hub.new() { _ = tasks.map(all_ports, serve) }
+  (all_ports, rules) = ports.load()
+  groups = rules.map(rule => Group.new(rule, Clock.monotonic()))
+  with Hub = hub.new(groups) { _ = tasks.map(all_ports, serve) }
 }
 
 fn serve(port: Port) {

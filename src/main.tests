@@ -530,6 +530,163 @@ test "a group at the limits starts, and other ports may have any name" {
   })
 }
 
+const quick_position = position + `, "timeout_seconds": 2, "recover_seconds": 3`
+
+// A device says something, this long after start-up. It hangs up if that's nothing.
+type Cue = (Duration, Text, Text)
+
+// Starts the hub with a device on each port, and plays the cues. Then `check` is given the log.
+fn with_cues(cues: [Cue], check: fn([Text]), file: Text = config_with([quick_position])) {
+  scenarios.run(main, settings: ["--config", "boat.json"], files: [("boat.json", file)], () => {
+    start = Clock.monotonic()
+    since = checkpoint()
+    for i, name in ["plotter", "instruments", "tablet", "radio"] {
+      connect_to(name, net.Port(10111 + i))
+      say(name, "")
+    }
+
+    for (time, device, text) in cues.sorted_by(cue => cue.0) {
+      expect Clock.monotonic() <= start + time
+      scenarios.wait(start + time - Clock.monotonic())
+      if text.is_empty() { close(device) } else { say(device, text) }
+    }
+
+    check(since.log_lines())
+  })
+}
+
+fn rmc(mark: Str, status: Str = "A") -> Text {
+  nmea("GPRMC,{mark},{status},4807.038,N,01131.000,E,022.4,084.4,230394,003.1,W")
+}
+
+fn gga(mark: Str) -> Text {
+  nmea("GPGGA,{mark},4807.038,N,01131.000,E,1,08,0.9,545.4,M,46.9,M,,")
+}
+
+fn dpt(mark: Str) -> Text { nmea("SDDPT,{mark},0") }
+
+fn count_lines(log: [Text], words: [Str]) -> Int {
+  log.count(line => words.all(word => line.contains(word)))
+}
+
+// The GPS falls silent after 1.5 s.
+fn failing_gps() -> List<Cue> {
+  var cues: List<Cue> = [(500ms, "gps", rmc("g1")), (1500ms, "gps", rmc("g2"))]
+  for i in 1..=4 {
+    cues.push((1s * i, "plotter", rmc("p{i}") + gga("p{i}") + dpt("{i}")))
+  }
+
+  for i in 1..=2 { cues.push((1s * i + 50ms, "instruments", rmc("i{i}"))) }
+  cues
+}
+
+fn after_failing_gps() -> Text {
+  rmc("g1") + dpt("1") + rmc("g2") + dpt("2") + dpt("3") + rmc("p4") + gga("p4") + dpt("4")
+}
+
+test "the backup takes over from a silent GPS, and an unlisted port is never heard" {
+  with_cues(failing_gps(), log => {
+    expect receive("tablet") == after_failing_gps()
+    expect count_lines(log, ["switched"]) == 1
+    expect count_lines(log, ["switched", "RMC", "gps", "plotter"]) == 1
+    expect count_lines(log, ["instruments"]) == 1 and count_lines(log, ["instruments", "RMC"]) == 1
+    expect count_lines(log, ["dropped"]) == 1
+  })
+}
+
+test "the GPS comes back once it has been healthy without a break for the recovery time" {
+  has_break = each(false, true)
+  var cues = failing_gps()
+  for i in 5..=8 { cues.push((1s * i, "plotter", rmc("p{i}"))) }
+  for i in 0..5 {
+    cues.push(
+      (4500ms + 800ms * i, "gps", rmc("back{i}", if has_break and i == 1 { "V" } else { "A" }))
+    )
+  }
+
+  with_cues(cues, _ => {
+    last = if has_break { rmc("p8") } else { rmc("back4") }
+    expect receive("tablet") == after_failing_gps() + rmc("p5") + rmc("p6") + rmc("p7") + last
+  })
+}
+
+test "a lost fix switches at once to a healthy backup, and is passed on if there's none" {
+  has_backup = each(true, false)
+  var cues: List<Cue> = [(1s, "gps", rmc("g", "V") + gga("g")), (1500ms, "plotter", gga("p"))]
+  if has_backup { cues.push((500ms, "plotter", rmc("p"))) }
+  with_cues(cues, _ => {
+    expect receive("tablet") == if has_backup { gga("p") } else { rmc("g", "V") + gga("g") }
+  })
+}
+
+test "a standby still listens, and its echoes and damaged sentences don't make it healthy" {
+  file = config_with([quick_position], plotter_wants: `"RMC": 1`)
+  with_cues([(500ms, "gps", rmc("g"))], file: file, check: _ => {
+    expect receive("plotter", 490ms) == rmc("g")
+    for _ in 1..3 { expect exchange("plotter", rmc("g"), 1s) == "" }
+    expect exchange("plotter", rmc("g"), 500ms) == ""
+    say("plotter", rmc("p").replace("4807", "4808"))
+    expect receive("tablet", 490ms) == rmc("g")
+    say("plotter", rmc("p"))
+    expect receive("tablet") == rmc("p")
+  })
+}
+
+test "a port stays healthy while its device reconnects" {
+  cues: List<Cue> = [
+    (500ms, "gps", rmc("g1")),
+    (600ms, "gps", ""),
+    (1500ms, "plotter", rmc("p1")),
+    (2s, "gps", rmc("g2")),
+    (3s, "plotter", rmc("p2")),
+  ]
+  with_cues(cues, _ => { expect receive("tablet") == rmc("g1") + rmc("g2") })
+}
+
+const depths = `"types": ["DPT"], "prefer": ["instruments", "plotter"]`
+
+test "groups switch independently, and other types pass from any port" {
+  cues: List<Cue> = [
+    (500ms, "plotter", nmea("IIDPT,4.2,0")),
+    (1s, "instruments", nmea("SDDPT,,0")),
+    (1500ms, "plotter", nmea("IIDPT,4.1,0") + rmc("p") + call),
+    (1550ms, "gps", rmc("g")),
+  ]
+  with_cues(cues, file: config_with([quick_position, depths]), check: _ => {
+    expect receive("tablet") == nmea("IIDPT,4.1,0") + call + rmc("g")
+  })
+}
+
+test "the timeout is 3 seconds and the recovery 10, unless the file says otherwise" {
+  var cues: List<Cue> = [(2900ms, "plotter", dpt("1")), (3100ms, "plotter", dpt("2"))]
+  for time in [4s, 6s, 8s, 10s, 12s] {
+    cues += [(time, "instruments", dpt("3")), (time + 500ms, "plotter", dpt("4"))]
+  }
+
+  cues += [(13900ms, "instruments", dpt("5")), (14100ms, "instruments", dpt("6"))]
+  with_cues(cues, file: config_with([depths]), check: _ => {
+    expect receive("tablet") == dpt("2") + dpt("4").repeat(5) + dpt("6")
+  })
+}
+
+test "a multipart report is judged by the port that's active once it's whole" {
+  ours = satellites(2, "g")
+  theirs = satellites(2, "p")
+  cues: List<Cue> = [
+    (500ms, "plotter", rmc("p") + theirs[0]),
+    (1s, "gps", ours[0] + rmc("g", "V") + ours[1]),
+    (1500ms, "plotter", theirs[1]),
+  ]
+  with_cues(cues, _ => { expect receive("tablet") == theirs.join("") })
+}
+
+test "each connection to an unlisted port is logged once" {
+  cues: List<Cue> = [(500ms, "gps", dpt("1") + dpt("2")), (1s, "gps", ""), (2s, "gps", dpt("3"))]
+  with_cues(cues, file: config_with([depths]), check: log => {
+    expect receive("tablet") == "" and count_lines(log, ["gps", "DPT"]) == 2
+  })
+}
+
 test "a web page can't post a sentence" {
   with_devices(["plotter"], () => {
     path = "x".repeat(each(0, 5000))

@@ -29,6 +29,7 @@ type Session {
   echoes: Echoes = Echoes.new(),
   has_echoed: Bool = false,
   has_sent_damage: Bool = false,
+  has_been_unlisted: Bool = false,
 }
 
 pub fn handle_connection(edit connection: Connection, port: Port) fails listener.EndReason {
@@ -120,7 +121,11 @@ fn Session.hear(edit self, take good: Sentence, now: MonotonicTime) {
 
   whole = @assembler_for(good, now).add(good, now) else return
   if not @echoes.is_echo(whole, now) {
-    Hub.publish(@id, Frozen.of(whole), now)
+    report = Frozen.of(whole)
+    if Hub.publish(@id, report, now) is :unlisted and not replace(edit @has_been_unlisted, true) {
+      kind = report.kind().utf8_lossy()
+      Log.line("dropped {kind} from a device on {@name}, which isn't listed as a source of it")
+    }
   } else if not replace(edit @has_echoed, true) {
     Log.line("a device on {@name} repeats what it's sent, so its echoes are being dropped")
   }
