@@ -4,6 +4,7 @@ part proofs/backlog
 
 import ./choice { Choice, lowest_priority }
 import ./device { DeviceId }
+import ./group { Rule }
 import ./level {
   Level, Waiting, are_told_apart, bytes_in, distress_in, has_nothing_stale, in_losing_order,
   is_added, is_replaced_by, is_rest_of, is_unexpired_part, joined, only_from, ordinary_in, said_by,
@@ -171,6 +172,11 @@ pub spec fn is_updated(
           }
       }
     }
+}
+
+// Drops all that waits of a group's types, at whatever priorities.
+pub fn Backlog.drop_group(edit self, rule: Rule) {
+  for edit level in @levels { level.drop_group(rule) }
 }
 
 // Adds the report if the listener wants it and it isn't too long, and returns whether that's so.

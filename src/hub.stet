@@ -70,6 +70,7 @@ fn Devices.publish(
   if edit @groups.first_where(each => each.rule.has(report.kind())) is some(group) {
     if group.rule.rank_of(source.port) is none { return :unlisted }
     if group.hear(source.port, report, now) is some(previous) {
+      for _, edit backlog in @backlogs { backlog.drop_group(group.rule) }
       Log.line("switched {group.rule.key()} from {previous.name} to {group.source().name}")
     }
 

@@ -4,6 +4,7 @@
 part proofs/level
 
 import ./device { DeviceId }
+import ./group { Rule }
 import ./report { Report }
 
 // The largest report fits in this, and a 4800 baud line takes over two minutes to carry it.
@@ -446,6 +447,15 @@ pub fn Level.drop_outdated(edit self, source: DeviceId, fresh: Report, connected
 
 fn is_predecessor(talker: DeviceId, source: DeviceId, connected: Set<DeviceId>) -> Bool {
   talker.port == source.port and not connected.has(talker)
+}
+
+// Drops all that waits of a group's types.
+pub fn Level.drop_group(edit self, rule: Rule) {
+  has_any = @lanes.any(lane => {
+    lane.ordinary.any(item => item.report.subject is not none and rule.has(item.report.kind()))
+  })
+
+  if has_any { @drop_readings(item => rule.has(item.report.kind())) }
 }
 
 fn Level.drop_readings(edit self, is_stale: fn(Waiting) -> Bool) {

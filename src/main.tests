@@ -632,6 +632,30 @@ test "a standby still listens, and its echoes and damaged sentences don't make i
   })
 }
 
+test "a switch drops the group's waiting reports, but not the one on the line or another type" {
+  list = List.filled_by(9, i => nmea("GPGSV,9,{i + 1},36,".pad_end(64, '1'))).join("")
+  expect list.size == 630
+  var cues: List<Cue> = [
+    (500ms, "plotter", rmc("p1")),
+    (1s, "gps", list + rmc("g1") + dpt("1")),
+    (1300ms, "gps", rmc("g2", "V")),
+    (1600ms, "plotter", rmc("p2")),
+  ]
+  if each(false, true) { cues.push((1100ms, "gps", "")) }
+  with_cues(cues, _ => { expect receive("radio", 5s) == list + rmc("p2") + dpt("1") })
+}
+
+test "a standby's reading doesn't replace the active port's, which is waiting" {
+  cues: List<Cue> = [
+    (1s, "gps", satellites(20, "g").join("") + rmc("g")),
+    (1100ms, "gps", ""),
+    (1200ms, "plotter", rmc("p")),
+  ]
+  with_cues(cues, _ => {
+    expect receive("radio", 5s) == satellites(20, "g").join("") + rmc("g")
+  })
+}
+
 test "a port stays healthy while its device reconnects" {
   cues: List<Cue> = [
     (500ms, "gps", rmc("g1")),
