@@ -3,3 +3,6 @@ pub type PortId = distinct Int
 
 // Each connection is one device, which may both talk and listen. No two have the same `number`.
 pub data DeviceId { port: PortId, number: Int }
+
+// The hub's notices come from this instrument, which is no connection and is on no port.
+pub const hub_itself: DeviceId = DeviceId { port: PortId(-1), number: -1 }

@@ -23,8 +23,13 @@ fn is_good(key: Sentence) -> Bool {
   }
 }
 
+// A source's name goes into a sentence, so it has to be short and plain.
+pub type SourceName = Text where 1 <= it.size <= 20 and it.bytes.all(is_plain)
+
+fn is_plain(byte: u8) -> Bool { byte is 'A'..='Z' | 'a'..='z' | '0'..='9' | ' ' | '-' }
+
 // All of a port's connections count as one source.
-pub data Source { port: PortId, name: Text }
+pub data Source { port: PortId, name: SourceName }
 
 // What the owner asked for. `prefer` has the best source first.
 pub data Rule {
@@ -57,12 +62,19 @@ pub fn Group.new(take rule: Rule, now: MonotonicTime) -> Group {
 
 pub fn Group.source(self) -> read Source { @rule.prefer[@active] }
 
+// Returns what tells the skipper that the active source has taken over.
+pub fn Group.notice(self) -> Report {
+  composed = sentence.compose("MXTXT,01,01,01,{@rule.key()} from {@source().name}")
+    else panic("a type and a source's name are short and plain")
+  report.alone(composed) else panic("a notice has one part")
+}
+
 // Takes note of any report, and returns the source that has given way, if there's been a switch.
-pub fn Group.hear(edit self, port: PortId, report: Report, now: MonotonicTime) -> Source? {
-  if report.kind() != @rule.key().bytes { return none }
+pub fn Group.hear(edit self, port: PortId, heard: Report, now: MonotonicTime) -> Source? {
+  if heard.kind() != @rule.key().bytes { return none }
   sender = try @rule.rank_of(port)
   first = @healthy_since(sender, now) else now
-  @runs[sender] = if is_good(report.parts[0]) { Run { first, latest: now } } else { none }
+  @runs[sender] = if is_good(heard.parts[0]) { Run { first, latest: now } } else { none }
 
   next = try @successor(sender, now)
   @rule.prefer[replace(edit @active, next)]

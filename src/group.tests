@@ -1,4 +1,4 @@
-import ./samples { at, nmea, parsed, report_of }
+import ./samples { at, nmea, parsed, report_of, text_of }
 
 test "a key report is good just when its own fields say so" {
   (body, expected) = each(
@@ -110,4 +110,11 @@ test "a better port needn't recover if the active one fails" {
   var group = new_group()
   expect group.after_backup(10s) == 1
   expect group.after(10s, 1, void) == 0
+}
+
+test "a notice has the key and the name, whatever characters a name may have" {
+  name = each("plotter", " ", "-", "AZaz09 -".pad_end(20, 'x'))
+  prefer = [Source { port: PortId(0), name }]
+  group = Group.new(Rule { ..new_group().rule, prefer }, at(0s))
+  expect text_of(group.notice()) == nmea("MXTXT,01,01,01,RMC from {name}")
 }

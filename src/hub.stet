@@ -67,18 +67,29 @@ fn Devices.publish(
   report: Frozen<Report>,
   now: MonotonicTime,
 ) -> Outcome {
-  if edit @groups.first_where(each => each.rule.has(report.kind())) is some(group) {
-    if group.rule.rank_of(source.port) is none { return :unlisted }
-    if group.hear(source.port, report, now) is some(previous) {
-      for _, edit backlog in @backlogs { backlog.drop_group(group.rule) }
-      Log.line("switched {group.rule.key()} from {previous.name} to {group.source().name}")
+  if @groups.find_where(group => group.rule.has(report.kind())) is some(index) {
+    if @groups[index].rule.rank_of(source.port) is none { return :unlisted }
+    has_switched = @count(index, source.port, report, now)
+    if has_switched {
+      @pass_on(device.hub_itself, Frozen.of(@groups[index].notice()), now)
     }
 
-    if group.source().port != source.port { return :standby }
+    if @groups[index].source().port != source.port { return :standby }
   }
 
   @pass_on(source, report, now)
   :passed_on
+}
+
+// Has a group hear one of its reports, and returns whether that made it switch.
+fn Devices.count(edit self, index: Size, port: PortId, report: Report, now: MonotonicTime) -> Bool {
+  require index < @groups.size
+
+  edit group = @groups[index]
+  previous = group.hear(port, report, now) else return false
+  for _, edit backlog in @backlogs { backlog.drop_group(group.rule) }
+  Log.line("switched {group.rule.key()} from {previous.name} to {group.source().name}")
+  true
 }
 
 // Offers a report to every device but the one that it came from. What it outdates is dropped for

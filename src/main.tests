@@ -565,6 +565,10 @@ fn gga(mark: Str) -> Text {
 
 fn dpt(mark: Str) -> Text { nmea("SDDPT,{mark},0") }
 
+const to_plotter = "$MXTXT,01,01,01,RMC from plotter*62\r\n"
+const to_gps = "$MXTXT,01,01,01,RMC from gps*62\r\n"
+const depth_to_plotter = "$MXTXT,01,01,01,DPT from plotter*7E\r\n"
+
 fn count_lines(log: [Text], words: [Str]) -> Int {
   log.count(line => words.all(word => line.contains(word)))
 }
@@ -581,7 +585,8 @@ fn failing_gps() -> List<Cue> {
 }
 
 fn after_failing_gps() -> Text {
-  rmc("g1") + dpt("1") + rmc("g2") + dpt("2") + dpt("3") + rmc("p4") + gga("p4") + dpt("4")
+  earlier = rmc("g1") + dpt("1") + rmc("g2") + dpt("2") + dpt("3")
+  earlier + to_plotter + rmc("p4") + gga("p4") + dpt("4")
 }
 
 test "the backup takes over from a silent GPS, and an unlisted port is never heard" {
@@ -605,7 +610,7 @@ test "the GPS comes back once it has been healthy without a break for the recove
   }
 
   with_cues(cues, _ => {
-    last = if has_break { rmc("p8") } else { rmc("back4") }
+    last = if has_break { rmc("p8") } else { to_gps + rmc("back4") }
     expect receive("tablet") == after_failing_gps() + rmc("p5") + rmc("p6") + rmc("p7") + last
   })
 }
@@ -615,7 +620,8 @@ test "a lost fix switches at once to a healthy backup, and is passed on if there
   var cues: List<Cue> = [(1s, "gps", rmc("g", "V") + gga("g")), (1500ms, "plotter", gga("p"))]
   if has_backup { cues.push((500ms, "plotter", rmc("p"))) }
   with_cues(cues, _ => {
-    expect receive("tablet") == if has_backup { gga("p") } else { rmc("g", "V") + gga("g") }
+    expect receive("tablet")
+      == if has_backup { to_plotter + gga("p") } else { rmc("g", "V") + gga("g") }
   })
 }
 
@@ -628,7 +634,7 @@ test "a standby still listens, and its echoes and damaged sentences don't make i
     say("plotter", rmc("p").replace("4807", "4808"))
     expect receive("tablet", 490ms) == rmc("g")
     say("plotter", rmc("p"))
-    expect receive("tablet") == rmc("p")
+    expect receive("tablet") == to_plotter + rmc("p")
   })
 }
 
@@ -677,7 +683,7 @@ test "groups switch independently, and other types pass from any port" {
     (1550ms, "gps", rmc("g")),
   ]
   with_cues(cues, file: config_with([quick_position, depths]), check: _ => {
-    expect receive("tablet") == nmea("IIDPT,4.1,0") + call + rmc("g")
+    expect receive("tablet") == depth_to_plotter + nmea("IIDPT,4.1,0") + call + rmc("g")
   })
 }
 
@@ -689,7 +695,9 @@ test "the timeout is 3 seconds and the recovery 10, unless the file says otherwi
 
   cues += [(13900ms, "instruments", dpt("5")), (14100ms, "instruments", dpt("6"))]
   with_cues(cues, file: config_with([depths]), check: _ => {
-    expect receive("tablet") == dpt("2") + dpt("4").repeat(5) + dpt("6")
+    // A depth is shorter than a notice, so it's the first to earn its turn.
+    back = nmea("MXTXT,01,01,01,DPT from instruments")
+    expect receive("tablet") == dpt("2") + depth_to_plotter + dpt("4").repeat(5) + dpt("6") + back
   })
 }
 
@@ -701,7 +709,27 @@ test "a multipart report is judged by the port that's active once it's whole" {
     (1s, "gps", ours[0] + rmc("g", "V") + ours[1]),
     (1500ms, "plotter", theirs[1]),
   ]
-  with_cues(cues, _ => { expect receive("tablet") == theirs.join("") })
+  with_cues(cues, _ => { expect receive("tablet") == to_plotter + theirs.join("") })
+}
+
+test "the new port's own device is told of a switch, and its echo of that goes no further" {
+  file = config_with([quick_position], plotter_wants: `"TXT": 1`)
+  with_cues([(500ms, "plotter", rmc("p1"))], file: file, check: _ => {
+    expect receive("tablet", 2s) == ""
+    expect exchange("plotter", rmc("p2"), 1s) == to_plotter
+    say("plotter", to_plotter)
+    expect receive("tablet") == to_plotter + rmc("p2")
+    expect receive("radio") == rmc("p2")
+  })
+}
+
+test "a notice doesn't wait behind the backlog of the device that caused it" {
+  with_cues([(500ms, "plotter", rmc("p"))], _ => {
+    choose("radio", "480,other:5")
+    route = waypoints(100)
+    say("gps", route.join("") + rmc("g", "V"))
+    expect receive("radio", 11s) == route[0] + to_plotter + route[1..].join("")
+  })
 }
 
 test "each connection to an unlisted port is logged once" {

@@ -7,7 +7,7 @@ import settings
 import system
 import ./choice { Choice, Wants }
 import ./device { PortId }
-import ./group { GroupType, Rule, Source }
+import ./group { GroupType, Rule, Source, SourceName }
 import ./pace { BytesPerSecond }
 
 pub data Options is cli.Cli {
@@ -77,13 +77,11 @@ fn rule_from(entry: GroupEntry, ports: [Port]) -> Rule {
   Rule { types, prefer, timeout: 1s * entry.timeout_seconds, recovery: 1s * entry.recover_seconds }
 }
 
-// The name goes into a sentence, so it has to be short and plain.
-fn source_named(name: Str, ports: [Port]) -> Source {
-  is_plain = name.bytes.all(byte => byte is 'A'..='Z' | 'a'..='z' | '0'..='9' | ' ' | '-')
-  if not is_plain or not (1 <= name.size <= 20) {
-    fail settings.invalid("prefer", "{name} isn't 1 to 20 ASCII letters, digits, spaces or hyphens")
-  }
-
+fn source_named(given: Text, ports: [Port]) -> Source {
+  name = SourceName.of(given) else fail settings.invalid(
+    "prefer",
+    "{given} isn't 1 to 20 ASCII letters, digits, spaces or hyphens",
+  )
   [port] = ports.filter(each => each.name == name)
     else fail settings.invalid("prefer", "{name} isn't the name of exactly one port")
   Source { port: port.id, name }
