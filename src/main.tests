@@ -1,12 +1,13 @@
 // These tests run the real main on a simulated network and clock.
+import json
 import net
 import tasks
 import server/scenarios {
   checkpoint, close, connect_to, run_command, send_sigterm, write_bytes, write_bytes_until,
 }
-import ./model { Model }
+import ./model { GroupSetting, Model }
 import ./samples { ais_start, at, nmea, satellites }
-import ./traffic { Traffic, device_count, port_setting }
+import ./traffic { Step, Traffic, device_count, port_setting }
 
 with scenarios
 
@@ -757,12 +758,27 @@ test "devices that talk at once each hear the others" {
   })
 }
 
+test "when three ports speak at once after the GPS has failed, there's one switch" {
+  with_cues([(500ms, "plotter", rmc("p1"))], _ => {
+    scenarios.wait(1700ms)
+    since = checkpoint()
+    said: List<(Text, Text)> = [
+      ("gps", rmc("g", "V")),
+      ("plotter", rmc("p2") + call),
+      ("instruments", rmc("i")),
+    ]
+    _ = simulate(only: [], () => tasks.map(said, ((device, text)) => exchange(device, text, 1s)))
+    expect receive("tablet").lines().sorted() == (to_plotter + rmc("p2") + call).lines().sorted()
+    expect count_lines(since.log_lines(), ["switched"]) == 1
+  })
+}
+
 // On lines this fast, all that a step causes is over within a round, which stands in for its pause.
 // Rounds begin on even seconds, so that none falls on the edge of a time limit.
 const fast_rates = [100_000, 90_000, 80_000]
 const round = 2s
 
-fn mixed_config() -> Text {
+fn mixed_config(groups: [GroupSetting]) -> Text {
   entries = List.filled_by(device_count, device => {
     setting = port_setting(device, fast_rates)
     wants = setting.wants.map(((kind, priority)) => "\"{kind}\": {priority}").join(", ")
@@ -772,25 +788,42 @@ fn mixed_config() -> Text {
       """
   })
 
-  "\{\"ports\": [{entries.join(", ")}]}"
+  ports = "\"ports\": [{entries.join(", ")}]"
+  if groups.is_empty() { return "\{{ports}}" }
+  sources = groups.map(group => {
+    """
+      \{"types": {json.encode(group.types)}, "prefer": {json.encode(group.prefer.map(i => "{i}"))},
+       "timeout_seconds": {group.timeout}, "recover_seconds": {group.recovery}}
+      """
+  })
+
+  "\{{ports}, \"sources\": [{sources.join(", ")}]}"
 }
 
 test "mixed traffic reaches each connection just as the rules say" (seed: u64) {
+  check_rounds(traffic.draw(seed, 40, fast_rates), [])
+}
+
+test "with groups, each connection gets just what the rules say" (seed: u64) {
+  check_rounds(traffic.draw_switches(seed, 40, fast_rates), traffic.groups)
+}
+
+fn check_rounds(steps: [Step], groups: [GroupSetting]) {
   scenarios.run(
     main,
     settings: ["--config", "boat.json"],
-    files: [("boat.json", mixed_config())],
+    files: [("boat.json", mixed_config(groups))],
     () => {
       for device in 0..device_count {
         connect_to("{device}", net.Port(8090 + 1000 * device))
         say("{device}", "")
       }
 
-      var model =
-        Model.new(List.filled_by(device_count, device => port_setting(device, fast_rates)))
+      settings = List.filled_by(device_count, device => port_setting(device, fast_rates))
+      var model = Model.new(settings, groups)
       var talkers = Traffic.new(fast_rates), elapsed = 0s
       start = Clock.monotonic()
-      for step in traffic.draw(seed, 40, fast_rates) {
+      for step in steps {
         if step.action is :reconnect(port) {
           close("{step.device}")
           connect_to("{step.device}", net.Port(8090 + 1000 * port))

@@ -1,11 +1,12 @@
 // A slow, plain model of the rules in NOTES.md, which says what each listener may be sent next. It
 // shares no code with the hub and parses nothing: each Line comes with what it means.
-import ./samples { nmea }
+import ./samples { at, nmea }
 
 // A part's series is its address and its `id`. `count` is the satellites in view, if it gives them.
 pub data Part { id: Text, number: Int, total: Int, count: Text? = none }
 
-// `subject` is what the line is a reading of, among those with its address.
+// `subject` is what the line is a reading of, among those with its address. If it `is_void`, its
+// instrument isn't working.
 pub data Line {
   talker: Text,
   kind: Text,
@@ -13,6 +14,7 @@ pub data Line {
   part: Part? = none,
   subject: Text? = none,
   is_distress: Bool = false,
+  is_void: Bool = false,
 }
 
 pub fn Line.text(self) -> Text { nmea("{@talker}{@kind},{@fields}") }
@@ -66,19 +68,57 @@ fn Device.drop_expired(edit self, now: MonotonicTime) {
   @waiting.retain(entry => entry.subject is none or now - entry.since <= 30s)
 }
 
+// A port's name is its number, and the times are in seconds.
+pub data GroupSetting { types: List<Text>, prefer: List<Int>, timeout: Int, recovery: Int }
+
+data KeyReport { port: Int, time: MonotonicTime, is_good: Bool }
+
+type Group { setting: GroupSetting, active: Int, history: List<KeyReport> }
+
+// Returns how long the port has been healthy without a break, or none if it isn't healthy.
+fn Group.time_healthy(self, port: Int, now: MonotonicTime) -> Duration? {
+  var since: MonotonicTime? = none
+  for _, key in reverse @history {
+    if key.port != port { continue }
+    if not key.is_good or (since else now) - key.time > 1s * @setting.timeout { break }
+    since = key.time
+  }
+
+  now - (try since)
+}
+
+fn Group.count(edit self, key: KeyReport) {
+  @history.push(key)
+  healthy = @setting.prefer.filter(port => @time_healthy(port, key.time) is not none)
+  if not healthy.has(@active) {
+    @active = healthy.first() else @active
+  } else if healthy.first_where(port => port == key.port or port == @active) == key.port {
+    if @time_healthy(key.port, key.time) is some(time) and time >= 1s * @setting.recovery {
+      @active = key.port
+    }
+  }
+}
+
 // The rules don't say who loses when two talkers have the most waiting. Where that matters, or it
 // can't tell whose report was sent, the model `is_undecided`, and can say no more about the run.
 pub type Model {
   devices: List<Device>,
+  groups: List<Group>,
   connections: Int,
+  pub readonly switches: Int = 0,
   heard: Int = 0,
   pub readonly is_undecided: Bool = false,
 }
 
-pub fn Model.new(settings: [Setting]) -> Model {
+pub fn Model.new(settings: [Setting], group_settings: [GroupSetting]) -> Model {
   devices =
     List.filled_by(settings.size, i => Device { connection: i, port: i, setting: settings[i] })
-  Model { devices, connections: settings.size }
+  groups = group_settings.map(setting => {
+    start_up = KeyReport { port: setting.prefer[0], time: at(0s), is_good: true }
+    Group { setting, active: start_up.port, history: [start_up] }
+  })
+
+  Model { devices, groups, connections: settings.size }
 }
 
 pub fn Model.reconnect(edit self, device: Int, port: Int, setting: Setting) {
@@ -96,13 +136,38 @@ pub fn Model.hear(edit self, device: Int, line: Line, now: MonotonicTime) {
   // No two drawn reports share a part, so any line that was just sent is an echo.
   if @devices[device].was_just_sent(line, now) { return }
   lines = @devices[device].assemble(line, now) else return
+  port = @devices[device].port
+  for index in 0..@groups.size {
+    setting = copy @groups[index].setting
+    previous = @groups[index].active
+    if line.kind == setting.types[0] and setting.prefer.has(port) {
+      @groups[index].count(KeyReport { port, time: now, is_good: not line.is_void })
+    }
 
-  source = @devices[device].connection
+    active = @groups[index].active
+    if active != previous { @switch(setting.types, active, now) }
+    if setting.types.has(line.kind) and port != active { return }
+  }
+
+  @pass_on(@devices[device].connection, port, lines, now)
+}
+
+fn Model.switch(edit self, types: [Text], port: Int, now: MonotonicTime) {
+  @switches += 1
+  for edit listener in @devices {
+    listener.waiting.retain(each => not types.has(each.lines[0].kind))
+  }
+
+  notice = Line { talker: "MX", kind: "TXT", fields: "01,01,01,{types[0]} from {port}" }
+  @pass_on(source: -1, port: -1, lines: [notice], now: now)
+}
+
+fn Model.pass_on(edit self, source: Int, port: Int, lines: [Line], now: MonotonicTime) {
+  line = lines[0]
   text = lines.map(each => each.text()).join("")
-  subject = lines[0].subject.map(detail => "{line.talker}{line.kind} {detail}")
+  subject = line.subject.map(detail => "{line.talker}{line.kind} {detail}")
   @heard += 1
   serial = @heard
-  port = @devices[device].port
   open = @devices.map(each => each.connection)
   for edit listener in @devices {
     if subject is not none and not listener.setting.is_too_long(lines) {

@@ -2,8 +2,9 @@
 import random
 import ./choice { Choice, Priority }
 import ./device { PortId }
+import ./group { Group, Rule, Source }
 import ./hub { Membership }
-import ./model { Model, Setting }
+import ./model { GroupSetting, Model, Setting }
 import ./samples { at, satellites, text_of }
 import ./traffic { Step, Traffic, device_count, port_setting }
 
@@ -44,10 +45,10 @@ fn Session.check_output(
   }
 }
 
-// Returns whether the model could follow the run to its end.
-fn check_run(steps: [Step]) -> Bool {
+// Returns the model, which says whether it could follow the run to its end.
+fn check_run(steps: [Step], groups: [GroupSetting] = []) -> Model {
   settings = List.filled_by(device_count, device => port_setting(device, rates))
-  var model = Model.new(settings), talkers = Traffic.new(rates), now = at(0s)
+  var model = Model.new(settings, groups), talkers = Traffic.new(rates), now = at(0s)
   var devices = List.filled_by(device_count, port => plug_in(port, settings[port]))
   for step in steps {
     if step.action is :reconnect(port) { devices[step.device] = plug_in(port, settings[port]) }
@@ -60,7 +61,7 @@ fn check_run(steps: [Step]) -> Bool {
   }
 
   for i, edit device in devices { device.session.check_output(i, edit model, now, now + 24h) }
-  not model.is_undecided
+  model
 }
 
 test "mixed traffic reaches slow listeners just as the rules say" (seed: u64) with Hub = hub.new() {
@@ -69,16 +70,40 @@ test "mixed traffic reaches slow listeners just as the rules say" (seed: u64) wi
 
 test "readings are dropped just as the rules say while devices come and go" (seed: u64)
     with Hub = hub.new() {
-  expect check_run(traffic.draw_reconnections(seed, 80))
+  expect not check_run(traffic.draw_reconnections(seed, 80)).is_undecided
 }
 
 test "the model follows most runs of mixed traffic to their end" with Hub = hub.new() {
   var followed = 0
   for seed in 0..200 {
-    if check_run(traffic.draw(u64(seed), 80, rates)) { followed += 1 }
+    if not check_run(traffic.draw(u64(seed), 80, rates)).is_undecided { followed += 1 }
   }
 
   expect followed >= 180
+}
+
+fn group_from(setting: GroupSetting) -> Group {
+  rule = Rule {
+    types: setting.types.map(kind => group.GroupType(kind)),
+    prefer: setting.prefer.map(port => Source { port: PortId(port), name: "{port}" }),
+    timeout: 1s * setting.timeout,
+    recovery: 1s * setting.recovery,
+  }
+
+  Group.new(rule, at(0s))
+}
+
+fn check_switches(seed: u64) -> Model {
+  with Hub = hub.new(traffic.groups.map(group_from)) {
+    check_run(traffic.draw_switches(seed, 120, rates), traffic.groups)
+  }
+}
+
+test "groups switch and forward just as the rules say" (seed: u64) { _ = check_switches(seed) }
+
+test "the model follows most runs with groups to their end, through many switches" {
+  runs = List.filled_by(100, seed => check_switches(u64(seed)))
+  expect runs.count(run => not run.is_undecided and run.switches >= 5) >= 90
 }
 
 // Returns all that the device is sent, if nothing more is said.

@@ -1,6 +1,6 @@
 // Mixed traffic among three devices, for the tests that hold the hub to model.tests.
 import random
-import ./model { Line, Model, Part, Setting }
+import ./model { GroupSetting, Line, Model, Part, Setting }
 import ./samples { ais_start, nmea }
 
 pub const device_count = 3
@@ -21,6 +21,7 @@ pub type Taste = everything | ranked | reversed | narrow
 pub type Action =
   | say(Topic)
   | say_again(Topic)  // This has the same fields every time, whoever says it.
+  | say_void(Topic)   // This is a depth or a wind that the instrument couldn't measure.
   | say_part(Series)
   | finish(Series)
   | lose_part(Series)
@@ -79,6 +80,28 @@ pub fn draw_reconnections(seed: u64, count: Size) -> List<Step> {
 
     Step { device: rng.below(2), action, pause: pick(edit rng, [0s, 0s, 400ms]) }
   })
+}
+
+// Port 1 is no source of the wind. The times are odd, so that they're never a whole number of
+// rounds.
+pub const groups: List<GroupSetting> = [
+  GroupSetting { types: ["DPT", "GSV"], prefer: [1, 0, 2], timeout: 5, recovery: 3 },
+  GroupSetting { types: ["MWV"], prefer: [2, 0], timeout: 3, recovery: 0 },
+]
+
+// This is mixed traffic in which half the steps are key reports, and the pauses meet the groups'
+// times.
+pub fn draw_switches(seed: u64, count: Size, rates: [Int]) -> List<Step> {
+  var rng = random.new(seed +% 1), steps = draw(seed, count, rates)
+  for edit step in steps {
+    step.pause = pick(edit rng, [0s, 0s, 0s, 0s, 1us, 1s, 1s, 2s])
+    if rng.below(2) == 0 { continue }
+    topic = pick(edit rng, [Topic.depth, :depth, :true_wind])
+    step.device = rng.below(device_count)
+    step.action = if rng.below(4) == 0 { :say_void(topic) } else { :say(topic) }
+  }
+
+  steps
 }
 
 fn pick<T: Copy>(edit rng: random.Rng, items: [T]) -> T { items[rng.below(items.size)] }
@@ -164,6 +187,10 @@ pub fn Traffic.play(edit self, step: Step, edit model: Model, now: MonotonicTime
   match step.action {
     :say(topic) => lines.push(line_about(topic, @next_serial()))
     :say_again(topic) => lines.push(renamed(line_about(topic, 0), "U{device}"))
+    :say_void(topic) => {
+      fields = if topic is :depth { ",{@next_serial()}" } else { "{@next_serial()},T,8,N,V" }
+      lines.push(Line { ..line_about(topic, 0), fields, is_void: true })
+    }
     :say_part(series) => lines.push(@next_part(device, series))
     :finish(series) => while lines.last()?.part?.number != total_of(series) {
       lines.push(@next_part(device, series))
