@@ -7,8 +7,8 @@ import ./device { DeviceId }
 import ./group { Rule }
 import ./level {
   Level, Waiting, are_told_apart, bytes_in, distress_in, has_nothing_stale, in_losing_order,
-  is_added, is_replaced_by, is_rest_of, is_unexpired_part, joined, only_from, ordinary_in, said_by,
-  unexpired, up_to_date,
+  is_added, is_replaced_by, is_rest_of, is_unexpired_part, joined, only_from, ordinary_in, outside,
+  said_by, unexpired, up_to_date,
 }
 import ./pace { Pace }
 import ./readings
@@ -73,7 +73,20 @@ pub spec fn Backlog.has_none_from(self, talker: DeviceId) -> Bool {
   every level in @levels { level.queue_of(talker).is_empty() }
 }
 
+pub spec fn Backlog.holds(self, item: Waiting) -> Bool {
+  any level in @levels { level.holds(item) }
+}
+
+pub spec fn Backlog.has_nothing_beyond(self, earlier: Backlog) -> Bool {
+  every item: Waiting {
+    if @holds(item) { earlier.holds(item) }
+  }
+}
+
+pub spec fn Backlog.owes_reply(self) -> Bool { @reply is not none }
+
 pub fn Backlog.new(take chosen: Choice) -> Backlog {
+  claim every item: Waiting { not result.holds(item) }
   claim identical(result.chosen, old chosen)
     and every talker: DeviceId { result.has_none_from(talker) }
 
@@ -139,7 +152,7 @@ spec fn are_unexpired_parts(earlier: [Level], now: MonotonicTime, later: [Level]
 // A device that reconnects is given a new lane, where its new reading would overtake its old one.
 // So this drops the readings of `fresh`'s subject that ended connections to its port left behind.
 pub fn Backlog.drop_outdated(edit self, source: DeviceId, fresh: Report, connected: Set<DeviceId>) {
-  claim is_updated(old self, source, fresh, connected, self)
+  claim is_updated(old self, source, fresh, connected, self) and @has_nothing_beyond(old self)
   claim every talker: DeviceId {
     @has_none_from(talker) or not (old self).has_none_from(talker)
   }
@@ -176,7 +189,30 @@ pub spec fn is_updated(
 
 // Drops all that waits of a group's types, at whatever priorities.
 pub fn Backlog.drop_group(edit self, rule: Rule) {
+  claim is_cleared(old self, rule, self)
+  claim every item: Waiting {
+    @holds(item) == ((old self).holds(item) and not rule.has(item.report.kind()))
+  }
+
+  claim every talker: DeviceId {
+    @has_none_from(talker) or not (old self).has_none_from(talker)
+  }
+
   for edit level in @levels { level.drop_group(rule) }
+}
+
+// Says that just the group's reports have gone. The others keep their priority and their order.
+pub spec fn is_cleared(earlier: Backlog, rule: Rule, later: Backlog) -> Bool {
+  opaque
+  identical(later.chosen, earlier.chosen)
+    and later.reply == earlier.reply
+    and later.pace == earlier.pace
+    and later.arrivals == earlier.arrivals
+    and every index, level in earlier.levels {
+      every talker: DeviceId {
+        later.levels[index].queue_of(talker) == outside(level.queue_of(talker), rule)
+      }
+    }
 }
 
 // Adds the report if the listener wants it and it isn't too long, and returns whether that's so.
@@ -191,6 +227,12 @@ pub fn Backlog.offer(
   claim is_offered(old self, source, report, now, self)
   claim every talker: DeviceId {
     talker == source or @has_none_from(talker) or not (old self).has_none_from(talker)
+  }
+
+  claim every item: Waiting {
+    if @holds(item) {
+      (old self).holds(item) or (item.source == source and item.report == report)
+    }
   }
 
   // While its priority has room, a report that's wanted then waits.
@@ -268,6 +310,7 @@ fn Backlog.add(edit self, waiting: Waiting) -> Bool {
 // Returns a report that was dropped because it's now too long, if there's one.
 pub fn Backlog.choose(edit self, take chosen: Choice, now: MonotonicTime) -> Frozen<Report>? {
   claim @pace == old @pace and @reply == old @reply and identical(@chosen, old chosen)
+  claim @has_nothing_beyond(old self)
   claim any live: List<Level> {
     are_unexpired_parts(old @levels, now, live) and any moved: List<Waiting> {
       is_moving_order(moved, all_in(live)) and are_sorted_into(@levels, moved, @chosen)
@@ -280,6 +323,7 @@ pub fn Backlog.choose(edit self, take chosen: Choice, now: MonotonicTime) -> Fro
 
   @drop_expired(now)
   spec live = self
+  prove live.has_nothing_beyond(old self)
   all = in_moving_order(@levels.flat_map(level => level.contents()))
   prove is_moving_order(all, all_in(@levels))
   prove every talker: DeviceId { has_nothing_stale(said_by(talker, all)) } by {
@@ -308,6 +352,12 @@ pub fn Backlog.choose(edit self, take chosen: Choice, now: MonotonicTime) -> Fro
 
   prove every talker: DeviceId { @has_none_from(talker) or not live.has_none_from(talker) } by {
     sorting_adds_none(live, all, self, talker)
+  }
+
+  prove every item: Waiting {
+    if @holds(item) { live.holds(item) }
+  } by {
+    sorting_invents_none(live, all, self, item)
   }
 
   all.first_where(waiting => @is_too_long(waiting.report))?.report
@@ -393,7 +443,12 @@ pub fn Backlog.next(edit self, now: MonotonicTime, unacknowledged: Int = 0) -> F
     any item: Waiting { item.report == report and is_sent(old self, item, self, now) }
   }
 
+  claim if result is some(report) and not (old self).owes_reply() {
+    any item: Waiting { item.report == report and (old self).holds(item) }
+  }
+
   claim if result is none { are_unexpired_parts(old @levels, now, @levels) }
+  claim @has_nothing_beyond(old self)
 
   claim every talker: DeviceId {
     @has_none_from(talker) or not (old self).has_none_from(talker)

@@ -37,24 +37,46 @@ pub data Rule {
   prefer: List<Source>,
   timeout: Duration,
   recovery: Duration,
-} where not types.is_empty() and not prefer.is_empty()
+} where not types.is_empty() and not prefer.is_empty() and timeout > 0s
 
 pub fn Rule.key(self) -> Str { @types[0] }
 
-pub fn Rule.has(self, kind: [u8]) -> Bool { @types.any(each => each.bytes == kind) }
+pub fn Rule.has(self, kind: [u8]) -> Bool {
+  claim result == any each in @types { each.bytes == kind }
+
+  @types.any(each => each.bytes == kind)
+}
+
+// So a call, an alarm or a notice is in no group.
+pub proof fn has_only_readings(rule: Rule, report: Report) {
+  claim if rule.has(report.kind()) { report.subject is not none and not report.is_distress }
+}
 
 // Returns the port's place in `prefer`, or none if it isn't listed.
-pub fn Rule.rank_of(self, port: PortId) -> Size? { @prefer.find_where(each => each.port == port) }
+pub fn Rule.rank_of(self, port: PortId) -> Size? {
+  claim if result is some(rank) {
+    rank < @prefer.size and @prefer[rank].port == port
+  } else {
+    every source in @prefer { source.port != port }
+  }
+
+  @prefer.find_where(each => each.port == port)
+}
 
 // When the first and the latest came, of good key reports with no break between them.
 data Run { first: MonotonicTime, latest: MonotonicTime }
 
 // `runs` has one for each source, unless its latest key report was bad or it has sent none.
 // `active` is a rank.
-pub type Group { pub readonly rule: Rule, runs: List<Run?>, active: Size }
+pub type Group { pub readonly rule: Rule, runs: List<Run?>, pub readonly active: Size }
   where runs.size == rule.prefer.size and active < runs.size
 
 pub fn Group.new(take rule: Rule, now: MonotonicTime) -> Group {
+  claim result.rule == old rule and result.active == 0
+  claim every rank, run in result.runs {
+    if rank == 0 { run == Run { first: now, latest: now } } else { run is none }
+  }
+
   var runs = List<Run?>.filled(rule.prefer.size, none)
   runs[0] = Run { first: now, latest: now }
   Group { rule, runs, active: 0 }
@@ -64,6 +86,8 @@ pub fn Group.source(self) -> read Source { @rule.prefer[@active] }
 
 // Returns what tells the skipper that the active source has taken over.
 pub fn Group.notice(self) -> Report {
+  claim result.kind() == "TXT"
+
   composed = sentence.compose("MXTXT,01,01,01,{@rule.key()} from {@source().name}")
     else panic("a type and a source's name are short and plain")
   report.alone(composed) else panic("a notice has one part")
@@ -71,6 +95,13 @@ pub fn Group.notice(self) -> Report {
 
 // Takes note of any report, and returns the source that has given way, if there's been a switch.
 pub fn Group.hear(edit self, port: PortId, heard: Report, now: MonotonicTime) -> Source? {
+  claim (old self).has_heard(port, heard, now, self)
+  claim if @active == old @active { result is none } else { result == (old self).source() }
+
+  // An unhealthy port never takes over, and a healthy one never gives way to one listed after it.
+  claim @active == old @active or @is_healthy_at(@active, now)
+  claim if @is_healthy_at(old @active, now) { @active <= old @active }
+
   if heard.kind() != @rule.key().bytes { return none }
   sender = try @rule.rank_of(port)
   first = @healthy_since(sender, now) else now
@@ -78,6 +109,64 @@ pub fn Group.hear(edit self, port: PortId, heard: Report, now: MonotonicTime) ->
 
   next = try @successor(sender, now)
   @rule.prefer[replace(edit @active, next)]
+}
+
+// Only a listed port's key report changes anything. It's counted, and then the choice is made.
+pub spec fn Group.has_heard(
+  self,
+  port: PortId,
+  heard: Report,
+  now: MonotonicTime,
+  later: Group,
+) -> Bool {
+  if heard.kind() == @rule.types[0].bytes and @rule.rank_of(port) is some(sender) {
+    later.rule == @rule
+      and is_counted(self, sender, is_good(heard.parts[0]), now, later)
+      and later.is_chosen(@active, sender, now)
+  } else {
+    later == self
+  }
+}
+
+spec fn Group.is_healthy_at(self, rank: Int, now: MonotonicTime) -> Bool {
+  @runs.get(rank) is some(some(run)) and now - run.latest <= @rule.timeout
+}
+
+// A good report lengthens a healthy sender's run, or else begins one. A bad one ends it.
+spec fn is_counted(
+  earlier: Group,
+  sender: Int,
+  is_ok: Bool,
+  now: MonotonicTime,
+  later: Group,
+) -> Bool {
+  later.runs.size == earlier.runs.size and every rank, run in later.runs {
+    if rank != sender {
+      run == earlier.runs[rank]
+    } else if run is some(Run { first, latest }) {
+      is_ok
+        and latest == now
+        and if earlier.is_healthy_at(rank, now) {
+          first == earlier.runs[rank]?.first
+        } else {
+          first == now
+        }
+    } else {
+      not is_ok
+    }
+  }
+}
+
+spec fn Group.is_chosen(self, previous: Int, sender: Int, now: MonotonicTime) -> Bool {
+  if not @is_healthy_at(previous, now) {
+    has_none = every rank in 0..@runs.size { not @is_healthy_at(rank, now) }
+    if has_none { return @active == previous }
+    return @is_healthy_at(@active, now)
+      and every rank in 0..@active { not @is_healthy_at(rank, now) }
+  }
+
+  has_recovered = @runs.get(sender) is some(some(run)) and now - run.first >= @rule.recovery
+  @active == if sender < previous and has_recovered { sender } else { previous }
 }
 
 // Returns the rank of the source that should take over, if any, once the sender has been counted.

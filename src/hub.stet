@@ -1,10 +1,11 @@
 // The state that all connections share: who is connected, what waits to be sent to each, and which
 // port each group's reports are taken from.
 import tasks
-import ./backlog { Backlog, is_offered, is_updated }
+import ./backlog { Backlog, is_cleared, is_offered, is_updated }
 import ./choice { Choice }
 import ./device { DeviceId, PortId }
-import ./group { Group }
+import ./group { Group, Rule }
+import ./level { Waiting }
 import ./report { Report }
 
 pub shared port Hub = Devices { join, leave, publish, choose, answer, has_waiting, free_at, next }
@@ -20,9 +21,27 @@ pub type Devices {
   claim every id: DeviceId { @connected.has(id) == @backlogs.has(id) }
   // Nobody is waiting to be sent their own sentence.
   claim every id, backlog in @backlogs { backlog.has_none_from(id) }
+  // All that waits of a group's types came from its active port.
+  claim every _, backlog in @backlogs { has_only_allowed(backlog, @groups) }
+
+spec fn has_only_allowed(backlog: Backlog, groups: [Group]) -> Bool {
+  every item: Waiting {
+    if backlog.holds(item) { is_allowed(groups, item.source.port, item.report) }
+  }
+}
+
+// Returns whether the report's type is in no group, or else its group's active port is this one.
+spec fn is_allowed(groups: [Group], port: PortId, report: Report) -> Bool {
+  index = group_of(groups, report) else return true
+  groups[index].source().port == port
+}
+
+spec fn group_of(groups: [Group], report: Report) -> Int? {
+  groups.find_where(group => group.rule.has(report.kind()))
+}
 
 spec fn keeps_others(earlier: Devices, id: DeviceId, later: Devices) -> Bool {
-  every other: DeviceId {
+  later.groups == earlier.groups and every other: DeviceId {
     other == id or identical(later.backlogs.get(other), earlier.backlogs.get(other))
   }
 }
@@ -67,40 +86,149 @@ fn Devices.publish(
   report: Frozen<Report>,
   now: MonotonicTime,
 ) -> Outcome {
-  if @groups.find_where(group => group.rule.has(report.kind())) is some(index) {
-    if @groups[index].rule.rank_of(source.port) is none { return :unlisted }
-    has_switched = @count(index, source.port, report, now)
-    if has_switched {
-      @pass_on(device.hub_itself, Frozen.of(@groups[index].notice()), now)
-    }
+  claim (result is :passed_on) == is_allowed(@groups, source.port, report)
+  claim identical(@connected, old @connected)
 
-    if @groups[index].source().port != source.port { return :standby }
+  // A report that's in no group changes none, and is passed on whichever ports are active.
+  claim if group_of(old @groups, report) is some(index) {
+    is_heard(old @groups, index, source.port, report, now, @groups)
+  } else {
+    @groups == old @groups and result is :passed_on
+  }
+
+  // Each listener goes through any switch, and is then offered the report only if it's passed on.
+  claim every id, earlier in old @backlogs {
+    @backlogs.get(id) is some(later) and any told: Backlog {
+      is_told(earlier, id, switched(old @groups, report, @groups), @connected, now, told)
+        and if result is :passed_on {
+          is_published(told, id, source, report, @connected, now, later)
+        } else {
+          identical(later, told)
+        }
+    }
+  }
+
+  if @groups.find_where(group => group.rule.has(report.kind())) is some(index) {
+    @count(index, source.port, report, now)
+    group = @groups[index]
+    if group.source().port != source.port {
+      return if group.rule.rank_of(source.port) is none { :unlisted } else { :standby }
+    }
   }
 
   @pass_on(source, report, now)
   :passed_on
 }
 
-// Has a group hear one of its reports, and returns whether that made it switch.
-fn Devices.count(edit self, index: Size, port: PortId, report: Report, now: MonotonicTime) -> Bool {
+// Says that one group has heard the report, and the others are as they were.
+spec fn is_heard(
+  earlier: [Group],
+  index: Int,
+  port: PortId,
+  report: Report,
+  now: MonotonicTime,
+  later: [Group],
+) -> Bool {
+  later.size == earlier.size and every i, one in earlier {
+    if i == index { one.has_heard(port, report, now, later[i]) } else { later[i] == one }
+  }
+}
+
+// Returns the report's group as it is now, if it has switched.
+spec fn switched(earlier: [Group], report: Report, later: [Group]) -> Group? {
+  index = try group_of(earlier, report)
+  after = try later.get(index)
+  if after.active == earlier[index].active { none } else { after }
+}
+
+// A switch drops just its group's reports, and then its notice is published like any other report.
+spec fn is_told(
+  earlier: Backlog,
+  listener: DeviceId,
+  switched_group: Group?,
+  connected: Set<DeviceId>,
+  now: MonotonicTime,
+  later: Backlog,
+) -> Bool {
+  after = switched_group else return identical(later, earlier)
+  any cleared: Backlog {
+    is_cleared(earlier, after.rule, cleared) and any notice: Frozen<Report> {
+      notice.kind() == "TXT"
+        and is_published(cleared, listener, device.hub_itself, notice, connected, now, later)
+    }
+  }
+}
+
+// Has a group hear one of its reports, and carries out any switch.
+fn Devices.count(edit self, index: Size, port: PortId, report: Report, now: MonotonicTime) {
   require index < @groups.size
+  proved require group_of(@groups, report) == index
+  claim is_heard(old @groups, index, port, report, now, @groups)
+  claim identical(@connected, old @connected) and group_of(@groups, report) == index
+  claim every id, earlier in old @backlogs {
+    @backlogs.get(id) is some(later)
+      and is_told(earlier, id, switched(old @groups, report, @groups), @connected, now, later)
+  }
 
   edit group = @groups[index]
-  previous = group.hear(port, report, now) else return false
-  for _, edit backlog in @backlogs { backlog.drop_group(group.rule) }
+  previous = group.hear(port, report, now) else return
   Log.line("switched {group.rule.key()} from {previous.name} to {group.source().name}")
-  true
+  notice = Frozen.of(group.notice())
+  drop_group(edit @backlogs, group.rule)
+  prove every item: Waiting {
+    is_allowed(@groups, item.source.port, item.report)
+        == is_allowed(old @groups, item.source.port, item.report)
+      or @groups[index].rule.has(item.report.kind())
+  } by {
+    switch_spares_others(old @groups, index, @groups, item.source.port, item.report)
+  }
+
+  prove every each in @groups { not each.rule.has(notice.kind()) }
+  @pass_on(device.hub_itself, notice, now)
+}
+
+proof fn switch_spares_others(
+  earlier: [Group],
+  index: Int,
+  later: [Group],
+  port: PortId,
+  report: Report,
+) {
+  require 0 <= index < earlier.size, later.size == earlier.size
+  require later == earlier.with_item_at(index, later[index]),
+    later[index].rule == earlier[index].rule
+  claim group_of(later, report) == group_of(earlier, report)
+  claim is_allowed(later, port, report) == is_allowed(earlier, port, report)
+    or later[index].rule.has(report.kind())
+}
+
+fn drop_group(edit backlogs: Map<DeviceId, Backlog>, rule: Rule) {
+  claim every id: DeviceId { backlogs.has(id) == (old backlogs).has(id) }
+  claim every id, earlier in old backlogs {
+    backlogs.get(id) is some(later) and is_cleared(earlier, rule, later)
+  }
+
+  claim every id, later in backlogs {
+    (old backlogs).get(id) is some(earlier)
+      and (later.has_none_from(id) or not earlier.has_none_from(id))
+      and every item: Waiting {
+        if later.holds(item) { earlier.holds(item) and not rule.has(item.report.kind()) }
+      }
+  }
+
+  for _, edit backlog in backlogs { backlog.drop_group(rule) }
 }
 
 // Offers a report to every device but the one that it came from. What it outdates is dropped for
 // that one too.
 fn Devices.pass_on(edit self, source: DeviceId, report: Frozen<Report>, now: MonotonicTime) {
+  proved require is_allowed(@groups, source.port, report)
   claim every id, earlier in old @backlogs {
     @backlogs.get(id) is some(later)
       and is_published(earlier, id, source, report, @connected, now, later)
   }
 
-  claim identical(@connected, old @connected)
+  claim identical(@connected, old @connected) and @groups == old @groups
 
   for id, edit backlog in @backlogs {
     invariant every other, earlier in old @backlogs {
@@ -171,6 +299,15 @@ fn Devices.next(
   claim before Backlog.next(_, time, bytes) { time == now and bytes == unacknowledged }
   claim Backlog.next.calls.size == 1
   claim every call in Backlog.next.calls { call.result is some(taken) and taken == result }
+
+  // Apart from a reply, a report of a group's type goes out only if it came from the active port.
+  claim if result is some(report) and (old @backlogs).get(id) is some(earlier) {
+    earlier.owes_reply() or any item: Waiting {
+      earlier.holds(item)
+        and item.report == report
+        and is_allowed(@groups, item.source.port, report)
+    }
+  }
 
   @backlog_of(id).next(now, unacknowledged)
 }

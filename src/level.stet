@@ -41,6 +41,11 @@ pub spec fn up_to_date(
   })
 }
 
+// Returns the reports that aren't of a group's types.
+pub spec fn outside(items: [Waiting], rule: Rule) -> [Waiting] {
+  items.filter(item => not rule.has(item.report.kind()))
+}
+
 // `size` is the bytes that are waiting. `credit` is the bytes of the line that the lane has earned
 // and not yet spent. It pays before it sends, so an empty lane owes nothing and can be removed.
 type Lane {
@@ -451,11 +456,36 @@ fn is_predecessor(talker: DeviceId, source: DeviceId, connected: Set<DeviceId>) 
 
 // Drops all that waits of a group's types.
 pub fn Level.drop_group(edit self, rule: Rule) {
+  claim every talker: DeviceId {
+    @queue_of(talker) == outside((old self).queue_of(talker), rule)
+  }
+
   has_any = @lanes.any(lane => {
     lane.ordinary.any(item => item.report.subject is not none and rule.has(item.report.kind()))
   })
 
-  if has_any { @drop_readings(item => rule.has(item.report.kind())) }
+  prove every item: Waiting {
+    if rule.has(item.report.kind()) {
+      item.report.subject is not none and not item.report.is_distress
+    }
+  } by {
+    group.has_only_readings(rule, item.report)
+  }
+
+  if not has_any {
+    prove every talker: DeviceId { outside(@queue_of(talker), rule) == @queue_of(talker) } by {
+      prove every item in @queue_of(talker) { not rule.has(item.report.kind()) }
+    }
+
+    return
+  }
+
+  @drop_readings(item => rule.has(item.report.kind()))
+  prove every talker: DeviceId {
+    @queue_of(talker) == outside((old self).queue_of(talker), rule)
+  } by {
+    only_readings_are_inside((old self).queue_of(talker), rule)
+  }
 }
 
 fn Level.drop_readings(edit self, is_stale: fn(Waiting) -> Bool) {

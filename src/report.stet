@@ -22,6 +22,7 @@ pub type Report {
   claim @subject == subject_of(@parts[0])
   claim @is_distress == tells_of_distress(@parts)
   claim not @is_distress or @subject is none
+  claim @subject is not none or not readings.is_always_reading(@parts[0].kind())
 
 spec fn is_whole(parts: [Sentence]) -> Bool {
   first = parts.first() else return false

@@ -158,6 +158,34 @@ proof fn sorting_adds_none(earlier: Backlog, moved: [Waiting], later: Backlog, t
   }
 }
 
+proof fn sorting_invents_none(earlier: Backlog, moved: [Waiting], later: Backlog, item: Waiting) {
+  require is_moving_order(moved, all_in(earlier.levels)),
+    are_sorted_into(later.levels, moved, later.chosen)
+  claim if later.holds(item) { earlier.holds(item) }
+
+  if later.levels.find_where(level => level.holds(item)) is some(index) {
+    prove in_losing_order(later.levels[index].queue_of(item.source)).has(item)
+    prove said_by(item.source, wanted_at(index + 1, later.chosen, moved)).has(item)
+    prove moved.has(item)
+    prove all_in(earlier.levels).has(item)
+    is_in_some_level(earlier.levels, item)
+  }
+}
+
+proof fn is_in_some_level(levels: [Level], item: Waiting) {
+  require all_in(levels).has(item)
+  claim any level in levels { level.holds(item) }
+
+  if levels.last() is some(last) {
+    if last.items().has(item) {
+      prove said_by(item.source, last.items()).has(item)
+      prove last.holds(item)
+    } else {
+      is_in_some_level(levels[..levels.size - 1], item)
+    }
+  }
+}
+
 proof fn arrived_earlier(backlog: Backlog, moved: [Waiting]) {
   require is_moving_order(moved, all_in(backlog.levels))
   claim every item in moved { item.arrival < backlog.arrivals }

@@ -40,3 +40,12 @@ proof fn order_of_lanes_is_free(earlier: [Lane], later: [Lane]) {
   prove every lane in later { earlier.has(lane) }
   prove every lane in earlier { later.has(lane) }
 }
+
+proof fn only_readings_are_inside(items: [Waiting], rule: Rule) {
+  claim less_readings(items, item => rule.has(item.report.kind())) == outside(items, rule)
+
+  if items.last() is some(last) {
+    only_readings_are_inside(items[..items.size - 1], rule)
+    group.has_only_readings(rule, last.report)
+  }
+}
