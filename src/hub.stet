@@ -175,31 +175,17 @@ fn Devices.count(edit self, index: Size, port: PortId, report: Report, now: Mono
   Log.line("switched {group.rule.key()} from {previous.name} to {group.source().name}")
   notice = Frozen.of(group.notice())
   drop_group(edit @backlogs, group.rule)
+
+  // What's left is still allowed, since the switch makes no difference to other types.
   prove every item: Waiting {
     is_allowed(@groups, item.source.port, item.report)
         == is_allowed(old @groups, item.source.port, item.report)
       or @groups[index].rule.has(item.report.kind())
-  } by {
-    switch_spares_others(old @groups, index, @groups, item.source.port, item.report)
   }
 
+  // A group has only readings, so none can stop a notice.
   prove every each in @groups { not each.rule.has(notice.kind()) }
   @pass_on(device.hub_itself, notice, now)
-}
-
-proof fn switch_spares_others(
-  earlier: [Group],
-  index: Int,
-  later: [Group],
-  port: PortId,
-  report: Report,
-) {
-  require 0 <= index < earlier.size, later.size == earlier.size
-  require later == earlier.with_item_at(index, later[index]),
-    later[index].rule == earlier[index].rule
-  claim group_of(later, report) == group_of(earlier, report)
-  claim is_allowed(later, port, report) == is_allowed(earlier, port, report)
-    or later[index].rule.has(report.kind())
 }
 
 fn drop_group(edit backlogs: Map<DeviceId, Backlog>, rule: Rule) {

@@ -123,6 +123,8 @@ pub proof fn subject_tells_readings_apart(a: Sentence, b: Sentence) {
     first_comma_divides(a.address(), one, b.address(), other)
     first_comma_divides(a.field(1), a.field(2), b.field(1), b.field(2))
     prove if subject_of(a) == subject_of(b) { a.address() == b.address() and one == other }
+
+    // A vessel's detail reads back as its MMSI, so different vessels have different details.
     prove if a.kind() is "VDM" | "VDO" { parsed_int(one) == mmsi_in(a.field(5)) }
     prove if b.kind() is "VDM" | "VDO" { parsed_int(other) == mmsi_in(b.field(5)) }
   }

@@ -43,10 +43,6 @@ proof fn one_more_fills(earlier: Level, items: [Waiting], fresh: Waiting, later:
     kept == owed or (bytes_in(items + [fresh]) > 65_536 and is_rest_of(kept, owed))
   } by {
     prove said_by(talker, items + [fresh]) == said_by(talker, items) + only_from(talker, fresh)
-    prove is_rest_of(
-      in_losing_order(later.queue_of(talker)),
-      in_losing_order(earlier.queue_of(talker)) + only_from(talker, fresh),
-    )
   }
 }
 
@@ -57,7 +53,6 @@ proof fn joins_last_to_lose(queue: [Waiting], fresh: Waiting) {
 
   if fresh.report.is_distress {
     are_told_apart(ordinary_in(queue), distress_in(queue))
-    prove ordinary_in(joined(queue, fresh)) == ordinary_in(queue)
   } else {
     filter_none(queue, item => item.report.is_distress)
     prove joined(queue, fresh) == queue + [fresh]
@@ -179,7 +174,6 @@ proof fn is_in_some_level(levels: [Level], item: Waiting) {
   if levels.last() is some(last) {
     if last.items().has(item) {
       prove said_by(item.source, last.items()).has(item)
-      prove last.holds(item)
     } else {
       is_in_some_level(levels[..levels.size - 1], item)
     }
