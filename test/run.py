@@ -1,5 +1,5 @@
 #!/usr/bin/env python3
-"""Tries the built hub on real sockets: a flood, a stall, a hang-up and the largest sizes."""
+"""Tries the built hub on real sockets: a flood, a stall, a hang-up, a switch and the largest sizes."""
 import functools
 import json
 import operator
@@ -13,12 +13,16 @@ import threading
 import time
 
 PORT = int(os.environ["PORT"])
-INSTRUMENTS, RADIO, TABLET = PORT, PORT + 1, PORT + 2
+INSTRUMENTS, RADIO, TABLET, GPS = PORT, PORT + 1, PORT + 2, PORT + 3
 CONFIG = {"ports": [
     {"name": "instruments", "listen": f"127.0.0.1:{INSTRUMENTS}"},
     {"name": "radio", "listen": f"127.0.0.1:{RADIO}", "wants": {"DPT": 1, "other": 2}},
     {"name": "tablet", "listen": f"127.0.0.1:{TABLET}", "bytes_per_second": 100000,
      "wants": {"DPT": 1, "other": 2}},
+    {"name": "gps", "listen": f"127.0.0.1:{GPS}"},
+], "sources": [
+    {"types": ["RMC", "GSV"], "prefer": ["gps", "instruments"], "timeout_seconds": 60,
+     "recover_seconds": 0},
 ]}
 
 
@@ -140,6 +144,38 @@ def a_bridge_that_reconnects_leaves_no_old_depth():
         assert new in received and received.replace(new, b"") == backlog + end, received
 
 
+def say(device, words):
+    """Returns once the hub has heard the words."""
+    device.sendall(words + nmea("PMUXS"))
+    read_until(device, b"\n")
+
+
+def a_switch_drops_the_largest_list_and_spares_a_call():
+    def satellites(talker):
+        return b"".join(nmea(f"{talker}GSV,99,{n},,".ljust(506, "x")) for n in range(1, 100))
+
+    fix, notice = nmea("ECRMC,2,A"), nmea("MXTXT,01,01,01,RMC from instruments")
+    tablets = [connect(TABLET) for _ in range(16)]
+    with connect(GPS) as gps, connect(INSTRUMENTS) as plotter:
+        for tablet in tablets:
+            tablet.sendall(nmea("PMUXS,10000,GSV:1,TXT:2,DSC:3,RMC:4"))
+            read_until(tablet, b"\n")
+        say(gps, nmea("GPRMC,0,A"))
+        say(plotter, nmea("ECRMC,1,A"))
+        for tablet in tablets:
+            assert read_until(tablet, b"\n") == nmea("GPRMC,0,A")
+
+        # The first list takes each line five seconds, and the rest waits behind it.
+        gps.sendall(satellites("GP"))
+        for tablet in tablets:
+            assert read_until(tablet, satellites("GP")[-512:]) == satellites("GP")
+        say(gps, satellites("GL") + nmea("GPRMC,1,A") + DISTRESS + nmea("GPRMC,2,V"))
+        say(plotter, fix)
+        for tablet in tablets:
+            assert read_until(tablet, fix) == notice + DISTRESS + fix
+            tablet.close()
+
+
 def hang_up_after_saying(words, last):
     """Has the hub find a device's words only after its connection is reset, as a busy hub may."""
     with connect(TABLET) as listener:
@@ -181,6 +217,7 @@ try:
     the_largest_report_does_not_hold_up_a_slow_line()
     a_call_gets_through_its_own_connections_flood()
     a_bridge_that_reconnects_leaves_no_old_depth()
+    a_switch_drops_the_largest_list_and_spares_a_call()
     a_stalled_listener_is_not_buried_and_still_talks()
     all_that_arrived_is_passed_on_wherever_a_write_fails()
     a_call_outlives_its_radio()
