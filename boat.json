@@ -6,4 +6,8 @@
    "wants": {"RMC": 1, "GGA": 2}},
   {"name": "tablet", "listen": "127.0.0.1:10113", "bytes_per_second": 11520,
    "wants": {"DSC": 1, "DSE": 1, "other": 5}}
+],
+"sources": [
+  {"types": ["RMC", "GGA", "GSV"], "prefer": ["instruments", "plotter"],
+   "timeout_seconds": 3, "recover_seconds": 10}
 ]}

@@ -733,6 +733,25 @@ test "a notice doesn't wait behind the backlog of the device that caused it" {
   })
 }
 
+const sample: [u8] = embed "../boat.json"
+
+test "the sample prefers the instruments' position to the plotter's" {
+  file = sample.replace("10113", "8090")  // A scene waits for the hub to listen there.
+  scenarios.run(main, settings: ["--config", "boat.json"], files: [("boat.json", file)], () => {
+    for i, name in ["instruments", "plotter", "radio"] {
+      connect_to(name, net.Port(10110 + i))
+      say(name, "")
+    }
+
+    say("plotter", rmc("p1"))
+    say("instruments", rmc("i1"))
+    expect receive("radio") == rmc("i1") and receive("plotter") == rmc("i1")
+    say("instruments", rmc("i2", "V"))
+    expect exchange("plotter", rmc("p2"), 1s) == to_plotter
+    expect receive("radio") == rmc("p2")
+  })
+}
+
 test "each connection to an unlisted port is logged once" {
   cues: List<Cue> = [(500ms, "gps", dpt("1") + dpt("2")), (1s, "gps", ""), (2s, "gps", dpt("3"))]
   with_cues(cues, file: config_with([depths]), check: log => {

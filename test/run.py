@@ -1,5 +1,5 @@
 #!/usr/bin/env python3
-"""Tries the built hub on real sockets: a flood, a stall, a hang-up, a switch and the largest sizes."""
+"""Tries the hub on real sockets: a flood, a stall, a hang-up, a switch and the largest sizes."""
 import functools
 import json
 import operator
