@@ -107,6 +107,7 @@ pub fn Backlog.free_at(self) -> MonotonicTime { @pace.free_at }
 // Each step begins with this, so that an expired reading takes neither room nor turns.
 fn Backlog.drop_expired(edit self, now: MonotonicTime) {
   claim are_unexpired_parts(old @levels, now, @levels)
+  claim @has_nothing_beyond(old self)
   claim identical(@chosen, old @chosen) and @reply == old @reply and @pace == old @pace
 
   if now <= @good_until {
@@ -323,7 +324,6 @@ pub fn Backlog.choose(edit self, take chosen: Choice, now: MonotonicTime) -> Fro
 
   @drop_expired(now)
   spec live = self
-  prove live.has_nothing_beyond(old self)
   all = in_moving_order(@levels.flat_map(level => level.contents()))
   prove is_moving_order(all, all_in(@levels))
   prove every talker: DeviceId { has_nothing_stale(said_by(talker, all)) } by {
@@ -469,7 +469,11 @@ pub fn Backlog.next(edit self, now: MonotonicTime, unacknowledged: Int = 0) -> F
     return none
   }
 
-  report = try (@reply.take() else @most_urgent()?.report)
+  next = @reply.take() else @most_urgent()?.report
+
+  // The backlog isn't empty, so something goes.
+  prove next is not none
+  report = try next
   @pace.spend(report.size, @chosen.rate, now)
   report
 }
@@ -499,6 +503,8 @@ spec fn is_sent(earlier: Backlog, sent: Waiting, later: Backlog, now: MonotonicT
 }
 
 fn Backlog.most_urgent(edit self) -> Waiting? {
+  claim @has_nothing_beyond(old self)
+  claim if result is some(item) { (old self).holds(item) }
   claim if result is some(item) {
     priority_in(@chosen, item.report) is some(priority) and every index, level in old @levels {
       every talker: DeviceId {
