@@ -1,10 +1,11 @@
 # Notes
 
 ## Open questions about the spec
-- **Should a switch's notice give way when its priority is full?** Today it doesn't, since it's an
-  ordinary TXT. Like any instrument's, it takes turns on the line, and if 64 KiB is already waiting
-  at its priority, the connection with the most there loses a report to it. So rule 11 is read as
-  being about the switch itself, and not about the line and the room that its notice takes.
+- **Should `max_wait_seconds` drop distress reports too?** Today it doesn't, however old they are.
+  The ticket excepts only the hub's reply, but it doesn't name distress reports, or rules 5 and 7.
+  Dropping a call for its age would treat it as a stale reading, and let its connection's later
+  reports go in its place. So a display with a limit can still be sent an old call or an old
+  position of a beacon, and what waits behind those can expire.
 
 ## Rules that must always hold
 1. A sentence with a bad checksum is never forwarded, and good ones go out byte for byte.
@@ -24,7 +25,9 @@
 10. A healthy active port never gives way to one listed after it, and an unhealthy port never takes
     over.
 11. No group or switch holds back or drops a report of a type outside that group, such as a distress
-    call.
+    call. A switch's notice is an ordinary TXT, though, which takes turns and room like any other.
+12. No report is dropped for its age before it has waited its listener's limit.
+13. A report that's dropped for one listener's limit still waits for the others.
 
 ## Other rules that a user would notice
 - The hub only accepts connections, and never makes one. Each starts with its port's choice, from
@@ -62,8 +65,7 @@
 - A switch drops all that waits of the group's types, even from a connection that has ended. A
   report that's on a line finishes.
 - The notices of all groups come from one instrument, the hub, so they keep their order. They go to
-  the new port's devices too, and never expire. One may come before or after the report that caused
-  it.
+  the new port's devices too. One may come before or after the report that caused it.
 - A DSC call doesn't wait for the DSE that may follow it, so a lost DSE can't lose a distress call.
 - The readings are listed in src/readings.stet. One replaces another only if it has the same
   connection, talker, type and subject, such as the same engine or AIS vessel. An AIS distress
@@ -72,8 +74,13 @@
   the same port that has since ended, even one that waits for the new connection itself. It then
   queues as usual, and all else from the ended connection is still delivered. Connections that are
   open as far as the hub knows, or are on other ports, are separate instruments.
-- A reading is dropped if it has waited 30 seconds, not counting what was on the line when it
-  arrived. From then on it has no place, room or turns. Nothing else expires.
+- A report expires for a listener once it has waited longer than the port's `max_wait_seconds`,
+  unless it's a distress report or the hub's reply. On a port without that setting only readings
+  expire, after 30 seconds. An expired report is dropped without a word, and from then on has no
+  place, room or turns.
+- A wait is counted from when the report is whole, leaving out what was then on the line, until it
+  starts on the line. A reading that replaces another has its own wait. A new choice keeps the
+  port's limit, and starts no wait again.
 - A distress report is a DSC, DSE or MOB, or any VDM or VDO message whose MMSI begins with 97. It
   keeps its type's priority. There it goes ahead of all that its connection has waiting, except
   earlier distress reports. Its connection gets no larger share for it.
