@@ -6,9 +6,9 @@ import ./choice { Choice, lowest_priority }
 import ./device { DeviceId }
 import ./group { Rule }
 import ./level {
-  Level, Waiting, are_told_apart, bytes_in, distress_in, has_nothing_stale, in_losing_order,
-  is_added, is_replaced_by, is_rest_of, is_unexpired_part, joined, only_from, ordinary_in, outside,
-  said_by, unexpired, up_to_date,
+  Level, MaxWait, Waiting, are_told_apart, bytes_in, distress_in, has_nothing_stale,
+  in_losing_order, is_added, is_replaced_by, is_rest_of, is_unexpired_part, joined, only_from,
+  ordinary_in, outside, said_by, unexpired, up_to_date,
 }
 import ./pace { Pace }
 import ./readings
@@ -23,6 +23,7 @@ const max_report_seconds = 2
 
 pub type Backlog {
   chosen: Choice,
+  max_wait: MaxWait,  // This is the port's, so it's no part of a choice.
   levels: List<Level> = empty_levels(),  // Priority p waits in `levels[p - 1]`.
   reply: Frozen<Report>? = none,  // The reply to the listener's latest request goes before those.
   pace: Pace = Pace.new(),
@@ -38,7 +39,7 @@ pub type Backlog {
   }
   claim every level in @levels {
     every item: Waiting {
-      if level.holds(item) { @good_until <= item.good_until() }
+      if level.holds(item) { @good_until <= item.good_until(@max_wait) }
     }
   }
   // A report that arrives is numbered after all that are waiting.
@@ -85,12 +86,13 @@ pub spec fn Backlog.has_nothing_beyond(self, earlier: Backlog) -> Bool {
 
 pub spec fn Backlog.owes_reply(self) -> Bool { @reply is not none }
 
-pub fn Backlog.new(take chosen: Choice) -> Backlog {
+pub fn Backlog.new(take chosen: Choice, max_wait: MaxWait = none) -> Backlog {
   claim every item: Waiting { not result.holds(item) }
   claim identical(result.chosen, old chosen)
+    and result.max_wait == max_wait
     and every talker: DeviceId { result.has_none_from(talker) }
 
-  Backlog { chosen }
+  Backlog { chosen, max_wait }
 }
 
 fn empty_levels() -> List<Level> { List.filled(lowest_priority, Level.new()) }
@@ -104,16 +106,17 @@ pub fn Backlog.is_empty(self) -> Bool {
 // Returns when the line will have carried all that `next` has returned.
 pub fn Backlog.free_at(self) -> MonotonicTime { @pace.free_at }
 
-// Each step begins with this, so that an expired reading takes neither room nor turns.
+// Each step begins with this, so that an expired report takes neither room nor turns.
 fn Backlog.drop_expired(edit self, now: MonotonicTime) {
-  claim are_unexpired_parts(old @levels, now, @levels)
+  claim are_unexpired_parts(old @levels, @max_wait, now, @levels)
   claim @has_nothing_beyond(old self)
   claim identical(@chosen, old @chosen) and @reply == old @reply and @pace == old @pace
+  claim @max_wait == old @max_wait
 
   if now <= @good_until {
     prove every level in @levels {
       every talker: DeviceId {
-        unexpired(level.queue_of(talker), now) == level.queue_of(talker)
+        unexpired(level.queue_of(talker), @max_wait, now) == level.queue_of(talker)
       }
     } by {
       prove every item in level.queue_of(talker) { level.holds(item) }
@@ -122,14 +125,14 @@ fn Backlog.drop_expired(edit self, now: MonotonicTime) {
     return
   }
 
-  for edit level in @levels { level.drop_expired(now) }
-  @good_until = first_expiry(@levels)
+  for edit level in @levels { level.drop_expired(@max_wait, now) }
+  @good_until = first_expiry(@levels, @max_wait)
 }
 
-fn first_expiry(levels: [Level]) -> MonotonicTime {
+fn first_expiry(levels: [Level], max_wait: MaxWait) -> MonotonicTime {
   claim every level in levels {
     every item: Waiting {
-      if level.holds(item) { result <= item.good_until() }
+      if level.holds(item) { result <= item.good_until(max_wait) }
     }
   }
 
@@ -142,12 +145,18 @@ fn first_expiry(levels: [Level]) -> MonotonicTime {
     prove if level.holds(item) { said_by(item.source, level.items()).has(item) }
   }
 
-  all.min_by(waiting => waiting.good_until())?.good_until() else MonotonicTime.distant_future()
+  all.min_by(waiting => waiting.good_until(max_wait))?.good_until(max_wait)
+    else MonotonicTime.distant_future()
 }
 
-spec fn are_unexpired_parts(earlier: [Level], now: MonotonicTime, later: [Level]) -> Bool {
+spec fn are_unexpired_parts(
+  earlier: [Level],
+  max_wait: MaxWait,
+  now: MonotonicTime,
+  later: [Level],
+) -> Bool {
   later.size == earlier.size
-    and every index, level in earlier { is_unexpired_part(level, now, later[index]) }
+    and every index, level in earlier { is_unexpired_part(level, max_wait, now, later[index]) }
 }
 
 // A device that reconnects is given a new lane, where its new reading would overtake its old one.
@@ -172,6 +181,7 @@ pub spec fn is_updated(
 ) -> Bool {
   opaque
   identical(later.chosen, earlier.chosen)
+    and later.max_wait == earlier.max_wait
     and later.reply == earlier.reply
     and later.pace == earlier.pace
     and later.arrivals == earlier.arrivals
@@ -206,6 +216,7 @@ pub fn Backlog.drop_group(edit self, rule: Rule) {
 pub spec fn is_cleared(earlier: Backlog, rule: Rule, later: Backlog) -> Bool {
   opaque
   identical(later.chosen, earlier.chosen)
+    and later.max_wait == earlier.max_wait
     and later.reply == earlier.reply
     and later.pace == earlier.pace
     and later.arrivals == earlier.arrivals
@@ -244,7 +255,8 @@ pub fn Backlog.offer(
 
   // However much is offered at one priority, nothing is lost at another unless it had expired.
   claim every index, level in old @levels {
-    priority_in(@chosen, report) == index + 1 or is_unexpired_part(level, now, @levels[index])
+    priority_in(@chosen, report) == index + 1
+      or is_unexpired_part(level, @max_wait, now, @levels[index])
   }
 
   @drop_expired(now)
@@ -277,11 +289,12 @@ pub spec fn is_offered(
   }
 
   identical(later.chosen, earlier.chosen)
+    and later.max_wait == earlier.max_wait
     and later.reply == earlier.reply
     and later.pace == earlier.pace
     and later.arrivals > earlier.arrivals
     and any live: List<Level> {
-      are_unexpired_parts(earlier.levels, now, live)
+      are_unexpired_parts(earlier.levels, earlier.max_wait, now, live)
         and is_added_to(live, waiting, earlier.chosen, later.levels)
     }
 }
@@ -303,7 +316,7 @@ fn Backlog.add(edit self, waiting: Waiting) -> Bool {
   if @is_too_long(waiting.report) { return false }
   priority = choice.priority_of(@chosen.wants, waiting.report.kind()) else return false
   @levels[priority - 1].add(waiting)
-  @good_until = min(@good_until, waiting.good_until())
+  @good_until = min(@good_until, waiting.good_until(@max_wait))
   true
 }
 
@@ -311,9 +324,9 @@ fn Backlog.add(edit self, waiting: Waiting) -> Bool {
 // Returns a report that was dropped because it's now too long, if there's one.
 pub fn Backlog.choose(edit self, take chosen: Choice, now: MonotonicTime) -> Frozen<Report>? {
   claim @pace == old @pace and @reply == old @reply and identical(@chosen, old chosen)
-  claim @has_nothing_beyond(old self)
+  claim @max_wait == old @max_wait and @has_nothing_beyond(old self)
   claim any live: List<Level> {
-    are_unexpired_parts(old @levels, now, live) and any moved: List<Waiting> {
+    are_unexpired_parts(old @levels, @max_wait, now, live) and any moved: List<Waiting> {
       is_moving_order(moved, all_in(live)) and are_sorted_into(@levels, moved, @chosen)
     }
   }
@@ -403,7 +416,7 @@ spec fn is_filled_from(level: Level, items: [Waiting]) -> Bool {
 
 pub fn Backlog.answer(edit self, reply: Frozen<Report>) {
   claim @reply == reply and @levels == old @levels and @pace == old @pace
-  claim identical(@chosen, old @chosen)
+  claim identical(@chosen, old @chosen) and @max_wait == old @max_wait
 
   @reply = reply
 }
@@ -422,7 +435,7 @@ pub fn Backlog.next(edit self, now: MonotonicTime, unacknowledged: Int = 0) -> F
 
   // A free line to a listener that's keeping up is never left idle.
   claim if result is none and now >= old @pace.free_at and unacknowledged <= 0 {
-    has_only_expired(old @levels, lowest_priority, now)
+    has_only_expired(old self, lowest_priority, now)
   }
 
   // Apart from a reply, what goes out was chosen, and nothing of a higher priority is left behind
@@ -447,7 +460,7 @@ pub fn Backlog.next(edit self, now: MonotonicTime, unacknowledged: Int = 0) -> F
     any item: Waiting { item.report == report and (old self).holds(item) }
   }
 
-  claim if result is none { are_unexpired_parts(old @levels, now, @levels) }
+  claim if result is none { are_unexpired_parts(old @levels, @max_wait, now, @levels) }
   claim @has_nothing_beyond(old self)
 
   claim every talker: DeviceId {
@@ -456,11 +469,12 @@ pub fn Backlog.next(edit self, now: MonotonicTime, unacknowledged: Int = 0) -> F
 
   // A reply goes first, and once.
   claim if result is not none and old @reply is not none {
-    result == old @reply and are_unexpired_parts(old @levels, now, @levels)
+    result == old @reply and are_unexpired_parts(old @levels, @max_wait, now, @levels)
   }
 
   claim @reply == (if result is none { old @reply } else { none })
     and identical(@chosen, old @chosen)
+    and @max_wait == old @max_wait
 
   @drop_expired(now)
   if now < @pace.free_at or @is_empty() { return none }
@@ -480,24 +494,27 @@ pub fn Backlog.next(edit self, now: MonotonicTime, unacknowledged: Int = 0) -> F
 
 spec fn is_most_urgent(report: Report, backlog: Backlog, now: MonotonicTime) -> Bool {
   priority = priority_in(backlog.chosen, report) else return false
-  has_only_expired(backlog.levels, priority - 1, now)
+  has_only_expired(backlog, priority - 1, now)
 }
 
 // Returns whether nothing worth sending waits in the first `count` levels.
-spec fn has_only_expired(levels: [Level], count: Int, now: MonotonicTime) -> Bool {
-  every index, level in levels {
-    index >= count or every talker: DeviceId { unexpired(level.queue_of(talker), now).is_empty() }
+spec fn has_only_expired(backlog: Backlog, count: Int, now: MonotonicTime) -> Bool {
+  every index, level in backlog.levels {
+    index >= count or every talker: DeviceId {
+      unexpired(level.queue_of(talker), backlog.max_wait, now).is_empty()
+    }
   }
 }
 
-// Returns whether all that has left the queues is `sent`, and readings that had expired. It was the
+// Returns whether all that has left the queues is `sent`, and reports that had expired. It was the
 // first in its talker's queue that was worth sending.
 spec fn is_sent(earlier: Backlog, sent: Waiting, later: Backlog, now: MonotonicTime) -> Bool {
   priority = priority_in(earlier.chosen, sent.report) else return false
   every index, level in earlier.levels {
     every talker: DeviceId {
       taken = if index + 1 == priority { only_from(talker, sent) } else { [] }
-      unexpired(level.queue_of(talker), now) == taken + later.levels[index].queue_of(talker)
+      unexpired(level.queue_of(talker), earlier.max_wait, now)
+        == taken + later.levels[index].queue_of(talker)
     }
   }
 }

@@ -4,7 +4,7 @@ import ./samples { ais_start, at, device_id, nmea, report_of, satellites, text_o
 
 const distress = nmea("CDDSC,12,3380400790,12,06,00,1423108312,2019,,,S,E")
 
-fn new_backlog() -> Backlog {
+fn new_backlog(max_wait: MaxWait = none) -> Backlog {
   priorities: List<(Text, Priority)> = [
     ("DSC", 1),
     ("WPL", 5),
@@ -14,7 +14,7 @@ fn new_backlog() -> Backlog {
     ("ALR", 5),
     ("TXT", 9),
   ]
-  Backlog.new(Choice { rate: 480, wants: Map.of_pairs(priorities) })
+  Backlog.new(Choice { rate: 480, wants: Map.of_pairs(priorities) }, max_wait)
 }
 
 fn Backlog.hear(edit self, lines: [Text], talker: Int = 0, time: Duration = 0s) {
@@ -204,6 +204,67 @@ test "a long sentence of low priority can't make readings expire" {
   expect backlog.next(at(0s)) is not none and backlog.free_at() > at(80s)
   for talker in 1..3 { backlog.hear([nmea("SDDPT,{talker}")], talker) }
   expect backlog.drain() == [nmea("SDDPT,1"), nmea("SDDPT,2")]
+}
+
+test "under a limit, a report may wait just that long" {
+  limit = each(1s, 2s, 30s)
+  lines: List<Text> = each(
+    [nmea("SDDPT,4.2")],
+    [nmea("GPWPL,1")],
+    [nmea("RAALR,1")],
+    [nmea("GPTXT,2,1,01,a"), nmea("GPTXT,2,2,01,b")],
+  )
+  var backlog = new_backlog(limit)
+  backlog.hear(lines)
+  var later = copy backlog
+  expect backlog.drain(start: limit) == [lines.join("")]
+  expect later.drain(start: limit + 1us).is_empty()
+}
+
+test "distress reports and the hub's reply outlast a limit" {
+  reply = nmea("PMUXR,OK")
+  lines: List<Text> = [
+    distress,
+    nmea("CDDSE,1,1,A,3380400790,00,45894494"),
+    nmea("INMOB,000FF,A"),
+    nmea("AIVDM,1,1,,A,{ais_start(1, 972_000_001)},0"),
+  ]
+  var backlog = Backlog.new(choice_of([("other", 5)]), 1s)
+  backlog.answer(report_of([reply]))
+  backlog.hear([nmea("GPWPL,1")])
+  for line in lines { backlog.hear([line]) }
+  expect backlog.drain(start: 24h) == [reply] + lines
+}
+
+test "a new choice keeps the limit, and starts no wait again" {
+  var backlog = new_backlog(2s)
+  backlog.hear([nmea("GPWPL,1")])
+  _ = backlog.choose(choice_of([("other", 3)]), at(1s))
+  var later = copy backlog
+  expect backlog.drain(start: 2s) == [nmea("GPWPL,1")]
+  expect later.drain(start: 2s + 1us).is_empty()
+}
+
+test "a reading takes its stale one's place only if that's within the limit" {
+  (time, is_in_time) = each((2s, true), (2s + 1us, false))
+  var backlog = new_backlog(2s)
+  backlog.hear([nmea("SDDPT,4.2")])
+  backlog.hear([nmea("GPWPL,1")], time: 1s)
+  backlog.hear([nmea("SDDPT,4.1")], time: time)
+  in_place: List<Text> = [nmea("SDDPT,4.1"), nmea("GPWPL,1")]
+  expect backlog.drain(start: 2500ms) == if is_in_time { in_place } else { in_place.reversed() }
+}
+
+// The line is fast enough for all the late reports, which often wouldn't fit beside the early ones.
+test "reports that are past the limit make no difference to what's sent" (early: u64, late: u64) {
+  var without = Backlog.new(Choice { ..choice_of([("other", 5)]), rate: 100_000 }, 2s)
+  for talker in 0..3 { without.hear([distress], talker) }
+  var cluttered = copy without
+  cluttered.hear_drawn(early, ["TTM", "DPT", "WPL", "ALR"], 0s)
+
+  without.hear_drawn(late, ["TTM", "DPT", "WPL", "DSC"], 3s)
+  cluttered.hear_drawn(late, ["TTM", "DPT", "WPL", "DSC"], 3s)
+  expect cluttered.drain(start: 3s) == without.drain(start: 3s)
 }
 
 test "a new choice keeps what's still wanted, at its new priority" {

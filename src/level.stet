@@ -13,17 +13,29 @@ pub const capacity = 64 << 10
 // A display shows a reading as current, so an old depth is worse than none.
 const shelf_life = 30s
 
+// How long a listener's port lets a report wait, if it has a limit.
+pub type MaxWait = Duration?
+
 // `arrival` counts the reports that the listener was offered before this one.
 pub data Waiting { source: DeviceId, report: Frozen<Report>, since: MonotonicTime, arrival: Int }
 
 // Returns the last time at which the report is worth sending.
-pub fn Waiting.good_until(self) -> MonotonicTime {
+pub fn Waiting.good_until(self, max_wait: MaxWait) -> MonotonicTime {
+  if @report.is_distress { return MonotonicTime.distant_future() }
+  if max_wait is some(limit) { return @since + limit }
   if @report.subject is none { MonotonicTime.distant_future() } else { @since + shelf_life }
 }
 
-// Nothing expires but a reading, and that just after thirty seconds.
-pub spec fn unexpired(items: [Waiting], now: MonotonicTime) -> [Waiting] {
-  items.filter(item => item.report.subject is none or now <= item.since + 30s)
+// Under a limit, all but a distress report expires just after it. Otherwise nothing expires but a
+// reading, and that just after thirty seconds.
+pub spec fn unexpired(items: [Waiting], max_wait: MaxWait, now: MonotonicTime) -> [Waiting] {
+  items.filter(item => {
+    if max_wait is some(limit) {
+      item.report.is_distress or now <= item.since + limit
+    } else {
+      item.report.subject is none or now <= item.since + 30s
+    }
+  })
 }
 
 // A reading outdates those of its subject that came by a connection to its port that has ended.
@@ -187,30 +199,26 @@ fn Lane.remove(edit self, removal: Removal) -> Waiting {
   waiting
 }
 
-// A distress report is never a reading, so those all stay.
-fn Lane.without_readings(self, is_stale: fn(Waiting) -> Bool) -> Lane {
+// A distress report is never stale, so those all stay.
+fn Lane.without_stale(self, is_stale: fn(Waiting) -> Bool) -> Lane {
   require @size <= capacity
-  claim result.source == @source and result.items() == less_readings(@items(), is_stale)
+  claim result.source == @source and result.items() == less_stale(@items(), is_stale)
   claim 0 <= result.size <= @size
 
   var ordinary = Deque<Waiting>(), size = @size
   for done, item in @ordinary {
-    invariant ordinary.items() == less_readings(@ordinary.items()[..done], is_stale)
+    invariant ordinary.items() == less_stale(@ordinary.items()[..done], is_stale)
     invariant size == @size - bytes_in(@ordinary.items()[..done]) + bytes_in(ordinary.items())
 
-    if item.report.subject is none or not is_stale(item) {
-      ordinary.push_back(item)
-    } else {
-      size -= item.report.size
-    }
+    if not is_stale(item) { ordinary.push_back(item) } else { size -= item.report.size }
   }
 
-  proof filter_all(@distress.items(), item => item.report.subject is none or not is_stale(item))
+  proof filter_all(@distress.items(), item => item.report.is_distress or not is_stale(item))
   Lane { ..self, ordinary, size }
 }
 
-spec fn less_readings(items: [Waiting], is_stale: fn(Waiting) -> Bool) -> [Waiting] {
-  items.filter(item => item.report.subject is none or not is_stale(item))
+spec fn less_stale(items: [Waiting], is_stale: fn(Waiting) -> Bool) -> [Waiting] {
+  items.filter(item => item.report.is_distress or not is_stale(item))
 }
 
 pub type Level { lanes: List<Lane> = [] }
@@ -426,10 +434,10 @@ spec fn had_to_lose(talker: DeviceId, earlier: [Lane], later: [Lane]) -> Bool {
   total_of(later) + last_lost.report.size > capacity
 }
 
-pub fn Level.drop_expired(edit self, now: MonotonicTime) {
-  claim is_unexpired_part(old self, now, self)
+pub fn Level.drop_expired(edit self, max_wait: MaxWait, now: MonotonicTime) {
+  claim is_unexpired_part(old self, max_wait, now, self)
 
-  @drop_readings(item => now > item.good_until())
+  @drop_stale(item => now > item.good_until(max_wait))
 }
 
 pub fn Level.drop_outdated(edit self, source: DeviceId, fresh: Report, connected: Set<DeviceId>) {
@@ -445,8 +453,10 @@ pub fn Level.drop_outdated(edit self, source: DeviceId, fresh: Report, connected
 
   if not has_any { return }
 
-  @drop_readings(item => {
-    item.report.subject == fresh.subject and is_predecessor(item.source, source, connected)
+  @drop_stale(item => {
+    item.report.subject is not none
+      and item.report.subject == fresh.subject
+      and is_predecessor(item.source, source, connected)
   })
 }
 
@@ -480,7 +490,7 @@ pub fn Level.drop_group(edit self, rule: Rule) {
     return
   }
 
-  @drop_readings(item => rule.has(item.report.kind()))
+  @drop_stale(item => rule.has(item.report.kind()))
   prove every talker: DeviceId {
     @queue_of(talker) == outside((old self).queue_of(talker), rule)
   } by {
@@ -488,10 +498,10 @@ pub fn Level.drop_group(edit self, rule: Rule) {
   }
 }
 
-fn Level.drop_readings(edit self, is_stale: fn(Waiting) -> Bool) {
+fn Level.drop_stale(edit self, is_stale: fn(Waiting) -> Bool) {
   claim @bytes() <= (old self).bytes()
   claim every talker: DeviceId {
-    @queue_of(talker) == less_readings((old self).queue_of(talker), is_stale)
+    @queue_of(talker) == less_stale((old self).queue_of(talker), is_stale)
   }
 
   var kept = List<Lane>()
@@ -502,19 +512,24 @@ fn Level.drop_readings(edit self, is_stale: fn(Waiting) -> Bool) {
     }
 
     invariant every talker: DeviceId {
-      queue_in(kept, talker) == less_readings(queue_in(@lanes[..done], talker), is_stale)
+      queue_in(kept, talker) == less_stale(queue_in(@lanes[..done], talker), is_stale)
     }
 
-    rest = lane.without_readings(is_stale)
+    rest = lane.without_stale(is_stale)
     if not rest.is_empty() { kept.push(rest) }
   }
 
   @lanes = kept
 }
 
-pub spec fn is_unexpired_part(earlier: Level, now: MonotonicTime, later: Level) -> Bool {
+pub spec fn is_unexpired_part(
+  earlier: Level,
+  max_wait: MaxWait,
+  now: MonotonicTime,
+  later: Level,
+) -> Bool {
   later.bytes() <= earlier.bytes() and every talker: DeviceId {
-    later.queue_of(talker) == unexpired(earlier.queue_of(talker), now)
+    later.queue_of(talker) == unexpired(earlier.queue_of(talker), max_wait, now)
   }
 }
 

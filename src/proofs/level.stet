@@ -42,7 +42,7 @@ proof fn order_of_lanes_is_free(earlier: [Lane], later: [Lane]) {
 }
 
 proof fn only_readings_are_inside(items: [Waiting], rule: Rule) {
-  claim less_readings(items, item => rule.has(item.report.kind())) == outside(items, rule)
+  claim less_stale(items, item => rule.has(item.report.kind())) == outside(items, rule)
 
   if items.last() is some(last) {
     only_readings_are_inside(items[..items.size - 1], rule)
