@@ -5,7 +5,7 @@ import ./backlog { Backlog, is_cleared, is_offered, is_updated }
 import ./choice { Choice }
 import ./device { DeviceId, PortId }
 import ./group { Group, Rule }
-import ./level { Waiting }
+import ./level { MaxWait, Waiting }
 import ./report { Report }
 
 pub shared port Hub = Devices { join, leave, publish, choose, answer, has_waiting, free_at, next }
@@ -56,13 +56,20 @@ pub fn output_added_for(id: DeviceId) -> tasks.Notify { output_added.derive(id.n
 // However a connection ends, its Membership is dropped, and that removes the device.
 pub unique type Membership { pub readonly id: DeviceId } cleanup Hub.leave(id)
 
-fn Devices.join(edit self, port: PortId, port_name: Str, take chosen: Choice) -> Membership {
+fn Devices.join(
+  edit self,
+  port: PortId,
+  port_name: Str,
+  take chosen: Choice,
+  max_wait: MaxWait,
+) -> Membership {
   claim not (old @backlogs).has(result.id) and keeps_others(old self, result.id, self)
-  claim identical(@backlogs.get(result.id), Backlog.new(old chosen)) and result.id.port == port
+  claim identical(@backlogs.get(result.id), Backlog.new(old chosen, max_wait))
+    and result.id.port == port
 
   id = DeviceId { port, number: @next_id }
   @next_id += 1
-  @backlogs[id] = Backlog.new(chosen)
+  @backlogs[id] = Backlog.new(chosen, max_wait)
   @connected.add(id)
   @unwarned[id] = port_name
   Membership { id }

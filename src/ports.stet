@@ -8,6 +8,7 @@ import system
 import ./choice { Choice, Wants }
 import ./device { PortId }
 import ./group { GroupType, Rule, Source, SourceName }
+import ./level { MaxWait }
 import ./pace { BytesPerSecond }
 
 pub data Options is cli.Cli {
@@ -17,12 +18,17 @@ pub data Options is cli.Cli {
 data Config is Json { ports: List<Entry>, sources: List<GroupEntry> = [] }
   where not ports.is_empty(), "needs at least one port"
 
-data Entry is Json {
+type MaxWaitSeconds = Int where 1 <= it <= 30
+
+data Entry {
   name: Text,
   listen: system.Setting,
   bytes_per_second: BytesPerSecond = 480,  // This is 4800 baud, NMEA 0183's standard speed.
   wants: Wants = Map(),
+  max_wait_seconds: MaxWaitSeconds? = none,
 }
+
+Entry is Json { null_is_none = false }
 
 type TimeoutSeconds = Int where 1 <= it <= 60
 type RecoverSeconds = Int where 0 <= it <= 300
@@ -34,7 +40,14 @@ data GroupEntry is Json {
   recover_seconds: RecoverSeconds = 10,
 }
 
-pub data Port { id: PortId, name: Text, host: net.Host, number: net.Port, choice: Choice }
+pub data Port {
+  id: PortId,
+  name: Text,
+  host: net.Host,
+  number: net.Port,
+  choice: Choice,
+  max_wait: MaxWait,
+}
 
 // Returns the ports, and a rule for each group. No type is in two groups.
 pub fn load() -> (List<Port>, List<Rule>) {
@@ -44,7 +57,8 @@ pub fn load() -> (List<Port>, List<Rule>) {
     (host, number) = settings.parse_address(entry.listen)
       else fail settings.invalid("listen", "must be HOST:PORT, for the port named {entry.name}")
     chosen = Choice { rate: entry.bytes_per_second, wants: entry.wants }
-    Port { id: PortId(index), name: entry.name, host, number, choice: chosen }
+    max_wait = entry.max_wait_seconds.map(seconds => 1s * seconds)
+    Port { id: PortId(index), name: entry.name, host, number, choice: chosen, max_wait }
   })
 
   rules = config.sources.map(entry => rule_from(entry, ports))

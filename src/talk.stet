@@ -43,7 +43,7 @@ pub fn handle_connection(edit connection: Connection, port: Port) fails listener
   claim never uses Session.take_output except [Session.send_next]
   claim never uses send_report except [Session.send_next]
 
-  member = Hub.join(port.id, port.name, port.choice)
+  member = Hub.join(port.id, port.name, port.choice, port.max_wait)
   var session = Session { id: member.id, name: port.name }
   loop {
     connection.mark_idle()
