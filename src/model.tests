@@ -57,6 +57,7 @@ type Device {
   connection: Int,
   port: Int,
   setting: Setting,
+  limit: Duration?,
   parts: List<(Line, MonotonicTime)> = [],  // All the parts that it has said since any damage.
   waiting: List<Entry> = [],
   is_owed_reply: Bool = false,
@@ -65,8 +66,15 @@ type Device {
 }
 
 fn Device.drop_expired(edit self, now: MonotonicTime) {
-  @waiting.retain(entry => entry.subject is none or now - entry.since <= 30s)
+  if @limit is some(limit) {
+    @waiting.retain(entry => entry.is_distress() or now - entry.since <= limit)
+  } else {
+    @waiting.retain(entry => entry.subject is none or now - entry.since <= 30s)
+  }
 }
+
+// How long a report may wait, on the ports that have a limit.
+pub type Limits = Map<Int, Duration>
 
 // A port's name is its number, and the times are in seconds.
 pub data GroupSetting { types: List<Text>, prefer: List<Int>, timeout: Int, recovery: Int }
@@ -104,25 +112,35 @@ fn Group.count(edit self, key: KeyReport) {
 pub type Model {
   devices: List<Device>,
   groups: List<Group>,
+  limits: Limits,
   connections: Int,
   pub readonly switches: Int = 0,
   heard: Int = 0,
   pub readonly is_undecided: Bool = false,
 }
 
-pub fn Model.new(settings: [Setting], group_settings: [GroupSetting]) -> Model {
-  devices =
-    List.filled_by(settings.size, i => Device { connection: i, port: i, setting: settings[i] })
+pub fn Model.new(
+  settings: [Setting],
+  group_settings: [GroupSetting],
+  limits: Limits = Map(),
+) -> Model {
+  devices = List.filled_by(settings.size, i => Device {
+    connection: i,
+    port: i,
+    setting: settings[i],
+    limit: limits.get(i),
+  })
+
   groups = group_settings.map(setting => {
     start_up = KeyReport { port: setting.prefer[0], time: at(0s), is_good: true }
     Group { setting, active: start_up.port, history: [start_up] }
   })
 
-  Model { devices, groups, connections: settings.size }
+  Model { devices, groups, limits, connections: settings.size }
 }
 
 pub fn Model.reconnect(edit self, device: Int, port: Int, setting: Setting) {
-  @devices[device] = Device { connection: @connections, port, setting }
+  @devices[device] = Device { connection: @connections, port, setting, limit: @limits.get(port) }
   @connections += 1
 }
 

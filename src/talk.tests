@@ -4,7 +4,7 @@ import ./choice { Choice, Priority }
 import ./device { PortId }
 import ./group { Group, Rule, Source }
 import ./hub { Membership }
-import ./model { GroupSetting, Model, Setting }
+import ./model { GroupSetting, Limits, Model, Setting }
 import ./samples { at, satellites, text_of }
 import ./traffic { Step, Traffic, device_count, port_setting }
 
@@ -12,9 +12,9 @@ const rates = [24, 480, 60]
 
 type Plugged { member: Membership, session: Session }
 
-fn plug_in(port: Int, setting: Setting) -> Plugged {
+fn plug_in(port: Int, setting: Setting, limit: Duration? = none) -> Plugged {
   wants = Map.of(setting.wants, ((kind, priority)) => (kind, Priority(priority)))
-  member = Hub.join(PortId(port), "a port", Choice { rate: setting.rate, wants }, none)
+  member = Hub.join(PortId(port), "a port", Choice { rate: setting.rate, wants }, limit)
   session = Session { id: member.id, name: "a port" }
   Plugged { member, session }
 }
@@ -46,12 +46,16 @@ fn Session.check_output(
 }
 
 // Returns the model, which says whether it could follow the run to its end.
-fn check_run(steps: [Step], groups: [GroupSetting] = []) -> Model {
+fn check_run(steps: [Step], groups: [GroupSetting] = [], limits: Limits = Map()) -> Model {
   settings = List.filled_by(device_count, device => port_setting(device, rates))
-  var model = Model.new(settings, groups), talkers = Traffic.new(rates), now = at(0s)
-  var devices = List.filled_by(device_count, port => plug_in(port, settings[port]))
+  var model = Model.new(settings, groups, limits), talkers = Traffic.new(rates), now = at(0s)
+  var devices =
+    List.filled_by(device_count, port => plug_in(port, settings[port], limits.get(port)))
   for step in steps {
-    if step.action is :reconnect(port) { devices[step.device] = plug_in(port, settings[port]) }
+    if step.action is :reconnect(port) {
+      devices[step.device] = plug_in(port, settings[port], limits.get(port))
+    }
+
     devices[step.device].session.receive_all(talkers.play(step, edit model, now), now)
     for i, edit device in devices {
       device.session.check_output(i, edit model, now, now + step.pause)
@@ -93,9 +97,9 @@ fn group_from(setting: GroupSetting) -> Group {
   Group.new(rule, at(0s))
 }
 
-fn check_switches(seed: u64) -> Model {
+fn check_switches(seed: u64, limits: Limits = Map()) -> Model {
   with Hub = hub.new(traffic.groups.map(group_from)) {
-    check_run(traffic.draw_switches(seed, 120, rates), traffic.groups)
+    check_run(traffic.draw_switches(seed, 120, rates), traffic.groups, limits)
   }
 }
 
@@ -104,6 +108,24 @@ test "groups switch and forward just as the rules say" (seed: u64) { _ = check_s
 test "the model follows most runs with groups to their end, through many switches" {
   runs = List.filled_by(100, seed => check_switches(u64(seed)))
   expect runs.count(run => not run.is_undecided and run.switches >= 5) >= 90
+}
+
+test "each listener loses just what has waited past its own port's limit" (seed: u64)
+    with Hub = hub.new() {
+  limits = traffic.draw_limits(seed)
+  _ = check_run(traffic.draw(seed, 80, rates), limits: limits)
+  _ = check_run(traffic.draw_reconnections(seed, 80), limits: limits)
+  _ = check_switches(seed, limits)
+}
+
+test "the model follows most runs with limits to their end" with Hub = hub.new() {
+  var followed = 0
+  for seed in 0..100 {
+    run = check_run(traffic.draw(u64(seed), 80, rates), limits: traffic.draw_limits(u64(seed)))
+    if not run.is_undecided { followed += 1 }
+  }
+
+  expect followed >= 90
 }
 
 // Returns all that the device is sent, if nothing more is said.

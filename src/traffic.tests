@@ -1,6 +1,6 @@
 // Mixed traffic among three devices, for the tests that hold the hub to model.tests.
 import random
-import ./model { GroupSetting, Line, Model, Part, Setting }
+import ./model { GroupSetting, Limits, Line, Model, Part, Setting }
 import ./samples { ais_start, nmea }
 
 pub const device_count = 3
@@ -102,6 +102,16 @@ pub fn draw_switches(seed: u64, count: Size, rates: [Int]) -> List<Step> {
   }
 
   steps
+}
+
+// Most ports get a limit, and they often differ.
+pub fn draw_limits(seed: u64) -> Limits {
+  var rng = random.new(seed +% 2), limits = Map<Int, Duration>()
+  for port in 0..device_count {
+    if rng.below(4) > 0 { limits[port] = pick(edit rng, [1s, 2s, 2s, 5s, 30s]) }
+  }
+
+  limits
 }
 
 fn pick<T: Copy>(edit rng: random.Rng, items: [T]) -> T { items[rng.below(items.size)] }
