@@ -136,17 +136,9 @@ fn first_expiry(levels: [Level], max_wait: MaxWait) -> MonotonicTime {
     }
   }
 
-  all = levels.flat_map(level => level.contents())
-  prove every level in levels {
-    every item: Waiting {
-      if level.holds(item) { all.has(item) }
-    }
-  } by {
-    prove if level.holds(item) { said_by(item.source, level.items()).has(item) }
-  }
-
-  all.min_by(waiting => waiting.good_until(max_wait))?.good_until(max_wait)
-    else MonotonicTime.distant_future()
+  var first = MonotonicTime.distant_future()
+  for level in levels { first = min(first, level.first_expiry(max_wait)) }
+  first
 }
 
 spec fn are_unexpired_parts(

@@ -200,21 +200,25 @@ fn Lane.remove(edit self, removal: Removal) -> Waiting {
 }
 
 // A distress report is never stale, so those all stay.
-fn Lane.without_stale(self, is_stale: fn(Waiting) -> Bool) -> Lane {
+fn Lane.drop_stale(edit self, is_stale: fn(Waiting) -> Bool) {
   require @size <= capacity
-  claim result.source == @source and result.items() == less_stale(@items(), is_stale)
-  claim 0 <= result.size <= @size
+  claim @source == old @source and @items() == less_stale((old self).items(), is_stale)
+  claim 0 <= @size <= old @size
 
-  var ordinary = Deque<Waiting>(), size = @size
+  var size = @size
   for done, item in @ordinary {
-    invariant ordinary.items() == less_stale(@ordinary.items()[..done], is_stale)
-    invariant size == @size - bytes_in(@ordinary.items()[..done]) + bytes_in(ordinary.items())
+    invariant size
+      == @size
+        - bytes_in(@ordinary.items()[..done])
+        + bytes_in(less_stale(@ordinary.items()[..done], is_stale))
 
-    if not is_stale(item) { ordinary.push_back(item) } else { size -= item.report.size }
+    if is_stale(item) { size -= item.report.size }
   }
 
   proof filter_all(@distress.items(), item => item.report.is_distress or not is_stale(item))
-  Lane { ..self, ordinary, size }
+  if size == @size { return }
+  @ordinary.retain(item => not is_stale(item))
+  @size = size
 }
 
 spec fn less_stale(items: [Waiting], is_stale: fn(Waiting) -> Bool) -> [Waiting] {
@@ -440,6 +444,19 @@ pub fn Level.drop_expired(edit self, max_wait: MaxWait, now: MonotonicTime) {
   @drop_stale(item => now > item.good_until(max_wait))
 }
 
+pub fn Level.first_expiry(self, max_wait: MaxWait) -> MonotonicTime {
+  claim every item: Waiting {
+    if @holds(item) { result <= item.good_until(max_wait) }
+  }
+
+  var first = MonotonicTime.distant_future()
+  for lane in @lanes {
+    for item in lane.ordinary { first = min(first, item.good_until(max_wait)) }
+  }
+
+  first
+}
+
 pub fn Level.drop_outdated(edit self, source: DeviceId, fresh: Report, connected: Set<DeviceId>) {
   claim every talker: DeviceId {
     @queue_of(talker) == up_to_date((old self).queue_of(talker), source, fresh, connected)
@@ -505,17 +522,18 @@ fn Level.drop_stale(edit self, is_stale: fn(Waiting) -> Bool) {
   }
 
   var kept = List<Lane>()
-  for done, lane in @lanes {
-    invariant are_tidy(kept) and total_of(kept) <= total_of(@lanes[..done])
+  for done, lane in take replace(edit @lanes, []) {
+    invariant are_tidy(kept) and total_of(kept) <= total_of((old @lanes)[..done])
     invariant every one in kept {
-      any other in @lanes[..done] { other.source == one.source }
+      any other in (old @lanes)[..done] { other.source == one.source }
     }
 
     invariant every talker: DeviceId {
-      queue_in(kept, talker) == less_stale(queue_in(@lanes[..done], talker), is_stale)
+      queue_in(kept, talker) == less_stale(queue_in((old @lanes)[..done], talker), is_stale)
     }
 
-    rest = lane.without_stale(is_stale)
+    var rest = lane
+    rest.drop_stale(is_stale)
     if not rest.is_empty() { kept.push(rest) }
   }
 
