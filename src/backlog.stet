@@ -113,6 +113,13 @@ fn Backlog.drop_expired(edit self, now: MonotonicTime) {
   claim identical(@chosen, old @chosen) and @reply == old @reply and @pace == old @pace
   claim @max_wait == old @max_wait
 
+  // Nothing is dropped before it has waited the listener's limit, and a call never is.
+  claim every item: Waiting {
+    if (old self).holds(item) and not @holds(item) {
+      now > item.since + (@max_wait else 30s) and not item.report.is_distress
+    }
+  }
+
   if now <= @good_until {
     prove every level in @levels {
       every talker: DeviceId {
@@ -127,6 +134,13 @@ fn Backlog.drop_expired(edit self, now: MonotonicTime) {
 
   for edit level in @levels { level.drop_expired(@max_wait, now) }
   @good_until = first_expiry(@levels, @max_wait)
+  prove every item: Waiting {
+    if (old self).holds(item) and not @holds(item) {
+      now > item.since + (@max_wait else 30s) and not item.report.is_distress
+    }
+  } by {
+    only_the_old_expire(old @levels, @max_wait, now, @levels, item)
+  }
 }
 
 fn first_expiry(levels: [Level], max_wait: MaxWait) -> MonotonicTime {
@@ -452,6 +466,13 @@ pub fn Backlog.next(edit self, now: MonotonicTime, unacknowledged: Int = 0) -> F
     any item: Waiting { item.report == report and (old self).holds(item) }
   }
 
+  // Apart from a reply or a distress report, nothing that goes out has waited past the limit.
+  claim if result is some(report) and old @reply is none and @max_wait is some(limit) {
+    report.is_distress or any item: Waiting {
+      item.report == report and (old self).holds(item) and now <= item.since + limit
+    }
+  }
+
   claim if result is none { are_unexpired_parts(old @levels, @max_wait, now, @levels) }
   claim @has_nothing_beyond(old self)
 
@@ -469,6 +490,12 @@ pub fn Backlog.next(edit self, now: MonotonicTime, unacknowledged: Int = 0) -> F
     and @max_wait == old @max_wait
 
   @drop_expired(now)
+  prove every item: Waiting {
+    if @holds(item) { now <= item.good_until(@max_wait) }
+  } by {
+    only_the_old_expire(old @levels, @max_wait, now, @levels, item)
+  }
+
   if now < @pace.free_at or @is_empty() { return none }
   if unacknowledged > min(@chosen.rate, max_unacknowledged) {
     @pace.pause_until(now + stall_recheck)

@@ -199,11 +199,30 @@ fn Lane.remove(edit self, removal: Removal) -> Waiting {
   waiting
 }
 
+fn Lane.first_expiry(self, max_wait: MaxWait) -> MonotonicTime {
+  claim every item in @items() { result <= item.good_until(max_wait) }
+
+  var first = MonotonicTime.distant_future()
+  for done, item in @ordinary {
+    invariant every one in @ordinary.items()[..done] { first <= one.good_until(max_wait) }
+
+    first = min(first, item.good_until(max_wait))
+  }
+
+  first
+}
+
 // A distress report is never stale, so those all stay.
 fn Lane.drop_stale(edit self, is_stale: fn(Waiting) -> Bool) {
   require @size <= capacity
   claim @source == old @source and @items() == less_stale((old self).items(), is_stale)
   claim 0 <= @size <= old @size
+
+  proof filter_all(@distress.items(), item => item.report.is_distress or not is_stale(item))
+  if not @ordinary.any(is_stale) {
+    proof filter_all(@ordinary.items(), item => item.report.is_distress or not is_stale(item))
+    return
+  }
 
   var size = @size
   for done, item in @ordinary {
@@ -215,8 +234,7 @@ fn Lane.drop_stale(edit self, is_stale: fn(Waiting) -> Bool) {
     if is_stale(item) { size -= item.report.size }
   }
 
-  proof filter_all(@distress.items(), item => item.report.is_distress or not is_stale(item))
-  if size == @size { return }
+  proof only_ordinary_is_stale(@ordinary.items(), is_stale)
   @ordinary.retain(item => not is_stale(item))
   @size = size
 }
@@ -450,8 +468,12 @@ pub fn Level.first_expiry(self, max_wait: MaxWait) -> MonotonicTime {
   }
 
   var first = MonotonicTime.distant_future()
-  for lane in @lanes {
-    for item in lane.ordinary { first = min(first, item.good_until(max_wait)) }
+  for done, lane in @lanes {
+    invariant every one in @lanes[..done] {
+      every item in one.items() { first <= item.good_until(max_wait) }
+    }
+
+    first = min(first, lane.first_expiry(max_wait))
   }
 
   first
@@ -470,11 +492,19 @@ pub fn Level.drop_outdated(edit self, source: DeviceId, fresh: Report, connected
 
   if not has_any { return }
 
-  @drop_stale(item => {
-    item.report.subject is not none
-      and item.report.subject == fresh.subject
-      and is_predecessor(item.source, source, connected)
-  })
+  @drop_stale(item => item.is_outdated_by(source, fresh, connected))
+
+  prove every talker: DeviceId {
+    @queue_of(talker) == up_to_date((old self).queue_of(talker), source, fresh, connected)
+  } by {
+    only_readings_are_outdated((old self).queue_of(talker), source, fresh, connected)
+  }
+}
+
+fn Waiting.is_outdated_by(self, source: DeviceId, fresh: Report, connected: Set<DeviceId>) -> Bool {
+  @report.subject is not none
+    and @report.subject == fresh.subject
+    and is_predecessor(@source, source, connected)
 }
 
 fn is_predecessor(talker: DeviceId, source: DeviceId, connected: Set<DeviceId>) -> Bool {

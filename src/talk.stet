@@ -43,6 +43,9 @@ pub fn handle_connection(edit connection: Connection, port: Port) fails listener
   claim never uses Session.take_output except [Session.send_next]
   claim never uses send_report except [Session.send_next]
 
+  // The listener has its own port's limit on waiting.
+  claim before Hub.join(_, _, _, max_wait) { max_wait == port.max_wait }
+
   member = Hub.join(port.id, port.name, port.choice, port.max_wait)
   var session = Session { id: member.id, name: port.name }
   loop {

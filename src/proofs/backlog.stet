@@ -1,4 +1,4 @@
-// The lemmas that show that a new choice keeps what's waiting.
+// The lemmas that show that a new choice keeps what's waiting, and what expires.
 part of backlog
 
 proof fn one_more_is_sorted(
@@ -192,4 +192,20 @@ proof fn arrived_earlier(backlog: Backlog, moved: [Waiting]) {
   }
 
   prove every item in all_in(backlog.levels) { item.arrival < backlog.arrivals }
+}
+
+proof fn only_the_old_expire(
+  earlier: [Level],
+  max_wait: MaxWait,
+  now: MonotonicTime,
+  later: [Level],
+  item: Waiting,
+) {
+  require are_unexpired_parts(earlier, max_wait, now, later)
+  claim (any level in later { level.holds(item) })
+    == (now <= item.good_until(max_wait) and any level in earlier { level.holds(item) })
+
+  prove every index, level in earlier {
+    later[index].holds(item) == (level.holds(item) and now <= item.good_until(max_wait))
+  }
 }

@@ -49,3 +49,23 @@ proof fn only_readings_are_inside(items: [Waiting], rule: Rule) {
     group.has_only_readings(rule, last.report)
   }
 }
+
+proof fn only_readings_are_outdated(
+  items: [Waiting],
+  source: DeviceId,
+  fresh: Report,
+  connected: Set<DeviceId>,
+) {
+  claim less_stale(items, item => item.is_outdated_by(source, fresh, connected))
+    == up_to_date(items, source, fresh, connected)
+
+  if items.last() is some(last) {
+    only_readings_are_outdated(items[..items.size - 1], source, fresh, connected)
+    prove not last.report.is_distress or last.report.subject is none
+  }
+}
+
+proof fn only_ordinary_is_stale(ordinary: [Waiting], is_stale: fn(Waiting) -> Bool) {
+  require every item in ordinary { not item.report.is_distress }
+  claim less_stale(ordinary, is_stale) == ordinary.filter(item => not is_stale(item))
+}
