@@ -1,5 +1,5 @@
 #!/usr/bin/env python3
-"""Tries the hub on real sockets: a flood, a stall, a hang-up, a switch and the largest sizes."""
+"""Tries the hub on real sockets: a flood, a stall, a hang-up, a switch, a limit and large sizes."""
 import functools
 import json
 import operator
@@ -13,13 +13,15 @@ import threading
 import time
 
 PORT = int(os.environ["PORT"])
-INSTRUMENTS, RADIO, TABLET, GPS = PORT, PORT + 1, PORT + 2, PORT + 3
+INSTRUMENTS, RADIO, TABLET, GPS, DISPLAY = range(PORT, PORT + 5)
 CONFIG = {"ports": [
     {"name": "instruments", "listen": f"127.0.0.1:{INSTRUMENTS}"},
     {"name": "radio", "listen": f"127.0.0.1:{RADIO}", "wants": {"DPT": 1, "other": 2}},
     {"name": "tablet", "listen": f"127.0.0.1:{TABLET}", "bytes_per_second": 100000,
      "wants": {"DPT": 1, "other": 2}},
     {"name": "gps", "listen": f"127.0.0.1:{GPS}"},
+    {"name": "display", "listen": f"127.0.0.1:{DISPLAY}", "bytes_per_second": 10000,
+     "wants": {"other": 5}, "max_wait_seconds": 2},
 ], "sources": [
     {"types": ["RMC", "GSV"], "prefer": ["gps", "instruments"], "timeout_seconds": 60,
      "recover_seconds": 0},
@@ -176,6 +178,30 @@ def a_switch_drops_the_largest_list_and_spares_a_call():
             tablet.close()
 
 
+def a_full_port_with_a_limit_misses_what_is_old_but_not_a_call():
+    """The largest report takes a display's line five seconds, and its limit is two."""
+    waypoints, end = nmea("GPWPL,1") * 1000, nmea("PFEC,end")
+    displays = [connect(DISPLAY) for _ in range(32)]
+    with connect(INSTRUMENTS) as plotter, connect(TABLET) as tablet:
+        for display in displays:
+            display.sendall(nmea("PMUXS,10000,RTE:1,other:5"))
+            read_until(display, b"\n")
+        say(plotter, LARGEST)
+        for display in displays:
+            assert read_until(display, LARGEST[-512:]) == LARGEST
+        assert read_until(tablet, LARGEST[-512:]) == LARGEST
+
+        # The second route has waited for nothing but the first, and the rest waits for it too.
+        say(plotter, DISTRESS + LARGEST + waypoints)
+        assert read_until(tablet, waypoints) == DISTRESS + LARGEST + waypoints
+        for display in displays:
+            assert read_until(display, LARGEST[-512:]) == LARGEST
+        say(plotter, end)
+        for display in displays:
+            assert read_until(display, end) == DISTRESS + end
+            display.close()
+
+
 def hang_up_after_saying(words, last):
     """Has the hub find a device's words only after its connection is reset, as a busy hub may."""
     with connect(TABLET) as listener:
@@ -218,6 +244,7 @@ try:
     a_call_gets_through_its_own_connections_flood()
     a_bridge_that_reconnects_leaves_no_old_depth()
     a_switch_drops_the_largest_list_and_spares_a_call()
+    a_full_port_with_a_limit_misses_what_is_old_but_not_a_call()
     a_stalled_listener_is_not_buried_and_still_talks()
     all_that_arrived_is_passed_on_wherever_a_write_fails()
     a_call_outlives_its_radio()
