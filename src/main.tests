@@ -346,6 +346,76 @@ test "a connection that's still open, or is on another port, is a separate instr
   })
 }
 
+// Starts the hub with a device on each of these ports but `instruments`, which is the script's.
+fn with_boat(scenario: fn(), sources: Str = "") {
+  file = """
+    \{"ports": [
+      \{"name": "instruments", "listen": "127.0.0.1:8090"},
+      \{"name": "gps", "listen": "127.0.0.1:10111"},
+      \{"name": "plotter", "listen": "127.0.0.1:10112", "wants": \{"other": 5}},
+      \{"name": "radio", "listen": "127.0.0.1:10113"},
+      \{"name": "display", "listen": "127.0.0.1:10114", "wants": \{"other": 5}}
+    ], "sources": [{sources}]}
+    """
+  scenarios.run(main, settings: ["--config", "boat.json"], files: [("boat.json", file)], () => {
+    for i, name in ["gps", "plotter", "radio", "display"] {
+      connect_to(name, net.Port(10111 + i))
+      say(name, "")
+    }
+
+    scenario()
+  })
+}
+
+// Opens a connection for each sentence, and closes it before the next, which is `gap` later.
+fn run_script(sentences: [Text], gap: Duration = 100us) {
+  for line in sentences {
+    expect exchange("script", line, 50us) == ""
+    close("script")
+    scenarios.wait(gap - 50us)
+  }
+}
+
+fn pitches(count: Size) -> List<Text> {
+  List.filled_by(count, i => nmea("PFEC,GPatt,{(i + 1).zero_pad(5)},+01.2,-00.4"))
+}
+
+test "a call doesn't wait behind a script that connects for each sentence" {
+  with_boat(() => {
+    said = pitches(800)
+    run_script(said[..400], 50ms)
+    earlier = receive("display", 1ms)
+    if each(false, true) { run_script([call]) } else { say("radio", call) }
+    (_, soon) = tasks.all(() => run_script(said[400..], 50ms), () => receive("display", 400ms))
+    expect soon.contains(call)
+    expect (earlier + soon + receive("display", 30s)).replace(call, "") == said.join("")
+  })
+}
+
+test "nor is a call lost when the script has taken all the room" {
+  with_boat(() => {
+    run_script(pitches(3000))
+    _ = receive("display")
+    say("radio", call)
+    expect receive("display", 400ms).contains(call)
+  })
+}
+
+test "a script's long reading gets its turn among its short ones" {
+  kinds = "RMC GLL VTG ZDA HDG HDM HDT ROT DBT DPT MTW VHW VLW MTA".words().list()
+  gap = each(66ms, 100us)
+  with_boat(() => {
+    for second in 0..30 {
+      long = nmea("GPGGA,{second},".pad_end(70, '0'))
+      run_script([long] + kinds.map(kind => nmea("II{kind},{second},".pad_end(33, '0'))), gap)
+      scenarios.wait(1s - gap * 15)
+    }
+
+    received = receive("display", 1ms)
+    for kind in kinds + ["GGA"] { expect received.count(kind) >= 10 }
+  })
+}
+
 test "a repeater's echoes go no further, but its own sentences do" {
   with_devices(["sounder", "plotter", "tablet"], () => {
     since = checkpoint()
