@@ -43,15 +43,25 @@ fn Setting.admit(self, lines: [Line]) -> Int? {
 data Entry {
   source: Int,
   port: Int,
-  serial: Int,  // This counts the reports that the hub has heard.
+  serial: Int,  // This counts the reports that the hub has heard. A reading has its stale one's.
   lines: List<Line>,
   text: Text,
   subject: Text?,
   since: MonotonicTime,
   priority: Int = 0,
+  has_ended: Bool = false,
 }
 
 fn Entry.is_distress(self) -> Bool { @lines[0].is_distress }
+
+// An instrument is an open connection, or all of a port's ended ones.
+type Instrument = open(Int) | ended_on(Int)
+
+fn Entry.instrument(self) -> Instrument { if @has_ended { :ended_on(@port) } else { :open(@source) } }
+
+fn Entry.is_rival_of(self, other: Entry) -> Bool {
+  @subject is not none and @subject == other.subject and @instrument() == other.instrument()
+}
 
 type Device {
   connection: Int,
@@ -139,7 +149,22 @@ pub fn Model.new(
   Model { devices, groups, limits, connections: settings.size }
 }
 
-pub fn Model.reconnect(edit self, device: Int, port: Int, setting: Setting) {
+pub fn Model.reconnect(edit self, device: Int, port: Int, setting: Setting, now: MonotonicTime) {
+  ended = @devices[device].connection
+  for edit listener in @devices {
+    listener.drop_expired(now)
+    for edit entry in listener.waiting {
+      if entry.source == ended { entry.has_ended = true }
+    }
+
+    readings = listener.waiting.filter(entry => entry.subject is not none)
+    listener.waiting = listener.waiting.filter_map(entry => {
+      rivals = readings.filter(other => other.is_rival_of(entry))
+      if rivals.size > 1 and entry.source != ended { return none }
+      Entry { ..entry, serial: rivals.map(other => other.serial).min() else entry.serial }
+    })
+  }
+
   @devices[device] = Device { connection: @connections, port, setting, limit: @limits.get(port) }
   @connections += 1
 }
@@ -185,20 +210,21 @@ fn Model.pass_on(edit self, source: Int, port: Int, lines: [Line], now: Monotoni
   text = lines.map(each => each.text()).join("")
   subject = line.subject.map(detail => "{line.talker}{line.kind} {detail}")
   @heard += 1
-  serial = @heard
-  open = @devices.map(each => each.connection)
   for edit listener in @devices {
+    listener.drop_expired(now)
+    var serial = @heard
     if subject is not none and not listener.setting.is_too_long(lines) {
-      listener.waiting.retain(each => {
-        each.subject != subject or each.port != port or open.has(each.source)
-      })
+      for index, each in reverse copy listener.waiting {
+        if each.subject != subject or each.port != port { continue }
+        if each.has_ended or each.source == source { serial = min(serial, each.serial) }
+        if each.has_ended { _ = listener.waiting.remove(index) }
+      }
     }
 
     if listener.connection == source { continue }
     priority = listener.setting.admit(lines) else continue
     since = max(now, listener.free_at)
     entry = Entry { source, port, serial, lines, text, subject, since, priority }
-    listener.drop_expired(now)
     stale = listener.waiting.find_where(each => each.source == source and each.subject == subject)
     if subject is not none and stale is some(index) {
       listener.waiting[index] = entry
@@ -234,9 +260,9 @@ fn Device.assemble(edit self, line: Line, now: MonotonicTime) -> List<Line>? {
 // Returns false if it's unclear who has to lose, as when two talkers are within `margin` bytes.
 fn Device.make_room(edit self, priority: Int, margin: Int) -> Bool {
   loop {
-    var sizes = Map<Int, Int>()
+    var sizes = Map<Instrument, Int>()
     for entry in @waiting {
-      if entry.priority == priority { sizes.get_or_insert(entry.source, 0) += entry.text.size }
+      if entry.priority == priority { sizes.get_or_insert(entry.instrument(), 0) += entry.text.size }
     }
 
     if sizes.values().sum() <= 65_536 { return true }
@@ -295,19 +321,20 @@ pub fn Model.check_sent(edit self, device: Int, received: Str, now: MonotonicTim
 }
 
 // Returns where a talker's reports at one priority are, in the order in which they're due.
-fn Device.queue_of(self, source: Int, priority: Int) -> List<Int> {
+fn Device.queue_of(self, source: Instrument, priority: Int) -> List<Int> {
   var distress = List<Int>(), others = List<Int>()
   for index, entry in @waiting {
-    if entry.source != source or entry.priority != priority { continue }
+    if entry.instrument() != source or entry.priority != priority { continue }
     if entry.is_distress() { distress.push(index) } else { others.push(index) }
   }
 
+  if source is :ended_on(_) { others.sort_by(i => @waiting[i].serial) }
   distress.sorted_by(i => @waiting[i].serial) + others
 }
 
 // Returns where each talker's first report is, at the highest priority that has any.
 fn Device.due(self) -> List<Int> {
   highest = @waiting.map(entry => entry.priority).min() else return []
-  sources = Set.of(@waiting.filter(entry => entry.priority == highest).map(entry => entry.source))
+  sources = Set.of(@waiting.filter(entry => entry.priority == highest).map(entry => entry.instrument()))
   sources.keys().map(source => @queue_of(source, highest)[0])
 }

@@ -5,7 +5,7 @@ import ./device { PortId }
 import ./group { Group, Rule, Source }
 import ./hub { Membership }
 import ./model { GroupSetting, Limits, Model, Setting }
-import ./samples { at, satellites, text_of }
+import ./samples { at, nmea, satellites, text_of }
 import ./traffic { Step, Traffic, device_count, port_setting }
 
 const rates = [24, 480, 60]
@@ -77,6 +77,13 @@ test "readings are dropped just as the rules say while devices come and go" (see
   expect not check_run(traffic.draw_reconnections(seed, 80)).is_undecided
 }
 
+test "what a port's ended connections left goes out just as the rules say" (seed: u64)
+    with Hub = hub.new() {
+  for limits in [Map(), traffic.draw_limits(seed)] {
+    expect not check_run(traffic.draw_scripts(seed, 80), limits: limits).is_undecided
+  }
+}
+
 test "the model follows most runs of mixed traffic to their end" with Hub = hub.new() {
   var followed = 0
   for seed in 0..200 {
@@ -133,6 +140,51 @@ fn Session.drain(edit self, start: MonotonicTime) -> List<Text> {
   var sent = List<Text>()
   while @take_output(max(start, Hub.free_at(@id)), 0) is some(whole) { sent.push(text_of(whole)) }
   sent
+}
+
+fn deaf() -> Setting { Setting { rate: 480, wants: [] } }
+
+fn padded(body: Str, size: Int) -> Text { nmea("{body},".pad_end(size - 6, '0')) }
+
+// Says something by a new connection to port 0, and hangs up.
+fn say_and_go(words: Str, now: MonotonicTime) {
+  var script = plug_in(0, deaf())
+  script.session.receive_all(words, now)
+}
+
+// The script says more after each report that goes out, so both instruments always have some
+// waiting.
+test "connecting again and again earns one share of a line, and no more or less" (seed: u64)
+    with Hub = hub.new() {
+  var rng = random.new(seed), lead = 0
+  var display = plug_in(2, Setting { rate: 4800, wants: [("other", 5)] })
+  var steady = plug_in(1, deaf())
+  steady.session.receive_all(padded("PSTEADY", 20 + rng.below(80)).repeat(400), at(0s))
+  kinds = ["GGA", "DPT", "WPL", "DSC"].filter(kind => kind == "GGA" or rng.below(3) == 0)
+  size = 20 + rng.below(200)
+  for _ in 0..100 {
+    now = max(at(0s), Hub.free_at(display.session.id))
+    lines = kinds.map(kind => padded("II{kind}", size))
+    for chunk in lines.chunks(1 + rng.below(2)) { say_and_go(chunk.join(""), now) }
+    sent = text_of(display.session.take_output(now, 0) else panic("both have more to say"))
+    lead += if sent.contains("PSTEADY") { -sent.size } else { sent.size }
+    expect lead.abs() <= 220
+  }
+}
+
+test "connecting again and again takes no room from an instrument with less than half" (seed: u64)
+    with Hub = hub.new() {
+  var rng = random.new(seed)
+  var display = plug_in(2, Setting { rate: 480, wants: [("other", 5)] })
+  var steady = plug_in(1, deaf())
+  line = padded("PSTEADY", 500)
+  count = 1 + rng.below(60)
+  steady.session.receive_all(line.repeat(count), at(0s))
+  for _ in 0..200 {
+    say_and_go(padded(["GPWPL", "CDDSC"][rng.below(2)], 300 + rng.below(200)), at(0s))
+  }
+
+  expect display.session.drain(at(0s)).count(sent => sent == line) == count
 }
 
 // A repeater either mixes an echo in with its own list, or skips any of the echo's sentences.

@@ -82,6 +82,22 @@ pub fn draw_reconnections(seed: u64, count: Size) -> List<Step> {
   })
 }
 
+// Two devices often hang up and come back to one port, so that their connections overlap. The third
+// listens, and changes its choice.
+pub fn draw_scripts(seed: u64, count: Size) -> List<Step> {
+  var rng = random.new(seed)
+  List.filled_by(count, _ => {
+    pause = pick(edit rng, [0s, 0s, 0s, 400ms])
+    device = 1 + rng.below(2)
+    match rng.below(16) {
+      0 => Step { device: 0, action: :choose(pick(edit rng, Taste.all), 24), pause }
+      1..=5 => Step { device, action: :reconnect(2), pause }
+      6 => Step { device, action: :finish(:satellites), pause }
+      else => Step { device, action: :say(pick(edit rng, Topic.all)), pause }
+    }
+  })
+}
+
 // Port 1 is no source of the wind. The times are odd, so that they're never a whole number of
 // rounds.
 pub const groups: List<GroupSetting> = [
@@ -227,7 +243,7 @@ pub fn Traffic.play(edit self, step: Step, edit model: Model, now: MonotonicTime
       model.choose(device, Setting { rate, wants }, now)
       return nmea("PMUXS,{rate},{wants.map(((kind, priority)) => "{kind}:{priority}").join(",")}")
     }
-    :reconnect(port) => model.reconnect(device, port, port_setting(port, @rates))
+    :reconnect(port) => model.reconnect(device, port, port_setting(port, @rates), now)
   }
 
   for line in lines { model.hear(device, line, now) }
