@@ -28,12 +28,20 @@
     call. A switch's notice is an ordinary TXT, though, which takes turns and room like any other.
 12. No report is dropped for its age before it has waited its listener's limit.
 13. A report that's dropped for one listener's limit still waits for the others.
+14. Connecting again and again gains a port's ended connections no more than one instrument's share
+    of a line or its room.
 
 ## Other rules that a user would notice
 - The hub only accepts connections, and never makes one. Each starts with its port's choice, from
   the owner's file, and a listener that's able to can send its own.
 - Priorities are strict. If higher ones fill a line, lower ones get nothing. Capacity is shared out
-  among the connections at one priority.
+  among the instruments at one priority. Each open connection is one, and so are all of a port's
+  ended connections together, which the rules below treat as one connection.
+- Of what a port's ended connections left, distress reports go first and are lost last. The rest go
+  in the order that they came, even after a new choice, except that a reading has the place of a
+  stale one that it replaced or dropped, if that's earlier.
+- A connection that ends adds no turns to those that its port's ended connections have earned. A
+  reading that drops the last thing that they left takes their turns over.
 - A sentence needs a checksum, in either case, ends with CR LF or LF, and has at most 512 bytes.
 - `$` and `!` always begin a sentence, so neither can be inside one, and nor can `*` or a control
   character. Bytes between sentences are skipped, including TAG blocks.
@@ -72,8 +80,9 @@
   beacon's position isn't treated as a reading. Every XDR is one, even a switch's.
 - A reading also drops any waiting one of its talker, type and subject that came by a connection to
   the same port that has since ended, even one that waits for the new connection itself. It then
-  queues as usual, and all else from the ended connection is still delivered. Connections that are
-  open as far as the hub knows, or are on other ports, are separate instruments.
+  queues as usual while its own connection is open, and all else from the ended one is still
+  delivered. Connections that are open as far as the hub knows, or are on other ports, are separate
+  instruments.
 - A report expires for a listener once it has waited longer than the port's `max_wait_seconds`,
   unless it's a distress report or the hub's reply. On a port without that setting only readings
   expire, after 30 seconds. An expired report is dropped without a word, and from then on has no

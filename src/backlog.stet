@@ -45,7 +45,7 @@ pub type Backlog {
   // A report that arrives is numbered after all that are waiting.
   claim every level in @levels {
     every item: Waiting {
-      if level.holds(item) { item.arrival < @arrivals }
+      if level.holds(item) { item.place < @arrivals }
     }
   }
 
@@ -165,43 +165,52 @@ spec fn are_unexpired_parts(
     and every index, level in earlier { is_unexpired_part(level, max_wait, now, later[index]) }
 }
 
+// Counts what a connection that has just ended left waiting as its port's ended connections'.
+pub fn Backlog.gather(edit self, id: DeviceId, now: MonotonicTime) {
+  @drop_expired(now)
+  for edit level in @levels { level.gather(id) }
+}
+
 // A device that reconnects is given a new lane, where its new reading would overtake its old one.
-// So this drops the readings of `fresh`'s subject that ended connections to its port left behind.
-pub fn Backlog.drop_outdated(edit self, source: DeviceId, fresh: Report, connected: Set<DeviceId>) {
-  claim is_updated(old self, source, fresh, connected, self) and @has_nothing_beyond(old self)
+// So this drops the reading of `fresh`'s subject that ended connections to its port left behind.
+// Returns the credit that `fresh` takes over.
+pub fn Backlog.drop_outdated(edit self, source: DeviceId, fresh: Report) -> u32 {
+  claim is_updated(old self, source, fresh, self) and @has_nothing_beyond(old self)
   claim every talker: DeviceId {
     @has_none_from(talker) or not (old self).has_none_from(talker)
   }
 
-  if fresh.subject is none or @is_too_long(fresh) { return }
-  for edit level in @levels { level.drop_outdated(source, fresh, connected) }
+  if fresh.subject is none or @is_too_long(fresh) { return 0 }
+  var credit: u32 = 0
+  for edit level in @levels { credit = max(credit, level.drop_outdated(source, fresh)) }
+  credit
 }
 
 // Says that just the outdated readings have gone, or nothing if `fresh` is too long.
-pub spec fn is_updated(
-  earlier: Backlog,
-  source: DeviceId,
-  fresh: Report,
-  connected: Set<DeviceId>,
-  later: Backlog,
-) -> Bool {
+pub spec fn is_updated(earlier: Backlog, source: DeviceId, fresh: Report, later: Backlog) -> Bool {
   opaque
   identical(later.chosen, earlier.chosen)
     and later.max_wait == earlier.max_wait
     and later.reply == earlier.reply
     and later.pace == earlier.pace
     and later.arrivals == earlier.arrivals
-    and every index, level in earlier.levels {
-      every talker: DeviceId {
-        queue = level.queue_of(talker)
-        later.levels[index].queue_of(talker)
-          == if would_hold_up(earlier.chosen, fresh) {
-            queue
-          } else {
-            up_to_date(queue, source, fresh, connected)
-          }
-      }
+    and are_up_to_date(earlier.levels, source, fresh, earlier.chosen, later.levels)
+}
+
+spec fn are_up_to_date(
+  earlier: [Level],
+  source: DeviceId,
+  fresh: Report,
+  chosen: Choice,
+  later: [Level],
+) -> Bool {
+  later.size == earlier.size and every index, level in earlier {
+    every talker: DeviceId {
+      queue = level.queue_of(talker)
+      later[index].queue_of(talker)
+        == if would_hold_up(chosen, fresh) { queue } else { up_to_date(queue, source, fresh) }
     }
+  }
 }
 
 // Drops all that waits of a group's types, at whatever priorities.
@@ -255,8 +264,9 @@ pub fn Backlog.offer(
 
   // While its priority has room, a report that's wanted then waits.
   claim if priority_in(@chosen, report) is some(priority) {
-    (old @levels)[priority - 1].bytes() + report.size > 65_536
-      or @levels[priority - 1].holds((old self).stamped(source, report, now))
+    (old @levels)[priority - 1].bytes() + report.size > 65_536 or any item: Waiting {
+      (old self).is_stamped(source, report, now, item) and @levels[priority - 1].holds(item)
+    }
   }
 
   // However much is offered at one priority, nothing is lost at another unless it had expired.
@@ -267,18 +277,40 @@ pub fn Backlog.offer(
 
   @drop_expired(now)
   waiting = @stamped(source, report, now)
+  credit = @drop_outdated(source, report)
   @arrivals += 1
-  @add(waiting)
+  @add(waiting, credit)
 }
 
 // The wait for what's already on the line doesn't count, or a long sentence of low priority could
 // make an urgent reading expire.
 fn Backlog.stamped(self, source: DeviceId, report: Frozen<Report>, now: MonotonicTime) -> Waiting {
-  Waiting { source, report, since: max(now, @pace.free_at), arrival: @arrivals }
+  claim @is_stamped(source, report, now, result)
+
+  var place = @arrivals
+  if report.subject is not none {
+    for level in @levels { place = level.place_for(source, report, place) }
+  }
+
+  Waiting { source, report, since: max(now, @pace.free_at), place }
 }
 
-// Says what offering a report does: it's added to what hasn't expired, at the priority that the
-// listener chose, if any.
+// Only a reading can have a place ahead of the back.
+spec fn Backlog.is_stamped(
+  self,
+  source: DeviceId,
+  report: Frozen<Report>,
+  now: MonotonicTime,
+  item: Waiting,
+) -> Bool {
+  item.source == source
+    and item.report == report
+    and item.since == max(now, @pace.free_at)
+    and if report.subject is none { item.place == @arrivals } else { item.place <= @arrivals }
+}
+
+// Says what offering a report does: it's added to what it hasn't outdated and hasn't expired, at
+// the priority that the listener chose, if any.
 pub spec fn is_offered(
   earlier: Backlog,
   source: DeviceId,
@@ -287,13 +319,6 @@ pub spec fn is_offered(
   later: Backlog,
 ) -> Bool {
   opaque
-  waiting = Waiting {
-    source,
-    report,
-    since: max(now, earlier.pace.free_at),
-    arrival: earlier.arrivals,
-  }
-
   identical(later.chosen, earlier.chosen)
     and later.max_wait == earlier.max_wait
     and later.reply == earlier.reply
@@ -301,7 +326,12 @@ pub spec fn is_offered(
     and later.arrivals > earlier.arrivals
     and any live: List<Level> {
       are_unexpired_parts(earlier.levels, earlier.max_wait, now, live)
-        and is_added_to(live, waiting, earlier.chosen, later.levels)
+        and any updated: List<Level> {
+          are_up_to_date(live, source, report, earlier.chosen, updated) and any waiting: Waiting {
+            earlier.is_stamped(source, report, now, waiting)
+              and is_added_to(updated, waiting, earlier.chosen, later.levels)
+          }
+        }
     }
 }
 
@@ -315,13 +345,13 @@ spec fn is_added_to(earlier: [Level], waiting: Waiting, chosen: Choice, later: [
   }
 }
 
-fn Backlog.add(edit self, waiting: Waiting) -> Bool {
-  proved require waiting.arrival < @arrivals
+fn Backlog.add(edit self, waiting: Waiting, credit: u32 = 0) -> Bool {
+  proved require waiting.place < @arrivals
   claim is_added_to(old @levels, waiting, @chosen, @levels) and @arrivals == old @arrivals
 
   if @is_too_long(waiting.report) { return false }
   priority = choice.priority_of(@chosen.wants, waiting.report.kind()) else return false
-  @levels[priority - 1].add(waiting)
+  @levels[priority - 1].add(waiting, credit)
   @good_until = min(@good_until, waiting.good_until(@max_wait))
   true
 }
@@ -383,19 +413,22 @@ pub fn Backlog.choose(edit self, take chosen: Choice, now: MonotonicTime) -> Fro
 }
 
 // Distress reports move last, so that no ordinary report takes the room of one that has been lost.
-// They move in the order that they came, whichever priorities they had.
+// They move in the order that they came, whichever priorities they had, and so does all else that
+// ended connections left.
 fn in_moving_order(items: [Waiting]) -> List<Waiting> {
   claim is_moving_order(result, items)
 
-  distress = items.filter(item => item.report.is_distress).sorted_by(item => item.arrival)
-  items.filter(item => not item.report.is_distress) + distress
+  distress = items.filter(item => item.report.is_distress).sorted_by(item => item.place)
+  ordinary = items.filter(item => not item.report.is_distress)
+  left = ordinary.filter(item => item.source.has_ended()).sorted_by(item => item.place)
+  ordinary.filter(item => not item.source.has_ended()) + left + distress
 }
 
 spec fn is_moving_order(moved: [Waiting], items: [Waiting]) -> Bool {
   distress = distress_in(moved)
   moved == ordinary_in(items) + distress
     and is_permutation(distress, distress_in(items))
-    and every i in 1..distress.size { distress[i - 1].arrival <= distress[i].arrival }
+    and every i in 1..distress.size { distress[i - 1].place <= distress[i].place }
 }
 
 // Returns all that's waiting, from the highest priority to the lowest.

@@ -1,4 +1,4 @@
-// The state that all connections share: who is connected, what waits to be sent to each, and which
+// The state that all connections share: who is what waits to be sent to each, and which
 // port each group's reports are taken from.
 import tasks
 import ./backlog { Backlog, is_cleared, is_offered, is_updated }
@@ -13,12 +13,10 @@ pub shared port Hub = Devices { join, leave, publish, choose, answer, has_waitin
 pub type Devices {
   groups: List<Group>,
   backlogs: Map<DeviceId, Backlog> = Map(),
-  connected: Set<DeviceId> = Set(),
   unwarned: Map<DeviceId, Text> = Map(),  // Each has its port's name, until it loses a long report.
   next_id: Int = 0,
 }
   claim every id, _ in @backlogs { id.number < @next_id }
-  claim every id: DeviceId { @connected.has(id) == @backlogs.has(id) }
   // Nobody is waiting to be sent their own sentence.
   claim every id, backlog in @backlogs { backlog.has_none_from(id) }
   // All that waits of a group's types came from its active port.
@@ -54,7 +52,7 @@ const output_added = tasks.Notify.new()
 pub fn output_added_for(id: DeviceId) -> tasks.Notify { output_added.derive(id.number) }
 
 // However a connection ends, its Membership is dropped, and that removes the device.
-pub unique type Membership { pub readonly id: DeviceId } cleanup Hub.leave(id)
+pub unique type Membership { pub readonly id: DeviceId } cleanup Hub.leave(id, Clock.monotonic())
 
 fn Devices.join(
   edit self,
@@ -70,17 +68,16 @@ fn Devices.join(
   id = DeviceId { port, number: @next_id }
   @next_id += 1
   @backlogs[id] = Backlog.new(chosen, max_wait)
-  @connected.add(id)
   @unwarned[id] = port_name
   Membership { id }
 }
 
-fn Devices.leave(edit self, id: DeviceId) {
-  claim not @backlogs.has(id) and keeps_others(old self, id, self)
+fn Devices.leave(edit self, id: DeviceId, now: MonotonicTime) {
+  claim not @backlogs.has(id) and @groups == old @groups
 
-  @backlogs.swap_remove(id)
-  @connected.swap_remove(id)
+  if @backlogs.swap_remove(id) is none { return }
   @unwarned.swap_remove(id)
+  for _, edit backlog in @backlogs { backlog.gather(id, now) }
 }
 
 // What became of a report. Its group may list its port as a standby, or not at all.
@@ -94,7 +91,6 @@ fn Devices.publish(
   now: MonotonicTime,
 ) -> Outcome {
   claim (result is :passed_on) == is_allowed(@groups, source.port, report)
-  claim identical(@connected, old @connected)
 
   // A report that's in no group changes none, and is passed on whichever ports are active.
   claim if group_of(old @groups, report) is some(index) {
@@ -106,9 +102,9 @@ fn Devices.publish(
   // Each listener goes through any switch, and is then offered the report only if it's passed on.
   claim every id, earlier in old @backlogs {
     @backlogs.get(id) is some(later) and any told: Backlog {
-      is_told(earlier, id, switched(old @groups, report, @groups), @connected, now, told)
+      is_told(earlier, id, switched(old @groups, report, @groups), now, told)
         and if result is :passed_on {
-          is_published(told, id, source, report, @connected, now, later)
+          is_published(told, id, source, report, now, later)
         } else {
           identical(later, told)
         }
@@ -153,7 +149,6 @@ spec fn is_told(
   earlier: Backlog,
   listener: DeviceId,
   switched_group: Group?,
-  connected: Set<DeviceId>,
   now: MonotonicTime,
   later: Backlog,
 ) -> Bool {
@@ -161,7 +156,7 @@ spec fn is_told(
   any cleared: Backlog {
     is_cleared(earlier, after.rule, cleared) and any notice: Frozen<Report> {
       notice.kind() == "TXT"
-        and is_published(cleared, listener, device.hub_itself, notice, connected, now, later)
+        and is_published(cleared, listener, device.hub_itself, notice, now, later)
     }
   }
 }
@@ -171,10 +166,10 @@ fn Devices.count(edit self, index: Size, port: PortId, report: Report, now: Mono
   require index < @groups.size
   proved require group_of(@groups, report) == index
   claim is_heard(old @groups, index, port, report, now, @groups)
-  claim identical(@connected, old @connected) and group_of(@groups, report) == index
+  claim group_of(@groups, report) == index
   claim every id, earlier in old @backlogs {
     @backlogs.get(id) is some(later)
-      and is_told(earlier, id, switched(old @groups, report, @groups), @connected, now, later)
+      and is_told(earlier, id, switched(old @groups, report, @groups), now, later)
   }
 
   edit group = @groups[index]
@@ -217,11 +212,10 @@ fn drop_group(edit backlogs: Map<DeviceId, Backlog>, rule: Rule) {
 fn Devices.pass_on(edit self, source: DeviceId, report: Frozen<Report>, now: MonotonicTime) {
   proved require is_allowed(@groups, source.port, report)
   claim every id, earlier in old @backlogs {
-    @backlogs.get(id) is some(later)
-      and is_published(earlier, id, source, report, @connected, now, later)
+    @backlogs.get(id) is some(later) and is_published(earlier, id, source, report, now, later)
   }
 
-  claim identical(@connected, old @connected) and @groups == old @groups
+  claim @groups == old @groups
 
   for id, edit backlog in @backlogs {
     invariant every other, earlier in old @backlogs {
@@ -229,13 +223,13 @@ fn Devices.pass_on(edit self, source: DeviceId, report: Frozen<Report>, now: Mon
         and if _rest.has(other) {
           identical(later, earlier)
         } else {
-          is_published(earlier, other, source, report, @connected, now, later)
+          is_published(earlier, other, source, report, now, later)
         }
     }
 
-    backlog.drop_outdated(source, report, @connected)
-    if id == source { continue }
-    if backlog.offer(source, report, now) {
+    if id == source {
+      _ = backlog.drop_outdated(source, report)
+    } else if backlog.offer(source, report, now) {
       output_added_for(id).wake_all()
     } else if backlog.is_too_long(report) {
       warn_once(edit @unwarned, id, report)
@@ -248,15 +242,11 @@ spec fn is_published(
   listener: DeviceId,
   source: DeviceId,
   report: Frozen<Report>,
-  connected: Set<DeviceId>,
   now: MonotonicTime,
   later: Backlog,
 ) -> Bool {
-  if listener == source { return is_updated(earlier, source, report, connected, later) }
-  any updated: Backlog {
-    is_updated(earlier, source, report, connected, updated)
-      and is_offered(updated, source, report, now, later)
-  }
+  if listener == source { return is_updated(earlier, source, report, later) }
+  is_offered(earlier, source, report, now, later)
 }
 
 fn warn_once(edit unwarned: Map<DeviceId, Text>, id: DeviceId, dropped: Report) {

@@ -1,6 +1,6 @@
 // The reports that wait for one listener at one priority. Each talker has a lane, and the lanes
 // share the line and the room by bytes, so one that says more, or says it at greater length, gets
-// no more than another that also has something to say.
+// no more than another that also has something to say. A port's ended connections are one talker.
 part proofs/level
 
 import ./device { DeviceId }
@@ -16,8 +16,9 @@ const shelf_life = 30s
 // How long a listener's port lets a report wait, if it has a limit.
 pub type MaxWait = Duration?
 
-// `arrival` counts the reports that the listener was offered before this one.
-pub data Waiting { source: DeviceId, report: Frozen<Report>, since: MonotonicTime, arrival: Int }
+// `place` counts the reports that the listener was offered before this one, or before the stale
+// reading that gave way to it.
+pub data Waiting { source: DeviceId, report: Frozen<Report>, since: MonotonicTime, place: Int }
 
 // Returns the last time at which the report is worth sending.
 pub fn Waiting.good_until(self, max_wait: MaxWait) -> MonotonicTime {
@@ -39,17 +40,11 @@ pub spec fn unexpired(items: [Waiting], max_wait: MaxWait, now: MonotonicTime) -
 }
 
 // A reading outdates those of its subject that came by a connection to its port that has ended.
-pub spec fn up_to_date(
-  items: [Waiting],
-  source: DeviceId,
-  fresh: Report,
-  connected: Set<DeviceId>,
-) -> [Waiting] {
+pub spec fn up_to_date(items: [Waiting], source: DeviceId, fresh: Report) -> [Waiting] {
   items.filter(item => {
     item.report.subject is none
       or item.report.subject != fresh.subject
-      or item.source.port != source.port
-      or connected.has(item.source)
+      or item.source != device.ended_on(source.port)
   })
 }
 
@@ -144,6 +139,16 @@ fn Lane.first(self) -> read Waiting {
 // Returns the credit that the lane still needs for its first report.
 fn Lane.shortfall(self) -> Int { max(Int(@first().report.size) - @credit, 0) }
 
+// Returns where the reading of `fresh`'s subject is among the ordinary reports, if there's one.
+fn Lane.find_stale(self, fresh: Report) -> Size? {
+  if fresh.subject is none { return none }
+  for index, item in @ordinary {
+    if item.report.subject == fresh.subject { return index }
+  }
+
+  none
+}
+
 // A reading takes the place of its stale one. At the back, a subject that's updated often would
 // never reach the front.
 fn Lane.add(edit self, waiting: Waiting) {
@@ -160,13 +165,9 @@ fn Lane.add(edit self, waiting: Waiting) {
 
   proof find_join(@distress.items(), @ordinary.items(), item => is_replaced_by(item, waiting))
   prove @distress.items().find_where(item => is_replaced_by(item, waiting)) is none
-  if waiting.report.subject is not none {
-    for index, stale in @ordinary {
-      if stale.report.subject == waiting.report.subject {
-        @size += Int(waiting.report.size) - stale.report.size
-        return @ordinary.set(index, waiting)
-      }
-    }
+  if @find_stale(waiting.report) is some(index) {
+    @size += Int(waiting.report.size) - @ordinary[index].report.size
+    return @ordinary.set(index, waiting)
   }
 
   @size += waiting.report.size
@@ -175,6 +176,27 @@ fn Lane.add(edit self, waiting: Waiting) {
   } else {
     @ordinary.push_back(waiting)
   }
+}
+
+// Adds a report that a connection left when it ended. Of two readings of one subject just one
+// stays, in the earlier place.
+fn Lane.adopt(edit self, left: Waiting) {
+  var kept = Waiting { ..left, source: @source }
+  if @find_stale(left.report) is some(index) {
+    rival = @ordinary.remove(index)
+    @size -= rival.report.size
+    kept.place = min(kept.place, rival.place)
+  }
+
+  @size += kept.report.size
+  edit queue = if kept.report.is_distress { @distress } else { @ordinary }
+  insert_in_place(edit queue, kept)
+}
+
+fn insert_in_place(edit queue: Deque<Waiting>, waiting: Waiting) {
+  var index = queue.size
+  while index > 0 and queue[index - 1].place > waiting.place { index -= 1 }
+  queue.insert(index, waiting)
 }
 
 type Removal = to_send | for_room
@@ -338,8 +360,8 @@ proof fn lanes_keep_order(lanes: [Lane], talker: DeviceId) {
 }
 
 // Adds a report. If there's no room, the talker with the most waiting loses its oldest ordinary
-// report, or if it has none its oldest distress report.
-pub fn Level.add(edit self, waiting: Waiting) {
+// report, or if it has none its oldest distress report. The report's lane gets at least `credit`.
+pub fn Level.add(edit self, waiting: Waiting, credit: u32 = 0) {
   claim is_added(old self, waiting, self)
   claim every item: Waiting {
     if @holds(item) { item == waiting or (old self).holds(item) }
@@ -364,7 +386,7 @@ pub fn Level.add(edit self, waiting: Waiting) {
     }
   }
 
-  join_lane(edit @lanes, waiting)
+  join_lane(edit @lanes, waiting, credit)
   spec full = @lanes
   prove every item: Waiting {
     if queue_in(full, item.source).has(item) { item == waiting or (old self).holds(item) }
@@ -394,7 +416,7 @@ pub fn Level.add(edit self, waiting: Waiting) {
   }
 }
 
-fn join_lane(edit lanes: List<Lane>, waiting: Waiting) {
+fn join_lane(edit lanes: List<Lane>, waiting: Waiting, credit: u32) {
   proved require are_tidy(lanes), total_of(lanes) <= capacity
   claim are_tidy(lanes) and total_of(lanes) <= total_of(old lanes) + waiting.report.size
   claim every talker: DeviceId {
@@ -405,6 +427,7 @@ fn join_lane(edit lanes: List<Lane>, waiting: Waiting) {
   source = waiting.source
   if not lanes.any(lane => lane.source == source) { lanes.push(Lane { source }) }
   edit lane = lanes.first_where(each => each.source == source) else panic("it was just added")
+  lane.credit = max(lane.credit, credit)
   lane.add(waiting)
 }
 
@@ -479,36 +502,62 @@ pub fn Level.first_expiry(self, max_wait: MaxWait) -> MonotonicTime {
   first
 }
 
-pub fn Level.drop_outdated(edit self, source: DeviceId, fresh: Report, connected: Set<DeviceId>) {
+// Moves what a connection left to the lane of its port's ended connections. That keeps its own
+// credit, since it would otherwise gain some from every connection.
+pub fn Level.gather(edit self, id: DeviceId) {
+  index = @lanes.find_where(each => each.source == id) else return
+  left = @lanes.remove(index)
+  ended = device.ended_on(id.port)
+  if not @lanes.any(each => each.source == ended) {
+    @lanes.insert(index, Lane { source: ended, credit: left.credit })
+  }
+
+  edit lane = @lanes.first_where(each => each.source == ended) else panic("it was just added")
+  for item in left.distress { lane.adopt(item) }
+  for item in left.ordinary { lane.adopt(item) }
+}
+
+// Returns the earliest place of a reading that `fresh` would replace or outdate, or else `back`.
+pub fn Level.place_for(self, source: DeviceId, fresh: Report, back: Int) -> Int {
+  claim result <= back
+
+  var place = back
+  for lane in @lanes {
+    if lane.source != source and lane.source != device.ended_on(source.port) { continue }
+    if lane.find_stale(fresh) is some(index) { place = min(place, lane.ordinary[index].place) }
+  }
+
+  place
+}
+
+// If this empties a lane, it returns that lane's credit for `fresh` to take over. Otherwise a
+// reading that always comes by a new connection might never save up its turn.
+pub fn Level.drop_outdated(edit self, source: DeviceId, fresh: Report) -> u32 {
   claim every talker: DeviceId {
-    @queue_of(talker) == up_to_date((old self).queue_of(talker), source, fresh, connected)
+    @queue_of(talker) == up_to_date((old self).queue_of(talker), source, fresh)
   }
 
   // This runs for every reading, and there's seldom anything to drop, so look before copying.
-  has_any = @lanes.any(lane => {
-    is_predecessor(lane.source, source, connected)
-      and lane.ordinary.any(item => item.report.subject == fresh.subject)
-  })
+  ended = device.ended_on(source.port)
+  lane = @lanes.first_where(each => each.source == ended) else return 0
+  if lane.find_stale(fresh) is none { return 0 }
 
-  if not has_any { return }
-
-  @drop_stale(item => item.is_outdated_by(source, fresh, connected))
+  credit = lane.credit
+  @drop_stale(item => item.is_outdated_by(source, fresh))
 
   prove every talker: DeviceId {
-    @queue_of(talker) == up_to_date((old self).queue_of(talker), source, fresh, connected)
+    @queue_of(talker) == up_to_date((old self).queue_of(talker), source, fresh)
   } by {
-    only_readings_are_outdated((old self).queue_of(talker), source, fresh, connected)
+    only_readings_are_outdated((old self).queue_of(talker), source, fresh)
   }
+
+  if @lanes.any(each => each.source == ended) { 0 } else { credit }
 }
 
-fn Waiting.is_outdated_by(self, source: DeviceId, fresh: Report, connected: Set<DeviceId>) -> Bool {
+fn Waiting.is_outdated_by(self, source: DeviceId, fresh: Report) -> Bool {
   @report.subject is not none
     and @report.subject == fresh.subject
-    and is_predecessor(@source, source, connected)
-}
-
-fn is_predecessor(talker: DeviceId, source: DeviceId, connected: Set<DeviceId>) -> Bool {
-  talker.port == source.port and not connected.has(talker)
+    and @source == device.ended_on(source.port)
 }
 
 // Drops all that waits of a group's types.

@@ -57,7 +57,9 @@ fn Entry.is_distress(self) -> Bool { @lines[0].is_distress }
 // An instrument is an open connection, or all of a port's ended ones.
 type Instrument = open(Int) | ended_on(Int)
 
-fn Entry.instrument(self) -> Instrument { if @has_ended { :ended_on(@port) } else { :open(@source) } }
+fn Entry.instrument(self) -> Instrument {
+  if @has_ended { :ended_on(@port) } else { :open(@source) }
+}
 
 fn Entry.is_rival_of(self, other: Entry) -> Bool {
   @subject is not none and @subject == other.subject and @instrument() == other.instrument()
@@ -262,7 +264,9 @@ fn Device.make_room(edit self, priority: Int, margin: Int) -> Bool {
   loop {
     var sizes = Map<Instrument, Int>()
     for entry in @waiting {
-      if entry.priority == priority { sizes.get_or_insert(entry.instrument(), 0) += entry.text.size }
+      if entry.priority == priority {
+        sizes.get_or_insert(entry.instrument(), 0) += entry.text.size
+      }
     }
 
     if sizes.values().sum() <= 65_536 { return true }
@@ -335,6 +339,7 @@ fn Device.queue_of(self, source: Instrument, priority: Int) -> List<Int> {
 // Returns where each talker's first report is, at the highest priority that has any.
 fn Device.due(self) -> List<Int> {
   highest = @waiting.map(entry => entry.priority).min() else return []
-  sources = Set.of(@waiting.filter(entry => entry.priority == highest).map(entry => entry.instrument()))
+  sources =
+    Set.of(@waiting.filter(entry => entry.priority == highest).map(entry => entry.instrument()))
   sources.keys().map(source => @queue_of(source, highest)[0])
 }

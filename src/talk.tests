@@ -19,6 +19,9 @@ fn plug_in(port: Int, setting: Setting, limit: Duration? = none) -> Plugged {
   Plugged { member, session }
 }
 
+// Dropping a Membership goes by the clock, and these tests have times of their own.
+fn Plugged.hang_up(self, now: MonotonicTime) { Hub.leave(@member.id, now) }
+
 fn Session.receive_all(edit self, input: [u8], now: MonotonicTime) {
   var read_to = 0
   while sentence.first_piece(input[read_to..]) is some((piece, size)) {
@@ -53,6 +56,7 @@ fn check_run(steps: [Step], groups: [GroupSetting] = [], limits: Limits = Map())
     List.filled_by(device_count, port => plug_in(port, settings[port], limits.get(port)))
   for step in steps {
     if step.action is :reconnect(port) {
+      devices[step.device].hang_up(now)
       devices[step.device] = plug_in(port, settings[port], limits.get(port))
     }
 
@@ -150,6 +154,7 @@ fn padded(body: Str, size: Int) -> Text { nmea("{body},".pad_end(size - 6, '0'))
 fn say_and_go(words: Str, now: MonotonicTime) {
   var script = plug_in(0, deaf())
   script.session.receive_all(words, now)
+  script.hang_up(now)
 }
 
 // The script says more after each report that goes out, so both instruments always have some

@@ -182,16 +182,16 @@ proof fn is_in_some_level(levels: [Level], item: Waiting) {
 
 proof fn arrived_earlier(backlog: Backlog, moved: [Waiting]) {
   require is_moving_order(moved, all_in(backlog.levels))
-  claim every item in moved { item.arrival < backlog.arrivals }
+  claim every item in moved { item.place < backlog.arrivals }
 
   prove every level in backlog.levels {
-    every item in level.items() { item.arrival < backlog.arrivals }
+    every item in level.items() { item.place < backlog.arrivals }
   } by {
     prove said_by(item.source, level.items()).has(item)
     prove level.holds(item)
   }
 
-  prove every item in all_in(backlog.levels) { item.arrival < backlog.arrivals }
+  prove every item in all_in(backlog.levels) { item.place < backlog.arrivals }
 }
 
 proof fn only_the_old_expire(

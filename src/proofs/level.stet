@@ -50,17 +50,12 @@ proof fn only_readings_are_inside(items: [Waiting], rule: Rule) {
   }
 }
 
-proof fn only_readings_are_outdated(
-  items: [Waiting],
-  source: DeviceId,
-  fresh: Report,
-  connected: Set<DeviceId>,
-) {
-  claim less_stale(items, item => item.is_outdated_by(source, fresh, connected))
-    == up_to_date(items, source, fresh, connected)
+proof fn only_readings_are_outdated(items: [Waiting], source: DeviceId, fresh: Report) {
+  claim less_stale(items, item => item.is_outdated_by(source, fresh))
+    == up_to_date(items, source, fresh)
 
   if items.last() is some(last) {
-    only_readings_are_outdated(items[..items.size - 1], source, fresh, connected)
+    only_readings_are_outdated(items[..items.size - 1], source, fresh)
     prove not last.report.is_distress or last.report.subject is none
   }
 }
