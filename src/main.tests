@@ -416,6 +416,21 @@ test "a script's long reading gets its turn among its short ones" {
   })
 }
 
+// A busy hub can find its connections' words, and their ends, in any order.
+test "the last connection's depth is the one that stays, whichever the hub hears last" {
+  with_boat(() => {
+    long = nmea("GPWPL,".pad_end(474, 'x'))
+    say("earlier", long)
+    say("later", nmea("SDDPT,2.0,0"))
+    is_later_gone_first = each(true, false)
+    if is_later_gone_first { close("later") }
+    say("earlier", nmea("SDDPT,9.0,0"))
+    close("earlier")
+    if not is_later_gone_first { close("later") }
+    expect receive("display", 3s) == long + nmea("SDDPT,2.0,0")
+  })
+}
+
 test "a repeater's echoes go no further, but its own sentences do" {
   with_devices(["sounder", "plotter", "tablet"], () => {
     since = checkpoint()
