@@ -66,7 +66,7 @@ fn Entry.is_rival_of(self, other: Entry) -> Bool {
 }
 
 type Device {
-  connection: Int,
+  connection: Int,  // A connection that was opened later has a higher number.
   port: Int,
   setting: Setting,
   limit: Duration?,
@@ -162,7 +162,7 @@ pub fn Model.reconnect(edit self, device: Int, port: Int, setting: Setting, now:
     readings = listener.waiting.filter(entry => entry.subject is not none)
     listener.waiting = listener.waiting.filter_map(entry => {
       rivals = readings.filter(other => other.is_rival_of(entry))
-      if rivals.size > 1 and entry.source != ended { return none }
+      if rivals.any(other => other.source > entry.source) { return none }
       Entry { ..entry, serial: rivals.map(other => other.serial).min() else entry.serial }
     })
   }
@@ -217,7 +217,7 @@ fn Model.pass_on(edit self, source: Int, port: Int, lines: [Line], now: Monotoni
     var serial = @heard
     if subject is not none and not listener.setting.is_too_long(lines) {
       for index, each in reverse copy listener.waiting {
-        if each.subject != subject or each.port != port { continue }
+        if each.subject != subject or each.port != port or each.source > source { continue }
         if each.has_ended or each.source == source { serial = min(serial, each.serial) }
         if each.has_ended { _ = listener.waiting.remove(index) }
       }

@@ -192,6 +192,26 @@ test "connecting again and again takes no room from an instrument with less than
   expect display.session.drain(at(0s)).count(sent => sent == line) == count
 }
 
+// Each connection says its number as a depth and then ends, but the hub may hear of those events in
+// any order.
+test "however connections overlap, the last one's reading is the one that's left" (seed: u64)
+    with Hub = hub.new() {
+  var rng = random.new(seed)
+  var display = plug_in(2, Setting { rate: 480, wants: [("other", 5)] })
+  var scripts = List.filled_by(2 + rng.below(8), _ => plug_in(0, deaf()))
+  var events = List.filled_by(scripts.size * 2, i => i / 2), have_spoken = Set<Int>()
+  rng.shuffle(edit events)
+  for i in events {
+    if have_spoken.add(i) {
+      scripts[i].session.receive_all(nmea("SDDPT,{i},0"), at(0s))
+    } else {
+      scripts[i].hang_up(at(0s))
+    }
+  }
+
+  expect display.session.drain(at(0s)) == [nmea("SDDPT,{scripts.size - 1},0")]
+}
+
 // A repeater either mixes an echo in with its own list, or skips any of the echo's sentences.
 test "only a repeater's own reports get out, whatever it does with its echoes" (seed: u64)
     with Hub = hub.new() {
