@@ -30,6 +30,7 @@
 13. A report that's dropped for one listener's limit still waits for the others.
 14. Connecting again and again gains a port's ended connections no more than one instrument's share
     of a line or its room.
+15. A waiting reading never gives way to one from a connection that was opened before its own.
 
 ## Other rules that a user would notice
 - The hub only accepts connections, and never makes one. Each starts with its port's choice, from
@@ -78,11 +79,13 @@
 - The readings are listed in src/readings.stet. One replaces another only if it has the same
   connection, talker, type and subject, such as the same engine or AIS vessel. An AIS distress
   beacon's position isn't treated as a reading. Every XDR is one, even a switch's.
-- A reading also drops any waiting one of its talker, type and subject that came by a connection to
-  the same port that has since ended, even one that waits for the new connection itself. It then
-  queues as usual while its own connection is open, and all else from the ended one is still
-  delivered. Connections that are open as far as the hub knows, or are on other ports, are separate
-  instruments.
+- A reading also drops any waiting one of its talker, type and subject that came by an earlier
+  connection to the same port that has since ended, even one that waits for the new connection
+  itself. It then queues as usual while its own connection is open, and all else from the ended one
+  is still delivered. Connections that are open as far as the hub knows, or are on other ports, are
+  separate instruments.
+- Where a port's ended connections left several readings of one talker, type and subject, only the
+  last-opened connection's stays, unless it had already expired.
 - A report expires for a listener once it has waited longer than the port's `max_wait_seconds`,
   unless it's a distress report or the hub's reply. On a port without that setting only readings
   expire, after 30 seconds. An expired report is dropped without a word, and from then on has no

@@ -172,8 +172,8 @@ pub fn Backlog.gather(edit self, id: DeviceId, now: MonotonicTime) {
 }
 
 // A device that reconnects is given a new lane, where its new reading would overtake its old one.
-// So this drops the reading of `fresh`'s subject that ended connections to its port left behind.
-// Returns the credit that `fresh` takes over.
+// So this drops the reading of `fresh`'s subject that earlier connections to its port left when
+// they ended. Returns the credit that `fresh` takes over.
 pub fn Backlog.drop_outdated(edit self, source: DeviceId, fresh: Report) -> u32 {
   claim is_updated(old self, source, fresh, self) and @has_nothing_beyond(old self)
   claim every talker: DeviceId {
@@ -292,7 +292,7 @@ fn Backlog.stamped(self, source: DeviceId, report: Frozen<Report>, now: Monotoni
     for level in @levels { place = level.place_for(source, report, place) }
   }
 
-  Waiting { source, report, since: max(now, @pace.free_at), place }
+  Waiting { source, connection: source.number, report, since: max(now, @pace.free_at), place }
 }
 
 // Only a reading can have a place ahead of the back.
@@ -304,6 +304,7 @@ spec fn Backlog.is_stamped(
   item: Waiting,
 ) -> Bool {
   item.source == source
+    and item.connection == source.number
     and item.report == report
     and item.since == max(now, @pace.free_at)
     and if report.subject is none { item.place == @arrivals } else { item.place <= @arrivals }

@@ -1,7 +1,8 @@
 // A port's place in the config file. Two ports may have the same name, or the same number.
 pub type PortId = distinct Int
 
-// Each connection is one device, which may both talk and listen. No two have the same `number`.
+// Each connection is one device, which may both talk and listen. One that was opened later has a
+// higher `number`.
 pub data DeviceId { port: PortId, number: Int }
 
 // All that a port's ended connections left waiting counts as coming from this one instrument.

@@ -8,15 +8,24 @@ import ./group { Group, Rule }
 import ./level { MaxWait, Waiting }
 import ./report { Report }
 
-pub shared port Hub = Devices { join, leave, publish, choose, answer, has_waiting, free_at, next }
+pub shared port Hub = Devices {
+  new_id,
+  join,
+  leave,
+  publish,
+  choose,
+  answer,
+  has_waiting,
+  free_at,
+  next,
+}
 
 pub type Devices {
   groups: List<Group>,
   backlogs: Map<DeviceId, Backlog> = Map(),
   unwarned: Map<DeviceId, Text> = Map(),  // Each has its port's name, until it loses a long report.
-  next_id: Int = 0,
+  next_id: Size = 0,
 }
-  claim every id, _ in @backlogs { id.number < @next_id }
   // Nobody is waiting to be sent their own sentence.
   claim every id, backlog in @backlogs { backlog.has_none_from(id) }
   // All that waits of a group's types came from its active port.
@@ -54,19 +63,24 @@ pub fn output_added_for(id: DeviceId) -> tasks.Notify { output_added.derive(id.n
 // However a connection ends, its Membership is dropped, and that removes the device.
 pub unique type Membership { pub readonly id: DeviceId } cleanup Hub.leave(id, Clock.monotonic())
 
+fn Devices.new_id(edit self, port: PortId) -> DeviceId {
+  claim result == DeviceId { port, number: old @next_id } and @next_id > old @next_id
+
+  @next_id += 1
+  DeviceId { port, number: @next_id - 1 }
+}
+
 fn Devices.join(
   edit self,
-  port: PortId,
+  id: DeviceId,
   port_name: Str,
   take chosen: Choice,
   max_wait: MaxWait,
 ) -> Membership {
   claim not (old @backlogs).has(result.id) and keeps_others(old self, result.id, self)
-  claim identical(@backlogs.get(result.id), Backlog.new(old chosen, max_wait))
-    and result.id.port == port
+  claim identical(@backlogs.get(result.id), Backlog.new(old chosen, max_wait)) and result.id == id
 
-  id = DeviceId { port, number: @next_id }
-  @next_id += 1
+  if id.number < 0 or @backlogs.has(id) { panic("a new id joins once") }
   @backlogs[id] = Backlog.new(chosen, max_wait)
   @unwarned[id] = port_name
   Membership { id }

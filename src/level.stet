@@ -16,9 +16,13 @@ const shelf_life = 30s
 // How long a listener's port lets a report wait, if it has a limit.
 pub type MaxWait = Duration?
 
-// `place` counts the reports that the listener was offered before this one, or before the stale
-// reading that gave way to it.
-pub data Waiting { source: DeviceId, report: Frozen<Report>, since: MonotonicTime, place: Int }
+pub data Waiting {
+  source: DeviceId,
+  connection: Int,  // The number of the device that said it, which it keeps once that has ended.
+  report: Frozen<Report>,
+  since: MonotonicTime,
+  place: Int,  // How many reports the listener was offered before this one, or its stale one.
+}
 
 // Returns the last time at which the report is worth sending.
 pub fn Waiting.good_until(self, max_wait: MaxWait) -> MonotonicTime {
@@ -39,12 +43,14 @@ pub spec fn unexpired(items: [Waiting], max_wait: MaxWait, now: MonotonicTime) -
   })
 }
 
-// A reading outdates those of its subject that came by a connection to its port that has ended.
+// A reading outdates those of its subject that came by an earlier connection to its port, if that
+// has ended.
 pub spec fn up_to_date(items: [Waiting], source: DeviceId, fresh: Report) -> [Waiting] {
   items.filter(item => {
     item.report.subject is none
       or item.report.subject != fresh.subject
       or item.source != device.ended_on(source.port)
+      or item.connection > source.number
   })
 }
 
@@ -178,14 +184,15 @@ fn Lane.add(edit self, waiting: Waiting) {
   }
 }
 
-// Adds a report that a connection left when it ended. Of two readings of one subject just one
-// stays, in the earlier place.
+// Adds a report that a connection left when it ended. Of two readings of one subject, the later
+// connection's stays, in the earlier place.
 fn Lane.adopt(edit self, left: Waiting) {
   var kept = Waiting { ..left, source: @source }
   if @find_stale(left.report) is some(index) {
     rival = @ordinary.remove(index)
     @size -= rival.report.size
-    kept.place = min(kept.place, rival.place)
+    if rival.connection > left.connection { kept = copy rival }
+    kept.place = min(left.place, rival.place)
   }
 
   @size += kept.report.size
@@ -524,7 +531,8 @@ pub fn Level.place_for(self, source: DeviceId, fresh: Report, back: Int) -> Int 
   var place = back
   for lane in @lanes {
     if lane.source != source and lane.source != device.ended_on(source.port) { continue }
-    if lane.find_stale(fresh) is some(index) { place = min(place, lane.ordinary[index].place) }
+    stale = lane.ordinary[lane.find_stale(fresh) else continue]
+    if stale.connection <= source.number { place = min(place, stale.place) }
   }
 
   place
@@ -540,7 +548,7 @@ pub fn Level.drop_outdated(edit self, source: DeviceId, fresh: Report) -> u32 {
   // This runs for every reading, and there's seldom anything to drop, so look before copying.
   ended = device.ended_on(source.port)
   lane = @lanes.first_where(each => each.source == ended) else return 0
-  if lane.find_stale(fresh) is none { return 0 }
+  if not lane.ordinary.any(item => item.is_outdated_by(source, fresh)) { return 0 }
 
   credit = lane.credit
   @drop_stale(item => item.is_outdated_by(source, fresh))
@@ -558,6 +566,7 @@ fn Waiting.is_outdated_by(self, source: DeviceId, fresh: Report) -> Bool {
   @report.subject is not none
     and @report.subject == fresh.subject
     and @source == device.ended_on(source.port)
+    and @connection <= source.number
 }
 
 // Drops all that waits of a group's types.

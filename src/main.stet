@@ -2,8 +2,12 @@
 must only panic explicitly
 
 import cli
+import net
+import serving
+import sockets { Sockets }
 import tasks
 import server/listener
+import ./accepted { Accepted }
 import ./group { Group }
 import ./hub { Hub }
 import ./ports { Port }
@@ -14,17 +18,26 @@ fn main() {
   _ = cli.read<ports.Options>("boatmux")
   (all_ports, rules) = ports.load()
   groups = rules.map(rule => Group.new(rule, Clock.monotonic()))
-  with Hub = hub.new(groups) { _ = tasks.map(all_ports, serve) }
+  with Hub = hub.new(groups), Accepted = accepted.new() { _ = tasks.map(all_ports, serve) }
 }
 
 fn serve(port: Port) {
-  has_listened = listener.serve(
-    port.host,
-    port.number,
+  _serving = serving.begin()
+  socket = net.listen(port.host, port.number) catch e {
+    Log.line("{e}")
+    tasks.quit(1)
+  }
+
+  address = Sockets.local_address(socket)?.endpoint() else panic("a port is a TCP port")
+  Console.print("listening on port {address.port} for {port.name}")
+  listener.serve_on(
+    socket,
     talk.options,
-    number => Console.line("listening on port {number} for {port.name}"),
-    connection => talk.handle_connection(edit connection, port),
+    () => accepted.accept(socket, port.id),
+    connection => {
+      id = Accepted.take_id(connection.socket.key()) else panic("every connection was accepted")
+      talk.handle_connection(edit connection, id, port)
+    },
     (_, _) => {},  // NMEA has no message for the end of a connection.
   )
-  if not has_listened { tasks.quit(1) }
 }

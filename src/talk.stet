@@ -32,7 +32,8 @@ type Session {
   has_been_unlisted: Bool = false,
 }
 
-pub fn handle_connection(edit connection: Connection, port: Port) fails listener.EndReason {
+pub fn handle_connection(edit connection: Connection, id: DeviceId, port: Port)
+    fails listener.EndReason {
   // A wait only flushes what `Connection.send` was given, which is nothing.
   claim never uses Net.write except [send_report, Connection.wait_for_more_input_or]
   claim never uses Connection.send
@@ -46,7 +47,7 @@ pub fn handle_connection(edit connection: Connection, port: Port) fails listener
   // The listener has its own port's limit on waiting.
   claim before Hub.join(_, _, _, max_wait) { max_wait == port.max_wait }
 
-  member = Hub.join(port.id, port.name, port.choice, port.max_wait)
+  member = Hub.join(id, port.name, port.choice, port.max_wait)
   var session = Session { id: member.id, name: port.name }
   loop {
     connection.mark_idle()

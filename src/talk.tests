@@ -14,7 +14,7 @@ type Plugged { member: Membership, session: Session }
 
 fn plug_in(port: Int, setting: Setting, limit: Duration? = none) -> Plugged {
   wants = Map.of(setting.wants, ((kind, priority)) => (kind, Priority(priority)))
-  member = Hub.join(PortId(port), "a port", Choice { rate: setting.rate, wants }, limit)
+  member = Hub.join(Hub.new_id(PortId(port)), "a port", Choice { rate: setting.rate, wants }, limit)
   session = Session { id: member.id, name: "a port" }
   Plugged { member, session }
 }

@@ -216,6 +216,24 @@ def hang_up_after_saying(words, last):
         return read_until(listener, last)
 
 
+def connections_that_pile_up_keep_their_order():
+    """The hub finds them all at once, and already reset. Their tasks start in any order."""
+    long, end = nmea("GPWPL,".ljust(474, "x")), nmea("GPWPL,end")
+    depths = [nmea(f"SDDPT,{metres}.0,0") for metres in range(25)]
+    with connect(RADIO) as radio, connect(GPS) as plotter:
+        plotter.sendall(long)
+        read_until(radio, long)
+        hub.send_signal(signal.SIGSTOP)
+        os.waitpid(hub.pid, os.WUNTRACED)
+        for depth in depths:
+            with socket.create_connection(("127.0.0.1", INSTRUMENTS), 20) as script:
+                script.setsockopt(socket.SOL_SOCKET, socket.SO_LINGER, struct.pack("ii", 1, 0))
+                script.sendall(depth)
+        hub.send_signal(signal.SIGCONT)
+        plotter.sendall(end)
+        assert read_until(radio, end) == depths[-1] + end
+
+
 def a_call_outlives_its_radio():
     assert hang_up_after_saying(nmea("PMUXS,480") + DISTRESS, DISTRESS) == DISTRESS
 
@@ -247,6 +265,7 @@ try:
     a_full_port_with_a_limit_misses_what_is_old_but_not_a_call()
     a_stalled_listener_is_not_buried_and_still_talks()
     all_that_arrived_is_passed_on_wherever_a_write_fails()
+    connections_that_pile_up_keep_their_order()
     a_call_outlives_its_radio()
     with connect(RADIO):
         hub.terminate()
