@@ -453,6 +453,37 @@ test "two repeaters that rename the talker don't make a loop" {
   })
 }
 
+test "a reading is an echo however its numbers are written, and a waypoint isn't" {
+  with_boat(() => {
+    sent = nmea("SDDPT,9.0,0") + nmea("GPWPL,4807.0,N,01131.0,E,01")
+    say("gps", sent)
+    expect receive("plotter", 500ms) == sent and receive("display", 1ms) == sent
+    said = [
+      "IIDPT,09.00,0.0", "IIDPT,9.01,0", "IIDPT,90,0", "IIDPT,9.0,", "GPWPL,4807.0,N,01131.0,E,1",
+    ]
+    for i, body in said {
+      say("plotter", nmea(body))
+      expect receive("display", 490ms) == if i == 0 { "" } else { nmea(body) }
+    }
+  })
+}
+
+test "a plotter that repeats a position with .00 on its time doesn't take over" {
+  with_boat(sources: `{"types": ["RMC"], "prefer": ["plotter", "gps"]}`, scenario: () => {
+    var latest: Text? = none
+    for second in 0..30 {
+      time = "1235{second.zero_pad(2)}"
+      say("gps", rmc(time))
+      if receive("plotter", 490ms).contains(rmc(time)) { latest = time }
+      _ = exchange("plotter", latest.map(each => rmc("{each}.00")) else "", 500ms)
+    }
+
+    received = receive("display")
+    expect received.count("TXT") == 1 and received.contains(to_gps)
+    expect received.count("RMC,") >= 26 and not received.contains(".00,A")
+  })
+}
+
 test "a repeater's echo isn't spliced to its own report" {
   with_devices(["gps", "plotter"], () => {
     theirs = satellites(2, "theirs")
