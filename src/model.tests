@@ -6,7 +6,7 @@ import ./samples { at, nmea }
 pub data Part { id: Text, number: Int, total: Int, count: Text? = none }
 
 // `subject` is what the line is a reading of, among those with its address. If it `is_void`, its
-// instrument isn't working.
+// instrument isn't working. A `wording` is another way to write the same `fields`.
 pub data Line {
   talker: Text,
   kind: Text,
@@ -15,9 +15,10 @@ pub data Line {
   subject: Text? = none,
   is_distress: Bool = false,
   is_void: Bool = false,
+  wording: Text? = none,
 }
 
-pub fn Line.text(self) -> Text { nmea("{@talker}{@kind},{@fields}") }
+pub fn Line.text(self) -> Text { nmea("{@talker}{@kind},{@wording else @fields}") }
 
 fn Line.series(self) -> Text? { "{@talker}{@kind} {(try @part).id}" }
 

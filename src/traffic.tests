@@ -31,6 +31,7 @@ pub type Action =
   | flood(Topic)
   | echo
   | echo_renamed
+  | echo_reworded  // This writes a depth's offset, or a wind's speed, another way.
   | choose(Taste, rate: Int)
   | reconnect(port: Int)
 
@@ -55,7 +56,8 @@ pub fn draw(seed: u64, count: Size, rates: [Int]) -> List<Step> {
       21 => :lose_part(series)
       22 => pick(edit rng, [Action.damage_part(series), :damage_start(series)])
       23 => :echo
-      24..=25 => :echo_renamed
+      24 => :echo_renamed
+      25 => :echo_reworded
       26..=27 => :choose(pick(edit rng, Taste.all), pick(edit rng, rates))
       28 => :reconnect(device)  // This is the port that it began on.
       29 => :reconnect(rng.below(talkers))
@@ -168,6 +170,10 @@ fn renamed(line: Line, talker: Str) -> Line {
   if line.talker.is_empty() { line } else { Line { ..line, talker } }
 }
 
+fn reworded(line: Line) -> Line {
+  Line { ..line, wording: line.fields.replace(",0.5", ",+.50").replace(",8,N", ",08.0,N") }
+}
+
 fn total_of(series: Series) -> Int {
   if series is :satellites | :route { 3 } else { 2 }
 }
@@ -238,6 +244,7 @@ pub fn Traffic.play(edit self, step: Step, edit model: Model, now: MonotonicTime
     }
     :echo => lines = model.last_sent(device)
     :echo_renamed => lines = model.last_sent(device).map(line => renamed(line, "U{device}"))
+    :echo_reworded => lines = model.last_sent(device).map(reworded)
     :choose(taste, rate) => {
       wants = wants_of(taste)
       model.choose(device, Setting { rate, wants }, now)
