@@ -100,7 +100,10 @@
   ordinary report, which is the first in line, or if it has none there its oldest distress report.
 - An echo has the type and fields of a sentence that the same connection was sent, whatever its
   talker. It counts as one for twice its report's time on the line, and 5 seconds more. A repeat
-  that's later than that, has reworded fields or comes by another connection is forwarded.
+  that's later than that, has other fields or comes by another connection is forwarded.
+- In an echo of a type that's always a reading, numbers are compared by their exact value, so `-0`
+  equals `.0`. A number is one or more digits, with an optional sign in front and at most one point.
+  Other fields and types are compared as written.
 - An echo isn't told from agreement, so a device's own reading is dropped if it was just sent the
   same.
 - A multipart report is an echo if all its parts are, even of different reports. An echo may come

@@ -1,13 +1,12 @@
 // Remembers what one device was just sent, to recognize it if the device says it back. Two devices
 // that repeat their input would otherwise pass a sentence to and fro for ever.
+import ./readings
 import ./report { Report }
 import ./sentence { Sentence }
 
 const reaction_time = 5s
 
-// `recent` has each sentence's type and fields, and the last time at which it counts as an echo.
-// That's what a repeater leaves alone. Many put their own talker on a sentence, and so a new
-// checksum, and some change its line ending.
+// `recent` has each sentence's content, and the last time at which it counts as an echo.
 pub type Echoes {
   recent: Map<List<u8>, MonotonicTime> = Map(),
   next_sweep: MonotonicTime = MonotonicTime.distant_past(),
@@ -46,7 +45,7 @@ pub fn Echoes.remember(edit self, sent: Report, now: MonotonicTime, carried_at: 
   spec swept = @recent
   for done, part in sent.parts {
     invariant every each in sent.parts[..done] {
-      @recent.get(each.without_talker()) is some(kept) and kept >= until
+      @recent.get(content_of(each)) is some(kept) and kept >= until
     }
 
     invariant every content, time in swept { @recent.get(content) is some(kept) and kept >= time }
@@ -54,20 +53,19 @@ pub fn Echoes.remember(edit self, sent: Report, now: MonotonicTime, carried_at: 
       time == swept.get(content) or (time == until and is_in(content, sent.parts))
     }
 
-    edit latest = @recent.get_or_insert(part.without_talker(), until)
+    edit latest = @recent.get_or_insert(content_of(part), until)
     latest = max(latest, until)
   }
 }
 
 spec fn is_in(content: [u8], parts: [Sentence]) -> Bool {
-  any part in parts { part.without_talker() == content }
+  any part in parts { content_of(part) == content }
 }
 
 pub fn Echoes.was_just_sent(self, heard: Sentence, now: MonotonicTime) -> Bool {
-  claim result
-    == any content, until in @recent { content == heard.without_talker() and now <= until }
+  claim result == any content, until in @recent { content == content_of(heard) and now <= until }
 
-  @recent.get(heard.without_talker()) is some(until) and now <= until
+  @recent.get(content_of(heard)) is some(until) and now <= until
 }
 
 // A repeater that skips sentences may join parts of several reports. One repeated part isn't
@@ -76,4 +74,37 @@ pub fn Echoes.is_echo(self, heard: Report, now: MonotonicTime) -> Bool {
   claim result == every part in heard.parts { @was_just_sent(part, now) }
 
   heard.parts.all(part => @was_just_sent(part, now))
+}
+
+// Returns what a repeater leaves alone, which is a sentence's type and fields. Many put their own
+// talker on it, and so a new checksum. Some change its line ending, or reword a reading's numbers.
+fn content_of(sentence: Sentence) -> List<u8> {
+  claim readings.is_always_reading(sentence.kind()) or result == sentence.without_talker()
+
+  if not readings.is_always_reading(sentence.kind()) { return sentence.without_talker() }
+  var content = List<u8>()
+  for field in sentence.without_talker().split(',') {
+    add_by_value(edit content, field)
+    content.push(',')
+  }
+
+  content
+}
+
+// Adds a number in the one form that its value has, such as "-9.5", "90." or "0.", and any other
+// field as it's written. It works on the digits, since a number may be too long for a float.
+fn add_by_value(edit content: List<u8>, field: [u8]) {
+  (whole, after_point) = (field.strip_prefix("-") else field.strip_prefix("+") else field).cut('.')
+  fraction = after_point else []
+  is_number = whole.size + fraction.size > 0
+    and whole.all(byte => byte.is_digit())
+    and fraction.all(byte => byte.is_digit())
+  if not is_number { return content.extend(field) }
+
+  first = whole.find_where(digit => digit != '0')
+  last = fraction.find_last_where(digit => digit != '0')
+  if field.starts_with("-") and (first is not none or last is not none) { content.push('-') }
+  content.extend(if first is some(at) { whole[at..] } else { "0".bytes })
+  content.push('.')
+  if last is some(at) { content.extend(fraction[..at + 1]) }
 }
