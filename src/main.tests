@@ -120,6 +120,31 @@ test "halves of satellite lists with different counts aren't joined" {
   })
 }
 
+test "half a route doesn't go out when a part's total is wrong or missing" {
+  (first, second) = each(("2", ""), ("2", "2.0"), ("2", "+2"), ("2", "1"), ("2", "0"), ("", "2"))
+  with_boat(() => {
+    say("gps", nmea("GPRTE,{first},1,c,HOME,A,B") + nmea("GPRTE,{second},2,c,HOME,C,D"))
+    say("gps", nmea("GPRTE,2,1,c,HOME,A,B") + nmea("GPRTE,,2,,,C,D"))
+    expect receive("display") == ""
+  })
+}
+
+test "a part with no total doesn't replace a satellite list that's waiting" {
+  with_boat(() => {
+    whole = nmea("GPWPL,".pad_end(474, 'x')) + satellites(2, "a").join("")
+    say("gps", whole + nmea("GPGSV,,2,,31,05,120,20"))
+    expect receive("display", 3s) == whole
+  })
+}
+
+test "a sentence of a multipart type that tells of no other part goes out alone" {
+  line = nmea(each("GPGSV,1,1,00", "GPGSV,0,0,00", "GPTXT,,,01,HI", "GPTXT,hello"))
+  with_boat(() => {
+    say("gps", line)
+    expect receive("display") == line
+  })
+}
+
 test "a VER report goes out whole or not at all" {
   with_devices(["ais", "plotter"], () => {
     first = nmea("AIVER,2,1,AI,ACM,,123,M1,1.0,A,3")
