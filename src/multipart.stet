@@ -72,6 +72,19 @@ pub spec fn are_of_different_lists(a: Sentence, b: Sentence) -> Bool {
     and not b.field(3).is_empty()
 }
 
+// Returns whether a sentence's numbers allow that it's all of its report. They must give no part or
+// total beyond the first, and a part 1 must say that there are no more.
+pub spec fn may_be_whole(sentence: Sentence) -> Bool {
+  if not is_multipart(sentence.kind()) { return true }
+  radix = if sentence.kind() == "TTD" { 16 } else { 10 }
+  total = sentence.field(1).parse_digits(radix)
+  (total else 0) < 2 and match sentence.field(2).parse_size_clamped(radix) {
+    none | some(0) => true
+    some(1) => total is not none
+    else => false
+  }
+}
+
 // The claims have their own list of the types and their ids, so that a slip in either list shows.
 spec fn is_multipart(kind: [u8]) -> Bool {
   kind is "ABM" | "ALC" | "ALF" | "ALM" | "BBM" | "DSE" | "GSV" | "MLA"

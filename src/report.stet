@@ -1,7 +1,7 @@
 // Reports, which are what the hub queues, sends and drops. Only this module can make one, and it
 // only makes whole ones, so no other code can handle a part by itself.
 import ./ais
-import ./multipart { Place, are_of_different_lists, place_of }
+import ./multipart { Place, are_of_different_lists, may_be_whole, place_of }
 import ./readings { subject_of }
 import ./sentence { Sentence }
 
@@ -26,7 +26,7 @@ pub type Report {
 
 spec fn is_whole(parts: [Sentence]) -> Bool {
   first = parts.first() else return false
-  place = place_of(first) else return parts.size == 1
+  place = place_of(first) else return parts.size == 1 and may_be_whole(first)
   parts.size == place.total and are_first_parts(parts, place.series, place.total)
 }
 
@@ -125,7 +125,9 @@ pub fn Assembler.new() -> Assembler { Assembler {} }
 // dropped, along with the parts before it.
 pub fn Assembler.add(edit self, take sentence: Sentence, now: MonotonicTime) -> Report? {
   claim if result is some(whole) { whole.parts.last() == old sentence }
-  claim if place_of(old sentence) is none { result is not none and self == old self }
+  claim if place_of(old sentence) is none {
+    (result is not none) == may_be_whole(old sentence) and self == old self
+  }
 
   // A part in its turn completes its report, or else is held with the others for five seconds.
   claim if place_of(old sentence) is some(place) {

@@ -21,6 +21,26 @@ test "a sentence that isn't one of several is a report by itself" {
   expect assemble([line]) == [line]
 }
 
+test "without a total, a sentence goes out only if it tells of no other part" {
+  for kind in ["GSV", "RTE", "VDM", "DSE", "VER", "TTD"] {
+    for total in ["0", "1", "01", "", "2.0", "+2", " 2", "x", "9".repeat(30)] {
+      for number in ["", "x", "0", "1", "01", "2", "02", "99", "A", "9".repeat(30)] {
+        is_alone = match number {
+          "" | "x" | "0" => true
+          "1" | "01" => total is "0" | "1" | "01"
+          else => number == "A" and kind != "TTD"
+        }
+
+        // Either way, it makes no difference to a report that it comes in the middle of.
+        line = nmea("II{kind},{total},{number},1,A")
+        parts = List.filled_by(2, i => nmea("II{kind},2,{i + 1},1,A"))
+        expect assemble([parts[0], line, parts[1]])
+          == if is_alone { [line, parts.join("")] } else { [parts.join("")] }
+      }
+    }
+  }
+}
+
 test "each multipart type is held until its last part" {
   kind = each(
     "GSV",
