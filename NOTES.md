@@ -51,6 +51,10 @@
   32 more that began as echoes.
 - A report is dropped without a word if it has over 99 parts, or if a later part leaves its id
   empty. The parts of a type that isn't listed go out one by one.
+- A sentence of a multipart type whose total doesn't read as 2 or more is dropped without a word if
+  its part number is 2 or more, or is 1 with a total that's neither 0 nor 1. It completes, replaces
+  and displaces nothing, not even an unfinished report. Any other goes out alone. A total or a part
+  number reads only if it's all digits, so `2.0` and `+2` count as empty.
 - A VER has its total in field 1, its number in field 2 and its id in field 10.
 - A damaged sentence drops all of its talker's unfinished reports, since it may have been a part.
   So does a stray line that ends in a checksum, which is a sentence that has lost its start.

@@ -21,7 +21,7 @@ fn numbering_of(kind: [u8]) -> Numbering? {
   }
 }
 
-// Returns none if the sentence is complete by itself.
+// Returns none unless the sentence gives a total of 2 or more.
 pub fn place_of(sentence: Sentence) -> Place? {
   spec radix = if sentence.kind() == "TTD" { 16 } else { 10 }
   claim (result is not none)
@@ -50,6 +50,16 @@ pub fn place_of(sentence: Sentence) -> Place? {
 
   // No report has a part 0, so a part whose number can't be read completes none.
   Place { series, number: sentence.field(2).parse_digits(numbering.radix) else 0, total }
+}
+
+// A sentence that gives no total of 2 or more is still only a part if its number shows it.
+pub fn is_complete(sentence: Sentence) -> Bool {
+  claim result == may_be_whole(sentence)
+
+  numbering = numbering_of(sentence.kind()) else return true
+  total = sentence.field(1).parse_digits(numbering.radix)
+  number = sentence.field(2).parse_size_clamped(numbering.radix) else 0
+  if total is some(count) { count < 2 and number < 2 } else { number == 0 }
 }
 
 // A satellite list has no id, but each part counts the satellites in view, or leaves that empty.

@@ -78,7 +78,7 @@ proof fn distress_is_no_reading(parts: Parts) {
 
 // Returns none if the sentence is only a part.
 pub fn alone(take sentence: Sentence) -> Report? {
-  if place_of(sentence) is none { report_from([sentence]) } else { none }
+  if multipart.is_complete(sentence) { report_from([sentence]) } else { none }
 }
 
 pub fn Report.kind(self) -> [u8] { @parts[0].kind() }
@@ -122,7 +122,7 @@ spec fn Assembler.parts_before(
 pub fn Assembler.new() -> Assembler { Assembler {} }
 
 // Returns the report that this sentence completes, if any. A part that's late or out of turn is
-// dropped, along with the parts before it.
+// dropped, along with the parts before it. One without a total is dropped by itself.
 pub fn Assembler.add(edit self, take sentence: Sentence, now: MonotonicTime) -> Report? {
   claim if result is some(whole) { whole.parts.last() == old sentence }
   claim if place_of(old sentence) is none {
@@ -152,7 +152,7 @@ pub fn Assembler.add(edit self, take sentence: Sentence, now: MonotonicTime) -> 
       or (index == 0 and old @unfinished.size == 32)
   }
 
-  place = place_of(sentence) else return report_from([sentence])
+  place = place_of(sentence) else return alone(sentence)
   var parts = List<Sentence>()
   if @unfinished.find_where(each => each.series == place.series) is some(index) {
     earlier = @unfinished.remove(index)
