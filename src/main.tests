@@ -520,6 +520,28 @@ test "a repeater's echo isn't spliced to its own report" {
   })
 }
 
+fn five_satellites(first_strength: Int, last_strength: Int) -> List<Text> {
+  [
+    nmea("GPGSV,2,1,05,01,40,083,{first_strength},02,17,308,41,12,07,344,39,14,22,228,45"),
+    nmea("GPGSV,2,2,05,31,05,120,{last_strength}"),
+  ]
+}
+
+test "half a plotter's list isn't joined to half an echo when the other half was just sent" {
+  ends_like_the_first = each(true, false)
+  own = five_satellites(30, if ends_like_the_first { 20 } else { 19 })
+  echo = five_satellites(47, 21)
+  with_boat(() => {
+    for list in [five_satellites(46, 20), echo] {
+      say("gps", list.join(""))
+      expect receive("plotter") == list.join("") and receive("display", 1ms) == list.join("")
+    }
+
+    say("plotter", own[0] + echo[0] + own[1] + echo[1])
+    expect receive("display") == if ends_like_the_first { "" } else { own.join("") }
+  })
+}
+
 test "a repeater that skips sentences can't make a new report out of two echoes" {
   with_devices(["gps", "plotter"], () => {
     first = satellites(2, "first")
