@@ -238,3 +238,51 @@ test "only a repeater's own reports get out, whatever it does with its echoes" (
     expect gps.session.drain(now) == [expected]
   }
 }
+
+// Mixes two devices' sentences, keeping the order of each. The Bool is true of the first's.
+fn mixed(first: [Text], second: [Text], edit rng: random.Rng) -> List<(Bool, Text)> {
+  var sides = List.filled_by(first.size + second.size, i => i < first.size)
+  rng.shuffle(edit sides)
+  List.filled_by(sides.size, i => {
+    index = sides[..i].count(side => side == sides[i])
+    (sides[i], if sides[i] { first[index] } else { second[index] })
+  })
+}
+
+// In each round the plotter is sent three lists, and echoes up to two of them as it says its own.
+// Any part of its own may equal a part of any of those.
+test "a repeater's own report goes out whole or not at all, whatever parts it shares" (seed: u64)
+    with Hub = hub.new() {
+  setting = Setting { rate: 100_000, wants: [("other", 5)] }
+  var gps = plug_in(0, setting), plotter = plug_in(1, setting), rng = random.new(seed)
+  total = 2 + rng.below(3)
+  for second in 0..40 {
+    now = at(1s * second)
+    theirs = List.filled_by(3, i => satellites(total, "theirs {second} {i}"))
+    for list in theirs {
+      gps.session.receive_all(list.join(""), now)
+      expect plotter.session.drain(now) == [list.join("")]
+    }
+
+    var own = satellites(total, "ours {second}")
+    shared_parts = range_of(total).filter(_ => rng.below(3) == 0)
+    for i in shared_parts { own[i] = theirs[rng.below(3)][i] }
+    said = mixed(own, theirs[..rng.below(3)].flat_map(list => list), edit rng)
+    plotter.session.receive_all(said.map(each => each.1).join(""), now)
+
+    // Only its place shows that a shared part is the plotter's. So there may be no echo between it
+    // and the part before, or before the first part that's new.
+    own_at = range_of(said.size).filter(i => said[i].0)
+    first_new = range_of(total).first_where(i => not shared_parts.has(i)) else total
+    can_tell = first_new < total and range_of(total)[1..].all(i => {
+      is_between_echoes = said[..own_at[i]].count(each => not each.0) % total == 0
+      is_undisturbed = own_at[i] == own_at[i - 1] + 1 and is_between_echoes
+      is_undisturbed or (i > first_new and not shared_parts.has(i))
+    })
+
+    sent = gps.session.drain(now)
+    if can_tell or not sent.is_empty() { expect sent == [own.join("")] }
+  }
+}
+
+fn range_of(size: Size) -> List<Int> { List.filled_by(size, i => i) }
