@@ -112,6 +112,10 @@
   same.
 - A multipart report is an echo if all its parts are, even of different reports. An echo may come
   between the parts of the device's own report.
+- A device's own report may share parts with what it was just sent. It's dropped if another report
+  of its talker, type and id is under way at any time between a shared part and the part before, or
+  before its first new part. A report that's cut short is under way for 5 seconds, unless both are
+  plainly the device's own.
 - A connection's first echo and its first damaged sentence are logged.
 - A listener that has over a second's worth or 8 KiB unacknowledged is sent no more until it
   catches up. Its reports wait in the hub, where they can still be replaced and overtaken.

@@ -566,6 +566,22 @@ test "a device's own report gets out, though it shares a part with one that it w
   })
 }
 
+test "so it does after one that it gave up, or five seconds after an echo that was cut short" {
+  with_devices(["gps", "plotter"], () => {
+    theirs = satellites(2, "theirs")
+    ours = satellites(2, "ours")[0] + theirs[1]
+    (cut_short, pause) = each((satellites(2, "given up")[0], 1ms), (theirs[0], 5s))
+    for (said, time) in [(cut_short, pause), (ours, 1ms)] {
+      say("gps", theirs.join(""))
+      expect receive("plotter") == theirs.join("")
+      say("plotter", said)
+      scenarios.wait(time)
+    }
+
+    expect receive("gps") == ours
+  })
+}
+
 test "a steady reading isn't taken for an echo" {
   with_devices(["sounder", "plotter"], () => {
     for _ in 0..3 {

@@ -7,8 +7,8 @@ import ./sentence { Sentence }
 
 pub const max_parts = 99
 
-const max_unfinished = 32  // AIS interleaves at most ten reports on each of two channels.
-const part_timeout = 5s
+pub const max_unfinished = 32  // AIS interleaves at most ten reports on each of two channels.
+pub const part_timeout = 5s
 
 // One sentence that's complete by itself, or all the parts of a multipart report in order.
 pub type Report {
@@ -181,6 +181,18 @@ pub fn Assembler.add(edit self, take sentence: Sentence, now: MonotonicTime) -> 
 pub fn Assembler.has_begun(self, sentence: Sentence, now: MonotonicTime) -> Bool {
   place = place_of(sentence) else return false
   place.number > 1 and @unfinished.any(each => each.series == place.series and now <= each.deadline)
+}
+
+pub fn Assembler.abandon(edit self, series: [u8]) {
+  @unfinished.retain(each => each.series != series)
+}
+
+// Moves the parts that `other` holds of a series here.
+pub fn Assembler.take_over(edit self, edit other: Assembler, series: [u8]) {
+  index = other.unfinished.find_where(each => each.series == series) else return
+  @abandon(series)
+  if @unfinished.size == max_unfinished { _ = @unfinished.remove(0) }
+  @unfinished.push(other.unfinished.remove(index))
 }
 
 pub spec fn Assembler.is_empty(self) -> Bool { @unfinished.is_empty() }

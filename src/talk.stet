@@ -6,6 +6,8 @@ import server/listener { Connection }
 import ./device { DeviceId }
 import ./echoes { Echoes }
 import ./hub { Hub }
+import ./multipart
+import ./overlaps { Overlaps }
 import ./ports { Port }
 import ./report { Assembler, Report }
 import ./requests
@@ -25,7 +27,8 @@ type Session {
   id: DeviceId,
   name: Text,
   own: Assembler = Assembler.new(),
-  repeated: Assembler = Assembler.new(),  // This has the reports that began as echoes.
+  repeated: Assembler = Assembler.new(),  // This has the reports that are echoes so far.
+  overlaps: Overlaps = Overlaps.new(),
   echoes: Echoes = Echoes.new(),
   has_echoed: Bool = false,
   has_sent_damage: Bool = false,
@@ -136,16 +139,20 @@ fn Session.hear(edit self, take good: Sentence, now: MonotonicTime) {
 }
 
 // A repeater may echo a report in between the parts of its own, with the same id, so the two are
-// assembled apart. A report of its own may also share a part with one that it was sent, so a part
-// crosses over if only the other side has begun its series.
-fn Session.assembler_for(self, part: Sentence, now: MonotonicTime) -> edit Assembler {
-  is_repeated = match (@own.has_begun(part, now), @repeated.has_begun(part, now)) {
-    (true, false) => false
-    (false, true) => true
-    else => @echoes.was_just_sent(part, now)
+// assembled apart. A report of its own may also share a part with one that it was sent, but that
+// can only be told from an echo's part while the report has its series to itself.
+fn Session.assembler_for(edit self, part: Sentence, now: MonotonicTime) -> edit Assembler {
+  place = multipart.place_of(part) else return @own
+  is_new = not @echoes.was_just_sent(part, now)
+  if @overlaps.hear(place, is_new, now) {
+    if @own.has_begun(part, now) { return @own }
+
+    // Anything that's held of an earlier report of the device's own will never be finished.
+    @own.abandon(place.series)
+    if is_new { @own.take_over(edit @repeated, place.series) }
   }
 
-  if is_repeated { @repeated } else { @own }
+  if is_new { @own } else { @repeated }
 }
 
 fn Session.choose(self, request: Sentence, now: MonotonicTime) {
