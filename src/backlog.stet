@@ -6,7 +6,7 @@ import ./choice { Choice, lowest_priority }
 import ./device { DeviceId }
 import ./group { Rule }
 import ./level {
-  Level, MaxWait, Waiting, are_told_apart, bytes_in, distress_in, has_nothing_stale,
+  Level, MaxWait, Turn, Waiting, are_told_apart, bytes_in, distress_in, has_nothing_stale,
   in_losing_order, is_added, is_replaced_by, is_rest_of, is_unexpired_part, joined, only_from,
   ordinary_in, outside, said_by, unexpired, up_to_date,
 }
@@ -173,17 +173,17 @@ pub fn Backlog.gather(edit self, id: DeviceId, now: MonotonicTime) {
 
 // A device that reconnects is given a new lane, where its new reading would overtake its old one.
 // So this drops the reading of `fresh`'s subject that earlier connections to its port left when
-// they ended. Returns the credit that `fresh` takes over.
-pub fn Backlog.drop_outdated(edit self, source: DeviceId, fresh: Report) -> u32 {
+// they ended.
+pub fn Backlog.drop_outdated(edit self, source: DeviceId, fresh: Report) -> Turn? {
   claim is_updated(old self, source, fresh, self) and @has_nothing_beyond(old self)
   claim every talker: DeviceId {
     @has_none_from(talker) or not (old self).has_none_from(talker)
   }
 
-  if fresh.subject is none or @is_too_long(fresh) { return 0 }
-  var credit: u32 = 0
-  for edit level in @levels { credit = max(credit, level.drop_outdated(source, fresh)) }
-  credit
+  if fresh.subject is none or @is_too_long(fresh) { return none }
+  var turn: Turn? = none
+  for edit level in @levels { turn = level.drop_outdated(source, fresh) else turn }
+  turn
 }
 
 // Says that just the outdated readings have gone, or nothing if `fresh` is too long.
@@ -276,23 +276,13 @@ pub fn Backlog.offer(
   }
 
   @drop_expired(now)
-  waiting = @stamped(source, report, now)
-  credit = @drop_outdated(source, report)
+  turn = @drop_outdated(source, report) else Turn { place: @arrivals, credit: 0 }
   @arrivals += 1
-  @add(waiting, credit)
-}
 
-// The wait for what's already on the line doesn't count, or a long sentence of low priority could
-// make an urgent reading expire.
-fn Backlog.stamped(self, source: DeviceId, report: Frozen<Report>, now: MonotonicTime) -> Waiting {
-  claim @is_stamped(source, report, now, result)
-
-  var place = @arrivals
-  if report.subject is not none {
-    for level in @levels { place = level.place_for(source, report, place) }
-  }
-
-  Waiting { source, connection: source.number, report, since: max(now, @pace.free_at), place }
+  // The wait for what's already on the line doesn't count, or a long sentence of low priority could
+  // make an urgent reading expire.
+  since = max(now, @pace.free_at)
+  @add(Waiting { source, connection: source.number, report, since, place: turn.place }, turn.credit)
 }
 
 // Only a reading can have a place ahead of the back.

@@ -83,6 +83,7 @@ fn content_of(sentence: Sentence) -> List<u8> {
 
   if not readings.is_always_reading(sentence.kind()) { return sentence.without_talker() }
   var content = List<u8>()
+  content.reserve(sentence.bytes.size)
   for field in sentence.without_talker().split(',') {
     add_by_value(edit content, field)
     content.push(',')

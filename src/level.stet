@@ -113,12 +113,21 @@ pub spec fn has_nothing_stale(queue: [Waiting]) -> Bool {
 // Returns a talker's queue once a report has taken its stale one's place, or else joined the back.
 // A distress report goes behind only the other distress reports.
 pub spec fn joined(queue: [Waiting], fresh: Waiting) -> [Waiting] {
-  claim result.has(fresh) and every item in result { item == fresh or queue.has(item) }
+  claim result.has(placed(queue, fresh))
+    and every item in result { item == placed(queue, fresh) or queue.has(item) }
   claim every item in queue { result.has(item) or is_replaced_by(item, fresh) }
 
   if fresh.report.is_distress { return distress_in(queue) + [fresh] + ordinary_in(queue) }
   index = queue.find_where(item => is_replaced_by(item, fresh)) else return queue + [fresh]
-  queue.with_item_at(index, fresh)
+  queue.with_item_at(index, placed(queue, fresh))
+}
+
+// Returns a report as it waits in a queue, where it has its stale one's place if that's earlier.
+pub spec fn placed(queue: [Waiting], fresh: Waiting) -> Waiting {
+  claim result == Waiting { ..fresh, place: result.place } and result.place <= fresh.place
+
+  index = queue.find_where(item => is_replaced_by(item, fresh)) else return fresh
+  Waiting { ..fresh, place: min(fresh.place, queue[index].place) }
 }
 
 // Returns whether `rest` is `queue`, less any number of its first items.
@@ -155,16 +164,23 @@ fn Lane.find_stale(self, fresh: Report) -> Size? {
   none
 }
 
+fn Lane.remove_stale(edit self, index: Size) -> Waiting {
+  require index < @ordinary.size
+
+  stale = @ordinary.remove(index)
+  @size -= stale.report.size
+  stale
+}
+
 // A reading takes the place of its stale one. At the back, a subject that's updated often would
 // never reach the front.
 fn Lane.add(edit self, waiting: Waiting) {
   require @size <= capacity
   proved require waiting.source == @source
+  spec added = placed((old self).items(), waiting)
   claim @items() == joined((old self).items(), waiting)
-  claim @source == old @source
-    and @items().has(waiting)
-    and @size <= old @size + waiting.report.size
-  claim every item in @items() { item == waiting or (old self).items().has(item) }
+  claim @source == old @source and @items().has(added) and @size <= old @size + waiting.report.size
+  claim every item in @items() { item == added or (old self).items().has(item) }
 
   // Only a reading of the same subject gives way.
   claim every item in (old self).items() { @items().has(item) or is_replaced_by(item, waiting) }
@@ -173,7 +189,8 @@ fn Lane.add(edit self, waiting: Waiting) {
   prove @distress.items().find_where(item => is_replaced_by(item, waiting)) is none
   if @find_stale(waiting.report) is some(index) {
     @size += Int(waiting.report.size) - @ordinary[index].report.size
-    return @ordinary.set(index, waiting)
+    place = min(waiting.place, @ordinary[index].place)
+    return @ordinary.set(index, Waiting { ..waiting, place })
   }
 
   @size += waiting.report.size
@@ -189,8 +206,7 @@ fn Lane.add(edit self, waiting: Waiting) {
 fn Lane.adopt(edit self, left: Waiting) {
   var kept = Waiting { ..left, source: @source }
   if @find_stale(left.report) is some(index) {
-    rival = @ordinary.remove(index)
-    @size -= rival.report.size
+    rival = @remove_stale(index)
     if rival.connection > left.connection { kept = copy rival }
     kept.place = min(left.place, rival.place)
   }
@@ -369,26 +385,27 @@ proof fn lanes_keep_order(lanes: [Lane], talker: DeviceId) {
 // Adds a report. If there's no room, the talker with the most waiting loses its oldest ordinary
 // report, or if it has none its oldest distress report. The report's lane gets at least `credit`.
 pub fn Level.add(edit self, waiting: Waiting, credit: u32 = 0) {
+  spec added = placed((old self).queue_of(waiting.source), waiting)
   claim is_added(old self, waiting, self)
   claim every item: Waiting {
-    if @holds(item) { item == waiting or (old self).holds(item) }
+    if @holds(item) { item == added or (old self).holds(item) }
   }
 
   // A reading's stale one is gone, whether or not there's room.
   claim every item in @queue_of(waiting.source) {
-    item == waiting or not is_replaced_by(item, waiting)
+    item == added or not is_replaced_by(item, waiting)
   }
 
   // While there's room, nothing is lost but a stale reading.
   spec has_room = (old self).bytes() + waiting.report.size <= capacity
-  claim if has_room { @holds(waiting) }
+  claim if has_room { @holds(added) }
   claim every item: Waiting {
     if has_room and (old self).holds(item) { @holds(item) or is_replaced_by(item, waiting) }
   }
 
   // A distress report is never lost while its talker still has an ordinary one here.
   claim every item: Waiting {
-    if item.report.is_distress and (item == waiting or (old self).holds(item)) {
+    if item.report.is_distress and (item == added or (old self).holds(item)) {
       @holds(item) or ordinary_in(@queue_of(item.source)).is_empty()
     }
   }
@@ -396,19 +413,19 @@ pub fn Level.add(edit self, waiting: Waiting, credit: u32 = 0) {
   join_lane(edit @lanes, waiting, credit)
   spec full = @lanes
   prove every item: Waiting {
-    if queue_in(full, item.source).has(item) { item == waiting or (old self).holds(item) }
+    if queue_in(full, item.source).has(item) { item == added or (old self).holds(item) }
   }
 
   prove every item: Waiting {
-    if item == waiting or (old self).holds(item) {
+    if item == added or (old self).holds(item) {
       queue_in(full, item.source).has(item) or is_replaced_by(item, waiting)
     }
   }
 
-  prove queue_in(full, waiting.source).has(waiting)
+  prove queue_in(full, waiting.source).has(added)
   prove has_nothing_stale(queue_in(full, waiting.source))
   prove every item in queue_in(full, waiting.source) {
-    item == waiting or not is_replaced_by(item, waiting)
+    item == added or not is_replaced_by(item, waiting)
   }
 
   make_room(edit @lanes)
@@ -524,49 +541,21 @@ pub fn Level.gather(edit self, id: DeviceId) {
   for item in left.ordinary { lane.adopt(item) }
 }
 
-// Returns the earliest place of a reading that `fresh` would replace or outdate, or else `back`.
-pub fn Level.place_for(self, source: DeviceId, fresh: Report, back: Int) -> Int {
-  claim result <= back
+// What a reading takes over from the one that it outdates. There's credit only if that was the last
+// in its lane, or a reading that always comes by a new connection might never save up its turn.
+pub data Turn { place: Int, credit: u32 }
 
-  var place = back
-  for lane in @lanes {
-    if lane.source != source and lane.source != device.ended_on(source.port) { continue }
-    stale = lane.ordinary[lane.find_stale(fresh) else continue]
-    if stale.connection <= source.number { place = min(place, stale.place) }
-  }
-
-  place
-}
-
-// If this empties a lane, it returns that lane's credit for `fresh` to take over. Otherwise a
-// reading that always comes by a new connection might never save up its turn.
-pub fn Level.drop_outdated(edit self, source: DeviceId, fresh: Report) -> u32 {
+pub fn Level.drop_outdated(edit self, source: DeviceId, fresh: Report) -> Turn? {
   claim every talker: DeviceId {
     @queue_of(talker) == up_to_date((old self).queue_of(talker), source, fresh)
   }
 
-  // This runs for every reading, and there's seldom anything to drop, so look before copying.
-  ended = device.ended_on(source.port)
-  lane = @lanes.first_where(each => each.source == ended) else return 0
-  if not lane.ordinary.any(item => item.is_outdated_by(source, fresh)) { return 0 }
-
-  credit = lane.credit
-  @drop_stale(item => item.is_outdated_by(source, fresh))
-
-  prove every talker: DeviceId {
-    @queue_of(talker) == up_to_date((old self).queue_of(talker), source, fresh)
-  } by {
-    only_readings_are_outdated((old self).queue_of(talker), source, fresh)
-  }
-
-  if @lanes.any(each => each.source == ended) { 0 } else { credit }
-}
-
-fn Waiting.is_outdated_by(self, source: DeviceId, fresh: Report) -> Bool {
-  @report.subject is not none
-    and @report.subject == fresh.subject
-    and @source == device.ended_on(source.port)
-    and @connection <= source.number
+  index = try @lanes.find_where(each => each.source == device.ended_on(source.port))
+  edit lane = @lanes[index]
+  stale = try lane.find_stale(fresh)
+  if lane.ordinary[stale].connection > source.number { return none }
+  place = lane.remove_stale(stale).place
+  Turn { place, credit: if lane.is_empty() { @lanes.remove(index).credit } else { 0 } }
 }
 
 // Drops all that waits of a group's types.

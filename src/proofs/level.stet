@@ -50,16 +50,6 @@ proof fn only_readings_are_inside(items: [Waiting], rule: Rule) {
   }
 }
 
-proof fn only_readings_are_outdated(items: [Waiting], source: DeviceId, fresh: Report) {
-  claim less_stale(items, item => item.is_outdated_by(source, fresh))
-    == up_to_date(items, source, fresh)
-
-  if items.last() is some(last) {
-    only_readings_are_outdated(items[..items.size - 1], source, fresh)
-    prove not last.report.is_distress or last.report.subject is none
-  }
-}
-
 proof fn only_ordinary_is_stale(ordinary: [Waiting], is_stale: fn(Waiting) -> Bool) {
   require every item in ordinary { not item.report.is_distress }
   claim less_stale(ordinary, is_stale) == ordinary.filter(item => not is_stale(item))
