@@ -7,8 +7,8 @@ import ./device { DeviceId }
 import ./group { Rule }
 import ./level {
   Level, MaxWait, Turn, Waiting, are_told_apart, bytes_in, distress_in, has_nothing_stale,
-  in_losing_order, is_added, is_replaced_by, is_rest_of, is_unexpired_part, joined, only_from,
-  ordinary_in, outside, said_by, unexpired, up_to_date,
+  in_losing_order, is_added, is_gathered, is_replaced_by, is_rest_of, is_unexpired_part, joined,
+  only_from, ordinary_in, outside, said_by, unexpired, up_to_date,
 }
 import ./pace { Pace }
 import ./readings
@@ -110,6 +110,10 @@ pub fn Backlog.free_at(self) -> MonotonicTime { @pace.free_at }
 fn Backlog.drop_expired(edit self, now: MonotonicTime) {
   claim are_unexpired_parts(old @levels, @max_wait, now, @levels)
   claim @has_nothing_beyond(old self)
+  claim every talker: DeviceId {
+    @has_none_from(talker) or not (old self).has_none_from(talker)
+  }
+
   claim identical(@chosen, old @chosen) and @reply == old @reply and @pace == old @pace
   claim @max_wait == old @max_wait
 
@@ -167,8 +171,59 @@ spec fn are_unexpired_parts(
 
 // Counts what a connection that has just ended left waiting as its port's ended connections'.
 pub fn Backlog.gather(edit self, id: DeviceId, now: MonotonicTime) {
+  require not id.has_ended()
+  claim has_gathered(old self, id, now, self) and @has_none_from(id)
+  claim every talker: DeviceId {
+    talker.has_ended() or @has_none_from(talker) or not (old self).has_none_from(talker)
+  }
+
+  claim every item: Waiting {
+    if @holds(item) {
+      any one: Waiting {
+        (old self).holds(one) and one.report == item.report and one.source.port == item.source.port
+      }
+    }
+  }
+
   @drop_expired(now)
-  for edit level in @levels { level.gather(id) }
+  spec live = self
+  for done, edit level in @levels {
+    invariant @levels.size == live.levels.size and every index, each in live.levels {
+      if index < done { is_gathered(each, id, @levels[index]) } else { @levels[index] == each }
+    }
+
+    level.gather(id)
+  }
+
+  prove every index, level in @levels {
+    every item: Waiting {
+      if level.holds(item) {
+        any one: Waiting {
+          live.levels[index].holds(one) and item.was(one) and one.source.port == item.source.port
+        }
+      }
+    }
+  } by {
+    gathering_invents_none(live.levels[index], id, level, item)
+  }
+}
+
+// Says that what hadn't expired has been gathered at each priority, and nothing else has changed.
+pub spec fn has_gathered(
+  earlier: Backlog,
+  id: DeviceId,
+  now: MonotonicTime,
+  later: Backlog,
+) -> Bool {
+  opaque
+  identical(later.chosen, earlier.chosen)
+    and later.max_wait == earlier.max_wait
+    and later.reply == earlier.reply
+    and later.pace == earlier.pace
+    and any live: List<Level> {
+      are_unexpired_parts(earlier.levels, earlier.max_wait, now, live)
+        and every index, level in live { is_gathered(level, id, later.levels[index]) }
+    }
 }
 
 // A device that reconnects is given a new lane, where its new reading would overtake its old one.
@@ -178,6 +233,13 @@ pub fn Backlog.drop_outdated(edit self, source: DeviceId, fresh: Report) -> Turn
   claim is_updated(old self, source, fresh, self) and @has_nothing_beyond(old self)
   claim every talker: DeviceId {
     @has_none_from(talker) or not (old self).has_none_from(talker)
+  }
+
+  claim if result is some(turn) { fresh.subject is not none and turn.place < @arrivals }
+
+  // No reading is lost to one from a connection that was opened before its own.
+  claim every item: Waiting {
+    if (old self).holds(item) and item.connection > source.number { @holds(item) }
   }
 
   if fresh.subject is none or @is_too_long(fresh) { return none }
@@ -205,7 +267,7 @@ spec fn are_up_to_date(
   later: [Level],
 ) -> Bool {
   later.size == earlier.size and every index, level in earlier {
-    every talker: DeviceId {
+    later[index].bytes() <= level.bytes() and every talker: DeviceId {
       queue = level.queue_of(talker)
       later[index].queue_of(talker)
         == if would_hold_up(chosen, fresh) { queue } else { up_to_date(queue, source, fresh) }
@@ -276,7 +338,19 @@ pub fn Backlog.offer(
   }
 
   @drop_expired(now)
+  spec live = self
   turn = @drop_outdated(source, report) else Turn { place: @arrivals, credit: 0 }
+  prove are_up_to_date(live.levels, source, report, @chosen, @levels) by {
+    unfold is_updated(live, source, report, self)
+  }
+
+  prove every index, level in live.levels {
+    priority_in(@chosen, report) == index + 1
+      or every talker: DeviceId { @levels[index].queue_of(talker) == level.queue_of(talker) }
+  } by {
+    only_its_priority_is_outdated(live, index, source, report)
+  }
+
   @arrivals += 1
 
   // The wait for what's already on the line doesn't count, or a long sentence of low priority could
@@ -338,6 +412,10 @@ spec fn is_added_to(earlier: [Level], waiting: Waiting, chosen: Choice, later: [
 
 fn Backlog.add(edit self, waiting: Waiting, credit: u32 = 0) -> Bool {
   proved require waiting.place < @arrivals
+  claim every talker: DeviceId {
+    talker == waiting.source or @has_none_from(talker) or not (old self).has_none_from(talker)
+  }
+
   claim is_added_to(old @levels, waiting, @chosen, @levels) and @arrivals == old @arrivals
 
   if @is_too_long(waiting.report) { return false }
@@ -412,14 +490,27 @@ fn in_moving_order(items: [Waiting]) -> List<Waiting> {
   distress = items.filter(item => item.report.is_distress).sorted_by(item => item.place)
   ordinary = items.filter(item => not item.report.is_distress)
   left = ordinary.filter(item => item.source.has_ended()).sorted_by(item => item.place)
-  ordinary.filter(item => not item.source.has_ended()) + left + distress
+  open = ordinary.filter(item => not item.source.has_ended())
+  proof three_are_told_apart(open, left, distress)
+  open + left + distress
 }
 
 spec fn is_moving_order(moved: [Waiting], items: [Waiting]) -> Bool {
   distress = distress_in(moved)
-  moved == ordinary_in(items) + distress
+  left = left_in(ordinary_in(moved))
+  moved == open_in(ordinary_in(items)) + left + distress
+    and is_permutation(left, left_in(ordinary_in(items)))
     and is_permutation(distress, distress_in(items))
-    and every i in 1..distress.size { distress[i - 1].place <= distress[i].place }
+    and is_in_order(left)
+    and is_in_order(distress)
+}
+
+spec fn open_in(items: [Waiting]) -> [Waiting] { items.filter(item => not item.source.has_ended()) }
+
+spec fn left_in(items: [Waiting]) -> [Waiting] { items.filter(item => item.source.has_ended()) }
+
+spec fn is_in_order(items: [Waiting]) -> Bool {
+  every i in 1..items.size { items[i - 1].place <= items[i].place }
 }
 
 // Returns all that's waiting, from the highest priority to the lowest.

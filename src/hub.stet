@@ -1,7 +1,7 @@
 // The state that all connections share: who is what waits to be sent to each, and which
 // port each group's reports are taken from.
 import tasks
-import ./backlog { Backlog, is_cleared, is_offered, is_updated }
+import ./backlog { Backlog, has_gathered, is_cleared, is_offered, is_updated }
 import ./choice { Choice }
 import ./device { DeviceId, PortId }
 import ./group { Group, Rule }
@@ -26,6 +26,7 @@ pub type Devices {
   unwarned: Map<DeviceId, Text> = Map(),  // Each has its port's name, until it loses a long report.
   next_id: Size = 0,
 }
+  claim every id, _ in @backlogs { id.number >= 0 }
   // Nobody is waiting to be sent their own sentence.
   claim every id, backlog in @backlogs { backlog.has_none_from(id) }
   // All that waits of a group's types came from its active port.
@@ -89,6 +90,14 @@ fn Devices.join(
 fn Devices.leave(edit self, id: DeviceId, now: MonotonicTime) {
   claim not @backlogs.has(id) and @groups == old @groups
 
+  // Whatever it left waiting now counts as its port's ended connections'.
+  claim every other, earlier in old @backlogs {
+    other == id
+      or not (old @backlogs).has(id)
+      or (@backlogs.get(other) is some(later) and has_gathered(earlier, id, now, later))
+  }
+
+  if id.has_ended() { panic("only a connection leaves") }
   if @backlogs.swap_remove(id) is none { return }
   @unwarned.swap_remove(id)
   for _, edit backlog in @backlogs { backlog.gather(id, now) }

@@ -156,6 +156,11 @@ fn Lane.shortfall(self) -> Int { max(Int(@first().report.size) - @credit, 0) }
 
 // Returns where the reading of `fresh`'s subject is among the ordinary reports, if there's one.
 fn Lane.find_stale(self, fresh: Report) -> Size? {
+  claim if result is some(index) { index < @ordinary.size }
+  claim result == @ordinary.items().find_where(item => {
+    fresh.subject is not none and item.report.subject == fresh.subject
+  })
+
   if fresh.subject is none { return none }
   for index, item in @ordinary {
     if item.report.subject == fresh.subject { return index }
@@ -165,7 +170,15 @@ fn Lane.find_stale(self, fresh: Report) -> Size? {
 }
 
 fn Lane.remove_stale(edit self, index: Size) -> Waiting {
-  require index < @ordinary.size
+  require index < @ordinary.size and 0 <= @size <= capacity
+  claim result == (old @ordinary)[index] and @size == old @size - result.report.size and @size >= 0
+  claim @source == old @source and @distress.items() == (old @distress).items()
+  claim @ordinary.items() == (old @ordinary).items()[..index] + (old @ordinary).items()[index + 1..]
+  claim every item in @items() {
+    (old self).items().has(item) and not is_replaced_by(item, result)
+  }
+
+  claim every item in (old self).items() { item == result or @items().has(item) }
 
   stale = @ordinary.remove(index)
   @size -= stale.report.size
@@ -175,7 +188,7 @@ fn Lane.remove_stale(edit self, index: Size) -> Waiting {
 // A reading takes the place of its stale one. At the back, a subject that's updated often would
 // never reach the front.
 fn Lane.add(edit self, waiting: Waiting) {
-  require @size <= capacity
+  require 0 <= @size <= capacity
   proved require waiting.source == @source
   spec added = placed((old self).items(), waiting)
   claim @items() == joined((old self).items(), waiting)
@@ -201,25 +214,81 @@ fn Lane.add(edit self, waiting: Waiting) {
   }
 }
 
-// Adds a report that a connection left when it ended. Of two readings of one subject, the later
-// connection's stays, in the earlier place.
+// Adds all that a connection left when it ended.
+fn Lane.absorb(edit self, left: Lane) {
+  require 0 <= left.size <= capacity and 0 <= @size <= capacity - left.size
+  claim @source == old @source and 0 <= @size <= old @size + left.size
+  claim are_kept_from(@items(), (old self).items() + left.items())
+
+  items = left.distress.into_list() + left.ordinary.into_list()
+  proof keeps_itself(@items())
+  prove items == left.items()
+  for done, item in items {
+    invariant @source == old @source and 0 <= @size <= old @size + bytes_in(items[..done])
+    invariant are_kept_from(@items(), (old self).items() + items[..done])
+
+    prove bytes_in(items[..done]) <= left.size by { prove items == items[..done] + items[done..] }
+    spec earlier = @items()
+    @adopt(item)
+    proof one_more_is_kept((old self).items() + items[..done], earlier, item, @items())
+  }
+}
+
+// Of two readings of one subject, the later connection's stays, in the earlier place.
 fn Lane.adopt(edit self, left: Waiting) {
+  require 0 <= @size <= capacity
+  claim @source == old @source and 0 <= @size <= old @size + left.report.size
+  claim are_kept_from(@items(), (old self).items() + [left])
+
   var kept = Waiting { ..left, source: @source }
+  spec var gone = left
   if @find_stale(left.report) is some(index) {
     rival = @remove_stale(index)
+    spec gone = rival
     if rival.connection > left.connection { kept = copy rival }
     kept.place = min(left.place, rival.place)
   }
 
-  @size += kept.report.size
-  edit queue = if kept.report.is_distress { @distress } else { @ordinary }
-  insert_in_place(edit queue, kept)
+  spec rest = @items()
+  @insert_in_place(kept)
+  proof one_of_two_is_kept((old self).items(), left, gone, rest, kept, @items())
 }
 
-fn insert_in_place(edit queue: Deque<Waiting>, waiting: Waiting) {
+fn Lane.insert_in_place(edit self, waiting: Waiting) {
+  require @size <= capacity
+  proved require waiting.source == @source,
+    every item in @items() { not is_replaced_by(item, waiting) }
+  claim @source == old @source and @size == old @size + waiting.report.size
+  claim every item: Waiting {
+    @items().has(item) == (item == waiting or (old self).items().has(item))
+  }
+
+  @size += waiting.report.size
+  edit queue = if waiting.report.is_distress { @distress } else { @ordinary }
   var index = queue.size
   while index > 0 and queue[index - 1].place > waiting.place { index -= 1 }
   queue.insert(index, waiting)
+}
+
+// Says that the same reports wait as before, except for readings that have given way to one from a
+// connection that was opened no earlier.
+pub spec fn are_kept_from(later: [Waiting], earlier: [Waiting]) -> Bool {
+  (every item in later {
+    any one in earlier { item.was(one) }
+  })
+    and every one in earlier {
+      any item in later {
+        item.was(one) or (is_replaced_by(one, item) and item.connection >= one.connection)
+      }
+    }
+}
+
+// A report can move to another lane, and to an earlier place.
+pub spec fn Waiting.was(self, earlier: Waiting) -> Bool {
+  @report == earlier.report
+    and @connection == earlier.connection
+    and @since == earlier.since
+    and @place <= earlier.place
 }
 
 type Removal = to_send | for_room
@@ -529,16 +598,64 @@ pub fn Level.first_expiry(self, max_wait: MaxWait) -> MonotonicTime {
 // Moves what a connection left to the lane of its port's ended connections. That keeps its own
 // credit, since it would otherwise gain some from every connection.
 pub fn Level.gather(edit self, id: DeviceId) {
-  index = @lanes.find_where(each => each.source == id) else return
-  left = @lanes.remove(index)
+  require not id.has_ended()
+  claim is_gathered(old self, id, self)
+
   ended = device.ended_on(id.port)
-  if not @lanes.any(each => each.source == ended) {
-    @lanes.insert(index, Lane { source: ended, credit: left.credit })
+  proof keeps_itself(@queue_of(ended))
+  index = @lanes.find_where(each => each.source == id) else return
+  left = take_lane(edit @lanes, index)
+  found = @lanes.find_where(each => each.source == ended)
+  var lane = if found is some(at) {
+    take_lane(edit @lanes, at)
+  } else {
+    Lane { source: ended, credit: left.credit }
   }
 
-  edit lane = @lanes.first_where(each => each.source == ended) else panic("it was just added")
-  for item in left.distress { lane.adopt(item) }
-  for item in left.ordinary { lane.adopt(item) }
+  prove left.items() == (old self).queue_of(id) and lane.items() == (old self).queue_of(ended)
+  prove 0 <= left.size <= capacity and 0 <= lane.size <= capacity - left.size
+  lane.absorb(left)
+  prove lane.items().size > 0 by { prove (lane.items() + left.items()).has(left.items()[0]) }
+  put_lane(edit @lanes, found else index, lane)
+}
+
+fn take_lane(edit lanes: List<Lane>, index: Size) -> Lane {
+  require index < lanes.size
+  proved require are_tidy(lanes)
+  claim result == (old lanes)[index] and result.items() == queue_in(old lanes, result.source)
+  claim are_tidy(lanes) and 0 <= total_of(lanes) == total_of(old lanes) - result.size
+  claim lanes.size == old lanes.size - 1 and 0 <= result.size <= total_of(old lanes)
+  claim every lane in lanes { lane.source != result.source }
+  claim every talker: DeviceId {
+    queue_in(lanes, talker)
+      == if talker == result.source { [] } else { queue_in(old lanes, talker) }
+  }
+
+  lanes.remove(index)
+}
+
+fn put_lane(edit lanes: List<Lane>, index: Size, take lane: Lane) {
+  require index <= lanes.size
+  proved require are_tidy(lanes),
+    lane.items().size > 0 and lane.size >= 0,
+    every other in lanes { other.source != lane.source }
+  claim are_tidy(lanes) and total_of(lanes) == total_of(old lanes) + old lane.size
+  claim every talker: DeviceId {
+    queue_in(lanes, talker)
+      == if talker == old lane.source { (old lane).items() } else { queue_in(old lanes, talker) }
+  }
+
+  lanes.insert(index, lane)
+}
+
+pub spec fn is_gathered(earlier: Level, id: DeviceId, later: Level) -> Bool {
+  ended = device.ended_on(id.port)
+  later.bytes() <= earlier.bytes()
+    and later.queue_of(id).is_empty()
+    and are_kept_from(later.queue_of(ended), earlier.queue_of(ended) + earlier.queue_of(id))
+    and every other: DeviceId {
+      other == id or other == ended or later.queue_of(other) == earlier.queue_of(other)
+    }
 }
 
 // What a reading takes over from the one that it outdates. There's credit only if that was the last
@@ -550,12 +667,33 @@ pub fn Level.drop_outdated(edit self, source: DeviceId, fresh: Report) -> Turn? 
     @queue_of(talker) == up_to_date((old self).queue_of(talker), source, fresh)
   }
 
+  claim @bytes() <= (old self).bytes()
+  claim if result is some(turn) {
+    any item: Waiting { (old self).holds(item) and item.place == turn.place }
+  }
+
   index = try @lanes.find_where(each => each.source == device.ended_on(source.port))
-  edit lane = @lanes[index]
-  stale = try lane.find_stale(fresh)
-  if lane.ordinary[stale].connection > source.number { return none }
-  place = lane.remove_stale(stale).place
-  Turn { place, credit: if lane.is_empty() { @lanes.remove(index).credit } else { 0 } }
+  stale = try @lanes[index].find_stale(fresh)
+  if @lanes[index].ordinary[stale].connection > source.number { return none }
+
+  prove every talker: DeviceId {
+    talker == device.ended_on(source.port)
+      or up_to_date(@queue_of(talker), source, fresh) == @queue_of(talker)
+  } by {
+    prove every item in @queue_of(talker) { item.source == talker }
+  }
+
+  var lane = take_lane(edit @lanes, index)
+  spec earlier = lane
+  prove 0 <= lane.size <= capacity
+  gone = lane.remove_stale(stale)
+  proof just_one_is_outdated(earlier.items(), earlier.distress.size + stale, source, fresh)
+  prove lane.items() == up_to_date(earlier.items(), source, fresh) and (old self).holds(gone)
+  prove earlier.items() == (old self).queue_of(device.ended_on(source.port))
+  prove lane.is_empty() == lane.items().is_empty()
+  if lane.is_empty() { return Turn { place: gone.place, credit: lane.credit } }
+  put_lane(edit @lanes, index, lane)
+  Turn { place: gone.place, credit: 0 }
 }
 
 // Drops all that waits of a group's types.

@@ -53,5 +53,5 @@ pub fn Overlaps.hear(edit self, place: Place, is_new: Bool, now: MonotonicTime) 
 }
 
 fn UnderWay.is_before(self, place: Place) -> Bool {
-  @series == place.series and @number == place.number - 1
+  @series == place.series and place.number > 1 and @number == place.number - 1
 }

@@ -84,11 +84,33 @@ proof fn ordinary_has_nothing_stale(items: [Waiting], talker: DeviceId) {
   }
 }
 
+proof fn is_open_or_left(items: [Waiting], talker: DeviceId) {
+  claim if talker.has_ended() {
+    said_by(talker, left_in(items)) == said_by(talker, items)
+  } else {
+    said_by(talker, open_in(items)) == said_by(talker, items)
+  }
+
+  if not items.is_empty() { is_open_or_left(items[..items.size - 1], talker) }
+}
+
 proof fn moving_makes_none_stale(moved: [Waiting], items: [Waiting], talker: DeviceId) {
   require is_moving_order(moved, items), has_nothing_stale(said_by(talker, items))
   claim has_nothing_stale(said_by(talker, moved))
 
+  ordinary = ordinary_in(items)
+  left = left_in(ordinary_in(moved))
   ordinary_has_nothing_stale(items, talker)
+  is_open_or_left(ordinary, talker)
+  if talker.has_ended() {
+    prove said_by(talker, open_in(ordinary)).is_empty()
+    prove is_permutation(said_by(talker, left), said_by(talker, ordinary))
+    prove has_nothing_stale(said_by(talker, left))
+  } else {
+    prove said_by(talker, left).is_empty()
+  }
+
+  prove has_nothing_stale(said_by(talker, open_in(ordinary) + left))
   prove every item in said_by(talker, distress_in(moved)) { item.report.subject is none }
 }
 
@@ -144,6 +166,7 @@ proof fn sorting_adds_none(earlier: Backlog, moved: [Waiting], later: Backlog, t
   if earlier.has_none_from(talker) {
     items = all_in(earlier.levels)
 
+    moving_invents_none(moved, items)
     prove every item in items { item.source != talker }
     prove every item in moved { item.source != talker }
     prove every index, level in later.levels { level.queue_of(talker).is_empty() } by {
@@ -162,6 +185,7 @@ proof fn sorting_invents_none(earlier: Backlog, moved: [Waiting], later: Backlog
     prove in_losing_order(later.levels[index].queue_of(item.source)).has(item)
     prove said_by(item.source, wanted_at(index + 1, later.chosen, moved)).has(item)
     prove moved.has(item)
+    moving_invents_none(moved, all_in(earlier.levels))
     prove all_in(earlier.levels).has(item)
     is_in_some_level(earlier.levels, item)
   }
@@ -208,4 +232,67 @@ proof fn only_the_old_expire(
   prove every index, level in earlier {
     later[index].holds(item) == (level.holds(item) and now <= item.good_until(max_wait))
   }
+}
+
+proof fn three_are_told_apart(open: [Waiting], left: [Waiting], distress: [Waiting]) {
+  require every item in open { not item.report.is_distress and not item.source.has_ended() }
+  require every item in left { not item.report.is_distress and item.source.has_ended() }
+  require every item in distress { item.report.is_distress }
+  claim distress_in(open + left + distress) == distress
+  claim left_in(ordinary_in(open + left + distress)) == left
+
+  are_told_apart(open + left, distress)
+  prove left_in(open).is_empty() and left_in(left) == left
+}
+
+proof fn gathering_invents_none(earlier: Level, id: DeviceId, later: Level, item: Waiting) {
+  require is_gathered(earlier, id, later)
+  claim if later.holds(item) {
+    any one: Waiting {
+      earlier.holds(one) and item.was(one) and one.source.port == item.source.port
+    }
+  }
+
+  ended = device.ended_on(id.port)
+  prove item.was(item)
+  prove every one in earlier.queue_of(ended) + earlier.queue_of(id) {
+    earlier.holds(one) and one.source.port == id.port
+  }
+}
+
+proof fn only_its_priority_is_outdated(
+  backlog: Backlog,
+  index: Int,
+  source: DeviceId,
+  fresh: Report,
+) {
+  require 0 <= index < backlog.levels.size
+  claim priority_in(backlog.chosen, fresh) == index + 1
+    or would_hold_up(backlog.chosen, fresh)
+    or every talker: DeviceId {
+      queue = backlog.levels[index].queue_of(talker)
+      up_to_date(queue, source, fresh) == queue
+    }
+
+  level = backlog.levels[index]
+  if priority_in(backlog.chosen, fresh) != index + 1 and not would_hold_up(backlog.chosen, fresh) {
+    prove every talker: DeviceId {
+      up_to_date(level.queue_of(talker), source, fresh) == level.queue_of(talker)
+    } by {
+      prove every item in level.queue_of(talker) {
+        item.report.subject is none or item.report.subject != fresh.subject
+      } by {
+        prove level.holds(item)
+        subject_gives_kind(item.report, fresh)
+      }
+    }
+  }
+}
+
+proof fn moving_invents_none(moved: [Waiting], items: [Waiting]) {
+  require is_moving_order(moved, items)
+  claim every item in moved { items.has(item) }
+
+  prove every item in left_in(ordinary_in(moved)) { left_in(ordinary_in(items)).has(item) }
+  prove every item in distress_in(moved) { distress_in(items).has(item) }
 }

@@ -54,3 +54,46 @@ proof fn only_ordinary_is_stale(ordinary: [Waiting], is_stale: fn(Waiting) -> Bo
   require every item in ordinary { not item.report.is_distress }
   claim less_stale(ordinary, is_stale) == ordinary.filter(item => not is_stale(item))
 }
+
+proof fn keeps_itself(items: [Waiting]) { claim are_kept_from(items, items) }
+
+proof fn one_more_is_kept(first: [Waiting], earlier: [Waiting], left: Waiting, later: [Waiting]) {
+  require are_kept_from(earlier, first), are_kept_from(later, earlier + [left])
+  claim are_kept_from(later, first + [left])
+
+  prove every item in earlier { (earlier + [left]).has(item) }
+  prove every item in first { (first + [left]).has(item) }
+  prove (earlier + [left]).has(left) and (first + [left]).has(left)
+}
+
+// `gone` is the rival of `left`, or else `left` itself.
+proof fn one_of_two_is_kept(
+  earlier: [Waiting],
+  left: Waiting,
+  gone: Waiting,
+  rest: [Waiting],
+  kept: Waiting,
+  later: [Waiting],
+) {
+  require gone == left or (earlier.has(gone) and is_replaced_by(gone, left))
+  require kept.was(left) or kept.was(gone), kept.connection >= max(left.connection, gone.connection)
+  require every item in rest { earlier.has(item) }
+  require every item in earlier { item == gone or rest.has(item) }
+  require every item: Waiting { later.has(item) == (item == kept or rest.has(item)) }
+  claim are_kept_from(later, earlier + [left])
+
+  prove later.has(kept) and (earlier + [left]).has(left) and (earlier + [left]).has(gone)
+  prove every item in rest {
+    item.was(item) and later.has(item) and (earlier + [left]).has(item)
+  }
+}
+
+proof fn just_one_is_outdated(items: [Waiting], index: Int, source: DeviceId, fresh: Report) {
+  require 0 <= index < items.size, has_nothing_stale(items)
+  require up_to_date([items[index]], source, fresh).is_empty()
+  claim up_to_date(items, source, fresh) == items[..index] + items[index + 1..]
+
+  prove items == items[..index] + [items[index]] + items[index + 1..]
+  prove up_to_date(items[..index], source, fresh) == items[..index]
+  prove up_to_date(items[index + 1..], source, fresh) == items[index + 1..]
+}
