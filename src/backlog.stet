@@ -187,13 +187,7 @@ pub fn Backlog.gather(edit self, id: DeviceId, now: MonotonicTime) {
 
   @drop_expired(now)
   spec live = self
-  for done, edit level in @levels {
-    invariant @levels.size == live.levels.size and every index, each in live.levels {
-      if index < done { is_gathered(each, id, @levels[index]) } else { @levels[index] == each }
-    }
-
-    level.gather(id)
-  }
+  for edit level in @levels { level.gather(id) }
 
   prove every index, level in @levels {
     every item: Waiting {
@@ -340,9 +334,7 @@ pub fn Backlog.offer(
   @drop_expired(now)
   spec live = self
   turn = @drop_outdated(source, report) else Turn { place: @arrivals, credit: 0 }
-  prove are_up_to_date(live.levels, source, report, @chosen, @levels) by {
-    unfold is_updated(live, source, report, self)
-  }
+  prove are_up_to_date(live.levels, source, report, @chosen, @levels)
 
   prove every index, level in live.levels {
     priority_in(@chosen, report) == index + 1

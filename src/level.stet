@@ -225,9 +225,10 @@ fn Lane.absorb(edit self, left: Lane) {
   prove items == left.items()
   for done, item in items {
     invariant @source == old @source and 0 <= @size <= old @size + bytes_in(items[..done])
+
+    // The lane has what it had and what it has adopted so far, less the rivals that have lost.
     invariant are_kept_from(@items(), (old self).items() + items[..done])
 
-    prove bytes_in(items[..done]) <= left.size by { prove items == items[..done] + items[done..] }
     spec earlier = @items()
     @adopt(item)
     proof one_more_is_kept((old self).items() + items[..done], earlier, item, @items())

@@ -166,7 +166,6 @@ proof fn sorting_adds_none(earlier: Backlog, moved: [Waiting], later: Backlog, t
   if earlier.has_none_from(talker) {
     items = all_in(earlier.levels)
 
-    moving_invents_none(moved, items)
     prove every item in items { item.source != talker }
     prove every item in moved { item.source != talker }
     prove every index, level in later.levels { level.queue_of(talker).is_empty() } by {
@@ -186,7 +185,6 @@ proof fn sorting_invents_none(earlier: Backlog, moved: [Waiting], later: Backlog
     prove said_by(item.source, wanted_at(index + 1, later.chosen, moved)).has(item)
     prove moved.has(item)
     moving_invents_none(moved, all_in(earlier.levels))
-    prove all_in(earlier.levels).has(item)
     is_in_some_level(earlier.levels, item)
   }
 }

@@ -60,10 +60,6 @@ proof fn keeps_itself(items: [Waiting]) { claim are_kept_from(items, items) }
 proof fn one_more_is_kept(first: [Waiting], earlier: [Waiting], left: Waiting, later: [Waiting]) {
   require are_kept_from(earlier, first), are_kept_from(later, earlier + [left])
   claim are_kept_from(later, first + [left])
-
-  prove every item in earlier { (earlier + [left]).has(item) }
-  prove every item in first { (first + [left]).has(item) }
-  prove (earlier + [left]).has(left) and (first + [left]).has(left)
 }
 
 // `gone` is the rival of `left`, or else `left` itself.
@@ -92,8 +88,4 @@ proof fn just_one_is_outdated(items: [Waiting], index: Int, source: DeviceId, fr
   require 0 <= index < items.size, has_nothing_stale(items)
   require up_to_date([items[index]], source, fresh).is_empty()
   claim up_to_date(items, source, fresh) == items[..index] + items[index + 1..]
-
-  prove items == items[..index] + [items[index]] + items[index + 1..]
-  prove up_to_date(items[..index], source, fresh) == items[..index]
-  prove up_to_date(items[index + 1..], source, fresh) == items[index + 1..]
 }
