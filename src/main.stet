@@ -29,7 +29,7 @@ fn serve(port: Port) {
   }
 
   address = Sockets.local_address(socket)?.endpoint() else panic("a port is a TCP port")
-  Console.print("listening on port {address.port} for {port.name}")
+  Console.line("listening on port {address.port} for {port.name}")
   listener.serve_on(
     socket,
     talk.options,
