@@ -1,11 +1,7 @@
 # Notes
 
 ## Open questions about the spec
-- **Should `max_wait_seconds` drop distress reports too?** Today it doesn't, however old they are.
-  The ticket excepts only the hub's reply, but it doesn't name distress reports, or rules 5 and 7.
-  Dropping a call for its age would treat it as a stale reading, and let its connection's later
-  reports go in its place. So a display with a limit can still be sent an old call or an old
-  position of a beacon, and what waits behind those can expire.
+None.
 
 ## Rules that must always hold
 1. A sentence with a bad checksum is never forwarded, and good ones go out byte for byte.
@@ -26,7 +22,8 @@
     over.
 11. No group or switch holds back or drops a report of a type outside that group, such as a distress
     call. A switch's notice is an ordinary TXT, though, which takes turns and room like any other.
-12. No report is dropped for its age before it has waited its listener's limit.
+12. No report is dropped for its age before it has waited its listener's limit, and a distress
+    report never is.
 13. A report that's dropped for one listener's limit still waits for the others.
 14. Connecting again and again gains a port's ended connections no more than one instrument's share
     of a line or its room.
@@ -48,7 +45,7 @@
   character. Bytes between sentences are skipped, including TAG blocks.
 - The multipart types are listed in src/multipart.stet. A report has at most 99 parts, which come
   in order from one connection, at most 5 seconds apart. A connection may have 32 unfinished, and
-  32 more that began as echoes.
+  32 more that are echoes so far.
 - A report is dropped without a word if it has over 99 parts, or if a later part leaves its id
   empty. The parts of a type that isn't listed go out one by one.
 - A sentence of a multipart type whose total doesn't read as 2 or more is dropped without a word if
