@@ -1,12 +1,14 @@
 // These tests run the real main on a simulated network and clock.
-import json
-import net
 import tasks
 import server/scenarios {
-  checkpoint, close, connect_to, run_command, send_sigterm, write_bytes, write_bytes_until,
+  checkpoint, close, connect_to, send_sigterm, write_bytes, write_bytes_until,
 }
 import ./model { GroupSetting, Model }
 import ./samples { ais_start, at, nmea, satellites }
+import ./scenes/boat {
+  GroupEntry, PortEntry, config_file, count_lines, everything, exchange, expect_refusal, plug_in,
+  port_number, receive, say, wanting, with_file, with_hub,
+}
 import ./traffic { Step, Traffic, device_count, port_setting }
 
 with scenarios
@@ -15,35 +17,18 @@ const depth = nmea("SDDPT,4.2,0.5")
 const fix = nmea("GPRMC,123519,A,4807.038,N,01131.000,E,022.4,084.4,230394,003.1,W")
 const heading = nmea("HCHDT,271.0,T")
 
-const config = """
-  \{"ports": [
-    \{"name": "fast", "listen": "127.0.0.1:8090", "bytes_per_second": 100000,
-     "wants": \{"other": 5}},
-    \{"name": "radio", "listen": "127.0.0.1:10111", "wants": \{"RMC": 1, "WPL": 2}},
-    \{"name": "fast", "listen": "127.0.0.1:10112"}
-  ]}
-  """
-
-// Starts the hub, connects the named devices, and runs `scenario`. A device is on the fast port
-// unless it has a port of its own.
-fn with_devices(names: [Str], scenario: fn()) {
-  scenarios.run(main, settings: ["--config", "boat.json"], files: [("boat.json", config)], () => {
-    connect_to("radio", 10111)
-    for name in names { say(name, "") }
-    scenario()
+// Starts the hub with these devices connected. All but a radio are on a fast port.
+fn with_devices(names: [Str], scene: fn()) {
+  ports = [
+    PortEntry { name: "fast", bytes_per_second: 100_000, wants: everything },
+    PortEntry { name: "radio", wants: wanting([("RMC", 1), ("WPL", 2)]) },
+    PortEntry { name: "fast" },
+  ]
+  with_hub(ports, scene: () => {
+    plug_in(names)
+    scene()
   })
 }
-
-// Sends text from a device, and returns what the device receives in the next `time`. If something
-// arrives just before the end, it reads for up to 100 ms more.
-fn exchange(device: Str, text: Str, time: Duration) -> Text {
-  write_bytes_until(device, text, time, _ => false).bytes().utf8_lossy()
-}
-
-// Sends text from a device that isn't due to receive anything.
-fn say(device: Str, text: Str) { expect exchange(device, text, 10ms) == "" }
-
-fn receive(device: Str, time: Duration = 1s) -> Text { exchange(device, "", time) }
 
 test "a sentence reaches every other device byte for byte" {
   with_devices(["sounder", "plotter", "tablet"], () => {
@@ -302,6 +287,8 @@ test "long routes don't hold up the depth" {
   })
 }
 
+const long_drop: List<Str> = ["fast", "RTE", "too long"]
+
 test "a report that would take over two seconds is dropped, and each listener's first is logged" {
   with_devices(["plotter", "slow", "quick", "later"], () => {
     choose("slow", "480,DPT:1,RTE:5")
@@ -314,17 +301,13 @@ test "a report that would take over two seconds is dropped, and each listener's 
       say("plotter", route)
       expect receive("slow", 3s) == if i == 0 { route } else { "" }
       expect receive("quick") == route
-      expect long_drops_in(since.log_lines()) == min(i, 1)
+      expect count_lines(since.log_lines(), long_drop) == min(i, 1)
     }
 
     choose("later", "480,DPT:1,RTE:5")
     say("plotter", routes[1])
-    expect long_drops_in(since.log_lines()) == 2
+    expect count_lines(since.log_lines(), long_drop) == 2
   })
-}
-
-fn long_drops_in(log: [Text]) -> Int {
-  log.count(line => line.contains("fast") and line.contains("RTE") and line.contains("too long"))
 }
 
 test "a long report goes out at the top priority, until a new choice ranks something above it" {
@@ -334,7 +317,7 @@ test "a long report goes out at the top priority, until a new choice ranks somet
     say("plotter", route_of(20, "a") + route_of(20, "b"))
     expect receive("display") == route_of(20, "a")
     expect exchange("display", nmea("PMUXS,480,DPT:1,RTE:2"), 10s) == nmea("PMUXR,OK")
-    expect long_drops_in(since.log_lines()) == 1
+    expect count_lines(since.log_lines(), long_drop) == 1
   })
 }
 
@@ -360,7 +343,7 @@ test "a connection that's still open, or is on another port, is a separate instr
   with_devices(["bridge", "display"], () => {
     choose("display", "480,other:5")
     say("bridge", makers_backlog() + nmea("SDDPT,9.0,0"))
-    connect_to("namesake", 10112)  // Its port has the same name as the bridge's.
+    connect_to("namesake", port_number(2))  // Its port has the same name as the bridge's.
     second = each("another bridge", "radio", "namesake")
     if second != "another bridge" { close("bridge") }
     scenarios.wait(500ms)
@@ -372,23 +355,17 @@ test "a connection that's still open, or is on another port, is a separate instr
 }
 
 // Starts the hub with a device on each of these ports but `instruments`, which is the script's.
-fn with_boat(scenario: fn(), sources: Str = "") {
-  file = """
-    \{"ports": [
-      \{"name": "instruments", "listen": "127.0.0.1:8090"},
-      \{"name": "gps", "listen": "127.0.0.1:10111"},
-      \{"name": "plotter", "listen": "127.0.0.1:10112", "wants": \{"other": 5}},
-      \{"name": "radio", "listen": "127.0.0.1:10113"},
-      \{"name": "display", "listen": "127.0.0.1:10114", "wants": \{"other": 5}}
-    ], "sources": [{sources}]}
-    """
-  scenarios.run(main, settings: ["--config", "boat.json"], files: [("boat.json", file)], () => {
-    for i, name in ["gps", "plotter", "radio", "display"] {
-      connect_to(name, net.Port(10111 + i))
-      say(name, "")
-    }
-
-    scenario()
+fn with_boat(scene: fn(), groups: [GroupEntry] = []) {
+  ports = [
+    PortEntry { name: "instruments" },
+    PortEntry { name: "gps" },
+    PortEntry { name: "plotter", wants: everything },
+    PortEntry { name: "radio" },
+    PortEntry { name: "display", wants: everything },
+  ]
+  with_hub(ports, groups, () => {
+    plug_in(["gps", "plotter", "radio", "display"])
+    scene()
   })
 }
 
@@ -494,7 +471,7 @@ test "a reading is an echo however its numbers are written, and a waypoint isn't
 }
 
 test "a plotter that repeats a position with .00 on its time doesn't take over" {
-  with_boat(sources: `{"types": ["RMC"], "prefer": ["plotter", "gps"]}`, scenario: () => {
+  with_boat(groups: [GroupEntry { types: ["RMC"], prefer: ["plotter", "gps"] }], scene: () => {
     var latest: Text? = none
     for second in 0..30 {
       time = "1235{second.zero_pad(2)}"
@@ -629,102 +606,93 @@ test "a mistake in the config file is named, and stops the hub" {
     (`{"name": "a", "listen": ":8090", "wants": {"GPRMC": 1}}`, "types such as RMC"),
     (`{"name": "a", "listen": ":8090", "baud": 4800}`, "the name at column 45"),
   )
-  scenarios.run(main, autostart: false, files: [("boat.json", "\{\"ports\": [{ports}]}")], () => {
-    outcome = run_command("--config boat.json")
-    expect outcome.exit_code == 2
-    expect outcome.stderr.contains(message)
-  })
+  expect_refusal("\{\"ports\": [{ports}]}", message)
 }
 
-const position = `"types": ["RMC", "GGA", "GSV"], "prefer": ["gps", "plotter"]`
+const position = GroupEntry { types: ["RMC", "GGA", "GSV"], prefer: ["gps", "plotter"] }
 
-// Returns a config file with these groups, and with `more_ports` after the usual five.
-fn config_with(groups: [Text], plotter_wants: Str = "", more_ports: [Text] = []) -> Text {
-  more = List.filled_by(more_ports.size, i => {
-    ", \{\"name\": \"{more_ports[i]}\", \"listen\": \"127.0.0.1:{10120 + i}\"}"
-  })
-
-  """
-    \{"ports": [
-      \{"name": "gps", "listen": "127.0.0.1:8090"},
-      \{"name": "plotter", "listen": "127.0.0.1:10111", "wants": \{{plotter_wants}}},
-      \{"name": "instruments", "listen": "127.0.0.1:10112"},
-      \{"name": "tablet", "listen": "127.0.0.1:10113", "bytes_per_second": 11520,
-       "wants": \{"other": 5}},
-      \{"name": "radio", "listen": "127.0.0.1:10114", "wants": \{"GSV": 1, "RMC": 2, "DPT": 3}}
-      {more.join("")}],
-     "sources": [{groups.map(group => "\{{group}}").join(", ")}]}
-    """
+// Returns the ports of a boat with rival sources, and after them one for each of `more_names`.
+fn rival_ports(plotter_wants: [(Text, Int)] = [], more_names: [Text] = []) -> List<PortEntry> {
+  usual: List<PortEntry> = [
+    PortEntry { name: "gps" },
+    PortEntry { name: "plotter", wants: wanting(plotter_wants) },
+    PortEntry { name: "instruments" },
+    PortEntry { name: "tablet", bytes_per_second: 11_520, wants: everything },
+    PortEntry { name: "radio", wants: wanting([("GSV", 1), ("RMC", 2), ("DPT", 3)]) },
+  ]
+  usual + more_names.map(name => PortEntry { name })
 }
 
-fn with_types(types: Str) -> Text { "\"types\": [{types}], \"prefer\": [\"gps\"]" }
+fn of_types(types: [Text]) -> GroupEntry { GroupEntry { types, prefer: ["gps"] } }
 
-fn with_prefer(names: Str) -> Text { "\"types\": [\"RMC\"], \"prefer\": [{names}]" }
+fn preferring(prefer: [Text]) -> GroupEntry { GroupEntry { types: ["RMC"], prefer } }
 
 test "a mistake in a group is named, and stops the hub before it listens" {
-  mistakes: List<(List<Text>, Text)> = [
-    ([with_types(`"RMC", "DSC"`)], `"DSC" isn't always a reading`),
-    ([with_types(`"RMC", "VDM"`)], `"VDM" isn't always a reading`),
-    ([with_types(`"RMC", "VDO"`)], `"VDO" isn't always a reading`),
-    ([with_types(`"RMC", "other"`)], `"other" isn't always a reading`),
-    ([with_types(`"GSV", "RMC"`)], `"GSV" can't be the key`),
-    ([with_types("")], "at least one type"),
-    ([with_types(`"RMC", "GGA", "RMC"`)], `"RMC" is named twice`),
-    ([position, with_types(`"GGA"`)], `"GGA" is named twice`),
-    ([with_prefer("")], "at least one port"),
-    ([with_prefer(`"gps", "gps"`)], `"gps" is named twice`),
-    ([with_prefer(`"gsp"`)], `"gsp" isn't the name of exactly one port`),
-    ([with_prefer(`"twin"`)], `"twin" isn't the name of exactly one port`),
-    ([with_prefer(`"gps,aft"`)], `"gps,aft" isn't 1 to 20`),
-    ([with_prefer(`""`)], "isn't 1 to 20"),
-    ([with_prefer(`"ré"`)], "isn't 1 to 20"),
-    ([with_prefer(`"twenty-one characters"`)], "isn't 1 to 20"),
-    ([position + `, "timeout_seconds": 0`], "1 to 60"),
-    ([position + `, "timeout_seconds": 61`], "1 to 60"),
-    ([position + `, "timeout_seconds": 1.5`], "timeout_seconds"),
-    ([position + `, "recover_seconds": -1`], "0 to 300"),
-    ([position + `, "recover_seconds": 301`], "0 to 300"),
+  mistakes: List<(List<GroupEntry>, Text)> = [
+    ([of_types(["RMC", "DSC"])], `"DSC" isn't always a reading`),
+    ([of_types(["RMC", "VDM"])], `"VDM" isn't always a reading`),
+    ([of_types(["RMC", "VDO"])], `"VDO" isn't always a reading`),
+    ([of_types(["RMC", "other"])], `"other" isn't always a reading`),
+    ([of_types(["GSV", "RMC"])], `"GSV" can't be the key`),
+    ([of_types([])], "at least one type"),
+    ([of_types(["RMC", "GGA", "RMC"])], `"RMC" is named twice`),
+    ([position, of_types(["GGA"])], `"GGA" is named twice`),
+    ([preferring([])], "at least one port"),
+    ([preferring(["gps", "gps"])], `"gps" is named twice`),
+    ([preferring(["gsp"])], `"gsp" isn't the name of exactly one port`),
+    ([preferring(["twin"])], `"twin" isn't the name of exactly one port`),
+    ([preferring(["gps,aft"])], `"gps,aft" isn't 1 to 20`),
+    ([preferring([""])], "isn't 1 to 20"),
+    ([preferring(["ré"])], "isn't 1 to 20"),
+    ([preferring(["twenty-one characters"])], "isn't 1 to 20"),
+    ([GroupEntry { ..position, timeout_seconds: 0 }], "1 to 60"),
+    ([GroupEntry { ..position, timeout_seconds: 61 }], "1 to 60"),
+    ([GroupEntry { ..position, recover_seconds: -1 }], "0 to 300"),
+    ([GroupEntry { ..position, recover_seconds: 301 }], "0 to 300"),
   ]
   (groups, message) = each(mistakes)
-  file =
-    config_with(groups, more_ports: ["twin", "twin", "gps,aft", "", "ré", "twenty-one characters"])
-  scenarios.run(main, autostart: false, files: [("boat.json", file)], () => {
-    outcome = run_command("--config boat.json")
-    expect outcome.exit_code == 2 and outcome.stdout == ""
-    expect outcome.stderr.contains(message)
-  })
+  ports = rival_ports(more_names: ["twin", "twin", "gps,aft", "", "ré", "twenty-one characters"])
+  expect_refusal(config_file(ports, groups), message)
+}
+
+test "a group's timeout must be a whole number" {
+  file = config_file(rival_ports(), [GroupEntry { ..position, timeout_seconds: 1 }])
+  expect_refusal(file.replace(`"timeout_seconds":1`, `"timeout_seconds":1.5`), "timeout_seconds")
 }
 
 test "a group at the limits starts, and other ports may have any name" {
   group = each(
-    with_prefer(`"gps"`) + `, "timeout_seconds": 1, "recover_seconds": 0`,
-    with_prefer(`"gps", "Aft GPS-2 of 20 char"`)
-      + `, "timeout_seconds": 60, "recover_seconds": 300`,
+    GroupEntry { ..preferring(["gps"]), timeout_seconds: 1, recover_seconds: 0 },
+    GroupEntry {
+      ..preferring(["gps", "Aft GPS-2 of 20 char"]),
+      timeout_seconds: 60,
+      recover_seconds: 300,
+    },
   )
-  file = config_with([group], more_ports: ["Aft GPS-2 of 20 char", "twin", "twin", "gps,aft"])
-  scenarios.run(main, settings: ["--config", "boat.json"], files: [("boat.json", file)], () => {
-    connect_to("tablet", 10113)
-    say("tablet", "")
+  ports = rival_ports(more_names: ["Aft GPS-2 of 20 char", "twin", "twin", "gps,aft"])
+  with_hub(ports, [group], () => {
+    plug_in(["tablet"])
     say("gps", fix)
     expect receive("tablet") == fix
   })
 }
 
-const quick_position = position + `, "timeout_seconds": 2, "recover_seconds": 3`
+const quick_position = GroupEntry { ..position, timeout_seconds: 2, recover_seconds: 3 }
 
 // A device says something, this long after start-up. It hangs up if that's nothing.
 type Cue = (Duration, Text, Text)
 
 // Starts the hub with a device on each port, and plays the cues. Then `check` is given the log.
-fn with_cues(cues: [Cue], check: fn([Text]), file: Text = config_with([quick_position])) {
-  scenarios.run(main, settings: ["--config", "boat.json"], files: [("boat.json", file)], () => {
+fn with_cues(
+  cues: [Cue],
+  check: fn([Text]),
+  groups: [GroupEntry] = [quick_position],
+  plotter_wants: [(Text, Int)] = [],
+) {
+  with_hub(rival_ports(plotter_wants), groups, () => {
     start = Clock.monotonic()
     since = checkpoint()
-    for i, name in ["plotter", "instruments", "tablet", "radio"] {
-      connect_to(name, net.Port(10111 + i))
-      say(name, "")
-    }
-
+    plug_in(["plotter", "instruments", "tablet", "radio"])
     for (time, device, text) in cues.sorted_by(cue => cue.0) {
       expect Clock.monotonic() <= start + time
       scenarios.wait(start + time - Clock.monotonic())
@@ -748,10 +716,6 @@ fn dpt(mark: Str) -> Text { nmea("SDDPT,{mark},0") }
 const to_plotter = "$MXTXT,01,01,01,RMC from plotter*62\r\n"
 const to_gps = "$MXTXT,01,01,01,RMC from gps*62\r\n"
 const depth_to_plotter = "$MXTXT,01,01,01,DPT from plotter*7E\r\n"
-
-fn count_lines(log: [Text], words: [Str]) -> Int {
-  log.count(line => words.all(word => line.contains(word)))
-}
 
 // The GPS falls silent after 1.5 s.
 fn failing_gps() -> List<Cue> {
@@ -806,8 +770,7 @@ test "a lost fix switches at once to a healthy backup, and is passed on if there
 }
 
 test "a standby still listens, and its echoes and damaged sentences don't make it healthy" {
-  file = config_with([quick_position], plotter_wants: `"RMC": 1`)
-  with_cues([(500ms, "gps", rmc("g"))], file: file, check: _ => {
+  with_cues([(500ms, "gps", rmc("g"))], plotter_wants: [("RMC", 1)], check: _ => {
     expect receive("plotter", 490ms) == rmc("g")
     for _ in 1..3 { expect exchange("plotter", rmc("g"), 1s) == "" }
     expect exchange("plotter", rmc("g"), 500ms) == ""
@@ -853,7 +816,7 @@ test "a port stays healthy while its device reconnects" {
   with_cues(cues, _ => { expect receive("tablet") == rmc("g1") + rmc("g2") })
 }
 
-const depths = `"types": ["DPT"], "prefer": ["instruments", "plotter"]`
+const depths = GroupEntry { types: ["DPT"], prefer: ["instruments", "plotter"] }
 
 test "groups switch independently, and other types pass from any port" {
   cues: List<Cue> = [
@@ -862,7 +825,7 @@ test "groups switch independently, and other types pass from any port" {
     (1500ms, "plotter", nmea("IIDPT,4.1,0") + rmc("p") + call),
     (1550ms, "gps", rmc("g")),
   ]
-  with_cues(cues, file: config_with([quick_position, depths]), check: _ => {
+  with_cues(cues, groups: [quick_position, depths], check: _ => {
     expect receive("tablet") == depth_to_plotter + nmea("IIDPT,4.1,0") + call + rmc("g")
   })
 }
@@ -874,7 +837,7 @@ test "the timeout is 3 seconds and the recovery 10, unless the file says otherwi
   }
 
   cues += [(13900ms, "instruments", dpt("5")), (14100ms, "instruments", dpt("6"))]
-  with_cues(cues, file: config_with([depths]), check: _ => {
+  with_cues(cues, groups: [depths], check: _ => {
     // A depth is shorter than a notice, so it's the first to earn its turn.
     back = nmea("MXTXT,01,01,01,DPT from instruments")
     expect receive("tablet") == dpt("2") + depth_to_plotter + dpt("4").repeat(5) + dpt("6") + back
@@ -893,8 +856,7 @@ test "a multipart report is judged by the port that's active once it's whole" {
 }
 
 test "the new port's own device is told of a switch, and its echo of that goes no further" {
-  file = config_with([quick_position], plotter_wants: `"TXT": 1`)
-  with_cues([(500ms, "plotter", rmc("p1"))], file: file, check: _ => {
+  with_cues([(500ms, "plotter", rmc("p1"))], plotter_wants: [("TXT", 1)], check: _ => {
     expect receive("tablet", 2s) == ""
     expect exchange("plotter", rmc("p2"), 1s) == to_plotter
     say("plotter", to_plotter)
@@ -915,13 +877,12 @@ test "a notice doesn't wait behind the backlog of the device that caused it" {
 const sample: [u8] = embed "../boat.json"
 
 test "the sample prefers the instruments' position to the plotter's" {
-  file = sample.replace("10113", "8090")  // A scene waits for the hub to listen there.
-  scenarios.run(main, settings: ["--config", "boat.json"], files: [("boat.json", file)], () => {
-    for i, name in ["instruments", "plotter", "radio"] {
-      connect_to(name, net.Port(10110 + i))
-      say(name, "")
-    }
-
+  // A scene waits for the hub to listen on its first port.
+  with_file(sample.replace("10113", "{port_number(0)}"), () => {
+    connect_to("instruments", 10110)
+    connect_to("plotter", 10111)
+    connect_to("radio", 10112)
+    plug_in(["instruments", "plotter", "radio"])
     say("plotter", rmc("p1"))
     say("instruments", rmc("i1"))
     expect receive("radio") == rmc("i1") and receive("plotter") == rmc("i1")
@@ -933,21 +894,24 @@ test "the sample prefers the instruments' position to the plotter's" {
 
 test "each connection to an unlisted port is logged once" {
   cues: List<Cue> = [(500ms, "gps", dpt("1") + dpt("2")), (1s, "gps", ""), (2s, "gps", dpt("3"))]
-  with_cues(cues, file: config_with([depths]), check: log => {
+  with_cues(cues, groups: [depths], check: log => {
     expect receive("tablet") == "" and count_lines(log, ["gps", "DPT"]) == 2
   })
 }
 
 // The display and the tablet are alike, except for the display's limit.
-fn limited_config(limit: Str = "2") -> Text {
-  choice = `"bytes_per_second": 100, "wants": {"DPT": 1, "other": 5}`
-  """
-    \{"ports": [
-      \{"name": "instruments", "listen": "127.0.0.1:8090"},
-      \{"name": "display", "listen": "127.0.0.1:10111", {choice}, "max_wait_seconds": {limit}},
-      \{"name": "tablet", "listen": "127.0.0.1:10112", {choice}}
-    ]}
-    """
+fn limited_ports(limit: Int) -> List<PortEntry> {
+  tablet = PortEntry {
+    name: "tablet",
+    bytes_per_second: 100,
+    wants: wanting([("DPT", 1), ("other", 5)]),
+  }
+
+  [
+    PortEntry { name: "instruments" },
+    PortEntry { ..tablet, name: "display", max_wait_seconds: limit },
+    tablet,
+  ]
 }
 
 // A device receives this, at this time to the nearest tenth of a second.
@@ -986,13 +950,11 @@ fn check_limit(
   display: [Text],
   tablet: [Text],
   opening: Text = full("PFEC,opening"),
-  file: Text = limited_config(),
+  limit: Int = 2,
 ) {
-  scenarios.run(main, settings: ["--config", "boat.json"], files: [("boat.json", file)], () => {
-    connect_to("display", 10111)
-    connect_to("tablet", 10112)
+  with_hub(limited_ports(limit), scene: () => {
     devices = ["instruments", "display", "tablet"]
-    for device in devices { say(device, "") }
+    plug_in(devices)
     start = Clock.monotonic()
     all_cues = [(0s, Text("instruments"), opening)] + cues
     arrivals = tasks.map(devices, device => act_out(device, all_cues, start))
@@ -1085,22 +1047,19 @@ test "a waypoint expires behind higher priorities, and a distress call doesn't" 
 }
 
 test "a limit that isn't a whole number from 1 to 30 is named, and stops the hub before it listens" {
-  file = limited_config(each("0", "31", "-1", "1.5", `"soon"`, `"2"`, "null", "true"))
-  scenarios.run(main, autostart: false, files: [("boat.json", file)], () => {
-    outcome = run_command("--config boat.json")
-    expect outcome.exit_code == 2 and outcome.stdout == ""
-    expect outcome.stderr.contains("max_wait_seconds")
-  })
+  limit = each("0", "31", "-1", "1.5", `"soon"`, `"2"`, "null", "true")
+  file = config_file(limited_ports(2)).replace(`wait_seconds":2`, `wait_seconds":` + limit)
+  expect_refusal(file, "max_wait_seconds")
 }
 
 test "a limit may be 1 second, or 30" {
-  (limit, count) = each(("1", 2), ("30", 38))
+  (limit, count) = each((1, 2), (30, 38))
   said = attitudes(40)
   check_limit(
     [(100ms, "instruments", said.join(""))],
     display: said[..count],
     tablet: said,
-    file: limited_config(limit),
+    limit: limit,
   )
 }
 
@@ -1142,28 +1101,6 @@ test "when three ports speak at once after the GPS has failed, there's one switc
 const fast_rates = [100_000, 90_000, 80_000]
 const round = 2s
 
-fn mixed_config(groups: [GroupSetting]) -> Text {
-  entries = List.filled_by(device_count, device => {
-    setting = port_setting(device, fast_rates)
-    wants = setting.wants.map(((kind, priority)) => "\"{kind}\": {priority}").join(", ")
-    """
-      \{"name": "{device}", "listen": "127.0.0.1:{8090 + 1000 * device}",
-       "bytes_per_second": {setting.rate}, "wants": \{{wants}}}
-      """
-  })
-
-  ports = "\"ports\": [{entries.join(", ")}]"
-  if groups.is_empty() { return "\{{ports}}" }
-  sources = groups.map(group => {
-    """
-      \{"types": {json.encode(group.types)}, "prefer": {json.encode(group.prefer.map(i => "{i}"))},
-       "timeout_seconds": {group.timeout}, "recover_seconds": {group.recovery}}
-      """
-  })
-
-  "\{{ports}, \"sources\": [{sources.join(", ")}]}"
-}
-
 test "mixed traffic reaches each connection just as the rules say" (seed: u64) {
   check_rounds(traffic.draw(seed, 40, fast_rates), [])
 }
@@ -1173,45 +1110,47 @@ test "with groups, each connection gets just what the rules say" (seed: u64) {
 }
 
 fn check_rounds(steps: [Step], groups: [GroupSetting]) {
-  scenarios.run(
-    main,
-    settings: ["--config", "boat.json"],
-    files: [("boat.json", mixed_config(groups))],
-    () => {
-      for device in 0..device_count {
-        connect_to("{device}", net.Port(8090 + 1000 * device))
-        say("{device}", "")
+  settings = List.filled_by(device_count, device => port_setting(device, fast_rates))
+  ports = List.filled_by(device_count, i => {
+    PortEntry { name: "{i}", bytes_per_second: settings[i].rate, wants: wanting(settings[i].wants) }
+  })
+
+  sources = groups.map(group => GroupEntry {
+    types: group.types,
+    prefer: group.prefer.map(port => "{port}"),
+    timeout_seconds: group.timeout,
+    recover_seconds: group.recovery,
+  })
+
+  with_hub(ports, sources, () => {
+    plug_in(ports.map(port => port.name[..]))
+    var model = Model.new(settings, groups)
+    var talkers = Traffic.new(fast_rates), elapsed = 0s
+    start = Clock.monotonic()
+    for step in steps {
+      if step.action is :reconnect(port) {
+        close("{step.device}")
+        connect_to("{step.device}", port_number(port))
       }
 
-      settings = List.filled_by(device_count, device => port_setting(device, fast_rates))
-      var model = Model.new(settings, groups)
-      var talkers = Traffic.new(fast_rates), elapsed = 0s
-      start = Clock.monotonic()
-      for step in steps {
-        if step.action is :reconnect(port) {
-          close("{step.device}")
-          connect_to("{step.device}", net.Port(8090 + 1000 * port))
+      said = talkers.play(step, edit model, at(elapsed))
+      received = tasks.map_index(device_count, device => {
+        exchange("{device}", if device == step.device { said } else { "" }, 1500ms)
+      })
+
+      if model.is_undecided { return }
+      for device, text in received {
+        var checked = 0
+        while model.check_sent(device, text[checked..], max(at(elapsed), model.free_at(device)))
+            is some(size) {
+          checked += size
         }
-
-        said = talkers.play(step, edit model, at(elapsed))
-        received = tasks.map_index(device_count, device => {
-          exchange("{device}", if device == step.device { said } else { "" }, 1500ms)
-        })
-
-        if model.is_undecided { return }
-        for device, text in received {
-          var checked = 0
-          while model.check_sent(device, text[checked..], max(at(elapsed), model.free_at(device)))
-              is some(size) {
-            checked += size
-          }
-        }
-
-        elapsed += round
-        scenarios.wait(start + elapsed - Clock.monotonic())
       }
-    },
-  )
+
+      elapsed += round
+      scenarios.wait(start + elapsed - Clock.monotonic())
+    }
+  })
 }
 
 test "a shutdown doesn't wait for a silent display" {
