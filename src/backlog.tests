@@ -1,8 +1,6 @@
 import random
 import ./choice { Priority }
-import ./samples { ais_start, at, device_id, nmea, report_of, satellites, text_of }
-
-const distress = nmea("CDDSC,12,3380400790,12,06,00,1423108312,2019,,,S,E")
+import ./samples { ais_start, at, call, device_id, nmea, padded, report_of, satellites, text_of }
 
 fn new_backlog(max_wait: MaxWait = none) -> Backlog {
   priorities: List<(Text, Priority)> = [
@@ -21,9 +19,6 @@ fn Backlog.hear(edit self, lines: [Text], talker: Int = 0, time: Duration = 0s) 
   _ = @offer(device_id(talker), report_of(lines), at(time))
 }
 
-// Returns a sentence of exactly `size` bytes.
-fn padded(body: Str, size: Int) -> Text { nmea("{body},".pad_end(size - 6, 'x')) }
-
 // Sends everything as fast as the line allows, beginning at `start`.
 fn Backlog.drain(edit self, start: Duration = 0s) -> List<Text> {
   var sent = List<Text>()
@@ -35,19 +30,19 @@ fn Backlog.drain(edit self, start: Duration = 0s) -> List<Text> {
 test "higher priorities go first, and each keeps its order" {
   text = nmea("GPTXT,01,01,02,hello")
   var backlog = new_backlog()
-  for line in [text, nmea("GPWPL,1"), nmea("HCHDT,4"), nmea("GPWPL,2"), distress] {
+  for line in [text, nmea("GPWPL,1"), nmea("HCHDT,4"), nmea("GPWPL,2"), call] {
     backlog.hear([line])
   }
 
-  expect backlog.drain() == [distress, nmea("GPWPL,1"), nmea("GPWPL,2"), text]
+  expect backlog.drain() == [call, nmea("GPWPL,1"), nmea("GPWPL,2"), text]
 }
 
 test "a flood drops its own oldest reports, and none of a higher priority" {
-  flood = List.filled_by(200, i => nmea("GPWPL,{i.zero_pad(500)}"))  // 128 of these fit.
+  flood = List.filled_by(200, i => padded("GPWPL,{i}", 512))  // 128 of these fit.
   var backlog = new_backlog()
-  backlog.hear([distress])
+  backlog.hear([call])
   for line in flood { backlog.hear([line]) }
-  expect backlog.drain() == [distress] + flood[72..]
+  expect backlog.drain() == [call] + flood[72..]
 }
 
 test "a newer reading takes a stale one's place in the line" {
@@ -72,8 +67,8 @@ test "a multipart reading is replaced whole" {
 
 test "a distress call isn't replaced, even by the same call" {
   var backlog = new_backlog()
-  for _ in 0..2 { backlog.hear([distress]) }
-  expect backlog.drain() == [distress, distress]
+  for _ in 0..2 { backlog.hear([call]) }
+  expect backlog.drain() == [call, call]
 }
 
 fn choice_of(priorities: List<(Text, Priority)>) -> Choice {
@@ -142,7 +137,7 @@ test "a report that's too long makes no difference to what's sent" (seed: u64, t
 
 test "nothing more goes out until the line is free" {
   var backlog = new_backlog()
-  for _ in 0..2 { backlog.hear([distress]) }
+  for _ in 0..2 { backlog.hear([call]) }
   expect backlog.next(at(0s)) is not none
   expect backlog.next(backlog.free_at() - 1us) is none
   expect backlog.next(backlog.free_at()) is not none
@@ -224,7 +219,7 @@ test "under a limit, a report may wait just that long" {
 test "distress reports and the hub's reply outlast a limit" {
   reply = nmea("PMUXR,OK")
   lines: List<Text> = [
-    distress,
+    call,
     nmea("CDDSE,1,1,A,3380400790,00,45894494"),
     nmea("INMOB,000FF,A"),
     nmea("AIVDM,1,1,,A,{ais_start(1, 972_000_001)},0"),
@@ -258,7 +253,7 @@ test "a reading takes its stale one's place only if that's within the limit" {
 // The line is fast enough for all the late reports, which often wouldn't fit beside the early ones.
 test "reports that are past the limit make no difference to what's sent" (early: u64, late: u64) {
   var without = Backlog.new(Choice { ..choice_of([("other", 5)]), rate: 100_000 }, 2s)
-  for talker in 0..3 { without.hear([distress], talker) }
+  for talker in 0..3 { without.hear([call], talker) }
   var cluttered = copy without
   cluttered.hear_drawn(early, ["TTM", "DPT", "WPL", "ALR"], 0s)
 
@@ -269,10 +264,10 @@ test "reports that are past the limit make no difference to what's sent" (early:
 
 test "a new choice keeps what's still wanted, at its new priority" {
   var backlog = new_backlog()
-  for line in [distress, nmea("SDDPT,4.2"), nmea("GPWPL,1")] { backlog.hear([line]) }
+  for line in [call, nmea("SDDPT,4.2"), nmea("GPWPL,1")] { backlog.hear([line]) }
   wants = Map.of_pairs<Text, Priority>([("WPL", 1), ("DSC", 2)])
   _ = backlog.choose(Choice { rate: 480, wants }, at(0s))
-  expect backlog.drain() == [nmea("GPWPL,1"), distress]
+  expect backlog.drain() == [nmea("GPWPL,1"), call]
 }
 
 test "a listener that keeps repeating its choice still gets a long report" {

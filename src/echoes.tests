@@ -1,7 +1,5 @@
 import random
-import ./samples { at, nmea, report_of, satellites }
-
-const depth = nmea("SDDPT,4.2,0.5")
+import ./samples { at, depth, nmea, report_of, satellites }
 
 // Returns the memory of a device that was sent these lines at 0s, and had them after a second.
 fn after_sending(lines: [Text]) -> Echoes {

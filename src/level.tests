@@ -1,8 +1,8 @@
-import ./samples { at, device_id, nmea, report_of, text_of }
+import ./samples { at, device_id, padded, report_of, text_of }
 
 // Adds a report of exactly `size` bytes, whose text begins with "$P" and its talker's number.
 fn Level.hear(edit self, talker: Int, size: Int) {
-  report = report_of([nmea("P{talker},".pad_end(size - 6, 'x'))])
+  report = report_of([padded("P{talker}", size)])
   @add(Waiting { source: device_id(talker), connection: talker, report, since: at(0s), place: 0 })
 }
 

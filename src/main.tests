@@ -4,7 +4,10 @@ import server/scenarios {
   checkpoint, close, connect_to, send_sigterm, write_bytes, write_bytes_until,
 }
 import ./model { GroupSetting, Model }
-import ./samples { ais_start, at, nmea, satellites }
+import ./samples {
+  ais_start, at, call, depth, depth_to_plotter, dpt, fix, gga, heading, long_waypoint, nmea, padded,
+  rmc, satellites, to_gps, to_plotter, waypoints,
+}
 import ./scenes/boat {
   GroupEntry, PortEntry, config_file, count_lines, everything, exchange, expect_refusal, plug_in,
   port_number, receive, say, wanting, with_file, with_hub,
@@ -12,10 +15,6 @@ import ./scenes/boat {
 import ./traffic { Step, Traffic, device_count, port_setting }
 
 with scenarios
-
-const depth = nmea("SDDPT,4.2,0.5")
-const fix = nmea("GPRMC,123519,A,4807.038,N,01131.000,E,022.4,084.4,230394,003.1,W")
-const heading = nmea("HCHDT,271.0,T")
 
 // Starts the hub with these devices connected. All but a radio are on a fast port.
 fn with_devices(names: [Str], scene: fn()) {
@@ -116,7 +115,7 @@ test "half a route doesn't go out when a part's total is wrong or missing" {
 
 test "a part with no total doesn't replace a satellite list that's waiting" {
   with_boat(() => {
-    whole = nmea("GPWPL,".pad_end(474, 'x')) + satellites(2, "a").join("")
+    whole = long_waypoint + satellites(2, "a").join("")
     say("gps", whole + nmea("GPGSV,,2,,31,05,120,20"))
     expect receive("display", 3s) == whole
   })
@@ -175,11 +174,6 @@ test "a device that leaves doesn't disturb the others" {
   })
 }
 
-// Returns distinct sentences of 48 bytes, which each take a tenth of a second at 4800 baud.
-fn waypoints(count: Size) -> List<Text> {
-  List.filled_by(count, i => nmea("GPWPL,4917.1600,N,12310.6400,W,POINT{i.zero_pad(6)}"))
-}
-
 test "a slow line is filled at its own rate, and doesn't hold up a fast one" {
   with_devices(["plotter", "radio", "tablet"], () => {
     route = waypoints(100)
@@ -228,8 +222,6 @@ fn choose(device: Str, choice: Str) {
   expect exchange(device, nmea("PMUXS,{choice}"), 1s) == nmea("PMUXR,OK")
 }
 
-const call = nmea("CDDSC,12,3380400790,12,06,00,1423108312,2019,,,S,E")
-
 // Returns a ship's name, which has two parts and 115 bytes.
 fn ship_name(ship: Int) -> Text {
   nmea("AIVDM,2,1,{ship % 10},A,{ais_start(5, 235_000_000 + ship).pad_end(60, '0')},0", "!")
@@ -264,13 +256,11 @@ test "distress reports go first at their type's priority, in the order that they
 
 // Returns a route whose parts have 80 bytes each, except that the last has `extra` more.
 fn route_of(total: Size, name: Str, extra: Size = 0) -> Text {
-  List
-    .filled_by(total, i => {
-      nmea(
-        "GPRTE,{total},{i + 1},c,{name},".pad_end(if i + 1 == total { 74 + extra } else { 74 }, 'x')
-      )
-    })
-    .join("")
+  parts = List.filled_by(total, i => {
+    padded("GPRTE,{total},{i + 1},c,{name}", if i + 1 == total { 80 + extra } else { 80 })
+  })
+
+  parts.join("")
 }
 
 test "long routes don't hold up the depth" {
@@ -322,9 +312,7 @@ test "a long report goes out at the top priority, until a new choice ranks somet
 }
 
 // Returns 20 sentences of 80 bytes, which keep a 4800 baud line busy for over three seconds.
-fn makers_backlog() -> Text {
-  List.filled_by(20, i => nmea("PFEC,{i},".pad_end(74, 'x'))).join("")
-}
+fn makers_backlog() -> Text { List.filled_by(20, i => padded("PFEC,{i}", 80)).join("") }
 
 test "a bridge's old depth doesn't follow the new one after it reconnects" {
   with_devices(["bridge", "display"], () => {
@@ -408,8 +396,8 @@ test "a script's long reading gets its turn among its short ones" {
   gap = each(66ms, 100us)
   with_boat(() => {
     for second in 0..30 {
-      long = nmea("GPGGA,{second},".pad_end(70, '0'))
-      run_script([long] + kinds.map(kind => nmea("II{kind},{second},".pad_end(33, '0'))), gap)
+      long = padded("GPGGA,{second}", 76)
+      run_script([long] + kinds.map(kind => padded("II{kind},{second}", 39)), gap)
       scenarios.wait(1s - gap * 15)
     }
 
@@ -421,15 +409,14 @@ test "a script's long reading gets its turn among its short ones" {
 // A busy hub can find its connections' words, and their ends, in any order.
 test "the last connection's depth is the one that stays, whichever the hub hears last" {
   with_boat(() => {
-    long = nmea("GPWPL,".pad_end(474, 'x'))
-    say("earlier", long)
+    say("earlier", long_waypoint)
     say("later", nmea("SDDPT,2.0,0"))
     is_later_gone_first = each(true, false)
     if is_later_gone_first { close("later") }
     say("earlier", nmea("SDDPT,9.0,0"))
     close("earlier")
     if not is_later_gone_first { close("later") }
-    expect receive("display", 3s) == long + nmea("SDDPT,2.0,0")
+    expect receive("display", 3s) == long_waypoint + nmea("SDDPT,2.0,0")
   })
 }
 
@@ -703,20 +690,6 @@ fn with_cues(
   })
 }
 
-fn rmc(mark: Str, status: Str = "A") -> Text {
-  nmea("GPRMC,{mark},{status},4807.038,N,01131.000,E,022.4,084.4,230394,003.1,W")
-}
-
-fn gga(mark: Str) -> Text {
-  nmea("GPGGA,{mark},4807.038,N,01131.000,E,1,08,0.9,545.4,M,46.9,M,,")
-}
-
-fn dpt(mark: Str) -> Text { nmea("SDDPT,{mark},0") }
-
-const to_plotter = "$MXTXT,01,01,01,RMC from plotter*62\r\n"
-const to_gps = "$MXTXT,01,01,01,RMC from gps*62\r\n"
-const depth_to_plotter = "$MXTXT,01,01,01,DPT from plotter*7E\r\n"
-
 // The GPS falls silent after 1.5 s.
 fn failing_gps() -> List<Cue> {
   var cues: List<Cue> = [(500ms, "gps", rmc("g1")), (1500ms, "gps", rmc("g2"))]
@@ -782,7 +755,7 @@ test "a standby still listens, and its echoes and damaged sentences don't make i
 }
 
 test "a switch drops the group's waiting reports, but not the one on the line or another type" {
-  list = List.filled_by(9, i => nmea("GPGSV,9,{i + 1},36,".pad_end(64, '1'))).join("")
+  list = List.filled_by(9, i => padded("GPGSV,9,{i + 1},36", 70)).join("")
   expect list.size == 630
   var cues: List<Cue> = [
     (500ms, "plotter", rmc("p1")),
@@ -949,7 +922,7 @@ fn check_limit(
   cues: List<Cue>,
   display: [Text],
   tablet: [Text],
-  opening: Text = full("PFEC,opening"),
+  opening: Text = padded("PFEC,opening", 80),
   limit: Int = 2,
 ) {
   with_hub(limited_ports(limit), scene: () => {
@@ -970,10 +943,8 @@ fn back_to_back(reports: [Text]) -> List<Arrival> {
   })
 }
 
-// Returns a sentence of 80 bytes, which takes those lines 0.8 seconds.
-fn full(body: Str) -> Text { nmea("{body},".pad_end(74, '0')) }
-
-fn attitudes(count: Size) -> List<Text> { List.filled_by(count, i => full("PFEC,GPatt,{i}")) }
+// Each of these takes those lines 0.8 seconds, as does any other sentence of 80 bytes.
+fn attitudes(count: Size) -> List<Text> { List.filled_by(count, i => padded("PFEC,GPatt,{i}", 80)) }
 
 test "a display misses what has waited past its limit, and a tablet with none gets it all" {
   six = attitudes(6)
@@ -982,7 +953,7 @@ test "a display misses what has waited past its limit, and a tablet with none ge
 
 test "a later reading doesn't wait for what's past the limit" {
   six = attitudes(6)
-  later = full("HCHDT,271.0,T")
+  later = padded("HCHDT,271.0,T", 80)
   cues: List<Cue> = [(100ms, "instruments", six.join("")), (2s, "instruments", later)]
   check_limit(cues, display: six[..3] + [later], tablet: six + [later])
 }
@@ -1001,28 +972,28 @@ test "a multipart report that starts within the limit finishes, and a later one 
 
 test "a reading expires at the limit" {
   three = attitudes(3)
-  older = full("HCHDT,271.0,T")
+  older = padded("HCHDT,271.0,T", 80)
   cues: List<Cue> = [(100ms, "instruments", three.join("") + older)]
   check_limit(cues, display: three, tablet: three + [older])
 }
 
 test "a reading that replaces another has its own wait" {
   three = attitudes(3)
-  newer = full("HCHDT,272.0,T")
+  newer = padded("HCHDT,272.0,T", 80)
   cues: List<Cue> = [
-    (100ms, "instruments", three.join("") + full("HCHDT,271.0,T")),
+    (100ms, "instruments", three.join("") + padded("HCHDT,271.0,T", 80)),
     (2s, "instruments", newer),
   ]
   check_limit(cues, display: three + [newer], tablet: three + [newer])
 }
 
 test "what's on the line when a report comes doesn't count toward the limit" {
-  sounding = full("SDDPT,4.2")
+  sounding = padded("SDDPT,4.2", 80)
   check_limit(
     [(100ms, "instruments", sounding)],
     display: [sounding],
     tablet: [sounding],
-    opening: nmea("PFEC,".pad_end(394, '0')),
+    opening: padded("PFEC", 400),
   )
 }
 
@@ -1036,8 +1007,8 @@ test "a listener's own choice keeps its port's limit, and starts no wait again" 
 }
 
 test "a waypoint expires behind higher priorities, and a distress call doesn't" {
-  soundings = ["SD", "II", "YD"].map(talker => full("{talker}DPT,4.2"))
-  (first, is_kept) = each((full("GPWPL,1"), false), (full("CDDSC,12"), true))
+  soundings = ["SD", "II", "YD"].map(talker => padded("{talker}DPT,4.2", 80))
+  (first, is_kept) = each((padded("GPWPL,1", 80), false), (padded("CDDSC,12", 80), true))
   all = soundings + [first]
   check_limit(
     [(100ms, "instruments", first + soundings.join(""))],

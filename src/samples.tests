@@ -10,6 +10,38 @@ pub fn nmea(body: Str, start: Str = "$") -> Text {
   "{start}{body}*{sum.hex(2).upper_ascii()}\r\n"
 }
 
+// Returns a sentence of exactly `size` bytes, by adding one more field to the body.
+pub fn padded(body: Str, size: Int) -> Text { nmea("{body},".pad_end(size - 6, 'x')) }
+
+pub const depth = nmea("SDDPT,4.2,0.5")
+pub const heading = nmea("HCHDT,271.0,T")
+pub const fix = rmc("123519")
+pub const call = nmea("CDDSC,12,3380400790,12,06,00,1423108312,2019,,,S,E")
+
+// This takes a line of 480 bytes a second just one second.
+pub const long_waypoint = padded("GPWPL", 480)
+
+// In these three, `mark` tells one reading from another.
+pub fn rmc(mark: Str, status: Str = "A") -> Text {
+  nmea("GPRMC,{mark},{status},4807.038,N,01131.000,E,022.4,084.4,230394,003.1,W")
+}
+
+pub fn gga(mark: Str) -> Text {
+  nmea("GPGGA,{mark},4807.038,N,01131.000,E,1,08,0.9,545.4,M,46.9,M,,")
+}
+
+pub fn dpt(mark: Str) -> Text { nmea("SDDPT,{mark},0") }
+
+// These are the hub's notices that a port has taken over.
+pub const to_plotter = "$MXTXT,01,01,01,RMC from plotter*62\r\n"
+pub const to_gps = "$MXTXT,01,01,01,RMC from gps*62\r\n"
+pub const depth_to_plotter = "$MXTXT,01,01,01,DPT from plotter*7E\r\n"
+
+// Returns distinct sentences of 48 bytes, which each take a tenth of a second at 4800 baud.
+pub fn waypoints(count: Size) -> List<Text> {
+  List.filled_by(count, i => nmea("GPWPL,4917.1600,N,12310.6400,W,POINT{i.zero_pad(6)}"))
+}
+
 // Returns the parts of a list of satellites. `mark` tells one list from another.
 pub fn satellites(total: Size, mark: Str) -> List<Text> {
   List.filled_by(total, i => nmea("GPGSV,{total},{i + 1},08,{mark},40,083,46"))

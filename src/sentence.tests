@@ -1,4 +1,4 @@
-import ./samples { nmea }
+import ./samples { nmea, padded }
 
 // These two were published with their checksums, so they check `nmea` too.
 const fix = "$GPRMC,123519,A,4807.038,N,01131.000,E,022.4,084.4,230394,003.1,W*6A\r\n"
@@ -53,8 +53,8 @@ test "changing any one byte of the body spoils a sentence" {
 }
 
 test "the longest sentence is found, and a longer one is skipped" {
-  longest = nmea("PLONG,{"x".repeat(500)}")
-  too_long = nmea("PLONG,{"x".repeat(501)}")
+  longest = padded("PLONG", 512)
+  too_long = padded("PLONG", 513)
   expect longest.size == max_sentence_size
   expect sentences_in(too_long + longest, each(1, 100, 2000)) == [copy longest.bytes]
 }

@@ -5,7 +5,7 @@ import ./device { PortId }
 import ./group { Group, Rule, Source }
 import ./hub { Membership }
 import ./model { GroupSetting, Limits, Model, Setting }
-import ./samples { at, nmea, satellites, text_of }
+import ./samples { at, nmea, padded, satellites, text_of }
 import ./traffic { Step, Traffic, device_count, port_setting }
 
 const rates = [24, 480, 60]
@@ -147,8 +147,6 @@ fn Session.drain(edit self, start: MonotonicTime) -> List<Text> {
 }
 
 fn deaf() -> Setting { Setting { rate: 480, wants: [] } }
-
-fn padded(body: Str, size: Int) -> Text { nmea("{body},".pad_end(size - 6, '0')) }
 
 // Says something by a new connection to port 0, and hangs up.
 fn say_and_go(words: Str, now: MonotonicTime) {
