@@ -4,6 +4,7 @@ import json { Json }
 import net
 import server/scenarios { connect_to, run_command, write_bytes_until }
 import ../main
+import ../samples { nmea }
 
 // These are what the config file says. A field that's none is left out, and so gets its default.
 pub data PortEntry is Json {
@@ -56,6 +57,34 @@ pub fn with_hub(ports: [PortEntry], groups: [GroupEntry] = [], scene: fn()) {
   })
 }
 
+// Starts the hub with these devices connected. All but a radio are on a fast port.
+pub fn with_devices(names: [Str], scene: fn()) {
+  ports = [
+    PortEntry { name: "fast", bytes_per_second: 100_000, wants: everything },
+    PortEntry { name: "radio", wants: wanting([("RMC", 1), ("WPL", 2)]) },
+    PortEntry { name: "fast" },
+  ]
+  with_hub(ports, scene: () => {
+    plug_in(names)
+    scene()
+  })
+}
+
+// Starts the hub with a device on each of these ports but `instruments`, which is the script's.
+pub fn with_boat(scene: fn(), groups: [GroupEntry] = []) {
+  ports = [
+    PortEntry { name: "instruments" },
+    PortEntry { name: "gps" },
+    PortEntry { name: "plotter", wants: everything },
+    PortEntry { name: "radio" },
+    PortEntry { name: "display", wants: everything },
+  ]
+  with_hub(ports, groups, () => {
+    plug_in(["gps", "plotter", "radio", "display"])
+    scene()
+  })
+}
+
 // Expects the hub to name a mistake in its config file, and to stop before it listens.
 pub fn expect_refusal(file: Str, message: Str) {
   scenarios.run(main.main, autostart: false, files: [("boat.json", file)], () => {
@@ -79,6 +108,14 @@ pub fn receive(device: Str, time: Duration = 1s) -> Text { exchange(device, "", 
 pub fn plug_in(devices: [Str]) {
   for device in devices { say(device, "") }
 }
+
+// Has a device ask for a rate and types, as in "480,DPT:1".
+pub fn choose(device: Str, choice: Str) {
+  expect exchange(device, nmea("PMUXS,{choice}"), 1s) == nmea("PMUXR,OK")
+}
+
+// A device says something, this long after start-up. It hangs up if that's nothing.
+pub type Cue = (Duration, Text, Text)
 
 // Returns how many of a log's lines have all these words.
 pub fn count_lines(log: [Text], words: [Str]) -> Int {
