@@ -201,7 +201,7 @@ test "a long sentence of low priority can't make readings expire" {
   expect backlog.drain() == [nmea("SDDPT,1"), nmea("SDDPT,2")]
 }
 
-test "under a limit, a report may wait just that long" {
+test "a report may wait just as long as its port's limit" {
   limit = each(1s, 2s, 30s)
   lines: List<Text> = each(
     [nmea("SDDPT,4.2")],

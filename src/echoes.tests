@@ -84,7 +84,7 @@ test "a report is an echo only if all its parts are" {
   expect not echoes.is_echo(report_of([sent[0], satellites(2, "b")[1]]), at(1s))
 }
 
-test "only recent reports are kept, and all of those are" {
+test "what was sent is remembered for five seconds, and then forgotten" {
   var echoes = Echoes.new()
   for second in 5..1000 {
     now = at(1s * second)

@@ -68,7 +68,7 @@ test "with no healthy port, the active one stays" {
   expect group.after(24h, 0, void) == 2
 }
 
-test "other types and unlisted ports change nothing" {
+test "other types and unlisted ports don't change a group" {
   var group = new_group()
   expect group.after(1s, 1) == 0
   earlier = copy group

@@ -21,7 +21,7 @@ test "a mistake in the config file is named, and stops the hub" {
 
 const sample: [u8] = embed "../boat.json"
 
-test "the sample prefers the instruments' position to the plotter's" {
+test "the sample boat.json prefers the instruments' position to the plotter's" {
   // A scene waits for the hub to listen on its first port.
   with_file(sample.replace("10113", "{port_number(0)}"), () => {
     connect_to("instruments", 10110)

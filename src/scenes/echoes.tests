@@ -1,7 +1,7 @@
 // What a device repeats goes no further, and what it says of its own does.
 import server/scenarios { checkpoint }
 import ../samples { depth, fix, nmea, rmc, satellites, to_gps }
-import ./boat { GroupEntry, exchange, receive, say, with_boat, with_devices }
+import ./boat { GroupEntry, count_lines, exchange, receive, say, with_boat, with_devices }
 
 with scenarios
 
@@ -13,7 +13,7 @@ test "a repeater's echoes go no further, but its own sentences do" {
     say("plotter", depth + fix + depth)
     expect receive("tablet") == depth + fix
     expect receive("sounder") == fix
-    expect since.log_lines().count(line => line.contains("repeats what it's sent")) == 1
+    expect count_lines(since.log_lines(), ["repeats what it's sent"]) == 1
   })
 }
 
@@ -115,7 +115,7 @@ test "a device's own report gets out, though it shares a part with one that it w
   })
 }
 
-test "so it does after one that it gave up, or five seconds after an echo that was cut short" {
+test "a shared part gets out after a report that was given up, or 5 seconds after half an echo" {
   with_devices(["gps", "plotter"], () => {
     theirs = satellites(2, "theirs")
     ours = satellites(2, "ours")[0] + theirs[1]

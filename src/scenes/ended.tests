@@ -62,7 +62,7 @@ test "a call doesn't wait behind a script that connects for each sentence" {
   })
 }
 
-test "nor is a call lost when the script has taken all the room" {
+test "a call isn't lost when a script that connects for each sentence has taken all the room" {
   with_boat(() => {
     run_script(pitches(3000))
     _ = receive("display")

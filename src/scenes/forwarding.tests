@@ -16,7 +16,7 @@ test "a sentence reaches every other device byte for byte" {
   })
 }
 
-test "damage and noise aren't forwarded, and don't cost the talker its connection" {
+test "damage and noise aren't forwarded, and don't cost a device its connection" {
   with_devices(["sounder", "plotter"], () => {
     say("sounder", depth.replace("4.2", "9.2") + "hello\r\n$SDDPT,4.2,0.5\r\n")
     say("sounder", "$" + "x".repeat(5000) + heading)
@@ -43,7 +43,7 @@ test "a device that leaves doesn't disturb the others" {
   })
 }
 
-test "a web page can't post a sentence" {
+test "a connection that opens with a web request is closed, so a page can't post a sentence" {
   with_devices(["plotter"], () => {
     path = "x".repeat(each(0, 5000))
     expect write_bytes("browser", "POST /{path} HTTP/1.1\r\n\r\n{depth}", 1s).is_closed()

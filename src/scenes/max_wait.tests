@@ -85,7 +85,7 @@ test "a display misses what has waited past its limit, and a tablet with none ge
   check_limit([(100ms, "instruments", six.join(""))], display: six[..3], tablet: six)
 }
 
-test "a later reading doesn't wait for what's past the limit" {
+test "a later reading doesn't wait for what's past the limit on waiting" {
   six = attitudes(6)
   later = padded("HCHDT,271.0,T", 80)
   cues: List<Cue> = [(100ms, "instruments", six.join("")), (2s, "instruments", later)]
@@ -104,7 +104,7 @@ test "a multipart report that starts within the limit finishes, and a later one 
   check_limit([(100ms, "instruments", said.join(""))], display: said[..3], tablet: said)
 }
 
-test "a reading expires at the limit" {
+test "a reading expires at its port's limit on waiting" {
   three = attitudes(3)
   older = padded("HCHDT,271.0,T", 80)
   cues: List<Cue> = [(100ms, "instruments", three.join("") + older)]
@@ -157,7 +157,7 @@ test "a limit that isn't a whole number from 1 to 30 is named, and stops the hub
   expect_refusal(file, "max_wait_seconds")
 }
 
-test "a limit may be 1 second, or 30" {
+test "a limit on waiting may be 1 second, or 30" {
   (limit, count) = each((1, 2), (30, 38))
   said = attitudes(40)
   check_limit(

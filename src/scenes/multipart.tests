@@ -27,7 +27,7 @@ test "damage can't splice the start of one report to the end of the next" {
   })
 }
 
-test "nor can damage that falls on the first byte of each sentence" {
+test "damage to the first byte of each sentence can't splice two reports together" {
   with_devices(["gps", "plotter"], () => {
     first = satellites(2, "first")
     second = satellites(2, "second")
@@ -103,7 +103,7 @@ test "TAG blocks and blank lines between a report's parts don't spoil it" {
   })
 }
 
-test "a report whose talker leaves partway through is dropped" {
+test "a report whose connection ends partway through is dropped" {
   with_devices(["gps", "plotter"], () => {
     parts = satellites(2, "a")
     say("gps", parts[0])

@@ -63,7 +63,7 @@ test "a group's timeout must be a whole number" {
   expect_refusal(file.replace(`"timeout_seconds":1`, `"timeout_seconds":1.5`), "timeout_seconds")
 }
 
-test "a group at the limits starts, and other ports may have any name" {
+test "a group may have the extreme times and names, and other ports may have any name" {
   group = each(
     GroupEntry { ..preferring(["gps"]), timeout_seconds: 1, recover_seconds: 0 },
     GroupEntry {
@@ -216,7 +216,7 @@ test "groups switch independently, and other types pass from any port" {
   })
 }
 
-test "the timeout is 3 seconds and the recovery 10, unless the file says otherwise" {
+test "a group's timeout is 3 seconds and its recovery 10, unless the file says otherwise" {
   var cues: List<Cue> = [(2900ms, "plotter", dpt("1")), (3100ms, "plotter", dpt("2"))]
   for time in [4s, 6s, 8s, 10s, 12s] {
     cues += [(time, "instruments", dpt("3")), (time + 500ms, "plotter", dpt("4"))]
