@@ -1,16 +1,16 @@
 #!/usr/bin/env python3
 """Tries the hub on real sockets: a flood, a stall, a hang-up, a switch, a limit and large sizes."""
-import functools
-import json
-import operator
 import os
 import random
 import signal
 import socket
 import struct
-import subprocess
 import threading
 import time
+
+from helpers import (
+    DISTRESS, LONG_WAYPOINT, choose, dial, nmea, padded, read_until, running_hub, say_and_wait,
+)
 
 PORT = int(os.environ["PORT"])
 INSTRUMENTS, RADIO, TABLET, GPS, DISPLAY = range(PORT, PORT + 5)
@@ -26,14 +26,7 @@ CONFIG = {"ports": [
     {"types": ["RMC", "GSV"], "prefer": ["gps", "instruments"], "timeout_seconds": 60,
      "recover_seconds": 0},
 ]}
-
-
-def nmea(body):
-    return f"${body}*{functools.reduce(operator.xor, body.encode()):02X}\r\n".encode()
-
-
-DISTRESS = nmea("CDDSC,12,3380400790,12,06,00,1423108312,2019,,,S,E")
-LARGEST = b"".join(nmea(f"GPRTE,99,{part},c,0,".ljust(506, "x")) for part in range(1, 100))
+LARGEST = b"".join(padded(f"GPRTE,99,{part},c,0", 512) for part in range(1, 100))
 
 
 def connect(port, receive_buffer=None):
@@ -46,15 +39,6 @@ def connect(port, receive_buffer=None):
     device.sendall(nmea("PMUXS"))
     assert read_until(device, b"\n").startswith(b"$PMUXR,ERROR")
     return device
-
-
-def read_until(device, ending):
-    received = b""
-    while ending not in received:
-        more = device.recv(1 << 16)
-        assert more, "the hub closed the connection"
-        received += more
-    return received
 
 
 def a_flood_leaves_readings_and_reports_intact():
@@ -83,8 +67,7 @@ def a_flood_leaves_readings_and_reports_intact():
         assert received.replace(b"".join(report), b"") == b"".join(depths), received
 
         # Wait until the hub has read all of the flood, so that the next check starts afresh.
-        chatty.sendall(nmea("PMUXS"))
-        read_until(chatty, b"\n")
+        say_and_wait(chatty, b"")
 
 
 def a_stalled_listener_is_not_buried_and_still_talks():
@@ -96,8 +79,7 @@ def a_stalled_listener_is_not_buried_and_still_talks():
             stalled.sendall(nmea("ECAPB,A"))
             read_until(other, nmea("ECAPB,A"))
         depth = nmea("SDDPT,1.5,0")
-        chatty.sendall(depth + nmea("PMUXS"))
-        read_until(chatty, b"\n")
+        say_and_wait(chatty, depth)
 
         # The line's rate would have let 200 KB into the network's buffers ahead of the depth.
         assert read_until(stalled, depth).index(depth) < 16 << 10
@@ -121,21 +103,19 @@ def the_largest_report_does_not_hold_up_a_slow_line():
 
 
 def a_call_gets_through_its_own_connections_flood():
-    flood = b"".join(nmea(f"GPWPL,{i}".ljust(74, "x")) for i in range(5000))
+    flood = b"".join(padded(f"GPWPL,{i}", 80) for i in range(5000))
     with connect(INSTRUMENTS) as receiver, connect(RADIO) as radio:
-        receiver.sendall(flood[:40_000] + DISTRESS + flood[40_000:] + nmea("PMUXS"))
-        read_until(receiver, b"\n")
+        say_and_wait(receiver, flood[:40_000] + DISTRESS + flood[40_000:])
 
         # The 500 waypoints before it would take the line over a minute.
         assert read_until(radio, DISTRESS).index(DISTRESS) < 2000
 
 
 def a_bridge_that_reconnects_leaves_no_old_depth():
-    backlog = b"".join(nmea(f"PFEC,{i},".ljust(74, "x")) for i in range(20))
+    backlog = b"".join(padded(f"PFEC,{i}", 80) for i in range(20))
     end, new = nmea("PFEC,end"), nmea("SDDPT,2.0,0")
     with connect(RADIO) as display:
-        display.sendall(nmea("PMUXS,480,other:5"))
-        read_until(display, b"\n")
+        choose(display, "480,other:5")
         with connect(INSTRUMENTS) as bridge:
             bridge.sendall(backlog + nmea("SDDPT,9.0,0") + end)
             bridge.shutdown(socket.SHUT_WR)
@@ -146,24 +126,17 @@ def a_bridge_that_reconnects_leaves_no_old_depth():
         assert new in received and received.replace(new, b"") == backlog + end, received
 
 
-def say(device, words):
-    """Returns once the hub has heard the words."""
-    device.sendall(words + nmea("PMUXS"))
-    read_until(device, b"\n")
-
-
 def a_switch_drops_the_largest_list_and_spares_a_call():
     def satellites(talker):
-        return b"".join(nmea(f"{talker}GSV,99,{n},,".ljust(506, "x")) for n in range(1, 100))
+        return b"".join(padded(f"{talker}GSV,99,{n},", 512) for n in range(1, 100))
 
     fix, notice = nmea("ECRMC,2,A"), nmea("MXTXT,01,01,01,RMC from instruments")
     tablets = [connect(TABLET) for _ in range(16)]
     with connect(GPS) as gps, connect(INSTRUMENTS) as plotter:
         for tablet in tablets:
-            tablet.sendall(nmea("PMUXS,10000,GSV:1,TXT:2,DSC:3,RMC:4"))
-            read_until(tablet, b"\n")
-        say(gps, nmea("GPRMC,0,A"))
-        say(plotter, nmea("ECRMC,1,A"))
+            choose(tablet, "10000,GSV:1,TXT:2,DSC:3,RMC:4")
+        say_and_wait(gps, nmea("GPRMC,0,A"))
+        say_and_wait(plotter, nmea("ECRMC,1,A"))
         for tablet in tablets:
             assert read_until(tablet, b"\n") == nmea("GPRMC,0,A")
 
@@ -171,8 +144,8 @@ def a_switch_drops_the_largest_list_and_spares_a_call():
         gps.sendall(satellites("GP"))
         for tablet in tablets:
             assert read_until(tablet, satellites("GP")[-512:]) == satellites("GP")
-        say(gps, satellites("GL") + nmea("GPRMC,1,A") + DISTRESS + nmea("GPRMC,2,V"))
-        say(plotter, fix)
+        say_and_wait(gps, satellites("GL") + nmea("GPRMC,1,A") + DISTRESS + nmea("GPRMC,2,V"))
+        say_and_wait(plotter, fix)
         for tablet in tablets:
             assert read_until(tablet, fix) == notice + DISTRESS + fix
             tablet.close()
@@ -184,19 +157,18 @@ def a_full_port_with_a_limit_misses_what_is_old_but_not_a_call():
     displays = [connect(DISPLAY) for _ in range(32)]
     with connect(INSTRUMENTS) as plotter, connect(TABLET) as tablet:
         for display in displays:
-            display.sendall(nmea("PMUXS,10000,RTE:1,other:5"))
-            read_until(display, b"\n")
-        say(plotter, LARGEST)
+            choose(display, "10000,RTE:1,other:5")
+        say_and_wait(plotter, LARGEST)
         for display in displays:
             assert read_until(display, LARGEST[-512:]) == LARGEST
         assert read_until(tablet, LARGEST[-512:]) == LARGEST
 
         # The second route has waited for nothing but the first, and the rest waits for it too.
-        say(plotter, DISTRESS + LARGEST + waypoints)
+        say_and_wait(plotter, DISTRESS + LARGEST + waypoints)
         assert read_until(tablet, waypoints) == DISTRESS + LARGEST + waypoints
         for display in displays:
             assert read_until(display, LARGEST[-512:]) == LARGEST
-        say(plotter, end)
+        say_and_wait(plotter, end)
         for display in displays:
             assert read_until(display, end) == DISTRESS + end
             display.close()
@@ -218,15 +190,15 @@ def hang_up_after_saying(words, last):
 
 def connections_that_pile_up_keep_their_order():
     """The hub finds them all at once, and already reset. Their tasks start in any order."""
-    long, end = nmea("GPWPL,".ljust(474, "x")), nmea("GPWPL,end")
+    end = nmea("GPWPL,end")
     depths = [nmea(f"SDDPT,{metres}.0,0") for metres in range(25)]
     with connect(RADIO) as radio, connect(GPS) as plotter:
-        plotter.sendall(long)
-        read_until(radio, long)
+        plotter.sendall(LONG_WAYPOINT)
+        read_until(radio, LONG_WAYPOINT)
         hub.send_signal(signal.SIGSTOP)
         os.waitpid(hub.pid, os.WUNTRACED)
         for depth in depths:
-            with socket.create_connection(("127.0.0.1", INSTRUMENTS), 20) as script:
+            with dial(INSTRUMENTS) as script:
                 script.setsockopt(socket.SOL_SOCKET, socket.SO_LINGER, struct.pack("ii", 1, 0))
                 script.sendall(depth)
         hub.send_signal(signal.SIGCONT)
@@ -250,12 +222,7 @@ def all_that_arrived_is_passed_on_wherever_a_write_fails():
         assert heard == said, f"{count} routes were cut short"
 
 
-with open("boat.json", "w") as file:
-    json.dump(CONFIG, file)
-hub = subprocess.Popen([os.environ["PROGRAM"], "--config", "boat.json"], stdout=subprocess.PIPE)
-try:
-    for _ in CONFIG["ports"]:
-        assert hub.stdout.readline().startswith(b"listening"), "the hub didn't start"
+with running_hub(CONFIG) as (hub, _):
     a_flood_leaves_readings_and_reports_intact()
     the_largest_report_reaches_a_full_port()
     the_largest_report_does_not_hold_up_a_slow_line()
@@ -270,5 +237,3 @@ try:
     with connect(RADIO):
         hub.terminate()
         assert hub.wait(10) == 0
-finally:
-    hub.kill()
