@@ -1,8 +1,9 @@
 // These tests start and stop the real main. The other scenes are in src/scenes/, by subject.
-import server/scenarios { checkpoint, connect_to, send_sigterm }
+import io
+import server/scenarios { checkpoint, connect_to, run_command, send_sigterm }
 import ./samples { rmc, to_plotter }
 import ./scenes/boat {
-  exchange, expect_refusal, plug_in, port_number, receive, say, with_devices, with_file,
+  exchange, expect_refusal, plug_in, port_number, receive, say, with_boat, with_devices, with_file,
 }
 
 with scenarios
@@ -17,6 +18,23 @@ test "a mistake in the config file is named, and stops the hub" {
     (`{"name": "a", "listen": ":8090", "baud": 4800}`, "the name at column 45"),
   )
   expect_refusal("\{\"ports\": [{ports}]}", message)
+}
+
+test "a second hub names the address that's taken, and exits with 1" {
+  with_boat(() => {
+    address = "127.0.0.1:{port_number(1)}"  // This is the first hub's `gps`.
+    io.save("second.json", "\{\"ports\": [\{\"name\": \"a\", \"listen\": \"{address}\"}]}")
+    outcome = run_command("--config second.json")
+    expect outcome.exit_code == 1 and outcome.stdout == ""
+    expect outcome.stderr.contains(address)
+  })
+}
+
+test "with no config file, the hub exits with 2 before it listens" {
+  with_boat(() => {
+    outcome = run_command(each("", "--config missing.json"))
+    expect outcome.exit_code == 2 and outcome.stdout == ""
+  })
 }
 
 const sample: [u8] = embed "../boat.json"

@@ -17,6 +17,7 @@ pub const depth = nmea("SDDPT,4.2,0.5")
 pub const heading = nmea("HCHDT,271.0,T")
 pub const fix = rmc("123519")
 pub const call = nmea("CDDSC,12,3380400790,12,06,00,1423108312,2019,,,S,E")
+pub const damaged = "$SDDPT,1,0*00\r\n"
 
 // This takes a line of 480 bytes a second just one second.
 pub const long_waypoint = padded("GPWPL", 480)

@@ -1,6 +1,6 @@
 // What a device repeats goes no further, and what it says of its own does.
 import server/scenarios { checkpoint }
-import ../samples { depth, fix, nmea, rmc, satellites, to_gps }
+import ../samples { damaged, depth, fix, nmea, rmc, satellites, to_gps }
 import ./boat { GroupEntry, count_lines, exchange, receive, say, with_boat, with_devices }
 
 with scenarios
@@ -128,6 +128,18 @@ test "a shared part gets out after a report that was given up, or 5 seconds afte
     }
 
     expect receive("gps") == ours
+  })
+}
+
+test "an echo that damage cuts short still overlaps a report that shares a part with it" {
+  echo = [nmea("GPGSV,2,1,05,01,40,083,46"), nmea("GPGSV,2,2,05,31,05,120,20")]
+  own = nmea("GPGSV,2,1,05,01,40,083,30") + echo[1]
+  (start, expected) = each<(Text, Text)>((echo[0], ""), ("", own))
+  with_boat(() => {
+    say("gps", echo.join(""))
+    expect receive("plotter") == echo.join("") and receive("display", 1ms) == echo.join("")
+    say("plotter", start + damaged + own)
+    expect receive("display") == expected
   })
 }
 

@@ -99,3 +99,16 @@ test "the last connection's depth is the one that stays, whichever the hub hears
     expect receive("display", 3s) == long_waypoint + nmea("SDDPT,2.0,0")
   })
 }
+
+test "two ports' ended connections take turns" {
+  from_first = List.filled_by(3, i => nmea("PFEC,A{i + 1}"))
+  from_second = List.filled_by(3, i => nmea("PFEC,B{i + 1}"))
+  with_boat(() => {
+    say("radio", long_waypoint)
+    run_script(from_first, 50ms)
+    connect_to("script", port_number(1))
+    run_script(from_second, 50ms)
+    in_turns = List.filled_by(3, i => from_first[i] + from_second[i])
+    expect receive("display", 3s) == long_waypoint + in_turns.join("")
+  })
+}

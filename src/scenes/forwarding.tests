@@ -1,8 +1,8 @@
 // Good sentences reach every other device as they were sent, and nothing else does.
 import tasks
-import server/scenarios { close, write_bytes }
-import ../samples { depth, heading, nmea }
-import ./boat { exchange, receive, say, with_devices }
+import server/scenarios { checkpoint, close, connect_to, write_bytes }
+import ../samples { damaged, depth, dpt, heading, nmea }
+import ./boat { count_lines, exchange, port_number, receive, say, with_boat, with_devices }
 
 with scenarios
 
@@ -58,5 +58,34 @@ test "devices that talk at once each hear the others" {
     for i, text in heard {
       expect (text + said[i]).lines().sorted() == said.join("").lines()
     }
+  })
+}
+
+test "a port turns a 33rd connection away, and takes another once one has hung up" {
+  with_boat(() => {
+    others = List.filled_by(31, i => "gps {i}")
+    for device in others + ["33rd", "newcomer"] { connect_to(device, port_number(1)) }
+    for device in others { say(device, "") }
+    expect write_bytes("33rd", dpt("9.0"), 1s).is_closed()
+    expect receive("display") == ""
+
+    close("gps")
+    scenarios.wait(1s)
+    say("newcomer", dpt("2.0"))
+    expect receive("display") == dpt("2.0")
+  })
+}
+
+test "each connection's first damaged sentence is logged, with its port" {
+  with_boat(() => {
+    since = checkpoint()
+    connect_to("second gps", port_number(1))
+    for earlier, device in ["gps", "second gps"] {
+      say(device, damaged.repeat(3))
+      expect count_lines(since.log_lines(), ["damaged"]) == earlier + 1
+      expect count_lines(since.log_lines(), ["damaged", "gps"]) == earlier + 1
+    }
+
+    expect receive("display") == ""
   })
 }

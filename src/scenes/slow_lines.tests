@@ -1,8 +1,10 @@
 // What a slow line is sent, and in what order: rates, priorities, distress, long reports and
 // choices.
 import server/scenarios { checkpoint }
-import ../samples { ais_start, call, depth, fix, heading, nmea, padded, waypoints }
-import ./boat { choose, count_lines, exchange, receive, say, with_devices }
+import ../samples {
+  ais_start, call, depth, dpt, fix, heading, long_waypoint, nmea, padded, waypoints,
+}
+import ./boat { choose, count_lines, exchange, receive, say, with_boat, with_devices }
 
 with scenarios
 
@@ -155,5 +157,20 @@ test "a refused request changes nothing, and a reply isn't forwarded" {
     say("radio", nmea("PMUXR,OK"))
     say("gps", depth + fix)
     expect receive("radio") == fix
+  })
+}
+
+test "of two requests on a busy line, the accepted one counts and only the later is answered" {
+  refused = nmea("PMUXS,0")
+  accepted = nmea("PMUXS,480,DPT:1")
+  (requests, reply) = each(
+    (refused + accepted, nmea("PMUXR,OK")),
+    (accepted + refused, nmea("PMUXR,ERROR,the rate must be 1 to 100000")),
+  )
+  with_boat(() => {
+    say("gps", long_waypoint)
+    expect exchange("display", requests, 200ms) == long_waypoint
+    say("gps", heading + dpt("2.0"))
+    expect receive("display", 3s) == reply + dpt("2.0")
   })
 }

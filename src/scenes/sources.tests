@@ -2,12 +2,12 @@
 import tasks
 import server/scenarios { checkpoint, close }
 import ../samples {
-  call, depth_to_plotter, dpt, fix, gga, nmea, padded, rmc, satellites, to_gps, to_plotter,
+  call, depth_to_plotter, dpt, fix, gga, heading, nmea, padded, rmc, satellites, to_gps, to_plotter,
   waypoints,
 }
 import ./boat {
   Cue, GroupEntry, PortEntry, choose, config_file, count_lines, everything, exchange,
-  expect_refusal, plug_in, receive, say, wanting, with_hub,
+  expect_refusal, plug_in, receive, say, wanting, with_boat, with_hub,
 }
 
 with scenarios
@@ -280,4 +280,16 @@ test "when three ports speak at once after the GPS has failed, there's one switc
     expect receive("tablet").lines().sorted() == (to_plotter + rmc("p2") + call).lines().sorted()
     expect count_lines(since.log_lines(), ["switched"]) == 1
   })
+}
+
+test "a connection that two groups don't list is logged once for both" {
+  with_boat(
+    groups: [preferring(["gps"]), GroupEntry { types: ["DPT"], prefer: ["instruments"] }],
+    scene: () => {
+      since = checkpoint()
+      say("radio", nmea("GPRMC,123519,A") + dpt("2.0") + heading)
+      expect receive("display") == heading
+      expect since.log_lines().size == 1 and count_lines(since.log_lines(), ["RMC", "radio"]) == 1
+    },
+  )
 }
