@@ -7,8 +7,8 @@ import ./device { DeviceId }
 import ./group { Rule }
 import ./level {
   Level, MaxWait, Turn, Waiting, are_told_apart, bytes_in, distress_in, has_nothing_stale,
-  in_losing_order, is_added, is_gathered, is_replaced_by, is_rest_of, is_unexpired_part, joined,
-  only_from, ordinary_in, outside, said_by, unexpired, up_to_date,
+  in_losing_order, is_added, is_moved_to_ended, is_replaced_by, is_rest_of, is_unexpired_part,
+  joined, only_from, ordinary_in, outside, said_by, unexpired, up_to_date,
 }
 import ./pace { Pace }
 import ./readings
@@ -45,7 +45,7 @@ pub type Backlog {
   // A report that arrives is numbered after all that are waiting.
   claim every level in @levels {
     every item: Waiting {
-      if level.holds(item) { item.place < @arrivals }
+      if level.holds(item) { item.arrival < @arrivals }
     }
   }
 
@@ -170,9 +170,9 @@ spec fn are_unexpired_parts(
 }
 
 // Counts what a connection that has just ended left waiting as its port's ended connections'.
-pub fn Backlog.gather(edit self, id: DeviceId, now: MonotonicTime) {
+pub fn Backlog.move_to_ended(edit self, id: DeviceId, now: MonotonicTime) {
   require not id.has_ended()
-  claim has_gathered(old self, id, now, self) and @has_none_from(id)
+  claim has_moved_to_ended(old self, id, now, self) and @has_none_from(id)
   claim every talker: DeviceId {
     talker.has_ended() or @has_none_from(talker) or not (old self).has_none_from(talker)
   }
@@ -187,7 +187,7 @@ pub fn Backlog.gather(edit self, id: DeviceId, now: MonotonicTime) {
 
   @drop_expired(now)
   spec live = self
-  for edit level in @levels { level.gather(id) }
+  for edit level in @levels { level.move_to_ended(id) }
 
   prove every index, level in @levels {
     every item: Waiting {
@@ -198,12 +198,12 @@ pub fn Backlog.gather(edit self, id: DeviceId, now: MonotonicTime) {
       }
     }
   } by {
-    gathering_invents_none(live.levels[index], id, level, item)
+    ending_invents_none(live.levels[index], id, level, item)
   }
 }
 
-// Says that what hadn't expired has been gathered at each priority, and nothing else has changed.
-pub spec fn has_gathered(
+// Says that what hadn't expired has been moved at each priority, and nothing else has changed.
+pub spec fn has_moved_to_ended(
   earlier: Backlog,
   id: DeviceId,
   now: MonotonicTime,
@@ -216,7 +216,7 @@ pub spec fn has_gathered(
     and later.pace == earlier.pace
     and any live: List<Level> {
       are_unexpired_parts(earlier.levels, earlier.max_wait, now, live)
-        and every index, level in live { is_gathered(level, id, later.levels[index]) }
+        and every index, level in live { is_moved_to_ended(level, id, later.levels[index]) }
     }
 }
 
@@ -229,7 +229,7 @@ pub fn Backlog.drop_outdated(edit self, source: DeviceId, fresh: Report) -> Turn
     @has_none_from(talker) or not (old self).has_none_from(talker)
   }
 
-  claim if result is some(turn) { fresh.subject is not none and turn.place < @arrivals }
+  claim if result is some(turn) { fresh.subject is not none and turn.arrival < @arrivals }
 
   // No reading is lost to one from a connection that was opened before its own.
   claim every item: Waiting {
@@ -333,7 +333,7 @@ pub fn Backlog.offer(
 
   @drop_expired(now)
   spec live = self
-  turn = @drop_outdated(source, report) else Turn { place: @arrivals, credit: 0 }
+  turn = @drop_outdated(source, report) else Turn { arrival: @arrivals, credit: 0 }
   prove are_up_to_date(live.levels, source, report, @chosen, @levels)
 
   prove every index, level in live.levels {
@@ -348,10 +348,13 @@ pub fn Backlog.offer(
   // The wait for what's already on the line doesn't count, or a long sentence of low priority could
   // make an urgent reading expire.
   since = max(now, @pace.free_at)
-  @add(Waiting { source, connection: source.number, report, since, place: turn.place }, turn.credit)
+  @add(
+    Waiting { source, connection: source.number, report, since, arrival: turn.arrival },
+    turn.credit,
+  )
 }
 
-// Only a reading can have a place ahead of the back.
+// Only a reading can count as having arrived earlier than it did.
 spec fn Backlog.is_stamped(
   self,
   source: DeviceId,
@@ -363,7 +366,7 @@ spec fn Backlog.is_stamped(
     and item.connection == source.number
     and item.report == report
     and item.since == max(now, @pace.free_at)
-    and if report.subject is none { item.place == @arrivals } else { item.place <= @arrivals }
+    and if report.subject is none { item.arrival == @arrivals } else { item.arrival <= @arrivals }
 }
 
 // Says what offering a report does: it's added to what it hasn't outdated and hasn't expired, at
@@ -403,7 +406,7 @@ spec fn is_added_to(earlier: [Level], waiting: Waiting, chosen: Choice, later: [
 }
 
 fn Backlog.add(edit self, waiting: Waiting, credit: u32 = 0) -> Bool {
-  proved require waiting.place < @arrivals
+  proved require waiting.arrival < @arrivals
   claim every talker: DeviceId {
     talker == waiting.source or @has_none_from(talker) or not (old self).has_none_from(talker)
   }
@@ -437,7 +440,7 @@ pub fn Backlog.choose(edit self, take chosen: Choice, now: MonotonicTime) -> Fro
   all = in_moving_order(@levels.flat_map(level => level.contents()))
   prove is_moving_order(all, all_in(@levels))
   prove every talker: DeviceId { has_nothing_stale(said_by(talker, all)) } by {
-    nothing_is_stale(self, lowest_priority, talker)
+    nothing_is_dropped(self, lowest_priority, talker)
     moving_makes_none_stale(all, all_in(@levels), talker)
   }
 
@@ -479,9 +482,9 @@ pub fn Backlog.choose(edit self, take chosen: Choice, now: MonotonicTime) -> Fro
 fn in_moving_order(items: [Waiting]) -> List<Waiting> {
   claim is_moving_order(result, items)
 
-  distress = items.filter(item => item.report.is_distress).sorted_by(item => item.place)
+  distress = items.filter(item => item.report.is_distress).sorted_by(item => item.arrival)
   ordinary = items.filter(item => not item.report.is_distress)
-  left = ordinary.filter(item => item.source.has_ended()).sorted_by(item => item.place)
+  left = ordinary.filter(item => item.source.has_ended()).sorted_by(item => item.arrival)
   open = ordinary.filter(item => not item.source.has_ended())
   proof three_are_told_apart(open, left, distress)
   open + left + distress
@@ -502,7 +505,7 @@ spec fn open_in(items: [Waiting]) -> [Waiting] { items.filter(item => not item.s
 spec fn left_in(items: [Waiting]) -> [Waiting] { items.filter(item => item.source.has_ended()) }
 
 spec fn is_in_order(items: [Waiting]) -> Bool {
-  every i in 1..items.size { items[i - 1].place <= items[i].place }
+  every i in 1..items.size { items[i - 1].arrival <= items[i].arrival }
 }
 
 // Returns all that's waiting, from the highest priority to the lowest.

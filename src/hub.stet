@@ -1,7 +1,7 @@
 // The state that all connections share: who is what waits to be sent to each, and which
 // port each group's reports are taken from.
 import tasks
-import ./backlog { Backlog, has_gathered, is_cleared, is_offered, is_updated }
+import ./backlog { Backlog, has_moved_to_ended, is_cleared, is_offered, is_updated }
 import ./choice { Choice }
 import ./device { DeviceId, PortId }
 import ./group { Group, Rule }
@@ -94,13 +94,13 @@ fn Devices.leave(edit self, id: DeviceId, now: MonotonicTime) {
   claim every other, earlier in old @backlogs {
     other == id
       or not (old @backlogs).has(id)
-      or (@backlogs.get(other) is some(later) and has_gathered(earlier, id, now, later))
+      or (@backlogs.get(other) is some(later) and has_moved_to_ended(earlier, id, now, later))
   }
 
   if id.has_ended() { panic("only a connection leaves") }
   if @backlogs.swap_remove(id) is none { return }
   @unwarned.swap_remove(id)
-  for _, edit backlog in @backlogs { backlog.gather(id, now) }
+  for _, edit backlog in @backlogs { backlog.move_to_ended(id, now) }
 }
 
 // What became of a report. Its group may list its port as a standby, or not at all.

@@ -21,7 +21,7 @@ pub data Waiting {
   connection: Int,  // The number of the device that said it, which it keeps once that has ended.
   report: Frozen<Report>,
   since: MonotonicTime,
-  place: Int,  // How many reports the listener was offered before this one, or its stale one.
+  arrival: Int,  // How many reports the listener was offered before this one, or its stale one.
 }
 
 // Returns the last time at which the report is worth sending.
@@ -113,21 +113,21 @@ pub spec fn has_nothing_stale(queue: [Waiting]) -> Bool {
 // Returns a talker's queue once a report has taken its stale one's place, or else joined the back.
 // A distress report goes behind only the other distress reports.
 pub spec fn joined(queue: [Waiting], fresh: Waiting) -> [Waiting] {
-  claim result.has(placed(queue, fresh))
-    and every item in result { item == placed(queue, fresh) or queue.has(item) }
+  claim result.has(as_queued(queue, fresh))
+    and every item in result { item == as_queued(queue, fresh) or queue.has(item) }
   claim every item in queue { result.has(item) or is_replaced_by(item, fresh) }
 
   if fresh.report.is_distress { return distress_in(queue) + [fresh] + ordinary_in(queue) }
   index = queue.find_where(item => is_replaced_by(item, fresh)) else return queue + [fresh]
-  queue.with_item_at(index, placed(queue, fresh))
+  queue.with_item_at(index, as_queued(queue, fresh))
 }
 
-// Returns a report as it waits in a queue, where it has its stale one's place if that's earlier.
-pub spec fn placed(queue: [Waiting], fresh: Waiting) -> Waiting {
-  claim result == Waiting { ..fresh, place: result.place } and result.place <= fresh.place
+// Returns a report as it waits in a queue, where it has its stale one's arrival if that's earlier.
+pub spec fn as_queued(queue: [Waiting], fresh: Waiting) -> Waiting {
+  claim result == Waiting { ..fresh, arrival: result.arrival } and result.arrival <= fresh.arrival
 
   index = queue.find_where(item => is_replaced_by(item, fresh)) else return fresh
-  Waiting { ..fresh, place: min(fresh.place, queue[index].place) }
+  Waiting { ..fresh, arrival: min(fresh.arrival, queue[index].arrival) }
 }
 
 // Returns whether `rest` is `queue`, less any number of its first items.
@@ -190,7 +190,7 @@ fn Lane.remove_stale(edit self, index: Size) -> Waiting {
 fn Lane.add(edit self, waiting: Waiting) {
   require 0 <= @size <= capacity
   proved require waiting.source == @source
-  spec added = placed((old self).items(), waiting)
+  spec added = as_queued((old self).items(), waiting)
   claim @items() == joined((old self).items(), waiting)
   claim @source == old @source and @items().has(added) and @size <= old @size + waiting.report.size
   claim every item in @items() { item == added or (old self).items().has(item) }
@@ -202,8 +202,8 @@ fn Lane.add(edit self, waiting: Waiting) {
   prove @distress.items().find_where(item => is_replaced_by(item, waiting)) is none
   if @find_stale(waiting.report) is some(index) {
     @size += Int(waiting.report.size) - @ordinary[index].report.size
-    place = min(waiting.place, @ordinary[index].place)
-    return @ordinary.set(index, Waiting { ..waiting, place })
+    arrival = min(waiting.arrival, @ordinary[index].arrival)
+    return @ordinary.set(index, Waiting { ..waiting, arrival })
   }
 
   @size += waiting.report.size
@@ -214,8 +214,8 @@ fn Lane.add(edit self, waiting: Waiting) {
   }
 }
 
-// Adds all that a connection left when it ended.
-fn Lane.absorb(edit self, left: Lane) {
+// Merges in the whole lane of a connection that has ended, a report at a time.
+fn Lane.merge_lane(edit self, left: Lane) {
   require 0 <= left.size <= capacity and 0 <= @size <= capacity - left.size
   claim @source == old @source and 0 <= @size <= old @size + left.size
   claim are_kept_from(@items(), (old self).items() + left.items())
@@ -226,17 +226,18 @@ fn Lane.absorb(edit self, left: Lane) {
   for done, item in items {
     invariant @source == old @source and 0 <= @size <= old @size + bytes_in(items[..done])
 
-    // The lane has what it had and what it has adopted so far, less the rivals that have lost.
+    // The lane has what it had and what it has merged so far, less the rivals that have lost.
     invariant are_kept_from(@items(), (old self).items() + items[..done])
 
     spec earlier = @items()
-    @adopt(item)
+    @merge_report(item)
     proof one_more_is_kept((old self).items() + items[..done], earlier, item, @items())
   }
 }
 
-// Of two readings of one subject, the later connection's stays, in the earlier place.
-fn Lane.adopt(edit self, left: Waiting) {
+// Merges in one report, by its arrival. Of two readings of one subject, the later connection's
+// stays, with the earlier arrival.
+fn Lane.merge_report(edit self, left: Waiting) {
   require 0 <= @size <= capacity
   claim @source == old @source and 0 <= @size <= old @size + left.report.size
   claim are_kept_from(@items(), (old self).items() + [left])
@@ -247,15 +248,15 @@ fn Lane.adopt(edit self, left: Waiting) {
     rival = @remove_stale(index)
     spec gone = rival
     if rival.connection > left.connection { kept = copy rival }
-    kept.place = min(left.place, rival.place)
+    kept.arrival = min(left.arrival, rival.arrival)
   }
 
   spec rest = @items()
-  @insert_in_place(kept)
+  @insert_by_arrival(kept)
   proof one_of_two_is_kept((old self).items(), left, gone, rest, kept, @items())
 }
 
-fn Lane.insert_in_place(edit self, waiting: Waiting) {
+fn Lane.insert_by_arrival(edit self, waiting: Waiting) {
   require @size <= capacity
   proved require waiting.source == @source,
     every item in @items() { not is_replaced_by(item, waiting) }
@@ -267,7 +268,7 @@ fn Lane.insert_in_place(edit self, waiting: Waiting) {
   @size += waiting.report.size
   edit queue = if waiting.report.is_distress { @distress } else { @ordinary }
   var index = queue.size
-  while index > 0 and queue[index - 1].place > waiting.place { index -= 1 }
+  while index > 0 and queue[index - 1].arrival > waiting.arrival { index -= 1 }
   queue.insert(index, waiting)
 }
 
@@ -284,12 +285,12 @@ pub spec fn are_kept_from(later: [Waiting], earlier: [Waiting]) -> Bool {
     }
 }
 
-// A report can move to another lane, and to an earlier place.
+// A report can move to another lane, and take an earlier arrival.
 pub spec fn Waiting.was(self, earlier: Waiting) -> Bool {
   @report == earlier.report
     and @connection == earlier.connection
     and @since == earlier.since
-    and @place <= earlier.place
+    and @arrival <= earlier.arrival
 }
 
 type Removal = to_send | for_room
@@ -327,15 +328,15 @@ fn Lane.first_expiry(self, max_wait: MaxWait) -> MonotonicTime {
   first
 }
 
-// A distress report is never stale, so those all stay.
-fn Lane.drop_stale(edit self, is_stale: fn(Waiting) -> Bool) {
+// Drops the ordinary reports that pass the test. The distress reports all stay.
+fn Lane.drop_ordinary(edit self, is_dropped: fn(Waiting) -> Bool) {
   require @size <= capacity
-  claim @source == old @source and @items() == less_stale((old self).items(), is_stale)
+  claim @source == old @source and @items() == less_ordinary((old self).items(), is_dropped)
   claim 0 <= @size <= old @size
 
-  proof filter_all(@distress.items(), item => item.report.is_distress or not is_stale(item))
-  if not @ordinary.any(is_stale) {
-    proof filter_all(@ordinary.items(), item => item.report.is_distress or not is_stale(item))
+  proof filter_all(@distress.items(), item => item.report.is_distress or not is_dropped(item))
+  if not @ordinary.any(is_dropped) {
+    proof filter_all(@ordinary.items(), item => item.report.is_distress or not is_dropped(item))
     return
   }
 
@@ -344,18 +345,18 @@ fn Lane.drop_stale(edit self, is_stale: fn(Waiting) -> Bool) {
     invariant size
       == @size
         - bytes_in(@ordinary.items()[..done])
-        + bytes_in(less_stale(@ordinary.items()[..done], is_stale))
+        + bytes_in(less_ordinary(@ordinary.items()[..done], is_dropped))
 
-    if is_stale(item) { size -= item.report.size }
+    if is_dropped(item) { size -= item.report.size }
   }
 
-  proof only_ordinary_is_stale(@ordinary.items(), is_stale)
-  @ordinary.retain(item => not is_stale(item))
+  proof ordinary_is_filtered(@ordinary.items(), is_dropped)
+  @ordinary.retain(item => not is_dropped(item))
   @size = size
 }
 
-spec fn less_stale(items: [Waiting], is_stale: fn(Waiting) -> Bool) -> [Waiting] {
-  items.filter(item => item.report.is_distress or not is_stale(item))
+spec fn less_ordinary(items: [Waiting], is_dropped: fn(Waiting) -> Bool) -> [Waiting] {
+  items.filter(item => item.report.is_distress or not is_dropped(item))
 }
 
 pub type Level { lanes: List<Lane> = [] }
@@ -455,7 +456,7 @@ proof fn lanes_keep_order(lanes: [Lane], talker: DeviceId) {
 // Adds a report. If there's no room, the talker with the most waiting loses its oldest ordinary
 // report, or if it has none its oldest distress report. The report's lane gets at least `credit`.
 pub fn Level.add(edit self, waiting: Waiting, credit: u32 = 0) {
-  spec added = placed((old self).queue_of(waiting.source), waiting)
+  spec added = as_queued((old self).queue_of(waiting.source), waiting)
   claim is_added(old self, waiting, self)
   claim every item: Waiting {
     if @holds(item) { item == added or (old self).holds(item) }
@@ -576,7 +577,7 @@ spec fn had_to_lose(talker: DeviceId, earlier: [Lane], later: [Lane]) -> Bool {
 pub fn Level.drop_expired(edit self, max_wait: MaxWait, now: MonotonicTime) {
   claim is_unexpired_part(old self, max_wait, now, self)
 
-  @drop_stale(item => now > item.good_until(max_wait))
+  @drop_ordinary(item => now > item.good_until(max_wait))
 }
 
 pub fn Level.first_expiry(self, max_wait: MaxWait) -> MonotonicTime {
@@ -598,9 +599,9 @@ pub fn Level.first_expiry(self, max_wait: MaxWait) -> MonotonicTime {
 
 // Moves what a connection left to the lane of its port's ended connections. That keeps its own
 // credit, since it would otherwise gain some from every connection.
-pub fn Level.gather(edit self, id: DeviceId) {
+pub fn Level.move_to_ended(edit self, id: DeviceId) {
   require not id.has_ended()
-  claim is_gathered(old self, id, self)
+  claim is_moved_to_ended(old self, id, self)
 
   ended = device.ended_on(id.port)
   proof keeps_itself(@queue_of(ended))
@@ -615,7 +616,7 @@ pub fn Level.gather(edit self, id: DeviceId) {
 
   prove left.items() == (old self).queue_of(id) and lane.items() == (old self).queue_of(ended)
   prove 0 <= left.size <= capacity and 0 <= lane.size <= capacity - left.size
-  lane.absorb(left)
+  lane.merge_lane(left)
   prove lane.items().size > 0 by { prove (lane.items() + left.items()).has(left.items()[0]) }
   put_lane(edit @lanes, found else index, lane)
 }
@@ -649,7 +650,7 @@ fn put_lane(edit lanes: List<Lane>, index: Size, take lane: Lane) {
   lanes.insert(index, lane)
 }
 
-pub spec fn is_gathered(earlier: Level, id: DeviceId, later: Level) -> Bool {
+pub spec fn is_moved_to_ended(earlier: Level, id: DeviceId, later: Level) -> Bool {
   ended = device.ended_on(id.port)
   later.bytes() <= earlier.bytes()
     and later.queue_of(id).is_empty()
@@ -661,7 +662,7 @@ pub spec fn is_gathered(earlier: Level, id: DeviceId, later: Level) -> Bool {
 
 // What a reading takes over from the one that it outdates. There's credit only if that was the last
 // in its lane, or a reading that always comes by a new connection might never save up its turn.
-pub data Turn { place: Int, credit: u32 }
+pub data Turn { arrival: Int, credit: u32 }
 
 pub fn Level.drop_outdated(edit self, source: DeviceId, fresh: Report) -> Turn? {
   claim every talker: DeviceId {
@@ -670,7 +671,7 @@ pub fn Level.drop_outdated(edit self, source: DeviceId, fresh: Report) -> Turn? 
 
   claim @bytes() <= (old self).bytes()
   claim if result is some(turn) {
-    any item: Waiting { (old self).holds(item) and item.place == turn.place }
+    any item: Waiting { (old self).holds(item) and item.arrival == turn.arrival }
   }
 
   index = try @lanes.find_where(each => each.source == device.ended_on(source.port))
@@ -692,9 +693,9 @@ pub fn Level.drop_outdated(edit self, source: DeviceId, fresh: Report) -> Turn? 
   prove lane.items() == up_to_date(earlier.items(), source, fresh) and (old self).holds(gone)
   prove earlier.items() == (old self).queue_of(device.ended_on(source.port))
   prove lane.is_empty() == lane.items().is_empty()
-  if lane.is_empty() { return Turn { place: gone.place, credit: lane.credit } }
+  if lane.is_empty() { return Turn { arrival: gone.arrival, credit: lane.credit } }
   put_lane(edit @lanes, index, lane)
-  Turn { place: gone.place, credit: 0 }
+  Turn { arrival: gone.arrival, credit: 0 }
 }
 
 // Drops all that waits of a group's types.
@@ -723,7 +724,7 @@ pub fn Level.drop_group(edit self, rule: Rule) {
     return
   }
 
-  @drop_stale(item => rule.has(item.report.kind()))
+  @drop_ordinary(item => rule.has(item.report.kind()))
   prove every talker: DeviceId {
     @queue_of(talker) == outside((old self).queue_of(talker), rule)
   } by {
@@ -731,10 +732,10 @@ pub fn Level.drop_group(edit self, rule: Rule) {
   }
 }
 
-fn Level.drop_stale(edit self, is_stale: fn(Waiting) -> Bool) {
+fn Level.drop_ordinary(edit self, is_dropped: fn(Waiting) -> Bool) {
   claim @bytes() <= (old self).bytes()
   claim every talker: DeviceId {
-    @queue_of(talker) == less_stale((old self).queue_of(talker), is_stale)
+    @queue_of(talker) == less_ordinary((old self).queue_of(talker), is_dropped)
   }
 
   var kept = List<Lane>()
@@ -745,11 +746,11 @@ fn Level.drop_stale(edit self, is_stale: fn(Waiting) -> Bool) {
     }
 
     invariant every talker: DeviceId {
-      queue_in(kept, talker) == less_stale(queue_in((old @lanes)[..done], talker), is_stale)
+      queue_in(kept, talker) == less_ordinary(queue_in((old @lanes)[..done], talker), is_dropped)
     }
 
     var rest = lane
-    rest.drop_stale(is_stale)
+    rest.drop_ordinary(is_dropped)
     if not rest.is_empty() { kept.push(rest) }
   }
 

@@ -3,7 +3,7 @@ import ./samples { at, device_id, padded, report_of, text_of }
 // Adds a report of exactly `size` bytes, whose text begins with "$P" and its talker's number.
 fn Level.hear(edit self, talker: Int, size: Int) {
   report = report_of([padded("P{talker}", size)])
-  @add(Waiting { source: device_id(talker), connection: talker, report, since: at(0s), place: 0 })
+  @add(Waiting { source: device_id(talker), connection: talker, report, since: at(0s), arrival: 0 })
 }
 
 // Sends up to `count` reports, and returns the bytes that each of three talkers got through.

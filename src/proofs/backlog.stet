@@ -126,7 +126,7 @@ proof fn replaces_none_before(items: [Waiting], index: Int) {
 }
 
 // Readings of one subject have one type, so they can't be waiting at two priorities.
-proof fn nothing_is_stale(backlog: Backlog, count: Int, talker: DeviceId) {
+proof fn nothing_is_dropped(backlog: Backlog, count: Int, talker: DeviceId) {
   require 0 <= count <= lowest_priority
 
   spec items = said_by(talker, all_in(backlog.levels[..count]))
@@ -134,7 +134,7 @@ proof fn nothing_is_stale(backlog: Backlog, count: Int, talker: DeviceId) {
   claim every item in items { (priority_in(backlog.chosen, item.report) else 10) <= count }
 
   if count > 0 {
-    nothing_is_stale(backlog, count - 1, talker)
+    nothing_is_dropped(backlog, count - 1, talker)
     last = backlog.levels[count - 1]
     higher = said_by(talker, all_in(backlog.levels[..count - 1]))
     prove items == higher + last.queue_of(talker)
@@ -204,16 +204,16 @@ proof fn is_in_some_level(levels: [Level], item: Waiting) {
 
 proof fn arrived_earlier(backlog: Backlog, moved: [Waiting]) {
   require is_moving_order(moved, all_in(backlog.levels))
-  claim every item in moved { item.place < backlog.arrivals }
+  claim every item in moved { item.arrival < backlog.arrivals }
 
   prove every level in backlog.levels {
-    every item in level.items() { item.place < backlog.arrivals }
+    every item in level.items() { item.arrival < backlog.arrivals }
   } by {
     prove said_by(item.source, level.items()).has(item)
     prove level.holds(item)
   }
 
-  prove every item in all_in(backlog.levels) { item.place < backlog.arrivals }
+  prove every item in all_in(backlog.levels) { item.arrival < backlog.arrivals }
 }
 
 proof fn only_the_old_expire(
@@ -243,8 +243,8 @@ proof fn three_are_told_apart(open: [Waiting], left: [Waiting], distress: [Waiti
   prove left_in(open).is_empty() and left_in(left) == left
 }
 
-proof fn gathering_invents_none(earlier: Level, id: DeviceId, later: Level, item: Waiting) {
-  require is_gathered(earlier, id, later)
+proof fn ending_invents_none(earlier: Level, id: DeviceId, later: Level, item: Waiting) {
+  require is_moved_to_ended(earlier, id, later)
   claim if later.holds(item) {
     any one: Waiting {
       earlier.holds(one) and item.was(one) and one.source.port == item.source.port

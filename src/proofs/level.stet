@@ -42,7 +42,7 @@ proof fn order_of_lanes_is_free(earlier: [Lane], later: [Lane]) {
 }
 
 proof fn only_readings_are_inside(items: [Waiting], rule: Rule) {
-  claim less_stale(items, item => rule.has(item.report.kind())) == outside(items, rule)
+  claim less_ordinary(items, item => rule.has(item.report.kind())) == outside(items, rule)
 
   if items.last() is some(last) {
     only_readings_are_inside(items[..items.size - 1], rule)
@@ -50,9 +50,9 @@ proof fn only_readings_are_inside(items: [Waiting], rule: Rule) {
   }
 }
 
-proof fn only_ordinary_is_stale(ordinary: [Waiting], is_stale: fn(Waiting) -> Bool) {
+proof fn ordinary_is_filtered(ordinary: [Waiting], is_dropped: fn(Waiting) -> Bool) {
   require every item in ordinary { not item.report.is_distress }
-  claim less_stale(ordinary, is_stale) == ordinary.filter(item => not is_stale(item))
+  claim less_ordinary(ordinary, is_dropped) == ordinary.filter(item => not is_dropped(item))
 }
 
 proof fn keeps_itself(items: [Waiting]) { claim are_kept_from(items, items) }
