@@ -5,14 +5,18 @@ part proofs/backlog
 import ./choice { Choice, lowest_priority }
 import ./device { DeviceId }
 import ./group { Rule }
+import ./lane {
+  are_told_apart, bytes_in, distress_in, has_nothing_stale, in_losing_order, is_replaced_by,
+  is_rest_of, joined, ordinary_in,
+}
 import ./level {
-  Level, MaxWait, Turn, Waiting, are_told_apart, bytes_in, distress_in, has_nothing_stale,
-  in_losing_order, is_added, is_moved_to_ended, is_replaced_by, is_rest_of, is_unexpired_part,
-  joined, only_from, ordinary_in, outside, said_by, unexpired, up_to_date,
+  Level, Turn, is_added, is_moved_to_ended, is_same_report, is_unexpired_part, only_from, outside,
+  said_by, up_to_date,
 }
 import ./pace { Pace }
 import ./readings
 import ./report { Report }
+import ./waiting { MaxWait, Waiting, unexpired }
 
 // Once a report is in the network's buffers, nothing can replace it or overtake it. So they're
 // given a second's worth at most, and too little for the write of an ordinary report to wait.
@@ -193,7 +197,9 @@ pub fn Backlog.move_to_ended(edit self, id: DeviceId, now: MonotonicTime) {
     every item: Waiting {
       if level.holds(item) {
         any one: Waiting {
-          live.levels[index].holds(one) and item.was(one) and one.source.port == item.source.port
+          live.levels[index].holds(one)
+            and is_same_report(item, one)
+            and one.source.port == item.source.port
         }
       }
     }

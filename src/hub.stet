@@ -5,8 +5,8 @@ import ./backlog { Backlog, has_moved_to_ended, is_cleared, is_offered, is_updat
 import ./choice { Choice }
 import ./device { DeviceId, PortId }
 import ./group { Group, Rule }
-import ./level { MaxWait, Waiting }
 import ./report { Report }
+import ./waiting { MaxWait, Waiting }
 
 pub shared port Hub = Devices {
   new_id,

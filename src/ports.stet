@@ -8,8 +8,8 @@ import system
 import ./choice { Choice, Wants }
 import ./device { PortId }
 import ./group { GroupType, Rule, Source, SourceName }
-import ./level { MaxWait }
 import ./pace { BytesPerSecond }
+import ./waiting { MaxWait }
 
 pub data Options is cli.Cli {
   config: cli.File,  // the JSON file that lists the ports

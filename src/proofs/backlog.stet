@@ -247,12 +247,12 @@ proof fn ending_invents_none(earlier: Level, id: DeviceId, later: Level, item: W
   require is_moved_to_ended(earlier, id, later)
   claim if later.holds(item) {
     any one: Waiting {
-      earlier.holds(one) and item.was(one) and one.source.port == item.source.port
+      earlier.holds(one) and is_same_report(item, one) and one.source.port == item.source.port
     }
   }
 
   ended = device.ended_on(id.port)
-  prove item.was(item)
+  prove is_same_report(item, item)
   prove every one in earlier.queue_of(ended) + earlier.queue_of(id) {
     earlier.holds(one) and one.source.port == id.port
   }
