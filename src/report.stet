@@ -90,10 +90,11 @@ pub fn Report.bytes(self) -> List<u8> {
   @parts.flat_map(part => copy part.bytes)
 }
 
-type Unfinished { series: List<u8>, total: Int, parts: List<Sentence>, deadline: MonotonicTime }
+// The first parts of a report.
+pub type Unfinished { series: List<u8>, total: Int, parts: List<Sentence>, deadline: MonotonicTime }
   claim are_first_parts(@parts, @series, @total) and 1 <= @parts.size < @total
 
-// Collects one talker's sentences into reports. The list begins with the longest untouched.
+// Collects one connection's sentences into reports. The list begins with the longest untouched.
 pub type Assembler { unfinished: List<Unfinished> = [] }
   claim @unfinished.size <= 32
   claim every i, one in @unfinished {
@@ -177,28 +178,25 @@ pub fn Assembler.add(edit self, take sentence: Sentence, now: MonotonicTime) -> 
   none
 }
 
-// Returns whether this is a later part, and the start of its series is being held.
-pub fn Assembler.has_begun(self, sentence: Sentence, now: MonotonicTime) -> Bool {
-  place = place_of(sentence) else return false
-  place.number > 1 and @unfinished.any(each => each.series == place.series and now <= each.deadline)
+// Returns whether the start of a report of this series is held, and isn't overdue.
+pub fn Assembler.is_holding(self, series: [u8], now: MonotonicTime) -> Bool {
+  @unfinished.any(each => each.series == series and now <= each.deadline)
 }
 
-pub fn Assembler.abandon(edit self, series: [u8]) {
-  @unfinished.retain(each => each.series != series)
+// Removes and returns what's held of a series.
+pub fn Assembler.release(edit self, series: [u8]) -> Unfinished? {
+  @unfinished.remove(try @unfinished.find_where(each => each.series == series))
 }
 
-// Moves the parts that `other` holds of a series here.
-pub fn Assembler.take_over(edit self, edit other: Assembler, series: [u8]) {
-  index = other.unfinished.find_where(each => each.series == series) else return
-  @abandon(series)
+// Holds parts that another assembler has released, in place of any of their series.
+pub fn Assembler.hold(edit self, take start: Unfinished) {
+  _ = @release(start.series)
   if @unfinished.size == max_unfinished { _ = @unfinished.remove(0) }
-  @unfinished.push(other.unfinished.remove(index))
+  @unfinished.push(start)
 }
 
 pub spec fn Assembler.is_empty(self) -> Bool { @unfinished.is_empty() }
 
-// Call this after a damaged sentence. It may have been a part of any report, and without an id, as
-// in GSV, the next report's parts could then be taken for the rest of this one.
 pub fn Assembler.abandon_all(edit self) {
   claim @is_empty()
 

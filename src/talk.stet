@@ -3,11 +3,10 @@
 import net
 import tasks
 import server/listener { Connection }
+import ./collector { Collector }
 import ./device { DeviceId }
 import ./echoes { Echoes }
 import ./hub { Hub }
-import ./multipart
-import ./overlaps { Overlaps }
 import ./ports { Port }
 import ./report { Assembler, Report }
 import ./requests
@@ -26,9 +25,7 @@ pub const options: listener.Options = listener.Options {
 type Session {
   id: DeviceId,
   name: Text,
-  own: Assembler = Assembler.new(),
-  repeated: Assembler = Assembler.new(),  // This has the reports that are echoes so far.
-  overlaps: Overlaps = Overlaps.new(),
+  collector: Collector = Collector.new(),
   echoes: Echoes = Echoes.new(),
   has_echoed: Bool = false,
   has_sent_damage: Bool = false,
@@ -95,10 +92,9 @@ fn Session.receive(edit self, take piece: Piece, now: MonotonicTime) {
 }
 
 fn Session.note_damage(edit self) {
-  claim @own.is_empty() and @repeated.is_empty()
+  claim @collector.holds_no_parts()
 
-  @own.abandon_all()
-  @repeated.abandon_all()
+  @collector.note_damage()
   if not replace(edit @has_sent_damage, true) {
     Log.line("a device on {@name} sent a damaged sentence")
   }
@@ -126,7 +122,7 @@ fn Session.hear(edit self, take good: Sentence, now: MonotonicTime) {
   if good.address() == requests.request_address { return @choose(good, now) }
   if good.address() == requests.reply_address { return }  // This is an echo or a forgery.
 
-  whole = @assembler_for(good, now).add(good, now) else return
+  whole = @collector.add(good, @echoes, now) else return
   if not @echoes.is_echo(whole, now) {
     report = Frozen.of(whole)
     if Hub.publish(@id, report, now) is :unlisted and not replace(edit @has_been_unlisted, true) {
@@ -136,23 +132,6 @@ fn Session.hear(edit self, take good: Sentence, now: MonotonicTime) {
   } else if not replace(edit @has_echoed, true) {
     Log.line("a device on {@name} repeats what it's sent, so its echoes are being dropped")
   }
-}
-
-// A repeater may echo a report in between the parts of its own, with the same id, so the two are
-// assembled apart. A report of its own may also share a part with one that it was sent, but that
-// can only be told from an echo's part while the report has its series to itself.
-fn Session.assembler_for(edit self, part: Sentence, now: MonotonicTime) -> edit Assembler {
-  place = multipart.place_of(part) else return @own
-  is_new = not @echoes.was_just_sent(part, now)
-  if @overlaps.hear(place, is_new, now) {
-    if @own.has_begun(part, now) { return @own }
-
-    // Anything that's held of an earlier report of the device's own will never be finished.
-    @own.abandon(place.series)
-    if is_new { @own.take_over(edit @repeated, place.series) }
-  }
-
-  if is_new { @own } else { @repeated }
 }
 
 fn Session.choose(self, request: Sentence, now: MonotonicTime) {

@@ -5,14 +5,15 @@ import ./device { PortId }
 import ./group { Group, Rule, Source }
 import ./hub { Membership }
 import ./model { GroupSetting, Limits, Model, Setting }
-import ./samples { at, nmea, padded, satellites, text_of }
+import ./samples { at, nmea, padded, text_of }
 import ./traffic { Step, Traffic, device_count, port_setting }
 
 const rates = [24, 480, 60]
 
-type Plugged { member: Membership, session: Session }
+// A device, with the session that the hub has for it.
+pub type Plugged { member: Membership, session: Session }
 
-fn plug_in(port: Int, setting: Setting, limit: Duration? = none) -> Plugged {
+pub fn plug_in(port: Int, setting: Setting, limit: Duration? = none) -> Plugged {
   wants = Map.of(setting.wants, ((kind, priority)) => (kind, Priority(priority)))
   member = Hub.join(Hub.new_id(PortId(port)), "a port", Choice { rate: setting.rate, wants }, limit)
   session = Session { id: member.id, name: "a port" }
@@ -22,12 +23,22 @@ fn plug_in(port: Int, setting: Setting, limit: Duration? = none) -> Plugged {
 // Dropping a Membership goes by the clock, and these tests have times of their own.
 fn Plugged.hang_up(self, now: MonotonicTime) { Hub.leave(@member.id, now) }
 
-fn Session.receive_all(edit self, input: [u8], now: MonotonicTime) {
+pub fn Plugged.say(edit self, input: [u8], now: MonotonicTime) {
   var read_to = 0
   while sentence.first_piece(input[read_to..]) is some((piece, size)) {
-    @receive(piece, now)
+    @session.receive(piece, now)
     read_to += size
   }
+}
+
+// Returns all that the device is sent, if nothing more is said.
+pub fn Plugged.drain(edit self, start: MonotonicTime) -> List<Text> {
+  var sent = List<Text>()
+  while @session.take_output(max(start, Hub.free_at(@member.id)), 0) is some(whole) {
+    sent.push(text_of(whole))
+  }
+
+  sent
 }
 
 // Checks all that the device is sent between two times, and that none of it could go sooner.
@@ -60,7 +71,7 @@ fn check_run(steps: [Step], groups: [GroupSetting] = [], limits: Limits = Map())
       devices[step.device] = plug_in(port, settings[port], limits.get(port))
     }
 
-    devices[step.device].session.receive_all(talkers.play(step, edit model, now), now)
+    devices[step.device].say(talkers.play(step, edit model, now), now)
     for i, edit device in devices {
       device.session.check_output(i, edit model, now, now + step.pause)
     }
@@ -139,19 +150,12 @@ test "the model follows most runs with limits to their end" with Hub = hub.new()
   expect followed >= 90
 }
 
-// Returns all that the device is sent, if nothing more is said.
-fn Session.drain(edit self, start: MonotonicTime) -> List<Text> {
-  var sent = List<Text>()
-  while @take_output(max(start, Hub.free_at(@id)), 0) is some(whole) { sent.push(text_of(whole)) }
-  sent
-}
-
 fn deaf() -> Setting { Setting { rate: 480, wants: [] } }
 
 // Says something by a new connection to port 0, and hangs up.
 fn say_and_go(words: Str, now: MonotonicTime) {
   var script = plug_in(0, deaf())
-  script.session.receive_all(words, now)
+  script.say(words, now)
   script.hang_up(now)
 }
 
@@ -162,7 +166,7 @@ test "connecting again and again earns one share of a line, and no more or less"
   var rng = random.new(seed), lead = 0
   var display = plug_in(2, Setting { rate: 4800, wants: [("other", 5)] })
   var steady = plug_in(1, deaf())
-  steady.session.receive_all(padded("PSTEADY", 20 + rng.below(80)).repeat(400), at(0s))
+  steady.say(padded("PSTEADY", 20 + rng.below(80)).repeat(400), at(0s))
   kinds = ["GGA", "DPT", "WPL", "DSC"].filter(kind => kind == "GGA" or rng.below(3) == 0)
   size = 20 + rng.below(200)
   for _ in 0..100 {
@@ -182,12 +186,12 @@ test "connecting again and again takes no room from an instrument with less than
   var steady = plug_in(1, deaf())
   line = padded("PSTEADY", 500)
   count = 1 + rng.below(60)
-  steady.session.receive_all(line.repeat(count), at(0s))
+  steady.say(line.repeat(count), at(0s))
   for _ in 0..200 {
     say_and_go(padded(["GPWPL", "CDDSC"][rng.below(2)], 300 + rng.below(200)), at(0s))
   }
 
-  expect display.session.drain(at(0s)).count(sent => sent == line) == count
+  expect display.drain(at(0s)).count(sent => sent == line) == count
 }
 
 // Each connection says its number as a depth and then ends, but the hub may hear of those events in
@@ -201,86 +205,11 @@ test "however connections overlap, the last one's reading is the one that's left
   rng.shuffle(edit events)
   for i in events {
     if have_spoken.add(i) {
-      scripts[i].session.receive_all(nmea("SDDPT,{i},0"), at(0s))
+      scripts[i].say(nmea("SDDPT,{i},0"), at(0s))
     } else {
       scripts[i].hang_up(at(0s))
     }
   }
 
-  expect display.session.drain(at(0s)) == [nmea("SDDPT,{scripts.size - 1},0")]
+  expect display.drain(at(0s)) == [nmea("SDDPT,{scripts.size - 1},0")]
 }
-
-// A repeater either mixes an echo in with its own list, or skips any of the echo's sentences.
-test "only a repeater's own reports get out, whatever it does with its echoes" (seed: u64)
-    with Hub = hub.new() {
-  setting = Setting { rate: 100_000, wants: [("other", 5)] }
-  var gps = plug_in(0, setting), plotter = plug_in(1, setting), rng = random.new(seed)
-  total = 2 + rng.below(3)
-  for second in 0..20 {
-    now = at(1s * second)
-    var echo = satellites(total, "theirs {second}"), own = satellites(total, "ours {second}")
-    gps.session.receive_all(echo.join(""), now)
-    expect plotter.session.drain(now) == [echo.join("")]
-
-    expected = own.join("")
-    if rng.below(2) == 0 {
-      plotter.session.receive_all(echo.filter(_ => rng.below(2) == 0).join(""), now)
-      echo.clear()
-    }
-
-    while not own.is_empty() or not echo.is_empty() {
-      edit lines = if rng.below(own.size + echo.size) < own.size { own } else { echo }
-      plotter.session.receive_all(lines.remove(0), now)
-    }
-
-    expect gps.session.drain(now) == [expected]
-  }
-}
-
-// Mixes two devices' sentences, keeping the order of each. The Bool is true of the first's.
-fn mixed(first: [Text], second: [Text], edit rng: random.Rng) -> List<(Bool, Text)> {
-  var sides = List.filled_by(first.size + second.size, i => i < first.size)
-  rng.shuffle(edit sides)
-  List.filled_by(sides.size, i => {
-    index = sides[..i].count(side => side == sides[i])
-    (sides[i], if sides[i] { first[index] } else { second[index] })
-  })
-}
-
-// In each round the plotter is sent three lists, and echoes up to two of them as it says its own.
-// Any part of its own may equal a part of any of those.
-test "a repeater's own report goes out whole or not at all, whatever parts it shares" (seed: u64)
-    with Hub = hub.new() {
-  setting = Setting { rate: 100_000, wants: [("other", 5)] }
-  var gps = plug_in(0, setting), plotter = plug_in(1, setting), rng = random.new(seed)
-  total = 2 + rng.below(3)
-  for second in 0..40 {
-    now = at(1s * second)
-    theirs = List.filled_by(3, i => satellites(total, "theirs {second} {i}"))
-    for list in theirs {
-      gps.session.receive_all(list.join(""), now)
-      expect plotter.session.drain(now) == [list.join("")]
-    }
-
-    var own = satellites(total, "ours {second}")
-    shared_parts = range_of(total).filter(_ => rng.below(3) == 0)
-    for i in shared_parts { own[i] = theirs[rng.below(3)][i] }
-    said = mixed(own, theirs[..rng.below(3)].flat_map(list => list), edit rng)
-    plotter.session.receive_all(said.map(each => each.1).join(""), now)
-
-    // Only its place shows that a shared part is the plotter's. So there may be no echo between it
-    // and the part before, or before the first part that's new.
-    own_at = range_of(said.size).filter(i => said[i].0)
-    first_new = range_of(total).first_where(i => not shared_parts.has(i)) else total
-    can_tell = first_new < total and range_of(total)[1..].all(i => {
-      is_between_echoes = said[..own_at[i]].count(each => not each.0) % total == 0
-      is_undisturbed = own_at[i] == own_at[i - 1] + 1 and is_between_echoes
-      is_undisturbed or (i > first_new and not shared_parts.has(i))
-    })
-
-    sent = gps.session.drain(now)
-    if can_tell or not sent.is_empty() { expect sent == [own.join("")] }
-  }
-}
-
-fn range_of(size: Size) -> List<Int> { List.filled_by(size, i => i) }
