@@ -74,17 +74,34 @@ pub fn Backlog.is_too_long(self, report: Report) -> Bool {
   @chosen.wants.any((_, other) => other < priority)
 }
 
-pub spec fn Backlog.has_none_from(self, talker: DeviceId) -> Bool {
-  every level in @levels { level.queue_of(talker).is_empty() }
-}
-
 pub spec fn Backlog.holds(self, item: Waiting) -> Bool {
   any level in @levels { level.holds(item) }
 }
 
+pub spec fn Backlog.has_none_from(self, talker: DeviceId) -> Bool {
+  every item: Waiting {
+    if @holds(item) { item.source != talker }
+  }
+}
+
+// Says that no report has been added, so a talker with nothing waiting has gained nothing.
 pub spec fn Backlog.has_nothing_beyond(self, earlier: Backlog) -> Bool {
   every item: Waiting {
     if @holds(item) { earlier.holds(item) }
+  }
+}
+
+// Says that the listener's choice, its limit, the reply that it's owed and its pace are unchanged.
+spec fn differ_only_in_reports(earlier: Backlog, later: Backlog) -> Bool {
+  identical(later.chosen, earlier.chosen)
+    and later.max_wait == earlier.max_wait
+    and later.reply == earlier.reply
+    and later.pace == earlier.pace
+}
+
+spec fn are_empty(levels: [Level]) -> Bool {
+  every level in levels {
+    every talker: DeviceId { level.queue_of(talker).is_empty() }
   }
 }
 
@@ -94,7 +111,7 @@ pub fn Backlog.new(take chosen: Choice, max_wait: MaxWait = none) -> Backlog {
   claim every item: Waiting { not result.holds(item) }
   claim identical(result.chosen, old chosen)
     and result.max_wait == max_wait
-    and every talker: DeviceId { result.has_none_from(talker) }
+    and are_empty(result.levels)
 
   Backlog { chosen, max_wait }
 }
@@ -102,7 +119,7 @@ pub fn Backlog.new(take chosen: Choice, max_wait: MaxWait = none) -> Backlog {
 fn empty_levels() -> List<Level> { List.filled(lowest_priority, Level.new()) }
 
 pub fn Backlog.is_empty(self) -> Bool {
-  claim result == (@reply is none and every talker: DeviceId { @has_none_from(talker) })
+  claim result == (not @owes_reply() and are_empty(@levels))
 
   @reply is none and @levels.all(level => level.is_empty())
 }
@@ -110,16 +127,11 @@ pub fn Backlog.is_empty(self) -> Bool {
 // Returns when the line will have carried all that `next` has returned.
 pub fn Backlog.free_at(self) -> MonotonicTime { @pace.free_at }
 
-// Each step begins with this, so that an expired report takes neither room nor turns.
+// `offer`, `choose`, `next` and `move_to_ended` begin with this, so that an expired report takes
+// neither room nor turns. The steps that only drop reports don't know the time, and leave it out.
 fn Backlog.drop_expired(edit self, now: MonotonicTime) {
   claim are_unexpired_parts(old @levels, @max_wait, now, @levels)
-  claim @has_nothing_beyond(old self)
-  claim every talker: DeviceId {
-    @has_none_from(talker) or not (old self).has_none_from(talker)
-  }
-
-  claim identical(@chosen, old @chosen) and @reply == old @reply and @pace == old @pace
-  claim @max_wait == old @max_wait
+  claim @has_nothing_beyond(old self) and differ_only_in_reports(old self, self)
 
   // Nothing is dropped before it has waited the listener's limit, and a call never is.
   claim every item: Waiting {
@@ -177,14 +189,10 @@ spec fn are_unexpired_parts(
 pub fn Backlog.move_to_ended(edit self, id: DeviceId, now: MonotonicTime) {
   require not id.has_ended()
   claim has_moved_to_ended(old self, id, now, self) and @has_none_from(id)
-  claim every talker: DeviceId {
-    talker.has_ended() or @has_none_from(talker) or not (old self).has_none_from(talker)
-  }
-
   claim every item: Waiting {
     if @holds(item) {
       any one: Waiting {
-        (old self).holds(one) and one.report == item.report and one.source.port == item.source.port
+        (old self).holds(one) and one.report == item.report and is_own_or_ended(item, one)
       }
     }
   }
@@ -197,15 +205,18 @@ pub fn Backlog.move_to_ended(edit self, id: DeviceId, now: MonotonicTime) {
     every item: Waiting {
       if level.holds(item) {
         any one: Waiting {
-          live.levels[index].holds(one)
-            and is_same_report(item, one)
-            and one.source.port == item.source.port
+          live.levels[index].holds(one) and is_same_report(item, one) and is_own_or_ended(item, one)
         }
       }
     }
   } by {
     ending_invents_none(live.levels[index], id, level, item)
   }
+}
+
+// A report stays with its talker, or else passes to the ended connections of the same port.
+spec fn is_own_or_ended(later: Waiting, earlier: Waiting) -> Bool {
+  later.source == earlier.source or later.source == device.ended_on(earlier.source.port)
 }
 
 // Says that what hadn't expired has been moved at each priority, and nothing else has changed.
@@ -216,14 +227,10 @@ pub spec fn has_moved_to_ended(
   later: Backlog,
 ) -> Bool {
   opaque
-  identical(later.chosen, earlier.chosen)
-    and later.max_wait == earlier.max_wait
-    and later.reply == earlier.reply
-    and later.pace == earlier.pace
-    and any live: List<Level> {
-      are_unexpired_parts(earlier.levels, earlier.max_wait, now, live)
-        and every index, level in live { is_moved_to_ended(level, id, later.levels[index]) }
-    }
+  differ_only_in_reports(earlier, later) and any live: List<Level> {
+    are_unexpired_parts(earlier.levels, earlier.max_wait, now, live)
+      and every index, level in live { is_moved_to_ended(level, id, later.levels[index]) }
+  }
 }
 
 // A device that reconnects is given a new lane, where its new reading would overtake its old one.
@@ -231,10 +238,6 @@ pub spec fn has_moved_to_ended(
 // they ended.
 pub fn Backlog.drop_outdated(edit self, source: DeviceId, fresh: Report) -> Turn? {
   claim is_updated(old self, source, fresh, self) and @has_nothing_beyond(old self)
-  claim every talker: DeviceId {
-    @has_none_from(talker) or not (old self).has_none_from(talker)
-  }
-
   claim if result is some(turn) { fresh.subject is not none and turn.arrival < @arrivals }
 
   // No reading is lost to one from a connection that was opened before its own.
@@ -251,10 +254,7 @@ pub fn Backlog.drop_outdated(edit self, source: DeviceId, fresh: Report) -> Turn
 // Says that just the outdated readings have gone, or nothing if `fresh` is too long.
 pub spec fn is_updated(earlier: Backlog, source: DeviceId, fresh: Report, later: Backlog) -> Bool {
   opaque
-  identical(later.chosen, earlier.chosen)
-    and later.max_wait == earlier.max_wait
-    and later.reply == earlier.reply
-    and later.pace == earlier.pace
+  differ_only_in_reports(earlier, later)
     and later.arrivals == earlier.arrivals
     and are_up_to_date(earlier.levels, source, fresh, earlier.chosen, later.levels)
 }
@@ -282,20 +282,13 @@ pub fn Backlog.drop_group(edit self, rule: Rule) {
     @holds(item) == ((old self).holds(item) and not rule.has(item.report.kind()))
   }
 
-  claim every talker: DeviceId {
-    @has_none_from(talker) or not (old self).has_none_from(talker)
-  }
-
   for edit level in @levels { level.drop_group(rule) }
 }
 
 // Says that just the group's reports have gone. The others keep their priority and their order.
 pub spec fn is_cleared(earlier: Backlog, rule: Rule, later: Backlog) -> Bool {
   opaque
-  identical(later.chosen, earlier.chosen)
-    and later.max_wait == earlier.max_wait
-    and later.reply == earlier.reply
-    and later.pace == earlier.pace
+  differ_only_in_reports(earlier, later)
     and later.arrivals == earlier.arrivals
     and every index, level in earlier.levels {
       every talker: DeviceId {
@@ -312,12 +305,7 @@ pub fn Backlog.offer(
   now: MonotonicTime,
 ) -> Bool {
   claim result == (priority_in(@chosen, report) is not none) and @pace == old @pace
-
   claim is_offered(old self, source, report, now, self)
-  claim every talker: DeviceId {
-    talker == source or @has_none_from(talker) or not (old self).has_none_from(talker)
-  }
-
   claim every item: Waiting {
     if @holds(item) {
       (old self).holds(item) or (item.source == source and item.report == report)
@@ -385,10 +373,7 @@ pub spec fn is_offered(
   later: Backlog,
 ) -> Bool {
   opaque
-  identical(later.chosen, earlier.chosen)
-    and later.max_wait == earlier.max_wait
-    and later.reply == earlier.reply
-    and later.pace == earlier.pace
+  differ_only_in_reports(earlier, later)
     and later.arrivals > earlier.arrivals
     and any live: List<Level> {
       are_unexpired_parts(earlier.levels, earlier.max_wait, now, live)
@@ -413,10 +398,6 @@ spec fn is_added_to(earlier: [Level], waiting: Waiting, chosen: Choice, later: [
 
 fn Backlog.add(edit self, waiting: Waiting, credit: u32 = 0) -> Bool {
   proved require waiting.arrival < @arrivals
-  claim every talker: DeviceId {
-    talker == waiting.source or @has_none_from(talker) or not (old self).has_none_from(talker)
-  }
-
   claim is_added_to(old @levels, waiting, @chosen, @levels) and @arrivals == old @arrivals
 
   if @is_too_long(waiting.report) { return false }
@@ -435,10 +416,6 @@ pub fn Backlog.choose(edit self, take chosen: Choice, now: MonotonicTime) -> Fro
     are_unexpired_parts(old @levels, @max_wait, now, live) and any moved: List<Waiting> {
       is_moving_order(moved, all_in(live)) and are_sorted_into(@levels, moved, @chosen)
     }
-  }
-
-  claim every talker: DeviceId {
-    @has_none_from(talker) or not (old self).has_none_from(talker)
   }
 
   @drop_expired(now)
@@ -467,10 +444,6 @@ pub fn Backlog.choose(edit self, take chosen: Choice, now: MonotonicTime) -> Fro
     invariant are_sorted_into(@levels, all, @chosen)
 
     level.keep_turns_from(previous[index])
-  }
-
-  prove every talker: DeviceId { @has_none_from(talker) or not live.has_none_from(talker) } by {
-    sorting_adds_none(live, all, self, talker)
   }
 
   prove every item: Waiting {
@@ -546,64 +519,46 @@ pub fn Backlog.answer(edit self, reply: Frozen<Report>) {
 // Removes and returns what should be sent now, if the line is free, and counts it as sent.
 // `unacknowledged` is how many bytes the listener has been sent and has yet to accept.
 pub fn Backlog.next(edit self, now: MonotonicTime, unacknowledged: Int = 0) -> Frozen<Report>? {
+  spec owed_reply = (old self).owes_reply()
+  claim identical(@chosen, old @chosen) and @max_wait == old @max_wait
+  claim @has_nothing_beyond(old self)
+
   // Nothing goes out on a busy line, and what goes out keeps it busy for as long as it takes.
   claim if result is some(report) {
     now >= old @pace.free_at
       and @pace.free_at
         == max(old @pace.free_at, now - 20ms) + pace.time_to_carry(report.size, @chosen.rate)
+  } else {
+    @pace.free_at >= old @pace.free_at
   }
-
-  claim @pace.free_at >= old @pace.free_at
 
   // A free line to a listener that's keeping up is never left idle.
   claim if result is none and now >= old @pace.free_at and unacknowledged <= 0 {
     has_only_expired(old self, lowest_priority, now)
   }
 
-  // Apart from a reply, what goes out was chosen, and nothing of a higher priority is left behind
-  // or dropped, unless it had expired.
-  claim if result is some(report) and old @reply is none { is_most_urgent(report, old self, now) }
-
-  // Nor does a multipart report hold the line for over two seconds, if the listener ranks another
-  // type above it.
-  claim if result is some(report) and old @reply is none and report.parts.size > 1 {
-    pace.time_to_carry(report.size, @chosen.rate) <= 2s
-      or (choice.priority_of(@chosen.wants, report.kind()) is some(own)
-        and every _, priority in @chosen.wants { own <= priority })
+  // A reply goes first, and once.
+  claim if result is none {
+    @reply == old @reply
+  } else {
+    not @owes_reply() and (not owed_reply or result == old @reply)
   }
 
-  // What goes out has left the backlog, so it can't go twice. It was the first from its talker that
-  // hadn't expired. Nothing else is lost unless it had expired.
-  claim if result is some(report) and old @reply is none {
-    any item: Waiting { item.report == report and is_sent(old self, item, self, now) }
+  // Any other report that goes out was due and has left the backlog, so it can't go twice. Nothing
+  // else is lost unless it had expired.
+  claim if result is some(report) and not owed_reply {
+    is_most_urgent(report, old self, now)
+      and any item: Waiting { item.report == report and is_sent(old self, item, self, now) }
+  } else {
+    are_unexpired_parts(old @levels, @max_wait, now, @levels)
   }
 
-  claim if result is some(report) and not (old self).owes_reply() {
-    any item: Waiting { item.report == report and (old self).holds(item) }
-  }
-
-  // Apart from a reply or a distress report, nothing that goes out has waited past the limit.
-  claim if result is some(report) and old @reply is none and @max_wait is some(limit) {
-    report.is_distress or any item: Waiting {
-      item.report == report and (old self).holds(item) and now <= item.since + limit
+  // Such a report doesn't hold the line too long, and hasn't waited past the limit.
+  claim if result is some(report) and not owed_reply {
+    frees_line_in_time(report, @chosen) and any item: Waiting {
+      item.report == report and (old self).holds(item) and is_within_limit(item, @max_wait, now)
     }
   }
-
-  claim if result is none { are_unexpired_parts(old @levels, @max_wait, now, @levels) }
-  claim @has_nothing_beyond(old self)
-
-  claim every talker: DeviceId {
-    @has_none_from(talker) or not (old self).has_none_from(talker)
-  }
-
-  // A reply goes first, and once.
-  claim if result is not none and old @reply is not none {
-    result == old @reply and are_unexpired_parts(old @levels, @max_wait, now, @levels)
-  }
-
-  claim @reply == (if result is none { old @reply } else { none })
-    and identical(@chosen, old @chosen)
-    and @max_wait == old @max_wait
 
   @drop_expired(now)
   prove every item: Waiting {
@@ -627,6 +582,22 @@ pub fn Backlog.next(edit self, now: MonotonicTime, unacknowledged: Int = 0) -> F
   report
 }
 
+// A multipart report doesn't hold the line for over two seconds, if the listener ranks another type
+// above it.
+spec fn frees_line_in_time(report: Report, chosen: Choice) -> Bool {
+  report.parts.size == 1
+    or pace.time_to_carry(report.size, chosen.rate) <= 2s
+    or (choice.priority_of(chosen.wants, report.kind()) is some(own)
+      and every _, priority in chosen.wants { own <= priority })
+}
+
+// Only a distress report may wait past the listener's limit.
+spec fn is_within_limit(item: Waiting, max_wait: MaxWait, now: MonotonicTime) -> Bool {
+  limit = max_wait else return true
+  item.report.is_distress or now <= item.since + limit
+}
+
+// The report was chosen, and nothing of a higher priority waits, unless it has expired.
 spec fn is_most_urgent(report: Report, backlog: Backlog, now: MonotonicTime) -> Bool {
   priority = priority_in(backlog.chosen, report) else return false
   has_only_expired(backlog, priority - 1, now)
@@ -666,7 +637,7 @@ fn Backlog.most_urgent(edit self) -> Waiting? {
       }
     }
   } else {
-    @levels == old @levels and every talker: DeviceId { @has_none_from(talker) }
+    @levels == old @levels and are_empty(@levels)
   }
 
   edit level = @levels.first_where(each => not each.is_empty()) else return none

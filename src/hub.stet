@@ -220,11 +220,9 @@ fn drop_group(edit backlogs: Map<DeviceId, Backlog>, rule: Rule) {
   }
 
   claim every id, later in backlogs {
-    (old backlogs).get(id) is some(earlier)
-      and (later.has_none_from(id) or not earlier.has_none_from(id))
-      and every item: Waiting {
-        if later.holds(item) { earlier.holds(item) and not rule.has(item.report.kind()) }
-      }
+    (old backlogs).get(id) is some(earlier) and every item: Waiting {
+      if later.holds(item) { earlier.holds(item) and not rule.has(item.report.kind()) }
+    }
   }
 
   for _, edit backlog in backlogs { backlog.drop_group(rule) }

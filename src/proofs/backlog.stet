@@ -158,23 +158,6 @@ proof fn subject_gives_kind(one: Report, other: Report) {
   readings.subject_tells_readings_apart(one.parts[0], other.parts[0])
 }
 
-proof fn sorting_adds_none(earlier: Backlog, moved: [Waiting], later: Backlog, talker: DeviceId) {
-  require is_moving_order(moved, all_in(earlier.levels)),
-    are_sorted_into(later.levels, moved, later.chosen)
-  claim later.has_none_from(talker) or not earlier.has_none_from(talker)
-
-  if earlier.has_none_from(talker) {
-    items = all_in(earlier.levels)
-
-    prove every item in items { item.source != talker }
-    prove every item in moved { item.source != talker }
-    prove every index, level in later.levels { level.queue_of(talker).is_empty() } by {
-      wanted = wanted_at(index + 1, later.chosen, moved)
-      filter_none(wanted, item => item.source == talker)
-    }
-  }
-}
-
 proof fn sorting_invents_none(earlier: Backlog, moved: [Waiting], later: Backlog, item: Waiting) {
   require is_moving_order(moved, all_in(earlier.levels)),
     are_sorted_into(later.levels, moved, later.chosen)
@@ -247,7 +230,7 @@ proof fn ending_invents_none(earlier: Level, id: DeviceId, later: Level, item: W
   require is_moved_to_ended(earlier, id, later)
   claim if later.holds(item) {
     any one: Waiting {
-      earlier.holds(one) and is_same_report(item, one) and one.source.port == item.source.port
+      earlier.holds(one) and is_same_report(item, one) and is_own_or_ended(item, one)
     }
   }
 
