@@ -1,13 +1,13 @@
 // Gives each connection its id as it's accepted, which is in the order that they were opened. The
 // listener starts the tasks of connections that arrive together in any order, so that's too late.
 import net
-import ./device { DeviceId, PortId }
 import ./hub { Hub }
+import ./sender { ConnectionId, PortId }
 
 pub shared port Accepted = Unstarted { add, take_id }
 
 // The connections whose tasks haven't started yet.
-pub type Unstarted { ids: Map<net.ConnKey, DeviceId> = Map() }
+pub type Unstarted { ids: Map<net.ConnKey, ConnectionId> = Map() }
 
 pub fn new() -> Unstarted { Unstarted {} }
 
@@ -17,10 +17,10 @@ pub fn accept(socket: net.Conn, port: PortId) -> Net.accept {
   outcome
 }
 
-fn Unstarted.add(edit self, key: net.ConnKey, id: DeviceId) {
+fn Unstarted.add(edit self, key: net.ConnKey, id: ConnectionId) {
   // A full port closes a connection without ever starting its task.
   @ids.retain((other, _) => other.id() is not none)
   @ids[key] = id
 }
 
-fn Unstarted.take_id(edit self, key: net.ConnKey) -> DeviceId? { @ids.swap_remove(key) }
+fn Unstarted.take_id(edit self, key: net.ConnKey) -> ConnectionId? { @ids.swap_remove(key) }

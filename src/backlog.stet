@@ -3,19 +3,19 @@
 part proofs/backlog
 
 import ./choice { Choice, lowest_priority }
-import ./device { DeviceId }
 import ./group { Rule }
 import ./lane {
   are_told_apart, bytes_in, distress_in, has_nothing_stale, in_losing_order, is_replaced_by,
   is_rest_of, joined, ordinary_in,
 }
 import ./level {
-  Level, Turn, is_added, is_moved_to_ended, is_same_report, is_unexpired_part, only_from, outside,
-  said_by, up_to_date,
+  Level, Turn, is_added, is_moved_to_ended, is_same_report, is_unexpired_part, only_in, outside,
+  in_lane, up_to_date,
 }
 import ./pace { Pace }
 import ./readings
 import ./report { Report }
+import ./sender { ConnectionId, LaneId, Sender }
 import ./waiting { MaxWait, Waiting, unexpired }
 
 // Once a report is in the network's buffers, nothing can replace it or overtake it. So they're
@@ -78,13 +78,13 @@ pub spec fn Backlog.holds(self, item: Waiting) -> Bool {
   any level in @levels { level.holds(item) }
 }
 
-pub spec fn Backlog.has_none_from(self, talker: DeviceId) -> Bool {
+pub spec fn Backlog.has_none_from(self, sender: Sender) -> Bool {
   every item: Waiting {
-    if @holds(item) { item.source != talker }
+    if @holds(item) { item.sender != sender }
   }
 }
 
-// Says that no report has been added, so a talker with nothing waiting has gained nothing.
+// Says that no report has been added, so a sender with nothing waiting has gained nothing.
 pub spec fn Backlog.has_nothing_beyond(self, earlier: Backlog) -> Bool {
   every item: Waiting {
     if @holds(item) { earlier.holds(item) }
@@ -101,7 +101,7 @@ spec fn differ_only_in_reports(earlier: Backlog, later: Backlog) -> Bool {
 
 spec fn are_empty(levels: [Level]) -> Bool {
   every level in levels {
-    every talker: DeviceId { level.queue_of(talker).is_empty() }
+    every lane_id: LaneId { level.queue_of(lane_id).is_empty() }
   }
 }
 
@@ -142,11 +142,11 @@ fn Backlog.drop_expired(edit self, now: MonotonicTime) {
 
   if now <= @good_until {
     prove every level in @levels {
-      every talker: DeviceId {
-        unexpired(level.queue_of(talker), @max_wait, now) == level.queue_of(talker)
+      every lane_id: LaneId {
+        unexpired(level.queue_of(lane_id), @max_wait, now) == level.queue_of(lane_id)
       }
     } by {
-      prove every item in level.queue_of(talker) { level.holds(item) }
+      prove every item in level.queue_of(lane_id) { level.holds(item) }
     }
 
     return
@@ -186,13 +186,12 @@ spec fn are_unexpired_parts(
 }
 
 // Counts what a connection that has just ended left waiting as its port's ended connections'.
-pub fn Backlog.move_to_ended(edit self, id: DeviceId, now: MonotonicTime) {
-  require not id.has_ended()
-  claim has_moved_to_ended(old self, id, now, self) and @has_none_from(id)
+pub fn Backlog.move_to_ended(edit self, id: ConnectionId, now: MonotonicTime) {
+  claim has_moved_to_ended(old self, id, now, self) and @has_none_from(:open(id))
   claim every item: Waiting {
     if @holds(item) {
       any one: Waiting {
-        (old self).holds(one) and one.report == item.report and is_own_or_ended(item, one)
+        (old self).holds(one) and one.report == item.report and has_same_origin(item, one)
       }
     }
   }
@@ -205,7 +204,7 @@ pub fn Backlog.move_to_ended(edit self, id: DeviceId, now: MonotonicTime) {
     every item: Waiting {
       if level.holds(item) {
         any one: Waiting {
-          live.levels[index].holds(one) and is_same_report(item, one) and is_own_or_ended(item, one)
+          live.levels[index].holds(one) and is_same_report(item, one) and has_same_origin(item, one)
         }
       }
     }
@@ -214,15 +213,16 @@ pub fn Backlog.move_to_ended(edit self, id: DeviceId, now: MonotonicTime) {
   }
 }
 
-// A report stays with its talker, or else passes to the ended connections of the same port.
-spec fn is_own_or_ended(later: Waiting, earlier: Waiting) -> Bool {
-  later.source == earlier.source or later.source == device.ended_on(earlier.source.port)
+// A report keeps its sender, except that the connection may have ended.
+spec fn has_same_origin(later: Waiting, earlier: Waiting) -> Bool {
+  later.sender.connection() == earlier.sender.connection()
+    and (later.sender == earlier.sender or later.sender is :ended(_))
 }
 
 // Says that what hadn't expired has been moved at each priority, and nothing else has changed.
 pub spec fn has_moved_to_ended(
   earlier: Backlog,
-  id: DeviceId,
+  id: ConnectionId,
   now: MonotonicTime,
   later: Backlog,
 ) -> Bool {
@@ -233,44 +233,42 @@ pub spec fn has_moved_to_ended(
   }
 }
 
-// A device that reconnects is given a new lane, where its new reading would overtake its old one.
-// So this drops the reading of `fresh`'s subject that earlier connections to its port left when
-// they ended.
-pub fn Backlog.drop_outdated(edit self, source: DeviceId, fresh: Report) -> Turn? {
-  claim is_updated(old self, source, fresh, self) and @has_nothing_beyond(old self)
+// Drops the reading of `fresh`'s subject that earlier connections to its port left when they ended.
+pub fn Backlog.drop_outdated(edit self, sender: Sender, fresh: Report) -> Turn? {
+  claim is_updated(old self, sender, fresh, self) and @has_nothing_beyond(old self)
   claim if result is some(turn) { fresh.subject is not none and turn.arrival < @arrivals }
 
   // No reading is lost to one from a connection that was opened before its own.
   claim every item: Waiting {
-    if (old self).holds(item) and item.connection > source.number { @holds(item) }
+    if (old self).holds(item) and item.sender.is_later_than(sender) { @holds(item) }
   }
 
   if fresh.subject is none or @is_too_long(fresh) { return none }
   var turn: Turn? = none
-  for edit level in @levels { turn = level.drop_outdated(source, fresh) else turn }
+  for edit level in @levels { turn = level.drop_outdated(sender, fresh) else turn }
   turn
 }
 
 // Says that just the outdated readings have gone, or nothing if `fresh` is too long.
-pub spec fn is_updated(earlier: Backlog, source: DeviceId, fresh: Report, later: Backlog) -> Bool {
+pub spec fn is_updated(earlier: Backlog, sender: Sender, fresh: Report, later: Backlog) -> Bool {
   opaque
   differ_only_in_reports(earlier, later)
     and later.arrivals == earlier.arrivals
-    and are_up_to_date(earlier.levels, source, fresh, earlier.chosen, later.levels)
+    and are_up_to_date(earlier.levels, sender, fresh, earlier.chosen, later.levels)
 }
 
 spec fn are_up_to_date(
   earlier: [Level],
-  source: DeviceId,
+  sender: Sender,
   fresh: Report,
   chosen: Choice,
   later: [Level],
 ) -> Bool {
   later.size == earlier.size and every index, level in earlier {
-    later[index].bytes() <= level.bytes() and every talker: DeviceId {
-      queue = level.queue_of(talker)
-      later[index].queue_of(talker)
-        == if would_hold_up(chosen, fresh) { queue } else { up_to_date(queue, source, fresh) }
+    later[index].bytes() <= level.bytes() and every lane_id: LaneId {
+      queue = level.queue_of(lane_id)
+      later[index].queue_of(lane_id)
+        == if would_hold_up(chosen, fresh) { queue } else { up_to_date(queue, sender, fresh) }
     }
   }
 }
@@ -291,8 +289,8 @@ pub spec fn is_cleared(earlier: Backlog, rule: Rule, later: Backlog) -> Bool {
   differ_only_in_reports(earlier, later)
     and later.arrivals == earlier.arrivals
     and every index, level in earlier.levels {
-      every talker: DeviceId {
-        later.levels[index].queue_of(talker) == outside(level.queue_of(talker), rule)
+      every lane_id: LaneId {
+        later.levels[index].queue_of(lane_id) == outside(level.queue_of(lane_id), rule)
       }
     }
 }
@@ -300,22 +298,22 @@ pub spec fn is_cleared(earlier: Backlog, rule: Rule, later: Backlog) -> Bool {
 // Adds the report if the listener wants it and it isn't too long, and returns whether that's so.
 pub fn Backlog.offer(
   edit self,
-  source: DeviceId,
+  sender: Sender,
   report: Frozen<Report>,
   now: MonotonicTime,
 ) -> Bool {
   claim result == (priority_in(@chosen, report) is not none) and @pace == old @pace
-  claim is_offered(old self, source, report, now, self)
+  claim is_offered(old self, sender, report, now, self)
   claim every item: Waiting {
     if @holds(item) {
-      (old self).holds(item) or (item.source == source and item.report == report)
+      (old self).holds(item) or (item.sender == sender and item.report == report)
     }
   }
 
   // While its priority has room, a report that's wanted then waits.
   claim if priority_in(@chosen, report) is some(priority) {
     (old @levels)[priority - 1].bytes() + report.size > 65_536 or any item: Waiting {
-      (old self).is_stamped(source, report, now, item) and @levels[priority - 1].holds(item)
+      (old self).is_stamped(sender, report, now, item) and @levels[priority - 1].holds(item)
     }
   }
 
@@ -327,14 +325,14 @@ pub fn Backlog.offer(
 
   @drop_expired(now)
   spec live = self
-  turn = @drop_outdated(source, report) else Turn { arrival: @arrivals, credit: 0 }
-  prove are_up_to_date(live.levels, source, report, @chosen, @levels)
+  turn = @drop_outdated(sender, report) else Turn { arrival: @arrivals, credit: 0 }
+  prove are_up_to_date(live.levels, sender, report, @chosen, @levels)
 
   prove every index, level in live.levels {
     priority_in(@chosen, report) == index + 1
-      or every talker: DeviceId { @levels[index].queue_of(talker) == level.queue_of(talker) }
+      or every lane_id: LaneId { @levels[index].queue_of(lane_id) == level.queue_of(lane_id) }
   } by {
-    only_its_priority_is_outdated(live, index, source, report)
+    only_its_priority_is_outdated(live, index, sender, report)
   }
 
   @arrivals += 1
@@ -342,22 +340,18 @@ pub fn Backlog.offer(
   // The wait for what's already on the line doesn't count, or a long sentence of low priority could
   // make an urgent reading expire.
   since = max(now, @pace.free_at)
-  @add(
-    Waiting { source, connection: source.number, report, since, arrival: turn.arrival },
-    turn.credit,
-  )
+  @add(Waiting { sender, report, since, arrival: turn.arrival }, turn.credit)
 }
 
 // Only a reading can count as having arrived earlier than it did.
 spec fn Backlog.is_stamped(
   self,
-  source: DeviceId,
+  sender: Sender,
   report: Frozen<Report>,
   now: MonotonicTime,
   item: Waiting,
 ) -> Bool {
-  item.source == source
-    and item.connection == source.number
+  item.sender == sender
     and item.report == report
     and item.since == max(now, @pace.free_at)
     and if report.subject is none { item.arrival == @arrivals } else { item.arrival <= @arrivals }
@@ -367,7 +361,7 @@ spec fn Backlog.is_stamped(
 // the priority that the listener chose, if any.
 pub spec fn is_offered(
   earlier: Backlog,
-  source: DeviceId,
+  sender: Sender,
   report: Frozen<Report>,
   now: MonotonicTime,
   later: Backlog,
@@ -378,8 +372,8 @@ pub spec fn is_offered(
     and any live: List<Level> {
       are_unexpired_parts(earlier.levels, earlier.max_wait, now, live)
         and any updated: List<Level> {
-          are_up_to_date(live, source, report, earlier.chosen, updated) and any waiting: Waiting {
-            earlier.is_stamped(source, report, now, waiting)
+          are_up_to_date(live, sender, report, earlier.chosen, updated) and any waiting: Waiting {
+            earlier.is_stamped(sender, report, now, waiting)
               and is_added_to(updated, waiting, earlier.chosen, later.levels)
           }
         }
@@ -422,9 +416,9 @@ pub fn Backlog.choose(edit self, take chosen: Choice, now: MonotonicTime) -> Fro
   spec live = self
   all = in_moving_order(@levels.flat_map(level => level.contents()))
   prove is_moving_order(all, all_in(@levels))
-  prove every talker: DeviceId { has_nothing_stale(said_by(talker, all)) } by {
-    nothing_is_dropped(self, lowest_priority, talker)
-    moving_makes_none_stale(all, all_in(@levels), talker)
+  prove every lane_id: LaneId { has_nothing_stale(in_lane(lane_id, all)) } by {
+    nothing_is_dropped(self, lowest_priority, lane_id)
+    moving_makes_none_stale(all, all_in(@levels), lane_id)
   }
 
   proof arrived_earlier(self, all)
@@ -463,8 +457,8 @@ fn in_moving_order(items: [Waiting]) -> List<Waiting> {
 
   distress = items.filter(item => item.report.is_distress).sorted_by(item => item.arrival)
   ordinary = items.filter(item => not item.report.is_distress)
-  left = ordinary.filter(item => item.source.has_ended()).sorted_by(item => item.arrival)
-  open = ordinary.filter(item => not item.source.has_ended())
+  left = ordinary.filter(item => item.sender is :ended(_)).sorted_by(item => item.arrival)
+  open = ordinary.filter(item => item.sender is not :ended(_))
   proof three_are_told_apart(open, left, distress)
   open + left + distress
 }
@@ -479,9 +473,11 @@ spec fn is_moving_order(moved: [Waiting], items: [Waiting]) -> Bool {
     and is_in_order(distress)
 }
 
-spec fn open_in(items: [Waiting]) -> [Waiting] { items.filter(item => not item.source.has_ended()) }
+spec fn open_in(items: [Waiting]) -> [Waiting] {
+  items.filter(item => item.sender is not :ended(_))
+}
 
-spec fn left_in(items: [Waiting]) -> [Waiting] { items.filter(item => item.source.has_ended()) }
+spec fn left_in(items: [Waiting]) -> [Waiting] { items.filter(item => item.sender is :ended(_)) }
 
 spec fn is_in_order(items: [Waiting]) -> Bool {
   every i in 1..items.size { items[i - 1].arrival <= items[i].arrival }
@@ -491,7 +487,7 @@ spec fn is_in_order(items: [Waiting]) -> Bool {
 spec fn all_in(levels: [Level]) -> [Waiting] { levels.flat_map(level => level.items()) }
 
 // Returns whether each level has the items that are wanted at its priority, once each and in their
-// talker's order, though its distress reports are sent first. If they don't all fit, a talker's
+// lane's order, though its distress reports are sent first. If they don't all fit, a lane's
 // first items may be missing.
 spec fn are_sorted_into(levels: [Level], items: [Waiting], chosen: Choice) -> Bool {
   every index, level in levels { is_filled_from(level, wanted_at(index + 1, chosen, items)) }
@@ -502,9 +498,9 @@ spec fn wanted_at(priority: Int, chosen: Choice, items: [Waiting]) -> [Waiting] 
 }
 
 spec fn is_filled_from(level: Level, items: [Waiting]) -> Bool {
-  level.bytes() <= bytes_in(items) and every talker: DeviceId {
-    owed = said_by(talker, items)
-    kept = in_losing_order(level.queue_of(talker))
+  level.bytes() <= bytes_in(items) and every lane_id: LaneId {
+    owed = in_lane(lane_id, items)
+    kept = in_losing_order(level.queue_of(lane_id))
     kept == owed or (bytes_in(items) > 65_536 and is_rest_of(kept, owed))
   }
 }
@@ -606,21 +602,21 @@ spec fn is_most_urgent(report: Report, backlog: Backlog, now: MonotonicTime) -> 
 // Returns whether nothing worth sending waits in the first `count` levels.
 spec fn has_only_expired(backlog: Backlog, count: Int, now: MonotonicTime) -> Bool {
   every index, level in backlog.levels {
-    index >= count or every talker: DeviceId {
-      unexpired(level.queue_of(talker), backlog.max_wait, now).is_empty()
+    index >= count or every lane_id: LaneId {
+      unexpired(level.queue_of(lane_id), backlog.max_wait, now).is_empty()
     }
   }
 }
 
 // Returns whether all that has left the queues is `sent`, and reports that had expired. It was the
-// first in its talker's queue that was worth sending.
+// first in its lane that was worth sending.
 spec fn is_sent(earlier: Backlog, sent: Waiting, later: Backlog, now: MonotonicTime) -> Bool {
   priority = priority_in(earlier.chosen, sent.report) else return false
   every index, level in earlier.levels {
-    every talker: DeviceId {
-      taken = if index + 1 == priority { only_from(talker, sent) } else { [] }
-      unexpired(level.queue_of(talker), earlier.max_wait, now)
-        == taken + later.levels[index].queue_of(talker)
+    every lane_id: LaneId {
+      taken = if index + 1 == priority { only_in(lane_id, sent) } else { [] }
+      unexpired(level.queue_of(lane_id), earlier.max_wait, now)
+        == taken + later.levels[index].queue_of(lane_id)
     }
   }
 }
@@ -630,10 +626,10 @@ fn Backlog.most_urgent(edit self) -> Waiting? {
   claim if result is some(item) { (old self).holds(item) }
   claim if result is some(item) {
     priority_in(@chosen, item.report) is some(priority) and every index, level in old @levels {
-      every talker: DeviceId {
-        taken = if index + 1 == priority { only_from(talker, item) } else { [] }
-        level.queue_of(talker) == taken + @levels[index].queue_of(talker)
-          and (index + 1 >= priority or level.queue_of(talker).is_empty())
+      every lane_id: LaneId {
+        taken = if index + 1 == priority { only_in(lane_id, item) } else { [] }
+        level.queue_of(lane_id) == taken + @levels[index].queue_of(lane_id)
+          and (index + 1 >= priority or level.queue_of(lane_id).is_empty())
       }
     }
   } else {

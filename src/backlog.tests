@@ -1,6 +1,6 @@
 import random
 import ./choice { Priority }
-import ./samples { ais_start, at, call, device_id, nmea, padded, report_of, satellites, text_of }
+import ./samples { ais_start, at, call, nmea, open_sender, padded, report_of, satellites, text_of }
 
 fn new_backlog(max_wait: MaxWait = none) -> Backlog {
   priorities: List<(Text, Priority)> = [
@@ -15,8 +15,8 @@ fn new_backlog(max_wait: MaxWait = none) -> Backlog {
   Backlog.new(Choice { rate: 480, wants: Map.of_pairs(priorities) }, max_wait)
 }
 
-fn Backlog.hear(edit self, lines: [Text], talker: Int = 0, time: Duration = 0s) {
-  _ = @offer(device_id(talker), report_of(lines), at(time))
+fn Backlog.hear(edit self, lines: [Text], sender: Int = 0, time: Duration = 0s) {
+  _ = @offer(open_sender(sender), report_of(lines), at(time))
 }
 
 // Sends everything as fast as the line allows, beginning at `start`.
@@ -51,9 +51,9 @@ test "a newer reading takes a stale one's place in the line" {
   expect backlog.drain() == [nmea("SDDPT,3.95"), nmea("GPWPL,1")]
 }
 
-test "one instrument's reading doesn't replace another's" {
+test "one connection's reading doesn't replace another's" {
   var backlog = new_backlog()
-  for talker in 0..2 { backlog.hear([nmea("SDDPT,{talker}")], talker) }
+  for sender in 0..2 { backlog.hear([nmea("SDDPT,{sender}")], sender) }
 
   expect backlog.drain() == [nmea("SDDPT,0"), nmea("SDDPT,1")]
 }
@@ -129,7 +129,7 @@ type PartCount = Int where 2 <= it <= 9
 test "a report that's too long makes no difference to what's sent" (seed: u64, total: PartCount) {
   var without = new_backlog()
   without.hear(satellites(2, "short"))
-  for talker in 0..2 { without.hear_drawn(seed +% u64(talker), ["WPL", "ALR"], 0s) }
+  for sender in 0..2 { without.hear_drawn(seed +% u64(sender), ["WPL", "ALR"], 0s) }
   var cluttered = copy without
   cluttered.hear(satellites(total, "x".repeat(460)))
   expect cluttered.drain() == without.drain()
@@ -152,12 +152,12 @@ test "a reading expires after thirty seconds, and nothing else does" {
   expect later.drain(start: 30001ms) == [nmea("GPWPL,1")]
 }
 
-test "a talker doesn't lose its turns to its expired readings" {
+test "a sender doesn't lose its turns to its expired readings" {
   alarm = padded("RAALR", 40)
   var backlog = new_backlog()
   for target in 0..100 { backlog.hear([padded("RATTM,{target}", 50)]) }
   backlog.hear([alarm])
-  for i in 0..100 { backlog.hear([padded("GPWPL,{i}", 50)], talker: 1) }
+  for i in 0..100 { backlog.hear([padded("GPWPL,{i}", 50)], sender: 1) }
   expect backlog.drain(start: 31s).find(alarm) == 0
 }
 
@@ -167,24 +167,24 @@ test "expired readings don't take an alarm's room" {
   backlog.hear([alarm])
   for target in 0..120 { backlog.hear([padded("RATTM,{target}", 512)]) }
   for i in 0..10 {
-    backlog.hear([padded("GPWPL,{i}", 512)], talker: 1, time: 31s)
+    backlog.hear([padded("GPWPL,{i}", 512)], sender: 1, time: 31s)
   }
 
   expect backlog.drain(start: 31s).has(alarm)
 }
 
-// Hears up to 120 sentences of these types from three talkers. They fit in one priority.
+// Hears up to 120 sentences of these types from three senders. They fit in one priority.
 fn Backlog.hear_drawn(edit self, seed: u64, kinds: [Str], time: Duration) {
   var rng = random.new(seed)
   for i in 0..rng.below(121) {
     line = padded("II{kinds[rng.below(kinds.size)]},{i}", 20 + rng.below(490))
-    @hear([line], talker: rng.below(3), time: time)
+    @hear([line], sender: rng.below(3), time: time)
   }
 }
 
 test "readings that have expired make no difference to what's sent" (early: u64, late: u64) {
   var without = new_backlog()
-  for talker in 0..3 { without.hear([padded("IIALR", 40)], talker) }
+  for sender in 0..3 { without.hear([padded("IIALR", 40)], sender) }
   var cluttered = copy without
   cluttered.hear_drawn(early, ["TTM", "DPT"], 0s)
 
@@ -197,7 +197,7 @@ test "a long sentence of low priority can't make readings expire" {
   var backlog = Backlog.new(Choice { ..new_backlog().chosen, rate: 5 })
   backlog.hear([padded("GPTXT,1,1,01", 512)])
   expect backlog.next(at(0s)) is not none and backlog.free_at() > at(80s)
-  for talker in 1..3 { backlog.hear([nmea("SDDPT,{talker}")], talker) }
+  for sender in 1..3 { backlog.hear([nmea("SDDPT,{sender}")], sender) }
   expect backlog.drain() == [nmea("SDDPT,1"), nmea("SDDPT,2")]
 }
 
@@ -253,7 +253,7 @@ test "a reading takes its stale one's place only if that's within the limit" {
 // The line is fast enough for all the late reports, which often wouldn't fit beside the early ones.
 test "reports that are past the limit make no difference to what's sent" (early: u64, late: u64) {
   var without = Backlog.new(Choice { ..choice_of([("other", 5)]), rate: 100_000 }, 2s)
-  for talker in 0..3 { without.hear([call], talker) }
+  for sender in 0..3 { without.hear([call], sender) }
   var cluttered = copy without
   cluttered.hear_drawn(early, ["TTM", "DPT", "WPL", "ALR"], 0s)
 
@@ -274,7 +274,7 @@ test "a listener that keeps repeating its choice still gets a long report" {
   long = satellites(20, "a")
   var backlog = new_backlog(), sent = List<Text>()
   backlog.hear(long)
-  for i in 0..100 { backlog.hear([padded("GPWPL,{i}", 50)], talker: 1) }
+  for i in 0..100 { backlog.hear([padded("GPWPL,{i}", 50)], sender: 1) }
   for _ in 0..20 {
     _ = backlog.choose(new_backlog().chosen, at(0s))
     sent.push(text_of(backlog.next(max(at(0s), backlog.free_at())) else break))
@@ -283,9 +283,9 @@ test "a listener that keeps repeating its choice still gets a long report" {
   expect sent.has(long.join(""))
 }
 
-test "a choice doesn't change which of two talkers' calls is next" {
+test "a choice doesn't change which of two senders' calls is next" {
   var backlog = new_backlog()
-  for i, talker in [0, 1, 1, 1, 0, 0] { backlog.hear([padded("CDDSC,{i}", 50)], talker) }
+  for i, sender in [0, 1, 1, 1, 0, 0] { backlog.hear([padded("CDDSC,{i}", 50)], sender) }
   for _ in 0..2 {
     expect backlog.next(max(at(0s), backlog.free_at())) is not none
   }

@@ -1,8 +1,8 @@
 // A group of types that displays take from one port at a time, and the choice of that port. It's
 // made by how healthy the ports are, which the reports of the group's first type, its key, show.
-import ./device { PortId }
 import ./readings
 import ./report { Report }
+import ./sender { PortId }
 import ./sentence { Sentence }
 
 pub type GroupType = Text where readings.is_always_reading(it)

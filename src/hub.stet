@@ -3,9 +3,9 @@
 import tasks
 import ./backlog { Backlog, has_moved_to_ended, is_cleared, is_offered, is_updated }
 import ./choice { Choice }
-import ./device { DeviceId, PortId }
 import ./group { Group, Rule }
 import ./report { Report }
+import ./sender { ConnectionId, PortId, Sender }
 import ./waiting { MaxWait, Waiting }
 
 pub shared port Hub = Devices {
@@ -22,24 +22,24 @@ pub shared port Hub = Devices {
 
 pub type Devices {
   groups: List<Group>,
-  backlogs: Map<DeviceId, Backlog> = Map(),
-  unwarned: Map<DeviceId, Text> = Map(),  // Each has its port's name, until it loses a long report.
+  backlogs: Map<ConnectionId, Backlog> = Map(),
+  // Each has its port's name, until it loses a long report.
+  unwarned: Map<ConnectionId, Text> = Map(),
   next_id: Size = 0,
 }
-  claim every id, _ in @backlogs { id.number >= 0 }
   // Nobody is waiting to be sent their own sentence.
-  claim every id, backlog in @backlogs { backlog.has_none_from(id) }
+  claim every id, backlog in @backlogs { backlog.has_none_from(:open(id)) }
   // All that waits of a group's types came from its active port.
   claim every _, backlog in @backlogs { has_only_allowed(backlog, @groups) }
 
 spec fn has_only_allowed(backlog: Backlog, groups: [Group]) -> Bool {
   every item: Waiting {
-    if backlog.holds(item) { is_allowed(groups, item.source.port, item.report) }
+    if backlog.holds(item) { is_allowed(groups, item.sender.port(), item.report) }
   }
 }
 
 // Returns whether the report's type is in no group, or else its group's active port is this one.
-spec fn is_allowed(groups: [Group], port: PortId, report: Report) -> Bool {
+spec fn is_allowed(groups: [Group], port: PortId?, report: Report) -> Bool {
   index = group_of(groups, report) else return true
   groups[index].source().port == port
 }
@@ -48,8 +48,8 @@ spec fn group_of(groups: [Group], report: Report) -> Int? {
   groups.find_where(group => group.rule.has(report.kind()))
 }
 
-spec fn keeps_others(earlier: Devices, id: DeviceId, later: Devices) -> Bool {
-  later.groups == earlier.groups and every other: DeviceId {
+spec fn keeps_others(earlier: Devices, id: ConnectionId, later: Devices) -> Bool {
+  later.groups == earlier.groups and every other: ConnectionId {
     other == id or identical(later.backlogs.get(other), earlier.backlogs.get(other))
   }
 }
@@ -59,21 +59,22 @@ pub fn new(take groups: List<Group> = []) -> Devices { Devices { groups } }
 const output_added = tasks.Notify.new()
 
 // Returns what's woken when the device has something new to be sent.
-pub fn output_added_for(id: DeviceId) -> tasks.Notify { output_added.derive(id.number) }
+pub fn output_added_for(id: ConnectionId) -> tasks.Notify { output_added.derive(id.number) }
 
 // However a connection ends, its Membership is dropped, and that removes the device.
-pub unique type Membership { pub readonly id: DeviceId } cleanup Hub.leave(id, Clock.monotonic())
+pub unique type Membership { pub readonly id: ConnectionId }
+  cleanup Hub.leave(id, Clock.monotonic())
 
-fn Devices.new_id(edit self, port: PortId) -> DeviceId {
-  claim result == DeviceId { port, number: old @next_id } and @next_id > old @next_id
+fn Devices.new_id(edit self, port: PortId) -> ConnectionId {
+  claim result == ConnectionId { port, number: old @next_id } and @next_id > old @next_id
 
   @next_id += 1
-  DeviceId { port, number: @next_id - 1 }
+  ConnectionId { port, number: @next_id - 1 }
 }
 
 fn Devices.join(
   edit self,
-  id: DeviceId,
+  id: ConnectionId,
   port_name: Str,
   take chosen: Choice,
   max_wait: MaxWait,
@@ -81,13 +82,13 @@ fn Devices.join(
   claim not (old @backlogs).has(result.id) and keeps_others(old self, result.id, self)
   claim identical(@backlogs.get(result.id), Backlog.new(old chosen, max_wait)) and result.id == id
 
-  if id.number < 0 or @backlogs.has(id) { panic("a new id joins once") }
+  if @backlogs.has(id) { panic("a new id joins once") }
   @backlogs[id] = Backlog.new(chosen, max_wait)
   @unwarned[id] = port_name
   Membership { id }
 }
 
-fn Devices.leave(edit self, id: DeviceId, now: MonotonicTime) {
+fn Devices.leave(edit self, id: ConnectionId, now: MonotonicTime) {
   claim not @backlogs.has(id) and @groups == old @groups
 
   // Whatever it left waiting now counts as its port's ended connections'.
@@ -97,7 +98,6 @@ fn Devices.leave(edit self, id: DeviceId, now: MonotonicTime) {
       or (@backlogs.get(other) is some(later) and has_moved_to_ended(earlier, id, now, later))
   }
 
-  if id.has_ended() { panic("only a connection leaves") }
   if @backlogs.swap_remove(id) is none { return }
   @unwarned.swap_remove(id)
   for _, edit backlog in @backlogs { backlog.move_to_ended(id, now) }
@@ -109,15 +109,15 @@ pub type Outcome = passed_on | standby | unlisted
 // Passes a report on, unless it's of a group's type and its port isn't then the active one.
 fn Devices.publish(
   edit self,
-  source: DeviceId,
+  from: ConnectionId,
   report: Frozen<Report>,
   now: MonotonicTime,
 ) -> Outcome {
-  claim (result is :passed_on) == is_allowed(@groups, source.port, report)
+  claim (result is :passed_on) == is_allowed(@groups, from.port, report)
 
   // A report that's in no group changes none, and is passed on whichever ports are active.
   claim if group_of(old @groups, report) is some(index) {
-    is_heard(old @groups, index, source.port, report, now, @groups)
+    is_heard(old @groups, index, from.port, report, now, @groups)
   } else {
     @groups == old @groups and result is :passed_on
   }
@@ -127,7 +127,7 @@ fn Devices.publish(
     @backlogs.get(id) is some(later) and any told: Backlog {
       is_told(earlier, id, switched(old @groups, report, @groups), now, told)
         and if result is :passed_on {
-          is_published(told, id, source, report, now, later)
+          is_published(told, id, :open(from), report, now, later)
         } else {
           identical(later, told)
         }
@@ -135,14 +135,14 @@ fn Devices.publish(
   }
 
   if @groups.find_where(group => group.rule.has(report.kind())) is some(index) {
-    @count(index, source.port, report, now)
+    @count(index, from.port, report, now)
     group = @groups[index]
-    if group.source().port != source.port {
-      return if group.rule.rank_of(source.port) is none { :unlisted } else { :standby }
+    if group.source().port != from.port {
+      return if group.rule.rank_of(from.port) is none { :unlisted } else { :standby }
     }
   }
 
-  @pass_on(source, report, now)
+  @pass_on(:open(from), report, now)
   :passed_on
 }
 
@@ -170,7 +170,7 @@ spec fn switched(earlier: [Group], report: Report, later: [Group]) -> Group? {
 // A switch drops just its group's reports, and then its notice is published like any other report.
 spec fn is_told(
   earlier: Backlog,
-  listener: DeviceId,
+  listener: ConnectionId,
   switched_group: Group?,
   now: MonotonicTime,
   later: Backlog,
@@ -178,8 +178,7 @@ spec fn is_told(
   after = switched_group else return identical(later, earlier)
   any cleared: Backlog {
     is_cleared(earlier, after.rule, cleared) and any notice: Frozen<Report> {
-      notice.kind() == "TXT"
-        and is_published(cleared, listener, device.hub_itself, notice, now, later)
+      notice.kind() == "TXT" and is_published(cleared, listener, :hub, notice, now, later)
     }
   }
 }
@@ -203,18 +202,18 @@ fn Devices.count(edit self, index: Size, port: PortId, report: Report, now: Mono
 
   // What's left is still allowed, since the switch makes no difference to other types.
   prove every item: Waiting {
-    is_allowed(@groups, item.source.port, item.report)
-        == is_allowed(old @groups, item.source.port, item.report)
+    is_allowed(@groups, item.sender.port(), item.report)
+        == is_allowed(old @groups, item.sender.port(), item.report)
       or @groups[index].rule.has(item.report.kind())
   }
 
   // A group has only readings, so none can stop a notice.
   prove every each in @groups { not each.rule.has(notice.kind()) }
-  @pass_on(device.hub_itself, notice, now)
+  @pass_on(:hub, notice, now)
 }
 
-fn drop_group(edit backlogs: Map<DeviceId, Backlog>, rule: Rule) {
-  claim every id: DeviceId { backlogs.has(id) == (old backlogs).has(id) }
+fn drop_group(edit backlogs: Map<ConnectionId, Backlog>, rule: Rule) {
+  claim every id: ConnectionId { backlogs.has(id) == (old backlogs).has(id) }
   claim every id, earlier in old backlogs {
     backlogs.get(id) is some(later) and is_cleared(earlier, rule, later)
   }
@@ -228,12 +227,12 @@ fn drop_group(edit backlogs: Map<DeviceId, Backlog>, rule: Rule) {
   for _, edit backlog in backlogs { backlog.drop_group(rule) }
 }
 
-// Offers a report to every device but the one that it came from. What it outdates is dropped for
-// that one too.
-fn Devices.pass_on(edit self, source: DeviceId, report: Frozen<Report>, now: MonotonicTime) {
-  proved require is_allowed(@groups, source.port, report)
+// Offers a report to every connection but the one that it came from. What it outdates is dropped
+// for that one too.
+fn Devices.pass_on(edit self, sender: Sender, report: Frozen<Report>, now: MonotonicTime) {
+  proved require is_allowed(@groups, sender.port(), report)
   claim every id, earlier in old @backlogs {
-    @backlogs.get(id) is some(later) and is_published(earlier, id, source, report, now, later)
+    @backlogs.get(id) is some(later) and is_published(earlier, id, sender, report, now, later)
   }
 
   claim @groups == old @groups
@@ -244,13 +243,13 @@ fn Devices.pass_on(edit self, source: DeviceId, report: Frozen<Report>, now: Mon
         and if _rest.has(other) {
           identical(later, earlier)
         } else {
-          is_published(earlier, other, source, report, now, later)
+          is_published(earlier, other, sender, report, now, later)
         }
     }
 
-    if id == source {
-      _ = backlog.drop_outdated(source, report)
-    } else if backlog.offer(source, report, now) {
+    if sender == :open(id) {
+      _ = backlog.drop_outdated(sender, report)
+    } else if backlog.offer(sender, report, now) {
       output_added_for(id).wake_all()
     } else if backlog.is_too_long(report) {
       warn_once(edit @unwarned, id, report)
@@ -260,42 +259,42 @@ fn Devices.pass_on(edit self, source: DeviceId, report: Frozen<Report>, now: Mon
 
 spec fn is_published(
   earlier: Backlog,
-  listener: DeviceId,
-  source: DeviceId,
+  listener: ConnectionId,
+  sender: Sender,
   report: Frozen<Report>,
   now: MonotonicTime,
   later: Backlog,
 ) -> Bool {
-  if listener == source { return is_updated(earlier, source, report, later) }
-  is_offered(earlier, source, report, now, later)
+  if sender == :open(listener) { return is_updated(earlier, sender, report, later) }
+  is_offered(earlier, sender, report, now, later)
 }
 
-fn warn_once(edit unwarned: Map<DeviceId, Text>, id: DeviceId, dropped: Report) {
+fn warn_once(edit unwarned: Map<ConnectionId, Text>, id: ConnectionId, dropped: Report) {
   port_name = unwarned.swap_remove(id) else return
   kind = dropped.kind().utf8_lossy()
   Log.line("dropped a multipart {kind} report that's too long for a listener on {port_name}")
 }
 
-fn Devices.choose(edit self, id: DeviceId, take chosen: Choice, now: MonotonicTime) {
+fn Devices.choose(edit self, id: ConnectionId, take chosen: Choice, now: MonotonicTime) {
   claim keeps_others(old self, id, self) and Backlog.choose.calls.size == 1
   claim before Backlog.choose(_, given, time) { identical(given, old chosen) and time == now }
 
   if @backlog_of(id).choose(chosen, now) is some(dropped) { warn_once(edit @unwarned, id, dropped) }
 }
 
-fn Devices.answer(edit self, id: DeviceId, reply: Frozen<Report>) {
+fn Devices.answer(edit self, id: ConnectionId, reply: Frozen<Report>) {
   claim keeps_others(old self, id, self)
 
   @backlog_of(id).answer(reply)
 }
 
-fn Devices.has_waiting(self, id: DeviceId) -> Bool { not @backlog_of(id).is_empty() }
+fn Devices.has_waiting(self, id: ConnectionId) -> Bool { not @backlog_of(id).is_empty() }
 
-fn Devices.free_at(self, id: DeviceId) -> MonotonicTime { @backlog_of(id).free_at() }
+fn Devices.free_at(self, id: ConnectionId) -> MonotonicTime { @backlog_of(id).free_at() }
 
 fn Devices.next(
   edit self,
-  id: DeviceId,
+  id: ConnectionId,
   now: MonotonicTime,
   unacknowledged: Int,
 ) -> Frozen<Report>? {
@@ -309,13 +308,13 @@ fn Devices.next(
     earlier.owes_reply() or any item: Waiting {
       earlier.holds(item)
         and item.report == report
-        and is_allowed(@groups, item.source.port, report)
+        and is_allowed(@groups, item.sender.port(), report)
     }
   }
 
   @backlog_of(id).next(now, unacknowledged)
 }
 
-fn Devices.backlog_of(self, id: DeviceId) -> edit Backlog {
+fn Devices.backlog_of(self, id: ConnectionId) -> edit Backlog {
   @backlogs.get(id) else panic("a device stays until its Membership is dropped")
 }

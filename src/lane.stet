@@ -1,9 +1,9 @@
-// One talker's reports that wait for one listener at one priority, and their order. A reading is
-// stale once a newer one of its subject has come.
+// The reports that wait for one listener at one priority, from one sender or from all of a port's
+// ended connections. A reading is stale once a newer one of its subject has come.
 part proofs/lane
 
-import ./device { DeviceId }
 import ./report { Report }
+import ./sender { LaneId }
 import ./waiting { MaxWait, Waiting }
 
 // This is the room that the lanes at one priority share. The largest report fits in it, and a 4800
@@ -13,15 +13,15 @@ pub const capacity = 64 << 10
 // `size` is the bytes that are waiting. `credit` is the bytes of the line that the lane has earned
 // and not yet spent. It pays before it sends, so an empty lane owes nothing and can be removed.
 pub type Lane {
-  pub readonly source: DeviceId,
+  pub readonly id: LaneId,
   pub readonly distress: Deque<Waiting> = Deque(),  // These are sent first, and lost last.
   pub readonly ordinary: Deque<Waiting> = Deque(),
   pub readonly size: Int = 0,
   pub credit: u32 = 0,
 }
   claim @size == bytes_in(@distress.items()) + bytes_in(@ordinary.items())
-  claim every item in @distress { item.source == @source and item.report.is_distress }
-  claim every item in @ordinary { item.source == @source and not item.report.is_distress }
+  claim every item in @distress { item.lane_id() == @id and item.report.is_distress }
+  claim every item in @ordinary { item.lane_id() == @id and not item.report.is_distress }
   claim has_nothing_stale(@ordinary.items())
 
 // Returns what's waiting, in the order in which it would be sent.
@@ -49,7 +49,7 @@ pub spec fn has_distress_first(queue: [Waiting]) -> Bool {
 
 pub spec fn bytes_in(items: [Waiting]) -> Int { items.sum(item => Int(item.report.size)) }
 
-pub fn Lane.new(source: DeviceId, credit: u32 = 0) -> Lane { Lane { source, credit } }
+pub fn Lane.new(id: LaneId, credit: u32 = 0) -> Lane { Lane { id, credit } }
 
 // Returns what's waiting, in the order in which it would be sent.
 pub fn Lane.contents(self) -> List<Waiting> {
@@ -96,7 +96,7 @@ pub fn Lane.find_stale(self, fresh: Report) -> Size? {
 pub fn Lane.remove_stale(edit self, index: Size) -> Waiting {
   require index < @ordinary.size and 0 <= @size <= capacity
   claim result == (old @ordinary)[index] and @size == old @size - result.report.size and @size >= 0
-  claim @source == old @source and @distress.items() == (old @distress).items()
+  claim @id == old @id and @distress.items() == (old @distress).items()
   claim @ordinary.items() == (old @ordinary).items()[..index] + (old @ordinary).items()[index + 1..]
   claim every item in @items() {
     (old self).items().has(item) and not is_replaced_by(item, result)
@@ -113,10 +113,10 @@ pub fn Lane.remove_stale(edit self, index: Size) -> Waiting {
 // never reach the front.
 pub fn Lane.add(edit self, waiting: Waiting) {
   require 0 <= @size <= capacity
-  proved require waiting.source == @source
+  proved require waiting.lane_id() == @id
   spec added = as_queued((old self).items(), waiting)
   claim @items() == joined((old self).items(), waiting)
-  claim @source == old @source and @items().has(added) and @size <= old @size + waiting.report.size
+  claim @id == old @id and @items().has(added) and @size <= old @size + waiting.report.size
   claim every item in @items() { item == added or (old self).items().has(item) }
 
   // Only a reading of the same subject gives way.
@@ -138,7 +138,7 @@ pub fn Lane.add(edit self, waiting: Waiting) {
   }
 }
 
-// Returns a talker's queue once a report has taken its stale one's place, or else joined the back.
+// Returns a lane's queue once a report has taken its stale one's place, or else joined the back.
 // A distress report goes behind only the other distress reports.
 pub spec fn joined(queue: [Waiting], fresh: Waiting) -> [Waiting] {
   claim result.has(as_queued(queue, fresh))
@@ -160,9 +160,9 @@ pub spec fn as_queued(queue: [Waiting], fresh: Waiting) -> Waiting {
 
 pub fn Lane.insert_by_arrival(edit self, waiting: Waiting) {
   require @size <= capacity
-  proved require waiting.source == @source,
+  proved require waiting.lane_id() == @id,
     every item in @items() { not is_replaced_by(item, waiting) }
-  claim @source == old @source and @size == old @size + waiting.report.size
+  claim @id == old @id and @size == old @size + waiting.report.size
   claim every item: Waiting {
     @items().has(item) == (item == waiting or (old self).items().has(item))
   }
@@ -183,7 +183,7 @@ pub spec fn Removal.order(self, queue: [Waiting]) -> [Waiting] {
 pub fn Lane.remove(edit self, removal: Removal) -> Waiting {
   proved require @items().size > 0
   claim removal.order((old self).items()) == [result] + removal.order(@items())
-  claim @source == old @source and result.source == @source
+  claim @id == old @id and result.lane_id() == @id
   claim @size == old @size - result.report.size and @size >= 0
 
   is_distress = match removal {
@@ -196,7 +196,7 @@ pub fn Lane.remove(edit self, removal: Removal) -> Waiting {
   waiting
 }
 
-// Returns a talker's reports in the order in which it would lose them for room.
+// Returns a lane's reports in the order in which it would lose them for room.
 pub spec fn in_losing_order(queue: [Waiting]) -> [Waiting] {
   ordinary_in(queue) + distress_in(queue)
 }
@@ -228,7 +228,7 @@ pub fn Lane.first_expiry(self, max_wait: MaxWait) -> MonotonicTime {
 // Drops the ordinary reports that pass the test. The distress reports all stay.
 pub fn Lane.drop_ordinary(edit self, is_dropped: fn(Waiting) -> Bool) {
   require @size <= capacity
-  claim @source == old @source and @items() == less_ordinary((old self).items(), is_dropped)
+  claim @id == old @id and @items() == less_ordinary((old self).items(), is_dropped)
   claim 0 <= @size <= old @size
 
   proof filter_all(@distress.items(), item => item.report.is_distress or not is_dropped(item))

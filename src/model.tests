@@ -1,5 +1,5 @@
-// A slow, plain model of the rules in NOTES.md, which says what each listener may be sent next. It
-// shares no code with the hub and parses nothing: each Line comes with what it means.
+// A slow, plain model of the rules in README.md and NOTES.md, which says what each listener may be
+// sent next. It shares no code with the hub and parses nothing: each Line comes with what it means.
 import ./samples { at, nmea }
 
 // A part's series is its address and its `id`. `count` is the satellites in view, if it gives them.
@@ -42,7 +42,7 @@ fn Setting.admit(self, lines: [Line]) -> Int? {
 }
 
 data Entry {
-  source: Int,
+  sender: Int,
   port: Int,
   serial: Int,  // This counts the reports that the hub has heard. A reading has its stale one's.
   lines: List<Line>,
@@ -55,15 +55,15 @@ data Entry {
 
 fn Entry.is_distress(self) -> Bool { @lines[0].is_distress }
 
-// An instrument is an open connection, or all of a port's ended ones.
-type Instrument = open(Int) | ended_on(Int)
+// An open connection has a share of the line and the room, and so do all of a port's ended ones.
+type Share = open(Int) | ended_on(Int)
 
-fn Entry.instrument(self) -> Instrument {
-  if @has_ended { :ended_on(@port) } else { :open(@source) }
+fn Entry.share(self) -> Share {
+  if @has_ended { :ended_on(@port) } else { :open(@sender) }
 }
 
 fn Entry.is_rival_of(self, other: Entry) -> Bool {
-  @subject is not none and @subject == other.subject and @instrument() == other.instrument()
+  @subject is not none and @subject == other.subject and @share() == other.share()
 }
 
 type Device {
@@ -120,7 +120,7 @@ fn Group.count(edit self, key: KeyReport) {
   }
 }
 
-// The rules don't say who loses when two talkers have the most waiting. Where that matters, or it
+// The rules don't say who loses when two senders have the most waiting. Where that matters, or it
 // can't tell whose report was sent, the model `is_undecided`, and can say no more about the run.
 pub type Model {
   devices: List<Device>,
@@ -157,13 +157,13 @@ pub fn Model.reconnect(edit self, device: Int, port: Int, setting: Setting, now:
   for edit listener in @devices {
     listener.drop_expired(now)
     for edit entry in listener.waiting {
-      if entry.source == ended { entry.has_ended = true }
+      if entry.sender == ended { entry.has_ended = true }
     }
 
     readings = listener.waiting.filter(entry => entry.subject is not none)
     listener.waiting = listener.waiting.filter_map(entry => {
       rivals = readings.filter(other => other.is_rival_of(entry))
-      if rivals.any(other => other.source > entry.source) { return none }
+      if rivals.any(other => other.sender > entry.sender) { return none }
       Entry { ..entry, serial: rivals.map(other => other.serial).min() else entry.serial }
     })
   }
@@ -205,10 +205,10 @@ fn Model.switch(edit self, types: [Text], port: Int, now: MonotonicTime) {
   }
 
   notice = Line { talker: "MX", kind: "TXT", fields: "01,01,01,{types[0]} from {port}" }
-  @pass_on(source: -1, port: -1, lines: [notice], now: now)
+  @pass_on(sender: -1, port: -1, lines: [notice], now: now)
 }
 
-fn Model.pass_on(edit self, source: Int, port: Int, lines: [Line], now: MonotonicTime) {
+fn Model.pass_on(edit self, sender: Int, port: Int, lines: [Line], now: MonotonicTime) {
   line = lines[0]
   text = lines.map(each => each.text()).join("")
   subject = line.subject.map(detail => "{line.talker}{line.kind} {detail}")
@@ -218,17 +218,17 @@ fn Model.pass_on(edit self, source: Int, port: Int, lines: [Line], now: Monotoni
     var serial = @heard
     if subject is not none and not listener.setting.is_too_long(lines) {
       for index, each in reverse copy listener.waiting {
-        if each.subject != subject or each.port != port or each.source > source { continue }
-        if each.has_ended or each.source == source { serial = min(serial, each.serial) }
+        if each.subject != subject or each.port != port or each.sender > sender { continue }
+        if each.has_ended or each.sender == sender { serial = min(serial, each.serial) }
         if each.has_ended { _ = listener.waiting.remove(index) }
       }
     }
 
-    if listener.connection == source { continue }
+    if listener.connection == sender { continue }
     priority = listener.setting.admit(lines) else continue
     since = max(now, listener.free_at)
-    entry = Entry { source, port, serial, lines, text, subject, since, priority }
-    stale = listener.waiting.find_where(each => each.source == source and each.subject == subject)
+    entry = Entry { sender, port, serial, lines, text, subject, since, priority }
+    stale = listener.waiting.find_where(each => each.sender == sender and each.subject == subject)
     if subject is not none and stale is some(index) {
       listener.waiting[index] = entry
     } else {
@@ -260,19 +260,17 @@ fn Device.assemble(edit self, line: Line, now: MonotonicTime) -> List<Line>? {
   if latest.size == part.total { latest.map(((each, _)) => each) } else { none }
 }
 
-// Returns false if it's unclear who has to lose, as when two talkers are within `margin` bytes.
+// Returns false if it's unclear who has to lose, as when two senders are within `margin` bytes.
 fn Device.make_room(edit self, priority: Int, margin: Int) -> Bool {
   loop {
-    var sizes = Map<Instrument, Int>()
+    var sizes = Map<Share, Int>()
     for entry in @waiting {
-      if entry.priority == priority {
-        sizes.get_or_insert(entry.instrument(), 0) += entry.text.size
-      }
+      if entry.priority == priority { sizes.get_or_insert(entry.share(), 0) += entry.text.size }
     }
 
     if sizes.values().sum() <= 65_536 { return true }
     most = sizes.values().max() else 0
-    [loser] = sizes.keys().filter(source => sizes[source] >= most - margin) else return false
+    [loser] = sizes.keys().filter(share => sizes[share] >= most - margin) else return false
     queue = @queue_of(loser, priority)
     _ = @waiting.remove(queue.first_where(i => not @waiting[i].is_distress()) else queue[0])
   }
@@ -287,7 +285,7 @@ pub fn Model.choose(edit self, device: Int, setting: Setting, now: MonotonicTime
     .sorted_by(entry => entry.priority)
     .filter_map(entry => { Entry { ..entry, priority: try setting.admit(entry.lines) } })
 
-  // The hub moves reports one at a time, so which talker has the most can change as it goes.
+  // The hub moves reports one at a time, so which sender has the most can change as it goes.
   for priority in 1..=9 {
     if not listener.make_room(priority, margin: 16_384) { @is_undecided = true }
   }
@@ -306,9 +304,9 @@ pub fn Model.check_sent(edit self, device: Int, received: Str, now: MonotonicTim
       return none
     }
 
-    // Any of these may go, since level.tests checks how talkers take turns.
+    // Any of these may go, since level.tests checks how senders take turns.
     matching = due.filter(i => received.starts_with(listener.waiting[i].text))
-    if matching.size > 1 { @is_undecided = true }  // Two talkers said the same thing.
+    if matching.size > 1 { @is_undecided = true }  // Two senders said the same thing.
     index = matching.first() else due[0]
     Entry { text: chosen, lines: its_lines, .. } = listener.waiting.remove(index)
     text = chosen
@@ -325,22 +323,21 @@ pub fn Model.check_sent(edit self, device: Int, received: Str, now: MonotonicTim
   text.size
 }
 
-// Returns where a talker's reports at one priority are, in the order in which they're due.
-fn Device.queue_of(self, source: Instrument, priority: Int) -> List<Int> {
+// Returns where a sender's reports at one priority are, in the order in which they're due.
+fn Device.queue_of(self, share: Share, priority: Int) -> List<Int> {
   var distress = List<Int>(), others = List<Int>()
   for index, entry in @waiting {
-    if entry.instrument() != source or entry.priority != priority { continue }
+    if entry.share() != share or entry.priority != priority { continue }
     if entry.is_distress() { distress.push(index) } else { others.push(index) }
   }
 
-  if source is :ended_on(_) { others.sort_by(i => @waiting[i].serial) }
+  if share is :ended_on(_) { others.sort_by(i => @waiting[i].serial) }
   distress.sorted_by(i => @waiting[i].serial) + others
 }
 
-// Returns where each talker's first report is, at the highest priority that has any.
+// Returns where each sender's first report is, at the highest priority that has any.
 fn Device.due(self) -> List<Int> {
   highest = @waiting.map(entry => entry.priority).min() else return []
-  sources =
-    Set.of(@waiting.filter(entry => entry.priority == highest).map(entry => entry.instrument()))
-  sources.keys().map(source => @queue_of(source, highest)[0])
+  shares = Set.of(@waiting.filter(entry => entry.priority == highest).map(entry => entry.share()))
+  shares.keys().map(share => @queue_of(share, highest)[0])
 }

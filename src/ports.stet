@@ -6,9 +6,9 @@ import net
 import settings
 import system
 import ./choice { Choice, Wants }
-import ./device { PortId }
 import ./group { GroupType, Rule, Source, SourceName }
 import ./pace { BytesPerSecond }
+import ./sender { PortId }
 import ./waiting { MaxWait }
 
 pub data Options is cli.Cli {

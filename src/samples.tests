@@ -1,6 +1,6 @@
 // Sentences for the tests.
-import ./device { DeviceId, PortId }
 import ./report { Assembler, Report }
+import ./sender { ConnectionId, PortId, Sender }
 import ./sentence { Sentence }
 
 // Frames a body as a sentence with a good checksum. It shares no code with the parser.
@@ -57,7 +57,7 @@ pub fn ais_start(message_type: Int, mmsi: Int) -> Text {
   start
 }
 
-pub fn device_id(number: Int) -> DeviceId { DeviceId { port: PortId(0), number } }
+pub fn open_sender(number: Int) -> Sender { :open(ConnectionId { port: PortId(0), number }) }
 
 pub fn parsed(line: Str) -> Sentence { sentence.parse(line) else panic("a bad sample") }
 

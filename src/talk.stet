@@ -4,12 +4,12 @@ import net
 import tasks
 import server/listener { Connection }
 import ./collector { Collector }
-import ./device { DeviceId }
 import ./echoes { Echoes }
 import ./hub { Hub }
 import ./ports { Port }
 import ./report { Assembler, Report }
 import ./requests
+import ./sender { ConnectionId }
 import ./sentence { Piece, Sentence }
 
 pub const options: listener.Options = listener.Options {
@@ -23,7 +23,7 @@ pub const options: listener.Options = listener.Options {
 // What only this connection's task needs to know. A device that does something wrong does it many
 // times a second, so the flags see that each fault is logged once.
 type Session {
-  id: DeviceId,
+  id: ConnectionId,
   name: Text,
   collector: Collector = Collector.new(),
   echoes: Echoes = Echoes.new(),
@@ -32,7 +32,7 @@ type Session {
   has_been_unlisted: Bool = false,
 }
 
-pub fn handle_connection(edit connection: Connection, id: DeviceId, port: Port)
+pub fn handle_connection(edit connection: Connection, id: ConnectionId, port: Port)
     fails listener.EndReason {
   // A wait only flushes what `Connection.send` was given, which is nothing.
   claim never uses Net.write except [send_report, Connection.wait_for_more_input_or]
@@ -54,7 +54,7 @@ pub fn handle_connection(edit connection: Connection, id: DeviceId, port: Port)
     if listener.is_draining() { fail :draining }
     if session.wait(edit connection) is :input { session.read_piece(edit connection) }
 
-    // A busy talker's waits all end with :input, so look for output every time.
+    // A busy device's waits all end with :input, so look for output every time.
     session.send_next(connection)
   }
 }
@@ -102,8 +102,8 @@ fn Session.note_damage(edit self) {
 
 fn Session.hear(edit self, take good: Sentence, now: MonotonicTime) {
   // What's published is the device's own report, once, and never an echo.
-  claim before Hub.publish(source, whole, time) {
-    source == old @id
+  claim before Hub.publish(id, whole, time) {
+    id == old @id
       and time == now
       and whole.parts.last() == old good
       and not (old @echoes).is_echo(whole, now)

@@ -1,11 +1,11 @@
 // These tests drive Sessions and the real hub without sockets, so that they can pick exact times.
 import random
 import ./choice { Choice, Priority }
-import ./device { PortId }
 import ./group { Group, Rule, Source }
 import ./hub { Membership }
 import ./model { GroupSetting, Limits, Model, Setting }
 import ./samples { at, nmea, padded, text_of }
+import ./sender { PortId }
 import ./traffic { Step, Traffic, device_count, port_setting }
 
 const rates = [24, 480, 60]
@@ -62,7 +62,7 @@ fn Session.check_output(
 // Returns the model, which says whether it could follow the run to its end.
 fn check_run(steps: [Step], groups: [GroupSetting] = [], limits: Limits = Map()) -> Model {
   settings = List.filled_by(device_count, device => port_setting(device, rates))
-  var model = Model.new(settings, groups, limits), talkers = Traffic.new(rates), now = at(0s)
+  var model = Model.new(settings, groups, limits), chatter = Traffic.new(rates), now = at(0s)
   var devices =
     List.filled_by(device_count, port => plug_in(port, settings[port], limits.get(port)))
   for step in steps {
@@ -71,7 +71,7 @@ fn check_run(steps: [Step], groups: [GroupSetting] = [], limits: Limits = Map())
       devices[step.device] = plug_in(port, settings[port], limits.get(port))
     }
 
-    devices[step.device].say(talkers.play(step, edit model, now), now)
+    devices[step.device].say(chatter.play(step, edit model, now), now)
     for i, edit device in devices {
       device.session.check_output(i, edit model, now, now + step.pause)
     }
@@ -159,7 +159,7 @@ fn say_and_go(words: Str, now: MonotonicTime) {
   script.hang_up(now)
 }
 
-// The script says more after each report that goes out, so both instruments always have some
+// The script says more after each report that goes out, so both senders always have some
 // waiting.
 test "connecting again and again earns one share of a line, and no more or less" (seed: u64)
     with Hub = hub.new() {
@@ -179,7 +179,7 @@ test "connecting again and again earns one share of a line, and no more or less"
   }
 }
 
-test "connecting again and again takes no room from an instrument with less than half" (seed: u64)
+test "connecting again and again takes no room from a sender with less than half" (seed: u64)
     with Hub = hub.new() {
   var rng = random.new(seed)
   var display = plug_in(2, Setting { rate: 480, wants: [("other", 5)] })

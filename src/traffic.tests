@@ -40,12 +40,12 @@ pub data Step { device: Int, action: Action, pause: Duration }
 // Most pauses are short, so that reports pile up. The others straddle the limits of 5 and 30 s.
 const pauses = [0s, 0s, 0s, 0s, 0s, 0s, 0s, 0s, 0s, 30ms, 30ms, 400ms, 400ms, 2s, 5s, 6s, 31s]
 
-// Each seed has its own number of talkers and floods, so some runs are busy and some are quiet.
+// Each seed has its own number of senders and floods, so some runs are busy and some are quiet.
 pub fn draw(seed: u64, count: Size, rates: [Int]) -> List<Step> {
   var rng = random.new(seed), floods_left = rng.below(4)
-  talkers = 2 + rng.below(2)
+  senders = 2 + rng.below(2)
   List.filled_by(count, _ => {
-    device = rng.below(talkers)
+    device = rng.below(senders)
     topic = pick(edit rng, Topic.all)
     series = pick(edit rng, Series.all)
     action: Action = match rng.below(33) {
@@ -60,7 +60,7 @@ pub fn draw(seed: u64, count: Size, rates: [Int]) -> List<Step> {
       25 => :echo_reworded
       26..=27 => :choose(pick(edit rng, Taste.all), pick(edit rng, rates))
       28 => :reconnect(device)  // This is the port that it began on.
-      29 => :reconnect(rng.below(talkers))
+      29 => :reconnect(rng.below(senders))
       30..=31 if floods_left > 0 => :flood(pick(edit rng, [Topic.waypoint, :call]))
       else => :make_noise
     }

@@ -1,6 +1,6 @@
 // A report that waits for one listener, and when it expires.
-import ./device { DeviceId }
 import ./report { Report }
+import ./sender { LaneId, Sender }
 
 // A display shows a reading as current, so an old depth is worse than none.
 const shelf_life = 30s
@@ -9,12 +9,13 @@ const shelf_life = 30s
 pub type MaxWait = Duration?
 
 pub data Waiting {
-  source: DeviceId,
-  connection: Int,  // The number of the device that said it, which it keeps once that has ended.
+  sender: Sender,
   report: Frozen<Report>,
   since: MonotonicTime,
   arrival: Int,  // How many reports the listener was offered before this one, or its stale one.
 }
+
+pub fn Waiting.lane_id(self) -> LaneId { @sender.lane_id() }
 
 // Returns the last time at which the report is worth sending.
 pub fn Waiting.good_until(self, max_wait: MaxWait) -> MonotonicTime {

@@ -22,7 +22,7 @@ proof fn one_more_is_sorted(
     } else {
       prove wanted_at(index + 1, chosen, items + [fresh]) == wanted_at(index + 1, chosen, items)
       prove is_filled_from(earlier[index], wanted_at(index + 1, chosen, items))
-      prove every talker: DeviceId { level.queue_of(talker) == earlier[index].queue_of(talker) }
+      prove every lane_id: LaneId { level.queue_of(lane_id) == earlier[index].queue_of(lane_id) }
     }
   }
 }
@@ -34,15 +34,15 @@ proof fn one_more_fills(earlier: Level, items: [Waiting], fresh: Waiting, later:
     is_lost_after(items, fresh)
   claim is_filled_from(later, items + [fresh])
 
-  queue = earlier.queue_of(fresh.source)
-  prove every item in queue { items.has(item) and item.source == fresh.source }
+  queue = earlier.queue_of(fresh.lane_id())
+  prove every item in queue { items.has(item) and item.lane_id() == fresh.lane_id() }
   joins_last_to_lose(queue, fresh)
-  prove every talker: DeviceId {
-    owed = said_by(talker, items + [fresh])
-    kept = in_losing_order(later.queue_of(talker))
+  prove every lane_id: LaneId {
+    owed = in_lane(lane_id, items + [fresh])
+    kept = in_losing_order(later.queue_of(lane_id))
     kept == owed or (bytes_in(items + [fresh]) > 65_536 and is_rest_of(kept, owed))
   } by {
-    prove said_by(talker, items + [fresh]) == said_by(talker, items) + only_from(talker, fresh)
+    prove in_lane(lane_id, items + [fresh]) == in_lane(lane_id, items) + only_in(lane_id, fresh)
   }
 }
 
@@ -63,87 +63,87 @@ spec fn is_lost_after(items: [Waiting], fresh: Waiting) -> Bool {
   fresh.report.is_distress or every item in items { not item.report.is_distress }
 }
 
-proof fn ordinary_has_nothing_stale(items: [Waiting], talker: DeviceId) {
-  require has_nothing_stale(said_by(talker, items))
-  claim has_nothing_stale(said_by(talker, ordinary_in(items)))
+proof fn ordinary_has_nothing_stale(items: [Waiting], lane_id: LaneId) {
+  require has_nothing_stale(in_lane(lane_id, items))
+  claim has_nothing_stale(in_lane(lane_id, ordinary_in(items)))
 
   if items.last() is some(last) {
     earlier = items[..items.size - 1]
-    ordinary_has_nothing_stale(earlier, talker)
-    if last.source == talker and not last.report.is_distress {
-      prove every item in said_by(talker, ordinary_in(earlier)) {
-        said_by(talker, earlier).has(item)
+    ordinary_has_nothing_stale(earlier, lane_id)
+    if last.lane_id() == lane_id and not last.report.is_distress {
+      prove every item in in_lane(lane_id, ordinary_in(earlier)) {
+        in_lane(lane_id, earlier).has(item)
       }
 
-      prove every item in said_by(talker, earlier) {
+      prove every item in in_lane(lane_id, earlier) {
         not is_replaced_by(item, last) and not is_replaced_by(last, item)
       }
 
-      prove said_by(talker, ordinary_in(items)) == said_by(talker, ordinary_in(earlier)) + [last]
+      prove in_lane(lane_id, ordinary_in(items)) == in_lane(lane_id, ordinary_in(earlier)) + [last]
     }
   }
 }
 
-proof fn is_open_or_left(items: [Waiting], talker: DeviceId) {
-  claim if talker.has_ended() {
-    said_by(talker, left_in(items)) == said_by(talker, items)
+proof fn is_open_or_left(items: [Waiting], lane_id: LaneId) {
+  claim if lane_id is :ended_on(_) {
+    in_lane(lane_id, left_in(items)) == in_lane(lane_id, items)
   } else {
-    said_by(talker, open_in(items)) == said_by(talker, items)
+    in_lane(lane_id, open_in(items)) == in_lane(lane_id, items)
   }
 
-  if not items.is_empty() { is_open_or_left(items[..items.size - 1], talker) }
+  if not items.is_empty() { is_open_or_left(items[..items.size - 1], lane_id) }
 }
 
-proof fn moving_makes_none_stale(moved: [Waiting], items: [Waiting], talker: DeviceId) {
-  require is_moving_order(moved, items), has_nothing_stale(said_by(talker, items))
-  claim has_nothing_stale(said_by(talker, moved))
+proof fn moving_makes_none_stale(moved: [Waiting], items: [Waiting], lane_id: LaneId) {
+  require is_moving_order(moved, items), has_nothing_stale(in_lane(lane_id, items))
+  claim has_nothing_stale(in_lane(lane_id, moved))
 
   ordinary = ordinary_in(items)
   left = left_in(ordinary_in(moved))
-  ordinary_has_nothing_stale(items, talker)
-  is_open_or_left(ordinary, talker)
-  if talker.has_ended() {
-    prove said_by(talker, open_in(ordinary)).is_empty()
-    prove is_permutation(said_by(talker, left), said_by(talker, ordinary))
-    prove has_nothing_stale(said_by(talker, left))
+  ordinary_has_nothing_stale(items, lane_id)
+  is_open_or_left(ordinary, lane_id)
+  if lane_id is :ended_on(_) {
+    prove in_lane(lane_id, open_in(ordinary)).is_empty()
+    prove is_permutation(in_lane(lane_id, left), in_lane(lane_id, ordinary))
+    prove has_nothing_stale(in_lane(lane_id, left))
   } else {
-    prove said_by(talker, left).is_empty()
+    prove in_lane(lane_id, left).is_empty()
   }
 
-  prove has_nothing_stale(said_by(talker, open_in(ordinary) + left))
-  prove every item in said_by(talker, distress_in(moved)) { item.report.subject is none }
+  prove has_nothing_stale(in_lane(lane_id, open_in(ordinary) + left))
+  prove every item in in_lane(lane_id, distress_in(moved)) { item.report.subject is none }
 }
 
 spec fn replaces_none(items: [Waiting], fresh: Waiting) -> Bool {
   every item in items {
-    item.source != fresh.source or not is_replaced_by(item, fresh)
+    item.lane_id() != fresh.lane_id() or not is_replaced_by(item, fresh)
   }
 }
 
 proof fn replaces_none_before(items: [Waiting], index: Int) {
-  require 0 <= index < items.size, has_nothing_stale(said_by(items[index].source, items))
+  require 0 <= index < items.size, has_nothing_stale(in_lane(items[index].lane_id(), items))
   claim replaces_none(items[..index], items[index])
 }
 
 // Readings of one subject have one type, so they can't be waiting at two priorities.
-proof fn nothing_is_dropped(backlog: Backlog, count: Int, talker: DeviceId) {
+proof fn nothing_is_dropped(backlog: Backlog, count: Int, lane_id: LaneId) {
   require 0 <= count <= lowest_priority
 
-  spec items = said_by(talker, all_in(backlog.levels[..count]))
+  spec items = in_lane(lane_id, all_in(backlog.levels[..count]))
   claim has_nothing_stale(items)
   claim every item in items { (priority_in(backlog.chosen, item.report) else 10) <= count }
 
   if count > 0 {
-    nothing_is_dropped(backlog, count - 1, talker)
+    nothing_is_dropped(backlog, count - 1, lane_id)
     last = backlog.levels[count - 1]
-    higher = said_by(talker, all_in(backlog.levels[..count - 1]))
-    prove items == higher + last.queue_of(talker)
-    prove every item in last.queue_of(talker) {
+    higher = in_lane(lane_id, all_in(backlog.levels[..count - 1]))
+    prove items == higher + last.queue_of(lane_id)
+    prove every item in last.queue_of(lane_id) {
       last.holds(item) and priority_in(backlog.chosen, item.report) == count
     }
 
     prove every one in higher {
-      every other in last.queue_of(talker) {
+      every other in last.queue_of(lane_id) {
         not is_replaced_by(one, other) and not is_replaced_by(other, one)
       }
     } by {
@@ -164,8 +164,8 @@ proof fn sorting_invents_none(earlier: Backlog, moved: [Waiting], later: Backlog
   claim if later.holds(item) { earlier.holds(item) }
 
   if later.levels.find_where(level => level.holds(item)) is some(index) {
-    prove in_losing_order(later.levels[index].queue_of(item.source)).has(item)
-    prove said_by(item.source, wanted_at(index + 1, later.chosen, moved)).has(item)
+    prove in_losing_order(later.levels[index].queue_of(item.lane_id())).has(item)
+    prove in_lane(item.lane_id(), wanted_at(index + 1, later.chosen, moved)).has(item)
     prove moved.has(item)
     moving_invents_none(moved, all_in(earlier.levels))
     is_in_some_level(earlier.levels, item)
@@ -178,7 +178,7 @@ proof fn is_in_some_level(levels: [Level], item: Waiting) {
 
   if levels.last() is some(last) {
     if last.items().has(item) {
-      prove said_by(item.source, last.items()).has(item)
+      prove in_lane(item.lane_id(), last.items()).has(item)
     } else {
       is_in_some_level(levels[..levels.size - 1], item)
     }
@@ -192,7 +192,7 @@ proof fn arrived_earlier(backlog: Backlog, moved: [Waiting]) {
   prove every level in backlog.levels {
     every item in level.items() { item.arrival < backlog.arrivals }
   } by {
-    prove said_by(item.source, level.items()).has(item)
+    prove in_lane(item.lane_id(), level.items()).has(item)
     prove level.holds(item)
   }
 
@@ -216,8 +216,8 @@ proof fn only_the_old_expire(
 }
 
 proof fn three_are_told_apart(open: [Waiting], left: [Waiting], distress: [Waiting]) {
-  require every item in open { not item.report.is_distress and not item.source.has_ended() }
-  require every item in left { not item.report.is_distress and item.source.has_ended() }
+  require every item in open { not item.report.is_distress and item.sender is not :ended(_) }
+  require every item in left { not item.report.is_distress and item.sender is :ended(_) }
   require every item in distress { item.report.is_distress }
   claim distress_in(open + left + distress) == distress
   claim left_in(ordinary_in(open + left + distress)) == left
@@ -226,41 +226,41 @@ proof fn three_are_told_apart(open: [Waiting], left: [Waiting], distress: [Waiti
   prove left_in(open).is_empty() and left_in(left) == left
 }
 
-proof fn ending_invents_none(earlier: Level, id: DeviceId, later: Level, item: Waiting) {
+proof fn ending_invents_none(earlier: Level, id: ConnectionId, later: Level, item: Waiting) {
   require is_moved_to_ended(earlier, id, later)
   claim if later.holds(item) {
     any one: Waiting {
-      earlier.holds(one) and is_same_report(item, one) and is_own_or_ended(item, one)
+      earlier.holds(one) and is_same_report(item, one) and has_same_origin(item, one)
     }
   }
 
-  ended = device.ended_on(id.port)
+  ended = LaneId.ended_on(id.port)
   prove is_same_report(item, item)
-  prove every one in earlier.queue_of(ended) + earlier.queue_of(id) {
-    earlier.holds(one) and one.source.port == id.port
+  prove every one in earlier.queue_of(ended) + earlier.queue_of(:open(id)) {
+    earlier.holds(one) and one.sender.port() == id.port
   }
 }
 
 proof fn only_its_priority_is_outdated(
   backlog: Backlog,
   index: Int,
-  source: DeviceId,
+  sender: Sender,
   fresh: Report,
 ) {
   require 0 <= index < backlog.levels.size
   claim priority_in(backlog.chosen, fresh) == index + 1
     or would_hold_up(backlog.chosen, fresh)
-    or every talker: DeviceId {
-      queue = backlog.levels[index].queue_of(talker)
-      up_to_date(queue, source, fresh) == queue
+    or every lane_id: LaneId {
+      queue = backlog.levels[index].queue_of(lane_id)
+      up_to_date(queue, sender, fresh) == queue
     }
 
   level = backlog.levels[index]
   if priority_in(backlog.chosen, fresh) != index + 1 and not would_hold_up(backlog.chosen, fresh) {
-    prove every talker: DeviceId {
-      up_to_date(level.queue_of(talker), source, fresh) == level.queue_of(talker)
+    prove every lane_id: LaneId {
+      up_to_date(level.queue_of(lane_id), sender, fresh) == level.queue_of(lane_id)
     } by {
-      prove every item in level.queue_of(talker) {
+      prove every item in level.queue_of(lane_id) {
         item.report.subject is none or item.report.subject != fresh.subject
       } by {
         prove level.holds(item)

@@ -19,7 +19,8 @@ proof fn one_of_two_is_kept(
 ) {
   require gone == left or (earlier.has(gone) and is_replaced_by(gone, left))
   require is_same_report(kept, left) or is_same_report(kept, gone),
-    kept.connection >= max(left.connection, gone.connection)
+    not left.sender.is_later_than(kept.sender),
+    not gone.sender.is_later_than(kept.sender)
   require every item in rest { earlier.has(item) }
   require every item in earlier { item == gone or rest.has(item) }
   require every item: Waiting { later.has(item) == (item == kept or rest.has(item)) }
@@ -31,8 +32,8 @@ proof fn one_of_two_is_kept(
   }
 }
 
-proof fn just_one_is_outdated(items: [Waiting], index: Int, source: DeviceId, fresh: Report) {
+proof fn just_one_is_outdated(items: [Waiting], index: Int, sender: Sender, fresh: Report) {
   require 0 <= index < items.size, has_nothing_stale(items)
-  require up_to_date([items[index]], source, fresh).is_empty()
-  claim up_to_date(items, source, fresh) == items[..index] + items[index + 1..]
+  require up_to_date([items[index]], sender, fresh).is_empty()
+  claim up_to_date(items, sender, fresh) == items[..index] + items[index + 1..]
 }

@@ -23,21 +23,21 @@ proof fn cut_spares_distress(rest: [Waiting], queue: [Waiting]) {
   }
 }
 
-proof fn lanes_keep_order(lanes: [Lane], talker: DeviceId) {
+proof fn lanes_keep_order(lanes: [Lane], lane_id: LaneId) {
   require are_tidy(lanes)
-  claim said_by(talker, lanes.flat_map(lane => lane.items())) == queue_in(lanes, talker)
+  claim in_lane(lane_id, lanes.flat_map(lane => lane.items())) == queue_in(lanes, lane_id)
 
   if lanes.last() is some(last) {
     earlier = lanes[..lanes.size - 1]
-    lanes_keep_order(earlier, talker)
-    prove said_by(talker, last.items()) == if last.source == talker { last.items() } else { [] }
+    lanes_keep_order(earlier, lane_id)
+    prove in_lane(lane_id, last.items()) == if last.id == lane_id { last.items() } else { [] }
   }
 }
 
 proof fn order_of_lanes_is_free(earlier: [Lane], later: [Lane]) {
   require are_tidy(earlier), is_permutation(later, earlier)
   claim are_tidy(later) and total_of(later) == total_of(earlier)
-  claim every talker: DeviceId { queue_in(later, talker) == queue_in(earlier, talker) }
+  claim every lane_id: LaneId { queue_in(later, lane_id) == queue_in(earlier, lane_id) }
 
   prove every lane in later { earlier.has(lane) }
   prove every lane in earlier { later.has(lane) }

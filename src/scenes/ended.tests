@@ -22,7 +22,7 @@ test "a bridge's old depth doesn't follow the new one after it reconnects" {
   })
 }
 
-test "a connection that's still open, or is on another port, is a separate instrument" {
+test "a connection that's still open, or is on another port, is a separate sender" {
   with_devices(["bridge", "display"], () => {
     choose("display", "480,other:5")
     say("bridge", makers_backlog() + nmea("SDDPT,9.0,0"))

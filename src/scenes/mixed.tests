@@ -37,7 +37,7 @@ fn check_rounds(steps: [Step], groups: [GroupSetting]) {
   with_hub(ports, sources, () => {
     plug_in(ports.map(port => port.name[..]))
     var model = Model.new(settings, groups)
-    var talkers = Traffic.new(fast_rates), elapsed = 0s
+    var chatter = Traffic.new(fast_rates), elapsed = 0s
     start = Clock.monotonic()
     for step in steps {
       if step.action is :reconnect(port) {
@@ -45,7 +45,7 @@ fn check_rounds(steps: [Step], groups: [GroupSetting]) {
         connect_to("{step.device}", port_number(port))
       }
 
-      said = talkers.play(step, edit model, at(elapsed))
+      said = chatter.play(step, edit model, at(elapsed))
       received = tasks.map_index(device_count, device => {
         exchange("{device}", if device == step.device { said } else { "" }, 1500ms)
       })

@@ -42,7 +42,7 @@ test "a slow line skips to the newest reading" {
   })
 }
 
-test "instruments at one priority share a slow line" {
+test "senders at one priority share a slow line" {
   with_devices(["plotter", "radio"], () => {
     route = waypoints(100)
     say("plotter", route[..99].join(""))

@@ -1,0 +1,41 @@
+// Who a report came from, and whose share of a listener's line and room it counts against.
+//
+// The code keeps these words apart. A device is the thing at the far end of a connection. A talker
+// is the GP of GPRMC, and a source is one of a group's ports.
+
+// A port's place in the config file. Two ports may have the same name, or the same number.
+pub type PortId = distinct Int
+
+// A connection that was opened later has a higher `number`.
+pub data ConnectionId { port: PortId, number: Int }
+
+// A report comes by a connection, which may end while the report waits, or else is the hub's
+// notice.
+pub type Sender = open(ConnectionId) | ended(ConnectionId) | hub
+
+// Each sender has a lane of its own, except that all of a port's ended connections share one.
+pub type LaneId = open(ConnectionId) | ended_on(PortId) | hub
+
+pub fn Sender.lane_id(self) -> LaneId {
+  match self {
+    :open(id) => :open(id)
+    :ended(id) => :ended_on(id.port)
+    :hub => :hub
+  }
+}
+
+pub fn Sender.connection(self) -> ConnectionId? {
+  match self {
+    :open(id) | :ended(id) => id
+    :hub => none
+  }
+}
+
+pub fn Sender.port(self) -> PortId? { @connection()?.port }
+
+// Returns whether this one's connection was opened after the other's. The hub was there first.
+pub fn Sender.is_later_than(self, other: Sender) -> Bool {
+  own = @connection() else return false
+  others = other.connection() else return true
+  own.number > others.number
+}
