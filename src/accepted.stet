@@ -2,12 +2,12 @@
 // listener starts the tasks of connections that arrive together in any order, so that's too late.
 import net
 import ./hub { Hub }
-import ./sender { ConnectionId, PortId }
+import ./sender { NewId, PortId }
 
 pub shared port Accepted = Unstarted { add, take_id }
 
 // The connections whose tasks haven't started yet.
-pub type Unstarted { ids: Map<net.ConnKey, ConnectionId> = Map() }
+pub type Unstarted { ids: Map<net.ConnKey, NewId> = Map() }
 
 pub fn new() -> Unstarted { Unstarted {} }
 
@@ -17,10 +17,10 @@ pub fn accept(socket: net.Conn, port: PortId) -> Net.accept {
   outcome
 }
 
-fn Unstarted.add(edit self, key: net.ConnKey, id: ConnectionId) {
+fn Unstarted.add(edit self, key: net.ConnKey, take id: NewId) {
   // A full port closes a connection without ever starting its task.
   @ids.retain((other, _) => other.id() is not none)
   @ids[key] = id
 }
 
-fn Unstarted.take_id(edit self, key: net.ConnKey) -> ConnectionId? { @ids.swap_remove(key) }
+fn Unstarted.take_id(edit self, key: net.ConnKey) -> NewId? { @ids.swap_remove(key) }

@@ -5,7 +5,7 @@ import ./backlog { Backlog, has_moved_to_ended, is_cleared, is_offered, is_updat
 import ./choice { Choice }
 import ./group { Group, Rule }
 import ./report { Report }
-import ./sender { ConnectionId, PortId, Sender }
+import ./sender { ConnectionId, NewId, Numbering, PortId, Sender }
 import ./waiting { MaxWait, Waiting }
 
 pub shared port Hub = Devices {
@@ -25,12 +25,14 @@ pub type Devices {
   backlogs: Map<ConnectionId, Backlog> = Map(),
   // Each has its port's name, until it loses a long report.
   unwarned: Map<ConnectionId, Text> = Map(),
-  next_id: Size = 0,
+  numbering: Numbering = Numbering.new(),
 }
   // Nobody is waiting to be sent their own sentence.
   claim every id, backlog in @backlogs { backlog.has_none_from(:open(id)) }
   // All that waits of a group's types came from its active port.
   claim every _, backlog in @backlogs { has_only_allowed(backlog, @groups) }
+  // The numbering never goes back, so each NewId is new to this hub.
+  claim every method except [backlog_of] { @numbering.count >= old @numbering.count }
 
 spec fn has_only_allowed(backlog: Backlog, groups: [Group]) -> Bool {
   every item: Waiting {
@@ -65,24 +67,24 @@ pub fn output_added_for(id: ConnectionId) -> tasks.Notify { output_added.derive(
 pub unique type Membership { pub readonly id: ConnectionId }
   cleanup Hub.leave(id, Clock.monotonic())
 
-fn Devices.new_id(edit self, port: PortId) -> ConnectionId {
-  claim result == ConnectionId { port, number: old @next_id } and @next_id > old @next_id
+fn Devices.new_id(edit self, port: PortId) -> NewId {
+  claim result.id == ConnectionId { port, number: old @numbering.count }
+  claim @numbering.count > result.id.number
 
-  @next_id += 1
-  ConnectionId { port, number: @next_id - 1 }
+  @numbering.next(port)
 }
 
 fn Devices.join(
   edit self,
-  id: ConnectionId,
+  take unused: NewId,
   port_name: Str,
   take chosen: Choice,
   max_wait: MaxWait,
 ) -> Membership {
-  claim not (old @backlogs).has(result.id) and keeps_others(old self, result.id, self)
-  claim identical(@backlogs.get(result.id), Backlog.new(old chosen, max_wait)) and result.id == id
+  claim result.id == old unused.id and keeps_others(old self, result.id, self)
+  claim identical(@backlogs.get(result.id), Backlog.new(old chosen, max_wait))
 
-  if @backlogs.has(id) { panic("a new id joins once") }
+  id = unused.id
   @backlogs[id] = Backlog.new(chosen, max_wait)
   @unwarned[id] = port_name
   Membership { id }

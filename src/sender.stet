@@ -9,6 +9,21 @@ pub type PortId = distinct Int
 // A connection that was opened later has a higher `number`.
 pub data ConnectionId { port: PortId, number: Int }
 
+// An id that no connection has had. Only `Numbering.next` makes one, and it can't be copied, so
+// whatever takes one can never be given the same id twice.
+pub unique type NewId { pub readonly id: ConnectionId }
+
+pub type Numbering { pub readonly count: Size = 0 }
+
+pub fn Numbering.new() -> Numbering { Numbering {} }
+
+pub fn Numbering.next(edit self, port: PortId) -> NewId {
+  claim result.id == ConnectionId { port, number: old @count } and @count > old @count
+
+  @count += 1
+  NewId { id: ConnectionId { port, number: @count - 1 } }
+}
+
 // A report comes by a connection, which may end while the report waits, or else is the hub's
 // notice.
 pub type Sender = open(ConnectionId) | ended(ConnectionId) | hub

@@ -9,7 +9,7 @@ import ./hub { Hub }
 import ./ports { Port }
 import ./report { Assembler, Report }
 import ./requests
-import ./sender { ConnectionId }
+import ./sender { ConnectionId, NewId }
 import ./sentence { Piece, Sentence }
 
 pub const options: listener.Options = listener.Options {
@@ -32,7 +32,7 @@ type Session {
   has_been_unlisted: Bool = false,
 }
 
-pub fn handle_connection(edit connection: Connection, id: ConnectionId, port: Port)
+pub fn handle_connection(edit connection: Connection, take id: NewId, port: Port)
     fails listener.EndReason {
   // A wait only flushes what `Connection.send` was given, which is nothing.
   claim never uses Net.write except [send_report, Connection.wait_for_more_input_or]
