@@ -1,5 +1,5 @@
-// The state that all connections share: who is what waits to be sent to each, and which
-// port each group's reports are taken from.
+// The state that all connections share: who is connected, what waits to be sent to each of them,
+// and which port each group's reports are taken from.
 import tasks
 import ./backlog { Backlog, has_moved_to_ended, is_cleared, is_offered, is_updated }
 import ./choice { Choice }
@@ -8,7 +8,7 @@ import ./report { Report }
 import ./sender { ConnectionId, NewId, Numbering, PortId, Sender }
 import ./waiting { MaxWait, Waiting }
 
-pub shared port Hub = Devices {
+pub shared port Hub = State {
   new_id,
   join,
   leave,
@@ -20,19 +20,20 @@ pub shared port Hub = Devices {
   next,
 }
 
-pub type Devices {
+// Every connection is a listener, though it may want nothing.
+type Listener { backlog: Backlog, port_name: Text, has_lost_long_report: Bool = false }
+
+pub type State {
   groups: List<Group>,
-  backlogs: Map<ConnectionId, Backlog> = Map(),
-  // Each has its port's name, until it loses a long report.
-  unwarned: Map<ConnectionId, Text> = Map(),
+  listeners: Map<ConnectionId, Listener> = Map(),
   numbering: Numbering = Numbering.new(),
 }
   // Nobody is waiting to be sent their own sentence.
-  claim every id, backlog in @backlogs { backlog.has_none_from(:open(id)) }
+  claim every id, listener in @listeners { listener.backlog.has_none_from(:open(id)) }
   // All that waits of a group's types came from its active port.
-  claim every _, backlog in @backlogs { has_only_allowed(backlog, @groups) }
+  claim every _, listener in @listeners { has_only_allowed(listener.backlog, @groups) }
   // The numbering never goes back, so each NewId is new to this hub.
-  claim every method except [backlog_of] { @numbering.count >= old @numbering.count }
+  claim every method except [listener] { @numbering.count >= old @numbering.count }
 
 spec fn has_only_allowed(backlog: Backlog, groups: [Group]) -> Bool {
   every item: Waiting {
@@ -50,31 +51,31 @@ spec fn group_of(groups: [Group], report: Report) -> Int? {
   groups.find_where(group => group.rule.has(report.kind()))
 }
 
-spec fn keeps_others(earlier: Devices, id: ConnectionId, later: Devices) -> Bool {
+spec fn keeps_others(earlier: State, id: ConnectionId, later: State) -> Bool {
   later.groups == earlier.groups and every other: ConnectionId {
-    other == id or identical(later.backlogs.get(other), earlier.backlogs.get(other))
+    other == id or identical(later.listeners.get(other), earlier.listeners.get(other))
   }
 }
 
-pub fn new(take groups: List<Group> = []) -> Devices { Devices { groups } }
+pub fn new(take groups: List<Group> = []) -> State { State { groups } }
 
 const output_added = tasks.Notify.new()
 
-// Returns what's woken when the device has something new to be sent.
+// Returns what's woken when the listener has something new to be sent.
 pub fn output_added_for(id: ConnectionId) -> tasks.Notify { output_added.derive(id.number) }
 
-// However a connection ends, its Membership is dropped, and that removes the device.
+// However a connection ends, its Membership is dropped, and that removes its listener.
 pub unique type Membership { pub readonly id: ConnectionId }
   cleanup Hub.leave(id, Clock.monotonic())
 
-fn Devices.new_id(edit self, port: PortId) -> NewId {
+fn State.new_id(edit self, port: PortId) -> NewId {
   claim result.id == ConnectionId { port, number: old @numbering.count }
   claim @numbering.count > result.id.number
 
   @numbering.next(port)
 }
 
-fn Devices.join(
+fn State.join(
   edit self,
   take unused: NewId,
   port_name: Str,
@@ -82,34 +83,33 @@ fn Devices.join(
   max_wait: MaxWait,
 ) -> Membership {
   claim result.id == old unused.id and keeps_others(old self, result.id, self)
-  claim identical(@backlogs.get(result.id), Backlog.new(old chosen, max_wait))
+  claim identical(@listeners.get(result.id)?.backlog, Backlog.new(old chosen, max_wait))
 
   id = unused.id
-  @backlogs[id] = Backlog.new(chosen, max_wait)
-  @unwarned[id] = port_name
+  @listeners[id] = Listener { backlog: Backlog.new(chosen, max_wait), port_name }
   Membership { id }
 }
 
-fn Devices.leave(edit self, id: ConnectionId, now: MonotonicTime) {
-  claim not @backlogs.has(id) and @groups == old @groups
+fn State.leave(edit self, id: ConnectionId, now: MonotonicTime) {
+  claim not @listeners.has(id) and @groups == old @groups
 
   // Whatever it left waiting now counts as its port's ended connections'.
-  claim every other, earlier in old @backlogs {
+  claim every other, earlier in old @listeners {
     other == id
-      or not (old @backlogs).has(id)
-      or (@backlogs.get(other) is some(later) and has_moved_to_ended(earlier, id, now, later))
+      or not (old @listeners).has(id)
+      or (@listeners.get(other) is some(later)
+        and has_moved_to_ended(earlier.backlog, id, now, later.backlog))
   }
 
-  if @backlogs.swap_remove(id) is none { return }
-  @unwarned.swap_remove(id)
-  for _, edit backlog in @backlogs { backlog.move_to_ended(id, now) }
+  if @listeners.swap_remove(id) is none { return }
+  for _, edit listener in @listeners { listener.backlog.move_to_ended(id, now) }
 }
 
 // What became of a report. Its group may list its port as a standby, or not at all.
 pub type Outcome = passed_on | standby | unlisted
 
 // Passes a report on, unless it's of a group's type and its port isn't then the active one.
-fn Devices.publish(
+fn State.publish(
   edit self,
   from: ConnectionId,
   report: Frozen<Report>,
@@ -125,19 +125,19 @@ fn Devices.publish(
   }
 
   // Each listener goes through any switch, and is then offered the report only if it's passed on.
-  claim every id, earlier in old @backlogs {
-    @backlogs.get(id) is some(later) and any told: Backlog {
-      is_told(earlier, id, switched(old @groups, report, @groups), now, told)
+  claim every id, earlier in old @listeners {
+    @listeners.get(id) is some(later) and any told: Backlog {
+      is_told(earlier.backlog, id, switched(old @groups, report, @groups), now, told)
         and if result is :passed_on {
-          is_published(told, id, :open(from), report, now, later)
+          is_published(told, id, :open(from), report, now, later.backlog)
         } else {
-          identical(later, told)
+          identical(later.backlog, told)
         }
     }
   }
 
   if @groups.find_where(group => group.rule.has(report.kind())) is some(index) {
-    @count(index, from.port, report, now)
+    @hear_and_switch(index, from.port, report, now)
     group = @groups[index]
     if group.source().port != from.port {
       return if group.rule.rank_of(from.port) is none { :unlisted } else { :standby }
@@ -172,7 +172,7 @@ spec fn switched(earlier: [Group], report: Report, later: [Group]) -> Group? {
 // A switch drops just its group's reports, and then its notice is published like any other report.
 spec fn is_told(
   earlier: Backlog,
-  listener: ConnectionId,
+  id: ConnectionId,
   switched_group: Group?,
   now: MonotonicTime,
   later: Backlog,
@@ -180,27 +180,28 @@ spec fn is_told(
   after = switched_group else return identical(later, earlier)
   any cleared: Backlog {
     is_cleared(earlier, after.rule, cleared) and any notice: Frozen<Report> {
-      notice.kind() == "TXT" and is_published(cleared, listener, :hub, notice, now, later)
+      notice.kind() == "TXT" and is_published(cleared, id, :hub, notice, now, later)
     }
   }
 }
 
-// Has a group hear one of its reports, and carries out any switch.
-fn Devices.count(edit self, index: Size, port: PortId, report: Report, now: MonotonicTime) {
+// Has a group hear one of its reports. If that changes its active port, this logs the switch, drops
+// the group's waiting reports and sends the notice.
+fn State.hear_and_switch(edit self, index: Size, port: PortId, report: Report, now: MonotonicTime) {
   require index < @groups.size
   proved require group_of(@groups, report) == index
   claim is_heard(old @groups, index, port, report, now, @groups)
   claim group_of(@groups, report) == index
-  claim every id, earlier in old @backlogs {
-    @backlogs.get(id) is some(later)
-      and is_told(earlier, id, switched(old @groups, report, @groups), now, later)
+  claim every id, earlier in old @listeners {
+    @listeners.get(id) is some(later)
+      and is_told(earlier.backlog, id, switched(old @groups, report, @groups), now, later.backlog)
   }
 
   edit group = @groups[index]
   previous = group.hear(port, report, now) else return
   Log.line("switched {group.rule.key()} from {previous.name} to {group.source().name}")
   notice = Frozen.of(group.notice())
-  drop_group(edit @backlogs, group.rule)
+  drop_group(edit @listeners, group.rule)
 
   // What's left is still allowed, since the switch makes no difference to other types.
   prove every item: Waiting {
@@ -214,87 +215,92 @@ fn Devices.count(edit self, index: Size, port: PortId, report: Report, now: Mono
   @pass_on(:hub, notice, now)
 }
 
-fn drop_group(edit backlogs: Map<ConnectionId, Backlog>, rule: Rule) {
-  claim every id: ConnectionId { backlogs.has(id) == (old backlogs).has(id) }
-  claim every id, earlier in old backlogs {
-    backlogs.get(id) is some(later) and is_cleared(earlier, rule, later)
+fn drop_group(edit listeners: Map<ConnectionId, Listener>, rule: Rule) {
+  claim every id: ConnectionId { listeners.has(id) == (old listeners).has(id) }
+  claim every id, earlier in old listeners {
+    listeners.get(id) is some(later) and is_cleared(earlier.backlog, rule, later.backlog)
   }
 
-  claim every id, later in backlogs {
-    (old backlogs).get(id) is some(earlier) and every item: Waiting {
-      if later.holds(item) { earlier.holds(item) and not rule.has(item.report.kind()) }
+  claim every id, later in listeners {
+    (old listeners).get(id) is some(earlier) and every item: Waiting {
+      if later.backlog.holds(item) {
+        earlier.backlog.holds(item) and not rule.has(item.report.kind())
+      }
     }
   }
 
-  for _, edit backlog in backlogs { backlog.drop_group(rule) }
+  for _, edit listener in listeners { listener.backlog.drop_group(rule) }
 }
 
 // Offers a report to every connection but the one that it came from. What it outdates is dropped
 // for that one too.
-fn Devices.pass_on(edit self, sender: Sender, report: Frozen<Report>, now: MonotonicTime) {
+fn State.pass_on(edit self, sender: Sender, report: Frozen<Report>, now: MonotonicTime) {
   proved require is_allowed(@groups, sender.port(), report)
-  claim every id, earlier in old @backlogs {
-    @backlogs.get(id) is some(later) and is_published(earlier, id, sender, report, now, later)
+  claim every id, earlier in old @listeners {
+    @listeners.get(id) is some(later)
+      and is_published(earlier.backlog, id, sender, report, now, later.backlog)
   }
 
   claim @groups == old @groups
 
-  for id, edit backlog in @backlogs {
-    invariant every other, earlier in old @backlogs {
-      @backlogs.get(other) is some(later)
+  for id, edit listener in @listeners {
+    invariant every other, earlier in old @listeners {
+      @listeners.get(other) is some(later)
         and if _rest.has(other) {
           identical(later, earlier)
         } else {
-          is_published(earlier, other, sender, report, now, later)
+          is_published(earlier.backlog, other, sender, report, now, later.backlog)
         }
     }
 
     if sender == :open(id) {
-      _ = backlog.drop_outdated(sender, report)
-    } else if backlog.offer(sender, report, now) {
+      _ = listener.backlog.drop_outdated(sender, report)
+    } else if listener.backlog.offer(sender, report, now) {
       output_added_for(id).wake_all()
-    } else if backlog.is_too_long(report) {
-      warn_once(edit @unwarned, id, report)
+    } else if listener.backlog.is_too_long(report) {
+      listener.note_long_report(report)
     }
   }
 }
 
 spec fn is_published(
   earlier: Backlog,
-  listener: ConnectionId,
+  id: ConnectionId,
   sender: Sender,
   report: Frozen<Report>,
   now: MonotonicTime,
   later: Backlog,
 ) -> Bool {
-  if sender == :open(listener) { return is_updated(earlier, sender, report, later) }
+  if sender == :open(id) { return is_updated(earlier, sender, report, later) }
   is_offered(earlier, sender, report, now, later)
 }
 
-fn warn_once(edit unwarned: Map<ConnectionId, Text>, id: ConnectionId, dropped: Report) {
-  port_name = unwarned.swap_remove(id) else return
+// Logs the first report that's dropped for being too long, since there may be many.
+fn Listener.note_long_report(edit self, dropped: Report) {
+  if replace(edit @has_lost_long_report, true) { return }
   kind = dropped.kind().utf8_lossy()
-  Log.line("dropped a multipart {kind} report that's too long for a listener on {port_name}")
+  Log.line("dropped a multipart {kind} report that's too long for a listener on {@port_name}")
 }
 
-fn Devices.choose(edit self, id: ConnectionId, take chosen: Choice, now: MonotonicTime) {
+fn State.choose(edit self, id: ConnectionId, take chosen: Choice, now: MonotonicTime) {
   claim keeps_others(old self, id, self) and Backlog.choose.calls.size == 1
   claim before Backlog.choose(_, given, time) { identical(given, old chosen) and time == now }
 
-  if @backlog_of(id).choose(chosen, now) is some(dropped) { warn_once(edit @unwarned, id, dropped) }
+  edit listener = @listener(id)
+  if listener.backlog.choose(chosen, now) is some(dropped) { listener.note_long_report(dropped) }
 }
 
-fn Devices.answer(edit self, id: ConnectionId, reply: Frozen<Report>) {
+fn State.answer(edit self, id: ConnectionId, reply: Frozen<Report>) {
   claim keeps_others(old self, id, self)
 
-  @backlog_of(id).answer(reply)
+  @listener(id).backlog.answer(reply)
 }
 
-fn Devices.has_waiting(self, id: ConnectionId) -> Bool { not @backlog_of(id).is_empty() }
+fn State.has_waiting(self, id: ConnectionId) -> Bool { not @listener(id).backlog.is_empty() }
 
-fn Devices.free_at(self, id: ConnectionId) -> MonotonicTime { @backlog_of(id).free_at() }
+fn State.free_at(self, id: ConnectionId) -> MonotonicTime { @listener(id).backlog.free_at() }
 
-fn Devices.next(
+fn State.next(
   edit self,
   id: ConnectionId,
   now: MonotonicTime,
@@ -306,7 +312,7 @@ fn Devices.next(
   claim every call in Backlog.next.calls { call.result is some(taken) and taken == result }
 
   // Apart from a reply, a report of a group's type goes out only if it came from the active port.
-  claim if result is some(report) and (old @backlogs).get(id) is some(earlier) {
+  claim if result is some(report) and (old @listeners).get(id)?.backlog is some(earlier) {
     earlier.owes_reply() or any item: Waiting {
       earlier.holds(item)
         and item.report == report
@@ -314,9 +320,9 @@ fn Devices.next(
     }
   }
 
-  @backlog_of(id).next(now, unacknowledged)
+  @listener(id).backlog.next(now, unacknowledged)
 }
 
-fn Devices.backlog_of(self, id: ConnectionId) -> edit Backlog {
-  @backlogs.get(id) else panic("a device stays until its Membership is dropped")
+fn State.listener(self, id: ConnectionId) -> edit Listener {
+  @listeners.get(id) else panic("a listener stays until its Membership is dropped")
 }
