@@ -120,6 +120,7 @@ pub fn Level.drop_outdated(edit self, sender: Sender, fresh: Report) -> Turn? {
     any item: Waiting { (old self).holds(item) and item.arrival == turn.arrival }
   }
 
+  if @lanes.is_empty() { return none }  // Most levels are, and each reading visits them all.
   ended = LaneId.ended_on(try sender.port())
   index = try @lanes.find_where(each => each.id == ended)
   stale = try @lanes[index].find_stale(fresh)
