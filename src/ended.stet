@@ -122,14 +122,17 @@ pub fn Level.drop_outdated(edit self, sender: Sender, fresh: Report) -> Turn? {
 
   if @lanes.is_empty() { return none }  // Most levels are, and each reading visits them all.
   ended = LaneId.ended_on(try sender.port())
-  index = try @lanes.find_where(each => each.id == ended)
-  stale = try @lanes[index].find_stale(fresh)
-  if @lanes[index].ordinary[stale].sender.is_later_than(sender) { return none }
-
   prove every lane_id: LaneId {
     lane_id == ended or up_to_date(@queue_of(lane_id), sender, fresh) == @queue_of(lane_id)
   } by {
     prove every item in @queue_of(lane_id) { item.lane_id() == lane_id }
+  }
+
+  index = try @lanes.find_where(each => each.id == ended)
+  stale = try @lanes[index].find_stale(fresh)
+  if @lanes[index].ordinary[stale].sender.is_later_than(sender) {
+    proof none_is_outdated(@queue_of(ended), @lanes[index].distress.size + stale, sender, fresh)
+    return none
   }
 
   var lane = take_lane(edit @lanes, index)

@@ -37,3 +37,9 @@ proof fn just_one_is_outdated(items: [Waiting], index: Int, sender: Sender, fres
   require up_to_date([items[index]], sender, fresh).is_empty()
   claim up_to_date(items, sender, fresh) == items[..index] + items[index + 1..]
 }
+
+proof fn none_is_outdated(items: [Waiting], index: Int, sender: Sender, fresh: Report) {
+  require 0 <= index < items.size, has_nothing_stale(items)
+  require items[index].report.subject == fresh.subject, items[index].sender.is_later_than(sender)
+  claim up_to_date(items, sender, fresh) == items
+}
