@@ -273,7 +273,9 @@ fn make_room(edit lanes: List<Lane>) {
   // The last report to be dropped wouldn't have fitted.
   claim lanes == old lanes or any lane_id: LaneId { had_to_lose(lane_id, old lanes, lanes) }
 
-  while is_overfull(lanes) {
+  var total = room_taken(lanes)
+  while total > capacity {
+    invariant total == total_of(lanes)
     invariant every lane_id: LaneId {
       is_cut_from(queue_in(lanes, lane_id), queue_in(old lanes, lane_id))
     }
@@ -282,20 +284,20 @@ fn make_room(edit lanes: List<Lane>) {
     spec loser = lanes[fullest]
     prove has_none_over(lanes, loser.size)
 
-    _ = remove_from(edit lanes, fullest, :for_room)
+    total -= remove_from(edit lanes, fullest, :for_room).report.size
 
     prove had_to_lose(loser.id, old lanes, lanes)
   }
 }
 
-fn is_overfull(lanes: [Lane]) -> Bool {
+fn room_taken(lanes: [Lane]) -> Int {
   proved require are_tidy(lanes), total_of(lanes) <= capacity + (1 << 32)
-  claim result == (total_of(lanes) > capacity)
+  claim result == total_of(lanes)
 
   var total = 0
   for lane in lanes { total += lane.size }
 
-  total > capacity
+  total
 }
 
 spec fn had_to_lose(lane_id: LaneId, earlier: [Lane], later: [Lane]) -> Bool {

@@ -7,7 +7,7 @@
 pub type PortId = distinct Int
 
 // A connection that was opened later has a higher `number`.
-pub data ConnectionId { port: PortId, number: Int }
+pub data ConnectionId { number: Int, port: PortId }
 
 // An id that no connection has had. Only `Numbering.next` makes one, and it can't be copied, so
 // whatever takes one can never be given the same id twice.
