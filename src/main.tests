@@ -39,13 +39,27 @@ test "with no config file, the hub exits with 2 before it listens" {
 
 const sample: [u8] = embed "../boat.json"
 
-test "the sample boat.json prefers the instruments' position to the plotter's" {
-  // A scene waits for the hub to listen on its first port.
+fn with_sample(scene: fn()) {
+  // A scene waits for the hub to listen on 8090, so the tablet's port moves there.
   with_file(sample.replace("10113", "{port_number(0)}"), () => {
     connect_to("instruments", 10110)
     connect_to("plotter", 10111)
     connect_to("radio", 10112)
     plug_in(["instruments", "plotter", "radio"])
+    scene()
+  })
+}
+
+test "in README.md's example, the radio receives just the good position" {
+  good = "$GPRMC,123519,A,4807.038,N,01131.000,E,022.4,084.4,230394,003.1,W*6A\r\n"
+  with_sample(() => {
+    say("instruments", "$SDDPT,4.2,0.5*54\r\n$GPRMC,123518,A*00\r\n" + good)
+    expect receive("radio") == good
+  })
+}
+
+test "the sample boat.json prefers the instruments' position to the plotter's" {
+  with_sample(() => {
     say("plotter", rmc("p1"))
     say("instruments", rmc("i1"))
     expect receive("radio") == rmc("i1") and receive("plotter") == rmc("i1")
