@@ -39,17 +39,33 @@ pub fn Sender.lane_id(self) -> LaneId {
   }
 }
 
+// Two senders share a lane just if they're the same, or both have ended on one port.
+pub proof fn only_the_ended_share_a_lane(a: Sender, b: Sender) {
+  claim (a.lane_id() == b.lane_id())
+    == (a == b or (a is :ended(one) and b is :ended(other) and one.port == other.port))
+}
+
 pub fn Sender.connection(self) -> ConnectionId? {
+  claim if result is some(id) { self == :open(id) or self == :ended(id) } else { self is :hub }
+
   match self {
     :open(id) | :ended(id) => id
     :hub => none
   }
 }
 
-pub fn Sender.port(self) -> PortId? { @connection()?.port }
+pub fn Sender.port(self) -> PortId? {
+  claim if self is :open(id) | :ended(id) { result == id.port } else { result is none }
+
+  @connection()?.port
+}
 
 // Returns whether this one's connection was opened after the other's. The hub was there first.
 pub fn Sender.is_later_than(self, other: Sender) -> Bool {
+  claim if @connection() is some(one) and other.connection() is some(another) {
+    result == (one.number > another.number)
+  }
+
   own = @connection() else return false
   others = other.connection() else return true
   own.number > others.number
