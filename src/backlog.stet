@@ -9,8 +9,8 @@ import ./lane {
   is_rest_of, joined, ordinary_in,
 }
 import ./level {
-  Level, Turn, is_added, is_moved_to_ended, is_same_report, is_unexpired_part, only_in, outside,
-  in_lane, up_to_date,
+  Level, Turn, in_lane, is_added, is_moved_to_ended, is_same_report, is_unexpired_part, only_in,
+  outside, up_to_date,
 }
 import ./pace { Pace }
 import ./readings
@@ -540,16 +540,17 @@ pub fn Backlog.next(edit self, now: MonotonicTime, unacknowledged: Int = 0) -> F
     not @owes_reply() and (not owed_reply or result == old @reply)
   }
 
-  // Any other report that goes out was due and has left the backlog, so it can't go twice. Nothing
-  // else is lost unless it had expired.
+  // Any other report that goes out has the highest priority of those that wait.
+  claim if result is some(report) and not owed_reply { is_most_urgent(report, old self, now) }
+
+  // It has left the backlog, so it can't go twice. Nothing else is lost unless it had expired.
   claim if result is some(report) and not owed_reply {
-    is_most_urgent(report, old self, now)
-      and any item: Waiting { item.report == report and is_sent(old self, item, self, now) }
+    any item: Waiting { item.report == report and is_sent(old self, item, self, now) }
   } else {
     are_unexpired_parts(old @levels, @max_wait, now, @levels)
   }
 
-  // Such a report doesn't hold the line too long, and hasn't waited past the limit.
+  // It doesn't hold the line too long, and hasn't waited past the limit.
   claim if result is some(report) and not owed_reply {
     frees_line_in_time(report, @chosen) and any item: Waiting {
       item.report == report and (old self).holds(item) and is_within_limit(item, @max_wait, now)
@@ -569,7 +570,9 @@ pub fn Backlog.next(edit self, now: MonotonicTime, unacknowledged: Int = 0) -> F
     return none
   }
 
-  next = @reply.take() else @most_urgent()?.report
+  due = if @reply is none { @most_urgent() } else { none }
+  prove if due is some(item) { is_sent(old self, item, self, now) }
+  next = @reply.take() else due?.report
 
   // The backlog isn't empty, so something goes.
   prove next is not none

@@ -5,8 +5,8 @@ part ended, proofs/ended, proofs/level
 
 import ./group { Rule }
 import ./lane {
-  Lane, Removal, as_queued, bytes_in, capacity, has_distress_first, has_nothing_stale,
-  in_losing_order, is_cut_from, is_replaced_by, joined, less_ordinary, ordinary_in, distress_in,
+  Lane, Removal, as_queued, bytes_in, capacity, distress_in, has_distress_first, has_nothing_stale,
+  in_losing_order, is_cut_from, is_replaced_by, joined, less_ordinary, ordinary_in,
 }
 import ./report { Report }
 import ./sender { ConnectionId, LaneId, Sender }
