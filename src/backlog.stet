@@ -560,8 +560,6 @@ pub fn Backlog.next(edit self, now: MonotonicTime, unacknowledged: Int = 0) -> F
   @drop_expired(now)
   prove every item: Waiting {
     if @holds(item) { now <= item.good_until(@max_wait) }
-  } by {
-    only_the_old_expire(old @levels, @max_wait, now, @levels, item)
   }
 
   if now < @pace.free_at or @is_empty() { return none }
